@@ -1,0 +1,34 @@
+# Notes
+
+## Open questions
+The brief is silent on these. Each says what the app does for now.
+
+- **When is a week thin, or dangerously overpromised?** It's thin while under 70% of its crew days are booked. It's overpromised if everyone saying yes would need more days than it has, and dangerously so above 125%. The owner can change both figures. A week can be thin and overpromised at once.
+- **Can a job run over two weeks, or take half a day?** No. A quote is for whole crew days in one week, Monday to Sunday. Record a longer job as a quote for each week.
+- **Do this week's free days run out as it goes by?** No, since the app doesn't know which weekdays a job takes. They count until Sunday ends, unless the owner lowers them.
+- **What if the crew shrinks below what's booked?** The change is refused until a job is moved or canceled, so that a person chooses who waits.
+- **May estimators work each other's quotes?** No. The owner can, and can hand one over.
+
+## Rules that must always hold
+### Who may see and do what
+- A visitor sees only the sign-in form. Nobody gets an account unless an owner invites them.
+- An estimator sees every week's load, and each quote's customer, job, week, days, expiry and answer.
+- Only a quote's estimator and the owners see its phone number, email address, price, notes and history.
+- Only a quote's estimator or an owner can change it, log its answer or log a call about it.
+- Only an owner can set crew days, change the settings, hand a quote to someone else or manage people.
+
+### The work
+- Two acceptances never book the same crew days: a week never has more days booked than it has.
+- A week's booked days are exactly the days of its accepted quotes.
+- Only a live quote can be accepted. A quote is live while it's unanswered and hasn't expired.
+- An expired quote adds nothing to a week's possible load.
+- A quote is suggested for chasing only if it's live, its week is thin and its whole job still fits.
+- A customer is listed for a warning exactly when their quote is live, and needs more days than its week has free.
+- No quote is ever deleted, and its history is never rewritten.
+
+## Other rules
+- A quote is good through its expiry date, in the company's time zone. It also expires when its week ends.
+- A late yes is logged by first giving the quote a new expiry date. A late no can be logged as it is.
+- A week whose crew days haven't been entered isn't the same as one with 0. Nothing can be booked in it, but it isn't called thin or overpromised, and nobody is chased or warned about it.
+- Crew days and quotes can be entered for this week and the 51 after it.
+- A booked job can be moved or resized only to where it fits. Canceling or reopening it frees its days.
