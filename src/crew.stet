@@ -3,7 +3,7 @@ import calls
 import calls { Edit }
 import fields
 import time
-import server/backend { Now, Staff, Tx, User }
+import server/backend { Now, Staff, Tx }
 import ../share/weeks
 import ../share/weeks { Week }
 import ./state { Capacity, CrewDays, State }
@@ -13,7 +13,7 @@ pub data CrewWeek { key week: Week, crew_days: CrewDays?, booked: Int }
 
 pub CrewWeek is fields.Fields
 
-export query list(_: User, db: State, now: Now) -> List<CrewWeek> {
+export query list(_: Staff, db: State, now: Now) -> List<CrewWeek> {
   weeks.upcoming(time.date(now)).map(week => {
     capacity = db.capacities.get(week)
     CrewWeek { week, crew_days: capacity?.crew_days, booked: capacity?.booked else 0 }

@@ -6,7 +6,7 @@ import ./main { play }
 
 test "a week's crew days are entered and kept" with scenarios, test_tabs {
   play(() => {
-    tab = signed_in("admin").open_tab("/")
+    tab = signed_in("owner").open_tab("/")
     tab.type("Crew days for Mar 8", "12")
     tab.click("Save Mar 8")
     tab.reload()
@@ -17,7 +17,7 @@ test "a week's crew days are entered and kept" with scenarios, test_tabs {
 test "a week that's over, or more than a year away, can't be planned" with scenarios {
   play(() => {
     week = weeks.after(march(1), each(-1, 52))
-    expect signed_in("admin").send(Server.crew.set(week, Edit.of(none, 5))) fails e
+    expect signed_in("owner").send(Server.crew.set(week, Edit.of(none, 5))) fails e
       and e.message == "Choose this week, or one in the year ahead."
   })
 }

@@ -30,16 +30,15 @@ pub const store_options: saved_state.Options = saved_state.Options {
   members: members.Options {
     token_transport: :cookie,
     names: :confirmed_emails,
-    // So that an admin who leaves can be removed by another. Any admin can then demote or disable
-    // the rest, so say that in your README.
-    top_role: Role.admin.rank(),
+    // So that an owner who leaves can be removed by another.
+    top_role: Role.owner.rank(),
   },
 }
 
 pub State is saved_state.Stored {
   keeps_members = true
   keeps_jobs = true
-  staff_role = Role.staff.rank()  // The lowest rank for an export that takes `Staff`.
+  staff_role = Role.owner.rank()  // The lowest rank for an export that takes `Staff`.
 
   // This runs after every change, whichever mutation, job or sign-up made it. If a rule is broken,
   // nothing is saved. To add a rule, copy one of these, and test it in state.tests.
@@ -49,16 +48,18 @@ pub State is saved_state.Stored {
 
     only_own_name = names.all_changes(before.names, (member_id, _, _) => member_id == tx.user_id)
     tx.guard_rule(
-      "only staff can set someone else's name",
-      only_own_name or tx.role >= Role.staff.rank(),
+      "only an owner can set someone else's name",
+      only_own_name or tx.role >= Role.owner.rank(),
     )
 
     same_crew_days = capacities.all_changes(before.capacities, (_, was, now) => {
       was?.crew_days == now?.crew_days
     })
 
-    kept_crew_days =
-      tx.keeps_rule("only staff can set crew days", same_crew_days or tx.role >= Role.staff.rank())
+    kept_crew_days = tx.keeps_rule(
+      "only an owner can set crew days",
+      same_crew_days or tx.role >= Role.owner.rank(),
+    )
     proved require kept_crew_days
   }
 }

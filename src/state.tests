@@ -11,14 +11,14 @@ fn is_allowed(user_id: Str, role: Int = 0, make_edit: fn(edit State)) -> Bool {
   tx.broken_rule is none  // It's an Error, whose text() is the rule's message, or else its name.
 }
 
-test "only staff can set someone else's name" {
+test "only an owner can set someone else's name" {
   expect is_allowed("ann", current => current.names.put("ann", "Ann"))
   expect not is_allowed("bo", current => current.names.put("ann", "Ann"))
-  expect is_allowed("bo", Role.staff.rank(), current => current.names.put("ann", "Ann"))
+  expect is_allowed("bo", Role.owner.rank(), current => current.names.put("ann", "Ann"))
 }
 
-test "only staff can set crew days" {
+test "only an owner can set crew days" {
   ten_days = Capacity { crew_days: 10, booked: 0 }
-  expect is_allowed("bo", Role.staff.rank(), db => db.capacities.put(march(8), ten_days))
+  expect is_allowed("bo", Role.owner.rank(), db => db.capacities.put(march(8), ten_days))
   expect not is_allowed("ann", db => db.capacities.put(march(8), ten_days))
 }

@@ -3,9 +3,9 @@ import editing { Draft }
 import locale
 import extra/data_table
 import ../../src/crew { CrewWeek }
-import ./layout { Layout }
+import ./layout { Shell }
 
-view CrewScreen() at "/" in Layout {
+view CrewScreen() at "/" in Shell {
   live crew_weeks = await Server.crew.list()
   live columns = [
     data_table.column("week", "Week", sortable: false),
@@ -16,7 +16,6 @@ view CrewScreen() at "/" in Layout {
 
   <title>"Crew days"</title>
   <h1>"Crew days"</h1>
-  <button on.click={Server.sign_out("/")}>"Sign out"</button>
   <data_table.Table table={@table} label="Crew days by week">
     view cell(row, field) {
       match field {
