@@ -4,6 +4,8 @@
 @palette { color: #1f5f8b; gray: warm }
 
 .columns { align-items: start }
+.field { display: grid; gap: 0.25rem; align-content: start }
+.settings { max-width: 36rem }
 
 .sign-in { width: 100%; max-width: 24rem; margin-inline: auto }
 main > .sign-in { margin-top: 8vh }

@@ -35,7 +35,11 @@ fn set_up_users(name: Str) -> Customer {
   Customer {
     people: [estimator],
     staff: [copy owner],
-    staff_only: ["/_calls/people/*", "/_calls/crew/*"],
+    staff_only: [
+      "/_calls/people/*",
+      "/_calls/crew/*",
+      "/_calls/office/* except /_calls/office/current",
+    ],
     refused: [(signed_out, "/_calls/account/me")],
     leavers: [(leaver, owner.new_call(Server.people.set_disabled(leaver_id, true)))],
   }

@@ -2,7 +2,6 @@
 import calls
 import calls { Edit }
 import fields
-import time
 import server/backend { Now, Staff, Tx }
 import ../share/weeks
 import ../share/weeks { Week }
@@ -14,7 +13,7 @@ pub data CrewWeek { key week: Week, crew_days: CrewDays?, booked: Int }
 pub CrewWeek is fields.Fields
 
 export query list(_: Staff, db: State, now: Now) -> List<CrewWeek> {
-  weeks.upcoming(time.date(now)).map(week => {
+  weeks.upcoming(db.today(now)).map(week => {
     capacity = db.capacities.get(week)
     CrewWeek { week, crew_days: capacity?.crew_days, booked: capacity?.booked else 0 }
   })
@@ -29,7 +28,7 @@ export mutation set(
 ) -> CrewDays? {
   crew_days = change.over(db.capacities.get(week)?.crew_days)
     else fail calls.invalid("Enter the crew days, or 0 if nobody is working.")
-  if not weeks.is_upcoming(week, time.date(tx.now)) {
+  if not weeks.is_upcoming(week, db.today(tx.now)) {
     fail calls.invalid("Choose this week, or one in the year ahead.")
   }
 

@@ -1,8 +1,11 @@
 // What the server saves, and the rules that it follows. Rows are held in memory, and each change is
 // synced to a log on disk before the reply is sent.
+import time { Date }
+import tzdata
 import server/members
 import server/saved_state
 import server/store
+import ../share/company { Settings }
 import ../share/weeks { Week }
 import ./roles { Role }
 
@@ -18,10 +21,17 @@ pub data Capacity { crew_days: CrewDays, booked: Int } where 0 <= booked <= crew
 pub type State {
   // By user id. Show these to others, and not email addresses.
   pub names: store.Table<Text, UserName> = store.Table(),
+  pub settings: Settings = Settings {},
   pub capacities: store.Table<Week, Capacity> = store.Table(),
 }
 
 pub State is store.Tables
+
+// The date where the company is.
+pub fn State.today(self, now: Moment) -> Date {
+  zone = tzdata.load(@settings.time_zone) else panic("only a known time zone is ever saved")
+  zone.to_local(now).date
+}
 
 pub const database = saved_state.Database<State>.new()
 
@@ -44,7 +54,7 @@ pub State is saved_state.Stored {
   // nothing is saved. To add a rule, copy one of these, and test it in state.tests.
   fn rules(before: State, after: State, edit tx: saved_state.Tx) {
     // A new table won't compile until it's listed here. Give it a rule, or write `name: _`.
-    State { names, capacities } = after
+    State { names, settings, capacities } = after
 
     only_own_name = names.all_changes(before.names, (member_id, _, _) => member_id == tx.user_id)
     tx.guard_rule(
@@ -56,10 +66,10 @@ pub State is saved_state.Stored {
       was?.crew_days == now?.crew_days
     })
 
-    kept_crew_days = tx.keeps_rule(
-      "only an owner can set crew days",
-      same_crew_days or tx.role >= Role.owner.rank(),
+    kept_owners_work = tx.keeps_rule(
+      "only an owner can set crew days or change the settings",
+      tx.role >= Role.owner.rank() or (same_crew_days and settings == before.settings),
     )
-    proved require kept_crew_days
+    proved require kept_owners_work
   }
 }

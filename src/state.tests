@@ -22,3 +22,8 @@ test "only an owner can set crew days" {
   expect is_allowed("bo", Role.owner.rank(), db => db.capacities.put(march(8), ten_days))
   expect not is_allowed("ann", db => db.capacities.put(march(8), ten_days))
 }
+
+test "only an owner can change the settings" {
+  expect is_allowed("bo", Role.owner.rank(), db => { db.settings.thin_below = 50 })
+  expect not is_allowed("ann", db => { db.settings.thin_below = 50 })
+}

@@ -2,11 +2,12 @@
 // import that file here.
 import calls { CallError }
 import site
-import ./layout { PlainLayout }
 import ./account_screen
 import ./crew_screen
+import ./layout { PlainLayout }
 import ./people_screen
 import ./reset_screens
+import ./settings_screen
 import ./sign_in { SignInForm }
 
 // The page's settings, which an ordinary app leaves as they are.

@@ -65,6 +65,7 @@ view AccountMenu(me: Me) {
       <menus.MenuLink href="/account">"Your account"</menus.MenuLink>
       if me.is_owner {
         <menus.MenuLink href="/people">"People"</menus.MenuLink>
+        <menus.MenuLink href="/settings">"Settings"</menus.MenuLink>
       }
       <menus.MenuItem on.click={Server.sign_out("/")}>"Sign out"</menus.MenuItem>
     </menus.Menu>
@@ -73,4 +74,9 @@ view AccountMenu(me: Me) {
 
 // An input and its label. If what's typed is refused, Stet puts the reason after the label, inside
 // the div.
-pub view Field(label: Str, ...input) {<div><label>{label} <input .../></label></div>}
+pub view Field(label: Str, hint: Str = "", ...input) {
+  <div class="field">
+    <label>{label} <input .../></label>
+    if not hint.is_empty() { <small class="muted">{hint}</small> }
+  </div>
+}
