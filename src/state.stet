@@ -1,11 +1,13 @@
-// What the server saves, and the rules that it follows. Rows are held in memory, and each change is
-// synced to a log on disk before the reply is sent.
+// What the server saves. rules.stet has the rules that every change has to pass.
+part rules
+
 import time { Date }
 import tzdata
 import server/members
 import server/saved_state
 import server/store
 import ../share/company { Settings }
+import ../share/terms { Standing, Status, Terms }
 import ../share/weeks { Week }
 import ./roles { Role }
 
@@ -18,11 +20,25 @@ pub type CrewDays = Int where 0 <= it <= 999, "Enter a whole number of days, fro
 // A week's crew days, and how many of them are taken.
 pub data Capacity { crew_days: CrewDays, booked: Int } where 0 <= booked <= crew_days
 
+// The part of a quote that the whole team may see. `revision` goes up whenever its terms or its
+// status change, so that an answer can't be logged from a screen that's out of date.
+pub data Quote { estimator_id: Text, terms: Terms, status: Status = :unanswered, revision: Int = 1 }
+  where not estimator_id.is_empty()
+
+pub fn Quote.standing(self, today: Date) -> Standing { @terms.standing(@status, today) }
+
+pub data QuoteIndexes { week: store.Index<Week> }
+
+pub QuoteIndexes is store.Indexes<Text, Quote> {
+  fn add_keys(edit self, _id: Text, quote: Quote) { @week.add(quote.terms.week) }
+}
+
 pub type State {
   // By user id. Show these to others, and not email addresses.
   pub names: store.Table<Text, UserName> = store.Table(),
   pub settings: Settings = Settings {},
   pub capacities: store.Table<Week, Capacity> = store.Table(),
+  pub quotes: store.Table<Text, Quote, store.InMemory, QuoteIndexes> = store.Table(),
 }
 
 pub State is store.Tables
@@ -43,33 +59,4 @@ pub const store_options: saved_state.Options = saved_state.Options {
     // So that an owner who leaves can be removed by another.
     top_role: Role.owner.rank(),
   },
-}
-
-pub State is saved_state.Stored {
-  keeps_members = true
-  keeps_jobs = true
-  staff_role = Role.owner.rank()  // The lowest rank for an export that takes `Staff`.
-
-  // This runs after every change, whichever mutation, job or sign-up made it. If a rule is broken,
-  // nothing is saved. To add a rule, copy one of these, and test it in state.tests.
-  fn rules(before: State, after: State, edit tx: saved_state.Tx) {
-    // A new table won't compile until it's listed here. Give it a rule, or write `name: _`.
-    State { names, settings, capacities } = after
-
-    only_own_name = names.all_changes(before.names, (member_id, _, _) => member_id == tx.user_id)
-    tx.guard_rule(
-      "only an owner can set someone else's name",
-      only_own_name or tx.role >= Role.owner.rank(),
-    )
-
-    same_crew_days = capacities.all_changes(before.capacities, (_, was, now) => {
-      was?.crew_days == now?.crew_days
-    })
-
-    kept_owners_work = tx.keeps_rule(
-      "only an owner can set crew days or change the settings",
-      tx.role >= Role.owner.rank() or (same_crew_days and settings == before.settings),
-    )
-    proved require kept_owners_work
-  }
 }

@@ -1,29 +1,64 @@
-// These tests break each rule in `State.rules` on purpose. The mutations never do, so nothing else
-// would notice if a rule were weakened or removed. The same works for a rule that you add.
+// These tests break each rule in rules.stet on purpose. The mutations never do, so nothing else
+// would notice if a rule were weakened or removed.
+import ../share/terms { offer }
 import ../share/weeks { march }
+import ./booking
 
-// Returns whether the rules let `user_id` make this edit.
-fn is_allowed(user_id: Str, role: Int = 0, make_edit: fn(edit State)) -> Bool {
-  before = State {}
-  var after = copy before, tx = saved_state.fake_tx(user_id, Moment.epoch(), role)
+fn anns_quote(status: Status = :unanswered) -> Quote {
+  Quote { estimator_id: "ann", terms: offer("Abbot", 6, week: 15, expires: 12), status }
+}
+
+// Returns the rule that this edit breaks, or "". It starts from a week of ten crew days, for which
+// Ann has one quote. Olga is the owner.
+fn broken_by(user_id: Str, day: Int = 1, make_edit: fn(edit State)) -> Text {
+  var before = State {}
+  before.capacities.put(march(15), Capacity { crew_days: 10, booked: 0 })
+  before.quotes.put("1", anns_quote())
+  role: Role = if user_id == "olga" { :owner } else { :estimator }
+  var after = copy before, tx = saved_state.fake_tx(user_id, march(day).start_of_day(), role.rank())
   make_edit(edit after)
   saved_state.run_rules(before, after, edit tx)
-  tx.broken_rule is none  // It's an Error, whose text() is the rule's message, or else its name.
+  if tx.broken_rule is some(rule) { "{rule.text()}" } else { "" }
+}
+
+fn accept(edit db: State) {
+  booking.save(edit db, "1", anns_quote(:accepted)) catch _ { panic("it fits") }
 }
 
 test "only an owner can set someone else's name" {
-  expect is_allowed("ann", current => current.names.put("ann", "Ann"))
-  expect not is_allowed("bo", current => current.names.put("ann", "Ann"))
-  expect is_allowed("bo", Role.owner.rank(), current => current.names.put("ann", "Ann"))
+  expect broken_by(each("ann", "olga"), db => db.names.put("ann", "Ann")) == ""
+  expect broken_by("bo", db => db.names.put("ann", "Ann")).contains("someone else's name")
 }
 
-test "only an owner can set crew days" {
-  ten_days = Capacity { crew_days: 10, booked: 0 }
-  expect is_allowed("bo", Role.owner.rank(), db => db.capacities.put(march(8), ten_days))
-  expect not is_allowed("ann", db => db.capacities.put(march(8), ten_days))
+test "only an owner can set crew days or change the settings" {
+  more_days = Capacity { crew_days: 12, booked: 0 }
+  expect broken_by("olga", db => db.capacities.put(march(15), more_days)) == ""
+  expect broken_by("ann", db => db.capacities.put(march(each(8, 15)), more_days))
+    .contains("only an owner")
+  expect broken_by("olga", db => { db.settings.thin_below = 50 }) == ""
+  expect broken_by("ann", db => { db.settings.thin_below = 50 }).contains("only an owner")
 }
 
-test "only an owner can change the settings" {
-  expect is_allowed("bo", Role.owner.rank(), db => { db.settings.thin_below = 50 })
-  expect not is_allowed("ann", db => { db.settings.thin_below = 50 })
+test "only its estimator or an owner can change a quote" {
+  declined = anns_quote(:declined)
+  expect broken_by(each("ann", "olga"), db => db.quotes.put("1", declined)) == ""
+  expect broken_by("bo", db => db.quotes.put(each("1", "2"), declined)).contains("its estimator")
+
+  bos = Quote { ..anns_quote(), estimator_id: "bo" }
+  expect broken_by(each("ann", "bo"), db => db.quotes.put("1", bos)).contains("its estimator")
+}
+
+test "only a live quote can be accepted" {
+  expect broken_by("ann", day: 12, accept) == ""
+  expect broken_by("olga", day: 13, accept).contains("only a live quote")
+}
+
+test "no quote is ever deleted" {
+  expect broken_by("olga", db => db.quotes.remove("1")).contains("ever deleted")
+}
+
+test "a week's booked days are those of its accepted quotes" {
+  expect broken_by("olga", db => db.quotes.put("1", anns_quote(:accepted))).contains("booked days")
+  one_booked = Capacity { crew_days: 10, booked: 1 }
+  expect broken_by("olga", db => db.capacities.put(march(15), one_booked)).contains("booked days")
 }

@@ -1,0 +1,44 @@
+import ../share/terms { offer }
+import ../share/weeks { march }
+
+fn two_weeks_of_ten_days() -> State {
+  var db = State {}
+  for day in [15, 22] {
+    db.capacities.put(march(day), Capacity { crew_days: 10, booked: 0 })
+  }
+
+  db
+}
+
+fn accepted(days: Int, week: Int = 15) -> Quote {
+  Quote { estimator_id: "ann", terms: offer("Abbot", days, week: week), status: :accepted }
+}
+
+fn booked(db: State) -> List<Int> { db.capacities.all().values().map(week => week.booked) }
+
+test "a job can take a week's last day, but not one more" {
+  var db = two_weeks_of_ten_days()
+  save(edit db, "first", accepted(6))
+  expect save(edit db, "second", accepted(5)) fails e
+    and e.message
+      == "This job needs 5 crew days, and that week has 4 free. Offer them another week."
+  save(edit db, "second", accepted(4))
+  expect booked(db) == [10, 0]
+}
+
+test "a job's days follow it when it's resized, moved or canceled" {
+  var db = two_weeks_of_ten_days()
+  save(edit db, "job", accepted(8))
+  save(edit db, "job", accepted(10))
+  expect booked(db) == [10, 0]
+  save(edit db, "job", accepted(7, week: 22))
+  expect booked(db) == [0, 7]
+  save(edit db, "job", Quote { ..accepted(7, week: 22), status: :canceled })
+  expect booked(db) == [0, 0]
+}
+
+test "nothing is booked in a week that hasn't been planned" {
+  var db = two_weeks_of_ten_days()
+  expect save(edit db, "job", accepted(1, week: 29)) fails e
+    and e.message.starts_with("That week has no crew days yet.")
+}

@@ -1,0 +1,66 @@
+// The rules that every change to the saved data has to pass. Each is proved for every mutation,
+// including any that's added later, and is also checked as the change is saved.
+part of state
+
+pub State is saved_state.Stored {
+  keeps_members = true
+  keeps_jobs = true
+  staff_role = Role.owner.rank()  // The lowest rank for an export that takes `Staff`.
+
+  fn rules(before: State, after: State, edit tx: saved_state.Tx) {
+    // A new table won't compile until it's listed here.
+    State { names, settings, capacities, quotes } = after
+    is_owner = tx.role >= Role.owner.rank()
+
+    only_own_name = names.all_changes(before.names, (member_id, _, _) => member_id == tx.user_id)
+    kept_names =
+      tx.keeps_rule("only an owner can set someone else's name", is_owner or only_own_name)
+    proved require kept_names
+
+    same_crew_days = capacities.all_changes(before.capacities, (_, was, now) => {
+      was?.crew_days == now?.crew_days
+    })
+
+    kept_owners_work = tx.keeps_rule(
+      "only an owner can set crew days or change the settings",
+      is_owner or (same_crew_days and settings == before.settings),
+    )
+    proved require kept_owners_work
+
+    only_own_quotes = quotes.all_old_rows(before.quotes, quote => quote.estimator_id == tx.user_id)
+      and quotes.all_new_values(before.quotes, quote => quote.estimator_id, id => id == tx.user_id)
+    kept_own_quotes = tx.keeps_rule(
+      "only its estimator or an owner can change a quote",
+      is_owner or only_own_quotes,
+    )
+    proved require kept_own_quotes
+
+    accepted_in_time = quotes.all_changes(before.quotes, (_, was, now) => {
+      now?.status != :accepted
+        or (was is some(quote) and quote.standing(before.today(tx.now)) is :live | :booked)
+    })
+
+    kept_expiry = tx.keeps_rule("only a live quote can be accepted", accepted_in_time)
+    proved require kept_expiry
+
+    none_deleted = quotes.all_changes(before.quotes, (_, _, now) => now is not none)
+    kept_quotes = tx.keeps_rule("no quote is ever deleted", none_deleted)
+    proved require kept_quotes
+  }
+
+  // Capacity's `where` keeps `booked` within the crew days. Together with this, that means that no
+  // two accepted quotes ever share a day.
+  fn invariants(before: State, after: State, edit checks: saved_state.Checks) {
+    booked_adds_up = after.quotes.totals_match(
+      before.quotes,
+      key: quote => quote.terms.week,
+      amount: quote => if quote.status is :accepted { quote.terms.days } else { 0 },
+      totals: after.capacities,
+      totals_before: before.capacities,
+      total: capacity => capacity.booked,
+    )
+    kept_totals =
+      checks.keeps_rule("a week's booked days are those of its accepted quotes", booked_adds_up)
+    proved require kept_totals
+  }
+}
