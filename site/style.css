@@ -5,6 +5,8 @@
 
 .columns { align-items: start }
 .field { display: grid; gap: 0.25rem; align-content: start }
+.field-row { display: grid; grid-template-columns: repeat(auto-fit, minmax(9rem, 1fr)); gap: 1rem }
+.subline { display: block; font-weight: 400 }
 .settings { max-width: 36rem }
 
 .sign-in { width: 100%; max-width: 24rem; margin-inline: auto }

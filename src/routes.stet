@@ -6,6 +6,8 @@ import ./account_mail
 import ./crew
 import ./office
 import ./people
+import ./quote_list
+import ./quotes
 import ./reset
 import ./state { database }
 
@@ -22,6 +24,8 @@ pub fn add(edit router: backend.Router) {
   crew.add_routes(edit router)
   office.add_routes(edit router)
   people.add_routes(edit router)
+  quote_list.add_routes(edit router)
+  quotes.add_routes(edit router)
   reset.add_routes(edit router)
   backend.add_sign_out(edit router, database)
   router.background(() => account_mail.send_links(database))

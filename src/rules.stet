@@ -9,7 +9,7 @@ pub State is saved_state.Stored {
 
   fn rules(before: State, after: State, edit tx: saved_state.Tx) {
     // A new table won't compile until it's listed here.
-    State { names, settings, capacities, quotes } = after
+    State { names, settings, capacities, quotes, details } = after
     is_owner = tx.role >= Role.owner.rank()
 
     only_own_name = names.all_changes(before.names, (member_id, _, _) => member_id == tx.user_id)
@@ -29,6 +29,10 @@ pub State is saved_state.Stored {
 
     only_own_quotes = quotes.all_old_rows(before.quotes, quote => quote.estimator_id == tx.user_id)
       and quotes.all_new_values(before.quotes, quote => quote.estimator_id, id => id == tx.user_id)
+      and details.all_changes(
+        before.details,
+        (id, _, _) => quotes.get(id)?.estimator_id == tx.user_id,
+      )
     kept_own_quotes = tx.keeps_rule(
       "only its estimator or an owner can change a quote",
       is_owner or only_own_quotes,
@@ -42,6 +46,11 @@ pub State is saved_state.Stored {
 
     kept_expiry = tx.keeps_rule("only a live quote can be accepted", accepted_in_time)
     proved require kept_expiry
+
+    // access.stet goes by a private row's owner to decide who may see it.
+    filed_right = details.all_changes(before.details, (id, _, now) => now?.owner == id)
+    kept_filing = tx.keeps_rule("what's private stays with its own quote", filed_right)
+    proved require kept_filing
 
     none_deleted = quotes.all_changes(before.quotes, (_, _, now) => now is not none)
     kept_quotes = tx.keeps_rule("no quote is ever deleted", none_deleted)

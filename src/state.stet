@@ -4,9 +4,11 @@ part rules
 import time { Date }
 import tzdata
 import server/members
+import server/private_rows { Private }
 import server/saved_state
 import server/store
 import ../share/company { Settings }
+import ../share/details { Details }
 import ../share/terms { Standing, Status, Terms }
 import ../share/weeks { Week }
 import ./roles { Role }
@@ -39,6 +41,7 @@ pub type State {
   pub settings: Settings = Settings {},
   pub capacities: store.Table<Week, Capacity> = store.Table(),
   pub quotes: store.Table<Text, Quote, store.InMemory, QuoteIndexes> = store.Table(),
+  pub details: store.Table<Text, Private<Details>> = store.Table(),  // by quote id
 }
 
 pub State is store.Tables

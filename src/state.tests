@@ -62,3 +62,11 @@ test "a week's booked days are those of its accepted quotes" {
   one_booked = Capacity { crew_days: 10, booked: 1 }
   expect broken_by("olga", db => db.capacities.put(march(15), one_booked)).contains("booked days")
 }
+
+test "a quote's details are changed only by those who work on it, and stay with it" {
+  expect broken_by("ann", db => db.details.put("1", Private("1", Details {}))) == ""
+  expect broken_by("bo", db => db.details.put("1", Private("1", Details {})))
+    .contains("its estimator")
+  expect broken_by("ann", db => db.details.put("1", Private("2", Details {})))
+    .contains("its own quote")
+}

@@ -6,6 +6,8 @@ import ./account_screen
 import ./crew_screen
 import ./layout { PlainLayout }
 import ./people_screen
+import ./quote_form
+import ./quotes_screen
 import ./reset_screens
 import ./settings_screen
 import ./sign_in { SignInForm }

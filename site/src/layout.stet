@@ -35,6 +35,7 @@ pub view Shell(children: view()) in Layout {
     <header>
       <a class="brand" href="/"><Icon name={icons.paint_roller}/>"If Everyone Says Yes"</a>
       <nav>
+        <NavLink section="quotes"><Icon name={icons.file_text}/>"Quotes"</NavLink>
         if @me.is_owner {
           <NavLink section=""><Icon name={icons.calendar_days}/>"Crew days"</NavLink>
         }

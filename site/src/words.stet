@@ -1,0 +1,17 @@
+// How the screens write days, dates and prices.
+import locale
+import time { Date }
+import ../../share/weeks
+import ../../share/weeks { Week }
+import ../../src/quote_list { ListedQuote }
+
+pub fn days(count: Int) -> Text { count.with_noun("day", "days") }
+
+pub fn day(date: Date) -> Text { locale.date(date, :month_and_day) }
+
+pub fn week_span(week: Week) -> Text { "{day(week)} – {day(weeks.last_day(week))}" }
+
+// This is none if there's no price, or it isn't the reader's to see.
+pub fn price(quote: ListedQuote, currency: Str) -> Text? {
+  locale.money(try quote.details?.price, currency)
+}

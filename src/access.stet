@@ -1,0 +1,52 @@
+// Who may see and change quotes. Queries and mutations get their rows from these functions, and
+// don't test the user themselves. What's only for owners takes `Staff` instead.
+import calls
+import server/backend { User }
+import server/private_rows
+import server/private_rows { Private }
+import ../share/details { Details }
+import ./roles { Role }
+import ./state { Quote, State }
+
+pub fn may_work_on(user: User, saved: Quote) -> Bool {
+  user.role >= Role.owner.rank() or saved.estimator_id == user.id
+}
+
+// ## What the whole team may see
+
+pub fn quote(db: State, _user: User, id: Str) -> Quote {
+  db.quotes.get(id) else fail calls.not_found("There's no such quote.")
+}
+
+// Every quote and its id, newest first.
+pub fn all_quotes(db: State, _user: User) -> List<(Text, Quote)> {
+  db.quotes.all().reversed().to_list()
+}
+
+// ## What's only for a quote's estimator and the owners
+
+pub fn quote_to_change(db: State, user: User, id: Str) -> Quote {
+  saved = quote(db, user, id)
+  if not may_work_on(user, saved) {
+    fail calls.forbidden("Only this quote's estimator or an owner can do that.")
+  }
+
+  saved
+}
+
+pub fn details_of(db: State, user: User, id: Str) -> Details? {
+  stored = try db.details.get(id)
+  copy try look_inside(db, user, stored)
+}
+
+// A private row belongs to a quote, and so follows it when it's handed to someone else.
+pub fn look_inside<T>(db: State, user: User, stored: Private<T>) -> read T? {
+  from stored
+
+  claim (result is not none)
+    == (db.quotes.row(stored.owner) is some(saved)
+      and (saved.estimator_id == user.id or user.role >= Role.owner.rank()))
+
+  if not may_work_on(user, try db.quotes.get(stored.owner)) { return none }
+  stored.read(private_rows.read_as(stored.owner))
+}

@@ -1,0 +1,77 @@
+// The list of every quote, a page at a time.
+import fields
+import text_search
+import time { Date }
+import extra/data_table
+import extra/data_table { Query }
+import extra/text_order
+import server/backend { Now, User }
+import ../share/details { Details }
+import ../share/terms { Standing, Terms }
+import ./access
+import ./account
+import ./state { Quote, State }
+
+// A quote as one user sees it. `details` is none if it isn't theirs to work on.
+pub data ListedQuote {
+  key id: Text,
+  revision: Int,
+  terms: Terms,
+  standing: Standing,
+  estimator: Text,
+  is_mine: Bool,
+  details: Details?,
+}
+
+pub ListedQuote is fields.Fields
+
+pub fn listed(db: State, user: User, today: Date, id: Str, quote: Quote) -> ListedQuote {
+  ListedQuote {
+    id,
+    revision: quote.revision,
+    terms: quote.terms,
+    standing: quote.standing(today),
+    estimator: account.name_of(db, quote.estimator_id),
+    is_mine: quote.estimator_id == user.id,
+    details: access.details_of(db, user, id),
+  }
+}
+
+export query page(
+  user: User,
+  db: State,
+  now: Now,
+  query: Query,
+) -> data_table.ServerPage<ListedQuote> {
+  today = db.today(now)
+  var found = access.all_quotes(db, user).map(((id, quote)) => listed(db, user, today, id, quote))
+  keep_matches(edit found, query)
+  sort(edit found, query)
+  query.page_of(found)
+}
+
+fn keep_matches(edit found: List<ListedQuote>, query: Query) {
+  (words, standings) = (query.search_words(), query.filter_values("standing"))
+  found.retain(quote => standings.is_empty() or standings.has(quote.standing.name))
+  found.retain(quote => {
+    text = "{quote.terms.customer} {quote.terms.job} {quote.estimator}"
+    words.all(word => text_search.contains(text, word))
+  })
+}
+
+// With no column chosen, the newest stay first.
+fn sort(edit found: List<ListedQuote>, query: Query) {
+  order = query.order("")
+  match order.field {
+    "customer" => text_order.sort_by(edit found, quote => quote.terms.customer)
+    "estimator" => text_order.sort_by(edit found, quote => quote.estimator)
+    "week" => found.sort_by(quote => quote.terms.week)
+    "days" => found.sort_by(quote => quote.terms.days)
+    "expires" => found.sort_by(quote => quote.terms.deadline())
+    "price" => found.sort_by(quote => quote.details?.price?.units else -1)
+    "standing" => found.sort_by(quote => Int(quote.standing))
+    else => {}
+  }
+
+  if order.is_descending { found.reverse() }
+}

@@ -1,0 +1,39 @@
+import test_tabs { css, role }
+import server/scenarios { wait }
+import ../share/terms { offer }
+import ./main { play }
+import ./team { Team, new_team, record }
+
+with scenarios
+
+fn three_quotes() -> Team {
+  team = new_team()
+  _ = record(team.ann, offer("Abbot", 9, expires: 1), Details { price: 900.00 })
+  _ = record(team.bo, offer("Costa", 10), Details { price: 250.00 })
+  _ = record(team.ann, offer("Baker", 2))
+  team
+}
+
+test "quotes come newest first, and can be sorted, searched and filtered" with test_tabs {
+  play(() => {
+    ann = three_quotes().ann
+    wait(24h)
+    (tab, customers) = (ann.open_tab("/quotes"), css("tbody .row-link"))
+    expect tab.texts(customers) == ["Baker", "Costa", "Abbot"]
+    tab.click(role(:button, "Days"))
+    expect tab.texts(customers) == ["Baker", "Abbot", "Costa"]
+    tab.visit("/quotes?search=COST")
+    expect tab.texts(customers) == ["Costa"]
+    tab.visit("/quotes?filter={Query {}.with_filter_value("standing", "expired").filter}")
+    expect tab.texts(customers) == ["Abbot"]
+  })
+}
+
+test "an estimator sees only their own prices, and the owner sees them all" with test_tabs {
+  play(() => {
+    team = three_quotes()
+    (anns, owners) = (team.ann.open_tab("/quotes"), team.owner.open_tab("/quotes"))
+    expect anns.is_visible("$900.00") and not anns.is_visible("$250.00")
+    expect owners.is_visible("$900.00") and owners.is_visible("$250.00")
+  })
+}

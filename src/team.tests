@@ -1,0 +1,36 @@
+// The company that the scenes play in. Weeks and dates are given as days of March 2027.
+import calls { Edit }
+import extra/data_table { Query }
+import server/scenarios { TestClient }
+import ../share/details { Details }
+import ../share/terms { Terms }
+import ../share/weeks { march }
+import ./account { signed_in }
+import ./crew
+import ./people { invited }
+import ./quote_list { ListedQuote }
+import ./quotes { Entry }
+
+// Ann and Bo are estimators.
+pub data Team { owner: TestClient, ann: TestClient, bo: TestClient }
+
+// The weeks of March 15 and 22 have ten crew days each, and no other is planned.
+pub fn new_team() -> Team {
+  owner = signed_in("owner")
+  for week in [15, 22] { set_crew_days(owner, week, 10) }
+  Team { owner, ann: invited("ann").0, bo: invited("bo").0 }
+}
+
+pub fn set_crew_days(owner: TestClient, week: Int, crew_days: Int) {
+  was = owner.send(Server.crew.list()).first_where(it => it.week == march(week))?.crew_days
+  _ = owner.send(Server.crew.set(march(week), Edit.of(was, crew_days)))
+}
+
+// Records a quote, and returns its id.
+pub fn record(estimator: TestClient, terms: Terms, details: Details = Details {}) -> Text {
+  estimator.send(Server.quotes.add(Entry { terms, details }))
+}
+
+pub fn all_quotes(user: TestClient) -> List<ListedQuote> {
+  user.send(Server.quote_list.page(Query {})).rows
+}
