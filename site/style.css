@@ -17,3 +17,10 @@ main > .sign-in { margin-top: 8vh }
 .sign-in-again[open] { display: grid; gap: 1rem }
 .sign-in-again > .row { order: -1 }
 .sign-in-again::backdrop { background: var(--background) }
+
+.note { white-space: pre-line; overflow-wrap: anywhere }
+.history .note { margin-block: 0.25rem; padding-inline-start: 0.75rem; border-inline-start: 2px solid var(--border) }
+.facts { display: grid; grid-template-columns: 1fr; gap: 0.75rem }
+.facts > div { display: grid; grid-template-columns: 7rem minmax(0, 1fr); gap: 0.5rem; overflow-wrap: anywhere }
+.facts dt { color: var(--muted-foreground); font-weight: 400 }
+.facts dd { margin: 0 }

@@ -6,7 +6,7 @@ import server/private_rows
 import server/private_rows { Private }
 import ../share/details { Details }
 import ./roles { Role }
-import ./state { Quote, State }
+import ./state { Event, Quote, State }
 
 pub fn may_work_on(user: User, saved: Quote) -> Bool {
   user.role >= Role.owner.rank() or saved.estimator_id == user.id
@@ -37,6 +37,15 @@ pub fn quote_to_change(db: State, user: User, id: Str) -> Quote {
 pub fn details_of(db: State, user: User, id: Str) -> Details? {
   stored = try db.details.get(id)
   copy try look_inside(db, user, stored)
+}
+
+// The newest comes first.
+pub fn history_of(db: State, user: User, id: Str) -> List<Event> {
+  db.history.all()
+    .under(id)
+    .reversed()
+    .values()
+    .filter_map(stored => some(copy try look_inside(db, user, stored)))
 }
 
 // A private row belongs to a quote, and so follows it when it's handed to someone else.

@@ -9,9 +9,7 @@ import ./people { invited }
 // or use what's only for owners. What the team is meant to share is listed.
 test "each route keeps users apart" with scenarios {
   set_time_limit(5m)
-  access_test.run(play, set_up_users, [
-    :shared("/_calls/reset/*"), :shared("/_calls/quote_list/page"),
-  ])
+  access_test.run(play, set_up_users, [:shared("/_calls/reset/*"), :shared("/_calls/quote_list/*")])
 }
 
 // The test above lets a `:shared` route send anything. This one plays a scene twice, changing only

@@ -1,4 +1,4 @@
-// The list of every quote, a page at a time.
+// Reading quotes, one by one or a page at a time.
 import fields
 import text_search
 import time { Date }
@@ -35,6 +35,10 @@ pub fn listed(db: State, user: User, today: Date, id: Str, quote: Quote) -> List
     is_mine: quote.estimator_id == user.id,
     details: access.details_of(db, user, id),
   }
+}
+
+export query one(user: User, db: State, now: Now, id: Text) -> ListedQuote {
+  listed(db, user, db.today(now), id, access.quote(db, user, id))
 }
 
 export query page(

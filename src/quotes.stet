@@ -7,6 +7,7 @@ import ../share/details { Details }
 import ../share/terms { Terms }
 import ../share/weeks
 import ./booking
+import ./history
 import ./state { Quote, State }
 
 // All that's typed into the form for a quote.
@@ -22,6 +23,7 @@ export mutation add(user: User, edit db: State, edit tx: Tx, entry: Entry) -> Te
   id = tx.new_id()
   booking.save(edit db, id, Quote { estimator_id: user.id, terms: entry.terms })
   db.details.insert(id, Private(id, entry.details))
+  history.add(edit db, edit tx, id, :recorded(entry.terms))
   id
 }
 

@@ -3,7 +3,9 @@ import server/backend
 import server/http
 import ./account
 import ./account_mail
+import ./answers
 import ./crew
+import ./history
 import ./office
 import ./people
 import ./quote_list
@@ -21,7 +23,9 @@ pub fn config() -> http.Config {
 // A file's add_routes serves its queries and mutations.
 pub fn add(edit router: backend.Router) {
   account.add_routes(edit router)
+  answers.add_routes(edit router)
   crew.add_routes(edit router)
+  history.add_routes(edit router)
   office.add_routes(edit router)
   people.add_routes(edit router)
   quote_list.add_routes(edit router)

@@ -9,7 +9,7 @@ pub State is saved_state.Stored {
 
   fn rules(before: State, after: State, edit tx: saved_state.Tx) {
     // A new table won't compile until it's listed here.
-    State { names, settings, capacities, quotes, details } = after
+    State { names, settings, capacities, quotes, details, history } = after
     is_owner = tx.role >= Role.owner.rank()
 
     only_own_name = names.all_changes(before.names, (member_id, _, _) => member_id == tx.user_id)
@@ -33,6 +33,10 @@ pub State is saved_state.Stored {
         before.details,
         (id, _, _) => quotes.get(id)?.estimator_id == tx.user_id,
       )
+      and history.all_changes(
+        before.history,
+        (key, _, _) => quotes.get(key.0)?.estimator_id == tx.user_id,
+      )
     kept_own_quotes = tx.keeps_rule(
       "only its estimator or an owner can change a quote",
       is_owner or only_own_quotes,
@@ -49,12 +53,17 @@ pub State is saved_state.Stored {
 
     // access.stet goes by a private row's owner to decide who may see it.
     filed_right = details.all_changes(before.details, (id, _, now) => now?.owner == id)
+      and history.all_changes(before.history, (key, _, now) => now?.owner == key.0)
     kept_filing = tx.keeps_rule("what's private stays with its own quote", filed_right)
     proved require kept_filing
 
     none_deleted = quotes.all_changes(before.quotes, (_, _, now) => now is not none)
     kept_quotes = tx.keeps_rule("no quote is ever deleted", none_deleted)
     proved require kept_quotes
+
+    history_is_fixed = history.all_old_rows(before.history, _ => false)
+    kept_history = tx.keeps_rule("history is never rewritten", history_is_fixed)
+    proved require kept_history
   }
 
   // Capacity's `where` keeps `booked` within the crew days. Together with this, that means that no

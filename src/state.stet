@@ -8,7 +8,8 @@ import server/private_rows { Private }
 import server/saved_state
 import server/store
 import ../share/company { Settings }
-import ../share/details { Details }
+import ../share/details { Details, Note }
+import ../share/happenings { Happening }
 import ../share/terms { Standing, Status, Terms }
 import ../share/weeks { Week }
 import ./roles { Role }
@@ -35,6 +36,8 @@ pub QuoteIndexes is store.Indexes<Text, Quote> {
   fn add_keys(edit self, _id: Text, quote: Quote) { @week.add(quote.terms.week) }
 }
 
+pub data Event { at: Moment, author_id: Text, what: Happening, note: Note }
+
 pub type State {
   // By user id. Show these to others, and not email addresses.
   pub names: store.Table<Text, UserName> = store.Table(),
@@ -42,6 +45,8 @@ pub type State {
   pub capacities: store.Table<Week, Capacity> = store.Table(),
   pub quotes: store.Table<Text, Quote, store.InMemory, QuoteIndexes> = store.Table(),
   pub details: store.Table<Text, Private<Details>> = store.Table(),  // by quote id
+  // By the quote's id, and then in the order that they happened.
+  pub history: store.Table<(Text, Text), Private<Event>> = store.Table(),
 }
 
 pub State is store.Tables

@@ -8,12 +8,22 @@ fn anns_quote(status: Status = :unanswered) -> Quote {
   Quote { estimator_id: "ann", terms: offer("Abbot", 6, week: 15, expires: 12), status }
 }
 
+fn event(quote_id: Str, note: Note) -> Private<Event> {
+  Private(quote_id, Event {
+    at: Moment.epoch(),
+    author_id: "ann",
+    what: :answered(:declined),
+    note,
+  })
+}
+
 // Returns the rule that this edit breaks, or "". It starts from a week of ten crew days, for which
 // Ann has one quote. Olga is the owner.
 fn broken_by(user_id: Str, day: Int = 1, make_edit: fn(edit State)) -> Text {
   var before = State {}
   before.capacities.put(march(15), Capacity { crew_days: 10, booked: 0 })
   before.quotes.put("1", anns_quote())
+  before.history.put(("1", "first"), event("1", "Left a message"))
   role: Role = if user_id == "olga" { :owner } else { :estimator }
   var after = copy before, tx = saved_state.fake_tx(user_id, march(day).start_of_day(), role.rank())
   make_edit(edit after)
@@ -69,4 +79,14 @@ test "a quote's details are changed only by those who work on it, and stay with 
     .contains("its estimator")
   expect broken_by("ann", db => db.details.put("1", Private("2", Details {})))
     .contains("its own quote")
+}
+
+test "history is added to only by those who work on its quote, and is never rewritten" {
+  expect broken_by("ann", db => db.history.put(("1", "second"), event("1", ""))) == ""
+  expect broken_by("bo", db => db.history.put(("1", "second"), event("1", "")))
+    .contains("its estimator")
+  expect broken_by("ann", db => db.history.put(("1", "second"), event("2", "")))
+    .contains("its own quote")
+  expect broken_by("olga", db => db.history.put(("1", "first"), event("1", "")))
+    .contains("never rewritten")
 }

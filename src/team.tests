@@ -1,11 +1,12 @@
 // The company that the scenes play in. Weeks and dates are given as days of March 2027.
-import calls { Edit }
+import calls { Edit, ExportCall, Seen }
 import extra/data_table { Query }
 import server/scenarios { TestClient }
 import ../share/details { Details }
-import ../share/terms { Terms }
+import ../share/terms { Status, Terms }
 import ../share/weeks { march }
 import ./account { signed_in }
+import ./answers { Version }
 import ./crew
 import ./people { invited }
 import ./quote_list { ListedQuote }
@@ -33,4 +34,17 @@ pub fn record(estimator: TestClient, terms: Terms, details: Details = Details {}
 
 pub fn all_quotes(user: TestClient) -> List<ListedQuote> {
   user.send(Server.quote_list.page(Query {})).rows
+}
+
+// The call that would log this answer, from a screen that's up to date now.
+pub fn answering(user: TestClient, id: Str, status: Status) -> ExportCall<()> {
+  Server.answers.log(seen_now(user, id), status)
+}
+
+pub fn seen_now(user: TestClient, id: Str) -> Seen<Version> {
+  Seen.of(Version { id, revision: user.send(Server.quote_list.one(id)).revision })
+}
+
+pub fn booked_in(team: Team, week: Int) -> Int? {
+  team.owner.send(Server.crew.list()).first_where(it => it.week == march(week))?.booked
 }

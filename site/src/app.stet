@@ -7,6 +7,7 @@ import ./crew_screen
 import ./layout { PlainLayout }
 import ./people_screen
 import ./quote_form
+import ./quote_screen
 import ./quotes_screen
 import ./reset_screens
 import ./settings_screen

@@ -24,8 +24,8 @@ view NewQuoteScreen(week: Week? = none) at "/quotes/new" in Shell {
     edits={edit @draft}
     key={1}
     on.submit={
-      _ = await Server.quotes.add(form)
-      router.push("/quotes")
+      id = await Server.quotes.add(form)
+      router.push("/quotes/{id}")
     }
   >
     <QuoteFields entry={edit @draft} current={@current}/>

@@ -1,0 +1,71 @@
+// Where a quote stands, and the buttons that log its answer.
+import calls
+import icons { Icon }
+import locale
+import widgets/dialog
+import ../../share/terms { Status }
+import ../../src/answers { Version }
+import ../../src/quote_list { ListedQuote }
+import ./words
+
+pub view AnswerPanel(quote: ListedQuote) {
+  <div class="card stack answer">
+    <h2>"Their answer"</h2>
+    <p class="standing">{summary(quote)}</p>
+    if quote.details is none {
+      <p class="muted">"Only {quote.estimator} or an owner can change this quote."</p>
+    } else {
+      <AnswerButtons quote={quote}/>
+    }
+  </div>
+}
+
+fn summary(quote: ListedQuote) -> Text {
+  deadline = locale.date(quote.terms.deadline())
+  match quote.standing {
+    :live => "No answer yet. They have until the end of {deadline}."
+    :expired => "No answer came by {deadline}, so this no longer counts toward its week."
+    :booked => "They said yes, which booked {words.days(quote.terms.days)}."
+    :declined => "They said no."
+    :canceled => "This was canceled, and holds no crew days."
+  }
+}
+
+view AnswerButtons(quote: ListedQuote) {
+  live decision = calls.deciding_on(Version { id: quote.id, revision: quote.revision })
+
+  fn answer(status: Status) { await Server.answers.log(@decision.seen, status) }
+
+  fn give_up_booking(status: Status) {
+    detail = "Once they're free, another job can take them."
+    question = "Free the days booked for {quote.terms.customer}?"
+    if await dialog.confirm(
+      question,
+      detail: detail,
+      accept: "Free the days",
+      decline: "Keep the booking",
+      is_destructive: true,
+    ) {
+      await answer(status)
+    }
+  }
+
+  <div class="row">
+    match quote.standing {
+      :live | :expired => {
+        if quote.standing is :live {
+          <button class="primary" on.click={await answer(:accepted)}>
+            <Icon name={icons.check}/>"They said yes"
+          </button>
+        }
+        <button on.click={await answer(:declined)}><Icon name={icons.x}/>"They said no"</button>
+        <button class="ghost end" on.click={await answer(:canceled)}>"Cancel quote"</button>
+      }
+      :booked => {
+        <button on.click={await give_up_booking(:unanswered)}>"Reopen"</button>
+        <button class="ghost end" on.click={await give_up_booking(:canceled)}>"Cancel job"</button>
+      }
+      :declined | :canceled => <button on.click={await answer(:unanswered)}>"Reopen"</button>
+    }
+  </div>
+}

@@ -1,0 +1,34 @@
+// A quote's history.
+import widgets/relative_time { RelativeTime }
+import ../../share/happenings { Happening }
+import ../../share/terms { Terms }
+import ../../src/history { HistoryLine }
+import ./words
+
+pub view HistoryList(lines: [HistoryLine]) {
+  <ol class="list history">
+    for i, line in lines key lines.size - i {
+      <li>
+        <div>
+          <p>{describe(line.what)}</p>
+          if not line.note.is_blank() { <p class="note">{line.note}</p> }
+          <small>"{line.author} · " <RelativeTime at={line.at} is_past={true}/></small>
+        </div>
+      </li>
+    }
+  </ol>
+}
+
+fn describe(what: Happening) -> Text {
+  match what {
+    :recorded(terms) => "Quoted {offer(terms)}"
+    :answered(:accepted) => "They said yes"
+    :answered(:declined) => "They said no"
+    :answered(:canceled) => "Canceled"
+    :answered(:unanswered) => "Reopened"
+  }
+}
+
+fn offer(terms: Terms) -> Text {
+  "{words.days(terms.days)} in the week of {words.day(terms.week)}, good through {words.day(terms.deadline())}"
+}

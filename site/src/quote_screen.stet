@@ -1,0 +1,61 @@
+// One quote, with its answer and its history.
+import locale
+import ../../share/details { Details }
+import ../../src/history
+import ../../src/office
+import ../../src/quote_list { ListedQuote }
+import ./answer_panel { AnswerPanel }
+import ./badges { StandingBadge }
+import ./history_list { HistoryList }
+import ./layout { Shell }
+import ./words
+
+view QuoteScreen(id: Text) at "/quotes/{id}" in Shell {
+  live current = await Server.office.current()
+  live quote = await Server.quote_list.one(id)
+  live lines = await Server.history.of_quote(id)
+
+  <title>{@quote.terms.customer}</title>
+  <header>
+    <hgroup>
+      <div class="row">
+        <h1>{@quote.terms.customer}</h1><StandingBadge standing={@quote.standing}/>
+      </div>
+      <p>{@quote.terms.job}</p>
+    </hgroup>
+  </header>
+  <div class="columns">
+    <div class="stack wide">
+      <AnswerPanel quote={@quote}/>
+      if not @lines.is_empty() {
+        <div class="card stack"><h2>"History"</h2><HistoryList lines={@lines}/></div>
+      }
+    </div>
+    <Facts quote={@quote} currency={@current.settings.currency}/>
+  </div>
+}
+
+view Facts(quote: ListedQuote, currency: Str) {
+  <dl class="card facts">
+    <Fact label="Week">{words.week_span(quote.terms.week)}</Fact>
+    <Fact label="Crew days">"{quote.terms.days}"</Fact>
+    <Fact label="Good through">{locale.date(quote.terms.deadline())}</Fact>
+    <Fact label="Estimator">{quote.estimator}</Fact>
+    if words.price(quote, currency) is some(price) { <Fact label="Price">{price}</Fact> }
+    if quote.details is some(details) { <ContactFacts details={details}/> }
+  </dl>
+}
+
+view ContactFacts(details: Details) {
+  if not details.phone.is_blank() {
+    <Fact label="Phone"><a href="tel:{details.phone}">{details.phone}</a></Fact>
+  }
+  if details.email is some(address) {
+    <Fact label="Email"><a href="mailto:{address}">"{address}"</a></Fact>
+  }
+  if not details.notes.is_blank() {
+    <Fact label="Notes"><p class="note">{details.notes}</p></Fact>
+  }
+}
+
+view Fact(label: Str, children: view()) { <div><dt>{label}</dt><dd>children()</dd></div> }

@@ -1,0 +1,36 @@
+// Logging what a customer has said.
+import calls
+import calls { Seen }
+import server/backend { Tx, User }
+import ../share/terms { Standing, Status }
+import ./access
+import ./booking
+import ./history
+import ./state { Quote, State }
+
+// A quote as it was when someone decided what to do with it.
+pub data Version { id: Text, revision: Int }
+
+// A yes books the job's days in the same transaction that finds them free. `:unanswered` takes back
+// an answer that was logged by mistake.
+export mutation log(user: User, edit db: State, edit tx: Tx, seen: Seen<Version>, status: Status) {
+  id = seen.value.id
+  saved = access.quote_to_change(db, user, id)
+  seen.check_unchanged(Version { id, revision: saved.revision })
+  if refusal(saved.standing(db.today(tx.now)), status) is some(reason) {
+    fail calls.invalid(reason)
+  }
+
+  booking.save(edit db, id, Quote { ..saved, status, revision: saved.revision + 1 })
+  history.add(edit db, edit tx, id, :answered(status))
+}
+
+// The first row that matches wins.
+table refusal(standing: Standing, answer: Status) -> Str? {
+  :live or :expired | :unanswered => "This quote hasn't been answered."
+  :expired          | :accepted   => "This quote has expired. Renew it before you log a yes."
+  :live or :expired | _           => none
+  :booked           | :canceled   => none
+  _                 | :unanswered => none
+  _                 | _           => "This quote has been answered already. Reopen it first."
+}

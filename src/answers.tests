@@ -1,0 +1,117 @@
+import tasks
+import test_tabs { css }
+import server/scenarios { becomes_true, kill, start, wait }
+import ../share/details { Details }
+import ../share/terms { offer }
+import ./main { play }
+import ./team { answering, booked_in, new_team, record, set_crew_days }
+
+with scenarios
+
+test "six customers say yes at once, and only the three that fit are booked" {
+  play(() => {
+    team = new_team()
+    estimators = [copy team.ann, copy team.bo]
+    ids = List.filled_by(6, i => record(estimators[i % 2], offer("Customer {i}", 3)))
+    yeses = ids.map(id => answering(team.owner, id, :accepted))
+    replies =
+      simulate(only: [], () => tasks.map_index(6, i => estimators[i % 2].post_call(yeses[i])))
+    expect replies.count(reply => reply.status() == 200) == 3
+    expect replies.count(reply => reply.contains("that week has 1 free")) == 3
+    expect booked_in(team, 15) == 9
+  })
+}
+
+test "a yes books its days once, even if the server crashes or its disk fails" {
+  play(() => {
+    team = new_team()
+    yes = answering(team.ann, record(team.ann, offer("Abbot", 4)), :accepted)
+    same_call = team.ann.with_header("idempotency-key", "the-yes")
+    _ = simulate(() => same_call.post_call(yes))
+    same_call.send(yes)
+    kill()
+    start([])
+    expect booked_in(team, 15) == 4
+  })
+}
+
+test "an expired quote can be declined, but not accepted" {
+  play(() => {
+    ann = new_team().ann
+    id = record(ann, offer("Abbot", 4, expires: 1))
+    wait(15h)
+    expect ann.send(answering(ann, id, :accepted)) fails e
+      and e.message.starts_with("This quote has expired.")
+    ann.send(answering(ann, id, :declined))
+  })
+}
+
+test "an answer isn't logged twice, or from a screen that's out of date" {
+  play(() => {
+    team = new_team()
+    (ann, id) = (team.ann, record(team.ann, offer("Abbot", 4)))
+    stale_no = answering(ann, id, :declined)
+    team.owner.send(answering(ann, id, :accepted))
+    expect ann.send(answering(ann, id, each(:accepted, :declined))) fails e
+      and e.message.contains("answered already")
+    team.owner.send(answering(ann, id, :unanswered))
+    expect ann.send(stale_no) fails e and e.code == "changed_elsewhere"
+  })
+}
+
+test "the owner can't take away crew days that are booked" {
+  play(() => {
+    team = new_team()
+    team.ann.send(answering(team.ann, record(team.ann, offer("Abbot", 6)), :accepted))
+    expect set_crew_days(team.owner, 15, 5) fails e and e.message.contains("has 6 booked already")
+    set_crew_days(team.owner, 15, 6)
+  })
+}
+
+// ## Through the page
+
+test "an estimator logs a yes, and later cancels the job" with test_tabs {
+  play(() => {
+    team = new_team()
+    id = record(team.ann, offer("Abbot", 4), Details { phone: "555 0100", price: 900.00 })
+    tab = team.ann.open_tab("/quotes/{id}")
+    expect tab.texts(css(".facts dd"))
+      == ["Mar 15 – Mar 21", "4", "Mar 12, 2027", "ann", "$900.00", "555 0100"]
+    tab.click("They said yes")
+    expect tab.is_visible("They said yes, which booked 4 days.")
+    tab.click("Cancel job")
+    tab.click("Keep the booking")
+    expect booked_in(team, 15) == 4
+    tab.click("Cancel job")
+    tab.click("Free the days")
+    expect booked_in(team, 15) == 0
+    expect tab.texts(css(".history p"))
+      == ["Canceled", "They said yes", "Quoted 4 days in the week of Mar 15, good through Mar 12"]
+  })
+}
+
+test "of two people who both see the days as free, the second is told that they've gone"
+    with test_tabs {
+  play(() => {
+    team = new_team()
+    anns = team.ann.open_tab("/quotes/{record(team.ann, offer("Abbot", 6))}")
+    bos = team.bo.open_tab("/quotes/{record(team.bo, offer("Baker", 7))}")
+    bos.set_network(:late_request(2s))
+    bos.click("They said yes")
+    anns.click("They said yes")
+    refused = "This job needs 7 crew days, and that week has 4 free. Offer them another week."
+    expect becomes_true(10s, () => bos.is_visible(refused))
+    expect booked_in(team, 15) == 6
+  })
+}
+
+test "a colleague sees a quote without its details, and can't answer it" with test_tabs {
+  play(() => {
+    team = new_team()
+    id = record(team.ann, offer("Abbot", 4), Details { phone: "555 0100", price: 900.00 })
+    tab = team.bo.open_tab("/quotes/{id}")
+    expect tab.texts(css(".facts dd")) == ["Mar 15 – Mar 21", "4", "Mar 12, 2027", "ann"]
+    expect not tab.is_visible("They said yes") and not tab.is_visible("History")
+    expect team.bo.send(answering(team.bo, id, :accepted)) fails e and e.kind is :forbidden
+  })
+}
