@@ -1,9 +1,15 @@
+import extra/data_table { Query }
 import server/access_test { Customer }
 import server/scenarios { anonymous }
 import server/two_worlds
+import ../share/details { Details }
+import ../share/terms { offer }
 import ./account { signed_in }
 import ./main { play }
 import ./people { invited }
+import ./quotes { Entry }
+import ./team { answering, new_team, record }
+import ./quote_list
 
 // This finds each export by itself, and fails if an estimator can see or change what's another's,
 // or use what's only for owners. What the team is meant to share is listed.
@@ -27,11 +33,31 @@ test "only an owner can tell what an estimator's email address is" with scenario
   })
 }
 
+test "a colleague can't tell a quote's price, phone number or notes" with scenarios {
+  set_time_limit(5m)
+  two_worlds.run(play, worlds => {
+    team = new_team()
+    _ = record(team.bo, offer("Baker", 2), Details { price: 500.00 })
+    terms = offer("Abbot", 3)
+    cheap = Details { phone: "555 0100", price: 100.00, notes: "Keen" }
+    dear = Details { phone: "555 0199", price: 900.00, notes: "Wary" }
+    _ = worlds.secretly_either(
+      owner: team.ann,
+      outsiders: [copy team.bo, anonymous()],
+      () => team.ann.post_call(Server.quotes.add(Entry { terms, details: cheap })),
+      () => team.ann.post_call(Server.quotes.add(Entry { terms, details: dear })),
+    )
+    _ = team.bo.send(Server.quote_list.page(Query { sort: "price" }))
+  })
+}
+
 // This is called for each of two estimators, on one server.
 fn set_up_users(name: Str) -> Customer {
   ((estimator, _), (signed_out, _)) = (invited(name), invited("old-{name}"))
   expect signed_out.post("/_calls/sign_out", "").status() == 204
   (owner, (leaver, leaver_id)) = (signed_in("owner"), invited("left-{name}", :owner))
+  id = record(estimator, offer("Abbot", 3), Details { notes: "Only for {name}" })
+  estimator.send(answering(estimator, id, :declined))
   Customer {
     people: [estimator],
     staff: [copy owner],

@@ -1,4 +1,4 @@
-// Saves quotes, and keeps each week's booked days in step with them.
+// Saves changes to quotes, and keeps each week's booked days in step with them.
 import calls
 import ../share/terms { Terms }
 import ./state { Capacity, Quote, State }

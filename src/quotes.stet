@@ -6,7 +6,6 @@ import server/private_rows { Private }
 import ../share/details { Details }
 import ../share/terms { Terms }
 import ../share/weeks
-import ./booking
 import ./history
 import ./state { Quote, State }
 
@@ -21,7 +20,7 @@ export mutation add(user: User, edit db: State, edit tx: Tx, entry: Entry) -> Te
   check_expiry(entry.terms, today)
 
   id = tx.new_id()
-  booking.save(edit db, id, Quote { estimator_id: user.id, terms: entry.terms })
+  db.quotes.insert(id, Quote { estimator_id: user.id, terms: entry.terms })
   db.details.insert(id, Private(id, entry.details))
   history.add(edit db, edit tx, id, :recorded(entry.terms))
   id
