@@ -64,6 +64,7 @@ fn set_up_users(name: Str) -> Customer {
     staff_only: [
       "/_calls/people/*",
       "/_calls/crew/*",
+      "/_calls/quotes/hand_over",
       "/_calls/office/* except /_calls/office/current",
     ],
     refused: [(signed_out, "/_calls/account/me")],

@@ -1,11 +1,15 @@
-// Recording quotes.
+// Recording quotes, editing them and handing them over.
 import calls
+import calls { Edit }
 import time { Date }
-import server/backend { Tx, User }
+import server/backend { Staff, Tx, User }
 import server/private_rows { Private }
 import ../share/details { Details }
 import ../share/terms { Terms }
 import ../share/weeks
+import ./access
+import ./account
+import ./booking
 import ./history
 import ./state { Quote, State }
 
@@ -24,6 +28,50 @@ export mutation add(user: User, edit db: State, edit tx: Tx, entry: Entry) -> Te
   db.details.insert(id, Private(id, entry.details))
   history.add(edit db, edit tx, id, :recorded(entry.terms))
   id
+}
+
+// allow(mass-assignment): an Entry has no estimator and no status.
+export mutation change(
+  user: User,
+  edit db: State,
+  edit tx: Tx,
+  id: Text,
+  edited: Edit<Entry>,
+) -> Entry {
+  saved = access.quote_to_change(db, user, id)
+  details = access.details_of(db, user, id) else panic("every quote has details")
+  entry = edited.over(Entry { terms: saved.terms, details })
+  revise(edit db, edit tx, id, saved, entry.terms)
+  if entry.details != details {
+    db.details.put(id, Private(id, entry.details))
+    history.add(edit db, edit tx, id, :details_edited)
+  }
+
+  entry
+}
+
+export mutation hand_over(_: Staff, edit db: State, edit tx: Tx, id: Text, estimator_id: Text) {
+  saved = db.quotes.get(id) else fail calls.not_found("There's no such quote.")
+  can_sign_in =
+    tx.members.get(estimator_id) is some(member) and not member.disabled and not member.invited
+  if not can_sign_in { fail calls.invalid("Choose someone who can sign in.") }
+  if estimator_id == saved.estimator_id { return }
+
+  db.quotes.put(id, Quote { ..saved, estimator_id })
+  history.add(edit db, edit tx, id, :handed_to(account.name_of(db, estimator_id)))
+}
+
+// Dates that are left alone aren't checked, so that a name can be corrected on an old quote.
+fn revise(edit db: State, edit tx: Tx, id: Str, saved: Quote, terms: Terms) {
+  if terms == saved.terms { return }
+  if terms.week != saved.terms.week or terms.expires != saved.terms.expires {
+    today = db.today(tx.now)
+    check_week(terms, today)
+    if saved.status is :unanswered { check_expiry(terms, today) }
+  }
+
+  booking.save(edit db, id, Quote { ..saved, terms, revision: saved.revision + 1 })
+  history.add(edit db, edit tx, id, :revised(terms))
 }
 
 fn check_week(terms: Terms, today: Date) {

@@ -2,7 +2,8 @@ import test_tabs { BrowserTab, css }
 import server/scenarios { wait }
 import ../share/terms { offer }
 import ./main { play }
-import ./team { all_quotes, new_team, record }
+import ./people { id_of }
+import ./team { all_quotes, answering, booked_in, changing, new_team, record }
 
 with scenarios
 
@@ -52,5 +53,80 @@ test "a quote can't be for a week that's over, or more than a year away" {
   play(() => {
     expect record(new_team().ann, offer("Abbot", 3, week: each(-6, 365))) fails e
       and e.message == "Choose this week, or one in the year ahead."
+  })
+}
+
+// ## Editing
+
+test "a late yes is logged by renewing the quote" with test_tabs {
+  play(() => {
+    team = new_team()
+    id = record(team.ann, offer("Abbot", 4, week: 1, expires: 3))
+    wait(6 * 24h + 16h)
+    tab = team.ann.open_tab("/quotes/{id}")
+    expect tab.is_visible("Expired") and not tab.is_visible("They said yes")
+    tab.click("Renew")
+    tab.type("Good through", "2027-03-10")
+    tab.click("Save quote")
+    expect tab.is_visible("Choose this week, or one in the year ahead.")
+    tab.type("Week wanted", "2027-03-22")
+    tab.click("Save quote")
+    tab.click("They said yes")
+    expect booked_in(team, 22) == 4
+  })
+}
+
+test "a booked job that doesn't fit elsewhere keeps the days that it had" {
+  play(() => {
+    team = new_team()
+    ann = team.ann
+    (abbot, baker) = (record(ann, offer("Abbot", 6)), record(ann, offer("Baker", 5, week: 22)))
+    for id in [copy abbot, baker] { ann.send(answering(ann, id, :accepted)) }
+    too_big = each(offer("Abbot", 6, week: 22), offer("Abbot", 11))
+    expect ann.send(changing(ann, abbot, too_big)) fails e
+      and e.message.starts_with("This job needs")
+    expect booked_in(team, 15) == 6 and booked_in(team, 22) == 5
+    _ = ann.send(changing(ann, abbot, offer("Abbot", 5, week: 22)))
+    expect booked_in(team, 15) == 0 and booked_in(team, 22) == 10
+  })
+}
+
+test "a yes or an edit is refused if the quote has been edited since it was shown" {
+  play(() => {
+    team = new_team()
+    (ann, id) = (team.ann, record(team.ann, offer("Abbot", 2)))
+    (yes, rename) = (answering(ann, id, :accepted), changing(ann, id, offer("Abbott", 2)))
+    _ = team.owner.send(changing(team.owner, id, offer("Abbot", 9)))
+    expect ann.send(yes) fails e and e.code == "changed_elsewhere"
+    expect ann.send(rename) fails e and e.code == "changed_elsewhere"
+  })
+}
+
+test "a quote that's handed over takes its details and the right to edit it along" with test_tabs {
+  play(() => {
+    team = new_team()
+    id = record(team.ann, offer("Abbot", 2), Details { phone: "555 0100" })
+    rename = changing(team.ann, id, offer("Abbott", 2))
+    expect team.bo.send(rename) fails e and e.kind is :forbidden
+
+    tab = team.owner.open_tab("/quotes/{id}")
+    tab.click("Hand to")
+    tab.click("bo")
+    expect tab.is_visible("Handed to bo")
+    expect all_quotes(team.bo)[0].details?.phone == "555 0100"
+      and all_quotes(team.ann)[0].details is none
+    expect team.ann.send(rename) fails e and e.kind is :forbidden
+    _ = team.bo.send(rename)
+  })
+}
+
+test "only an owner hands a quote over, and only to someone who can sign in" {
+  play(() => {
+    team = new_team()
+    bo_id = id_of(team.owner, "bo")
+    to_bo = Server.quotes.hand_over(record(team.ann, offer("Abbot", 2)), bo_id)
+    expect team.ann.send(to_bo) fails e and e.kind is :forbidden
+    team.owner.send(Server.people.set_disabled(bo_id, true))
+    expect team.owner.send(to_bo) fails e and e.message == "Choose someone who can sign in."
   })
 }

@@ -48,3 +48,10 @@ pub fn seen_now(user: TestClient, id: Str) -> Seen<Version> {
 pub fn booked_in(team: Team, week: Int) -> Int? {
   team.owner.send(Server.crew.list()).first_where(it => it.week == march(week))?.booked
 }
+
+// The call that would give a quote these terms.
+pub fn changing(user: TestClient, id: Str, terms: Terms) -> ExportCall<Entry> {
+  saved = user.send(Server.quote_list.one(id))
+  details = saved.details else Details {}
+  Server.quotes.change(id, Edit.of(Entry { terms: saved.terms, details }, Entry { terms, details }))
+}

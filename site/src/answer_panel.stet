@@ -57,6 +57,8 @@ view AnswerButtons(quote: ListedQuote) {
           <button class="primary" on.click={await answer(:accepted)}>
             <Icon name={icons.check}/>"They said yes"
           </button>
+        } else {
+          <a class="button primary" href="/quotes/{quote.id}/edit">"Renew"</a>
         }
         <button on.click={await answer(:declined)}><Icon name={icons.x}/>"They said no"</button>
         <button class="ghost end" on.click={await answer(:canceled)}>"Cancel quote"</button>

@@ -22,6 +22,9 @@ pub view HistoryList(lines: [HistoryLine]) {
 fn describe(what: Happening) -> Text {
   match what {
     :recorded(terms) => "Quoted {offer(terms)}"
+    :revised(terms) => "Edited. It's now {offer(terms)}"
+    :details_edited => "Edited the private details"
+    :handed_to(name) => "Handed to {name}"
     :answered(:accepted) => "They said yes"
     :answered(:declined) => "They said no"
     :answered(:canceled) => "Canceled"

@@ -1,12 +1,12 @@
-// The form for a quote.
+// The screens that record a quote and edit one.
 import editing { Draft }
 import router
-import ../../share/weeks
 import ../../share/weeks { Week }
 import ../../src/office { Office }
+import ../../src/quote_list
 import ../../src/quotes { Entry }
-import ./layout { Field, Shell }
-import ./words
+import ./layout { Shell }
+import ./quote_fields { QuoteFields }
 
 // How long a new quote is good for, unless the estimator says otherwise.
 const usual_days_to_answer = 14
@@ -36,53 +36,43 @@ view NewQuoteScreen(week: Week? = none) at "/quotes/new" in Shell {
   </form>
 }
 
-view QuoteFields(edit entry: Draft<Entry>, current: Office) {
-  <div class="columns">
-    <div class="card stack wide">
-      <hgroup><h2>"The job"</h2><p>"The whole team sees this."</p></hgroup>
-      <Field label="Customer" value={edit @entry.terms.customer} required autocomplete="off"/>
-      <Field
-        label="Job"
-        placeholder="Hall, stairs and landing"
-        value={edit @entry.terms.job}
-        required
-      />
-      <div class="field-row">
-        <div class="field">
-          <label>
-            "Week wanted"
-            <select value={edit @entry.terms.week} required>
-              <option value="">"Choose a week"</option>
-              for week in weeks.upcoming(current.today) key week {
-                <option value={week}>{words.week_span(week)}</option>
-              }
-            </select>
-          </label>
-        </div>
-        <Field
-          label="Crew days needed"
-          inputmode="numeric"
-          value={edit @entry.terms.days}
-          required
-        />
-        <Field label="Good through" type="date" value={edit @entry.terms.expires} required/>
-      </div>
-    </div>
-    <div class="card stack">
-      <hgroup>
-        <h2>"Private details"</h2>
-        <p>"Only the estimator and owners see these. All are optional."</p>
-      </hgroup>
-      <div class="field-row">
-        <Field label="Phone" type="tel" value={edit @entry.details.phone} autocomplete="off"/>
-        <Field
-          label="Price ({current.settings.currency})"
-          inputmode="decimal"
-          value={edit @entry.details.price}
-        />
-      </div>
-      <Field label="Email" type="email" value={edit @entry.details.email} autocomplete="off"/>
-      <label>"Notes" <textarea value={edit @entry.details.notes}></textarea></label>
-    </div>
-  </div>
+view EditQuoteScreen(id: Text) at "/quotes/{id}/edit" in Shell {
+  live current = await Server.office.current()
+  live quote = await Server.quote_list.one(id)
+
+  <title>"Edit quote"</title>
+  <h1>"Edit quote"</h1>
+  if @quote.details is some(details) {
+    match @quote.standing {
+      :booked => <p class="alert primary">
+        "This job is booked, so it can only be moved or resized to where it fits."
+      </p>
+      :expired => <p class="alert warning">
+        "This quote has expired. To renew it, give it a date and a week that haven't passed."
+      </p>
+      else => {}
+    }
+    <QuoteEditor id={id} saved={Entry { terms: @quote.terms, details }} current={@current}/>
+  } else {
+    <p>"Only {@quote.estimator} or an owner can change this quote."</p>
+  }
+}
+
+view QuoteEditor(id: Str, saved: Entry, current: Office) {
+  var draft = Draft.of(saved)
+
+  <form
+    edits={edit @draft}
+    key={id}
+    on.submit={
+      await Server.quotes.change(id, form)
+      router.push("/quotes/{id}")
+    }
+  >
+    <QuoteFields entry={edit @draft} current={current} saved={saved.terms}/>
+    <footer>
+      <button class="primary">"Save quote"</button>
+      <button type="button" on.click={router.push("/quotes/{id}")}>"Cancel"</button>
+    </footer>
+  </form>
 }

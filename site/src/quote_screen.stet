@@ -1,9 +1,14 @@
 // One quote, with its answer and its history.
+import icons { Icon }
 import locale
+import widgets/menus
 import ../../share/details { Details }
+import ../../src/account
 import ../../src/history
 import ../../src/office
+import ../../src/people
 import ../../src/quote_list { ListedQuote }
+import ../../src/quotes
 import ./answer_panel { AnswerPanel }
 import ./badges { StandingBadge }
 import ./history_list { HistoryList }
@@ -11,6 +16,7 @@ import ./layout { Shell }
 import ./words
 
 view QuoteScreen(id: Text) at "/quotes/{id}" in Shell {
+  live me = await Server.account.me()
   live current = await Server.office.current()
   live quote = await Server.quote_list.one(id)
   live lines = await Server.history.of_quote(id)
@@ -23,6 +29,10 @@ view QuoteScreen(id: Text) at "/quotes/{id}" in Shell {
       </div>
       <p>{@quote.terms.job}</p>
     </hgroup>
+    if @me.is_owner { <HandOverMenu id={id}/> }
+    if @quote.details is not none {
+      <a class="button" href="/quotes/{id}/edit"><Icon name={icons.pencil}/>"Edit"</a>
+    }
   </header>
   <div class="columns">
     <div class="stack wide">
@@ -33,6 +43,24 @@ view QuoteScreen(id: Text) at "/quotes/{id}" in Shell {
     </div>
     <Facts quote={@quote} currency={@current.settings.currency}/>
   </div>
+}
+
+view HandOverMenu(id: Str) {
+  <menus.Menu>
+    view label() { <Icon name={icons.user_round}/> "Hand to" }
+    <HandOverChoices id={id}/>
+  </menus.Menu>
+}
+
+// This is a view of its own, so that the people are only fetched while the menu is open.
+view HandOverChoices(id: Str) {
+  live everyone = Server.people.list()
+
+  for person in (@everyone else []) if not person.is_invited and not person.is_disabled {
+    <menus.MenuItem on.click={await Server.quotes.hand_over(id, person.id)}>
+      {person.name}
+    </menus.MenuItem>
+  }
 }
 
 view Facts(quote: ListedQuote, currency: Str) {
