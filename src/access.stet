@@ -5,6 +5,7 @@ import server/backend { User }
 import server/private_rows
 import server/private_rows { Private }
 import ../share/details { Details }
+import ../share/weeks { Week }
 import ./roles { Role }
 import ./state { Event, Quote, State }
 
@@ -21,6 +22,11 @@ pub fn quote(db: State, _user: User, id: Str) -> Quote {
 // Every quote and its id, newest first.
 pub fn all_quotes(db: State, _user: User) -> List<(Text, Quote)> {
   db.quotes.all().reversed().to_list()
+}
+
+// The quotes for one week and their ids, oldest first.
+pub fn quotes_in(db: State, _user: User, week: Week) -> List<(Text, Quote)> {
+  db.quotes.all_with_key(it => it.week, week).to_list()
 }
 
 // ## What's only for a quote's estimator and the owners

@@ -1,3 +1,4 @@
+import calls { Edit }
 import extra/data_table { Query }
 import server/access_test { Customer }
 import server/scenarios { anonymous }
@@ -7,15 +8,17 @@ import ../share/terms { offer }
 import ./account { signed_in }
 import ./main { play }
 import ./people { invited }
-import ./quotes { Entry }
-import ./team { answering, new_team, record }
 import ./quote_list
+import ./quotes { Entry }
+import ./team { quotes_seen_by, answering, changing, new_team, record, set_crew_days }
 
 // This finds each export by itself, and fails if an estimator can see or change what's another's,
 // or use what's only for owners. What the team is meant to share is listed.
 test "each route keeps users apart" with scenarios {
   set_time_limit(5m)
-  access_test.run(play, set_up_users, [:shared("/_calls/reset/*"), :shared("/_calls/quote_list/*")])
+  access_test.run(play, set_up_users, [
+    :shared("/_calls/reset/*"), :shared("/_calls/quote_list/*"), :shared_reply("/_calls/outlook/*"),
+  ])
 }
 
 // The test above lets a `:shared` route send anything. This one plays a scene twice, changing only
@@ -30,6 +33,9 @@ test "only an owner can tell what an estimator's email address is" with scenario
       () => owner.post_call(Server.people.invite("Ann", "ann@example.com", :estimator)),
       () => owner.post_call(Server.people.invite("Ann", "amy@example.com", :estimator)),
     )
+    id = record(bo, offer("Abbot", 3))
+    _ = bo.send(changing(bo, id, offer("Abbot", 4)))
+    bo.send(answering(bo, id, :declined))
   })
 }
 
@@ -48,6 +54,12 @@ test "a colleague can't tell a quote's price, phone number or notes" with scenar
       () => team.ann.post_call(Server.quotes.add(Entry { terms, details: dear })),
     )
     _ = team.bo.send(Server.quote_list.page(Query { sort: "price" }))
+
+    // An edit says what it started from, which mustn't work as a way to test a guess.
+    guess = Entry { terms, details: cheap }
+    _ = team.bo.post_call(
+      Server.quotes.change(quotes_seen_by(team.bo)[0].id, Edit.of(guess, guess))
+    )
   })
 }
 
@@ -57,7 +69,9 @@ fn set_up_users(name: Str) -> Customer {
   expect signed_out.post("/_calls/sign_out", "").status() == 204
   (owner, (leaver, leaver_id)) = (signed_in("owner"), invited("left-{name}", :owner))
   id = record(estimator, offer("Abbot", 3), Details { notes: "Only for {name}" })
-  estimator.send(answering(estimator, id, :declined))
+  set_crew_days(owner, 15, 100)
+  _ = estimator.send(changing(estimator, id, offer("Abbot", 4)))
+  estimator.send(answering(estimator, id, :accepted))
   Customer {
     people: [estimator],
     staff: [copy owner],

@@ -3,7 +3,7 @@ import server/scenarios { wait }
 import ../share/terms { offer }
 import ./main { play }
 import ./people { id_of }
-import ./team { all_quotes, answering, booked_in, changing, new_team, record }
+import ./team { quotes_seen_by, answering, booked_in, changing, new_team, record }
 
 with scenarios
 
@@ -45,7 +45,7 @@ test "a mistake is explained, and what was typed stays" with test_tabs {
     tab.type(field, typed)
     tab.click("Record quote")
     expect tab.is_visible(message) and tab.value("Customer") == "Abbot"
-    expect all_quotes(ann).is_empty()
+    expect quotes_seen_by(ann).is_empty()
   })
 }
 
@@ -113,8 +113,8 @@ test "a quote that's handed over takes its details and the right to edit it alon
     tab.click("Hand to")
     tab.click("bo")
     expect tab.is_visible("Handed to bo")
-    expect all_quotes(team.bo)[0].details?.phone == "555 0100"
-      and all_quotes(team.ann)[0].details is none
+    expect quotes_seen_by(team.bo)[0].details?.phone == "555 0100"
+      and quotes_seen_by(team.ann)[0].details is none
     expect team.ann.send(rename) fails e and e.kind is :forbidden
     _ = team.bo.send(rename)
   })

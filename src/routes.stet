@@ -7,6 +7,7 @@ import ./answers
 import ./crew
 import ./history
 import ./office
+import ./outlook
 import ./people
 import ./quote_list
 import ./quotes
@@ -27,6 +28,7 @@ pub fn add(edit router: backend.Router) {
   crew.add_routes(edit router)
   history.add_routes(edit router)
   office.add_routes(edit router)
+  outlook.add_routes(edit router)
   people.add_routes(edit router)
   quote_list.add_routes(edit router)
   quotes.add_routes(edit router)

@@ -3,7 +3,7 @@ import calls { Edit, ExportCall, Seen }
 import extra/data_table { Query }
 import server/scenarios { TestClient }
 import ../share/details { Details }
-import ../share/terms { Status, Terms }
+import ../share/terms { Status, Terms, offer }
 import ../share/weeks { march }
 import ./account { signed_in }
 import ./answers { Version }
@@ -22,6 +22,25 @@ pub fn new_team() -> Team {
   Team { owner, ann: invited("ann").0, bo: invited("bo").0 }
 }
 
+// - March 15 has 6 of its 10 days booked. Baker's 4 fit, and expire tonight. Costa's 5 don't fit.
+// - March 22 has 8 of its 10 booked, so it isn't thin. Evans's 2 and Fox's 1 each fit.
+// - March 29 hasn't been planned, and Gray wants 3 days in it.
+// - April 5 has 5 days, all free.
+pub fn busy_team() -> Team {
+  team = new_team()
+  Team { owner, ann, bo } = team
+  set_crew_days(owner, 36, 5)
+  ann.send(answering(ann, record(ann, offer("Abbot", 6)), :accepted))
+  _ = record(ann, offer("Baker", 4, expires: 1), Details { phone: "555 0100" })
+  _ = record(bo, offer("Costa", 5))
+  bo.send(answering(bo, record(bo, offer("Nolan", 1)), :declined))
+  bo.send(answering(bo, record(bo, offer("Diaz", 8, week: 22)), :accepted))
+  _ = record(ann, offer("Evans", 2, week: 22))
+  _ = record(ann, offer("Fox", 1, week: 22))
+  _ = record(bo, offer("Gray", 3, week: 29))
+  team
+}
+
 pub fn set_crew_days(owner: TestClient, week: Int, crew_days: Int) {
   was = owner.send(Server.crew.list()).first_where(it => it.week == march(week))?.crew_days
   _ = owner.send(Server.crew.set(march(week), Edit.of(was, crew_days)))
@@ -32,7 +51,7 @@ pub fn record(estimator: TestClient, terms: Terms, details: Details = Details {}
   estimator.send(Server.quotes.add(Entry { terms, details }))
 }
 
-pub fn all_quotes(user: TestClient) -> List<ListedQuote> {
+pub fn quotes_seen_by(user: TestClient) -> List<ListedQuote> {
   user.send(Server.quote_list.page(Query {})).rows
 }
 

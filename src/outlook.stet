@@ -1,0 +1,36 @@
+// Each week's booked work, and its load if every live quote were accepted.
+import time { Date }
+import server/backend { Now, User }
+import ../share/load { Load }
+import ../share/weeks
+import ../share/weeks { Week }
+import ./access
+import ./state { Capacity, Quote, State }
+
+// This week and the rest of the year ahead.
+export query loads(user: User, db: State, now: Now) -> List<Load> {
+  upcoming_loads(db, user, db.today(now))
+}
+
+pub fn upcoming_loads(db: State, user: User, today: Date) -> List<Load> {
+  weeks.upcoming(today).map(week => saved_load(db, user, today, week))
+}
+
+fn saved_load(db: State, user: User, today: Date, week: Week) -> Load {
+  quotes = access.quotes_in(db, user, week).map(((_, quote)) => copy quote)
+  add_up(week, db.capacities.get(week), quotes, today)
+}
+
+fn add_up(week: Week, capacity: Capacity?, quotes: [Quote], today: Date) -> Load {
+  claim result.quoted == quotes.sum(quote => days_still_offered(quote, today))
+
+  quoted =
+    quotes.sum(quote => if quote.standing(today) is :live { Int(quote.terms.days) } else { 0 })
+  Load { week, crew_days: capacity?.crew_days, booked: capacity?.booked else 0, quoted }
+}
+
+// A quote that has been answered or has expired adds nothing. Any other adds all of its days.
+spec fn days_still_offered(quote: Quote, today: Date) -> Int {
+  has_expired = quote.terms.expires < today or weeks.last_day(quote.terms.week) < today
+  if quote.status is not :unanswered or has_expired { 0 } else { quote.terms.days }
+}
