@@ -6,7 +6,7 @@ import ./main { play }
 
 test "a week's crew days are entered and kept" with scenarios, test_tabs {
   play(() => {
-    tab = signed_in("owner").open_tab("/")
+    tab = signed_in("owner").open_tab("/crew")
     tab.type("Crew days for Mar 8", "12")
     tab.click("Save Mar 8")
     tab.reload()

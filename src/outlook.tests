@@ -1,5 +1,7 @@
+import test_tabs { css }
 import server/scenarios { wait }
 import ../share/weeks { march }
+import ./account { signed_in }
 import ./main { play }
 import ./team { busy_team }
 
@@ -15,5 +17,68 @@ test "a week's load counts its booked jobs and its live quotes, and nothing else
     ]
     wait(24h)
     expect bo.send(Server.outlook.loads())[2].quoted == 5
+  })
+}
+
+test "the outlook shows each week's figures and verdict, and their totals" with test_tabs {
+  play(() => {
+    tab = busy_team().ann.open_tab("/")
+    expect tab.texts(css(".week-row strong"))[..3] == ["This week", "Mar 8", "Mar 15"]
+    expect tab.texts(css(".figures"))[2..6] == [
+      "6 of 10 booked, 9 quoted",
+      "8 of 10 booked, 3 quoted",
+      "No crew days yet, 3 quoted",
+      "0 of 5 booked",
+    ]
+    verdicts =
+      [3, 4, 5, 6].map(row => tab.texts(css(".week-row:nth-child({row}) .badge")).join(", "))
+    expect verdicts == ["Thin, Dangerous", "Overpromised", "Not planned", "Thin"]
+    expect tab.texts(css(".stats dd")) == [
+      "14 days",
+      "of 25 in these 13 weeks",
+      "11 days",
+      "2 weeks are thin",
+      "29 days",
+      "15 of them in live quotes",
+      "2 weeks",
+      "1 dangerously",
+    ]
+    tab.click("Later weeks")
+    expect tab.is_visible("May 31 to Aug 29") and tab.texts(css(".stats dd"))[0] == "0 days"
+  })
+}
+
+test "every week's bar is drawn to the same scale" with test_tabs {
+  play(() => {
+    tab = busy_team().ann.open_tab("/")
+
+    // The longest is March 15's, with 15 days.
+    one_day = tab.bounding_boxes(css(".load-bar"))[0].width / 15.0
+    drawn = ["tray", "booked", "quoted", "excess"].map(part => {
+      tab.bounding_boxes(css(".load-bar .{part}"))
+        .map(box => (box.width / one_day).to_fixed(1))
+        .join(" ")
+    })
+
+    expect drawn == ["10.0 10.0 5.0", "6.0 8.0", "4.0 2.0 3.0", "5.0 1.0"]
+  })
+}
+
+test "a quote drops out of the outlook at midnight, with no reload" with test_tabs {
+  play(() => {
+    ann = busy_team().ann
+    wait(march(2).start_of_day() - Clock.now() - 30s)
+    tab = ann.open_tab("/")
+    expect tab.is_visible("6 of 10 booked, 9 quoted")
+    wait(1m)
+    expect tab.is_visible("6 of 10 booked, 5 quoted")
+  })
+}
+
+test "a new owner is told how to begin" with test_tabs {
+  play(() => {
+    tab = signed_in("owner").open_tab("/")
+    tab.click("enter your crew days")
+    expect tab.address() == "/crew"
   })
 }

@@ -5,6 +5,7 @@ import site
 import ./account_screen
 import ./crew_screen
 import ./layout { PlainLayout }
+import ./outlook_screen
 import ./people_screen
 import ./quote_form
 import ./quote_screen

@@ -1,8 +1,35 @@
 // The badges that say where something stands.
+import ../../share/company { Settings }
+import ../../share/load { Load }
 import ../../share/terms { Standing }
 
 pub view StandingBadge(standing: Standing) {
   <span class="badge" class.warning={standing is :live} class.primary={standing is :booked}>
     {standing.label}
   </span>
+}
+
+pub view WeekBadges(load: Load, settings: Settings) {
+  if load.is_thin(settings) {
+    <span class="badge primary" data-tip="Under {settings.thin_below}% of its crew days are booked">
+      "Thin"
+    </span>
+  }
+  match load.pressure(settings) {
+    :unplanned => <span class="badge">"Not planned"</span>
+    :safe if load.crew_days == 0 => <span class="badge">"Week off"</span>
+    :safe if load.free() == 0 => <span class="badge success">"Full"</span>
+    :safe => {}
+    :overpromised => <span class="badge warning" data-tip="Not everyone can say yes">
+      "Overpromised"
+    </span>
+    :dangerous => {
+      <span
+        class="badge danger"
+        data-tip="If everyone says yes, it needs over {settings.danger_above}% of its crew days"
+      >
+        "Dangerous"
+      </span>
+    }
+  }
 }

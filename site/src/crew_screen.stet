@@ -5,7 +5,7 @@ import extra/data_table
 import ../../src/crew { CrewWeek }
 import ./layout { Shell }
 
-view CrewScreen() at "/" in Shell {
+view CrewScreen() at "/crew" in Shell {
   live crew_weeks = await Server.crew.list()
   live columns = [
     data_table.column("week", "Week", sortable: false),

@@ -5,6 +5,7 @@ import router
 import widgets/dialog
 import widgets/menus
 import widgets/toasts
+import widgets/tooltips
 import ../../src/account { Me }
 import ./sign_in { SignInAgain }
 
@@ -35,9 +36,10 @@ pub view Shell(children: view()) in Layout {
     <header>
       <a class="brand" href="/"><Icon name={icons.paint_roller}/>"If Everyone Says Yes"</a>
       <nav>
+        <NavLink section=""><Icon name={icons.chart_bar}/>"Outlook"</NavLink>
         <NavLink section="quotes"><Icon name={icons.file_text}/>"Quotes"</NavLink>
         if @me.is_owner {
-          <NavLink section=""><Icon name={icons.calendar_days}/>"Crew days"</NavLink>
+          <NavLink section="crew"><Icon name={icons.calendar_days}/>"Crew days"</NavLink>
         }
       </nav>
       <AccountMenu me={@me}/>
@@ -46,6 +48,7 @@ pub view Shell(children: view()) in Layout {
   </div>
   <dialog.ConfirmDialog/>
   <toasts.ToastList/>
+  <tooltips.Tooltips/>
 }
 
 view NavLink(section: Str, children: view()) {

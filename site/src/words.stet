@@ -1,6 +1,7 @@
 // How the screens write days, dates and prices.
 import locale
 import time { Date }
+import ../../share/load { Load }
 import ../../share/weeks
 import ../../share/weeks { Week }
 import ../../src/quote_list { ListedQuote }
@@ -14,4 +15,14 @@ pub fn week_span(week: Week) -> Text { "{day(week)} – {day(weeks.last_day(week
 // This is none if there's no price, or it isn't the reader's to see.
 pub fn price(quote: ListedQuote, currency: Str) -> Text? {
   locale.money(try quote.details?.price, currency)
+}
+
+pub fn figures(load: Load) -> Text {
+  booked: Text = if load.crew_days is some(crew_days) {
+    "{load.booked} of {crew_days} booked"
+  } else {
+    "No crew days yet"
+  }
+
+  if load.quoted == 0 { booked } else { "{booked}, {load.quoted} quoted" }
 }
