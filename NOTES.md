@@ -32,3 +32,5 @@ The brief is silent on these. Each says what the app does for now.
 - A week whose crew days haven't been entered isn't the same as one with 0. Nothing can be booked in it, but it isn't called thin or overpromised, and nobody is chased or warned about it.
 - Crew days and quotes can be entered for this week and the 51 after it.
 - A booked job can be moved or resized only to where it fits. Canceling or reopening it frees its days.
+- Calls are listed by week, and then by expiry. Several quotes may be chased for the same days, and each says whom its yes would squeeze out.
+- A warning suggests the nearest week that hasn't begun and has room, preferring one that the job wouldn't overpromise.

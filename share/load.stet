@@ -1,4 +1,5 @@
 // How full a week is, and what to do about each of its quotes.
+import time { Date }
 import ./company { Settings }
 import ./terms { JobDays, Standing }
 import ./weeks { Week }
@@ -46,4 +47,21 @@ pub fn Load.advice(self, standing: Standing, days: JobDays, settings: Settings) 
   if standing is not :live or @crew_days is none { return :wait }
   if days > @free() { return :warn }
   if @is_thin(settings) { :chase } else { :wait }
+}
+
+// Whether booking `days` would leave no room for another job that fits now.
+pub fn Load.squeezes_out(self, days: Int, other_days: Int) -> Bool {
+  @free() - days < other_days <= @free()
+}
+
+// The nearest week to offer in place of `wanted`. One that stays safe even if everyone says yes
+// comes first, and of two that are equally near, the later.
+pub fn other_week(loads: [Load], wanted: Week, days: JobDays, today: Date) -> Load? {
+  claim if result is some(load) { load.week > today and days <= load.free() }
+
+  roomy = loads.filter(load => load.week > today and load.week != wanted and days <= load.free())
+  copy roomy.min_by(load => {
+    distance = time.days_between(wanted, load.week)
+    (load.quoted + days > load.free(), distance.abs(), -distance)
+  })
 }

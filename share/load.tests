@@ -28,3 +28,32 @@ test "a week off isn't the same as one that hasn't been planned" {
     and unplanned.advice(:live, 3, usual) is :wait
     and unplanned.excess() == 0
 }
+
+test "a job squeezes out only those that fit now and wouldn't then" {
+  expect [4, 5, 7, 8].map(other => load_of(10, 3).squeezes_out(3, other))
+    == [false, true, true, false]
+}
+
+// Each pair is a week's booked and quoted days out of 10, from March 1 on.
+fn offered_for_five_days(figures: [(Int, Int)]) -> Week? {
+  loads = List.filled_by(figures.size, i => Load {
+    ..load_of(10, figures[i].0, figures[i].1),
+    week: march(1 + 7 * i),
+  })
+
+  other_week(loads, march(15), 5, march(1))?.week
+}
+
+test "the week offered instead is the nearest that's safe, or else the nearest with room" {
+  full = (6, 0)
+  safe = (5, 0)
+  contested = (5, 1)
+  expect offered_for_five_days([full, safe, full, safe]) == march(22)
+  expect offered_for_five_days([full, safe, full, full, safe]) == march(8)
+  expect offered_for_five_days([full, contested, full, full, safe]) == march(29)
+  expect offered_for_five_days([full, contested, full, full, contested]) == march(8)
+}
+
+test "a week that has begun isn't offered" {
+  expect offered_for_five_days([(0, 0), (6, 0), (6, 0)]) is none
+}

@@ -17,7 +17,9 @@ import ./team { quotes_seen_by, answering, changing, new_team, record, set_crew_
 test "each route keeps users apart" with scenarios {
   set_time_limit(5m)
   access_test.run(play, set_up_users, [
-    :shared("/_calls/reset/*"), :shared("/_calls/quote_list/*"), :shared_reply("/_calls/outlook/*"),
+    :shared("/_calls/reset/*"),
+    :shared("/_calls/quote_list/*"),
+    :shared_reply("/_calls/outlook/* /_calls/follow_ups/list"),
   ])
 }
 

@@ -8,6 +8,7 @@ import extra/text_order
 import server/backend { Now, User }
 import ../share/details { Details }
 import ../share/terms { Standing, Terms }
+import ../share/weeks { Week }
 import ./access
 import ./account
 import ./state { Quote, State }
@@ -25,7 +26,7 @@ pub data ListedQuote {
 
 pub ListedQuote is fields.Fields
 
-pub fn listed(db: State, user: User, today: Date, id: Str, quote: Quote) -> ListedQuote {
+fn listed(db: State, user: User, today: Date, id: Str, quote: Quote) -> ListedQuote {
   ListedQuote {
     id,
     revision: quote.revision,
@@ -35,6 +36,13 @@ pub fn listed(db: State, user: User, today: Date, id: Str, quote: Quote) -> List
     is_mine: quote.estimator_id == user.id,
     details: access.details_of(db, user, id),
   }
+}
+
+// The one that expires soonest comes first.
+pub fn in_week(db: State, user: User, today: Date, week: Week) -> List<ListedQuote> {
+  access.quotes_in(db, user, week)
+    .map(((id, quote)) => listed(db, user, today, id, quote))
+    .sorted_by(quote => quote.terms.deadline())
 }
 
 export query one(user: User, db: State, now: Now, id: Text) -> ListedQuote {

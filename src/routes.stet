@@ -5,6 +5,7 @@ import ./account
 import ./account_mail
 import ./answers
 import ./crew
+import ./follow_ups
 import ./history
 import ./office
 import ./outlook
@@ -26,6 +27,7 @@ pub fn add(edit router: backend.Router) {
   account.add_routes(edit router)
   answers.add_routes(edit router)
   crew.add_routes(edit router)
+  follow_ups.add_routes(edit router)
   history.add_routes(edit router)
   office.add_routes(edit router)
   outlook.add_routes(edit router)

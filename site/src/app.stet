@@ -3,6 +3,7 @@
 import calls { CallError }
 import site
 import ./account_screen
+import ./calls_screen
 import ./crew_screen
 import ./layout { PlainLayout }
 import ./outlook_screen

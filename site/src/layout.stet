@@ -37,6 +37,7 @@ pub view Shell(children: view()) in Layout {
       <a class="brand" href="/"><Icon name={icons.paint_roller}/>"If Everyone Says Yes"</a>
       <nav>
         <NavLink section=""><Icon name={icons.chart_bar}/>"Outlook"</NavLink>
+        <NavLink section="calls"><Icon name={icons.phone}/>"Calls"</NavLink>
         <NavLink section="quotes"><Icon name={icons.file_text}/>"Quotes"</NavLink>
         if @me.is_owner {
           <NavLink section="crew"><Icon name={icons.calendar_days}/>"Crew days"</NavLink>

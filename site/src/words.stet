@@ -2,6 +2,7 @@
 import locale
 import time { Date }
 import ../../share/load { Load }
+import ../../share/terms { Terms }
 import ../../share/weeks
 import ../../share/weeks { Week }
 import ../../src/quote_list { ListedQuote }
@@ -25,4 +26,12 @@ pub fn figures(load: Load) -> Text {
   }
 
   if load.quoted == 0 { booked } else { "{booked}, {load.quoted} quoted" }
+}
+
+pub fn expiry(terms: Terms, today: Date) -> Text {
+  match time.days_between(today, terms.deadline()) {
+    0 => "Expires tonight"
+    1 => "Expires tomorrow"
+    else => "Expires {day(terms.deadline())}"
+  }
 }

@@ -1,0 +1,69 @@
+// A card for each call, with what to say and how to reach the customer.
+import icons { Icon }
+import locale
+import ../../share/details { Details }
+import ../../src/follow_ups { FollowUp }
+import ../../src/office { Office }
+import ./words
+
+pub view WarningCard(call: FollowUp, current: Office) {
+  <CallCard call={call} current={current} tone="warn">
+    if call.other_week is some(other) {
+      <p class="advice">
+        "Offer the week of {words.day(other.week)}, which has {other.free()} free."
+      </p>
+    } else {
+      <p class="advice">"No other planned week has room either."</p>
+    }
+  </CallCard>
+}
+
+pub view ChaseCard(call: FollowUp, current: Office) {
+  <CallCard call={call} current={current} tone="chase">
+    if not call.squeezes_out.is_empty() {
+      <p class="advice">
+        "A yes would leave no room for {locale.list(call.squeezes_out, :disjunction)}."
+      </p>
+    }
+  </CallCard>
+}
+
+view CallCard(call: FollowUp, current: Office, tone: Literal, children: view()) {
+  live terms = call.quote.terms
+
+  <article class="card call {tone}">
+    <div class="heading">
+      <div>
+        <h3><a href="/quotes/{call.quote.id}">{@terms.customer}</a></h3>
+        <small class="muted">"{@terms.job} · {call.quote.estimator}"</small>
+      </div>
+      <div class="terms">
+        if words.price(call.quote, current.settings.currency) is some(price) {
+          <strong>{price}</strong>
+        }
+        <small class="muted subline">{words.expiry(@terms, current.today)}</small>
+      </div>
+    </div>
+    <div>
+      <p class="need">
+        "Needs {words.days(@terms.days)}, and "
+        <a href="/weeks/{@terms.week}">"the week of {words.day(@terms.week)}"</a>
+        " has {call.load.free()} free."
+      </p>
+      children()
+    </div>
+    if call.quote.details is some(details) { <ContactLinks details={details}/> }
+  </article>
+}
+
+view ContactLinks(details: Details) {
+  if details.phone.is_blank() and details.email is none { return }
+  <div class="row contact">
+    if not details.phone.is_blank() {
+      <a href="tel:{details.phone}"><Icon name={icons.phone}/>{details.phone}</a>
+    }
+    if details.email is some(address) {
+      <a href="mailto:{address}"><Icon name={icons.mail}/>"{address}"</a>
+    }
+  </div>
+}
