@@ -12,7 +12,7 @@ The brief is silent on these. Each says what the app does for now.
 ## Rules that must always hold
 ### Who may see and do what
 - A visitor sees only the sign-in form. Nobody gets an account unless an owner invites them.
-- An estimator sees every week's load, and each quote's customer, job, week, days, expiry and answer.
+- An estimator sees every week's load, and each quote's customer, job, week, days, expiry, estimator and answer, and when the customer was last chased or warned.
 - Only a quote's estimator and the owners see its phone number, email address, price, notes and history.
 - Only a quote's estimator or an owner can change it, log its answer or log a call about it.
 - Only an owner can set crew days, change the settings, hand a quote to someone else or manage people.
@@ -34,3 +34,4 @@ The brief is silent on these. Each says what the app does for now.
 - A booked job can be moved or resized only to where it fits. Canceling or reopening it frees its days.
 - Calls are listed by week, and then by expiry. Several quotes may be chased for the same days, and each says whom its yes would squeeze out.
 - A warning suggests the nearest week that hasn't begun and has room, preferring one that the job wouldn't overpromise.
+- A logged call stays listed, at the end. A chase is due again after three days. Either kind is due again if the quote's week or days change, or it's reopened.

@@ -1,5 +1,6 @@
 // The things that a quote's history records.
 import json { Json }
+import ./reminders { Purpose }
 import ./terms { Status, Terms }
 
 pub type Happening =
@@ -7,6 +8,8 @@ pub type Happening =
   | revised(Terms)
   | details_edited
   | answered(Status)
+  | called(Purpose)
+  | noted
   | handed_to(name: Text)
 
 pub Happening is Json

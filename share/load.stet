@@ -1,6 +1,7 @@
 // How full a week is, and what to do about each of its quotes.
 import time { Date }
 import ./company { Settings }
+import ./reminders { Purpose }
 import ./terms { JobDays, Standing }
 import ./weeks { Week }
 
@@ -32,21 +33,19 @@ pub fn Load.pressure(self, settings: Settings) -> Pressure {
   if @possible() * 100 > crew_days * settings.danger_above { :dangerous } else { :overpromised }
 }
 
-pub type Advice = chase | warn | wait
-
-// What to do about a quote for this week.
-pub fn Load.advice(self, standing: Standing, days: JobDays, settings: Settings) -> Advice {
-  claim (result is :chase)
+// Why to call a customer who has a quote for this week, or none if there's no need.
+pub fn Load.advice(self, standing: Standing, days: JobDays, settings: Settings) -> Purpose? {
+  claim (result is some(:chase))
     == (standing is :live
       and @crew_days is some(crew)
       and @booked + days <= crew
       and @booked * 100 < crew * settings.thin_below)
-  claim (result is :warn)
+  claim (result is some(:warn))
     == (standing is :live and @crew_days is some(crew) and @booked + days > crew)
 
-  if standing is not :live or @crew_days is none { return :wait }
+  if standing is not :live or @crew_days is none { return none }
   if days > @free() { return :warn }
-  if @is_thin(settings) { :chase } else { :wait }
+  if @is_thin(settings) { :chase } else { none }
 }
 
 // Whether booking `days` would leave no room for another job that fits now.

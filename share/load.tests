@@ -22,10 +22,10 @@ test "a week is overpromised above its crew days, and dangerous above 125% of th
 test "a week off isn't the same as one that hasn't been planned" {
   (off, unplanned) = (load_of(0, 0, 3), load_of(none, 0, 3))
   expect off.pressure(usual) is :dangerous
-    and off.advice(:live, 3, usual) is :warn
+    and off.advice(:live, 3, usual) is some(:warn)
     and off.excess() == 3
   expect unplanned.pressure(usual) is :unplanned
-    and unplanned.advice(:live, 3, usual) is :wait
+    and unplanned.advice(:live, 3, usual) is none
     and unplanned.excess() == 0
 }
 

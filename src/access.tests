@@ -1,16 +1,18 @@
 import calls { Edit }
 import extra/data_table { Query }
 import server/access_test { Customer }
-import server/scenarios { anonymous }
+import server/scenarios { TestClient, anonymous }
 import server/two_worlds
 import ../share/details { Details }
 import ../share/terms { offer }
+import ../share/weeks { march }
 import ./account { signed_in }
+import ./follow_ups
 import ./main { play }
 import ./people { invited }
 import ./quote_list
 import ./quotes { Entry }
-import ./team { quotes_seen_by, answering, changing, new_team, record, set_crew_days }
+import ./team { quotes_seen_by, answering, changing, new_team, record, seen_now, set_crew_days }
 
 // This finds each export by itself, and fails if an estimator can see or change what's another's,
 // or use what's only for owners. What the team is meant to share is listed.
@@ -35,9 +37,8 @@ test "only an owner can tell what an estimator's email address is" with scenario
       () => owner.post_call(Server.people.invite("Ann", "ann@example.com", :estimator)),
       () => owner.post_call(Server.people.invite("Ann", "amy@example.com", :estimator)),
     )
-    id = record(bo, offer("Abbot", 3))
-    _ = bo.send(changing(bo, id, offer("Abbot", 4)))
-    bo.send(answering(bo, id, :declined))
+    set_crew_days(owner, 22, 10)
+    work_on_a_quote(bo, "Keen")
   })
 }
 
@@ -45,7 +46,7 @@ test "a colleague can't tell a quote's price, phone number or notes" with scenar
   set_time_limit(5m)
   two_worlds.run(play, worlds => {
     team = new_team()
-    _ = record(team.bo, offer("Baker", 2), Details { price: 500.00 })
+    work_on_a_quote(team.bo, "Undecided")
     terms = offer("Abbot", 3)
     cheap = Details { phone: "555 0100", price: 100.00, notes: "Keen" }
     dear = Details { phone: "555 0199", price: 900.00, notes: "Wary" }
@@ -70,10 +71,8 @@ fn set_up_users(name: Str) -> Customer {
   ((estimator, _), (signed_out, _)) = (invited(name), invited("old-{name}"))
   expect signed_out.post("/_calls/sign_out", "").status() == 204
   (owner, (leaver, leaver_id)) = (signed_in("owner"), invited("left-{name}", :owner))
-  id = record(estimator, offer("Abbot", 3), Details { notes: "Only for {name}" })
-  set_crew_days(owner, 15, 100)
-  _ = estimator.send(changing(estimator, id, offer("Abbot", 4)))
-  estimator.send(answering(estimator, id, :accepted))
+  set_crew_days(owner, 22, 100)
+  work_on_a_quote(estimator, "Only for {name}")
   Customer {
     people: [estimator],
     staff: [copy owner],
@@ -86,4 +85,13 @@ fn set_up_users(name: Str) -> Customer {
     refused: [(signed_out, "/_calls/account/me")],
     leavers: [(leaver, owner.new_call(Server.people.set_disabled(leaver_id, true)))],
   }
+}
+
+// Makes the calls whose arguments have to agree, which the tests above couldn't make up.
+fn work_on_a_quote(estimator: TestClient, notes: Str) {
+  id = record(estimator, offer("Baker", 3), Details { price: 500.00, notes })
+  _ = estimator.send(changing(estimator, id, offer("Baker", 4)))
+  estimator.send(Server.follow_ups.log_call(seen_now(estimator, id), :chase, notes))
+  estimator.send(Server.quotes.move(seen_now(estimator, id), march(22)))
+  estimator.send(answering(estimator, id, :accepted))
 }

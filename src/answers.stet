@@ -11,17 +11,23 @@ import ./state { Quote, State }
 // A quote as it was when someone decided what to do with it.
 pub data Version { id: Text, revision: Int }
 
+// Returns the quote, if it's the user's to change and is still as they saw it.
+pub fn quote_as_seen(db: State, user: User, seen: Seen<Version>) -> Quote {
+  saved = access.quote_to_change(db, user, seen.value.id)
+  seen.check_unchanged(Version { id: seen.value.id, revision: saved.revision })
+  saved
+}
+
 // A yes books the job's days in the same transaction that finds them free. `:unanswered` takes back
 // an answer that was logged by mistake.
 export mutation log(user: User, edit db: State, edit tx: Tx, seen: Seen<Version>, status: Status) {
   id = seen.value.id
-  saved = access.quote_to_change(db, user, id)
-  seen.check_unchanged(Version { id, revision: saved.revision })
+  saved = quote_as_seen(db, user, seen)
   if refusal(saved.standing(db.today(tx.now)), status) is some(reason) {
     fail calls.invalid(reason)
   }
 
-  booking.save(edit db, id, Quote { ..saved, status, revision: saved.revision + 1 })
+  booking.save(edit db, id, Quote { ..saved, status, revision: saved.revision + 1, reminder: none })
   history.add(edit db, edit tx, id, :answered(status))
 }
 

@@ -14,11 +14,11 @@ pub fn save(edit db: State, id: Str, quote: Quote) {
   db.quotes.put(id, quote)
 }
 
-fn book_days(edit db: State, job: Terms) {
-  // The rules would all hold if every job were refused, so this says exactly when one is booked.
+// Returns the capacity of the job's week, or fails if the job doesn't fit there.
+pub fn room_for(db: State, job: Terms) -> Capacity {
+  // The rules would all hold if every job were refused, so this says exactly when one fits.
   claim succeeds
-    == ((old db).capacities.row(job.week) is some(week)
-      and week.booked + job.days <= week.crew_days)
+    == (db.capacities.row(job.week) is some(week) and week.booked + job.days <= week.crew_days)
 
   capacity = db.capacities.get(job.week)
     else fail calls.invalid("That week has no crew days yet. The owner has to enter them first.")
@@ -29,6 +29,11 @@ fn book_days(edit db: State, job: Terms) {
     )
   }
 
+  capacity
+}
+
+fn book_days(edit db: State, job: Terms) {
+  capacity = room_for(db, job)
   db.capacities.put(job.week, Capacity { ..capacity, booked: capacity.booked + job.days })
 }
 

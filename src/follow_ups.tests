@@ -1,8 +1,10 @@
 import test_tabs { BrowserTab, css }
 import server/scenarios { becomes_true, wait }
 import ../share/terms { offer }
+import ../share/weeks { march }
 import ./main { play }
-import ./team { answering, busy_team, new_team, record, set_crew_days }
+import ./quotes
+import ./team { answering, busy_team, new_team, record, seen_now, set_crew_days, changing }
 
 with scenarios
 
@@ -57,5 +59,81 @@ test "nobody is chased or warned about an expired quote" {
     owner = busy_team().owner
     wait(12 * 24h)
     expect owner.send(Server.follow_ups.list()) == FollowUps {}
+  })
+}
+
+// ## Making the calls
+
+test "a chase that's logged goes to the end of the list, and is due again in three days"
+    with test_tabs {
+  play(() => {
+    ann = new_team().ann
+    (abbot, _) = (record(ann, offer("Abbot", 2)), record(ann, offer("Baker", 2)))
+    tab = ann.open_tab("/calls")
+    tab.click("Log call to Abbot")
+    tab.type("What did they say?", "Deciding on Friday")
+    tab.click("Save call")
+    expect chased(tab) == ["Baker", "Abbot"] and tab.is_visible("Chased today")
+    tab.visit("/quotes/{abbot}")
+    tab.type("New note", "Sent color charts")
+    tab.click("Add note")
+    expect tab.texts(css(".history .note")) == ["Sent color charts", "Deciding on Friday"]
+    tab.close()
+
+    wait(48h)
+    expect ann.send(Server.follow_ups.list()).to_chase.count(call => call.is_done) == 1
+    wait(24h)
+    expect ann.send(Server.follow_ups.list()).to_chase.count(call => call.is_done) == 0
+  })
+}
+
+test "the outlook lists a warning until it's given, and again if the job changes" with test_tabs {
+  play(() => {
+    bo = busy_team().bo
+    (tab, due) = (bo.open_tab("/"), css(".calls-due li a"))
+    expect tab.texts(due) == ["Costa", "Baker"]
+    expect tab.texts(css(".calls-due small"))
+      == ["Mar 15 · needs 5, 4 free · bo", "Mar 15 · needs 4, 4 free · ann"]
+    costa = copy bo.send(Server.follow_ups.list()).to_warn[0].quote.id
+    bo.send(Server.follow_ups.log_call(seen_now(bo, costa), :chase, ""))
+    expect not bo.send(Server.follow_ups.list()).to_warn[0].is_done
+    bo.send(Server.follow_ups.log_call(seen_now(bo, costa), :warn, ""))
+    expect becomes_true(10s, () => tab.texts(due) == ["Baker"])
+    _ = bo.send(changing(bo, costa, offer("Costa", 5, week: 22)))
+    expect becomes_true(10s, () => tab.texts(due) == ["Costa", "Baker"])
+  })
+}
+
+test "a job is moved to the suggested week, where it's then worth chasing" with test_tabs {
+  play(() => {
+    tab = busy_team().bo.open_tab("/calls")
+    tab.click("Move to Apr 5")
+    tab.click("Move quote")
+    expect warned(tab).is_empty() and chased(tab) == ["Costa"]
+    expect tab.is_visible("Moved Costa to the week of Apr 5.")
+  })
+}
+
+test "a job isn't moved to a week that has filled since it was suggested" {
+  play(() => {
+    team = busy_team()
+    costa = copy team.bo.send(Server.follow_ups.list()).to_warn[0].quote.id
+    set_crew_days(team.owner, 36, 4)
+    expect team.bo.send(Server.quotes.move(seen_now(team.bo, costa), march(36))) fails e
+      and e.message.contains("has 4 free")
+  })
+}
+
+test "nobody logs a call or a note on a colleague's quote, or moves it" {
+  play(() => {
+    team = new_team()
+    id = record(team.ann, offer("Abbot", 2))
+    seen = seen_now(team.bo, id)
+    call = each(
+      Server.follow_ups.log_call(seen, :chase, ""),
+      Server.history.add_note(id, "Hello"),
+      Server.quotes.move(seen, march(22)),
+    )
+    expect team.bo.send(call) fails e and e.kind is :forbidden
   })
 }

@@ -1,4 +1,5 @@
 // Who did what to each quote, and when.
+import calls
 import server/backend { Tx, User }
 import server/private_rows { Private }
 import ../share/details { Note }
@@ -17,6 +18,12 @@ export query of_quote(user: User, db: State, id: Text) -> List<HistoryLine> {
     what: event.what,
     note: event.note,
   })
+}
+
+export mutation add_note(user: User, edit db: State, edit tx: Tx, id: Text, note: Note) {
+  _ = access.quote_to_change(db, user, id)
+  if note.is_blank() { fail calls.invalid("Write a note first.", field: "note") }
+  add(edit db, edit tx, id, :noted, note)
 }
 
 pub fn add(edit db: State, edit tx: Tx, quote_id: Str, what: Happening, note: Note = "") {

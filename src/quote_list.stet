@@ -7,6 +7,7 @@ import extra/data_table { Query }
 import extra/text_order
 import server/backend { Now, User }
 import ../share/details { Details }
+import ../share/reminders { Reminder }
 import ../share/terms { Standing, Terms }
 import ../share/weeks { Week }
 import ./access
@@ -21,6 +22,7 @@ pub data ListedQuote {
   standing: Standing,
   estimator: Text,
   is_mine: Bool,
+  reminder: Reminder?,
   details: Details?,
 }
 
@@ -34,6 +36,7 @@ fn listed(db: State, user: User, today: Date, id: Str, quote: Quote) -> ListedQu
     standing: quote.standing(today),
     estimator: account.name_of(db, quote.estimator_id),
     is_mine: quote.estimator_id == user.id,
+    reminder: quote.reminder,
     details: access.details_of(db, user, id),
   }
 }

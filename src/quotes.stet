@@ -1,14 +1,16 @@
 // Recording quotes, editing them and handing them over.
 import calls
-import calls { Edit }
+import calls { Edit, Seen }
 import time { Date }
 import server/backend { Staff, Tx, User }
 import server/private_rows { Private }
 import ../share/details { Details }
 import ../share/terms { Terms }
 import ../share/weeks
+import ../share/weeks { Week }
 import ./access
 import ./account
+import ./answers { Version }
 import ./booking
 import ./history
 import ./state { Quote, State }
@@ -50,6 +52,14 @@ export mutation change(
   entry
 }
 
+// Takes up a suggested week, unless that has filled since it was suggested.
+export mutation move(user: User, edit db: State, edit tx: Tx, seen: Seen<Version>, week: Week) {
+  saved = answers.quote_as_seen(db, user, seen)
+  terms = Terms { ..saved.terms, week }
+  _ = booking.room_for(db, terms)
+  revise(edit db, edit tx, seen.value.id, saved, terms)
+}
+
 export mutation hand_over(_: Staff, edit db: State, edit tx: Tx, id: Text, estimator_id: Text) {
   saved = db.quotes.get(id) else fail calls.not_found("There's no such quote.")
   can_sign_in =
@@ -70,7 +80,10 @@ fn revise(edit db: State, edit tx: Tx, id: Str, saved: Quote, terms: Terms) {
     if saved.status is :unanswered { check_expiry(terms, today) }
   }
 
-  booking.save(edit db, id, Quote { ..saved, terms, revision: saved.revision + 1 })
+  // What the customer was told about another week, or a job of another size, no longer counts.
+  is_same_slot = terms.week == saved.terms.week and terms.days == saved.terms.days
+  reminder = if is_same_slot { saved.reminder } else { none }
+  booking.save(edit db, id, Quote { ..saved, terms, revision: saved.revision + 1, reminder })
   history.add(edit db, edit tx, id, :revised(terms))
 }
 

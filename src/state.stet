@@ -10,6 +10,7 @@ import server/store
 import ../share/company { Settings }
 import ../share/details { Details, Note }
 import ../share/happenings { Happening }
+import ../share/reminders { Reminder }
 import ../share/terms { Standing, Status, Terms }
 import ../share/weeks { Week }
 import ./roles { Role }
@@ -25,8 +26,13 @@ pub data Capacity { crew_days: CrewDays, booked: Int } where 0 <= booked <= crew
 
 // The part of a quote that the whole team may see. `revision` goes up whenever its terms or its
 // status change, so that an answer can't be logged from a screen that's out of date.
-pub data Quote { estimator_id: Text, terms: Terms, status: Status = :unanswered, revision: Int = 1 }
-  where not estimator_id.is_empty()
+pub data Quote {
+  estimator_id: Text,
+  terms: Terms,
+  status: Status = :unanswered,
+  revision: Int = 1,
+  reminder: Reminder? = none,
+} where not estimator_id.is_empty()
 
 pub fn Quote.standing(self, today: Date) -> Standing { @terms.standing(@status, today) }
 

@@ -1,5 +1,6 @@
 .call { display: grid; gap: 0.75rem; border-inline-start: 4px solid var(--primary); overflow-wrap: anywhere }
 .call.warn { border-inline-start-color: var(--destructive) }
+.call.done { border-inline-start-color: var(--border); background: var(--muted) }
 .heading { display: flex; justify-content: space-between; gap: 1rem }
 .heading a { color: inherit; text-decoration: none }
 .heading a:hover { text-decoration: underline }

@@ -2,12 +2,14 @@
 import icons { Icon }
 import locale
 import ../../share/details { Details }
+import ../../share/reminders { Purpose }
 import ../../src/follow_ups { FollowUp }
 import ../../src/office { Office }
+import ./call_buttons { CallButtons }
 import ./words
 
 pub view WarningCard(call: FollowUp, current: Office) {
-  <CallCard call={call} current={current} tone="warn">
+  <CallCard call={call} current={current} purpose={:warn}>
     if call.other_week is some(other) {
       <p class="advice">
         "Offer the week of {words.day(other.week)}, which has {other.free()} free."
@@ -19,7 +21,7 @@ pub view WarningCard(call: FollowUp, current: Office) {
 }
 
 pub view ChaseCard(call: FollowUp, current: Office) {
-  <CallCard call={call} current={current} tone="chase">
+  <CallCard call={call} current={current} purpose={:chase}>
     if not call.squeezes_out.is_empty() {
       <p class="advice">
         "A yes would leave no room for {locale.list(call.squeezes_out, :disjunction)}."
@@ -28,10 +30,10 @@ pub view ChaseCard(call: FollowUp, current: Office) {
   </CallCard>
 }
 
-view CallCard(call: FollowUp, current: Office, tone: Literal, children: view()) {
+view CallCard(call: FollowUp, current: Office, purpose: Purpose, children: view()) {
   live terms = call.quote.terms
 
-  <article class="card call {tone}">
+  <article class="card call {purpose.name}" class.done={call.is_done}>
     <div class="heading">
       <div>
         <h3><a href="/quotes/{call.quote.id}">{@terms.customer}</a></h3>
@@ -52,7 +54,15 @@ view CallCard(call: FollowUp, current: Office, tone: Literal, children: view()) 
       </p>
       children()
     </div>
-    if call.quote.details is some(details) { <ContactLinks details={details}/> }
+    if call.quote.reminder is some(reminder) {
+      <p class="status" class.success={call.is_done}>
+        "{reminder.purpose.done} {locale.relative_date(reminder.day, current.today)}"
+      </p>
+    }
+    if call.quote.details is some(details) {
+      <ContactLinks details={details}/>
+      <CallButtons quote={call.quote} purpose={purpose} other_week={call.other_week?.week}/>
+    }
   </article>
 }
 

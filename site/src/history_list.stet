@@ -5,6 +5,26 @@ import ../../share/terms { Terms }
 import ../../src/history { HistoryLine }
 import ./words
 
+pub view NoteForm(quote_id: Str) {
+  <form
+    class="row"
+    on.submit={
+      await Server.history.add_note(quote_id, form)
+      form.reset()
+    }
+  >
+    <div>
+      <input
+        name="note"
+        aria-label="New note"
+        placeholder="Left a message, sent color charts…"
+        autocomplete="off"
+      />
+    </div>
+    <button>"Add note"</button>
+  </form>
+}
+
 pub view HistoryList(lines: [HistoryLine]) {
   <ol class="list history">
     for i, line in lines key lines.size - i {
@@ -23,6 +43,8 @@ fn describe(what: Happening) -> Text {
   match what {
     :recorded(terms) => "Quoted {offer(terms)}"
     :revised(terms) => "Edited. It's now {offer(terms)}"
+    :called(purpose) => purpose.done
+    :noted => "Note"
     :details_edited => "Edited the private details"
     :handed_to(name) => "Handed to {name}"
     :answered(:accepted) => "They said yes"

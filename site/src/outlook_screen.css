@@ -1,3 +1,6 @@
+.outlook { display: grid; grid-template-columns: minmax(0, 1fr); align-items: start; gap: 1rem }
+@media (width >= 68rem) { .outlook { grid-template-columns: minmax(0, 1fr) 19rem } }
+
 .week-row {
   display: grid;
   grid-template: "name drawing verdict" auto "figures drawing verdict" auto / 10.5rem 1fr 9.5rem;

@@ -4,9 +4,11 @@ import locale
 import ../../share/load { Load }
 import ../../share/weeks
 import ../../src/account
+import ../../src/follow_ups
 import ../../src/office { Office }
 import ../../src/outlook
 import ./badges { WeekBadges }
+import ./calls_due { CallsDue }
 import ./layout { Shell }
 import ./load_bar
 import ./load_bar { Legend, LoadBar }
@@ -19,6 +21,7 @@ view OutlookScreen(edit quarter: Int = 1) at "/" in Shell {
   live me = await Server.account.me()
   live current = await Server.office.current()
   live loads = await Server.outlook.loads()
+  live calls = await Server.follow_ups.list()
   live page = @quarter.clamp(1, weeks.horizon / weeks_shown)
   live shown: List<Load> = @loads[(@page - 1) * weeks_shown..@page * weeks_shown]
   live scale = @shown.map(load_bar.length).max() else 0
@@ -60,6 +63,7 @@ view OutlookScreen(edit quarter: Int = 1) at "/" in Shell {
         }
       </div>
     </div>
+    <CallsDue found={@calls}/>
   </div>
 }
 

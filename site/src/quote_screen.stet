@@ -11,7 +11,7 @@ import ../../src/quote_list { ListedQuote }
 import ../../src/quotes
 import ./answer_panel { AnswerPanel }
 import ./badges { StandingBadge }
-import ./history_list { HistoryList }
+import ./history_list { HistoryList, NoteForm }
 import ./layout { Shell }
 import ./words
 
@@ -38,7 +38,9 @@ view QuoteScreen(id: Text) at "/quotes/{id}" in Shell {
     <div class="stack wide">
       <AnswerPanel quote={@quote}/>
       if not @lines.is_empty() {
-        <div class="card stack"><h2>"History"</h2><HistoryList lines={@lines}/></div>
+        <div class="card stack">
+          <h2>"History"</h2><NoteForm quote_id={id}/><HistoryList lines={@lines}/>
+        </div>
       }
     </div>
     <Facts quote={@quote} currency={@current.settings.currency}/>

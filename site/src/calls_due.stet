@@ -1,0 +1,51 @@
+// The first few calls that are still to be made, for the outlook's side.
+import ../../src/follow_ups { FollowUp, FollowUps }
+import ./words
+
+const most_shown = 5
+
+pub view CallsDue(found: FollowUps) {
+  <aside class="stack">
+    <CallList
+      title="To warn"
+      tone="danger"
+      calls={found.to_warn}
+      empty="Nobody is waiting to be warned."
+    />
+    <CallList
+      title="To chase"
+      tone="primary"
+      calls={found.to_chase}
+      empty="Nobody needs chasing today."
+    />
+  </aside>
+}
+
+view CallList(title: Str, tone: Literal, calls: [FollowUp], empty: Str) {
+  live due = calls.filter(call => not call.is_done)
+
+  <div class="card stack calls-due">
+    <div class="row">
+      <h2>{title}</h2>
+      if not @due.is_empty() { <span class="badge {tone}">"{@due.size}"</span> }
+      if not calls.is_empty() { <a class="end" href="/calls?whose=everyone">"See all"</a> }
+    </div>
+    if @due.is_empty() {
+      <p class="muted">{empty}</p>
+    } else {
+      <ul class="list">
+        for call in @due[..min(most_shown, @due.size)] key call.quote.id {
+          terms = call.quote.terms
+          <li>
+            <div>
+              <a href="/quotes/{call.quote.id}">{terms.customer}</a>
+              <small>
+                "{words.day(terms.week)} · needs {terms.days}, {call.load.free()} free · {call.quote.estimator}"
+              </small>
+            </div>
+          </li>
+        }
+      </ul>
+    }
+  </div>
+}
