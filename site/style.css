@@ -24,3 +24,4 @@ main > .sign-in { margin-top: 8vh }
 .facts > div { display: grid; grid-template-columns: 7rem minmax(0, 1fr); gap: 0.5rem; overflow-wrap: anywhere }
 .facts dt { color: var(--muted-foreground); font-weight: 400 }
 .facts dd { margin: 0 }
+.day-count { min-width: 3.25rem; text-align: end }

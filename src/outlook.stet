@@ -5,11 +5,22 @@ import ../share/load { Load }
 import ../share/weeks
 import ../share/weeks { Week }
 import ./access
+import ./quote_list { ListedQuote }
 import ./state { Capacity, Quote, State }
 
 // This week and the rest of the year ahead.
 export query loads(user: User, db: State, now: Now) -> List<Load> {
   upcoming_loads(db, user, db.today(now))
+}
+
+pub data WeekPlan { load: Load, quotes: List<ListedQuote> }
+
+export query plan(user: User, db: State, now: Now, week: Week) -> WeekPlan {
+  today = db.today(now)
+  WeekPlan {
+    load: saved_load(db, user, today, week),
+    quotes: quote_list.in_week(db, user, today, week),
+  }
 }
 
 pub fn upcoming_loads(db: State, user: User, today: Date) -> List<Load> {

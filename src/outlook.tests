@@ -82,3 +82,31 @@ test "a new owner is told how to begin" with test_tabs {
     expect tab.address() == "/crew"
   })
 }
+
+test "a week's screen sorts its quotes, and tries out who might say yes" with test_tabs {
+  play(() => {
+    tab = busy_team().ann.open_tab("/")
+    tab.click(css(".week-row:nth-child(3)"))
+    expect tab.texts(css(".waiting a, .waiting .badge"))
+      == ["Baker", "Chase", "Costa", "Doesn't fit"]
+    expect tab.texts(css(".jobs a")) == ["Abbot"] and tab.texts(css(".lost a")) == ["Nolan"]
+    expect tab.texts(css(".day-count")) == ["4 days", "5 days", "6 days", "1 day"]
+    expect tab.is_visible("If everyone says yes, the week needs 15 days. That's 5 too many.")
+    tab.click("Costa says yes")
+    expect tab.is_visible("If just this one says yes, the week needs 10 days, with 0 to spare.")
+    expect tab.texts(css(".stroke")) == ["6", "4"]
+    tab.click("Baker says yes")
+    expect tab.is_visible("If nobody says yes, the week needs 6 days, with 4 to spare.")
+    tab.click("Next week")
+    expect tab.is_visible("If everyone says yes, the week needs 11 days. That's 1 too many.")
+    tab.click("New quote")
+    expect tab.value("Week wanted") == "2027-03-22"
+  })
+}
+
+test "the calendar's first and last weeks can be opened" with test_tabs {
+  play(() => {
+    tab = signed_in("owner").open_tab("/weeks/{each("0000-01-03", "9999-12-27")}")
+    expect tab.is_visible("As things stand, the week needs 0 days.")
+  })
+}

@@ -14,6 +14,7 @@ import ./quotes_screen
 import ./reset_screens
 import ./settings_screen
 import ./sign_in { SignInForm }
+import ./week_screen
 
 // The page's settings, which an ordinary app leaves as they are.
 const config = site.Config {}

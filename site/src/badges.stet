@@ -1,6 +1,7 @@
 // The badges that say where something stands.
 import ../../share/company { Settings }
 import ../../share/load { Load }
+import ../../share/reminders { Purpose }
 import ../../share/terms { Standing }
 
 pub view StandingBadge(standing: Standing) {
@@ -31,5 +32,13 @@ pub view WeekBadges(load: Load, settings: Settings) {
         "Dangerous"
       </span>
     }
+  }
+}
+
+pub view AdviceBadge(advice: Purpose?) {
+  match advice {
+    some(:chase) => <span class="badge primary">"Chase"</span>
+    some(:warn) => <span class="badge danger">"Doesn't fit"</span>
+    none => {}
   }
 }

@@ -1,0 +1,149 @@
+// One week, with a tick for each live quote to try out who might say yes.
+import icons { Icon }
+import locale
+import ../../share/load { Load }
+import ../../share/weeks
+import ../../share/weeks { Week }
+import ../../src/office { Office }
+import ../../src/outlook
+import ../../src/quote_list { ListedQuote }
+import ./badges { AdviceBadge, StandingBadge, WeekBadges }
+import ./layout { Shell }
+import ./load_bar
+import ./load_bar { Legend, LoadBar }
+import ./words
+
+view WeekScreen(week: Week) at "/weeks/{week}" in Shell {
+  live current = await Server.office.current()
+  live plan = await Server.outlook.plan(week)
+  var left_out = Set<Text>()
+  live waiting = @plan.quotes.filter(quote => quote.standing is :live)
+  live ticked = @waiting.filter(quote => not @left_out.has(quote.id))
+  live imagined = Load { ..@plan.load, quoted: @ticked.sum(quote => Int(quote.terms.days)) }
+
+  <title>"Week of {words.day(week)}"</title>
+  <WeekHeader load={@plan.load} current={@current}/>
+  <div class="card stack">
+    <h2 class="outcome">"{premise(@ticked.size, @waiting.size)} {outcome(@imagined)}"</h2>
+    <LoadBar load={@imagined} scale={load_bar.length(@plan.load)}/>
+    <Legend/>
+  </div>
+  <div class="columns">
+    <div class="card stack wide waiting">
+      <hgroup>
+        <h2>"Waiting for an answer"</h2>
+        <p>
+          if @waiting.is_empty() {
+            "There are no live quotes."
+          } else {
+            "Untick a customer to see the week without them. Nothing is saved."
+          }
+        </p>
+      </hgroup>
+      <ul class="list">
+        for quote in @waiting {
+          <li>
+            <input
+              type="checkbox"
+              aria-label="{quote.terms.customer} says yes"
+              checked={not @left_out.has(quote.id)}
+              on.change={
+                if checked { @left_out.swap_remove(quote.id) } else { @left_out.add(quote.id) }
+              }
+            />
+            <QuoteLine quote={quote}>
+              <AdviceBadge
+                advice={@plan.load.advice(quote.standing, quote.terms.days, @current.settings)}
+              />
+              <small class="muted wide-only">{words.expiry(quote.terms, @current.today)}</small>
+            </QuoteLine>
+          </li>
+        }
+      </ul>
+    </div>
+    <SettledQuotes quotes={@plan.quotes}/>
+  </div>
+}
+
+fn premise(ticked: Int, waiting: Int) -> Text {
+  if waiting == 0 { return "As things stand," }
+  if ticked == waiting { return "If everyone says yes," }
+  match ticked {
+    0 => "If nobody says yes,"
+    1 => "If just this one says yes,"
+    else => "If these {ticked} say yes,"
+  }
+}
+
+fn outcome(load: Load) -> Text {
+  need = "the week needs {words.days(load.possible())}"
+  crew_days = load.crew_days else return "{need}."
+  if load.excess() > 0 { return "{need}. That's {load.excess()} too many." }
+  "{need}, with {crew_days - load.possible()} to spare."
+}
+
+view WeekHeader(load: Load, current: Office) {
+  live is_upcoming = weeks.is_upcoming(load.week, current.today)
+
+  <header>
+    <hgroup>
+      <div class="row">
+        <h1>"Week of {locale.date(load.week)}"</h1>
+        if @is_upcoming { <WeekBadges load={load} settings={current.settings}/> }
+      </div>
+      <p>{words.figures(load)}</p>
+    </hgroup>
+    if load.week.plus_days(-7) is some(earlier) {
+      <a class="button ghost icon" aria-label="Previous week" href="/weeks/{earlier}">
+        <Icon name={icons.chevron_left}/>
+      </a>
+    }
+    if load.week.plus_days(7) is some(later) {
+      <a class="button ghost icon" aria-label="Next week" href="/weeks/{later}">
+        <Icon name={icons.chevron_right}/>
+      </a>
+    }
+    if @is_upcoming {
+      <a class="button primary" href="/quotes/new?week={load.week}">
+        <Icon name={icons.plus}/>"New quote"
+      </a>
+    }
+  </header>
+}
+
+view SettledQuotes(quotes: [ListedQuote]) {
+  live booked = quotes.filter(quote => quote.standing is :booked)
+  live lost = quotes.filter(quote => quote.standing is :expired | :declined | :canceled)
+
+  <div class="stack">
+    <div class="card stack jobs">
+      <h2>"Booked"</h2>
+      if @booked.is_empty() {
+        <p class="muted">"Nothing is booked."</p>
+      } else {
+        <ul class="list">
+          for quote in @booked { <li><QuoteLine quote={quote}/></li> }
+        </ul>
+      }
+    </div>
+    if not @lost.is_empty() {
+      <div class="card stack lost">
+        <h2>"Not counted"</h2>
+        <ul class="list">
+          for quote in @lost {
+            <li><QuoteLine quote={quote}><StandingBadge standing={quote.standing}/></QuoteLine></li>
+          }
+        </ul>
+      </div>
+    }
+  </div>
+}
+
+view QuoteLine(quote: ListedQuote, children: view()) {
+  <div>
+    <a href="/quotes/{quote.id}">{quote.terms.customer}</a>
+    <small>"{quote.terms.job} · {quote.estimator}"</small>
+  </div>
+  children()
+  <strong class="day-count">{words.days(quote.terms.days)}</strong>
+}
