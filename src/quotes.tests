@@ -3,7 +3,7 @@ import server/scenarios { wait }
 import ../share/terms { offer }
 import ./main { play }
 import ./people { id_of }
-import ./team { quotes_seen_by, answering, booked_in, changing, new_team, record }
+import ./team { quotes_seen_by, answering, booked_in, busy_team, changing, new_team, record }
 
 with scenarios
 
@@ -128,5 +128,31 @@ test "only an owner hands a quote over, and only to someone who can sign in" {
     expect team.ann.send(to_bo) fails e and e.kind is :forbidden
     team.owner.send(Server.people.set_disabled(bo_id, true))
     expect team.owner.send(to_bo) fails e and e.message == "Choose someone who can sign in."
+  })
+}
+
+// ## Whether it fits
+
+test "the form says whether a job fits as it's typed" with test_tabs {
+  play(() => {
+    tab = busy_team().ann.open_tab("/quotes/new?week=2027-03-22")
+    tab.type("Crew days needed", "2")
+    expect tab.is_visible("It fits for now, but if everyone says yes the week is 3 days over.")
+    tab.type("Crew days needed", "3")
+    expect tab.is_visible("It doesn't fit. It needs 3 days, and 2 days are free.")
+    tab.type("Week wanted", "Apr 5 – Apr 11 · 5 free")
+    expect tab.is_visible("It fits, even if everyone says yes.")
+  })
+}
+
+test "a saved quote isn't counted against itself" with test_tabs {
+  play(() => {
+    ann = new_team().ann
+    id = record(ann, offer("Abbot", 10))
+    tab = ann.open_tab("/quotes/{id}")
+    expect tab.is_visible("It fits, even if everyone says yes.")
+    tab.click("They said yes")
+    tab.click("Edit")
+    expect tab.is_visible("It fits, even if everyone says yes.")
   })
 }

@@ -3,15 +3,20 @@ import calls
 import icons { Icon }
 import locale
 import widgets/dialog
+import ../../share/load { Load }
 import ../../share/terms { Status }
 import ../../src/answers { Version }
 import ../../src/quote_list { ListedQuote }
+import ./fit_preview { FitPreview }
 import ./words
 
-pub view AnswerPanel(quote: ListedQuote) {
+pub view AnswerPanel(quote: ListedQuote, load: Load?) {
   <div class="card stack answer">
     <h2>"Their answer"</h2>
     <p class="standing">{summary(quote)}</p>
+    if quote.standing is :live and load is some(week) {
+      <FitPreview others={fit_preview.without(week, quote)} days={quote.terms.days}/>
+    }
     if quote.details is none {
       <p class="muted">"Only {quote.estimator} or an owner can change this quote."</p>
     } else {

@@ -1,15 +1,22 @@
 // The fields of a quote's form.
 import editing { Draft }
-import time { Date }
-import ../../share/terms { Terms }
-import ../../share/weeks
+import ../../share/load { Load }
 import ../../share/weeks { Week }
 import ../../src/office { Office }
 import ../../src/quotes { Entry }
+import ./fit_preview { FitPreview }
 import ./layout { Field }
 import ./words
 
-pub view QuoteFields(edit entry: Draft<Entry>, current: Office, saved: Terms? = none) {
+// `loads` leaves out the quote that's being edited.
+pub view QuoteFields(
+  edit entry: Draft<Entry>,
+  current: Office,
+  loads: [Load],
+  saved_week: Week? = none,
+) {
+  live chosen = loads.first_where(load => load.week == @entry.terms.week.value())
+
   <div class="columns">
     <div class="card stack wide">
       <hgroup><h2>"The job"</h2><p>"The whole team sees this."</p></hgroup>
@@ -20,8 +27,8 @@ pub view QuoteFields(edit entry: Draft<Entry>, current: Office, saved: Terms? = 
         value={edit @entry.terms.job}
         required
       />
+      <WeekField week={edit @entry.terms.week} loads={loads} saved={saved_week}/>
       <div class="field-row">
-        <WeekField week={edit @entry.terms.week} today={current.today} saved={saved?.week}/>
         <Field
           label="Crew days needed"
           inputmode="numeric"
@@ -30,6 +37,9 @@ pub view QuoteFields(edit entry: Draft<Entry>, current: Office, saved: Terms? = 
         />
         <Field label="Good through" type="date" value={edit @entry.terms.expires} required/>
       </div>
+      if @chosen is some(others) and @entry.terms.days.value() is some(days) {
+        <FitPreview others={others} days={days}/>
+      }
     </div>
     <div class="card stack">
       <hgroup>
@@ -51,19 +61,23 @@ pub view QuoteFields(edit entry: Draft<Entry>, current: Office, saved: Terms? = 
 }
 
 // An old quote's week is still offered, so that the rest of it can be corrected.
-view WeekField(edit week: Draft<Week>, today: Date, saved: Week?) {
+view WeekField(edit week: Draft<Week>, loads: [Load], saved: Week?) {
   <div class="field">
     <label>
       "Week wanted"
       <select value={edit @week} required>
         <option value="">"Choose a week"</option>
-        if saved is some(past) and not weeks.is_upcoming(past, today) {
+        if saved is some(past) and loads.all(load => load.week != past) {
           <option value={past}>"{words.week_span(past)} (over)"</option>
         }
-        for choice in weeks.upcoming(today) key choice {
-          <option value={choice}>{words.week_span(choice)}</option>
+        for load in loads {
+          <option value={load.week}>"{words.week_span(load.week)} · {room(load)}"</option>
         }
       </select>
     </label>
   </div>
+}
+
+fn room(load: Load) -> Text {
+  if load.crew_days is none { "not planned" } else { "{load.free()} free" }
 }

@@ -1,10 +1,13 @@
 // The screens that record a quote and edit one.
 import editing { Draft }
 import router
+import ../../share/load { Load }
 import ../../share/weeks { Week }
 import ../../src/office { Office }
+import ../../src/outlook
 import ../../src/quote_list
 import ../../src/quotes { Entry }
+import ./fit_preview
 import ./layout { Shell }
 import ./quote_fields { QuoteFields }
 
@@ -13,6 +16,7 @@ const usual_days_to_answer = 14
 
 view NewQuoteScreen(week: Week? = none) at "/quotes/new" in Shell {
   live current = await Server.office.current()
+  live loads = await Server.outlook.loads()
   var draft = Draft<Entry>.blank().preset((edit new) => {
     if week is some(wanted) { new.terms.week.set(wanted) }
     if @current.today.plus_days(usual_days_to_answer) is some(day) { new.terms.expires.set(day) }
@@ -28,7 +32,7 @@ view NewQuoteScreen(week: Week? = none) at "/quotes/new" in Shell {
       router.push("/quotes/{id}")
     }
   >
-    <QuoteFields entry={edit @draft} current={@current}/>
+    <QuoteFields entry={edit @draft} current={@current} loads={@loads}/>
     <footer>
       <button class="primary">"Record quote"</button>
       <button type="button" on.click={router.push("/quotes")}>"Cancel"</button>
@@ -38,6 +42,7 @@ view NewQuoteScreen(week: Week? = none) at "/quotes/new" in Shell {
 
 view EditQuoteScreen(id: Text) at "/quotes/{id}/edit" in Shell {
   live current = await Server.office.current()
+  live loads = await Server.outlook.loads()
   live quote = await Server.quote_list.one(id)
 
   <title>"Edit quote"</title>
@@ -52,13 +57,18 @@ view EditQuoteScreen(id: Text) at "/quotes/{id}/edit" in Shell {
       </p>
       else => {}
     }
-    <QuoteEditor id={id} saved={Entry { terms: @quote.terms, details }} current={@current}/>
+    <QuoteEditor
+      id={id}
+      saved={Entry { terms: @quote.terms, details }}
+      current={@current}
+      loads={@loads.map(load => fit_preview.without(load, @quote))}
+    />
   } else {
     <p>"Only {@quote.estimator} or an owner can change this quote."</p>
   }
 }
 
-view QuoteEditor(id: Str, saved: Entry, current: Office) {
+view QuoteEditor(id: Str, saved: Entry, current: Office, loads: [Load]) {
   var draft = Draft.of(saved)
 
   <form
@@ -69,7 +79,7 @@ view QuoteEditor(id: Str, saved: Entry, current: Office) {
       router.push("/quotes/{id}")
     }
   >
-    <QuoteFields entry={edit @draft} current={current} saved={saved.terms}/>
+    <QuoteFields entry={edit @draft} current={current} loads={loads} saved_week={saved.terms.week}/>
     <footer>
       <button class="primary">"Save quote"</button>
       <button type="button" on.click={router.push("/quotes/{id}")}>"Cancel"</button>

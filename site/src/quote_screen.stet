@@ -6,6 +6,7 @@ import ../../share/details { Details }
 import ../../src/account
 import ../../src/history
 import ../../src/office
+import ../../src/outlook
 import ../../src/people
 import ../../src/quote_list { ListedQuote }
 import ../../src/quotes
@@ -19,6 +20,7 @@ view QuoteScreen(id: Text) at "/quotes/{id}" in Shell {
   live me = await Server.account.me()
   live current = await Server.office.current()
   live quote = await Server.quote_list.one(id)
+  live loads = await Server.outlook.loads()
   live lines = await Server.history.of_quote(id)
 
   <title>{@quote.terms.customer}</title>
@@ -36,7 +38,10 @@ view QuoteScreen(id: Text) at "/quotes/{id}" in Shell {
   </header>
   <div class="columns">
     <div class="stack wide">
-      <AnswerPanel quote={@quote}/>
+      <AnswerPanel
+        quote={@quote}
+        load={@loads.first_where(load => load.week == @quote.terms.week)}
+      />
       if not @lines.is_empty() {
         <div class="card stack">
           <h2>"History"</h2><NoteForm quote_id={id}/><HistoryList lines={@lines}/>
@@ -67,7 +72,9 @@ view HandOverChoices(id: Str) {
 
 view Facts(quote: ListedQuote, currency: Str) {
   <dl class="card facts">
-    <Fact label="Week">{words.week_span(quote.terms.week)}</Fact>
+    <Fact label="Week">
+      <a href="/weeks/{quote.terms.week}">{words.week_span(quote.terms.week)}</a>
+    </Fact>
     <Fact label="Crew days">"{quote.terms.days}"</Fact>
     <Fact label="Good through">{locale.date(quote.terms.deadline())}</Fact>
     <Fact label="Estimator">{quote.estimator}</Fact>
