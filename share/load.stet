@@ -1,12 +1,17 @@
 // How full a week is, and what to do about each of its quotes.
+import fields
 import time { Date }
 import ./company { Settings }
 import ./reminders { Purpose }
 import ./terms { JobDays, Standing }
 import ./weeks { Week }
 
+pub type CrewDays = Int where 0 <= it <= 999, "Enter a whole number of days, from 0 to 999."
+
 // `crew_days` is none until the owner has entered them. `quoted` is what the live quotes need.
-pub data Load { key week: Week, crew_days: Int?, booked: Int, quoted: Int }
+pub data Load { key week: Week, crew_days: CrewDays?, booked: Int, quoted: Int }
+
+pub Load is fields.Fields
 
 pub fn Load.free(self) -> Int { (@crew_days else 0) - @booked }
 

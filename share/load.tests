@@ -2,7 +2,7 @@ import ./weeks { march }
 
 const usual = Settings {}
 
-fn load_of(crew_days: Int?, booked: Int, quoted: Int = 0) -> Load {
+fn load_of(crew_days: CrewDays?, booked: Int, quoted: Int = 0) -> Load {
   Load { week: march(15), crew_days, booked, quoted }
 }
 

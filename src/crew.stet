@@ -1,23 +1,13 @@
-// The crew days that each week has.
+// Setting the crew days that each week has.
 import calls
 import calls { Edit }
-import fields
-import server/backend { Now, Staff, Tx }
+import time
+import time { Date }
+import server/backend { Staff, Tx }
+import ../share/load { CrewDays }
 import ../share/weeks
 import ../share/weeks { Week }
-import ./state { Capacity, CrewDays, State }
-
-// `crew_days` is none until it has been entered.
-pub data CrewWeek { key week: Week, crew_days: CrewDays?, booked: Int }
-
-pub CrewWeek is fields.Fields
-
-export query list(_: Staff, db: State, now: Now) -> List<CrewWeek> {
-  weeks.upcoming(db.today(now)).map(week => {
-    capacity = db.capacities.get(week)
-    CrewWeek { week, crew_days: capacity?.crew_days, booked: capacity?.booked else 0 }
-  })
-}
+import ./state { Capacity, State }
 
 export mutation set(
   _: Staff,
@@ -28,15 +18,48 @@ export mutation set(
 ) -> CrewDays? {
   crew_days = change.over(db.capacities.get(week)?.crew_days)
     else fail calls.invalid("Enter the crew days, or 0 if nobody is working.")
-  if not weeks.is_upcoming(week, db.today(tx.now)) {
-    fail calls.invalid("Choose this week, or one in the year ahead.")
+  check_upcoming(week, db.today(tx.now))
+  save(edit db, week, crew_days)
+  crew_days
+}
+
+// Sets a run of weeks, and returns how many. If one of them is refused, none is saved.
+export mutation fill(
+  _: Staff,
+  edit db: State,
+  edit tx: Tx,
+  first: Week,
+  last: Week,
+  crew_days: CrewDays,
+  replaces: Bool,
+) -> Int {
+  today = db.today(tx.now)
+  check_upcoming(first, today)
+  check_upcoming(last, today)
+  if last < first {
+    fail calls.invalid("The last week can't be before the first.", field: "last")
   }
 
+  chosen = weeks.upcoming(today)
+    .filter(week => first <= week <= last and (replaces or not db.capacities.has(week)))
+  for week in chosen { save(edit db, week, crew_days) }
+  chosen.size
+}
+
+fn check_upcoming(week: Week, today: Date) {
+  if not weeks.is_upcoming(week, today) {
+    fail calls.invalid("Choose this week, or one in the year ahead.")
+  }
+}
+
+fn save(edit db: State, week: Week, crew_days: CrewDays) {
   booked = db.capacities.get(week)?.booked else 0
   if crew_days < booked {
-    fail calls.invalid("That week has {booked} booked already. Move or cancel a job first.")
+    name = "{time.month_names[week.month - 1]} {week.day}"
+    fail calls.invalid(
+      "The week of {name} has {booked} booked already. Move or cancel a job first."
+    )
   }
 
   db.capacities.put(week, Capacity { crew_days, booked })
-  crew_days
 }

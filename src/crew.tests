@@ -1,8 +1,10 @@
-import test_tabs
+import test_tabs { css }
 import server/scenarios
 import ../share/weeks { march }
 import ./account { signed_in }
 import ./main { play }
+import ./outlook
+import ./team { busy_team, new_team }
 
 test "a week's crew days are entered and kept" with scenarios, test_tabs {
   play(() => {
@@ -19,5 +21,42 @@ test "a week that's over, or more than a year away, can't be planned" with scena
     week = weeks.after(march(1), each(-1, 52))
     expect signed_in("owner").send(Server.crew.set(week, Edit.of(none, 5))) fails e
       and e.message == "Choose this week, or one in the year ahead."
+  })
+}
+
+test "filling leaves planned weeks alone, unless it's told to replace them"
+    with scenarios, test_tabs {
+  play(() => {
+    tab = busy_team().owner.open_tab("/crew")
+    expect tab.texts(css(".days-booked"))[..5] == ["0", "0", "6", "8", "0"]
+    tab.type("From", "2027-03-08")
+    tab.type("Through", "2027-03-29")
+    tab.type("Crew days a week", "8")
+    tab.click("Fill weeks")
+    days = ["Mar 1", "Mar 8", "Mar 15", "Mar 22", "Mar 29", "Apr 5"]
+    expect days.map(day => tab.value("Crew days for {day}")) == ["", "8", "10", "10", "8", "5"]
+    expect tab.is_visible("Set 2 weeks.") and tab.count(css(".crew-days button")) == 0
+    tab.click("Replace what's already entered")
+    tab.click("Fill weeks")
+    expect days.map(day => tab.value("Crew days for {day}")) == ["", "8", "8", "8", "8", "5"]
+  })
+}
+
+test "a fill that would take booked days away names the week, and changes none" with scenarios {
+  play(() => {
+    owner = busy_team().owner
+    before = owner.send(Server.outlook.loads())
+    expect owner.send(Server.crew.fill(march(8), march(29), 7, true)) fails e
+      and e.message == "The week of March 22 has 8 booked already. Move or cancel a job first."
+    expect owner.send(Server.outlook.loads()) == before
+  })
+}
+
+test "an estimator can't set crew days" with scenarios, test_tabs {
+  play(() => {
+    ann = new_team().ann
+    expect ann.open_tab("/crew").is_visible("Only an owner can set crew days.")
+    expect ann.send(Server.crew.set(march(8), Edit.of(none, 5))) fails e and e.kind is :forbidden
+    expect ann.send(Server.crew.fill(march(8), march(8), 5, false)) fails e and e.kind is :forbidden
   })
 }

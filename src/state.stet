@@ -10,6 +10,7 @@ import server/store
 import ../share/company { Settings }
 import ../share/details { Details, Note }
 import ../share/happenings { Happening }
+import ../share/load { CrewDays }
 import ../share/reminders { Reminder }
 import ../share/terms { Standing, Status, Terms }
 import ../share/weeks { Week }
@@ -18,8 +19,6 @@ import ./roles { Role }
 // A form shows the message that follows each `where`.
 pub type UserName = Text
   where not it.is_blank() and it.char_count() <= 100, "Enter a name of up to 100 characters."
-
-pub type CrewDays = Int where 0 <= it <= 999, "Enter a whole number of days, from 0 to 999."
 
 // A week's crew days, and how many of them are taken.
 pub data Capacity { crew_days: CrewDays, booked: Int } where 0 <= booked <= crew_days

@@ -8,6 +8,7 @@ import ../share/weeks { march }
 import ./account { signed_in }
 import ./answers { Version }
 import ./crew
+import ./outlook
 import ./people { invited }
 import ./quote_list { ListedQuote }
 import ./quotes { Entry }
@@ -42,7 +43,7 @@ pub fn busy_team() -> Team {
 }
 
 pub fn set_crew_days(owner: TestClient, week: Int, crew_days: Int) {
-  was = owner.send(Server.crew.list()).first_where(it => it.week == march(week))?.crew_days
+  was = owner.send(Server.outlook.loads()).first_where(it => it.week == march(week))?.crew_days
   _ = owner.send(Server.crew.set(march(week), Edit.of(was, crew_days)))
 }
 
@@ -65,7 +66,7 @@ pub fn seen_now(user: TestClient, id: Str) -> Seen<Version> {
 }
 
 pub fn booked_in(team: Team, week: Int) -> Int? {
-  team.owner.send(Server.crew.list()).first_where(it => it.week == march(week))?.booked
+  team.owner.send(Server.outlook.loads()).first_where(it => it.week == march(week))?.booked
 }
 
 // The call that would give a quote these terms.

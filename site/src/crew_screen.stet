@@ -1,43 +1,105 @@
 // Where the owner enters each week's crew days.
 import editing { Draft }
-import locale
 import extra/data_table
-import ../../src/crew { CrewWeek }
-import ./layout { Shell }
+import widgets/toasts
+import ../../share/load { Load }
+import ../../share/weeks { Week }
+import ../../src/account
+import ../../src/crew
+import ../../src/outlook
+import ./layout { Field, Shell }
+import ./words
 
 view CrewScreen() at "/crew" in Shell {
-  live crew_weeks = await Server.crew.list()
-  live columns = [
-    data_table.column("week", "Week", sortable: false),
-    data_table.column("crew_days", "Crew days", sortable: false),
-    data_table.column("booked", "Booked", sortable: false),
-  ]
-  live table = data_table.table(@crew_weeks, row => "{row.week}", @columns)
+  live me = await Server.account.me()
+  live loads = await Server.outlook.loads()
 
   <title>"Crew days"</title>
-  <h1>"Crew days"</h1>
-  <data_table.Table table={@table} label="Crew days by week">
-    view cell(row, field) {
-      match field {
-        "crew_days" => <CrewDaysForm row={row}/>
-        else => "{@table.cell_text(row, field)}"
-      }
-    }
-  </data_table.Table>
-  <data_table.Footer table={@table}/>
+  <hgroup>
+    <h1>"Crew days"</h1>
+    <p>"A crew day is one painter for one day, so three painters for five days make 15."</p>
+  </hgroup>
+  if @me.is_owner {
+    <div class="columns">
+      <FillForm choices={@loads.map(load => load.week)}/>
+      <CrewTable loads={@loads}/>
+    </div>
+  } else {
+    <p class="alert">"Only an owner can set crew days."</p>
+  }
 }
 
-view CrewDaysForm(row: CrewWeek) {
-  var draft = Draft.of(row.crew_days)
-  live name = locale.date(row.week, :month_and_day)
+view CrewTable(loads: List<Load>) {
+  live columns = [
+    data_table.column("week", "Week", sortable: false),
+    data_table.column("booked", "Booked", sortable: false),
+    data_table.column("entry", "Crew days", cell_class: "wrap", has_data: false),
+  ]
+  live table = data_table.table(loads, load => "{load.week}", @columns)
+
+  <div class="stack wide">
+    <data_table.Table table={@table} label="Crew days by week" cards={false}>
+      view cell(load, field) {
+        match field {
+          "week" => <a href="/weeks/{load.week}">{words.day(load.week)}</a>
+          "booked" => <span class="days-booked">"{load.booked}"</span>
+          else => <CrewDaysForm load={load}/>
+        }
+      }
+    </data_table.Table>
+    <data_table.Footer table={@table}/>
+  </div>
+}
+
+view CrewDaysForm(load: Load) {
+  var draft = Draft.of(load.crew_days)
+  live name = words.day(load.week)
 
   <form
-    class="row"
+    class="crew-days"
     edits={edit @draft}
-    key={row.week}
-    on.submit={await Server.crew.set(row.week, form)}
+    key={load.week}
+    on.submit={await Server.crew.set(load.week, form)}
   >
     <input aria-label="Crew days for {@name}" inputmode="numeric" value={edit @draft}/>
-    <button aria-label="Save {@name}">"Save"</button>
+    if @draft.value() != load.crew_days {
+      <button class="small primary" aria-label="Save {@name}">"Save"</button>
+    }
   </form>
+}
+
+view FillForm(choices: [Week]) {
+  <form
+    class="card"
+    on.submit={
+      count = await Server.crew.fill(form)
+      toasts.show(
+        if count == 0 {
+          "Those weeks have crew days already."
+        } else {
+          "Set {count.with_noun("week", "weeks")}."
+        }
+      )
+    }
+  >
+    <h2>"Fill several weeks"</h2>
+    <div class="field-row">
+      <WeekSelect label="From" name="first" choices={choices} usual={choices[0]}/>
+      <WeekSelect label="Through" name="last" choices={choices} usual={choices[12]}/>
+    </div>
+    <Field label="Crew days a week" name="crew_days" inputmode="numeric" required/>
+    <label><input type="checkbox" name="replaces"/>"Replace what's already entered"</label>
+    <button class="primary">"Fill weeks"</button>
+  </form>
+}
+
+view WeekSelect(label: Str, name: Literal, choices: [Week], usual: Week) {
+  <div class="field">
+    <label>
+      {label}
+      <select name={name} value={usual}>
+        for week in choices key week { <option value={week}>{words.week_span(week)}</option> }
+      </select>
+    </label>
+  </div>
 }
