@@ -4,6 +4,7 @@
 The brief is silent on these. Each says what the app does for now.
 
 - **When is a week thin, or dangerously overpromised?** It's thin while under 70% of its crew days are booked. It's overpromised if everyone saying yes would need more days than it has, and dangerously so above 125%. The owner can change both figures. A week can be thin and overpromised at once.
+- **What's a crew day?** One painter for one day, as the Crew days screen says. Any other unit works if quotes use it too.
 - **Can a job run over two weeks, or take half a day?** No. A quote is for whole crew days in one week, Monday to Sunday. Record a longer job as a quote for each week.
 - **Do this week's free days run out as it goes by?** No, since the app doesn't know which weekdays a job takes. They count until Sunday ends, unless the owner lowers them.
 - **What if the crew shrinks below what's booked?** The change is refused until a job is moved or canceled, so that a person chooses who waits.

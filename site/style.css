@@ -4,6 +4,12 @@
 @palette { color: #1f5f8b; gray: warm }
 
 .columns { align-items: start }
+.columns:has(> .wide) { --column-width: 21rem }
+.alert, .quote-form { max-width: none }
+.list > li { align-items: center; column-gap: 0.75rem }
+.list small { white-space: normal }
+h1 { overflow-wrap: anywhere }
+
 .field { display: grid; gap: 0.25rem; align-content: start }
 .field-row { display: grid; grid-template-columns: repeat(auto-fit, minmax(9rem, 1fr)); gap: 1rem }
 .subline { display: block; font-weight: 400 }
@@ -21,7 +27,7 @@ main > .sign-in { margin-top: 8vh }
 .note { white-space: pre-line; overflow-wrap: anywhere }
 .history .note { margin-block: 0.25rem; padding-inline-start: 0.75rem; border-inline-start: 2px solid var(--border) }
 .facts { display: grid; grid-template-columns: 1fr; gap: 0.75rem }
-.facts > div { display: grid; grid-template-columns: 7rem minmax(0, 1fr); gap: 0.5rem; overflow-wrap: anywhere }
+.facts > div { display: grid; grid-template-columns: 6rem minmax(0, 1fr); align-items: baseline; gap: 0.5rem; overflow-wrap: anywhere }
 .facts dt { color: var(--muted-foreground); font-weight: 400 }
 .facts dd { margin: 0 }
 .day-count { min-width: 3.25rem; text-align: end }

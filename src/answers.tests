@@ -101,6 +101,7 @@ test "of two people who both see the days as free, the second is told that they'
     anns.click("They said yes")
     refused = "This job needs 7 crew days, and that week has 4 free. Offer them another week."
     expect becomes_true(10s, () => bos.is_visible(refused))
+    expect bos.is_visible("Find another week") and not bos.is_visible("They said yes")
     expect booked_in(team, 15) == 6
   })
 }

@@ -20,7 +20,7 @@ pub view AnswerPanel(quote: ListedQuote, load: Load?) {
     if quote.details is none {
       <p class="muted">"Only {quote.estimator} or an owner can change this quote."</p>
     } else {
-      <AnswerButtons quote={quote}/>
+      <AnswerButtons quote={quote} fits={quote.terms.days <= (load?.free() else 0)}/>
     }
   </div>
 }
@@ -36,7 +36,7 @@ fn summary(quote: ListedQuote) -> Text {
   }
 }
 
-view AnswerButtons(quote: ListedQuote) {
+view AnswerButtons(quote: ListedQuote, fits: Bool) {
   live decision = calls.deciding_on(Version { id: quote.id, revision: quote.revision })
 
   fn answer(status: Status) { await Server.answers.log(@decision.seen, status) }
@@ -58,12 +58,14 @@ view AnswerButtons(quote: ListedQuote) {
   <div class="row">
     match quote.standing {
       :live | :expired => {
-        if quote.standing is :live {
+        if quote.standing is :live and fits {
           <button class="primary" on.click={await answer(:accepted)}>
             <Icon name={icons.check}/>"They said yes"
           </button>
         } else {
-          <a class="button primary" href="/quotes/{quote.id}/edit">"Renew"</a>
+          <a class="button primary" href="/quotes/{quote.id}/edit">
+            if quote.standing is :expired { "Renew" } else { "Find another week" }
+          </a>
         }
         <button on.click={await answer(:declined)}><Icon name={icons.x}/>"They said no"</button>
         <button class="ghost end" on.click={await answer(:canceled)}>"Cancel quote"</button>

@@ -24,7 +24,8 @@ const config = site.Config {}
 view ErrorPage(error: CallError) at else in PlainLayout {
   // If a session has just ended, the layout is already offering a sign-in.
   if error.kind is :signed_out and not Server.session_ended {
-    <SignInForm/>
+    // The Shell is refused to a visitor too, so this needs a frame of its own.
+    <main class="flow narrow"><SignInForm/></main>
   } else {
     <h1>{error.message}</h1>
     <a href="/">"Go to the outlook"</a>

@@ -2,6 +2,8 @@
 .call.warn { border-inline-start-color: var(--destructive) }
 .call.done { border-inline-start-color: var(--border); background: var(--muted) }
 .heading { display: flex; justify-content: space-between; gap: 1rem }
+h3 { font-size: 1rem }
+.advice { font-weight: 600 }
 .heading a { color: inherit; text-decoration: none }
 .heading a:hover { text-decoration: underline }
 .terms { flex: none; text-align: end }

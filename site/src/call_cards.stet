@@ -33,7 +33,7 @@ pub view ChaseCard(call: FollowUp, current: Office) {
 view CallCard(call: FollowUp, current: Office, purpose: Purpose, children: view()) {
   live terms = call.quote.terms
 
-  <article class="card call {purpose.name}" class.done={call.is_done}>
+  <div class="card call {purpose.name}" class.done={call.is_done}>
     <div class="heading">
       <div>
         <h3><a href="/quotes/{call.quote.id}">{@terms.customer}</a></h3>
@@ -63,14 +63,14 @@ view CallCard(call: FollowUp, current: Office, purpose: Purpose, children: view(
       <ContactLinks details={details}/>
       <CallButtons quote={call.quote} purpose={purpose} other_week={call.other_week?.week}/>
     }
-  </article>
+  </div>
 }
 
 view ContactLinks(details: Details) {
   if details.phone.is_blank() and details.email is none { return }
   <div class="row contact">
     if not details.phone.is_blank() {
-      <a href="tel:{details.phone}"><Icon name={icons.phone}/>{details.phone}</a>
+      <a href="tel:{details.number_to_dial()}"><Icon name={icons.phone}/>{details.phone}</a>
     }
     if details.email is some(address) {
       <a href="mailto:{address}"><Icon name={icons.mail}/>"{address}"</a>

@@ -8,6 +8,7 @@ import ../../src/account
 import ../../src/crew
 import ../../src/outlook
 import ./layout { Field, Shell }
+import ./load_bar { LoadBar }
 import ./words
 
 view CrewScreen() at "/crew" in Shell {
@@ -34,15 +35,18 @@ view CrewTable(loads: List<Load>) {
     data_table.column("week", "Week", sortable: false),
     data_table.column("booked", "Booked", sortable: false),
     data_table.column("entry", "Crew days", cell_class: "wrap", has_data: false),
+    data_table.column("load", "If everyone says yes", cell_class: "wide-only", has_data: false),
   ]
+  live scale = load_bar.scale_for(loads)
   live table = data_table.table(loads, load => "{load.week}", @columns)
 
   <div class="stack wide">
-    <data_table.Table table={@table} label="Crew days by week" cards={false}>
+    <data_table.Table table={@table} label="Crew days by week">
       view cell(load, field) {
         match field {
           "week" => <a href="/weeks/{load.week}">{words.day(load.week)}</a>
           "booked" => <span class="days-booked">"{load.booked}"</span>
+          "load" => <div class="drawing"><LoadBar load={load} scale={@scale}/></div>
           else => <CrewDaysForm load={load}/>
         }
       }
@@ -72,6 +76,7 @@ view FillForm(choices: [Week]) {
   <form
     class="card"
     on.submit={
+      // allow(unchecked-edit): this shows no saved value, and replaces one only when asked to.
       count = await Server.crew.fill(form)
       toasts.show(
         if count == 0 {

@@ -30,6 +30,9 @@ pub view Legend() {
   </ul>
 }
 
+// The scale at which all of these weeks fit.
+pub fn scale_for(loads: [Load]) -> Int { loads.map(length).max() else 0 }
+
 // The days that a week's bar has to span.
 pub fn length(load: Load) -> Int { max(load.crew_days else 0, load.possible()) }
 

@@ -1,4 +1,4 @@
-.outlook { display: grid; grid-template-columns: minmax(0, 1fr); align-items: start; gap: 1rem }
+.outlook { display: grid; grid-template-columns: minmax(0, 1fr); align-items: start; gap: 1rem; margin-top: 1.5rem }
 @media (width >= 68rem) { .outlook { grid-template-columns: minmax(0, 1fr) 19rem } }
 
 .week-row {
@@ -19,4 +19,5 @@
 
 @media (width < 44rem) {
   .week-row { grid-template: "name verdict" "figures verdict" "drawing drawing" / 1fr auto; padding-block: 0.5rem }
+  .drawing { margin-top: 0.25rem }
 }

@@ -24,7 +24,7 @@ view OutlookScreen(edit quarter: Int = 1) at "/" in Shell {
   live calls = await Server.follow_ups.list()
   live page = @quarter.clamp(1, weeks.horizon / weeks_shown)
   live shown: List<Load> = @loads[(@page - 1) * weeks_shown..@page * weeks_shown]
-  live scale = @shown.map(load_bar.length).max() else 0
+  live scale = load_bar.scale_for(@shown)
 
   <title>"Outlook"</title>
   <header>

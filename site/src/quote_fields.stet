@@ -18,7 +18,7 @@ pub view QuoteFields(
   live chosen = loads.first_where(load => load.week == @entry.terms.week.value())
 
   <div class="columns">
-    <div class="card stack wide">
+    <div class="card stack">
       <hgroup><h2>"The job"</h2><p>"The whole team sees this."</p></hgroup>
       <Field label="Customer" value={edit @entry.terms.customer} required autocomplete="off"/>
       <Field

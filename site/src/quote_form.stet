@@ -25,6 +25,7 @@ view NewQuoteScreen(week: Week? = none) at "/quotes/new" in Shell {
   <title>"New quote"</title>
   <h1>"New quote"</h1>
   <form
+    class="quote-form"
     edits={edit @draft}
     key={1}
     on.submit={
@@ -72,6 +73,7 @@ view QuoteEditor(id: Str, saved: Entry, current: Office, loads: [Load]) {
   var draft = Draft.of(saved)
 
   <form
+    class="quote-form"
     edits={edit @draft}
     key={id}
     on.submit={

@@ -85,7 +85,7 @@ view Facts(quote: ListedQuote, currency: Str) {
 
 view ContactFacts(details: Details) {
   if not details.phone.is_blank() {
-    <Fact label="Phone"><a href="tel:{details.phone}">{details.phone}</a></Fact>
+    <Fact label="Phone"><a href="tel:{details.number_to_dial()}">{details.phone}</a></Fact>
   }
   if details.email is some(address) {
     <Fact label="Email"><a href="mailto:{address}">"{address}"</a></Fact>

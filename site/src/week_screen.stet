@@ -93,16 +93,18 @@ view WeekHeader(load: Load, current: Office) {
       </div>
       <p>{words.figures(load)}</p>
     </hgroup>
-    if load.week.plus_days(-7) is some(earlier) {
-      <a class="button ghost icon" aria-label="Previous week" href="/weeks/{earlier}">
-        <Icon name={icons.chevron_left}/>
-      </a>
-    }
-    if load.week.plus_days(7) is some(later) {
-      <a class="button ghost icon" aria-label="Next week" href="/weeks/{later}">
-        <Icon name={icons.chevron_right}/>
-      </a>
-    }
+    <div class="row">
+      if load.week.plus_days(-7) is some(earlier) {
+        <a class="button ghost icon" aria-label="Previous week" href="/weeks/{earlier}">
+          <Icon name={icons.chevron_left}/>
+        </a>
+      }
+      if load.week.plus_days(7) is some(later) {
+        <a class="button ghost icon" aria-label="Next week" href="/weeks/{later}">
+          <Icon name={icons.chevron_right}/>
+        </a>
+      }
+    </div>
     if @is_upcoming {
       <a class="button primary" href="/quotes/new?week={load.week}">
         <Icon name={icons.plus}/>"New quote"
