@@ -6,15 +6,13 @@ import ../share/terms { Standing, Status }
 import ./access
 import ./booking
 import ./history
+import ./quote_list { Version }
 import ./state { Quote, State }
-
-// A quote as it was when someone decided what to do with it.
-pub data Version { id: Text, revision: Int }
 
 // Returns the quote, if it's the user's to change and is still as they saw it.
 pub fn quote_as_seen(db: State, user: User, seen: Seen<Version>) -> Quote {
   saved = access.quote_to_change(db, user, seen.value.id)
-  seen.check_unchanged(Version { id: seen.value.id, revision: saved.revision })
+  seen.check_unchanged(quote_list.version_of(db, user, seen.value.id, saved))
   saved
 }
 

@@ -5,11 +5,11 @@ import ../share/details { Note }
 import ../share/load
 import ../share/load { Load }
 import ../share/reminders { Purpose, Reminder }
-import ./answers { Version }
+import ./answers
 import ./history
 import ./outlook
 import ./quote_list
-import ./quote_list { ListedQuote }
+import ./quote_list { ListedQuote, Version }
 import ./state { Quote, State }
 
 pub data FollowUp {

@@ -6,7 +6,7 @@ import extra/data_table
 import extra/data_table { Query }
 import extra/text_order
 import server/backend { Now, User }
-import ../share/details { Details }
+import ../share/details { Details, Price }
 import ../share/reminders { Reminder }
 import ../share/terms { Standing, Terms }
 import ../share/weeks { Week }
@@ -14,10 +14,18 @@ import ./access
 import ./account
 import ./state { Quote, State }
 
+// A quote as it was when someone decided what to do with it. The price is private, so changing it
+// leaves the revision alone.
+pub data Version { id: Text, revision: Int, price: Price? }
+
+pub fn version_of(db: State, user: User, id: Str, quote: Quote) -> Version {
+  Version { id, revision: quote.revision, price: access.details_of(db, user, id)?.price }
+}
+
 // A quote as one user sees it. `details` is none if it isn't theirs to work on.
 pub data ListedQuote {
   key id: Text,
-  revision: Int,
+  version: Version,
   terms: Terms,
   standing: Standing,
   estimator: Text,
@@ -31,7 +39,7 @@ pub ListedQuote is fields.Fields
 fn listed(db: State, user: User, today: Date, id: Str, quote: Quote) -> ListedQuote {
   ListedQuote {
     id,
-    revision: quote.revision,
+    version: version_of(db, user, id, quote),
     terms: quote.terms,
     standing: quote.standing(today),
     estimator: account.name_of(db, quote.estimator_id),

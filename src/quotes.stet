@@ -10,9 +10,10 @@ import ../share/weeks
 import ../share/weeks { Week }
 import ./access
 import ./account
-import ./answers { Version }
+import ./answers
 import ./booking
 import ./history
+import ./quote_list { Version }
 import ./state { Quote, State }
 
 // All that's typed into the form for a quote.

@@ -102,6 +102,18 @@ test "a yes or an edit is refused if the quote has been edited since it was show
   })
 }
 
+test "a yes is refused if the price has changed since it was shown" {
+  play(() => {
+    team = new_team()
+    was = Entry { terms: offer("Abbot", 2), details: Details { price: 900.00 } }
+    id = record(team.ann, was.terms, was.details)
+    yes = answering(team.ann, id, :accepted)
+    dearer = Entry { ..was, details: Details { price: 1200.00 } }
+    _ = team.owner.send(Server.quotes.change(id, Edit.of(was, dearer)))
+    expect team.ann.send(yes) fails e and e.code == "changed_elsewhere"
+  })
+}
+
 test "a quote that's handed over takes its details and the right to edit it along" with test_tabs {
   play(() => {
     team = new_team()

@@ -6,11 +6,11 @@ import ../share/details { Details }
 import ../share/terms { Status, Terms, offer }
 import ../share/weeks { march }
 import ./account { signed_in }
-import ./answers { Version }
+import ./answers
 import ./crew
 import ./outlook
 import ./people { invited }
-import ./quote_list { ListedQuote }
+import ./quote_list { ListedQuote, Version }
 import ./quotes { Entry }
 
 // Ann and Bo are estimators.
@@ -62,7 +62,7 @@ pub fn answering(user: TestClient, id: Str, status: Status) -> ExportCall<()> {
 }
 
 pub fn seen_now(user: TestClient, id: Str) -> Seen<Version> {
-  Seen.of(Version { id, revision: user.send(Server.quote_list.one(id)).revision })
+  Seen.of(user.send(Server.quote_list.one(id)).version)
 }
 
 pub fn booked_in(team: Team, week: Int) -> Int? {

@@ -5,7 +5,7 @@ import locale
 import widgets/dialog
 import ../../share/load { Load }
 import ../../share/terms { Status }
-import ../../src/answers { Version }
+import ../../src/answers
 import ../../src/quote_list { ListedQuote }
 import ./fit_preview { FitPreview }
 import ./words
@@ -37,7 +37,7 @@ fn summary(quote: ListedQuote) -> Text {
 }
 
 view AnswerButtons(quote: ListedQuote, fits: Bool) {
-  live decision = calls.deciding_on(Version { id: quote.id, revision: quote.revision })
+  live decision = calls.deciding_on(quote.version)
 
   fn answer(status: Status) { await Server.answers.log(@decision.seen, status) }
 

@@ -4,14 +4,13 @@ import widgets/dialog
 import widgets/toasts
 import ../../share/reminders { Purpose }
 import ../../share/weeks { Week }
-import ../../src/answers { Version }
 import ../../src/follow_ups
 import ../../src/quote_list { ListedQuote }
 import ../../src/quotes
 import ./words
 
 pub view CallButtons(quote: ListedQuote, purpose: Purpose, other_week: Week?) {
-  live decision = calls.deciding_on(Version { id: quote.id, revision: quote.revision })
+  live decision = calls.deciding_on(quote.version)
   live customer = quote.terms.customer
   var is_logging = false
 
