@@ -42,7 +42,12 @@ export mutation fill(
 
   chosen = weeks.upcoming(today)
     .filter(week => first <= week <= last and (replaces or not db.capacities.has(week)))
-  for week in chosen { save(edit db, week, crew_days) }
+  for week in chosen {
+    invariant every other: Week { booked_in(db, other) == booked_in(old db, other) }
+
+    save(edit db, week, crew_days)
+  }
+
   chosen.size
 }
 
@@ -63,3 +68,5 @@ fn save(edit db: State, week: Week, crew_days: CrewDays) {
 
   db.capacities.put(week, Capacity { crew_days, booked })
 }
+
+spec fn booked_in(db: State, week: Week) -> Int { db.capacities.row(week)?.booked else 0 }

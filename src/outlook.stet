@@ -5,6 +5,7 @@ import ../share/load { Load }
 import ../share/weeks
 import ../share/weeks { Week }
 import ./access
+import ./booking
 import ./quote_list { ListedQuote }
 import ./state { Capacity, Quote, State }
 
@@ -44,4 +45,21 @@ fn add_up(week: Week, capacity: Capacity?, quotes: [Quote], today: Date) -> Load
 spec fn days_still_offered(quote: Quote, today: Date) -> Int {
   has_expired = quote.terms.expires < today or weeks.last_day(quote.terms.week) < today
   if quote.status is not :unanswered or has_expired { 0 } else { quote.terms.days }
+}
+
+// Nobody is chased for a yes that there's then no room for, or warned off a job that could be
+// booked. Nothing calls this, which is only here to be proved.
+pub fn advice_agrees_with_booking(db: State, quote: Quote, others: [Quote], today: Date) -> Bool
+    fails nothing {
+  claim result
+
+  week = quote.terms.week
+  load = add_up(week, db.capacities.get(week), others, today)
+  var has_room = true
+  _ = booking.room_for(db, quote.terms) catch _ { has_room = false }
+  match load.advice(quote.standing(today), quote.terms.days, db.settings) {
+    some(:chase) => has_room and today <= quote.terms.expires
+    some(:warn) => not has_room
+    none => true
+  }
 }
