@@ -9,6 +9,7 @@ import ../share/weeks { march }
 import ./account { signed_in }
 import ./follow_ups
 import ./main { play }
+import ./outlook
 import ./people { invited }
 import ./quote_list
 import ./quotes { Entry }
@@ -63,6 +64,21 @@ test "a colleague can't tell a quote's price, phone number or notes" with scenar
     _ = team.bo.post_call(
       Server.quotes.change(quotes_seen_by(team.bo)[0].id, Edit.of(guess, guess))
     )
+  })
+}
+
+test "a stranger can't read even what the whole team shares" with scenarios {
+  play(() => {
+    id = record(new_team().ann, offer("Abbot", 3))
+    stranger = anonymous()
+    replies = [
+      stranger.post_call(Server.outlook.loads()),
+      stranger.post_call(Server.outlook.plan(march(15))),
+      stranger.post_call(Server.follow_ups.list()),
+      stranger.post_call(Server.quote_list.one(id)),
+      stranger.post_call(Server.quote_list.page(Query {})),
+    ]
+    expect replies.all(reply => reply.status() == 401)
   })
 }
 

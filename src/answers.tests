@@ -1,10 +1,15 @@
+import calls { Edit }
 import tasks
 import test_tabs { css }
 import server/scenarios { becomes_true, kill, start, wait }
+import ../share/company { Settings }
 import ../share/details { Details }
 import ../share/terms { offer }
+import ../share/weeks { march }
+import ./crew
 import ./main { play }
-import ./team { answering, booked_in, new_team, record, set_crew_days }
+import ./office
+import ./team { Team, answering, booked_in, new_team, record, set_crew_days }
 
 with scenarios
 
@@ -65,6 +70,36 @@ test "the owner can't take away crew days that are booked" {
     team.ann.send(answering(team.ann, record(team.ann, offer("Abbot", 6)), :accepted))
     expect set_crew_days(team.owner, 15, 5) fails e and e.message.contains("has 6 booked already")
     set_crew_days(team.owner, 15, 6)
+  })
+}
+
+test "of a yes and a cut in crew days that come at once, only one is saved" {
+  play(() => {
+    team = new_team()
+    yes = answering(team.ann, record(team.ann, offer("Abbot", 6)), :accepted)
+    cut = Server.crew.fill(march(15), march(15), 5, true)
+    replies = simulate(only: [], () => tasks.map_index(2, i => if i == 0 {
+      team.ann.post_call(yes)
+    } else {
+      team.owner.post_call(cut)
+    }))
+
+    expect replies.count(reply => reply.status() == 200) == 1
+  })
+}
+
+test "a quote can be accepted until midnight where the company is" {
+  play(() => {
+    Team { owner, ann, .. } = new_team()
+    chicago = Settings { time_zone: "America/Chicago" }
+    _ = owner.send(Server.office.change_settings(Edit.of(Settings {}, chicago)))
+    yeses = ["Abbot", "Baker"].map(
+      name => answering(ann, record(ann, offer(name, 2, expires: 1)), :accepted)
+    )
+    wait(20h + 50m)  // That's 05:50 UTC, and ten to midnight in Chicago.
+    ann.send(yeses[0])
+    wait(10m)
+    expect ann.send(yeses[1]) fails e and e.message.starts_with("This quote has expired.")
   })
 }
 
