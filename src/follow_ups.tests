@@ -99,8 +99,11 @@ test "the outlook lists a warning until it's given, and again if the job changes
     expect not bo.send(Server.follow_ups.list()).to_warn[0].is_done
     bo.send(Server.follow_ups.log_call(seen_now(bo, costa), :warn, ""))
     expect becomes_true(10s, () => tab.texts(due) == ["Baker"])
+    _ = record(bo, offer("Hill", 9, week: 22))
+    expect becomes_true(10s, () => tab.texts(due) == ["Hill", "Baker"])
+    expect tab.texts(css(".calls-due .badge")) == ["1", "1"]
     _ = bo.send(changing(bo, costa, offer("Costa", 5, week: 22)))
-    expect becomes_true(10s, () => tab.texts(due) == ["Costa", "Baker"])
+    expect becomes_true(10s, () => tab.texts(due) == ["Costa", "Hill", "Baker"])
   })
 }
 

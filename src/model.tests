@@ -129,7 +129,8 @@ test "the server agrees with a plain model" (steps: List<Step>) with scenarios {
       _ = model.quote(owner, Offer { week: days % 2, days, good_for: days - 2 })
     }
 
-    for step in steps {
+    // Every run ends by letting the days go by, so that its live quotes expire.
+    for step in steps + List.filled(13, Step.let_pass(1)) {
       var next = copy model
       outcome = next.take_step(owner, step)
       expect outcome.was_taken == (outcome.is_allowed and not next.is_overbooked())

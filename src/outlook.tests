@@ -72,6 +72,10 @@ test "a quote drops out of the outlook at midnight, with no reload" with test_ta
     expect tab.is_visible("6 of 10 booked, 9 quoted")
     wait(1m)
     expect tab.is_visible("6 of 10 booked, 5 quoted")
+    tab.visit("/weeks/2027-03-15")
+    expect tab.texts(css(".waiting a")) == ["Costa"]
+      and tab.texts(css(".lost a")) == ["Baker", "Nolan"]
+    expect tab.is_visible("If everyone says yes, the week needs 11 days. That's 1 too many.")
   })
 }
 

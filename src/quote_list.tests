@@ -22,6 +22,11 @@ test "quotes come newest first, and can be sorted, searched and filtered" with t
     expect tab.texts(customers) == ["Baker", "Costa", "Abbot"]
     tab.click(role(:button, "Days"))
     expect tab.texts(customers) == ["Baker", "Abbot", "Costa"]
+    for sort in ["-days", "-customer", "-estimator"] {
+      tab.visit("/quotes?sort={sort}")
+      expect tab.texts(customers)[0] == "Costa"
+    }
+
     tab.visit("/quotes?search=COST")
     expect tab.texts(customers) == ["Costa"]
     tab.visit("/quotes?filter={Query {}.with_filter_value("standing", "expired").filter}")

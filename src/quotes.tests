@@ -166,5 +166,8 @@ test "a saved quote isn't counted against itself" with test_tabs {
     tab.click("They said yes")
     tab.click("Edit")
     expect tab.is_visible("It fits, even if everyone says yes.")
+    tab.type("Week wanted", "2027-03-22")
+    tab.type("Crew days needed", "11")
+    expect tab.is_visible("It doesn't fit. It needs 11 days, and 10 days are free.")
   })
 }
