@@ -36,3 +36,5 @@ The brief is silent on these. Each says what the app does for now.
 - Calls are listed by week, and then by expiry. Several quotes may be chased for the same days, and each says whom its yes would squeeze out.
 - A warning suggests the nearest week that hasn't begun and has room, preferring one that the job wouldn't overpromise.
 - A logged call stays listed, at the end. A chase is due again after three days. Either kind is due again if the quote's week or days change, or it's reopened.
+- Filling a run of weeks leaves those that are planned alone, unless the owner ticks Replace. If one week is refused, none is changed.
+- An answer is refused if the quote's terms, price or status have changed since they were shown.
