@@ -20,6 +20,12 @@ pub fn Load.possible(self) -> Int { @booked + @quoted }
 
 // How many more days that is than the week has.
 pub fn Load.excess(self) -> Int {
+  claim if @crew_days is some(crew) and @booked + @quoted > crew {
+    crew + result == @booked + @quoted
+  } else {
+    result == 0
+  }
+
   if @crew_days is some(crew_days) { max(0, @possible() - crew_days) } else { 0 }
 }
 
@@ -32,10 +38,27 @@ pub type Pressure = unplanned | safe | overpromised | dangerous
 pub fn Load.pressure(self, settings: Settings) -> Pressure {
   // A week is never called safe if the yeses could outrun its crew.
   claim (result is :safe) == (@crew_days is some(days) and @booked + @quoted <= days)
+  claim (result is :dangerous)
+    == (@crew_days is some(days) and (@booked + @quoted) * 100 > days * settings.danger_above)
+  claim (result is :unplanned) == (@crew_days is none)
 
   crew_days = @crew_days else return :unplanned
   if @possible() <= crew_days { return :safe }
   if @possible() * 100 > crew_days * settings.danger_above { :dangerous } else { :overpromised }
+}
+
+// Promising more work, or losing crew, never makes a week look better than it did.
+pub proof fn more_work_never_hides_danger(was: Load, now: Load, settings: Settings) {
+  require was.crew_days is some(had) and now.crew_days is some(has) and has <= had
+  require now.booked + now.quoted >= was.booked + was.quoted
+  claim if was.pressure(settings) is :dangerous { now.pressure(settings) is :dangerous }
+  claim if now.pressure(settings) is :safe { was.pressure(settings) is :safe }
+}
+
+// The outlook counts the overpromised weeks by their excess, and badges them by their pressure.
+// Whatever the settings, both raise the alarm for just the weeks that would let a customer down.
+pub proof fn alarms_agree(load: Load, settings: Settings) {
+  claim (load.pressure(settings) is :overpromised | :dangerous) == (load.excess() > 0)
 }
 
 // Why to call a customer who has a quote for this week, or none if there's no need.

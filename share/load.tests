@@ -19,6 +19,15 @@ test "a week is overpromised above its crew days, and dangerous above 125% of th
   expect load_of(20, 10, 16).pressure(Settings { danger_above: 130 }) is :overpromised
 }
 
+test "the owner's lowest and highest lines of danger" {
+  (wary, bold) = (Settings { danger_above: 100 }, Settings { danger_above: 500 })
+  expect load_of(20, 10, 10).pressure(wary) is :safe
+  expect load_of(20, 10, 11).pressure(wary) is :dangerous
+  expect load_of(20, 10, 90).pressure(bold) is :overpromised
+  expect load_of(20, 10, 91).pressure(bold) is :dangerous
+  expect load_of(0, 0, 0).pressure(wary) is :safe and load_of(0, 0, 1).pressure(bold) is :dangerous
+}
+
 test "a week off isn't the same as one that hasn't been planned" {
   (off, unplanned) = (load_of(0, 0, 3), load_of(none, 0, 3))
   expect off.pressure(usual) is :dangerous
