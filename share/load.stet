@@ -15,6 +15,8 @@ pub Load is fields.Fields
 
 pub fn Load.free(self) -> Int { (@crew_days else 0) - @booked }
 
+fn Load.has_room(self, days: JobDays) -> Bool { @crew_days is not none and days <= @free() }
+
 // The days that the week needs if everyone says yes.
 pub fn Load.possible(self) -> Int { @booked + @quoted }
 
@@ -78,17 +80,46 @@ pub fn Load.advice(self, standing: Standing, days: JobDays, settings: Settings) 
 
 // Whether booking `days` would leave no room for another job that fits now.
 pub fn Load.squeezes_out(self, days: Int, other_days: Int) -> Bool {
+  claim if @crew_days is some(crew) {
+    result == (@booked + other_days <= crew and @booked + days + other_days > crew)
+  }
+
   @free() - days < other_days <= @free()
 }
 
 // The nearest week to offer in place of `wanted`. One that stays safe even if everyone says yes
 // comes first, and of two that are equally near, the later.
 pub fn other_week(loads: [Load], wanted: Week, days: JobDays, today: Date) -> Load? {
-  claim if result is some(load) { load.week > today and days <= load.free() }
+  claim if result is some(load) { loads.has(load) and can_offer(load, wanted, days, today) }
 
-  roomy = loads.filter(load => load.week > today and load.week != wanted and days <= load.free())
+  // If any week could be offered then one is, and no other is better.
+  claim every load in loads {
+    if can_offer(load, wanted, days, today) {
+      result is some(offered) and not is_better_offer(load, offered, wanted, days)
+    }
+  }
+
+  roomy = loads.filter(load => load.week > today and load.week != wanted and load.has_room(days))
   copy roomy.min_by(load => {
     distance = time.days_between(wanted, load.week)
     (load.quoted + days > load.free(), distance.abs(), -distance)
   })
+}
+
+spec fn can_offer(load: Load, wanted: Week, days: Int, today: Date) -> Bool {
+  load.week != wanted
+    and today < load.week
+    and load.crew_days is some(crew)
+    and load.booked + days <= crew
+}
+
+spec fn stays_safe(load: Load, days: Int) -> Bool {
+  load.crew_days is some(crew) and load.booked + load.quoted + days <= crew
+}
+
+spec fn is_better_offer(load: Load, other: Load, wanted: Week, days: Int) -> Bool {
+  if stays_safe(load, days) != stays_safe(other, days) { return stays_safe(load, days) }
+  gap = time.days_between(wanted, load.week)
+  other_gap = time.days_between(wanted, other.week)
+  if gap.abs() == other_gap.abs() { gap > other_gap } else { gap.abs() < other_gap.abs() }
 }

@@ -66,3 +66,10 @@ test "the week offered instead is the nearest that's safe, or else the nearest w
 test "a week that has begun isn't offered" {
   expect offered_for_five_days([(0, 0), (6, 0), (6, 0)]) is none
 }
+
+test "the week that's wanted isn't offered, and nor is one that hasn't been planned" {
+  wanted = load_of(10, 0)
+  unplanned = Load { ..load_of(none, 0), week: march(22) }
+  expect other_week([wanted, unplanned], march(15), 5, march(1)) is none
+  expect other_week([], march(15), 5, march(1)) is none
+}
