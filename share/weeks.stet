@@ -8,23 +8,48 @@ pub type Week = Date where it.weekday() == 1, "Choose a week by its Monday."
 pub const horizon = 52
 
 pub fn containing(day: Date) -> Week {
+  claim 0 <= time.days_between(result, day) <= 6
+
   Week.of(day.monday()) else panic("only the calendar's first two days have no Monday")
 }
 
 pub fn after(week: Week, count: Int) -> Week {
+  claim time.days_between(week, result) == 7 * count
+
   containing(week.plus_days(7 * count) else panic("the calendar ends in the year 9999"))
 }
 
 // The calendar's last week is cut short.
 pub fn last_day(week: Week) -> Date {
+  claim every day: Date { (day <= result) == (time.days_between(week, day) <= 6) }
+
   week.plus_days(6) else Date { year: 9999, month: 12, day: 31 }
 }
 
 // The weeks that can be planned, starting with this one.
 pub fn upcoming(today: Date) -> List<Week> {
-  List.filled_by(horizon, count => after(containing(today), count))
+  claim result.size == 52
+  claim every i in 0..result.size {
+    every j in 0..i { result[j] < result[i] }
+  }
+
+  claim every week: Week { result.has(week) == is_in_year_ahead(week, today) }
+
+  found = List.filled_by(horizon, count => after(containing(today), count))
+  prove every week: Week {
+    if is_in_year_ahead(week, today) { found[(time.days_between(today, week) + 6) / 7] == week }
+  }
+
+  found
 }
 
 pub fn is_upcoming(week: Week, today: Date) -> Bool {
+  claim if today.year > 0 { result == is_in_year_ahead(week, today) }  // Year 0 starts midweek.
+
   0 <= time.days_between(today.monday(), week) < 7 * horizon
+}
+
+// This week, or one of the 51 after it.
+pub spec fn is_in_year_ahead(week: Week, today: Date) -> Bool {
+  -6 <= time.days_between(today, week) <= 51 * 7
 }
