@@ -26,7 +26,15 @@ pub fn all_quotes(db: State, _user: User) -> List<(Text, Quote)> {
 
 // The quotes for one week and their ids, oldest first.
 pub fn quotes_in(db: State, _user: User, week: Week) -> List<(Text, Quote)> {
-  db.quotes.all_with_key(it => it.week, week).to_list()
+  spec wanted = db.quotes.entries().filter(((_, saved)) => saved.terms.week == week)
+  claim result == wanted
+
+  found = db.quotes.all_with_key(it => it.week, week).to_list()
+  prove every (id, saved) in found { db.quotes.row(id) == saved and saved.terms.week == week }
+  prove every id: Text { if db.quotes.row(id)?.terms.week == week { found.any(row => row.0 == id) } }
+  prove db.quotes.entries().strictly_sorted((a, b) => a.0 < b.0)
+  proof same_members_sorted(found, wanted, (a, b) => a.0 < b.0)
+  found
 }
 
 // ## What's only for a quote's estimator and the owners

@@ -11,12 +11,16 @@ import ./state { Capacity, Quote, State }
 
 // This week and the rest of the year ahead.
 export query loads(user: User, db: State, now: Now) -> List<Load> {
+  claim succeeds and is_true_outlook(result, db, db.today(now))
+
   upcoming_loads(db, user, db.today(now))
 }
 
 pub data WeekPlan { load: Load, quotes: List<ListedQuote> }
 
 export query plan(user: User, db: State, now: Now, week: Week) -> WeekPlan {
+  claim succeeds and result.load.week == week and is_true_load(result.load, db, db.today(now))
+
   today = db.today(now)
   WeekPlan {
     load: saved_load(db, user, today, week),
@@ -25,10 +29,14 @@ export query plan(user: User, db: State, now: Now, week: Week) -> WeekPlan {
 }
 
 pub fn upcoming_loads(db: State, user: User, today: Date) -> List<Load> {
+  claim is_true_outlook(result, db, today)
+
   weeks.upcoming(today).map(week => saved_load(db, user, today, week))
 }
 
 fn saved_load(db: State, user: User, today: Date, week: Week) -> Load {
+  claim result.week == week and is_true_load(result, db, today)
+
   quotes = access.quotes_in(db, user, week).map(((_, quote)) => copy quote)
   add_up(week, db.capacities.get(week), quotes, today)
 }
@@ -39,6 +47,26 @@ fn add_up(week: Week, capacity: Capacity?, quotes: [Quote], today: Date) -> Load
   quoted =
     quotes.sum(quote => if quote.standing(today) is :live { Int(quote.terms.days) } else { 0 })
   Load { week, crew_days: capacity?.crew_days, booked: capacity?.booked else 0, quoted }
+}
+
+// Each week of the year ahead comes once, in order, with its true load.
+pub spec fn is_true_outlook(shown: [Load], db: State, today: Date) -> Bool {
+  (every load in shown { is_true_load(load, db, today) })
+    and (every week: Week {
+      shown.any(load => load.week == week) == weeks.is_in_year_ahead(week, today)
+    })
+    and (every i in 0..shown.size {
+      every j in 0..i { shown[j].week < shown[i].week }
+    })
+}
+
+// This goes through every saved quote, where the code asks an index for the week's.
+pub spec fn is_true_load(load: Load, db: State, today: Date) -> Bool {
+  capacity = db.capacities.row(load.week)
+  quotes = db.quotes.entries().filter(((_, quote)) => quote.terms.week == load.week)
+  load.crew_days == capacity?.crew_days
+    and load.booked == (capacity?.booked else 0)
+    and load.quoted == quotes.sum(((_, quote)) => days_still_offered(quote, today))
 }
 
 // A quote that has been answered or has expired adds nothing. Any other adds all of its days.
