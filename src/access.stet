@@ -31,7 +31,10 @@ pub fn quotes_in(db: State, _user: User, week: Week) -> List<(Text, Quote)> {
 
   found = db.quotes.all_with_key(it => it.week, week).to_list()
   prove every (id, saved) in found { db.quotes.row(id) == saved and saved.terms.week == week }
-  prove every id: Text { if db.quotes.row(id)?.terms.week == week { found.any(row => row.0 == id) } }
+  prove every id: Text {
+    if db.quotes.row(id)?.terms.week == week { found.any(row => row.0 == id) }
+  }
+
   prove db.quotes.entries().strictly_sorted((a, b) => a.0 < b.0)
   proof same_members_sorted(found, wanted, (a, b) => a.0 < b.0)
   found

@@ -1,10 +1,15 @@
 // The customers to chase, and those to warn.
+part follow_ups_spec
+
 import calls { Seen }
+import time { Date }
 import server/backend { Now, Tx, User }
 import ../share/details { Note }
 import ../share/load
 import ../share/load { Load }
 import ../share/reminders { Purpose, Reminder }
+import ../share/weeks
+import ../share/weeks { Week }
 import ./answers
 import ./history
 import ./outlook
@@ -26,31 +31,63 @@ pub data FollowUp {
 pub data FollowUps { to_chase: List<FollowUp> = [], to_warn: List<FollowUp> = [] }
 
 export query list(user: User, db: State, now: Now) -> FollowUps {
+  claim succeeds and is_right_list(result.to_chase, :chase, db, db.today(now))
+  claim succeeds and is_right_list(result.to_warn, :warn, db, db.today(now))
+
   today = db.today(now)
   loads = outlook.upcoming_loads(db, user, today)
   var found = FollowUps {}
-  for week_load in loads {
+  for done, week_load in loads {
+    invariant covers_weeks(found.to_chase, :chase, db, today, loads[..done])
+    invariant covers_weeks(found.to_warn, :warn, db, today, loads[..done])
+
     quotes = quote_list.in_week(db, user, today, week_load.week)
-    for quote in quotes {
-      purpose = week_load.advice(quote.standing, quote.terms.days, db.settings) else continue
+    found.to_chase.append(calls_in_week(:chase, db, today, loads, week_load, quotes))
+    found.to_warn.append(calls_in_week(:warn, db, today, loads, week_load, quotes))
+  }
+
+  put_done_last(edit found.to_chase)
+  put_done_last(edit found.to_warn)
+  found
+}
+
+fn calls_in_week(
+  purpose: Purpose,
+  db: State,
+  today: Date,
+  loads: [Load],
+  week_load: Load,
+  quotes: [ListedQuote],
+) -> List<FollowUp> {
+  proved require outlook.is_true_load(week_load, db, today)
+  proved require quote_list.is_whole_week(quotes, db, today, week_load.week)
+  claim every call in result {
+    call.load.week == week_load.week and is_right_call(call, purpose, db, today)
+  }
+
+  claim misses_nobody(result, purpose, db, today, week_load.week)
+  claim is_soonest_first(result)
+
+  quotes
+    .filter(quote => week_load.advice(quote.standing, quote.terms.days, db.settings) == purpose)
+    .map(quote => {
       is_done = quote.reminder is some(reminder) and reminder.covers(purpose, today)
       var call = FollowUp { quote, load: week_load, is_done }
       match purpose {
-        :chase => {
-          call.squeezes_out = rivals(quote, quotes, week_load)
-          found.to_chase.push(call)
-        }
-        :warn => {
-          call.other_week = load.other_week(loads, week_load.week, quote.terms.days, today)
-          found.to_warn.push(call)
-        }
+        :chase => call.squeezes_out = rivals(quote, quotes, week_load)
+        :warn => call.other_week = load.other_week(loads, week_load.week, quote.terms.days, today)
       }
-    }
-  }
 
-  found.to_chase.sort_by(call => call.is_done)
-  found.to_warn.sort_by(call => call.is_done)
-  found
+      call
+    })
+}
+
+fn put_done_last(edit listed: List<FollowUp>) {
+  proved require is_soonest_first(listed)
+  claim is_permutation(listed, old listed)
+  claim is_in_order(listed)
+
+  listed.sort_by(call => call.is_done)
 }
 
 // The call has been made, so it's logged even if the week has filled or emptied meanwhile.

@@ -51,9 +51,31 @@ fn listed(db: State, user: User, today: Date, id: Str, quote: Quote) -> ListedQu
 
 // The one that expires soonest comes first.
 pub fn in_week(db: State, user: User, today: Date, week: Week) -> List<ListedQuote> {
+  claim is_whole_week(result, db, today, week)
+
   access.quotes_in(db, user, week)
     .map(((id, quote)) => listed(db, user, today, id, quote))
     .sorted_by(quote => quote.terms.deadline())
+}
+
+// Each of the week's saved quotes is there once, in order of expiry, and no other is.
+pub spec fn is_whole_week(quotes: [ListedQuote], db: State, today: Date, week: Week) -> Bool {
+  (every shown in quotes { shown.terms.week == week and is_as_saved(shown, db, today) })
+    and (every id: Text {
+      if db.quotes.row(id)?.terms.week == week { quotes.any(shown => shown.id == id) }
+    })
+    and (every i in 0..quotes.size {
+      every j in 0..i {
+        quotes[j].id != quotes[i].id and quotes[j].terms.deadline() <= quotes[i].terms.deadline()
+      }
+    })
+}
+
+spec fn is_as_saved(shown: ListedQuote, db: State, today: Date) -> Bool {
+  db.quotes.row(shown.id) is some(saved)
+    and shown.terms == saved.terms
+    and shown.standing == saved.standing(today)
+    and shown.reminder == saved.reminder
 }
 
 export query one(user: User, db: State, now: Now, id: Text) -> ListedQuote {
