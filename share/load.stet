@@ -90,20 +90,27 @@ pub fn Load.squeezes_out(self, days: Int, other_days: Int) -> Bool {
 // The nearest week to offer in place of `wanted`. One that stays safe even if everyone says yes
 // comes first, and of two that are equally near, the later.
 pub fn other_week(loads: [Load], wanted: Week, days: JobDays, today: Date) -> Load? {
-  claim if result is some(load) { loads.has(load) and can_offer(load, wanted, days, today) }
-
-  // If any week could be offered then one is, and no other is better.
-  claim every load in loads {
-    if can_offer(load, wanted, days, today) {
-      result is some(offered) and not is_better_offer(load, offered, wanted, days)
-    }
-  }
+  claim is_best_offer(result, loads, wanted, days, today)
 
   roomy = loads.filter(load => load.week > today and load.week != wanted and load.has_room(days))
   copy roomy.min_by(load => {
     distance = time.days_between(wanted, load.week)
     (load.quoted + days > load.free(), distance.abs(), -distance)
   })
+}
+
+// If any week could be offered then one is, and no other is better.
+pub spec fn is_best_offer(
+  offer: Load?,
+  loads: [Load],
+  wanted: Week,
+  days: Int,
+  today: Date,
+) -> Bool {
+  offered = offer else return every load in loads { not can_offer(load, wanted, days, today) }
+  loads.has(offered) and can_offer(offered, wanted, days, today) and every load in loads {
+    if can_offer(load, wanted, days, today) { not is_better_offer(load, offered, wanted, days) }
+  }
 }
 
 spec fn can_offer(load: Load, wanted: Week, days: Int, today: Date) -> Bool {

@@ -33,6 +33,12 @@ pub data FollowUps { to_chase: List<FollowUp> = [], to_warn: List<FollowUp> = []
 export query list(user: User, db: State, now: Now) -> FollowUps {
   claim succeeds and is_right_list(result.to_chase, :chase, db, db.today(now))
   claim succeeds and is_right_list(result.to_warn, :warn, db, db.today(now))
+  claim succeeds
+    and offers_best_weeks(
+      result.to_warn,
+      outlook.upcoming_loads(db, user, db.today(now)),
+      db.today(now),
+    )
 
   today = db.today(now)
   loads = outlook.upcoming_loads(db, user, today)
@@ -40,6 +46,7 @@ export query list(user: User, db: State, now: Now) -> FollowUps {
   for done, week_load in loads {
     invariant covers_weeks(found.to_chase, :chase, db, today, loads[..done])
     invariant covers_weeks(found.to_warn, :warn, db, today, loads[..done])
+    invariant offers_best_weeks(found.to_warn, loads, today)
 
     quotes = quote_list.in_week(db, user, today, week_load.week)
     found.to_chase.append(calls_in_week(:chase, db, today, loads, week_load, quotes))
@@ -67,6 +74,7 @@ fn calls_in_week(
 
   claim misses_nobody(result, purpose, db, today, week_load.week)
   claim is_soonest_first(result)
+  claim if purpose is :warn { offers_best_weeks(result, loads, today) }
 
   quotes
     .filter(quote => week_load.advice(quote.standing, quote.terms.days, db.settings) == purpose)

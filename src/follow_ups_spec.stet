@@ -32,6 +32,14 @@ spec fn is_right_call(call: FollowUp, purpose: Purpose, db: State, today: Date) 
     and call.quote.terms == saved.terms
     and call.load.week == saved.terms.week
     and outlook.is_true_load(call.load, db, today)
+    and call.is_done == has_been_told(saved, purpose, today)
+}
+
+// A warning lasts, and a chase lasts for the day of the call and the two after it.
+spec fn has_been_told(quote: Quote, purpose: Purpose, today: Date) -> Bool {
+  quote.reminder is some(told)
+    and told.purpose == purpose
+    and if purpose is :chase { time.days_between(told.day, today) <= 2 }
 }
 
 spec fn misses_nobody(
@@ -94,5 +102,13 @@ spec fn may_precede(call: FollowUp, later: FollowUp) -> Bool {
     first.deadline() <= second.deadline()
   } else {
     first.week < second.week
+  }
+}
+
+// ## What's offered instead
+
+spec fn offers_best_weeks(warnings: [FollowUp], loads: [Load], today: Date) -> Bool {
+  every call in warnings {
+    load.is_best_offer(call.other_week, loads, call.quote.terms.week, call.quote.terms.days, today)
   }
 }
