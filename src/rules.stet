@@ -64,6 +64,27 @@ pub State is saved_state.Stored {
     history_is_fixed = history.all_old_rows(before.history, _ => false)
     kept_history = tx.keeps_rule("history is never rewritten", history_is_fixed)
     proved require kept_history
+
+    all_recorded = quotes.all_changes(
+      before.quotes,
+      (id, _, _) => history.count_under(id) > before.history.count_under(id),
+    )
+      and details.all_changes(
+        before.details,
+        (id, _, _) => history.count_under(id) > before.history.count_under(id),
+      )
+    kept_record = tx.keeps_rule("each change to a quote adds to its history", all_recorded)
+    proved require kept_record
+
+    // That's how an answer from a screen that's out of date is noticed.
+    revisions_rise = quotes.all_changes(before.quotes, (_, was, now) => {
+      (some(earlier), some(later)) = (was, now) else return true
+      is_same_offer = later.terms == earlier.terms and later.status == earlier.status
+      later.revision > earlier.revision or (is_same_offer and later.revision == earlier.revision)
+    })
+
+    kept_revisions = tx.keeps_rule("new terms or a new status make a new revision", revisions_rise)
+    proved require kept_revisions
   }
 
   // Capacity's `where` keeps `booked` within the crew days. Together with this, that means that no

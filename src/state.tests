@@ -5,7 +5,8 @@ import ../share/weeks { march }
 import ./booking
 
 fn anns_quote(status: Status = :unanswered) -> Quote {
-  Quote { estimator_id: "ann", terms: offer("Abbot", 6, week: 15, expires: 12), status }
+  revision = if status is :unanswered { 1 } else { 2 }
+  Quote { estimator_id: "ann", terms: offer("Abbot", 6, week: 15, expires: 12), status, revision }
 }
 
 fn event(quote_id: Str, note: Note) -> Private<Event> {
@@ -19,10 +20,15 @@ fn event(quote_id: Str, note: Note) -> Private<Event> {
 
 // Returns the rule that this edit breaks, or "". It starts from a week of ten crew days, for which
 // Ann has one quote. Olga is the owner.
-fn broken_by(user_id: Str, day: Int = 1, make_edit: fn(edit State)) -> Text {
+fn broken_by(
+  user_id: Str,
+  day: Int = 1,
+  status: Status = :unanswered,
+  make_edit: fn(edit State),
+) -> Text {
   var before = State {}
   before.capacities.put(march(15), Capacity { crew_days: 10, booked: 0 })
-  before.quotes.put("1", anns_quote())
+  before.quotes.put("1", anns_quote(status))
   before.history.put(("1", "first"), event("1", "Left a message"))
   role: Role = if user_id == "olga" { :owner } else { :estimator }
   var after = copy before, tx = saved_state.fake_tx(user_id, march(day).start_of_day(), role.rank())
@@ -31,8 +37,22 @@ fn broken_by(user_id: Str, day: Int = 1, make_edit: fn(edit State)) -> Text {
   if tx.broken_rule is some(rule) { "{rule.text()}" } else { "" }
 }
 
+fn add_line(edit db: State) { db.history.put(("1", "second"), event("1", "")) }
+
+// Replaces Ann's quote and says so in its history, but leaves the booked days alone.
+fn replace_quote(edit db: State, quote: Quote) {
+  db.quotes.put("1", quote)
+  add_line(edit db)
+}
+
+fn replace_details(edit db: State) {
+  db.details.put("1", Private("1", Details {}))
+  add_line(edit db)
+}
+
 fn accept(edit db: State) {
   booking.save(edit db, "1", anns_quote(:accepted)) catch _ { panic("it fits") }
+  add_line(edit db)
 }
 
 test "only an owner can set someone else's name" {
@@ -51,7 +71,7 @@ test "only an owner can set crew days or change the settings" {
 
 test "only its estimator or an owner can change a quote" {
   declined = anns_quote(:declined)
-  expect broken_by(each("ann", "olga"), db => db.quotes.put("1", declined)) == ""
+  expect broken_by(each("ann", "olga"), db => replace_quote(edit db, declined)) == ""
   expect broken_by("bo", db => db.quotes.put(each("1", "2"), declined)).contains("its estimator")
 
   bos = Quote { ..anns_quote(), estimator_id: "bo" }
@@ -61,6 +81,9 @@ test "only its estimator or an owner can change a quote" {
 test "only a live quote can be accepted" {
   expect broken_by("ann", day: 12, accept) == ""
   expect broken_by("olga", day: 13, accept).contains("only a live quote")
+  expect broken_by("olga", status: each(:declined, :canceled), accept).contains("only a live quote")
+  expect broken_by("olga", db => db.quotes.put("2", anns_quote(:accepted)))
+    .contains("only a live quote")
 }
 
 test "no quote is ever deleted" {
@@ -68,13 +91,14 @@ test "no quote is ever deleted" {
 }
 
 test "a week's booked days are those of its accepted quotes" {
-  expect broken_by("olga", db => db.quotes.put("1", anns_quote(:accepted))).contains("booked days")
+  expect broken_by("olga", db => replace_quote(edit db, anns_quote(:accepted)))
+    .contains("booked days")
   one_booked = Capacity { crew_days: 10, booked: 1 }
   expect broken_by("olga", db => db.capacities.put(march(15), one_booked)).contains("booked days")
 }
 
 test "a quote's details are changed only by those who work on it, and stay with it" {
-  expect broken_by("ann", db => db.details.put("1", Private("1", Details {}))) == ""
+  expect broken_by("ann", replace_details) == ""
   expect broken_by("bo", db => db.details.put("1", Private("1", Details {})))
     .contains("its estimator")
   expect broken_by("ann", db => db.details.put("1", Private("2", Details {})))
@@ -89,4 +113,26 @@ test "history is added to only by those who work on its quote, and is never rewr
     .contains("its own quote")
   expect broken_by("olga", db => db.history.put(("1", "first"), event("1", "")))
     .contains("never rewritten")
+
+  // Removing a line breaks an earlier rule first.
+  expect broken_by("olga", db => db.history.remove(("1", "first"))).contains("its own quote")
+}
+
+test "each change to a quote adds to its history" {
+  expect broken_by("olga", db => db.quotes.put(each("1", "2"), anns_quote(:declined)))
+    .contains("adds to its history")
+  expect broken_by("olga", db => db.details.put("1", Private("1", Details {})))
+    .contains("adds to its history")
+}
+
+test "new terms or a new status make a new revision" {
+  was = anns_quote()
+  unnoticed = each(
+    Quote { ..was, status: :declined },
+    Quote { ..was, terms: offer("Abbot", 7) },
+    Quote { ..was, revision: 0 },
+  )
+  expect broken_by("olga", db => replace_quote(edit db, unnoticed)).contains("a new revision")
+  expect broken_by("olga", db => replace_quote(edit db, Quote { ..unnoticed, revision: 2 })) == ""
+  expect broken_by("olga", db => replace_quote(edit db, Quote { ..was, estimator_id: "bo" })) == ""
 }
