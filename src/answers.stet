@@ -1,12 +1,14 @@
 // Logging what a customer has said.
 import calls
 import calls { Seen }
+import time { Date }
 import server/backend { Tx, User }
 import ../share/terms { Standing, Status }
 import ./access
 import ./booking
 import ./history
 import ./quote_list { Version }
+import ./roles { Role }
 import ./state { Quote, State }
 
 // Returns the quote, if it's the user's to change and is still as they saw it.
@@ -19,6 +21,19 @@ pub fn quote_as_seen(db: State, user: User, seen: Seen<Version>) -> Quote {
 // A yes books the job's days in the same transaction that finds them free. `:unanswered` takes back
 // an answer that was logged by mistake.
 export mutation log(user: User, edit db: State, edit tx: Tx, seen: Seen<Version>, status: Status) {
+  // The store's rules would all hold if every answer were refused, or if a yes saved nothing.
+  claim if succeeds { is_theirs_as_seen(old db, user, seen.value) }
+  claim if status is :accepted and is_theirs_as_seen(old db, user, seen.value) {
+    succeeds == can_be_booked(old db, seen.value.id, (old db).today(old tx.now))
+  }
+
+  claim if succeeds {
+    db.quotes.differs_only_at(old db.quotes, seen.value.id)
+      and db.quotes.row(seen.value.id) is some(answered)
+      and answered.status == status
+      and answered.terms == (old db.quotes).row(seen.value.id)?.terms
+  }
+
   id = seen.value.id
   saved = quote_as_seen(db, user, seen)
   if refusal(saved.standing(db.today(tx.now)), status) is some(reason) {
@@ -37,4 +52,18 @@ table refusal(standing: Standing, answer: Status) -> Str? {
   :booked           | :canceled   => none
   _                 | :unanswered => none
   _                 | _           => "This quote has been answered already. Reopen it first."
+}
+
+spec fn is_theirs_as_seen(db: State, user: User, version: Version) -> Bool {
+  db.quotes.row(version.id) is some(saved)
+    and (saved.estimator_id == user.id or user.role >= Role.owner.rank())
+    and saved.revision == version.revision
+    and access.details_of(db, user, version.id)?.price == version.price
+}
+
+spec fn can_be_booked(db: State, id: Str, today: Date) -> Bool {
+  db.quotes.row(id) is some(saved)
+    and saved.standing(today) is :live
+    and db.capacities.row(saved.terms.week) is some(week)
+    and week.booked + saved.terms.days <= week.crew_days
 }
