@@ -58,11 +58,14 @@ pub fn details_of(db: State, user: User, id: Str) -> Details? {
 
 // The newest comes first.
 pub fn history_of(db: State, user: User, id: Str) -> List<Event> {
-  db.history.all()
-    .under(id)
-    .reversed()
-    .values()
-    .filter_map(stored => some(copy try look_inside(db, user, stored)))
+  claim if is_hidden_from(user, db, id) { result.is_empty() }
+
+  lines = db.history.all().under(id).reversed().values()
+  prove if is_hidden_from(user, db, id) {
+    every line in lines { line.owner == id }
+  }
+
+  lines.filter_map(stored => some(copy try look_inside(db, user, stored)))
 }
 
 // A private row belongs to a quote, and so follows it when it's handed to someone else.
@@ -75,4 +78,14 @@ pub fn look_inside<T>(db: State, user: User, stored: Private<T>) -> read T? {
 
   if not may_work_on(user, try db.quotes.get(stored.owner)) { return none }
   stored.read(private_rows.read_as(stored.owner))
+}
+
+// The last two conditions are always true, since rules.stet keeps each row with its own quote.
+pub spec fn is_hidden_from(user: User, db: State, id: Str) -> Bool {
+  user.role < Role.owner.rank()
+    and db.quotes.row(id)?.estimator_id != user.id
+    and (if db.details.row(id) is some(details) { details.owner == id })
+    and every key: (Text, Text) {
+      if db.history.row(key) is some(line) { line.owner == key.0 }
+    }
 }

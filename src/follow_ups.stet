@@ -39,6 +39,7 @@ export query list(user: User, db: State, now: Now) -> FollowUps {
       outlook.upcoming_loads(db, user, db.today(now)),
       db.today(now),
     )
+  claim succeeds and hides_details(result, db, user)
 
   today = db.today(now)
   loads = outlook.upcoming_loads(db, user, today)
@@ -47,6 +48,7 @@ export query list(user: User, db: State, now: Now) -> FollowUps {
     invariant covers_weeks(found.to_chase, :chase, db, today, loads[..done])
     invariant covers_weeks(found.to_warn, :warn, db, today, loads[..done])
     invariant offers_best_weeks(found.to_warn, loads, today)
+    invariant hides_details(found, db, user)
 
     quotes = quote_list.in_week(db, user, today, week_load.week)
     found.to_chase.append(calls_in_week(:chase, db, today, loads, week_load, quotes))
@@ -75,6 +77,9 @@ fn calls_in_week(
   claim misses_nobody(result, purpose, db, today, week_load.week)
   claim is_soonest_first(result)
   claim if purpose is :warn { offers_best_weeks(result, loads, today) }
+  claim every call in result {
+    any quote in quotes { identical(call.quote, quote) }
+  }
 
   quotes
     .filter(quote => week_load.advice(quote.standing, quote.terms.days, db.settings) == purpose)

@@ -112,3 +112,10 @@ spec fn offers_best_weeks(warnings: [FollowUp], loads: [Load], today: Date) -> B
     load.is_best_offer(call.other_week, loads, call.quote.terms.week, call.quote.terms.days, today)
   }
 }
+
+// ## What's private
+
+spec fn hides_details(found: FollowUps, db: State, user: User) -> Bool {
+  (every call in found.to_chase { quote_list.may_be_shown(call.quote, db, user) })
+    and (every call in found.to_warn { quote_list.may_be_shown(call.quote, db, user) })
+}

@@ -12,6 +12,8 @@ pub data HistoryLine { at: Moment, author: Text, what: Happening, note: Text }
 
 // The newest comes first. It's empty if the quote isn't the user's to work on.
 export query of_quote(user: User, db: State, id: Text) -> List<HistoryLine> {
+  claim succeeds and if access.is_hidden_from(user, db, id) { result.is_empty() }
+
   access.history_of(db, user, id).map(event => HistoryLine {
     at: event.at,
     author: account.name_of(db, event.author_id),

@@ -52,6 +52,7 @@ fn listed(db: State, user: User, today: Date, id: Str, quote: Quote) -> ListedQu
 // The one that expires soonest comes first.
 pub fn in_week(db: State, user: User, today: Date, week: Week) -> List<ListedQuote> {
   claim is_whole_week(result, db, today, week)
+  claim every shown in result { may_be_shown(shown, db, user) }
 
   access.quotes_in(db, user, week)
     .map(((id, quote)) => listed(db, user, today, id, quote))
@@ -76,6 +77,12 @@ spec fn is_as_saved(shown: ListedQuote, db: State, today: Date) -> Bool {
     and shown.terms == saved.terms
     and shown.standing == saved.standing(today)
     and shown.reminder == saved.reminder
+}
+
+pub spec fn may_be_shown(quote: ListedQuote, db: State, user: User) -> Bool {
+  if access.is_hidden_from(user, db, quote.id) {
+    quote.details is none and quote.version.price is none
+  }
 }
 
 export query one(user: User, db: State, now: Now, id: Text) -> ListedQuote {
