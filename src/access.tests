@@ -1,14 +1,19 @@
 import calls { Edit }
+import email
+import email { Email }
 import extra/data_table { Query }
 import server/access_test { Customer }
 import server/scenarios { TestClient, anonymous }
 import server/two_worlds
+import ../share/company { Settings }
 import ../share/details { Details }
 import ../share/terms { offer }
 import ../share/weeks { march }
 import ./account { signed_in }
 import ./follow_ups
+import ./history
 import ./main { play }
+import ./office
 import ./outlook
 import ./people { invited }
 import ./quote_list
@@ -43,14 +48,14 @@ test "only an owner can tell what an estimator's email address is" with scenario
   })
 }
 
-test "a colleague can't tell a quote's price, phone number or notes" with scenarios {
+test "a colleague can't tell a quote's price, phone number, email address or notes" with scenarios {
   set_time_limit(5m)
   two_worlds.run(play, worlds => {
     team = new_team()
     work_on_a_quote(team.bo, "Undecided")
     terms = offer("Abbot", 3)
-    cheap = Details { phone: "555 0100", price: 100.00, notes: "Keen" }
-    dear = Details { phone: "555 0199", price: 900.00, notes: "Wary" }
+    cheap = Details { phone: "555 0100", email: address("abbot"), price: 100.00, notes: "Keen" }
+    dear = Details { phone: "555 0199", email: address("abbey"), price: 900.00, notes: "Wary" }
     _ = worlds.secretly_either(
       owner: team.ann,
       outsiders: [copy team.bo, anonymous()],
@@ -63,6 +68,38 @@ test "a colleague can't tell a quote's price, phone number or notes" with scenar
     guess = Entry { terms, details: cheap }
     _ = team.bo.post_call(
       Server.quotes.change(quotes_seen_by(team.bo)[0].id, Edit.of(guess, guess))
+    )
+  })
+}
+
+test "a colleague can't tell what's been noted in a quote's history" with scenarios {
+  set_time_limit(5m)
+  two_worlds.run(play, worlds => {
+    team = new_team()
+    work_on_a_quote(team.bo, "Undecided")
+    seen = seen_now(team.ann, record(team.ann, offer("Abbot", 3)))
+    _ = worlds.secretly_either(
+      owner: team.ann,
+      outsiders: [copy team.bo, anonymous()],
+      () => team.ann.post_call(Server.follow_ups.log_call(seen, :chase, "Wants a discount")),
+      () => team.ann.post_call(Server.follow_ups.log_call(seen, :chase, "")),
+    )
+  })
+}
+
+// The revision is public, so this would fail if it counted such an edit.
+test "a colleague can't tell that a price has been edited" with scenarios {
+  set_time_limit(5m)
+  two_worlds.run(play, worlds => {
+    team = new_team()
+    work_on_a_quote(team.bo, "Undecided")
+    was = Entry { terms: offer("Abbot", 3), details: Details { price: 900.00 } }
+    id = record(team.ann, was.terms, was.details)
+    discount = Edit.of(was, Entry { ..was, details: Details { price: 400.00 } })
+    _ = worlds.secretly(
+      owner: team.ann,
+      outsiders: [copy team.bo, anonymous()],
+      () => team.ann.post_call(Server.quotes.change(id, discount)),
     )
   })
 }
@@ -88,6 +125,7 @@ fn set_up_users(name: Str) -> Customer {
   expect signed_out.post("/_calls/sign_out", "").status() == 204
   (owner, (leaver, leaver_id)) = (signed_in("owner"), invited("left-{name}", :owner))
   set_crew_days(owner, 22, 100)
+  raise_line_of_danger(owner)
   work_on_a_quote(estimator, "Only for {name}")
   Customer {
     people: [estimator],
@@ -105,9 +143,26 @@ fn set_up_users(name: Str) -> Customer {
 
 // Makes the calls whose arguments have to agree, which the tests above couldn't make up.
 fn work_on_a_quote(estimator: TestClient, notes: Str) {
-  id = record(estimator, offer("Baker", 3), Details { price: 500.00, notes })
-  _ = estimator.send(changing(estimator, id, offer("Baker", 4)))
+  details = Details { phone: "555 0142", email: address("baker"), price: 500.00, notes }
+  was = Entry { terms: offer("Baker", 3), details }
+  edited = Entry {
+    terms: offer("Baker", 4),
+    details: Details { ..details, email: address("bakers") },
+  }
+
+  id = record(estimator, was.terms, was.details)
+  _ = estimator.send(Server.quotes.change(id, Edit.of(was, edited)))
   estimator.send(Server.follow_ups.log_call(seen_now(estimator, id), :chase, notes))
   estimator.send(Server.quotes.move(seen_now(estimator, id), march(22)))
   estimator.send(answering(estimator, id, :accepted))
+}
+
+fn raise_line_of_danger(owner: TestClient) {
+  was = owner.send(Server.office.current()).settings
+  bolder = Settings { ..was, danger_above: 150 }
+  _ = owner.send(Server.office.change_settings(Edit.of(was, bolder)))
+}
+
+fn address(name: Str) -> Email {
+  Email.read("{name}@example.org") else panic("it's an address")
 }
