@@ -1,72 +1,251 @@
 // Plays random steps on the real server and on a plain model of the brief, and compares the two.
+import calls { Edit }
 import server/scenarios { TestClient, kill, start, wait }
-import ../share/terms { Status, offer }
+import ../share/company { Settings }
+import ../share/load { Load, Pressure }
+import ../share/reminders { Purpose }
+import ../share/terms { Status, Terms, offer }
+import ../share/weeks { march }
 import ./account { signed_in }
-import ./follow_ups
+import ./crew
+import ./follow_ups { FollowUp }
+import ./history
 import ./main { play }
+import ./office
 import ./outlook
-import ./team { answering, changing, record, set_crew_days }
+import ./people { id_of, invited }
+import ./quote_list
+import ./quotes
+import ./team { answering, changing, record, seen_now, set_crew_days }
+
+// ## The steps
 
 // The numbers are small, so that steps often compete for the same days.
-type Pick = Int where 0 <= it <= 3
-type WeekIndex = Int where 0 <= it <= 1
+type Pick = Int where 0 <= it <= 5
+type WeekIndex = Int where 0 <= it <= 3
 type Days = Int where 1 <= it <= 5
+type Lifetime = Int where 0 <= it <= 16
+type Crew = Int where 0 <= it <= 8
 
-data Offer { week: WeekIndex, days: Days, good_for: Pick }
+type Person = owner | ann | bo
 
+// Steps are taken just after 09:00 UTC, when it's still the day before in Honolulu.
+table Policy | thin_below: Int | danger_above: Int | time_zone: Str     | days_behind: Int {
+  usual      | 70              | 125               | "UTC"              | 0
+  anxious    | 100             | 100               | "UTC"              | 0
+  relaxed    | 50              | 150               | "Pacific/Honolulu" | 1
+}
+
+data Offer { week: WeekIndex, days: Days, good_for: Lifetime }
+
+// A step's Pick counts back from the newest quote. For `take_offer`, it picks one of the warnings.
 type Step =
   | quote(Offer)
   | revise(Pick, Offer)
   | say_yes(Pick)
   | answer(Pick, Status)
-  | set_crew(WeekIndex, Days)
-  | let_pass(Pick)
+  | log_call(Pick, Purpose)
+  | take_offer(Pick)
+  | move(Pick, WeekIndex)
+  | hand_over(Pick, Person)
+  | set_crew(WeekIndex, Crew)
+  | fill(first: WeekIndex, last: WeekIndex, crew: Crew, replaces: Bool)
+  | adopt(Policy)
+  | let_pass(days: Pick)
   | restart
 
-// Dates are days of March, so week 0 is the 1st to the 7th.
-data Job { id: Text, week: Int, days: Int, expires: Int, status: Status = :unanswered }
-data Model { today: Int = 1, crew: [Int; 2] = [6, 6], jobs: List<Job> = [] }
+// ## The model
 
-fn Model.is_over(self, week: Int) -> Bool { @today > 7 * week + 7 }
+// Dates are days of March, so week 0 is the 1st to the 7th.
+data Job {
+  id: Text = "",
+  customer: Text,
+  estimator: Person,
+  week: Int,
+  days: Int,
+  expires: Int,
+  status: Status = :unanswered,
+  last_call: (Purpose, Int)? = none,
+  history_size: Int = 1,
+}
+
+data Model {
+  today: Int = 1,
+  policy: Policy = :usual,
+  crew: [Int?; 4] = [none; 4],
+  jobs: List<Job> = [],
+}
+
+data Call { customer: Text, is_done: Bool, squeezes_out: List<Text>, other_week: Load? }
+
+const all_weeks: List<Int> = [0, 1, 2, 3]
+
+fn monday(week: Int) -> Int { 7 * week + 1 }
+fn sunday(week: Int) -> Int { 7 * week + 7 }
+
+fn Job.deadline(self) -> Int { min(@expires, sunday(@week)) }
+fn Job.is_open_to(self, person: Person) -> Bool { person is :owner or person == @estimator }
+
+fn Job.terms(self) -> Terms {
+  offer(@customer, @days, week: monday(@week), expires: @expires)
+}
+
+fn Model.is_over(self, week: Int) -> Bool { @today > sunday(week) }
 
 fn Model.is_live(self, job: Job) -> Bool {
   job.status is :unanswered and job.expires >= @today and not @is_over(job.week)
+}
+
+fn Model.live_in(self, week: Int) -> List<Job> {
+  @jobs.filter(job => job.week == week and @is_live(job))
 }
 
 fn Model.booked(self, week: Int) -> Int {
   @jobs.filter(job => job.week == week and job.status is :accepted).sum(job => job.days)
 }
 
-fn Model.is_overbooked(self) -> Bool { [0, 1].any(week => @booked(week) > @crew[week]) }
-fn Model.fits(self, job: Job) -> Bool { @booked(job.week) + job.days <= @crew[job.week] }
+fn Model.quoted(self, week: Int) -> Int { @live_in(week).sum(job => job.days) }
 
-// Each step is taken in the model whatever it breaks, and returns whether the server took it too.
-// `is_allowed` says whether it should have, leaving aside whether there's room.
-data Outcome { is_allowed: Bool, was_taken: Bool }
-
-fn Model.quote(edit self, owner: TestClient, wanted: Offer) -> Outcome {
-  expires = @today + wanted.good_for
-  terms = offer("Abbot", wanted.days, week: 1 + 7 * wanted.week, expires: expires)
-  id = record(owner, terms) catch _ { "" }
-  @jobs.push(Job { id, week: wanted.week, days: wanted.days, expires })
-  Outcome { is_allowed: not @is_over(wanted.week), was_taken: id != "" }
+fn Model.has_room(self, week: Int, days: Int) -> Bool {
+  @booked(week) + days <= (@crew[week] else 0)
 }
 
-fn Model.revise(edit self, owner: TestClient, at: Int, wanted: Offer) -> Outcome {
-  was = copy @jobs[at]
-  expires = @today + wanted.good_for
-  terms = offer("Abbot", wanted.days, week: 1 + 7 * wanted.week, expires: expires)
-  @jobs[at] = Job { ..was, week: wanted.week, days: wanted.days, expires }
-  Outcome {
-    is_allowed: not @is_over(wanted.week) or (was.week == wanted.week and was.expires == expires),
-    was_taken: owner.post_call(changing(owner, was.id, terms)).status() == 200,
+fn Model.is_overbooked(self) -> Bool { all_weeks.any(week => not @has_room(week, 0)) }
+
+fn Model.load(self, week: Int) -> Load {
+  Load {
+    week: march(monday(week)),
+    crew_days: @crew[week],
+    booked: @booked(week),
+    quoted: @quoted(week),
   }
 }
 
-fn Model.answer(edit self, owner: TestClient, at: Int, status: Status) -> Outcome {
+fn Model.pressure(self, week: Int) -> Pressure {
+  crew = @crew[week] else return :unplanned
+  if 100 * (@booked(week) + @quoted(week)) > @policy.danger_above * crew { return :dangerous }
+  if @has_room(week, @quoted(week)) { :safe } else { :overpromised }
+}
+
+fn Model.reason_to_call(self, job: Job) -> Purpose? {
+  crew = try @crew[job.week]
+  if not @is_live(job) { return none }
+  if not @has_room(job.week, job.days) { return :warn }
+  if 100 * @booked(job.week) < @policy.thin_below * crew { :chase } else { none }
+}
+
+fn Model.week_to_offer(self, job: Job) -> Int? {
+  roomy = [1, -1, 2, -2, 3, -3]
+    .map(gap => job.week + gap)
+    .filter(week => all_weeks.has(week) and monday(week) > @today and @has_room(week, job.days))
+  roomy.first_where(week => @has_room(week, @quoted(week) + job.days)) else try roomy.first()
+}
+
+fn Model.squeezed_out_by(self, job: Job) -> List<Text> {
+  @live_in(job.week)
+    .filter(other => other.id != job.id and @has_room(job.week, other.days))
+    .filter(other => not @has_room(job.week, job.days + other.days))
+    .sorted_by(other => other.deadline())
+    .map(other => copy other.customer)
+}
+
+fn Model.is_done(self, job: Job, purpose: Purpose) -> Bool {
+  job.last_call is some((told, day)) and told == purpose and (purpose is :warn or @today < day + 3)
+}
+
+fn Model.to_call(self, purpose: Purpose) -> List<Job> {
+  @jobs
+    .filter(job => @reason_to_call(job) == purpose)
+    .sorted_by(job => (@is_done(job, purpose), job.week, job.deadline()))
+}
+
+fn Model.call_list(self, purpose: Purpose) -> List<Call> {
+  @to_call(purpose).map(job => Call {
+    customer: job.customer,
+    is_done: @is_done(job, purpose),
+    squeezes_out: if purpose is :chase { @squeezed_out_by(job) } else { [] },
+    other_week: if purpose is :warn { @week_to_offer(job).map(week => @load(week)) } else { none },
+  })
+}
+
+// ## Taking a step in both
+
+data Actor { person: Person, id: Text, client: TestClient }
+
+// Each step is taken in the model whatever it breaks, and returns whether the server took it too.
+// `is_allowed` says whether it should have, leaving aside whether a week is then overbooked.
+data Outcome { is_allowed: Bool, was_taken: Bool }
+
+// A panic or a broken store rule gets 500, which mustn't pass for a refusal.
+fn Actor.attempt<T: Owned>(self, call: calls.ExportCall<T>) -> Bool {
+  status = @client.post_call(call).status()
+  expect status is 200 | 400 | 403
+  status == 200
+}
+
+fn Model.quote(edit self, actor: Actor, wanted: Offer) -> Outcome {
+  var job = Job {
+    customer: "Customer {@jobs.size}",
+    estimator: actor.person,
+    week: wanted.week,
+    days: wanted.days,
+    expires: @today + wanted.good_for,
+  }
+
+  job.id = record(actor.client, job.terms()) catch refusal {
+    expect refusal.kind is :invalid
+    ""
+  }
+
+  @jobs.push(job)
+  Outcome { is_allowed: not @is_over(job.week), was_taken: job.id != "" }
+}
+
+// Returns whether the job's dates allow it.
+fn Model.set_terms(edit self, at: Int, week: Int, days: Int, expires: Int) -> Bool {
   was = copy @jobs[at]
-  @jobs[at].status = status
-  is_allowed = match status {
+  @jobs[at] = Job { ..was, week, days, expires }
+  if @jobs[at] != was { @jobs[at].history_size += 1 }
+  if (week, days) != (was.week, was.days) { @jobs[at].last_call = none }
+  if (week, expires) == (was.week, was.expires) { return true }
+  not @is_over(week) and (expires >= @today or was.status is not :unanswered)
+}
+
+fn Model.revise(edit self, actor: Actor, at: Int, wanted: Offer) -> Outcome {
+  is_in_time = @set_terms(at, wanted.week, wanted.days, @today + wanted.good_for)
+  job = @jobs[at]
+  Outcome {
+    is_allowed: job.is_open_to(actor.person) and is_in_time,
+    was_taken: actor.attempt(changing(actor.client, job.id, job.terms())),
+  }
+}
+
+fn Model.move(edit self, actor: Actor, at: Int, week: Int) -> Outcome {
+  was = copy @jobs[at]
+  had_room = @has_room(week, was.days)
+  is_in_time = @set_terms(at, week, was.days, was.expires)
+  Outcome {
+    is_allowed: was.is_open_to(actor.person) and had_room and is_in_time,
+    was_taken: actor.attempt(
+      Server.quotes.move(seen_now(actor.client, was.id), march(monday(week)))
+    ),
+  }
+}
+
+fn Model.take_offer(edit self, actor: Actor, pick: Pick) -> Outcome {
+  offers = @to_call(:warn).filter_map(job => some((try @jobs.find(job), try @week_to_offer(job))))
+  if offers.is_empty() { return Outcome { is_allowed: false, was_taken: false } }
+  (at, week) = offers[pick % offers.size]
+
+  // A week that's on offer is never refused to someone who works on the quote.
+  was_taken = @move(actor, at, week).was_taken
+  Outcome { is_allowed: @jobs[at].is_open_to(actor.person), was_taken }
+}
+
+fn Model.answer(edit self, actor: Actor, at: Int, status: Status) -> Outcome {
+  was = copy @jobs[at]
+  @jobs[at] = Job { ..was, status, last_call: none, history_size: was.history_size + 1 }
+  follows = match status {
     :accepted => @is_live(was)
     :declined => was.status is :unanswered
     :canceled => was.status is :unanswered | :accepted
@@ -74,24 +253,87 @@ fn Model.answer(edit self, owner: TestClient, at: Int, status: Status) -> Outcom
   }
 
   Outcome {
-    is_allowed,
-    was_taken: owner.post_call(answering(owner, was.id, status)).status() == 200,
+    is_allowed: was.is_open_to(actor.person) and follows,
+    was_taken: actor.attempt(answering(actor.client, was.id, status)),
   }
 }
 
-fn Model.take_step(edit self, owner: TestClient, step: Step) -> Outcome {
+fn Model.log_call(edit self, actor: Actor, at: Int, purpose: Purpose) -> Outcome {
+  was = copy @jobs[at]
+  @jobs[at] = Job { ..was, last_call: (purpose, @today), history_size: was.history_size + 1 }
+  Outcome {
+    is_allowed: was.is_open_to(actor.person) and @is_live(was),
+    was_taken: actor.attempt(
+      Server.follow_ups.log_call(seen_now(actor.client, was.id), purpose, "")
+    ),
+  }
+}
+
+fn Model.hand_over(edit self, actor: Actor, at: Int, to: Actor) -> Outcome {
+  edit job = @jobs[at]
+  if job.estimator != to.person { job.history_size += 1 }
+  job.estimator = to.person
+  Outcome {
+    is_allowed: actor.person is :owner,
+    was_taken: actor.attempt(Server.quotes.hand_over(job.id, to.id)),
+  }
+}
+
+fn Model.set_crew(edit self, actor: Actor, week: Int, crew: Crew) -> Outcome {
+  call = Server.crew.set(march(monday(week)), Edit.of(@load(week).crew_days, crew))
+  @crew[week] = crew
+  Outcome {
+    is_allowed: actor.person is :owner and not @is_over(week),
+    was_taken: actor.attempt(call),
+  }
+}
+
+fn Model.fill(
+  edit self,
+  actor: Actor,
+  first: Int,
+  last: Int,
+  crew: Crew,
+  replaces: Bool,
+) -> Outcome {
+  for week in all_weeks {
+    if first <= week <= last and (replaces or @crew[week] is none) { @crew[week] = crew }
+  }
+
+  call = Server.crew.fill(march(monday(first)), march(monday(last)), crew, replaces)
+  Outcome {
+    is_allowed: actor.person is :owner and first <= last and not @is_over(first),
+    was_taken: actor.attempt(call),
+  }
+}
+
+fn Policy.settings(self) -> Settings {
+  Settings { thin_below: @thin_below, danger_above: @danger_above, time_zone: @time_zone }
+}
+
+fn Model.adopt(edit self, actor: Actor, policy: Policy) -> Outcome {
+  call = Server.office.change_settings(Edit.of(@policy.settings(), policy.settings()))
+  @today += @policy.days_behind - policy.days_behind
+  @policy = policy
+  Outcome { is_allowed: actor.person is :owner, was_taken: actor.attempt(call) }
+}
+
+fn Model.take_step(edit self, actors: [Actor], person: Person, step: Step) -> Outcome {
+  actor = actors[Int(person)]
   newest = @jobs.size - 1
   match step {
-    :quote(wanted) => return @quote(owner, wanted)
-    :revise(pick, wanted) => return @revise(owner, newest - pick, wanted)
-    :say_yes(pick) => return @answer(owner, newest - pick, :accepted)
-    :answer(pick, status) => return @answer(owner, newest - pick, status)
-    :set_crew(week, days) => {
-      @crew[week] = 2 * (days - 1)
-      was_refused = set_crew_days(owner, 1 + 7 * week, @crew[week]) fails _
-      return Outcome { is_allowed: not @is_over(week), was_taken: not was_refused }
-    }
-    :let_pass(days) => if @today + days <= 14 {
+    :quote(wanted) => return @quote(actor, wanted)
+    :revise(pick, wanted) => return @revise(actor, newest - pick, wanted)
+    :say_yes(pick) => return @answer(actor, newest - pick, :accepted)
+    :answer(pick, status) => return @answer(actor, newest - pick, status)
+    :log_call(pick, purpose) => return @log_call(actor, newest - pick, purpose)
+    :take_offer(pick) => return @take_offer(actor, pick)
+    :move(pick, week) => return @move(actor, newest - pick, week)
+    :hand_over(pick, to) => return @hand_over(actor, newest - pick, actors[Int(to)])
+    :set_crew(week, crew) => return @set_crew(actor, week, crew)
+    :fill(first, last, crew, replaces) => return @fill(actor, first, last, crew, replaces)
+    :adopt(policy) => return @adopt(actor, policy)
+    :let_pass(days) => if @today + days <= 29 {
       @today += days
       wait(days * 24h)
     }
@@ -104,38 +346,108 @@ fn Model.take_step(edit self, owner: TestClient, step: Step) -> Outcome {
   Outcome { is_allowed: true, was_taken: true }
 }
 
-fn Model.compare(self, owner: TestClient) {
-  live = @jobs.filter(job => @is_live(job))
-  loads = owner.send(Server.outlook.loads())
-  for i, week in [0, 1].filter(it => not @is_over(it)) {
-    expect loads[i].crew_days == @crew[week] and loads[i].booked == @booked(week)
-    expect loads[i].quoted == live.filter(job => job.week == week).sum(job => job.days)
-  }
+// ## Comparing them
 
-  calls = owner.send(Server.follow_ups.list())
-  to_chase = live.filter(job => @fits(job) and 10 * @booked(job.week) < 7 * @crew[job.week])
-  to_warn = live.filter(job => not @fits(job))
-  expect calls.to_chase.map(call => call.quote.id).sorted() == to_chase.map(job => job.id)
-  expect calls.to_warn.map(call => call.quote.id).sorted() == to_warn.map(job => job.id)
+fn as_call(found: FollowUp) -> Call {
+  FollowUp { quote, is_done, squeezes_out, other_week, .. } = found
+  Call { customer: quote.terms.customer, is_done, squeezes_out, other_week }
 }
 
-test "the server agrees with a plain model" (steps: List<Step>) with scenarios {
-  set_time_limit(5m)
-  play(() => {
-    owner = signed_in("owner")
-    var model = Model {}
-    for week in [1, 8] { set_crew_days(owner, week, 6) }
-    for days in 2..=5 {
-      _ = model.quote(owner, Offer { week: days % 2, days, good_for: days - 2 })
-    }
+fn Model.compare_outlook(self, client: TestClient) {
+  current = client.send(Server.office.current())
+  expect current.today == march(@today)
+  loads = client.send(Server.outlook.loads())
+  for week in all_weeks.filter(it => not @is_over(it)) {
+    shown = loads.first_where(it => it.week == march(monday(week)))
+    expect shown == @load(week) and shown?.pressure(current.settings) == @pressure(week)
+  }
 
-    // Every run ends by letting the days go by, so that its live quotes expire.
-    for step in steps + List.filled(13, Step.let_pass(1)) {
-      var next = copy model
-      outcome = next.take_step(owner, step)
-      expect outcome.was_taken == (outcome.is_allowed and not next.is_overbooked())
-      if outcome.was_taken { model = next }
-      model.compare(owner)
-    }
+  found = client.send(Server.follow_ups.list())
+  expect found.to_chase.map(as_call) == @call_list(:chase)
+  expect found.to_warn.map(as_call) == @call_list(:warn)
+}
+
+fn Model.compare_quotes(self, actor: Actor) {
+  for job in @jobs {
+    shown = actor.client.send(Server.quote_list.one(job.id))
+    lines = actor.client.send(Server.history.of_quote(job.id))
+    expect shown.terms == job.terms() and shown.is_mine == (job.estimator == actor.person)
+    expect (shown.details is not none) == job.is_open_to(actor.person)
+    expect lines.size == if job.is_open_to(actor.person) { job.history_size } else { 0 }
+  }
+}
+
+// Returns whether the server took the step.
+fn Model.check_step(edit self, actors: [Actor], person: Person, step: Step) -> Bool {
+  var next = copy self
+  outcome = next.take_step(actors, person, step)
+  expect outcome.was_taken == (outcome.is_allowed and not next.is_overbooked())
+  if outcome.was_taken { self = next }
+  @compare_outlook(actors[Int(person)].client)
+  outcome.was_taken
+}
+
+// Week 3 is left unplanned. This gives both lists some calls, and the warning a week to offer.
+const opening: List<(Person, Step)> = [
+  (:owner, :fill(0, 2, 6, false)),
+  (:ann, :quote(Offer { week: 0, days: 2, good_for: 0 })),
+  (:bo, :quote(Offer { week: 0, days: 5, good_for: 9 })),
+  (:ann, :quote(Offer { week: 3, days: 2, good_for: 16 })),
+  (:ann, :quote(Offer { week: 1, days: 3, good_for: 1 })),
+  (:bo, :quote(Offer { week: 1, days: 3, good_for: 9 })),
+  (:ann, :quote(Offer { week: 1, days: 4, good_for: 16 })),
+  (:ann, :say_yes(2)),
+]
+
+// Returns whether the server took each step.
+fn play_in_both(steps: [(Person, Step)]) -> List<Bool> {
+  (owner, (ann, ann_id), (bo, bo_id)) = (signed_in("owner"), invited("ann"), invited("bo"))
+  actors = [
+    Actor { person: :owner, id: id_of(owner, "owner"), client: owner },
+    Actor { person: :ann, id: ann_id, client: ann },
+    Actor { person: :bo, id: bo_id, client: bo },
+  ]
+
+  var model = Model {}, taken = List<Bool>()
+  for (person, step) in opening { expect model.take_step(actors, person, step).was_taken }
+  for (person, step) in steps { taken.push(model.check_step(actors, person, step)) }
+
+  // Every run ends by letting the days go by, so that its live quotes expire.
+  while model.jobs.any(job => model.is_live(job)) {
+    _ = model.check_step(actors, :owner, :let_pass(1))
+  }
+
+  for actor in actors { model.compare_quotes(actor) }
+  taken
+}
+
+// Estimators are often refused, so in some runs the owner takes every step.
+test "the server agrees with a plain model" (steps: List<(Person, Step)>, is_owner_alone: Bool)
+    with scenarios {
+  set_time_limit(5m)
+  chosen = steps.map(((person, step)) => (if is_owner_alone { Person.owner } else { person }, step))
+  play(() => { _ = play_in_both(chosen) })
+}
+
+// Random steps could all be refused, and still agree with the model.
+test "each kind of step is refused to one person, and taken by another" with scenarios {
+  owners_steps: List<Step> = [
+    :adopt(:relaxed), :adopt(:anxious), :fill(1, 3, 5, false), :set_crew(2, 4),
+  ]
+  anns_steps: List<Step> = [
+    :log_call(0, :warn),
+    :take_offer(0),
+    :log_call(0, :chase),
+    :move(0, 3),
+    :revise(0, Offer { week: 3, days: 5, good_for: 2 }),
+    :say_yes(0),
+    :answer(0, :canceled),
+  ]
+  steps = owners_steps.flat_map(step => [(Person.ann, step), (Person.owner, step)])
+    + anns_steps.flat_map(step => [(Person.bo, step), (Person.ann, step)])
+    + [(Person.ann, Step.hand_over(0, :bo)), (:owner, :hand_over(0, :bo))]
+    + [(Person.ann, Step.answer(0, :unanswered)), (:bo, :answer(0, :unanswered))]
+  play(() => {
+    expect play_in_both(steps) == List.filled_by(steps.size, i => i % 2 == 1)
   })
 }
