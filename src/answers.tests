@@ -9,7 +9,8 @@ import ../share/weeks { march }
 import ./crew
 import ./main { play }
 import ./office
-import ./team { Team, answering, booked_in, new_team, record, set_crew_days }
+import ./quotes
+import ./team { Team, answering, booked_in, new_team, record, seen_now, set_crew_days }
 
 with scenarios
 
@@ -85,6 +86,41 @@ test "of a yes and a cut in crew days that come at once, only one is saved" {
     }))
 
     expect replies.count(reply => reply.status() == 200) == 1
+  })
+}
+
+test "of a yes and a booked job that's moved to the same days at once, only one is saved" {
+  play(() => {
+    team = new_team()
+    baker = record(team.bo, offer("Baker", 7, week: 22))
+    team.bo.send(answering(team.bo, baker, :accepted))
+    yes = answering(team.ann, record(team.ann, offer("Abbot", 6)), :accepted)
+    rivals = [
+      (copy team.ann, yes),
+      (copy team.bo, Server.quotes.move(seen_now(team.bo, baker), march(15))),
+    ]
+    statuses =
+      simulate(only: [], () => tasks.map(rivals, ((user, call)) => user.post_call(call).status()))
+    expect statuses.sorted() == [200, 400]
+    expect booked_in(team, 15) == if statuses[0] == 200 { 6 } else { 7 }
+    expect booked_in(team, 22) == if statuses[0] == 200 { 7 } else { 0 }
+  })
+}
+
+test "of two people who log the same quote's answer at once, only one is saved" {
+  play(() => {
+    team = new_team()
+    id = record(team.ann, offer("Abbot", 4))
+    heard: Status = each(:accepted, :canceled)
+    rivals = [
+      (copy team.ann, answering(team.ann, id, :accepted)),
+      (copy team.owner, answering(team.owner, id, heard)),
+    ]
+    replies = simulate(only: [], () => tasks.map(rivals, ((user, call)) => user.post_call(call)))
+    expect replies.count(reply => reply.status() == 200) == 1
+    expect replies.count(reply => reply.contains("changed_elsewhere")) == 1
+    is_booked = heard is :accepted or replies[0].status() == 200
+    expect booked_in(team, 15) == if is_booked { 4 } else { 0 }
   })
 }
 

@@ -1,9 +1,13 @@
+import calls { Edit }
 import test_tabs { css }
 import server/scenarios { wait }
+import ../share/company { Settings }
+import ../share/terms { offer }
 import ../share/weeks { march }
 import ./account { signed_in }
 import ./main { play }
-import ./team { busy_team }
+import ./office
+import ./team { busy_team, new_team, record, set_crew_days }
 
 with scenarios
 
@@ -45,6 +49,39 @@ test "the outlook shows each week's figures and verdict, and their totals" with 
     ]
     tab.click("Later weeks")
     expect tab.is_visible("May 31 to Aug 29") and tab.texts(css(".stats dd"))[0] == "0 days"
+  })
+}
+
+test "the owner's settings decide the verdicts on each screen" with test_tabs {
+  play(() => {
+    team = busy_team()
+
+    // March 22 is 80% booked, and needs 110% if everyone says yes.
+    wary = Settings { thin_below: 81, danger_above: 109 }
+    _ = team.owner.send(Server.office.change_settings(Edit.of(Settings {}, wary)))
+    tab = team.ann.open_tab("/")
+    expect tab.texts(css(".week-row:nth-child(4) .badge")) == ["Thin", "Dangerous"]
+    expect tab.is_visible("3 weeks are thin") and tab.is_visible("2 dangerously")
+    expect tab.texts(css(".calls-due li a")) == ["Costa", "Baker", "Evans", "Fox"]
+    tab.visit("/weeks/2027-03-22")
+    expect tab.texts(css("hgroup .badge")) == ["Thin", "Dangerous"]
+    expect tab.texts(css(".waiting .badge")) == ["Chase", "Chase"]
+
+    // Trying out a no doesn't make the week any safer.
+    tab.click("Evans says yes")
+    expect tab.texts(css("hgroup .badge")) == ["Thin", "Dangerous"]
+  })
+}
+
+test "a week off is dangerous once it's quoted, even at the end of the year ahead" with test_tabs {
+  play(() => {
+    team = new_team()
+    last_week = 1 + 51 * 7
+    for week in [last_week - 7, last_week] { set_crew_days(team.owner, week, 0) }
+    _ = record(team.ann, offer("Abbot", 1, week: last_week))
+    tab = team.ann.open_tab("/?quarter=4")
+    expect tab.texts(css(".week-row .badge"))[11..] == ["Week off", "Dangerous"]
+    expect tab.is_visible("1 dangerously") and tab.texts(css(".calls-due li a")) == ["Abbot"]
   })
 }
 
