@@ -24,6 +24,23 @@ test "a week that's over, or more than a year away, can't be planned" with scena
   })
 }
 
+test "a fill can cover the whole year ahead, but no more" with scenarios {
+  play(() => {
+    owner = signed_in("owner")
+    expect owner.send(Server.crew.fill(march(1), weeks.after(march(1), 52), 5, false)) fails e
+      and e.message == "Choose this week, or one in the year ahead."
+    expect owner.send(Server.crew.fill(march(1), weeks.after(march(1), 51), 5, false)) == 52
+    expect owner.send(Server.outlook.loads()).count(load => load.crew_days == 5) == 52
+  })
+}
+
+test "crew days aren't set from a screen that's out of date" with scenarios {
+  play(() => {
+    expect new_team().owner.send(Server.crew.set(march(15), Edit.of(none, 5))) fails e
+      and e.code == "changed_elsewhere"
+  })
+}
+
 test "filling leaves planned weeks alone, unless it's told to replace them"
     with scenarios, test_tabs {
   play(() => {

@@ -1,8 +1,11 @@
+import calls { Edit }
 import test_tabs { BrowserTab, css }
 import server/scenarios { becomes_true, wait }
+import ../share/company { Settings }
 import ../share/terms { offer }
 import ../share/weeks { march }
 import ./main { play }
+import ./office
 import ./quotes
 import ./team { answering, busy_team, new_team, record, seen_now, set_crew_days, changing }
 
@@ -59,6 +62,20 @@ test "nobody is chased or warned about an expired quote" {
     owner = busy_team().owner
     wait(12 * 24h)
     expect owner.send(Server.follow_ups.list()) == FollowUps {}
+  })
+}
+
+// This is how a live quote can be beyond the year ahead, which the claims on `list` leave out.
+test "if a new time zone turns the date back, the furthest week's calls wait for Monday" {
+  play(() => {
+    (owner, last_week) = (new_team().owner, 1 + 51 * 7)
+    set_crew_days(owner, last_week, 0)
+    _ = record(owner, offer("Abbot", 1, week: last_week))
+    honolulu = Settings { time_zone: "Pacific/Honolulu" }
+    _ = owner.send(Server.office.change_settings(Edit.of(Settings {}, honolulu)))
+    expect owner.send(Server.follow_ups.list()).to_warn.is_empty()
+    wait(1h)
+    expect owner.send(Server.follow_ups.list()).to_warn.size == 1
   })
 }
 
@@ -124,6 +141,17 @@ test "a job isn't moved to a week that has filled since it was suggested" {
     set_crew_days(team.owner, 36, 4)
     expect team.bo.send(Server.quotes.move(seen_now(team.bo, costa), march(36))) fails e
       and e.message.contains("has 4 free")
+  })
+}
+
+test "a call or a move is refused if the quote has been edited since it was shown" {
+  play(() => {
+    team = new_team()
+    id = record(team.ann, offer("Abbot", 2))
+    seen = seen_now(team.ann, id)
+    _ = team.owner.send(changing(team.owner, id, offer("Abbot", 9)))
+    call = each(Server.follow_ups.log_call(seen, :chase, ""), Server.quotes.move(seen, march(22)))
+    expect team.ann.send(call) fails e and e.code == "changed_elsewhere"
   })
 }
 

@@ -1,3 +1,4 @@
+import email { Email }
 import test_tabs { BrowserTab, css }
 import server/scenarios { wait }
 import ../share/terms { offer }
@@ -111,6 +112,27 @@ test "a yes is refused if the price has changed since it was shown" {
     dearer = Entry { ..was, details: Details { price: 1200.00 } }
     _ = team.owner.send(Server.quotes.change(id, Edit.of(was, dearer)))
     expect team.ann.send(yes) fails e and e.code == "changed_elsewhere"
+  })
+}
+
+test "edited details are saved, and the history says who edited them" {
+  play(() => {
+    team = new_team()
+    was = Entry {
+      terms: offer("Abbot", 2),
+      details: Details { email: Email.read("abbot@example.org") },
+    }
+
+    id = record(team.ann, was.terms, was.details)
+    details = each(
+      Details { email: Email.read("abbott@example.org") },
+      Details { phone: "555 0100", price: 900.00, notes: "Prefers the phone" },
+    )
+    _ = team.owner.send(Server.quotes.change(id, Edit.of(was, Entry { ..was, details })))
+    expect quotes_seen_by(team.ann)[0].details == details
+    expect team.ann.send(Server.history.of_quote(id))
+        .map(line => (copy line.author, copy line.what))
+      == [("Owner", :details_edited), ("ann", :recorded(was.terms))]
   })
 }
 
