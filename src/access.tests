@@ -11,7 +11,6 @@ import ../share/terms { offer }
 import ../share/weeks { march }
 import ./account { signed_in }
 import ./follow_ups
-import ./history
 import ./main { play }
 import ./office
 import ./outlook

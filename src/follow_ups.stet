@@ -45,6 +45,7 @@ export query list(user: User, db: State, now: Now) -> FollowUps {
   loads = outlook.upcoming_loads(db, user, today)
   var found = FollowUps {}
   for done, week_load in loads {
+    // Each claim above holds of the weeks so far.
     invariant covers_weeks(found.to_chase, :chase, db, today, loads[..done])
     invariant covers_weeks(found.to_warn, :warn, db, today, loads[..done])
     invariant offers_best_weeks(found.to_warn, loads, today)
