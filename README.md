@@ -9,22 +9,36 @@ Open http://127.0.0.1:8081 and sign in with those, as the owner. Then choose you
 src/ is the server, site/ is the page, and share/ is what both use. Start reading at src/state.stet, src/rules.stet and share/load.stet. To check a change, run `stet prove --thorough` and `stet test --thorough --scripts`.
 
 ## What's proved
-These hold for every mutation, including any that's added later:
+**Of the saved data,** for every mutation, including any that's added later (src/rules.stet):
 - A week's booked days are exactly the days of its accepted quotes. That they never exceed its crew days is a condition on the saved row, which is checked on every write. Together, those mean that two acceptances can't book the same days.
-- Only a live quote can be accepted. Working out the company's date is only tested.
-- Only a quote's estimator or an owner can change it, and only an owner can change crew days or settings.
-- No quote is deleted, and no line of history is changed or removed. That changes add their lines is only tested.
+- Only a live quote can be accepted.
+- Only a quote's estimator or an owner can change it, and only an owner can hand it over, or change crew days or settings.
+- No quote is deleted, and no line of history is changed or removed. Each change to a quote adds a line. What the line says is only tested.
 
-These are proved of the functions that decide:
-- An expired, declined or canceled quote adds nothing to a week's quoted days, and a live one adds all of its days. Finding a week's quotes is only tested.
-- A quote is to be chased exactly when it's live, its week is thin and its whole job fits. Its customer is to be warned exactly when it's live and doesn't fit a planned week. So there's room to book any one quote that's chased, and none that's warned. Putting them on the lists is only tested.
-- A week counts as safe only if everyone can say yes, and a week that's offered instead has room and hasn't begun.
-- A quote's details and history can be opened only for its estimator or an owner. That each reply is made for the person who asked is only tested.
+**Of logging an answer** (src/answers.stet):
+- It's refused if the quote's terms, status or price have changed since they were shown. Otherwise a yes from its estimator or an owner is taken exactly when the quote is live and its whole job fits. When the other answers are taken is only tested.
+- An answer that's taken is saved, and changes no other quote.
 
-The proofs take Stet's store on trust.
+**Of what the server sends,** compared with the saved rows (src/outlook.stet and src/follow_ups_spec.stet):
+- The outlook has this week and the next 51, in order, with their saved crew days and booked days. A week's quoted days are those of all its live quotes, so one that's expired or answered adds nothing.
+- The list to chase has exactly the live quotes whose week is thin and whose whole job fits. The list to warn has exactly the live quotes that don't fit a planned week. So there's room to book any one quote that's chased, and none that's warned. That nobody is missed is proved for those 52 weeks. NOTES.md has the one way for a live quote to be beyond them.
+- Nobody is listed twice. Calls come by week and then by expiry, with those that are done last. A logged warning stays done, and a chase for three days. That changing the job makes a call due again is only tested.
+- A warning offers a week whenever one of those 52 is planned, has room and hasn't begun, and never the week that's already wanted. It offers one that stays safe if there is one, then the nearest, and then the later.
+
+**Of a week's verdict,** whatever the owner's settings (share/load.stet):
+- A planned week is safe exactly when everyone can say yes. It's dangerous exactly when that would take more than the owner's percentage of its crew days, and otherwise it's overpromised. An unplanned week is none of those.
+- More work or less crew never makes a week look better. That the page passes in the right week and settings, and shows the verdict, is only tested.
+
+**Of what's private** (src/access.stet and src/privacy.stet):
+- A quote's details and history can be opened only for its estimator or an owner.
+- For anyone else, changing them makes no difference to the replies for a quote, the list of quotes, the outlook or a week, even in their order or a refusal. The history that they're sent is empty, and their lists of calls leave out its details. That nothing else gives those away, such as a mutation's refusal, is only tested. Nothing checks how long a reply takes.
+
+The proofs are about calls that don't panic. They take Stet's store on trust, and its word for who is calling. They also take the company's date as given, and working that out is only tested.
 
 ## What's only tested
-All of the page, the accounts, and the line between overpromised and dangerous. Tests read back the figures, lists and bars, and compare the server with a plain model over random steps. They also try answers that come at once, screens that are out of date, lost replies, crashes, midnight, strangers, and whether a colleague can infer a price.
+Besides what's named above: all of the page, the accounts, the default settings, the names that a chase would squeeze out, and that each mutation other than an answer takes a valid request and saves what it asked for.
+
+src/model.tests compares the server with a plain model over random steps. An owner and two estimators quote, edit, answer, log calls, take offered weeks, hand over, set and fill crew days and change the settings, while days pass and the server restarts. One of its four weeks starts unplanned. Other tests read back the figures, lists and bars, and try changes that come at once, screens that are out of date, lost replies, crashes, midnight, strangers, and whether a colleague can infer a price, a contact or a note. Each race is tried in only about ten orders.
 
 ## Stet's parts
 The page uses the starter's look, data_table, dialog, toasts, tabs, menus, tooltips, combobox and icons. The outlook's weeks are a chart, which Stet has no part for. data_table's grid was left out, since a form in each row shows a refusal beside its week, and catches another owner's edit. So were shortcuts, since estimators mostly work from a phone.
