@@ -1,6 +1,7 @@
 // Scenes run the real main on a simulated network, disk and clock.
 import test_tabs { css }
 import server/scenarios
+import ./account { signed_in }
 import ./team { busy_team, quotes_seen_by }
 
 // Starts the server and runs a scene. Put any settings that the server needs here, as in "LIMIT=5".
@@ -38,6 +39,18 @@ test "every screen fits a phone" with scenarios, test_tabs {
     for address in addresses {
       tab.visit(address)
       expect not tab.overflows_horizontally(css("html"))
+    }
+  })
+}
+
+test "the header's links open their screens, and mark the one that's open"
+    with scenarios, test_tabs {
+  play(() => {
+    tab = signed_in("owner").open_tab("/account")
+    for name in ["Outlook", "Calls", "Quotes", "Crew days"] {
+      tab.click(css("nav a", text: name))
+      expect tab.texts(css("h1")) == [name]
+      expect tab.texts(css("header nav [aria-current]")) == [name]
     }
   })
 }
