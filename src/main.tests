@@ -1,6 +1,6 @@
 // Scenes run the real main on a simulated network, disk and clock.
 import test_tabs { css }
-import server/scenarios
+import server/scenarios { TestClient }
 import ./account { signed_in }
 import ./team { busy_team, quotes_seen_by }
 
@@ -17,28 +17,45 @@ pub fn play(scene: fn()) {
   scenarios.run(main, settings: settings, scene)
 }
 
+// The address of each screen that an owner can open.
+fn screens(owner: TestClient) -> List<Text> {
+  quote = "/quotes/{quotes_seen_by(owner)[0].id}"
+  [
+    "/",
+    "/calls",
+    "/quotes",
+    "/quotes/new",
+    copy quote,
+    "{quote}/edit",
+    "/weeks/2027-03-15",
+    "/crew",
+    "/people",
+    "/settings",
+    "/account",
+  ]
+}
+
 test "every screen fits a phone" with scenarios, test_tabs {
   set_time_limit(2m)
   play(() => {
     owner = busy_team().owner
-    quote = "/quotes/{quotes_seen_by(owner)[0].id}"
     tab = owner.open_tab("/")
     tab.resize(360, 740)
-    addresses: [Str] = [
-      "/",
-      "/calls",
-      "/quotes",
-      quote,
-      "{quote}/edit",
-      "/weeks/2027-03-15",
-      "/crew",
-      "/people",
-      "/settings",
-      "/account",
-    ]
-    for address in addresses {
+    for address in screens(owner) {
       tab.visit(address)
       expect not tab.overflows_horizontally(css("html"))
+    }
+  })
+}
+
+// A link whose address can't be built is drawn with none, and only panics when it's pressed.
+test "every link on every screen has an address" with scenarios, test_tabs {
+  play(() => {
+    owner = busy_team().owner
+    tab = owner.open_tab("/")
+    for address in screens(owner) {
+      tab.visit(address)
+      expect tab.texts(css("a:not([href])")) == []
     }
   })
 }
