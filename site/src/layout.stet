@@ -36,11 +36,11 @@ pub view Shell(children: view()) in Layout {
     <header>
       <a class="brand" href="/"><Icon name={icons.paint_roller}/>"If Everyone Says Yes"</a>
       <nav>
-        <NavLink section=""><Icon name={icons.chart_bar}/>"Outlook"</NavLink>
-        <NavLink section="calls"><Icon name={icons.phone}/>"Calls"</NavLink>
-        <NavLink section="quotes"><Icon name={icons.file_text}/>"Quotes"</NavLink>
+        <NavLink href="/"><Icon name={icons.chart_bar}/>"Outlook"</NavLink>
+        <NavLink href="/calls"><Icon name={icons.phone}/>"Calls"</NavLink>
+        <NavLink href="/quotes"><Icon name={icons.file_text}/>"Quotes"</NavLink>
         if @me.is_owner {
-          <NavLink section="crew"><Icon name={icons.calendar_days}/>"Crew days"</NavLink>
+          <NavLink href="/crew"><Icon name={icons.calendar_days}/>"Crew days"</NavLink>
         }
       </nav>
       <AccountMenu me={@me}/>
@@ -52,10 +52,10 @@ pub view Shell(children: view()) in Layout {
   <tooltips.Tooltips/>
 }
 
-view NavLink(section: Str, children: view()) {
-  live is_current = (router.segments().first() else "") == section
+view NavLink(href: Href, children: view()) {
+  live is_current = "{href}" == "/{router.segments().first() else ""}"
 
-  <a href="/{section}" aria-current={if @is_current { "page" }}>
+  <a href={href} aria-current={if @is_current { "page" }}>
     children()
   </a>
 }
