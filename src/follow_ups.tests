@@ -2,6 +2,7 @@ import calls { Edit }
 import test_tabs { BrowserTab, css }
 import server/scenarios { becomes_true, wait }
 import ../share/company { Settings }
+import ../share/details { Details, Phone }
 import ../share/terms { offer }
 import ../share/weeks { march }
 import ./main { play }
@@ -166,5 +167,39 @@ test "nobody logs a call or a note on a colleague's quote, or moves it" {
       Server.quotes.move(seen, march(22)),
     )
     expect team.bo.send(call) fails e and e.kind is :forbidden
+  })
+}
+
+// ## Dialing
+
+test "a phone link dials the customer's number, and one that's unclear is only shown"
+    with test_tabs {
+  play(() => {
+    ann = new_team().ann
+    tab = ann.open_tab("/")
+    typed: List<(Phone, Text?)> = [
+      ("555 0100", "tel:5550100"),
+      ("555 0100, 9-5", "tel:5550100"),
+      ("After 5: 555 0100", "tel:5550100"),
+      ("+44 (0)20 7946 0958", "tel:+442079460958"),
+      ("Cell: +1 (555) 010-2217, after 5", "tel:+15550102217"),
+      ("555 0100 / 555 0199", none),
+      ("555 0100 (9am-5pm)", none),
+      ("555 0100 ext: 12", none),
+      ("555 0100 5:30", none),
+      ("1-800-FLOWERS", none),
+      ("Ask Bob", none),
+    ]
+    for (phone, dialed) in typed {
+      id = record(ann, offer("Abbot", 2), Details { phone })
+      for address in ["/calls", "/quotes/{id}"] {
+        tab.visit(address)
+        link = css("a[href^='tel:']")
+        expect tab.is_visible(phone)
+        expect dialed == if tab.count(link) == 0 { none } else { tab.attribute(link, "href") }
+      }
+
+      ann.send(answering(ann, id, :declined))
+    }
   })
 }
