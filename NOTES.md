@@ -38,3 +38,4 @@ The brief is silent on these. Each says what the app does for now.
 - A logged call stays listed, at the end. A chase is due again after three days. Either kind is due again if the quote's week or days change, or it's reopened.
 - Filling a run of weeks leaves those that are planned alone, unless the owner ticks Replace. If one week is refused, none is changed.
 - An answer is refused if the quote's terms, price or status have changed since they were shown.
+- A phone number is a link only if it's clear what to dial. It may have a label before a colon, or a remark after a comma. Any other is shown as it was typed.

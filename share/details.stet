@@ -10,16 +10,3 @@ pub type Note = Text where it.char_count() <= 2_000, "Keep this to 2,000 charact
 pub data Details { phone: Phone = "", email: Email? = none, price: Price? = none, notes: Note = "" }
 
 pub Details is Json
-
-// A phone can't dial the spaces and brackets that people type, or a remark after the number.
-pub fn Details.number_to_dial(self) -> Text {
-  var number = ""
-  for character in @phone.chars {
-    if character is '0'..='9' | '+' { number.push_char(character) }
-    if character is 'a'..='z' | 'A'..='Z' and not number.is_empty() { break }
-  }
-
-  number
-}
-
-expect Details { phone: "Cell: +1 (555) 010-2217, after 5" }.number_to_dial() == "+15550102217"

@@ -8,4 +8,4 @@ h3 { font-size: 1rem }
 .heading a:hover { text-decoration: underline }
 .terms { flex: none; text-align: end }
 .contact { --gap: 0.25rem 1.25rem }
-.contact a { display: inline-flex; align-items: center; gap: 0.375rem }
+.contact > :global(*) { display: inline-flex; align-items: center; gap: 0.375rem }

@@ -6,6 +6,7 @@ import ../../share/reminders { Purpose }
 import ../../src/follow_ups { FollowUp }
 import ../../src/office { Office }
 import ./call_buttons { CallButtons }
+import ./phone_link { PhoneLink }
 import ./words
 
 pub view WarningCard(call: FollowUp, current: Office) {
@@ -70,7 +71,7 @@ view ContactLinks(details: Details) {
   if details.phone.is_blank() and details.email is none { return }
   <div class="row contact">
     if not details.phone.is_blank() {
-      <a href="tel:{details.number_to_dial()}"><Icon name={icons.phone}/>{details.phone}</a>
+      <PhoneLink phone={details.phone}><Icon name={icons.phone}/>{details.phone}</PhoneLink>
     }
     if details.email is some(address) {
       <a href="mailto:{address}"><Icon name={icons.mail}/>"{address}"</a>

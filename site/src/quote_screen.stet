@@ -14,6 +14,7 @@ import ./answer_panel { AnswerPanel }
 import ./badges { StandingBadge }
 import ./history_list { HistoryList, NoteForm }
 import ./layout { Shell }
+import ./phone_link { PhoneLink }
 import ./words
 
 view QuoteScreen(id: Text) at "/quotes/{id}" in Shell {
@@ -85,7 +86,7 @@ view Facts(quote: ListedQuote, currency: Str) {
 
 view ContactFacts(details: Details) {
   if not details.phone.is_blank() {
-    <Fact label="Phone"><a href="tel:{details.number_to_dial()}">{details.phone}</a></Fact>
+    <Fact label="Phone"><PhoneLink phone={details.phone}>{details.phone}</PhoneLink></Fact>
   }
   if details.email is some(address) {
     <Fact label="Email"><a href="mailto:{address}">"{address}"</a></Fact>
