@@ -105,6 +105,20 @@ test "a chase that's logged goes to the end of the list, and is due again in thr
   })
 }
 
+test "a call is still logged if a colleague's yes fills its week meanwhile" with test_tabs {
+  play(() => {
+    team = new_team()
+    (abbot, baker) = (record(team.ann, offer("Abbot", 2)), record(team.bo, offer("Baker", 7)))
+    tab = team.ann.open_tab("/calls")
+    tab.click("Log call to Abbot")
+    tab.type("What did they say?", "Deciding on Friday")
+    team.bo.send(answering(team.bo, baker, :accepted))
+    wait(5s)
+    tab.click("Save call")
+    expect team.ann.send(Server.history.of_quote(abbot))[0].note == "Deciding on Friday"
+  })
+}
+
 test "the outlook lists a warning until it's given, and again if the job changes" with test_tabs {
   play(() => {
     bo = busy_team().bo
