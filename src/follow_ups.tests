@@ -1,14 +1,15 @@
 import calls { Edit }
 import test_tabs { BrowserTab, css }
-import server/scenarios { becomes_true, wait }
+import server/scenarios { TestClient, becomes_true, wait }
 import ../share/company { Settings }
 import ../share/details { Details, Phone }
 import ../share/terms { offer }
 import ../share/weeks { march }
 import ./main { play }
 import ./office
+import ./people { id_of }
 import ./quotes
-import ./team { answering, busy_team, new_team, record, seen_now, set_crew_days, changing }
+import ./team { Team, answering, busy_team, new_team, record, seen_now, set_crew_days, changing }
 
 with scenarios
 
@@ -105,17 +106,81 @@ test "a chase that's logged goes to the end of the list, and is due again in thr
   })
 }
 
+fn begin_call(estimator: TestClient) -> BrowserTab {
+  tab = estimator.open_tab("/calls")
+  tab.click("Log call to Abbot")
+  tab.type("What did they say?", "Deciding on Friday")
+  tab
+}
+
 test "a call is still logged if a colleague's yes fills its week meanwhile" with test_tabs {
   play(() => {
     team = new_team()
     (abbot, baker) = (record(team.ann, offer("Abbot", 2)), record(team.bo, offer("Baker", 7)))
-    tab = team.ann.open_tab("/calls")
-    tab.click("Log call to Abbot")
-    tab.type("What did they say?", "Deciding on Friday")
+    tab = begin_call(team.ann)
     team.bo.send(answering(team.bo, baker, :accepted))
     wait(5s)
     tab.click("Save call")
     expect team.ann.send(Server.history.of_quote(abbot))[0].note == "Deciding on Friday"
+  })
+}
+
+// With 7 days booked, Abbot's 2 don't fit in 8 crew days, need no call in 10, and are chased in 20.
+test "a call is logged as it was begun, whichever list its quote moves to" with test_tabs {
+  play(() => {
+    Team { owner, ann, bo } = new_team()
+    abbot = record(ann, offer("Abbot", 2))
+    bo.send(answering(bo, record(bo, offer("Baker", 7)), :accepted))
+    (crew_days, purpose) = each((8, Purpose.warn), (20, Purpose.chase))
+    set_crew_days(owner, 15, crew_days)
+    tab = begin_call(ann)
+    set_crew_days(owner, 15, each(8, 10, 20))
+    wait(5s)
+    tab.click("Save call")
+    line = copy ann.send(Server.history.of_quote(abbot))[0]
+    expect line.what == :called(purpose) and line.note == "Deciding on Friday"
+    expect not tab.is_visible("Save call")
+  })
+}
+
+type Interruption = edited | declined | handed_over | expired
+
+test "a call whose quote changes meanwhile is stopped, and keeps its note" with test_tabs {
+  play(() => {
+    Team { owner, ann, .. } = new_team()
+    abbot = record(ann, offer("Abbot", 2, expires: 1))
+    wait(march(2).start_of_day() - Clock.now() - 30s)
+    tab = begin_call(ann)
+    interruption = each(Interruption.all)
+    match interruption {
+      :edited => _ = owner.send(changing(owner, abbot, offer("Abbot", 11)))
+      :declined => owner.send(answering(owner, abbot, :declined))
+      :handed_over => owner.send(Server.quotes.hand_over(abbot, id_of(owner, "bo")))
+      :expired => wait(30s)
+    }
+
+    wait(5s)
+    tab.click("Save call")
+    expect tab.value("What did they say?") == "Deciding on Friday"
+    expect ann.send(Server.quote_list.one(abbot)).reminder is none
+
+    // Once they've been told of the change, a quote that's still theirs and live takes the call.
+    wait(5s)
+    tab.click("Save call")
+    expect (ann.send(Server.quote_list.one(abbot)).reminder is not none)
+      == (interruption is :edited)
+  })
+}
+
+test "a tap beside a call's dialog doesn't throw its note away" with test_tabs {
+  play(() => {
+    ann = new_team().ann
+    _ = record(ann, offer("Abbot", 2))
+    tab = begin_call(ann)
+    tab.point_at(css("dialog"), -20.0, -20.0)
+    tab.pointer_down()
+    tab.pointer_up()
+    expect tab.value("What did they say?") == "Deciding on Friday"
   })
 }
 
