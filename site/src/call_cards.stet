@@ -9,8 +9,8 @@ import ./call_buttons { CallButtons }
 import ./phone_link { PhoneLink }
 import ./words
 
-pub view WarningCard(call: FollowUp, current: Office) {
-  <CallCard call={call} current={current} purpose={:warn}>
+pub view WarningCard(call: FollowUp, current: Office, on.log) {
+  <CallCard call={call} current={current} purpose={:warn} on.log={on.log()}>
     if call.other_week is some(other) {
       <p class="advice">
         "Offer the week of {words.day(other.week)}, which has {other.free()} free."
@@ -21,8 +21,8 @@ pub view WarningCard(call: FollowUp, current: Office) {
   </CallCard>
 }
 
-pub view ChaseCard(call: FollowUp, current: Office) {
-  <CallCard call={call} current={current} purpose={:chase}>
+pub view ChaseCard(call: FollowUp, current: Office, on.log) {
+  <CallCard call={call} current={current} purpose={:chase} on.log={on.log()}>
     if not call.squeezes_out.is_empty() {
       <p class="advice">
         "A yes would leave no room for {locale.list(call.squeezes_out, :disjunction)}."
@@ -31,7 +31,7 @@ pub view ChaseCard(call: FollowUp, current: Office) {
   </CallCard>
 }
 
-view CallCard(call: FollowUp, current: Office, purpose: Purpose, children: view()) {
+view CallCard(call: FollowUp, current: Office, purpose: Purpose, children: view(), on.log) {
   live terms = call.quote.terms
 
   <div class="card call {purpose.name}" class.done={call.is_done}>
@@ -62,7 +62,7 @@ view CallCard(call: FollowUp, current: Office, purpose: Purpose, children: view(
     }
     if call.quote.details is some(details) {
       <ContactLinks details={details}/>
-      <CallButtons quote={call.quote} purpose={purpose} other_week={call.other_week?.week}/>
+      <CallButtons quote={call.quote} other_week={call.other_week?.week} on.log={on.log()}/>
     }
   </div>
 }
