@@ -77,3 +77,16 @@ test "an estimator can't set crew days" with scenarios, test_tabs {
     expect ann.send(Server.crew.fill(march(8), march(8), 5, false)) fails e and e.kind is :forbidden
   })
 }
+
+// ## What's typed and not yet saved
+
+test "crew days that are typed aren't lost by going on to the year's last week"
+    with scenarios, test_tabs {
+  play(() => {
+    tab = signed_in("owner").open_tab("/crew")
+    tab.type("Crew days for Mar 8", "12")
+    while not tab.is_visible("Crew days for Feb 21") { tab.click("Next page") }
+    while not tab.is_visible("Crew days for Mar 8") { tab.click("Previous page") }
+    expect tab.value("Crew days for Mar 8") == "12"
+  })
+}
