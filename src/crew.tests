@@ -1,10 +1,11 @@
 import test_tabs { css }
-import server/scenarios
+import server/scenarios { wait }
+import ../share/terms { offer }
 import ../share/weeks { march }
 import ./account { signed_in }
 import ./main { play }
 import ./outlook
-import ./team { busy_team, new_team }
+import ./team { Team, answering, busy_team, new_team, record }
 
 test "a week's crew days are entered and kept" with scenarios, test_tabs {
   play(() => {
@@ -88,5 +89,21 @@ test "crew days that are typed aren't lost by going on to the year's last week"
     while not tab.is_visible("Crew days for Feb 21") { tab.click("Next page") }
     while not tab.is_visible("Crew days for Mar 8") { tab.click("Previous page") }
     expect tab.value("Crew days for Mar 8") == "12"
+  })
+}
+
+test "every week keeps what's typed while the others are typed, saved, filled or booked"
+    with scenarios, test_tabs {
+  play(() => {
+    Team { owner, ann, .. } = new_team()
+    tab = owner.open_tab("/crew")
+    fields = weeks.upcoming(march(1))
+      .map(week => "Crew days for {time.month_names[week.month - 1][..3]} {week.day}")
+    for i, field in fields { tab.type(field, "{20 + i}") }
+    tab.click("Save Mar 8")
+    _ = owner.send(Server.crew.fill(march(29), march(36), 5, false))
+    ann.send(answering(ann, record(ann, offer("Abbot", 6)), :accepted))
+    wait(5s)
+    for i, field in fields { expect tab.value(field) == "{20 + i}" }
   })
 }
