@@ -38,7 +38,11 @@ view CrewTable(loads: List<Load>) {
     data_table.column("load", "If everyone says yes", cell_class: "wide-only", has_data: false),
   ]
   live scale = load_bar.scale_for(loads)
-  live table = data_table.table(loads, load => "{load.week}", @columns)
+
+  // A row that isn't drawn loses what's typed in it, so the whole year is on one page.
+  live table = data_table.table(loads, load => "{load.week}", @columns, data_table.Query {
+    page_size: loads.size,
+  })
 
   <div class="stack wide">
     <data_table.Table table={@table} label="Crew days by week">
@@ -51,7 +55,6 @@ view CrewTable(loads: List<Load>) {
         }
       }
     </data_table.Table>
-    <data_table.Footer table={@table}/>
   </div>
 }
 
