@@ -73,6 +73,16 @@ test "the owner's settings decide the verdicts on each screen" with test_tabs {
   })
 }
 
+test "an estimator with no mouse can read what the owner calls thin and dangerous" with test_tabs {
+  play(() => {
+    team = busy_team()
+    wary = Settings { thin_below: 81, danger_above: 109 }
+    _ = team.owner.send(Server.office.change_settings(Edit.of(Settings {}, wary)))
+    shown = team.ann.open_tab("/").texts(css("main")).join("")
+    expect shown.contains("Under 81%") and shown.contains("over 109%")
+  })
+}
+
 test "a week off is dangerous once it's quoted, even at the end of the year ahead" with test_tabs {
   play(() => {
     team = new_team()
