@@ -71,3 +71,16 @@ test "the header's links open their screens, and mark the one that's open"
     }
   })
 }
+
+test "every tooltip can be reached by keyboard, or is written out on the outlook"
+    with scenarios, test_tabs {
+  play(() => {
+    owner = busy_team().owner
+    tab = owner.open_tab("/")
+    unless_written = tab.texts(css("dd")).map(text => ":not([data-tip='{text}'])").join("")
+    for address in screens(owner) {
+      tab.visit(address)
+      expect tab.texts(css("[data-tip]:not(a):not(button){unless_written}")) == []
+    }
+  })
+}
