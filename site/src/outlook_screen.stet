@@ -7,7 +7,7 @@ import ../../src/account
 import ../../src/follow_ups
 import ../../src/office { Office }
 import ../../src/outlook
-import ./badges { WeekBadges }
+import ./badges { BadgeKey, WeekBadges }
 import ./calls_due { CallsDue }
 import ./layout { Shell }
 import ./load_bar
@@ -62,6 +62,7 @@ view OutlookScreen(edit quarter: Int = 1) at "/" in Shell {
           <WeekRow load={load} scale={@scale} current={@current}/>
         }
       </div>
+      <BadgeKey settings={@current.settings}/>
     </div>
     <CallsDue found={@calls}/>
   </div>
