@@ -4,7 +4,7 @@ A quote tracker for one painting company. The owner enters each week's crew days
 
     ADMIN_EMAIL=you@example.com ADMIN_PASSWORD=a-long-password stet run --watch
 
-Open http://127.0.0.1:8081 and sign in with those, as the owner. Then choose your time zone, fill in the crew days and invite your estimators. `stet run` prints the invitations that it would mail. With no settings the server still starts, but nobody can sign in until there's an owner. Running and testing need Node 22.15 or later.
+Open http://127.0.0.1:8081 and sign in with those, as the owner. Then choose your time zone, fill in the crew days and invite your estimators. `stet run` prints the invitations that it would mail. With no settings the server still starts, but nobody can sign in until there's an owner. Running and testing need Node 22.15 or later, and one test needs Python 3.9.
 
 src/ is the server, site/ is the page, and share/ is what both use. Start reading at src/state.stet, src/rules.stet and share/load.stet. To check a change, run `stet prove --thorough` and `stet test --thorough --scripts`.
 
