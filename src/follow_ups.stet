@@ -17,12 +17,15 @@ import ./quote_list
 import ./quote_list { ListedQuote, Version }
 import ./state { Quote, State }
 
+// A call's size mustn't grow with its week's quotes, or the list's would grow with their square.
+pub type FewNames = List<Text> where it.size <= 5
+
 pub data FollowUp {
   quote: ListedQuote,
   load: Load,
   is_done: Bool,
   // For a chase, the customers whose jobs would stop fitting if this one said yes.
-  squeezes_out: List<Text> = [],
+  squeezes_out: FewNames = [],
   // For a warning, a week to offer instead.
   other_week: Load? = none,
 }
