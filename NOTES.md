@@ -33,7 +33,7 @@ The brief is silent on these. Each says what the app does for now.
 - A week whose crew days haven't been entered isn't the same as one with 0. Nothing can be booked in it, but it isn't called thin or overpromised, and nobody is chased or warned about it.
 - Crew days and quotes can be entered for this week and the 51 after it. The outlook and the calls cover those weeks. So if a new time zone turns Monday back into Sunday, the furthest week and its calls drop out until it's Monday there.
 - A booked job can be moved or resized only to where it fits. Canceling or reopening it frees its days.
-- Calls are listed by week, and then by expiry. Several quotes may be chased for the same days, and each says whom its yes would squeeze out.
+- Calls are listed by week, and then by expiry. Several quotes may be chased for the same days, and each says whom its yes would squeeze out. It names up to five, biggest job first, and counts the rest.
 - A warning suggests the nearest week that hasn't begun and has room, preferring one that the job wouldn't overpromise. Of two that are equally near, it suggests the later.
 - A logged call stays listed, at the end. A chase is due again after three days. Either kind is due again if the quote's week or days change, or it's reopened.
 - Filling a run of weeks leaves those that are planned alone, unless the owner ticks Replace. If one week is refused, none is changed.

@@ -78,6 +78,9 @@ pub fn Load.advice(self, standing: Standing, days: JobDays, settings: Settings) 
   if @is_thin(settings) { :chase } else { none }
 }
 
+// A chase names this many of the customers that it would squeeze out, and counts the rest.
+pub const most_names = 5
+
 // Whether booking `days` would leave no room for another job that fits now.
 pub fn Load.squeezes_out(self, days: Int, other_days: Int) -> Bool {
   claim if @crew_days is some(crew) {

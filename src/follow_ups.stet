@@ -6,7 +6,7 @@ import time { Date }
 import server/backend { Now, Tx, User }
 import ../share/details { Note }
 import ../share/load
-import ../share/load { Load }
+import ../share/load { Load, most_names }
 import ../share/reminders { Purpose, Reminder }
 import ../share/weeks
 import ../share/weeks { Week }
@@ -18,14 +18,17 @@ import ./quote_list { ListedQuote, Version }
 import ./state { Quote, State }
 
 // A call's size mustn't grow with its week's quotes, or the list's would grow with their square.
-pub type FewNames = List<Text> where it.size <= 5
+pub type FewNames = List<Text> where it.size <= most_names
+
+// How many jobs would stop fitting if a customer said yes, and whose are the biggest.
+pub data Rivals { count: Int = 0, names: FewNames = [] }
 
 pub data FollowUp {
   quote: ListedQuote,
   load: Load,
   is_done: Bool,
-  // For a chase, the customers whose jobs would stop fitting if this one said yes.
-  squeezes_out: FewNames = [],
+  // For a chase, whom a yes would leave no room for.
+  squeezes_out: Rivals = Rivals {},
   // For a warning, a week to offer instead.
   other_week: Load? = none,
 }
@@ -85,13 +88,14 @@ fn calls_in_week(
     any quote in quotes { identical(call.quote, quote) }
   }
 
+  biggest_first = contenders(quotes, week_load)
   quotes
     .filter(quote => week_load.advice(quote.standing, quote.terms.days, db.settings) == purpose)
     .map(quote => {
       is_done = quote.reminder is some(reminder) and reminder.covers(purpose, today)
       var call = FollowUp { quote, load: week_load, is_done }
       match purpose {
-        :chase => call.squeezes_out = rivals(quote, quotes, week_load)
+        :chase => call.squeezes_out = rivals(quote, biggest_first, week_load)
         :warn => call.other_week = load.other_week(loads, week_load.week, quote.terms.days, today)
       }
 
@@ -126,9 +130,22 @@ export mutation log_call(
   history.add(edit db, edit tx, seen.value.id, :called(purpose), note)
 }
 
-fn rivals(quote: ListedQuote, same_week: [ListedQuote], week_load: Load) -> List<Text> {
+// The live quotes that fit, biggest first. A yes squeezes out a run of them from the front.
+fn contenders(same_week: [ListedQuote], week_load: Load) -> List<ListedQuote> {
   same_week
-    .filter(other => other.id != quote.id and other.standing is :live)
-    .filter(other => week_load.squeezes_out(quote.terms.days, other.terms.days))
-    .map(other => Text(other.terms.customer))
+    .filter(quote => quote.standing is :live and quote.terms.days <= week_load.free())
+    .sorted_by(quote => -Int(quote.terms.days))
+}
+
+fn rivals(quote: ListedQuote, biggest_first: [ListedQuote], week_load: Load) -> Rivals {
+  days = quote.terms.days
+  end = biggest_first.partition_point(other => week_load.squeezes_out(days, other.terms.days))
+  var names = List<Text>()
+  for other in biggest_first[..end] {
+    if names.size >= most_names { break }
+    if other.id != quote.id { names.push(other.terms.customer) }
+  }
+
+  includes_itself = week_load.squeezes_out(days, days)
+  Rivals { names, count: if includes_itself { end - 1 } else { end } }
 }

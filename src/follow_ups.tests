@@ -59,6 +59,26 @@ test "a colleague's yes turns a chase into a warning, and more crew turns it bac
   })
 }
 
+test "a chase names the five biggest jobs that it would squeeze out, and counts the rest"
+    with test_tabs {
+  play(() => {
+    ann = new_team().ann
+    for days in [1, 3, 5, 6, 7, 8, 9, 10, 11] { _ = record(ann, offer("J{days}", days)) }
+    ann.send(answering(ann, record(ann, offer("Nolan", 10)), :declined))
+    expect ann.open_tab("/calls").texts(css(".to-chase .advice"))
+      == [
+        "J10",
+        "J10, J9, or J8",
+        "J10, J9, J8, J7, or J6",
+        "J10, J9, J8, J7, or J5",
+        "J10, J9, J8, J6, or J5",
+        "J10, J9, J7, J6, J5, or 1 other",
+        "J10, J8, J7, J6, J5, or 1 other",
+        "J9, J8, J7, J6, J5, or 2 others",
+      ].map(names => "A yes would leave no room for {names}.")
+  })
+}
+
 test "nobody is chased or warned about an expired quote" {
   play(() => {
     owner = busy_team().owner

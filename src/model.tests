@@ -8,7 +8,7 @@ import ../share/terms { Status, Terms, offer }
 import ../share/weeks { march }
 import ./account { signed_in }
 import ./crew
-import ./follow_ups { FollowUp }
+import ./follow_ups { FollowUp, Rivals }
 import ./history
 import ./main { play }
 import ./office
@@ -76,7 +76,7 @@ data Model {
   jobs: List<Job> = [],
 }
 
-data Call { customer: Text, is_done: Bool, squeezes_out: List<Text>, other_week: Load? }
+data Call { customer: Text, is_done: Bool, squeezes_out: Rivals, other_week: Load? }
 
 const all_weeks: List<Int> = [0, 1, 2, 3]
 
@@ -141,12 +141,13 @@ fn Model.week_to_offer(self, job: Job) -> Int? {
   roomy.first_where(week => @has_room(week, @quoted(week) + job.days)) else try roomy.first()
 }
 
-fn Model.squeezed_out_by(self, job: Job) -> List<Text> {
-  @live_in(job.week)
+fn Model.squeezed_out_by(self, job: Job) -> Rivals {
+  names = @live_in(job.week)
     .filter(other => other.id != job.id and @has_room(job.week, other.days))
     .filter(other => not @has_room(job.week, job.days + other.days))
-    .sorted_by(other => other.deadline())
+    .sorted_by(other => (-other.days, other.deadline()))
     .map(other => copy other.customer)
+  Rivals { count: names.size, names: names[..min(5, names.size)] }
 }
 
 fn Model.is_done(self, job: Job, purpose: Purpose) -> Bool {
@@ -163,7 +164,7 @@ fn Model.call_list(self, purpose: Purpose) -> List<Call> {
   @to_call(purpose).map(job => Call {
     customer: job.customer,
     is_done: @is_done(job, purpose),
-    squeezes_out: if purpose is :chase { @squeezed_out_by(job) } else { [] },
+    squeezes_out: if purpose is :chase { @squeezed_out_by(job) } else { Rivals {} },
     other_week: if purpose is :warn { @week_to_offer(job).map(week => @load(week)) } else { none },
   })
 }

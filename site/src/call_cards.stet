@@ -3,7 +3,7 @@ import icons { Icon }
 import locale
 import ../../share/details { Details }
 import ../../share/reminders { Purpose }
-import ../../src/follow_ups { FollowUp }
+import ../../src/follow_ups { FollowUp, Rivals }
 import ../../src/office { Office }
 import ./call_buttons { CallButtons }
 import ./phone_link { PhoneLink }
@@ -23,12 +23,17 @@ pub view WarningCard(call: FollowUp, current: Office, on.log) {
 
 pub view ChaseCard(call: FollowUp, current: Office, on.log) {
   <CallCard call={call} current={current} purpose={:chase} on.log={on.log()}>
-    if not call.squeezes_out.is_empty() {
-      <p class="advice">
-        "A yes would leave no room for {locale.list(call.squeezes_out, :disjunction)}."
-      </p>
+    if call.squeezes_out.count > 0 {
+      <p class="advice">"A yes would leave no room for {in_words(call.squeezes_out)}."</p>
     }
   </CallCard>
+}
+
+fn in_words(rivals: Rivals) -> Text {
+  var parts: List<Text> = copy rivals.names
+  unnamed = rivals.count - parts.size
+  if unnamed > 0 { parts.push(unnamed.with_noun("other", "others")) }
+  locale.list(parts, :disjunction)
 }
 
 view CallCard(call: FollowUp, current: Office, purpose: Purpose, children: view(), on.log) {
