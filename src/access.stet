@@ -52,6 +52,10 @@ pub fn quote_to_change(db: State, user: User, id: Str) -> Quote {
 }
 
 pub fn details_of(db: State, user: User, id: Str) -> Details? {
+  // Otherwise an answer's claims would hold if no price were ever found.
+  claim (result is not none)
+    == (db.details.row(id) is some(row) and is_open_to(user, db, row.owner))
+
   stored = try db.details.get(id)
   copy try look_inside(db, user, stored)
 }
@@ -72,12 +76,15 @@ pub fn history_of(db: State, user: User, id: Str) -> List<Event> {
 pub fn look_inside<T>(db: State, user: User, stored: Private<T>) -> read T? {
   from stored
 
-  claim (result is not none)
-    == (db.quotes.row(stored.owner) is some(saved)
-      and (saved.estimator_id == user.id or user.role >= Role.owner.rank()))
+  claim (result is not none) == is_open_to(user, db, stored.owner)
 
   if not may_work_on(user, try db.quotes.get(stored.owner)) { return none }
   stored.read(private_rows.read_as(stored.owner))
+}
+
+spec fn is_open_to(user: User, db: State, id: Str) -> Bool {
+  db.quotes.row(id) is some(saved)
+    and (saved.estimator_id == user.id or user.role >= Role.owner.rank())
 }
 
 // The last two conditions are always true, since rules.stet keeps each row with its own quote.

@@ -12,6 +12,9 @@ pub table Role.rank(self) -> Int {
   :owner     => 5
 }
 
+// Every other claim knows an owner by their rank, and would hold if estimators had it too.
+claim every role: Role { (role.rank() >= Role.owner.rank()) == (role is :owner) }
+
 pub fn with_rank(rank: Int) -> Role {
   if rank >= Role.owner.rank() { :owner } else { :estimator }
 }
