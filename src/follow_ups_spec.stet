@@ -29,7 +29,7 @@ spec fn needs_call(quote: Quote, purpose: Purpose, db: State, today: Date) -> Bo
 spec fn is_right_call(call: FollowUp, purpose: Purpose, db: State, today: Date) -> Bool {
   db.quotes.row(call.quote.id) is some(saved)
     and needs_call(saved, purpose, db, today)
-    and call.quote.terms == saved.terms
+    and quote_list.is_as_saved(call.quote, db, today)
     and call.load.week == saved.terms.week
     and outlook.is_true_load(call.load, db, today)
     and call.is_done == has_been_told(saved, purpose, today)

@@ -21,6 +21,9 @@ pub data WeekPlan { load: Load, quotes: List<ListedQuote> }
 export query plan(user: User, db: State, now: Now, week: Week) -> WeekPlan {
   claim succeeds and result.load.week == week and is_true_load(result.load, db, db.today(now))
 
+  // The week's screen adds these up itself.
+  claim succeeds and quote_list.is_whole_week(result.quotes, db, db.today(now), week)
+
   today = db.today(now)
   WeekPlan {
     load: saved_load(db, user, today, week),

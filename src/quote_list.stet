@@ -72,8 +72,11 @@ pub spec fn is_whole_week(quotes: [ListedQuote], db: State, today: Date, week: W
     })
 }
 
-spec fn is_as_saved(shown: ListedQuote, db: State, today: Date) -> Bool {
+// An answer goes by the version that comes back, so that has to be the one for the terms shown.
+pub spec fn is_as_saved(shown: ListedQuote, db: State, today: Date) -> Bool {
   db.quotes.row(shown.id) is some(saved)
+    and shown.version.id == shown.id
+    and shown.version.revision == saved.revision
     and shown.terms == saved.terms
     and shown.standing == saved.standing(today)
     and shown.reminder == saved.reminder
@@ -86,6 +89,9 @@ pub spec fn may_be_shown(quote: ListedQuote, db: State, user: User) -> Bool {
 }
 
 export query one(user: User, db: State, now: Now, id: Text) -> ListedQuote {
+  claim succeeds == (db.quotes.row(id) is not none)
+  claim if succeeds { result.id == id and is_as_saved(result, db, db.today(now)) }
+
   listed(db, user, db.today(now), id, access.quote(db, user, id))
 }
 
