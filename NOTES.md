@@ -9,6 +9,11 @@ The brief is silent on these. Each says what the app does for now.
 - **Do this week's free days run out as it goes by?** No, since the app doesn't know which weekdays a job takes. They count until Sunday ends, unless the owner lowers them.
 - **What if the crew shrinks below what's booked?** The change is refused until a job is moved or canceled, so that a person chooses who waits.
 - **May estimators work each other's quotes?** No. The owner can, and can hand one over.
+- **Should a warned customer be called again?** A warning stays done until the quote's week or days change. It's still done after the quote is renewed or given another customer, or if its week frees up and then fills again. If the job comes to fit in a week that isn't thin, no list says to tell them.
+- **May a booked or finished job be changed?** Yes, by its estimator, with no new yes. The history keeps the old terms, though it doesn't show an old customer or job, and it doesn't keep the old price. A job that's reopened or canceled after its week is over can't be booked in that week again. The alternative is to leave such changes to owners.
+- **May two people have the same name?** Yes, and anyone can change theirs, even to "Owner". The history saves the account but shows its present name, so old lines change with it. The alternative is for owners to set the names.
+- **Should a new time zone be allowed to turn the date back?** It is. Until midnight there, a quote that had just expired is live again. If Monday turns back into Sunday, the furthest week and its calls drop out, its quotes have no button for a yes, their edit form calls the week over, and their expiry can't be changed. The alternative is to refuse the change until the two zones' dates agree.
+- **Should one account's quotes and notes be limited?** They aren't, and none can be deleted. So someone on the team could use a script to fill the server, until an owner disabled them.
 
 ## Rules that must always hold
 ### Who may see and do what
@@ -31,11 +36,12 @@ The brief is silent on these. Each says what the app does for now.
 - A quote is good through its expiry date, in the company's time zone. It also expires when its week ends.
 - A late yes is logged by first giving the quote a new expiry date. A late no can be logged as it is.
 - A week whose crew days haven't been entered isn't the same as one with 0. Nothing can be booked in it, but it isn't called thin or overpromised, and nobody is chased or warned about it.
-- Crew days and quotes can be entered for this week and the 51 after it. The outlook and the calls cover those weeks. So if a new time zone turns Monday back into Sunday, the furthest week and its calls drop out until it's Monday there.
+- Crew days and quotes can be entered for this week and the 51 after it. The outlook and the calls cover those weeks.
 - A booked job can be moved or resized only to where it fits. Canceling or reopening it frees its days.
 - Calls are listed by week, and then by expiry. Several quotes may be chased for the same days, and each says whom its yes would squeeze out. It names up to five, biggest job first, and counts the rest.
 - A warning suggests the nearest week that hasn't begun and has room, preferring one that the job wouldn't overpromise. Of two that are equally near, it suggests the later.
 - A logged call stays listed, at the end. A chase is due again after three days. Either kind is due again if the quote's week or days change, or it's reopened.
+- A call that's being written up can still be logged if its week fills or empties meanwhile.
 - Filling a run of weeks leaves those that are planned alone, unless the owner ticks Replace. If one week is refused, none is changed.
 - An answer is refused if the quote's terms, price or status have changed since they were shown.
 - A phone number is a link only if it's clear what to dial. It may have a label before a colon, or a remark after a comma. Any other is shown as it was typed.

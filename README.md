@@ -16,10 +16,11 @@ src/ is the server, site/ is the page, and share/ is what both use. Start readin
 - No quote is deleted, and no line of history is changed or removed. Each change to a quote adds a line. What the line says is only tested.
 
 **Of logging an answer** (src/answers.stet):
-- It's refused if the quote's terms, status or price have changed since they were shown. Otherwise a yes from its estimator or an owner is taken exactly when the quote is live and its whole job fits. When the other answers are taken is only tested.
+- It's refused if the quote's terms or status have changed since the version that's sent with it, or its price is different. That the page sends the version and price that it showed is only tested. If they're current, a yes from its estimator or an owner is taken exactly when the quote is live and its whole job fits. When the other answers are taken is only tested.
 - An answer that's taken is saved, and changes no other quote.
 
-**Of what the server sends,** compared with the saved rows (src/outlook.stet and src/follow_ups_spec.stet):
+**Of what the server sends,** compared with the saved rows (src/quote_list.stet, src/outlook.stet and src/follow_ups_spec.stet):
+- A quote that's sent alone, in a week or in a call has its saved terms, standing and revision, and a week has each of its quotes once. Whose it is, what its details say, and the searchable list are only tested.
 - The outlook has this week and the next 51, in order, with their saved crew days and booked days. A week's quoted days are those of all its live quotes, so one that's expired or answered adds nothing.
 - The list to chase has exactly the live quotes whose week is thin and whose whole job fits. The list to warn has exactly the live quotes that don't fit a planned week. So there's room to book any one quote that's chased, and none that's warned. That nobody is missed is proved for those 52 weeks. NOTES.md has the one way for a live quote to be beyond them.
 - Nobody is listed twice. Calls come by week and then by expiry, with those that are done last. A logged warning stays done, and a chase for three days. That changing the job makes a call due again is only tested.
@@ -36,9 +37,9 @@ src/ is the server, site/ is the page, and share/ is what both use. Start readin
 The proofs are about calls that don't panic. They take Stet's store on trust, and its word for who is calling. They also take the company's date as given, and working that out is only tested.
 
 ## What's only tested
-Besides what's named above: all of the page, the accounts, the default settings, the names that a chase would squeeze out, and that each mutation other than an answer takes a valid request and saves what it asked for.
+Besides what's named above: all of the page, the accounts, the default settings, whom a chase would squeeze out, that a history is sent whole to those who may see it, that nothing is moved into a week that's over, and that each mutation other than an answer takes a valid request and saves what it asked for.
 
-src/model.tests compares the server with a plain model over random steps. An owner and two estimators quote, edit, answer, log calls, take offered weeks, hand over, set and fill crew days and change the settings, while days pass and the server restarts. One of its four weeks starts unplanned. Other tests read back the figures, lists and bars, and try changes that come at once, screens that are out of date, lost replies, crashes, midnight, strangers, and whether a colleague can infer a price, a contact or a note. Each race is tried in only about ten orders.
+src/model.tests compares the server with a plain model over random steps. An owner and two estimators quote, edit, answer, log calls, take offered weeks, hand over, set and fill crew days and change the settings, while days pass and the server restarts. One of its four weeks starts unplanned. Other tests read back the figures, lists and bars, and try changes that come at once, screens that are out of date, lost replies, crashes, midnight, strangers, and whether a colleague can infer a price, a contact or a note. test/crowded_week.py puts 2,000 of the largest quotes in one week of the built server. Each race is tried in only about ten orders.
 
 ## Stet's parts
 The page uses the starter's look, data_table, dialog, toasts, tabs, menus, tooltips, combobox and icons. The outlook's weeks are a chart, which Stet has no part for. data_table's grid was left out, since a form in each row shows a refusal beside its week, and catches another owner's edit. So were shortcuts, since estimators mostly work from a phone.
