@@ -2,9 +2,12 @@ import email { Email }
 import test_tabs { BrowserTab, css }
 import server/scenarios { wait }
 import ../share/terms { offer }
+import ../share/weeks { march }
 import ./main { play }
 import ./people { id_of }
-import ./team { quotes_seen_by, answering, booked_in, busy_team, changing, new_team, record }
+import ./team {
+  quotes_seen_by, answering, booked_in, busy_team, changing, new_team, record, seen_now,
+}
 
 with scenarios
 
@@ -89,6 +92,18 @@ test "a booked job that doesn't fit elsewhere keeps the days that it had" {
     expect booked_in(team, 15) == 6 and booked_in(team, 22) == 5
     _ = ann.send(changing(ann, abbot, offer("Abbot", 5, week: 22)))
     expect booked_in(team, 15) == 0 and booked_in(team, 22) == 10
+  })
+}
+
+test "moving a booked job to its own week succeeds, and changes nothing" {
+  play(() => {
+    team = new_team()
+    (ann, id) = (team.ann, record(team.ann, offer("Hall", 8)))
+    ann.send(answering(ann, id, :accepted))
+    (quotes, lines) = (quotes_seen_by(ann), ann.send(Server.history.of_quote(id)))
+    ann.send(Server.quotes.move(seen_now(ann, id), march(15)))
+    expect booked_in(team, 15) == 8
+    expect quotes_seen_by(ann) == quotes and ann.send(Server.history.of_quote(id)) == lines
   })
 }
 
