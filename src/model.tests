@@ -223,7 +223,8 @@ fn Model.revise(edit self, actor: Actor, at: Int, wanted: Offer) -> Outcome {
 
 fn Model.move(edit self, actor: Actor, at: Int, week: Int) -> Outcome {
   was = copy @jobs[at]
-  had_room = @has_room(week, was.days)
+  others = Model { ..self, jobs: @jobs.filter(job => job.id != was.id) }
+  had_room = others.has_room(week, was.days)
   is_in_time = @set_terms(at, week, was.days, was.expires)
   Outcome {
     is_allowed: was.is_open_to(actor.person) and had_room and is_in_time,
@@ -451,4 +452,17 @@ test "each kind of step is refused to one person, and taken by another" with sce
   play(() => {
     expect play_in_both(steps) == List.filled_by(steps.size, i => i % 2 == 1)
   })
+}
+
+// Random steps seldom ask for the week that a job is already in.
+test "a job only needs the room that other jobs leave, however it's sent to a week" with scenarios {
+  wanted = Offer { week: 2, days: each(2, 3, 4), good_for: 9 }
+  var steps: List<Step> = [:quote(wanted)]
+  if each(true, false) { steps.push(:say_yes(0)) }
+  for week in 0..4 {
+    again = Step.revise(0, Offer { ..wanted, week, good_for: 10 + week })
+    steps.append([:move(0, week), :move(0, week), again])
+  }
+
+  play(() => { _ = play_in_both(steps.map(step => (Person.ann, step))) })
 }
