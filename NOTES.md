@@ -35,7 +35,7 @@ The brief is silent on these. Each says what the app does for now.
 - A late yes is logged by first giving the quote a new expiry date. A late no can be logged as it is.
 - A week whose crew days haven't been entered isn't the same as one with 0. Nothing can be booked in it, but it isn't called thin or overpromised, and nobody is chased or warned about it.
 - Crew days and quotes can be entered for this week and the 51 after it. The outlook and the calls cover those weeks.
-- Its estimator may change a booked job until it's finished, with no new yes. It can be moved or resized only to where it fits. Canceling or reopening it frees its days.
+- Its estimator may change a booked job until it's finished, with no new yes. It can be moved or resized only to where it fits, and moving it to its own week changes nothing. Canceling or reopening it frees its days.
 - A finished job's estimator can still add notes, and correct its phone, email and notes. An edit with any other part is refused whole.
 - A finished job that's canceled, reopened or moved can't be booked in that week again. The page warns an owner of that before they cancel or reopen it.
 - An edit's line of history has the old and new value of each of these that it changed: customer, job, week, days, expiry date and price. It has none for the phone, email or notes, and lines that were saved without old values stay as they are.

@@ -57,7 +57,9 @@ export mutation change(
 export mutation move(user: User, edit db: State, edit tx: Tx, seen: Seen<Version>, week: Week) {
   saved = answers.quote_as_seen(db, user, seen)
   terms = Terms { ..saved.terms, week }
-  _ = booking.room_for(db, terms)
+
+  // A booked job's room is checked as it's saved, once its own days have been freed.
+  if saved.status is not :accepted { _ = booking.room_for(db, terms) }
   revise(edit db, edit tx, seen.value.id, saved, terms)
 }
 
