@@ -282,6 +282,9 @@ test "a phone link dials the customer's number, and one that's unclear is only s
       ("After 5: 555 0100", "tel:5550100"),
       ("+44 (0)20 7946 0958", "tel:+442079460958"),
       ("Cell: +1 (555) 010-2217, after 5", "tel:+15550102217"),
+      ("1 312 555 0100", "tel:13125550100"),
+      ("555 0100 555 0199", none),
+      ("+1 312 555 0100 555 0199", none),
       ("555 0100 / 555 0199", none),
       ("555 0100 (9am-5pm)", none),
       ("555 0100 ext: 12", none),
