@@ -45,6 +45,6 @@ The brief is silent on these. Each says what the app does for now.
 - A call that's being written up can still be logged if its week fills or empties meanwhile.
 - Filling a run of weeks leaves those that are planned alone, unless the owner ticks Replace. If one week is refused, none is changed.
 - An answer is refused if the quote's terms, price or status have changed since they were shown.
-- A phone number is a link only if it's clear what to dial. It may have a label before a colon, or a remark after a comma. Any other is shown as it was typed.
+- A phone number is a link only if it's clear what to dial, and within README.md's limit on digits. It may have a label before a colon, or a remark after a comma. Any other is shown as it was typed.
 - Owners set everyone's name, on People, and two people may share one. A history shows each author's present name.
 - There's no quota on an account's quotes or notes.

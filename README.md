@@ -1,6 +1,6 @@
 # If Everyone Says Yes
 
-A quote tracker for one painting company. The owner enters each week's crew days, and estimators record quotes and log the answers. The outlook shows what's booked, and what each week would need if every live quote were accepted. Calls lists the customers to chase in thin weeks, and those to warn because their job no longer fits, with another week to offer them. NOTES.md has the rules and the open questions.
+A quote tracker for one painting company. The owner enters each week's crew days, and estimators record quotes and log the answers. The outlook shows what's booked, and what each week would need if every live quote were accepted. Calls lists the customers to chase in thin weeks, and those to warn because their job no longer fits, with another week to offer them. A phone number is a link, unless it's unclear what to dial, or that would be more than 12 digits, or more than 15 after a plus sign. NOTES.md has the rules and the open questions.
 
     ADMIN_EMAIL=you@example.com ADMIN_PASSWORD=a-long-password stet run --watch
 
