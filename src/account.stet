@@ -1,6 +1,5 @@
 // Signing in, and a user's own account.
-import calls { Edit }
-import server/backend { Password, Session, Tx, User }
+import server/backend { Password, Session, User }
 import ./roles
 import ./state { database, State }
 
@@ -14,12 +13,6 @@ pub data Me { id: Text, name: UserName, is_owner: Bool }
 
 export query me(user: User, db: State) -> Me {
   Me { id: user.id, name: name_of(db, user.id), is_owner: roles.with_rank(user.role) is :owner }
-}
-
-export mutation rename(edit db: State, edit tx: Tx, change: Edit<UserName>) -> UserName {
-  name = change.over(name_of(db, tx.user_id))
-  db.names.put(tx.user_id, name)
-  name
 }
 
 export mutation sign_in(edit session: Session, email: Text, password: Password) by anyone {

@@ -38,10 +38,12 @@ test "signing in takes the right password, which its owner can change" with scen
   })
 }
 
-test "someone changes their name, and signs out" with scenarios, test_tabs {
+test "an owner changes their name, and signs out" with scenarios, test_tabs {
   play(() => {
     tab = signed_in("owner").open_tab("/account")
-    tab.type("Your name", "Olga Berg")
+    tab.click("Change it on the People screen")
+    tab.click("Rename Owner")
+    tab.type("Name", "Olga Berg")
     tab.click("Save name")
     expect tab.texts(css(".my-name")) == ["Olga Berg"]
     tab.click("Account menu")

@@ -48,6 +48,7 @@ type Step =
   | take_offer(Pick)
   | move(Pick, WeekIndex)
   | hand_over(Pick, Person)
+  | rename(Person, Pick)
   | set_crew(WeekIndex, Crew)
   | fill(first: WeekIndex, last: WeekIndex, crew: Crew, replaces: Bool)
   | adopt(Policy)
@@ -72,6 +73,7 @@ data Job {
 data Model {
   today: Int = 1,
   policy: Policy = :usual,
+  names: List<Text> = ["Owner", "ann", "bo"],
   crew: [Int?; 4] = [none; 4],
   jobs: List<Job> = [],
 }
@@ -281,6 +283,12 @@ fn Model.hand_over(edit self, actor: Actor, at: Int, to: Actor) -> Outcome {
   }
 }
 
+fn Model.rename(edit self, actor: Actor, whom: Actor, name: Str) -> Outcome {
+  call = Server.people.rename(whom.id, Edit.of(@names[Int(whom.person)], name))
+  @names[Int(whom.person)] = name
+  Outcome { is_allowed: actor.person is :owner, was_taken: actor.attempt(call) }
+}
+
 fn Model.set_crew(edit self, actor: Actor, week: Int, crew: Crew) -> Outcome {
   call = Server.crew.set(march(monday(week)), Edit.of(@load(week).crew_days, crew))
   @crew[week] = crew
@@ -332,6 +340,7 @@ fn Model.take_step(edit self, actors: [Actor], person: Person, step: Step) -> Ou
     :take_offer(pick) => return @take_offer(actor, pick)
     :move(pick, week) => return @move(actor, newest - pick, week)
     :hand_over(pick, to) => return @hand_over(actor, newest - pick, actors[Int(to)])
+    :rename(whom, pick) => return @rename(actor, actors[Int(whom)], "Name {pick}")
     :set_crew(week, crew) => return @set_crew(actor, week, crew)
     :fill(first, last, crew, replaces) => return @fill(actor, first, last, crew, replaces)
     :adopt(policy) => return @adopt(actor, policy)
@@ -374,6 +383,7 @@ fn Model.compare_quotes(self, actor: Actor) {
     shown = actor.client.send(Server.quote_list.one(job.id))
     lines = actor.client.send(Server.history.of_quote(job.id))
     expect shown.terms == job.terms() and shown.is_mine == (job.estimator == actor.person)
+    expect shown.estimator == @names[Int(job.estimator)]
     expect (shown.details is not none) == job.is_open_to(actor.person)
     expect lines.size == if job.is_open_to(actor.person) { job.history_size } else { 0 }
   }
@@ -434,7 +444,7 @@ test "the server agrees with a plain model" (steps: List<(Person, Step)>, is_own
 // Random steps could all be refused, and still agree with the model.
 test "each kind of step is refused to one person, and taken by another" with scenarios {
   owners_steps: List<Step> = [
-    :adopt(:relaxed), :adopt(:anxious), :fill(1, 3, 5, false), :set_crew(2, 4),
+    :adopt(:relaxed), :adopt(:anxious), :fill(1, 3, 5, false), :set_crew(2, 4), :rename(:ann, 1),
   ]
   anns_steps: List<Step> = [
     :log_call(0, :warn),

@@ -1,10 +1,12 @@
-import test_tabs { open_tab }
-import server/scenarios { TestClient, anonymous, checkpoint }
+import test_tabs { css }
+import server/scenarios { TestClient, anonymous, becomes_true, checkpoint }
+import ../share/terms { offer }
 import ./account { mailed_code, signed_in }
 import ./main { play }
 import ./people
 import ./reset
 import ./roles { Role }
+import ./team { record }
 
 // Returns someone whom the owner has invited, and their account's id.
 pub fn invited(name: Str, role: Role = :estimator) -> (TestClient, Text) {
@@ -59,5 +61,47 @@ test "an owner can disable another, even the first, but not themselves" with sce
     ann.send(Server.people.set_disabled(id_of(ann, "owner"), true))
     expect first.send(Server.people.list()) fails e and e.kind is :signed_out
     expect ann.send(Server.people.set_disabled(ann_id, true)) fails e and e.kind is :forbidden
+  })
+}
+
+// ## Names
+
+test "an estimator can't change their name, and an owner's change shows everywhere"
+    with scenarios, test_tabs {
+  play(() => {
+    (ann, ann_id) = invited("ann")
+    quote_id = record(ann, offer("Abbot", 2))
+    expect ann.send(Server.people.rename(ann_id, Edit.of("ann", "Owner"))) fails e
+      and e.kind is :forbidden
+    tab = ann.open_tab("/account")
+    expect tab.texts(css("main p")) == ["ann"] and tab.is_visible("Only an owner can change it.")
+    expect tab.count(css("main input:not([type='password'])")) == 0
+
+    office = signed_in("owner").open_tab("/people")
+    office.click("Rename ann")
+    office.type("Name", "  ")
+    office.click("Save name")
+    expect office.is_visible("Enter a name of up to 100 characters.")
+    office.type("Name", "Ann Lee")
+    office.click("Save name")
+    expect office.is_visible("Rename Ann Lee") and not office.is_visible("Save name")
+
+    expect becomes_true(10s, () => tab.texts(css("main p")) == ["Ann Lee"])
+    tab.visit("/quotes/{quote_id}")
+    expect tab.texts(css(".facts dd")).last() == "Ann Lee"
+    expect tab.texts(css(".history small"))[0].starts_with("Ann Lee · ")
+  })
+}
+
+test "two people may share a name, but a rename that's out of date or for nobody is refused"
+    with scenarios {
+  play(() => {
+    (owner, (_, ann_id)) = (signed_in("owner"), invited("ann"))
+    _ = owner.send(Server.people.rename(ann_id, Edit.of("ann", "Owner")))
+    expect owner.send(Server.people.rename(ann_id, Edit.of("ann", "Ann Lee"))) fails e
+      and e.code == "changed_elsewhere"
+    expect owner.send(Server.people.rename("nobody", Edit.of("Someone who has left", "Cy"))) fails e
+      and e.kind is :not_found
+    expect owner.send(Server.people.list()).map(person => copy person.name) == ["Owner", "Owner"]
   })
 }

@@ -12,9 +12,8 @@ pub State is saved_state.Stored {
     State { names, settings, capacities, quotes, details, history } = after
     is_owner = tx.role >= Role.owner.rank()
 
-    only_own_name = names.all_changes(before.names, (member_id, _, _) => member_id == tx.user_id)
-    kept_names =
-      tx.keeps_rule("only an owner can set someone else's name", is_owner or only_own_name)
+    same_names = names.all_changes(before.names, (_, _, _) => false)
+    kept_names = tx.keeps_rule("only an owner can change a name", is_owner or same_names)
     proved require kept_names
 
     same_crew_days = capacities.all_changes(before.capacities, (_, was, now) => {

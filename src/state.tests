@@ -27,6 +27,7 @@ fn broken_by(
   make_edit: fn(edit State),
 ) -> Text {
   var before = State {}
+  before.names.put("ann", "Ann")
   before.capacities.put(march(15), Capacity { crew_days: 10, booked: 0 })
   before.quotes.put("1", anns_quote(status))
   before.history.put(("1", "first"), event("1", "Left a message"))
@@ -55,9 +56,11 @@ fn accept(edit db: State) {
   add_line(edit db)
 }
 
-test "only an owner can set someone else's name" {
-  expect broken_by(each("ann", "olga"), db => db.names.put("ann", "Ann")) == ""
-  expect broken_by("bo", db => db.names.put("ann", "Ann")).contains("someone else's name")
+test "only an owner can change a name" {
+  expect broken_by("olga", db => db.names.put(each("ann", "olga"), "Lee")) == ""
+  expect broken_by(each("ann", "bo", ""), db => db.names.put(each("ann", "bo"), "Owner"))
+    .contains("change a name")
+  expect broken_by("ann", db => db.names.remove("ann")).contains("change a name")
 }
 
 test "only an owner can set crew days or change the settings" {

@@ -1,7 +1,6 @@
 // A user's own account.
-import editing { Draft }
 import widgets/toasts
-import ../../src/account { UserName }
+import ../../src/account { Me }
 import ./layout { Field, Shell }
 
 view AccountScreen() at "/account" in Shell {
@@ -10,26 +9,23 @@ view AccountScreen() at "/account" in Shell {
   <title>"Your account"</title>
   <h1>"Your account"</h1>
   <div class="columns">
-    <NameForm name={@me.name}/>
+    <NameCard me={@me}/>
     <PasswordForm/>
   </div>
 }
 
-view NameForm(name: UserName) {
-  var draft = Draft.of(name)
-
-  <form
-    class="card"
-    edits={edit @draft}
-    key={1}
-    on.submit={
-      await Server.account.rename(form)
-      toasts.show("Your name has been saved.", kind: :success)
-    }
-  >
-    <Field label="Your name" value={edit @draft} required autocomplete="name"/>
-    <button>"Save name"</button>
-  </form>
+view NameCard(me: Me) {
+  <div class="card stack">
+    <h2>"Your name"</h2>
+    <p>{me.name}</p>
+    <small class="muted">
+      if me.is_owner {
+        <a href="/people">"Change it on the People screen"</a>
+      } else {
+        "Only an owner can change it."
+      }
+    </small>
+  </div>
 }
 
 view PasswordForm() {

@@ -1,6 +1,8 @@
 // The owner's list of accounts. For anyone else the query is refused, and they get the error page.
 import avatar { Avatar }
+import editing { Draft }
 import icons { Icon }
+import widgets/dialog
 import widgets/menus
 import widgets/toasts
 import ../../src/people { Person }
@@ -44,14 +46,42 @@ view InvitationForm() {
 }
 
 view PersonRow(person: Person) {
+  var is_renaming = false
+
   <li tabindex="-1">
     <Avatar name={person.name}/>
     <div>{person.name}<small>{person.email}</small></div>
     if person.is_invited { <span class="badge warning">"Invited"</span> }
     if person.is_disabled { <span class="badge danger">"Disabled"</span> }
     <span class="badge">{person.role.label}</span>
+    <button class="ghost icon" aria-label="Rename {person.name}" on.click={@is_renaming = true}>
+      <Icon name={icons.pencil}/>
+    </button>
     if person.may_change { <PersonMenu person={person}/> }
+    if @is_renaming { <RenameDialog person={person} on.close={@is_renaming = false}/> }
   </li>
+}
+
+view RenameDialog(person: Person, on.close) {
+  var draft = Draft.of(person.name)
+
+  <dialog.AlertDialog aria-label="Rename" on.close={on.close()}>
+    <form
+      edits={edit @draft}
+      key={person.id}
+      on.submit={
+        await Server.people.rename(person.id, form)
+        await on.close()
+      }
+    >
+      <hgroup><h2>"Rename"</h2><p>{person.email}</p></hgroup>
+      <Field label="Name" value={edit @draft} required autocomplete="off" autofocus/>
+      <footer>
+        <button type="button" on.click={on.close()}>"Cancel"</button>
+        <button class="primary">"Save name"</button>
+      </footer>
+    </form>
+  </dialog.AlertDialog>
 }
 
 view PersonMenu(person: Person) {
