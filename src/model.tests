@@ -2,6 +2,9 @@
 import calls { Edit }
 import server/scenarios { TestClient, kill, start, wait }
 import ../share/company { Settings }
+import ../share/deals { Deal }
+import ../share/details { Details, Money, Price }
+import ../share/happenings { Happening }
 import ../share/load { Load, Pressure }
 import ../share/reminders { Purpose }
 import ../share/terms { Status, Terms, offer }
@@ -16,7 +19,7 @@ import ./outlook
 import ./people { id_of, invited }
 import ./quote_list
 import ./quotes
-import ./team { answering, changing, record, seen_now, set_crew_days }
+import ./team { answering, changing, editing, record, seen_now, set_crew_days }
 
 // ## The steps
 
@@ -38,10 +41,14 @@ table Policy | thin_below: Int | danger_above: Int | time_zone: Str     | days_b
 
 data Offer { week: WeekIndex, days: Days, good_for: Lifetime }
 
+// An edit of the customer, the price and the phone number, which leaves alone those that are none.
+data Amendment { customer: Pick? = none, price: Pick? = none, phone: Pick? = none }
+
 // A step's Pick counts back from the newest quote. For `take_offer`, it picks one of the warnings.
 type Step =
   | quote(Offer)
   | revise(Pick, Offer)
+  | amend(Pick, Amendment)
   | say_yes(Pick)
   | answer(Pick, Status)
   | log_call(Pick, Purpose)
@@ -65,9 +72,12 @@ data Job {
   week: Int,
   days: Int,
   expires: Int,
+  price: Price? = none,
+  phone: Text = "",
   status: Status = :unanswered,
   last_call: (Purpose, Int)? = none,
   history_size: Int = 1,
+  edits: List<(Person, Happening)> = [],  // newest first
 }
 
 data Model {
@@ -90,6 +100,15 @@ fn Job.is_open_to(self, person: Person) -> Bool { person is :owner or person == 
 
 fn Job.terms(self) -> Terms {
   offer(@customer, @days, week: monday(@week), expires: @expires)
+}
+
+fn Job.deal(self) -> Deal { Deal { terms: @terms(), price: @price } }
+
+fn Job.note_edit(edit self, was: Job, author: Person) {
+  if @phone != was.phone { @history_size += 1 }
+  if @deal() == was.deal() { return }
+  @history_size += 1
+  @edits.insert(0, (author, :edited(was.deal(), @deal())))
 }
 
 fn Model.is_over(self, week: Int) -> Bool { @today > sunday(week) }
@@ -205,17 +224,17 @@ fn Model.quote(edit self, actor: Actor, wanted: Offer) -> Outcome {
 }
 
 // Returns whether the job's dates allow it.
-fn Model.set_terms(edit self, at: Int, week: Int, days: Int, expires: Int) -> Bool {
+fn Model.set_terms(edit self, actor: Actor, at: Int, week: Int, days: Int, expires: Int) -> Bool {
   was = copy @jobs[at]
   @jobs[at] = Job { ..was, week, days, expires }
-  if @jobs[at] != was { @jobs[at].history_size += 1 }
+  @jobs[at].note_edit(was, actor.person)
   if (week, days) != (was.week, was.days) { @jobs[at].last_call = none }
   if (week, expires) == (was.week, was.expires) { return true }
   not @is_over(week) and (expires >= @today or was.status is not :unanswered)
 }
 
 fn Model.revise(edit self, actor: Actor, at: Int, wanted: Offer) -> Outcome {
-  is_in_time = @set_terms(at, wanted.week, wanted.days, @today + wanted.good_for)
+  is_in_time = @set_terms(actor, at, wanted.week, wanted.days, @today + wanted.good_for)
   job = @jobs[at]
   Outcome {
     is_allowed: job.is_open_to(actor.person) and is_in_time,
@@ -223,11 +242,30 @@ fn Model.revise(edit self, actor: Actor, at: Int, wanted: Offer) -> Outcome {
   }
 }
 
+fn Model.amend(edit self, actor: Actor, at: Int, wanted: Amendment) -> Outcome {
+  was = copy @jobs[at]
+  var job = copy was
+  if wanted.customer is some(pick) { job.customer = "Customer {pick}" }
+  if wanted.price is some(pick) {
+    job.price = if pick == 0 { none } else { Money.units(pick) }
+  }
+
+  if wanted.phone is some(pick) { job.phone = "555 010{pick}" }
+  job.note_edit(was, actor.person)
+  @jobs[at] = job
+  call = editing(actor.client, job.id, entry => {
+    entry.terms = job.terms()
+    entry.details = Details { price: job.price, phone: job.phone }
+  })
+
+  Outcome { is_allowed: job.is_open_to(actor.person), was_taken: actor.attempt(call) }
+}
+
 fn Model.move(edit self, actor: Actor, at: Int, week: Int) -> Outcome {
   was = copy @jobs[at]
   others = Model { ..self, jobs: @jobs.filter(job => job.id != was.id) }
   had_room = others.has_room(week, was.days)
-  is_in_time = @set_terms(at, week, was.days, was.expires)
+  is_in_time = @set_terms(actor, at, week, was.days, was.expires)
   Outcome {
     is_allowed: was.is_open_to(actor.person) and had_room and is_in_time,
     was_taken: actor.attempt(
@@ -334,6 +372,7 @@ fn Model.take_step(edit self, actors: [Actor], person: Person, step: Step) -> Ou
   match step {
     :quote(wanted) => return @quote(actor, wanted)
     :revise(pick, wanted) => return @revise(actor, newest - pick, wanted)
+    :amend(pick, wanted) => return @amend(actor, newest - pick, wanted)
     :say_yes(pick) => return @answer(actor, newest - pick, :accepted)
     :answer(pick, status) => return @answer(actor, newest - pick, status)
     :log_call(pick, purpose) => return @log_call(actor, newest - pick, purpose)
@@ -386,6 +425,11 @@ fn Model.compare_quotes(self, actor: Actor) {
     expect shown.estimator == @names[Int(job.estimator)]
     expect (shown.details is not none) == job.is_open_to(actor.person)
     expect lines.size == if job.is_open_to(actor.person) { job.history_size } else { 0 }
+    if not job.is_open_to(actor.person) { continue }
+    expect shown.details == Details { price: job.price, phone: job.phone }
+    edits = lines.filter(line => line.what is :edited(_, _))
+    expect edits.map(line => (copy line.author, copy line.what))
+      == job.edits.map(((author, what)) => (copy @names[Int(author)], copy what))
   }
 }
 
@@ -452,6 +496,7 @@ test "each kind of step is refused to one person, and taken by another" with sce
     :log_call(0, :chase),
     :move(0, 3),
     :revise(0, Offer { week: 3, days: 5, good_for: 2 }),
+    :amend(0, Amendment { customer: 1, price: 4, phone: 2 }),
     :say_yes(0),
     :answer(0, :canceled),
   ]

@@ -4,6 +4,7 @@ import calls { Edit, Seen }
 import time { Date }
 import server/backend { Staff, Tx, User }
 import server/private_rows { Private }
+import ../share/deals { Deal }
 import ../share/details { Details }
 import ../share/terms { Terms }
 import ../share/weeks
@@ -18,6 +19,8 @@ import ./state { Quote, State }
 
 // All that's typed into the form for a quote.
 pub data Entry { terms: Terms, details: Details }
+
+fn Entry.deal(self) -> Deal { Deal { terms: @terms, price: @details.price } }
 
 // Returns the new quote's id. It needn't fit, since a quote books nothing.
 // allow(mass-assignment): an Entry has no estimator and no status.
@@ -42,25 +45,21 @@ export mutation change(
   edited: Edit<Entry>,
 ) -> Entry {
   saved = access.quote_to_change(db, user, id)
-  details = access.details_of(db, user, id) else panic("every quote has details")
-  entry = edited.over(Entry { terms: saved.terms, details })
-  revise(edit db, edit tx, id, saved, entry.terms)
-  if entry.details != details {
-    db.details.put(id, Private(id, entry.details))
-    history.add(edit db, edit tx, id, :details_edited)
-  }
-
+  was = entry_of(db, user, id, saved)
+  entry = edited.over(was)
+  revise(edit db, edit tx, id, saved, was, entry)
   entry
 }
 
 // Takes up a suggested week, unless that has filled since it was suggested.
 export mutation move(user: User, edit db: State, edit tx: Tx, seen: Seen<Version>, week: Week) {
   saved = answers.quote_as_seen(db, user, seen)
+  was = entry_of(db, user, seen.value.id, saved)
   terms = Terms { ..saved.terms, week }
 
   // A booked job's room is checked as it's saved, once its own days have been freed.
   if saved.status is not :accepted { _ = booking.room_for(db, terms) }
-  revise(edit db, edit tx, seen.value.id, saved, terms)
+  revise(edit db, edit tx, seen.value.id, saved, was, Entry { ..was, terms })
 }
 
 export mutation hand_over(_: Staff, edit db: State, edit tx: Tx, id: Text, estimator_id: Text) {
@@ -74,11 +73,26 @@ export mutation hand_over(_: Staff, edit db: State, edit tx: Tx, id: Text, estim
   history.add(edit db, edit tx, id, :handed_to(account.name_of(db, estimator_id)))
 }
 
+fn entry_of(db: State, user: User, id: Str, saved: Quote) -> Entry {
+  details = access.details_of(db, user, id) else panic("every quote has details")
+  Entry { terms: saved.terms, details }
+}
+
+// Saves whatever differs between two entries, and says so in the history.
+fn revise(edit db: State, edit tx: Tx, id: Str, saved: Quote, was: Entry, now: Entry) {
+  if now.terms != was.terms { save_terms(edit db, id, saved, now.terms, db.today(tx.now)) }
+  if now.details != was.details { db.details.put(id, Private(id, now.details)) }
+
+  apart_from_price = Details { ..now.details, price: was.details.price }
+  if apart_from_price != was.details { history.add(edit db, edit tx, id, :details_edited) }
+  if now.deal() != was.deal() {
+    history.add(edit db, edit tx, id, :edited(was.deal(), now.deal()))
+  }
+}
+
 // Dates that are left alone aren't checked, so that a name can be corrected on an old quote.
-fn revise(edit db: State, edit tx: Tx, id: Str, saved: Quote, terms: Terms) {
-  if terms == saved.terms { return }
+fn save_terms(edit db: State, id: Str, saved: Quote, terms: Terms, today: Date) {
   if terms.week != saved.terms.week or terms.expires != saved.terms.expires {
-    today = db.today(tx.now)
     check_week(terms, today)
     if saved.status is :unanswered { check_expiry(terms, today) }
   }
@@ -87,7 +101,6 @@ fn revise(edit db: State, edit tx: Tx, id: Str, saved: Quote, terms: Terms) {
   is_same_slot = terms.week == saved.terms.week and terms.days == saved.terms.days
   reminder = if is_same_slot { saved.reminder } else { none }
   booking.save(edit db, id, Quote { ..saved, terms, revision: saved.revision + 1, reminder })
-  history.add(edit db, edit tx, id, :revised(terms))
 }
 
 fn check_week(terms: Terms, today: Date) {

@@ -1,6 +1,7 @@
 import email { Email }
 import test_tabs { BrowserTab, css }
 import server/scenarios { wait }
+import ../share/happenings { Happening }
 import ../share/terms { offer }
 import ../share/weeks { march }
 import ./main { play }
@@ -145,9 +146,15 @@ test "edited details are saved, and the history says who edited them" {
     )
     _ = team.owner.send(Server.quotes.change(id, Edit.of(was, Entry { ..was, details })))
     expect quotes_seen_by(team.ann)[0].details == details
+    var lines: List<(Text, Happening)> = [("Owner", :details_edited), ("ann", :recorded(was.terms))]
+    if details.price is not none {
+      unpriced = Deal { terms: was.terms, price: none }
+      lines.insert(0, ("Owner", :edited(unpriced, Deal { ..unpriced, price: 900.00 })))
+    }
+
     expect team.ann.send(Server.history.of_quote(id))
         .map(line => (copy line.author, copy line.what))
-      == [("Owner", :details_edited), ("ann", :recorded(was.terms))]
+      == lines
   })
 }
 

@@ -71,7 +71,14 @@ pub fn booked_in(team: Team, week: Int) -> Int? {
 
 // The call that would give a quote these terms.
 pub fn changing(user: TestClient, id: Str, terms: Terms) -> ExportCall<Entry> {
+  editing(user, id, entry => { entry.terms = terms })
+}
+
+// The call that would make this edit, from a form that's up to date now.
+pub fn editing(user: TestClient, id: Str, make_edit: fn(edit Entry)) -> ExportCall<Entry> {
   saved = user.send(Server.quote_list.one(id))
-  details = saved.details else Details {}
-  Server.quotes.change(id, Edit.of(Entry { terms: saved.terms, details }, Entry { terms, details }))
+  was = Entry { terms: saved.terms, details: saved.details else Details {} }
+  var entry = copy was
+  make_edit(edit entry)
+  Server.quotes.change(id, Edit.of(was, entry))
 }

@@ -45,7 +45,8 @@ view QuoteScreen(id: Text) at "/quotes/{id}" in Shell {
       />
       if not @lines.is_empty() {
         <div class="card stack">
-          <h2>"History"</h2><NoteForm quote_id={id}/><HistoryList lines={@lines}/>
+          <h2>"History"</h2><NoteForm quote_id={id}/>
+          <HistoryList lines={@lines} currency={@current.settings.currency}/>
         </div>
       }
     </div>

@@ -1,0 +1,83 @@
+import calls { Edit }
+import test_tabs { css }
+import server/scenarios { TestClient }
+import ../share/company { Settings }
+import ../share/details { Details }
+import ../share/terms { offer }
+import ../share/weeks { march }
+import ./main { play }
+import ./office
+import ./people { id_of }
+import ./quotes
+import ./team { Team, answering, editing, new_team, record, seen_now }
+
+with scenarios
+
+fn changes_seen_by(user: TestClient, id: Str) -> List<Text> {
+  user.open_tab("/quotes/{id}").texts(css(".history .change"))
+}
+
+test "an edit's old and new values are shown to its estimator and the owners" with test_tabs {
+  play(() => {
+    Team { owner, ann, bo } = new_team()
+    id = record(ann, offer("Hall", 8), Details { price: 4000.00 })
+    ann.send(answering(ann, id, :accepted))
+    _ = ann.send(editing(ann, id, entry => {
+      entry.terms = offer("Town Hall", 7)
+      entry.details.price = 400.00
+    }))
+
+    var changes: List<Text> = [
+      "Customer: Hall to Town Hall",
+      "Crew days: 8 to 7",
+      "Price: $4,000.00 to $400.00",
+    ]
+    for user in [copy ann, copy owner] {
+      tab = user.open_tab("/quotes/{id}")
+      expect tab.texts(css(".history li:first-child .change")) == changes
+      expect tab.texts(css(".history small"))[0].starts_with("ann · ")
+    }
+
+    _ = ann.send(editing(ann, id, entry => { entry.details.price = none }))
+    changes.insert(0, "Price: $400.00 to no price")
+    expect changes_seen_by(ann, id) == changes
+
+    bos = bo.open_tab("/quotes/{id}")
+    expect bos.is_visible("Town Hall") and not bos.is_visible("History")
+    expect not bos.screen().contains("$")
+    owner.send(Server.quotes.hand_over(id, id_of(owner, "bo")))
+    expect changes_seen_by(bo, id) == changes and changes_seen_by(ann, id) == []
+  })
+}
+
+// Both expiry dates are after the week's end, and differ only in their year.
+test "a new job, a new expiry date and a move are shown too" with test_tabs {
+  play(() => {
+    ann = new_team().ann
+    id = record(ann, offer("Hall", 8, expires: 31), Details { price: 4000.00 })
+    _ = ann.send(editing(ann, id, entry => {
+      entry.terms.job = "Railings"
+      entry.terms.expires = march(31 + 366)
+    }))
+
+    ann.send(Server.quotes.move(seen_now(ann, id), march(22)))
+    expect changes_seen_by(ann, id) == [
+      "Week: Mar 15, 2027 to Mar 22, 2027",
+      "Job: Painting to Railings",
+      "Good through: Mar 31, 2027 to Mar 31, 2028",
+    ]
+  })
+}
+
+test "a price in the history isn't rounded, and zero isn't no price" with test_tabs {
+  play(() => {
+    Team { owner, ann, .. } = new_team()
+    _ = owner.send(
+      Server.office.change_settings(Edit.of(Settings {}, Settings { currency: "JPY" }))
+    )
+    id = record(ann, offer("Hall", 8))
+    _ = ann.send(editing(ann, id, entry => { entry.details.price = 0.00 }))
+    _ = ann.send(editing(ann, id, entry => { entry.details.price = 0.25 }))
+    expect changes_seen_by(ann, id) == ["Price: ¥0 to ¥0.25", "Price: no price to ¥0"]
+  })
+}
