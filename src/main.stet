@@ -18,8 +18,8 @@ import ./privacy
 import ./routes
 import ./state { database }
 
-// Nothing else can open a private row. This doesn't cover a copy of what it returns.
-claim never uses private_rows.read_as except [access.look_inside]
+// Nothing else can open a private row. This doesn't cover a copy of what look_inside returns.
+claim never uses private_rows.read_as except [access.look_inside, state.State.rules]
 
 fn main() {
   system.private_file_modes()  // so that this machine's other users can't read what it saves

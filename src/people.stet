@@ -22,7 +22,10 @@ pub fn add_first_owner() {
     "ADMIN_PASSWORD",
     database,
     Role.owner.rank(),
-    (draft, owner) => { draft.state.names.insert(owner.id, "Owner") },
+    (draft, owner) => {
+      if draft.tx.role < Role.owner.rank() { panic("this change is made as the new owner") }
+      draft.state.names.insert(owner.id, "Owner")
+    },
   )
 }
 

@@ -80,6 +80,10 @@ fn entry_of(db: State, user: User, id: Str, saved: Quote) -> Entry {
 
 // Saves whatever differs between two entries, and says so in the history.
 fn revise(edit db: State, edit tx: Tx, id: Str, saved: Quote, was: Entry, now: Entry) {
+  claim if succeeds and now.details.price != was.details.price {
+    state.gains_price_line(old db, db, id, old tx.user_id, was.details.price, now.details.price)
+  }
+
   if now.terms != was.terms { save_terms(edit db, id, saved, now.terms, db.today(tx.now)) }
   if now.details != was.details { db.details.put(id, Private(id, now.details)) }
 

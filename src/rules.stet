@@ -75,6 +75,17 @@ pub State is saved_state.Stored {
     kept_record = tx.keeps_rule("each change to a quote adds to its history", all_recorded)
     proved require kept_record
 
+    prices_recorded = details.all_changes(before.details, (id, was, now) => {
+      (old_price, new_price) = (price_in(was), price_in(now))
+      was is none
+        or old_price == new_price
+        or finds_price_line(before, after, id, tx.user_id, old_price, new_price)
+    })
+
+    kept_prices =
+      tx.keeps_rule("a new price's line has both prices and its author", prices_recorded)
+    proved require kept_prices
+
     // That's how an answer from a screen that's out of date is noticed.
     revisions_rise = quotes.all_changes(before.quotes, (_, was, now) => {
       (some(earlier), some(later)) = (was, now) else return true
@@ -102,3 +113,46 @@ pub State is saved_state.Stored {
     proved require kept_totals
   }
 }
+
+fn price_in(details: Private<Details>?) -> Price? { contents(try details)?.price }
+
+// The quote's history has gained a line with both prices, by this author.
+pub spec fn gains_price_line(
+  before: State,
+  after: State,
+  id: Str,
+  author_id: Str,
+  was: Price?,
+  now: Price?,
+) -> Bool {
+  any line_id: Text {
+    before.history.row((id, line_id)) is none
+      and after.history.row((id, line_id)) is some(line)
+      and tells_of(line, author_id, was, now)
+  }
+}
+
+fn finds_price_line(
+  before: State,
+  after: State,
+  id: Str,
+  author_id: Str,
+  was: Price?,
+  now: Price?,
+) -> Bool {
+  claim result == gains_price_line(before, after, id, author_id, was, now)
+
+  lines = after.history.all().under(id).to_list()
+  lines.any(((key, line)) => not before.history.has(key) and tells_of(line, author_id, was, now))
+}
+
+fn tells_of(line: Private<Event>, author_id: Str, old_price: Price?, new_price: Price?) -> Bool {
+  contents(line) is some(event)
+    and event.author_id == author_id
+    and event.what is :edited(was, now)
+    and was.price == old_price
+    and now.price == new_price
+}
+
+// The rules see every quote's rows, and show them to nobody. main.stet lets nothing else call this.
+fn contents<T>(stored: Private<T>) -> read T? { stored.read(private_rows.read_as(stored.owner)) }

@@ -8,7 +8,7 @@ import server/private_rows { Private }
 import server/saved_state
 import server/store
 import ../share/company { Settings }
-import ../share/details { Details, Note }
+import ../share/details { Details, Note, Price }
 import ../share/happenings { Happening }
 import ../share/load { CrewDays }
 import ../share/reminders { Reminder }

@@ -1,5 +1,6 @@
 // These tests break each rule in rules.stet on purpose. The mutations never do, so nothing else
 // would notice if a rule were weakened or removed.
+import ../share/deals { Deal }
 import ../share/terms { offer }
 import ../share/weeks { march }
 import ./booking
@@ -30,6 +31,7 @@ fn broken_by(
   before.names.put("ann", "Ann")
   before.capacities.put(march(15), Capacity { crew_days: 10, booked: 0 })
   before.quotes.put("1", anns_quote(status))
+  before.details.put("1", Private("1", Details { price: 4000.00 }))
   before.history.put(("1", "first"), event("1", "Left a message"))
   role: Role = if user_id == "olga" { :owner } else { :estimator }
   var after = copy before, tx = saved_state.fake_tx(user_id, march(day).start_of_day(), role.rank())
@@ -47,8 +49,21 @@ fn replace_quote(edit db: State, quote: Quote) {
 }
 
 fn replace_details(edit db: State) {
-  db.details.put("1", Private("1", Details {}))
+  db.details.put("1", Private("1", Details { phone: "555 0100", price: 4000.00 }))
   add_line(edit db)
+}
+
+// Cuts the price from 4,000 to 400, with a line of history that says what it's told to.
+fn cut_price(edit db: State, author_id: Str, was: Price? = 4000.00, now: Price? = 400.00) {
+  terms = anns_quote().terms
+  what = Happening.edited(Deal { terms, price: was }, Deal { terms, price: now })
+  db.details.put("1", Private("1", Details { price: 400.00 }))
+  db.history.put(("1", "second"), Private("1", Event {
+    at: Moment.epoch(),
+    author_id,
+    what,
+    note: "",
+  }))
 }
 
 fn accept(edit db: State) {
@@ -126,6 +141,19 @@ test "each change to a quote adds to its history" {
     .contains("adds to its history")
   expect broken_by("olga", db => db.details.put("1", Private("1", Details {})))
     .contains("adds to its history")
+}
+
+test "a new price's line has both prices and its author" {
+  expect broken_by("ann", db => cut_price(edit db, "ann")) == ""
+  expect broken_by("olga", db => cut_price(edit db, "ann")).contains("both prices")
+  expect broken_by("ann", db => cut_price(edit db, "ann", was: none)).contains("both prices")
+  expect broken_by("ann", db => cut_price(edit db, "ann", now: 3900.00)).contains("both prices")
+  with_another_line = broken_by("ann", db => {
+    db.details.put("1", Private("1", Details {}))
+    add_line(edit db)
+  })
+
+  expect with_another_line.contains("both prices")
 }
 
 test "new terms or a new status make a new revision" {

@@ -58,7 +58,9 @@ view PersonRow(person: Person) {
       <Icon name={icons.pencil}/>
     </button>
     if person.may_change { <PersonMenu person={person}/> }
-    if @is_renaming { <RenameDialog person={person} on.close={@is_renaming = false}/> }
+    if @is_renaming {
+      <RenameDialog person={person} on.close={@is_renaming = false}/>
+    }
   </li>
 }
 
