@@ -1,6 +1,7 @@
 // Who may see and change quotes. Queries and mutations get their rows from these functions, and
 // don't test the user themselves. What's only for owners takes `Staff` instead.
 import calls
+import time { Date }
 import server/backend { User }
 import server/private_rows
 import server/private_rows { Private }
@@ -49,6 +50,17 @@ pub fn quote_to_change(db: State, user: User, id: Str) -> Quote {
   }
 
   saved
+}
+
+// A finished job's terms, price and answer are only for owners to change.
+pub fn is_locked(user: User, saved: Quote, today: Date) -> Bool {
+  user.role < Role.owner.rank() and saved.is_finished(today)
+}
+
+pub fn check_unlocked(user: User, saved: Quote, today: Date) {
+  if is_locked(user, saved, today) {
+    fail calls.forbidden("This job is finished, so only an owner can change its terms, price or answer.")
+  }
 }
 
 pub fn details_of(db: State, user: User, id: Str) -> Details? {

@@ -36,9 +36,9 @@ export mutation log(user: User, edit db: State, edit tx: Tx, seen: Seen<Version>
 
   id = seen.value.id
   saved = quote_as_seen(db, user, seen)
-  if refusal(saved.standing(db.today(tx.now)), status) is some(reason) {
-    fail calls.invalid(reason)
-  }
+  today = db.today(tx.now)
+  access.check_unlocked(user, saved, today)
+  if refusal(saved.standing(today), status) is some(reason) { fail calls.invalid(reason) }
 
   booking.save(edit db, id, Quote { ..saved, status, revision: saved.revision + 1, reminder: none })
   history.add(edit db, edit tx, id, :answered(status))

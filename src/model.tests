@@ -117,6 +117,13 @@ fn Model.is_live(self, job: Job) -> Bool {
   job.status is :unanswered and job.expires >= @today and not @is_over(job.week)
 }
 
+fn Model.is_finished(self, job: Job) -> Bool { job.status is :accepted and @is_over(job.week) }
+
+fn Model.may_change(self, person: Person, was: Job, now: Job) -> Bool {
+  takes_owner = @is_finished(was) and (now.deal() != was.deal() or now.status != was.status)
+  if takes_owner { person is :owner } else { was.is_open_to(person) }
+}
+
 fn Model.live_in(self, week: Int) -> List<Job> {
   @jobs.filter(job => job.week == week and @is_live(job))
 }
@@ -223,23 +230,21 @@ fn Model.quote(edit self, actor: Actor, wanted: Offer) -> Outcome {
   Outcome { is_allowed: not @is_over(job.week), was_taken: job.id != "" }
 }
 
-// Returns whether the job's dates allow it.
+// Returns whether it's theirs to do, and the job's dates allow it.
 fn Model.set_terms(edit self, actor: Actor, at: Int, week: Int, days: Int, expires: Int) -> Bool {
   was = copy @jobs[at]
   @jobs[at] = Job { ..was, week, days, expires }
   @jobs[at].note_edit(was, actor.person)
   if (week, days) != (was.week, was.days) { @jobs[at].last_call = none }
-  if (week, expires) == (was.week, was.expires) { return true }
+  if not @may_change(actor.person, was, @jobs[at]) { return false }
+  if week == was.week and (expires == was.expires or @is_finished(was)) { return true }
   not @is_over(week) and (expires >= @today or was.status is not :unanswered)
 }
 
 fn Model.revise(edit self, actor: Actor, at: Int, wanted: Offer) -> Outcome {
-  is_in_time = @set_terms(actor, at, wanted.week, wanted.days, @today + wanted.good_for)
+  is_allowed = @set_terms(actor, at, wanted.week, wanted.days, @today + wanted.good_for)
   job = @jobs[at]
-  Outcome {
-    is_allowed: job.is_open_to(actor.person) and is_in_time,
-    was_taken: actor.attempt(changing(actor.client, job.id, job.terms())),
-  }
+  Outcome { is_allowed, was_taken: actor.attempt(changing(actor.client, job.id, job.terms())) }
 }
 
 fn Model.amend(edit self, actor: Actor, at: Int, wanted: Amendment) -> Outcome {
@@ -258,16 +263,16 @@ fn Model.amend(edit self, actor: Actor, at: Int, wanted: Amendment) -> Outcome {
     entry.details = Details { price: job.price, phone: job.phone }
   })
 
-  Outcome { is_allowed: job.is_open_to(actor.person), was_taken: actor.attempt(call) }
+  Outcome { is_allowed: @may_change(actor.person, was, job), was_taken: actor.attempt(call) }
 }
 
 fn Model.move(edit self, actor: Actor, at: Int, week: Int) -> Outcome {
   was = copy @jobs[at]
   others = Model { ..self, jobs: @jobs.filter(job => job.id != was.id) }
   had_room = others.has_room(week, was.days)
-  is_in_time = @set_terms(actor, at, week, was.days, was.expires)
+  may_move = @set_terms(actor, at, week, was.days, was.expires)
   Outcome {
-    is_allowed: was.is_open_to(actor.person) and had_room and is_in_time,
+    is_allowed: may_move and had_room,
     was_taken: actor.attempt(
       Server.quotes.move(seen_now(actor.client, was.id), march(monday(week)))
     ),
@@ -295,7 +300,7 @@ fn Model.answer(edit self, actor: Actor, at: Int, status: Status) -> Outcome {
   }
 
   Outcome {
-    is_allowed: was.is_open_to(actor.person) and follows,
+    is_allowed: @may_change(actor.person, was, @jobs[at]) and follows,
     was_taken: actor.attempt(answering(actor.client, was.id, status)),
   }
 }
@@ -520,4 +525,28 @@ test "a job only needs the room that other jobs leave, however it's sent to a we
   }
 
   play(() => { _ = play_in_both(steps.map(step => (Person.ann, step))) })
+}
+
+// Random steps seldom get as far as a finished job. Pick 2 is Ann's, and is booked in week 1.
+test "each change to a finished job is refused to its estimator, and taken by the owner"
+    with scenarios {
+  step = each(
+    Step.revise(2, Offer { week: 1, days: 4, good_for: 0 }),
+    Step.amend(2, Amendment { customer: 1 }),
+    Step.amend(2, Amendment { price: 1, phone: 1 }),
+    Step.move(2, 2),
+    Step.answer(2, :canceled),
+    Step.answer(2, :unanswered),
+  )
+  harmless: List<Step> = [
+    :let_pass(5),
+    :let_pass(5),
+    :let_pass(4),
+    :move(2, 1),
+    :amend(2, Amendment { phone: 2 }),
+  ]
+  steps = harmless.map(first => (Person.ann, first)) + [(Person.ann, step), (:owner, step)]
+  play(() => {
+    expect play_in_both(steps) == harmless.map(_ => true) + [false, true]
+  })
 }

@@ -47,7 +47,7 @@ export mutation change(
   saved = access.quote_to_change(db, user, id)
   was = entry_of(db, user, id, saved)
   entry = edited.over(was)
-  revise(edit db, edit tx, id, saved, was, entry)
+  revise(edit db, edit tx, user, id, saved, was, entry)
   entry
 }
 
@@ -59,7 +59,7 @@ export mutation move(user: User, edit db: State, edit tx: Tx, seen: Seen<Version
 
   // A booked job's room is checked as it's saved, once its own days have been freed.
   if saved.status is not :accepted { _ = booking.room_for(db, terms) }
-  revise(edit db, edit tx, seen.value.id, saved, was, Entry { ..was, terms })
+  revise(edit db, edit tx, user, seen.value.id, saved, was, Entry { ..was, terms })
 }
 
 export mutation hand_over(_: Staff, edit db: State, edit tx: Tx, id: Text, estimator_id: Text) {
@@ -79,12 +79,14 @@ fn entry_of(db: State, user: User, id: Str, saved: Quote) -> Entry {
 }
 
 // Saves whatever differs between two entries, and says so in the history.
-fn revise(edit db: State, edit tx: Tx, id: Str, saved: Quote, was: Entry, now: Entry) {
+fn revise(edit db: State, edit tx: Tx, user: User, id: Str, saved: Quote, was: Entry, now: Entry) {
   claim if succeeds and now.details.price != was.details.price {
     state.gains_price_line(old db, db, id, old tx.user_id, was.details.price, now.details.price)
   }
 
-  if now.terms != was.terms { save_terms(edit db, id, saved, now.terms, db.today(tx.now)) }
+  today = db.today(tx.now)
+  if now.deal() != was.deal() { access.check_unlocked(user, saved, today) }
+  if now.terms != was.terms { save_terms(edit db, id, saved, now.terms, today) }
   if now.details != was.details { db.details.put(id, Private(id, now.details)) }
 
   apart_from_price = Details { ..now.details, price: was.details.price }
@@ -94,9 +96,11 @@ fn revise(edit db: State, edit tx: Tx, id: Str, saved: Quote, was: Entry, now: E
   }
 }
 
-// Dates that are left alone aren't checked, so that a name can be corrected on an old quote.
+// Dates that are left alone aren't checked, so that a name can be corrected on an old quote. Nor
+// is a finished job's expiry date, since its week is always over.
 fn save_terms(edit db: State, id: Str, saved: Quote, terms: Terms, today: Date) {
-  if terms.week != saved.terms.week or terms.expires != saved.terms.expires {
+  checks_expiry = terms.expires != saved.terms.expires and not saved.is_finished(today)
+  if terms.week != saved.terms.week or checks_expiry {
     check_week(terms, today)
     if saved.status is :unanswered { check_expiry(terms, today) }
   }

@@ -1,13 +1,16 @@
 import email { Email }
 import test_tabs { BrowserTab, css }
 import server/scenarios { wait }
+import ../share/company { Settings }
 import ../share/happenings { Happening }
 import ../share/terms { offer }
 import ../share/weeks { march }
 import ./main { play }
+import ./office
 import ./people { id_of }
 import ./team {
-  quotes_seen_by, answering, booked_in, busy_team, changing, new_team, record, seen_now,
+  quotes_seen_by, answering, book_this_week, booked_in, busy_team, changing, editing, new_team,
+  record, seen_now,
 }
 
 with scenarios
@@ -187,7 +190,72 @@ test "only an owner hands a quote over, and only to someone who can sign in" {
   })
 }
 
-// ## Whether it fits
+// ## Finished jobs
+
+test "once a job's week has ended, its estimator can only add notes and correct its contacts" {
+  play(() => {
+    team = new_team()
+    (ann, id) = (team.ann, book_this_week(team))
+    wait(6 * 24h)
+    _ = ann.send(changing(ann, id, offer("Abbot", 3, week: 1)))
+    sundays_cut = editing(ann, id, entry => { entry.details.price = 90.00 })
+    sundays_cancel = answering(ann, id, :canceled)
+    wait(24h)
+
+    (was, lines) = (quotes_seen_by(ann), ann.send(Server.history.of_quote(id)))
+    moving = Server.quotes.move(seen_now(ann, id), march(15))
+    for call in [
+      sundays_cancel,
+      answering(ann, id, :canceled),
+      answering(ann, id, :unanswered),
+      moving,
+    ] {
+      expect ann.send(call) fails e and e.kind is :forbidden
+    }
+
+    both =
+      editing(ann, id, entry => { entry.details = Details { phone: "555 0100", price: 90.00 } })
+    for call in [sundays_cut, both] { expect ann.send(call) fails e and e.kind is :forbidden }
+    expect quotes_seen_by(ann) == was and ann.send(Server.history.of_quote(id)) == lines
+
+    details = Details {
+      phone: "555 0100",
+      email: Email.read("abbot@example.org"),
+      price: 900.00,
+      notes: "Paid",
+    }
+
+    _ = ann.send(editing(ann, id, entry => { entry.details = details }))
+    ann.send(Server.history.add_note(id, "Very pleased"))
+    expect quotes_seen_by(ann)[0].details == details
+  })
+}
+
+test "a job is finished at midnight where the company is" {
+  play(() => {
+    team = new_team()
+    (ann, id) = (team.ann, book_this_week(team))
+    chicago = Settings { time_zone: "America/Chicago" }
+    _ = team.owner.send(Server.office.change_settings(Edit.of(Settings {}, chicago)))
+    wait(march(8).start_of_day() - Clock.now() + 5h + 50m)  // That's ten to midnight in Chicago.
+    _ = ann.send(changing(ann, id, offer("Abbot", 3, week: 1)))
+    wait(10m)
+    expect ann.send(changing(ann, id, offer("Abbot", 4, week: 1))) fails e and e.kind is :forbidden
+  })
+}
+
+test "an owner can change each of a finished job's six values" {
+  play(() => {
+    team = new_team()
+    (owner, id) = (team.owner, book_this_week(team))
+    wait(7 * 24h)
+    terms = Terms { ..offer("Abbott", 3, week: each(1, 15), expires: 2), job: "Porch" }
+    wanted = Entry { terms, details: Details { price: 950.00 } }
+    _ = owner.send(editing(owner, id, entry => { entry = wanted }))
+    shown = owner.send(Server.quote_list.one(id))
+    expect shown.terms == terms and shown.details == wanted.details
+  })
+}
 
 test "the form says whether a job fits as it's typed" with test_tabs {
   play(() => {

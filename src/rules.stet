@@ -42,6 +42,20 @@ pub State is saved_state.Stored {
     )
     proved require kept_own_quotes
 
+    same_finished_jobs = quotes.all_changes(
+      before.quotes,
+      (id, _, _) => not before.has_finished(id, tx.now),
+    )
+      and details.all_changes(before.details, (id, was, now) => {
+        price_in(was) == price_in(now) or not before.has_finished(id, tx.now)
+      })
+
+    kept_finished = tx.keeps_rule(
+      "only an owner can change a finished job's terms, price or answer",
+      is_owner or same_finished_jobs,
+    )
+    proved require kept_finished
+
     accepted_in_time = quotes.all_changes(before.quotes, (_, was, now) => {
       now?.status != :accepted
         or (was is some(quote) and quote.standing(before.today(tx.now)) is :live | :booked)
@@ -112,6 +126,10 @@ pub State is saved_state.Stored {
       checks.keeps_rule("a week's booked days are those of its accepted quotes", booked_adds_up)
     proved require kept_totals
   }
+}
+
+fn State.has_finished(self, id: Str, now: Moment) -> Bool {
+  @quotes.get(id) is some(quote) and quote.is_finished(@today(now))
 }
 
 fn price_in(details: Private<Details>?) -> Price? { contents(try details)?.price }

@@ -35,6 +35,12 @@ pub data Quote {
 
 pub fn Quote.standing(self, today: Date) -> Standing { @terms.standing(@status, today) }
 
+pub fn Quote.is_finished(self, today: Date) -> Bool {
+  claim result == (@status is :accepted and time.days_between(@terms.week, today) >= 7)
+
+  @status is :accepted and today > weeks.last_day(@terms.week)
+}
+
 pub data QuoteIndexes { week: store.Index<Week> }
 
 pub QuoteIndexes is store.Indexes<Text, Quote> {

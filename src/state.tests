@@ -29,7 +29,8 @@ fn broken_by(
 ) -> Text {
   var before = State {}
   before.names.put("ann", "Ann")
-  before.capacities.put(march(15), Capacity { crew_days: 10, booked: 0 })
+  booked = if status is :accepted { 6 } else { 0 }
+  before.capacities.put(march(15), Capacity { crew_days: 10, booked })
   before.quotes.put("1", anns_quote(status))
   before.details.put("1", Private("1", Details { price: 4000.00 }))
   before.history.put(("1", "first"), event("1", "Left a message"))
@@ -66,8 +67,10 @@ fn cut_price(edit db: State, author_id: Str, was: Price? = 4000.00, now: Price? 
   }))
 }
 
-fn accept(edit db: State) {
-  booking.save(edit db, "1", anns_quote(:accepted)) catch _ { panic("it fits") }
+fn accept(edit db: State) { save(edit db, anns_quote(:accepted)) }
+
+fn save(edit db: State, quote: Quote) {
+  booking.save(edit db, "1", quote) catch _ { panic("it fits") }
   add_line(edit db)
 }
 
@@ -102,6 +105,20 @@ test "only a live quote can be accepted" {
   expect broken_by("olga", status: each(:declined, :canceled), accept).contains("only a live quote")
   expect broken_by("olga", db => db.quotes.put("2", anns_quote(:accepted)))
     .contains("only a live quote")
+}
+
+test "only an owner can change a finished job's terms, price or answer" {
+  (who, day, is_allowed) = each(("ann", 21, true), ("ann", 22, false), ("olga", 22, true))
+  booked = Quote { ..anns_quote(:accepted), revision: 3 }
+  changed =
+    each(Quote { ..booked, terms: offer("Abbott", 6) }, Quote { ..booked, status: :canceled })
+  for_quote = broken_by(who, day: day, status: :accepted, db => save(edit db, changed))
+  for_price = broken_by(who, day: day, status: :accepted, db => cut_price(edit db, who))
+  for rule in [for_quote, for_price] {
+    expect if is_allowed { rule == "" } else { rule.contains("a finished job") }
+  }
+
+  expect broken_by(who, day: day, status: :accepted, replace_details) == ""
 }
 
 test "no quote is ever deleted" {

@@ -42,6 +42,14 @@ pub fn busy_team() -> Team {
   team
 }
 
+// Books Ann's job for Abbot, of 2 days at 900, in the week of March 1. Returns its id.
+pub fn book_this_week(team: Team) -> Text {
+  set_crew_days(team.owner, 1, 10)
+  id = record(team.ann, offer("Abbot", 2, week: 1), Details { price: 900.00 })
+  team.ann.send(answering(team.ann, id, :accepted))
+  id
+}
+
 pub fn set_crew_days(owner: TestClient, week: Int, crew_days: Int) {
   was = owner.send(Server.outlook.loads()).first_where(it => it.week == march(week))?.crew_days
   _ = owner.send(Server.crew.set(march(week), Edit.of(was, crew_days)))
