@@ -44,7 +44,7 @@ The brief is silent on these. Each says what the app does for now.
 - A logged call stays listed, at the end. A chase is due again after three days. Either kind is due again if the quote's customer, week or days change, if it's reopened, or if it had expired and an edit makes it live. Extending a quote that's still live doesn't make a call due, and nor does its week freeing up and filling again.
 - A call that's being written up can still be logged if its week fills or empties meanwhile.
 - Filling a run of weeks leaves those that are planned alone, unless the owner ticks Replace. If one week is refused, none is changed.
-- An answer is refused if the quote's terms, price or status have changed since they were shown.
+- An answer is refused if the quote's terms, price or status have changed since they were shown, or if its job has finished since.
 - A phone number is a link only if it's clear what to dial, and within README.md's limit on digits. It may have a label before a colon, or a remark after a comma. Any other is shown as it was typed.
 - Owners set everyone's name, on People, and two people may share one. A history shows each author's present name.
 - There's no quota on an account's quotes or notes.

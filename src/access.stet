@@ -59,7 +59,9 @@ pub fn is_locked(user: User, saved: Quote, today: Date) -> Bool {
 
 pub fn check_unlocked(user: User, saved: Quote, today: Date) {
   if is_locked(user, saved, today) {
-    fail calls.forbidden("This job is finished, so only an owner can change its terms, price or answer.")
+    fail calls.forbidden(
+      "This job is finished, so only an owner can change its terms, price or answer."
+    )
   }
 }
 

@@ -12,9 +12,9 @@ import ./roles { Role }
 import ./state { Quote, State }
 
 // Returns the quote, if it's the user's to change and is still as they saw it.
-pub fn quote_as_seen(db: State, user: User, seen: Seen<Version>) -> Quote {
+pub fn quote_as_seen(db: State, user: User, today: Date, seen: Seen<Version>) -> Quote {
   saved = access.quote_to_change(db, user, seen.value.id)
-  seen.check_unchanged(quote_list.version_of(db, user, seen.value.id, saved))
+  seen.check_unchanged(quote_list.version_of(db, user, today, seen.value.id, saved))
   saved
 }
 
@@ -22,9 +22,10 @@ pub fn quote_as_seen(db: State, user: User, seen: Seen<Version>) -> Quote {
 // an answer that was logged by mistake.
 export mutation log(user: User, edit db: State, edit tx: Tx, seen: Seen<Version>, status: Status) {
   // The store's rules would all hold if every answer were refused, or if a yes saved nothing.
-  claim if succeeds { is_theirs_as_seen(old db, user, seen.value) }
-  claim if status is :accepted and is_theirs_as_seen(old db, user, seen.value) {
-    succeeds == can_be_booked(old db, seen.value.id, (old db).today(old tx.now))
+  spec day = (old db).today(old tx.now)
+  claim if succeeds { is_theirs_as_seen(old db, user, day, seen.value) }
+  claim if status is :accepted and is_theirs_as_seen(old db, user, day, seen.value) {
+    succeeds == can_be_booked(old db, seen.value.id, day)
   }
 
   claim if succeeds {
@@ -35,9 +36,11 @@ export mutation log(user: User, edit db: State, edit tx: Tx, seen: Seen<Version>
   }
 
   id = seen.value.id
-  saved = quote_as_seen(db, user, seen)
   today = db.today(tx.now)
-  access.check_unlocked(user, saved, today)
+
+  // This comes first, so that a screen from before the job finished is told the real reason.
+  access.check_unlocked(user, access.quote_to_change(db, user, id), today)
+  saved = quote_as_seen(db, user, today, seen)
   if refusal(saved.standing(today), status) is some(reason) { fail calls.invalid(reason) }
 
   booking.save(edit db, id, Quote { ..saved, status, revision: saved.revision + 1, reminder: none })
@@ -54,11 +57,12 @@ table refusal(standing: Standing, answer: Status) -> Str? {
   _                 | _           => "This quote has been answered already. Reopen it first."
 }
 
-spec fn is_theirs_as_seen(db: State, user: User, version: Version) -> Bool {
+spec fn is_theirs_as_seen(db: State, user: User, today: Date, version: Version) -> Bool {
   db.quotes.row(version.id) is some(saved)
     and (saved.estimator_id == user.id or user.role >= Role.owner.rank())
     and saved.revision == version.revision
     and access.details_of(db, user, version.id)?.price == version.price
+    and saved.is_finished(today) == version.is_finished
 }
 
 spec fn can_be_booked(db: State, id: Str, today: Date) -> Bool {

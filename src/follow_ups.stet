@@ -120,8 +120,8 @@ export mutation log_call(
   purpose: Purpose,
   note: Note,
 ) {
-  saved = answers.quote_as_seen(db, user, seen)
   today = db.today(tx.now)
+  saved = answers.quote_as_seen(db, user, today, seen)
   if saved.standing(today) is not :live {
     fail calls.invalid("This quote is no longer live. You can add a note on its own page.")
   }

@@ -15,11 +15,16 @@ import ./account
 import ./state { Quote, State }
 
 // A quote as it was when someone decided what to do with it. The price is private, so changing it
-// leaves the revision alone.
-pub data Version { id: Text, revision: Int, price: Price? }
+// leaves the revision alone. So does a job's finishing, which an owner has to be warned of.
+pub data Version { id: Text, revision: Int, price: Price?, is_finished: Bool }
 
-pub fn version_of(db: State, user: User, id: Str, quote: Quote) -> Version {
-  Version { id, revision: quote.revision, price: access.details_of(db, user, id)?.price }
+pub fn version_of(db: State, user: User, today: Date, id: Str, quote: Quote) -> Version {
+  Version {
+    id,
+    revision: quote.revision,
+    price: access.details_of(db, user, id)?.price,
+    is_finished: quote.is_finished(today),
+  }
 }
 
 // A quote as one user sees it. `details` is none if it isn't theirs to work on.
@@ -30,6 +35,7 @@ pub data ListedQuote {
   standing: Standing,
   estimator: Text,
   is_mine: Bool,
+  is_locked: Bool,
   reminder: Reminder?,
   details: Details?,
 }
@@ -39,11 +45,12 @@ pub ListedQuote is fields.Fields
 fn listed(db: State, user: User, today: Date, id: Str, quote: Quote) -> ListedQuote {
   ListedQuote {
     id,
-    version: version_of(db, user, id, quote),
+    version: version_of(db, user, today, id, quote),
     terms: quote.terms,
     standing: quote.standing(today),
     estimator: account.name_of(db, quote.estimator_id),
     is_mine: quote.estimator_id == user.id,
+    is_locked: access.is_locked(user, quote, today),
     reminder: quote.reminder,
     details: access.details_of(db, user, id),
   }
@@ -77,6 +84,7 @@ pub spec fn is_as_saved(shown: ListedQuote, db: State, today: Date) -> Bool {
   db.quotes.row(shown.id) is some(saved)
     and shown.version.id == shown.id
     and shown.version.revision == saved.revision
+    and shown.version.is_finished == saved.is_finished(today)
     and shown.terms == saved.terms
     and shown.standing == saved.standing(today)
     and shown.reminder == saved.reminder

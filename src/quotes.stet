@@ -53,7 +53,7 @@ export mutation change(
 
 // Takes up a suggested week, unless that has filled since it was suggested.
 export mutation move(user: User, edit db: State, edit tx: Tx, seen: Seen<Version>, week: Week) {
-  saved = answers.quote_as_seen(db, user, seen)
+  saved = answers.quote_as_seen(db, user, db.today(tx.now), seen)
   was = entry_of(db, user, seen.value.id, saved)
   terms = Terms { ..saved.terms, week }
 

@@ -257,6 +257,64 @@ test "an owner can change each of a finished job's six values" {
   })
 }
 
+test "an estimator's pages for a finished job offer only notes and contacts" with test_tabs {
+  play(() => {
+    team = new_team()
+    id = book_this_week(team)
+    wait(7 * 24h)
+    tab = team.ann.open_tab("/quotes/{id}")
+    expect tab.screen().contains("Anything else takes an owner.")
+    expect tab.texts(css("main button")) == ["Add note"]
+    tab.click("Edit")
+    expect tab.screen().contains("Anything else takes an owner.")
+    expect tab.texts(css("form label")) == ["Phone", "Email", "Notes"]
+    tab.type("Phone", "555 0100")
+    tab.click("Save quote")
+    expect tab.texts(css(".facts dd"))
+      == ["Mar 1 – Mar 7", "2", "Mar 7, 2027", "ann", "$900.00", "555 0100"]
+  })
+}
+
+test "a form from Sunday is refused its new price on Monday, and can then save the rest"
+    with test_tabs {
+  play(() => {
+    team = new_team()
+    id = book_this_week(team)
+    wait(march(8).start_of_day() - Clock.now() - 1m)
+    tab = team.ann.open_tab("/quotes/{id}/edit")
+    tab.type("Crew days needed", "3")
+    tab.type("Price (USD)", "90")
+    tab.type("Phone", "555 0100")
+    wait(march(8).start_of_day() - Clock.now() - 2s)
+    tab.set_network(:late_request(4s))
+    tab.click("Save quote")
+    wait(1m)
+    expect tab.screen().contains("so only an owner can change its terms, price or answer")
+    expect quotes_seen_by(team.ann)[0].details == Details { price: 900.00 }
+
+    tab.set_network(:ok)
+    tab.click("Save quote")
+    expect quotes_seen_by(team.ann)[0].details == Details { phone: "555 0100", price: 900.00 }
+  })
+}
+
+test "an estimator's correction doesn't undo an owner's new price for a finished job"
+    with test_tabs {
+  play(() => {
+    team = new_team()
+    id = book_this_week(team)
+    wait(7 * 24h)
+    tab = team.ann.open_tab("/quotes/{id}/edit")
+    _ = team.owner.send(editing(team.owner, id, entry => { entry.details.price = 950.00 }))
+    wait(5s)
+    tab.type("Phone", "555 0100")
+    tab.click("Save quote")
+    expect quotes_seen_by(team.ann)[0].details == Details { phone: "555 0100", price: 950.00 }
+  })
+}
+
+// ## Whether it fits
+
 test "the form says whether a job fits as it's typed" with test_tabs {
   play(() => {
     tab = busy_team().ann.open_tab("/quotes/new?week=2027-03-22")

@@ -19,6 +19,8 @@ pub view AnswerPanel(quote: ListedQuote, load: Load?) {
     }
     if quote.details is none {
       <p class="muted">"Only {quote.estimator} or an owner can change this quote."</p>
+    } else if quote.is_locked {
+      <p class="muted">{words.takes_an_owner}</p>
     } else {
       <AnswerButtons quote={quote} fits={quote.terms.days <= (load?.free() else 0)}/>
     }
@@ -42,7 +44,12 @@ view AnswerButtons(quote: ListedQuote, fits: Bool) {
   fn answer(status: Status) { await Server.answers.log(@decision.seen, status) }
 
   fn give_up_booking(status: Status) {
-    detail = "Once they're free, another job can take them."
+    detail: Text = if quote.version.is_finished {
+      "This job is finished, and it can't be booked in the week of {words.day(quote.terms.week)} again."
+    } else {
+      "Once they're free, another job can take them."
+    }
+
     question = "Free the days booked for {quote.terms.customer}?"
     if await dialog.confirm(
       question,

@@ -1,5 +1,6 @@
 // The fields of a quote's form.
 import editing { Draft }
+import ../../share/details { Details }
 import ../../share/load { Load }
 import ../../share/weeks { Week }
 import ../../src/office { Office }
@@ -41,22 +42,41 @@ pub view QuoteFields(
         <FitPreview others={others} days={days}/>
       }
     </div>
-    <div class="card stack">
-      <hgroup>
-        <h2>"Private details"</h2>
-        <p>"Only the estimator and owners see these. All are optional."</p>
-      </hgroup>
-      <div class="field-row">
-        <Field label="Phone" type="tel" value={edit @entry.details.phone} autocomplete="off"/>
-        <Field
-          label="Price ({current.settings.currency})"
-          inputmode="decimal"
-          value={edit @entry.details.price}
-        />
-      </div>
-      <Field label="Email" type="email" value={edit @entry.details.email} autocomplete="off"/>
-      <label>"Notes" <textarea value={edit @entry.details.notes}></textarea></label>
+    <DetailFields details={edit @entry.details}>
+      <Field
+        label="Price ({current.settings.currency})"
+        inputmode="decimal"
+        value={edit @entry.details.price}
+      />
+    </DetailFields>
+  </div>
+}
+
+// What an estimator may still correct once their job is finished.
+pub view FinishedJobFields(edit entry: Draft<Entry>, saved: Entry) {
+  // A job can finish while its form is open, and what was typed in the other fields would then get
+  // every save refused.
+  task put_back_the_rest {
+    @entry.terms.set(saved.terms)
+    @entry.details.price.set(saved.details.price)
+  }
+
+  <DetailFields details={edit @entry.details}></DetailFields>
+}
+
+// The children go beside the phone number.
+view DetailFields(edit details: Draft<Details>, children: view()) {
+  <div class="card stack">
+    <hgroup>
+      <h2>"Private details"</h2>
+      <p>"Only the estimator and owners see these. All are optional."</p>
+    </hgroup>
+    <div class="field-row">
+      <Field label="Phone" type="tel" value={edit @details.phone} autocomplete="off"/>
+      children()
     </div>
+    <Field label="Email" type="email" value={edit @details.email} autocomplete="off"/>
+    <label>"Notes" <textarea value={edit @details.notes}></textarea></label>
   </div>
 }
 

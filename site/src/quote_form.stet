@@ -9,7 +9,8 @@ import ../../src/quote_list
 import ../../src/quotes { Entry }
 import ./fit_preview
 import ./layout { Shell }
-import ./quote_fields { QuoteFields }
+import ./quote_fields { FinishedJobFields, QuoteFields }
+import ./words
 
 // How long a new quote is good for, unless the estimator says otherwise.
 const usual_days_to_answer = 14
@@ -50,6 +51,7 @@ view EditQuoteScreen(id: Text) at "/quotes/{id}/edit" in Shell {
   <h1>"Edit quote"</h1>
   if @quote.details is some(details) {
     match @quote.standing {
+      :booked if @quote.is_locked => <p class="alert primary">{words.takes_an_owner}</p>
       :booked => <p class="alert primary">
         "This job is booked, so it can only be moved or resized to where it fits."
       </p>
@@ -61,6 +63,7 @@ view EditQuoteScreen(id: Text) at "/quotes/{id}/edit" in Shell {
     <QuoteEditor
       id={id}
       saved={Entry { terms: @quote.terms, details }}
+      is_locked={@quote.is_locked}
       current={@current}
       loads={@loads.map(load => fit_preview.without(load, @quote))}
     />
@@ -69,7 +72,7 @@ view EditQuoteScreen(id: Text) at "/quotes/{id}/edit" in Shell {
   }
 }
 
-view QuoteEditor(id: Str, saved: Entry, current: Office, loads: [Load]) {
+view QuoteEditor(id: Str, saved: Entry, is_locked: Bool, current: Office, loads: [Load]) {
   var draft = Draft.of(saved)
 
   <form
@@ -81,7 +84,16 @@ view QuoteEditor(id: Str, saved: Entry, current: Office, loads: [Load]) {
       router.push("/quotes/{id}")
     }
   >
-    <QuoteFields entry={edit @draft} current={current} loads={loads} saved_week={saved.terms.week}/>
+    if is_locked {
+      <FinishedJobFields entry={edit @draft} saved={saved}/>
+    } else {
+      <QuoteFields
+        entry={edit @draft}
+        current={current}
+        loads={loads}
+        saved_week={saved.terms.week}
+      />
+    }
     <footer>
       <button class="primary">"Save quote"</button>
       <button type="button" on.click={router.push("/quotes/{id}")}>"Cancel"</button>

@@ -1,4 +1,4 @@
-// How the screens write days, dates and prices.
+// How the screens write days, dates and prices, and what more than one of them says.
 import locale
 import time { Date }
 import ../../share/load { Load }
@@ -6,6 +6,8 @@ import ../../share/terms { Terms }
 import ../../share/weeks
 import ../../share/weeks { Week }
 import ../../src/quote_list { ListedQuote }
+
+pub const takes_an_owner = "This job is finished. You can add notes, and correct its phone, email and notes. Anything else takes an owner."
 
 pub fn days(count: Int) -> Text { count.with_noun("day", "days") }
 
