@@ -3,7 +3,7 @@ import test_tabs { BrowserTab, css }
 import server/scenarios { TestClient, becomes_true, wait }
 import ../share/company { Settings }
 import ../share/details { Details, Phone }
-import ../share/terms { offer }
+import ../share/terms { Terms, offer }
 import ../share/weeks { march }
 import ./main { play }
 import ./office
@@ -221,6 +221,47 @@ test "the outlook lists a warning until it's given, and again if the job changes
     expect tab.texts(css(".calls-due .badge")) == ["1", "1"]
     _ = bo.send(changing(bo, costa, offer("Costa", 5, week: 22)))
     expect becomes_true(10s, () => tab.texts(due) == ["Costa", "Hill", "Baker"])
+  })
+}
+
+fn is_warned_after(ann: TestClient, id: Str, terms: Terms) -> Bool {
+  _ = ann.send(changing(ann, id, terms))
+  ann.send(Server.follow_ups.list()).to_warn[0].is_done
+}
+
+test "a warning is due again for a renewal or a new customer, but not for other edits" {
+  play(() => {
+    ann = new_team().ann
+    id = record(ann, offer("Library", 12, expires: 2))
+    ann.send(Server.follow_ups.log_call(seen_now(ann, id), :warn, ""))
+    expect is_warned_after(ann, id, offer("Library", 12, expires: 3))
+    wait(3 * 24h)
+    expect not is_warned_after(ann, id, offer("Library", 12, expires: 12))
+    ann.send(Server.follow_ups.log_call(seen_now(ann, id), :warn, ""))
+    shelves = Terms { ..offer("Library", 12, expires: 12), job: "Shelves" }
+    expect is_warned_after(ann, id, shelves)
+    expect not is_warned_after(ann, id, Terms { ..shelves, customer: "Bakery" })
+  })
+}
+
+test "a chase is due again as soon as its expired quote is renewed" {
+  play(() => {
+    ann = new_team().ann
+    id = record(ann, offer("Baker", 4, expires: 1))
+    ann.send(Server.follow_ups.log_call(seen_now(ann, id), :chase, ""))
+    wait(24h)
+    _ = ann.send(changing(ann, id, offer("Baker", 4, expires: 12)))
+    expect not ann.send(Server.follow_ups.list()).to_chase[0].is_done
+  })
+}
+
+test "a warning stays done if its week frees up and fills again" {
+  play(() => {
+    Team { owner, ann, .. } = new_team()
+    id = record(ann, offer("Library", 12))
+    ann.send(Server.follow_ups.log_call(seen_now(ann, id), :warn, ""))
+    for crew_days in [12, 10] { set_crew_days(owner, 15, crew_days) }
+    expect ann.send(Server.follow_ups.list()).to_warn[0].is_done
   })
 }
 

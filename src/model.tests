@@ -236,6 +236,7 @@ fn Model.set_terms(edit self, actor: Actor, at: Int, week: Int, days: Int, expir
   @jobs[at] = Job { ..was, week, days, expires }
   @jobs[at].note_edit(was, actor.person)
   if (week, days) != (was.week, was.days) { @jobs[at].last_call = none }
+  if not @is_live(was) and @is_live(@jobs[at]) { @jobs[at].last_call = none }
   if not @may_change(actor.person, was, @jobs[at]) { return false }
   if week == was.week and (expires == was.expires or @is_finished(was)) { return true }
   not @is_over(week) and (expires >= @today or was.status is not :unanswered)
@@ -256,6 +257,7 @@ fn Model.amend(edit self, actor: Actor, at: Int, wanted: Amendment) -> Outcome {
   }
 
   if wanted.phone is some(pick) { job.phone = "555 010{pick}" }
+  if job.customer != was.customer { job.last_call = none }
   job.note_edit(was, actor.person)
   @jobs[at] = job
   call = editing(actor.client, job.id, entry => {

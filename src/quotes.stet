@@ -105,10 +105,17 @@ fn save_terms(edit db: State, id: Str, saved: Quote, terms: Terms, today: Date) 
     if saved.status is :unanswered { check_expiry(terms, today) }
   }
 
-  // What the customer was told about another week, or a job of another size, no longer counts.
-  is_same_slot = terms.week == saved.terms.week and terms.days == saved.terms.days
-  reminder = if is_same_slot { saved.reminder } else { none }
+  reminder = if is_fresh_promise(saved, terms, today) { none } else { saved.reminder }
   booking.save(edit db, id, Quote { ..saved, terms, revision: saved.revision + 1, reminder })
+}
+
+// Whether these terms make a call due again, since what the customer was told no longer counts.
+fn is_fresh_promise(saved: Quote, terms: Terms, today: Date) -> Bool {
+  is_renewed = saved.standing(today) is :expired and terms.standing(saved.status, today) is :live
+  is_renewed
+    or terms.customer != saved.terms.customer
+    or terms.week != saved.terms.week
+    or terms.days != saved.terms.days
 }
 
 fn check_week(terms: Terms, today: Date) {

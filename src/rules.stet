@@ -100,6 +100,17 @@ pub State is saved_state.Stored {
       tx.keeps_rule("a new price's line has both prices and its author", prices_recorded)
     proved require kept_prices
 
+    calls_still_count = quotes.all_changes(before.quotes, (_, was, now) => {
+      (some(earlier), some(later)) = (was, now) else return true
+      today = before.today(tx.now)
+      is_revived = earlier.standing(today) is not :live and later.standing(today) is :live
+      later.reminder is none or (later.terms.customer == earlier.terms.customer and not is_revived)
+    })
+
+    kept_calls =
+      tx.keeps_rule("a new customer or a revived quote hasn't been called", calls_still_count)
+    proved require kept_calls
+
     // That's how an answer from a screen that's out of date is noticed.
     revisions_rise = quotes.all_changes(before.quotes, (_, was, now) => {
       (some(earlier), some(later)) = (was, now) else return true

@@ -173,6 +173,22 @@ test "a new price's line has both prices and its author" {
   expect with_another_line.contains("both prices")
 }
 
+test "a new customer or a revived quote hasn't been called" {
+  warned = Quote {
+    ..anns_quote(),
+    revision: 2,
+    reminder: Reminder { purpose: :warn, day: march(1) },
+  }
+
+  extended = Quote { ..warned, terms: offer("Abbot", 6, expires: 14) }
+  expect broken_by("ann", day: 12, db => replace_quote(edit db, extended)) == ""
+
+  (day, fresh) = each((13, extended), (12, Quote { ..warned, terms: offer("Baker", 6) }))
+  expect broken_by("ann", day: day, db => replace_quote(edit db, fresh)).contains("been called")
+  expect broken_by("ann", day: day, db => replace_quote(edit db, Quote { ..fresh, reminder: none }))
+    == ""
+}
+
 test "new terms or a new status make a new revision" {
   was = anns_quote()
   unnoticed = each(
