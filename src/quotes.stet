@@ -44,6 +44,15 @@ export mutation change(
   id: Text,
   edited: Edit<Entry>,
 ) -> Entry {
+  // The store's rules on prices are proved from these.
+  spec old_price = state.price_in((old db).details.row(id))
+  claim if succeeds { state.price_in(db.details.row(id)) == result.details.price }
+  claim if succeeds and result.details.price != old_price {
+    state.gains_price_line(old db, db, id, old tx.user_id, old_price, result.details.price)
+      and (old db).quotes.row(id) is some(quote)
+      and not access.is_locked(user, quote, (old db).today(old tx.now))
+  }
+
   saved = access.quote_to_change(db, user, id)
   was = entry_of(db, user, id, saved)
   entry = edited.over(was)
@@ -74,6 +83,8 @@ export mutation hand_over(_: Staff, edit db: State, edit tx: Tx, id: Text, estim
 }
 
 fn entry_of(db: State, user: User, id: Str, saved: Quote) -> Entry {
+  claim result.details.price == state.price_in(db.details.row(id))
+
   details = access.details_of(db, user, id) else panic("every quote has details")
   Entry { terms: saved.terms, details }
 }

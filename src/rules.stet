@@ -143,7 +143,7 @@ fn State.has_finished(self, id: Str, now: Moment) -> Bool {
   @quotes.get(id) is some(quote) and quote.is_finished(@today(now))
 }
 
-fn price_in(details: Private<Details>?) -> Price? { contents(try details)?.price }
+pub fn price_in(details: Private<Details>?) -> Price? { contents(try details)?.price }
 
 // The quote's history has gained a line with both prices, by this author.
 pub spec fn gains_price_line(
