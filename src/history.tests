@@ -1,4 +1,5 @@
 import calls { Edit }
+import tasks
 import test_tabs { css }
 import server/scenarios { TestClient }
 import ../share/company { Settings }
@@ -10,6 +11,7 @@ import ./office
 import ./people { id_of }
 import ./quotes
 import ./team { Team, answering, editing, new_team, record, seen_now }
+import ./quote_list
 
 with scenarios
 
@@ -79,5 +81,24 @@ test "a price in the history isn't rounded, and zero isn't no price" with test_t
     _ = ann.send(editing(ann, id, entry => { entry.details.price = 0.00 }))
     _ = ann.send(editing(ann, id, entry => { entry.details.price = 0.25 }))
     expect changes_seen_by(ann, id) == ["Price: ¥0 to ¥0.25", "Price: no price to ¥0"]
+  })
+}
+
+test "of two new prices that come at once, one is saved, under its own author's name" {
+  play(() => {
+    Team { owner, ann, .. } = new_team()
+    id = record(ann, offer("Hall", 8), Details { price: 4000.00 })
+    rivals = [
+      (copy ann, editing(ann, id, entry => { entry.details.price = 400.00 })),
+      (copy owner, editing(owner, id, entry => { entry.details.price = 4500.00 })),
+    ]
+    replies = simulate(only: [], () => tasks.map(rivals, ((user, call)) => user.post_call(call)))
+    expect replies.count(reply => reply.status() == 200) == 1
+    expect replies.count(reply => reply.contains("changed_elsewhere")) == 1
+    lines = ann.send(Server.history.of_quote(id))
+    expect lines.size == 2
+    expect lines[0].author == if replies[0].status() == 200 { "ann" } else { "Owner" }
+    price = ann.send(Server.quote_list.one(id)).details?.price
+    expect lines[0].what is :edited(was, now) and was.price == 4000.00 and now.price == price
   })
 }
