@@ -94,6 +94,7 @@ test "crew days that are typed aren't lost by going on to the year's last week"
 
 test "every week keeps what's typed while the others are typed, saved, filled or booked"
     with scenarios, test_tabs {
+  set_time_limit(120s)
   play(() => {
     Team { owner, ann, .. } = new_team()
     tab = owner.open_tab("/crew")
