@@ -6,6 +6,7 @@ The brief is silent on these. Each says what the app does for now.
 - **Can a job run over two weeks, or take half a day?** No. A quote is for whole crew days in one week, Monday to Sunday. Record a longer job as a quote for each week.
 - **Do this week's free days run out as it goes by?** No, since the app doesn't know which weekdays a job takes. They count until Sunday ends, unless the owner lowers them.
 - **What if the crew shrinks below what's booked?** The change is refused until a job is moved or canceled, so that a person chooses who waits.
+- **Should an owner be warned before moving a finished job?** They aren't, though it can't be moved back, since nothing is moved into a week that's over.
 
 ## Rules that must always hold
 ### Who may see and do what
@@ -37,14 +38,14 @@ The brief is silent on these. Each says what the app does for now.
 - Crew days and quotes can be entered for this week and the 51 after it. The outlook and the calls cover those weeks.
 - Its estimator may change a booked job until it's finished, with no new yes. It can be moved or resized only to where it fits, and moving it to its own week changes nothing. Canceling or reopening it frees its days.
 - A finished job's estimator can still add notes, and correct its phone, email and notes. An edit with any other part is refused whole.
-- A finished job that's canceled, reopened or moved can't be booked in that week again. The page warns an owner of that before they cancel or reopen it.
+- A finished job that's canceled or reopened can't be booked in that week again, and the page warns the owner first.
 - An edit's line of history has the old and new value of each of these that it changed: customer, job, week, days, expiry date and price. It has none for the phone, email or notes, and lines that were saved without old values stay as they are.
 - Calls are listed by week, and then by expiry. Several quotes may be chased for the same days, and each says whom its yes would squeeze out. It names up to five, biggest job first, and counts the rest.
 - A warning suggests the nearest week that hasn't begun and has room, preferring one that the job wouldn't overpromise. Of two that are equally near, it suggests the later.
-- A logged call stays listed, at the end. A chase is due again after three days. Either kind is due again if the quote's customer, week or days change, if it's reopened, or if it had expired and an edit makes it live. Extending a quote that's still live doesn't make a call due, and nor does its week freeing up and filling again.
+- A logged call stays listed, at the end. A chase is due again after three days. Either kind is due again if the quote's customer, week or days change, if it's reopened, or if it had expired and an edit makes it live. Any change to the customer's name counts, even of its spelling. Extending a quote that's still live doesn't make a call due, and nor does its week freeing up and filling again.
 - A call that's being written up can still be logged if its week fills or empties meanwhile.
 - Filling a run of weeks leaves those that are planned alone, unless the owner ticks Replace. If one week is refused, none is changed.
 - An answer is refused if the quote's terms, price or status have changed since they were shown, or if its job has finished since.
 - A phone number is a link only if it's clear what to dial, and within README.md's limit on digits. It may have a label before a colon, or a remark after a comma. Any other is shown as it was typed.
-- Owners set everyone's name, on People, and two people may share one. A history shows each author's present name.
+- Owners set everyone's name, on People, and two people may share one. A history shows each author's present name, but a "Handed to" line keeps the name from that day.
 - There's no quota on an account's quotes or notes.

@@ -12,18 +12,21 @@ src/ is the server, site/ is the page, and share/ is what both use. Start readin
 **Of the saved data,** for every mutation, including any that's added later (src/rules.stet):
 - A week's booked days are exactly the days of its accepted quotes. That they never exceed its crew days is a condition on the saved row, which is checked on every write. Together, those mean that two acceptances can't book the same days.
 - Only a live quote can be accepted.
-- Only a quote's estimator or an owner can change it, and only an owner can hand it over, or change crew days or settings.
-- No quote is deleted, and no line of history is changed or removed. Each change to a quote adds a line. What the line says is only tested.
+- Only a quote's estimator or an owner can change it, and only an owner can hand it over, or change crew days, settings or anyone's name.
+- Only an owner can change the terms, price or answer of a job that's booked in a week that has ended. That an owner can, and that its estimator can still correct the rest, is only tested.
+- No quote is deleted, and no line of history is changed or removed. Each change to a quote adds a line.
+- Each change of price adds a line with the old price, the new one and the account that made it. What other lines say, the old and new terms, and how a line is shown are only tested.
+- A quote that gets a new customer, or is changed so that it's live again, has no call logged for it. That other edits leave a call done is only tested.
 
 **Of logging an answer** (src/answers.stet):
-- It's refused if the quote's terms or status have changed since the version that's sent with it, or its price is different. That the page sends the version and price that it showed is only tested. If they're current, a yes from its estimator or an owner is taken exactly when the quote is live and its whole job fits. When the other answers are taken is only tested.
+- It's refused if the quote's terms or status have changed since the version that's sent with it, its price is different, or its job has finished since. That the page sends the version and price that it showed is only tested. If they're current, a yes from its estimator or an owner is taken exactly when the quote is live and its whole job fits. When the other answers are taken is only tested.
 - An answer that's taken is saved, and changes no other quote.
 
 **Of what the server sends,** compared with the saved rows (src/quote_list.stet, src/outlook.stet and src/follow_ups_spec.stet):
 - A quote that's sent alone, in a week or in a call has its saved terms, standing and revision, and a week has each of its quotes once. Whose it is, what its details say, and the searchable list are only tested.
 - The outlook has this week and the next 51, in order, with their saved crew days and booked days. A week's quoted days are those of all its live quotes, so one that's expired or answered adds nothing.
 - The list to chase has exactly the live quotes whose week is thin and whose whole job fits. The list to warn has exactly the live quotes that don't fit a planned week. So there's room to book any one quote that's chased, and none that's warned. That nobody is missed is proved for those 52 weeks. NOTES.md has the one way for a live quote to be beyond them.
-- Nobody is listed twice. Calls come by week and then by expiry, with those that are done last. A logged warning stays done, and a chase for three days. That changing the job makes a call due again is only tested.
+- Nobody is listed twice. Calls come by week and then by expiry, with those that are done last. A logged warning stays done, and a chase for three days. That changing the week or the days makes a call due again is only tested.
 - A warning offers a week whenever one of those 52 is planned, has room and hasn't begun, and never the week that's already wanted. It offers one that stays safe if there is one, then the nearest, and then the later.
 
 **Of a week's verdict,** whatever the owner's settings (share/load.stet):
@@ -31,15 +34,15 @@ src/ is the server, site/ is the page, and share/ is what both use. Start readin
 - More work or less crew never makes a week look better. That the page passes in the right week and settings, and shows the verdict, is only tested.
 
 **Of what's private** (src/access.stet and src/privacy.stet):
-- A quote's details and history can be opened only for its estimator or an owner.
+- A quote's details and history can be opened only for its estimator or an owner. The store's rules also read them, to check a change, and send nothing.
 - For anyone else, changing them makes no difference to the replies for a quote, the list of quotes, the outlook or a week, even in their order or a refusal. The history that they're sent is empty, and their lists of calls leave out its details. That nothing else gives those away, such as a mutation's refusal, is only tested. Nothing checks how long a reply takes.
 
 The proofs are about calls that don't panic. They take Stet's store on trust, and its word for who is calling. They also take the company's date as given, and working that out is only tested.
 
 ## What's only tested
-Besides what's named above: all of the page, the accounts, the default settings, whom a chase would squeeze out, that a history is sent whole to those who may see it, that nothing is moved into a week that's over, and that each mutation other than an answer takes a valid request and saves what it asked for.
+Besides what's named above: all of the page, including its phone links, the accounts, the default settings, whom a chase would squeeze out, that a history is sent whole to those who may see it, that nothing is moved into a week that's over, and that each mutation other than an answer takes a valid request and saves what it asked for.
 
-src/model.tests compares the server with a plain model over random steps. An owner and two estimators quote, edit, answer, log calls, take offered weeks, hand over, set and fill crew days and change the settings, while days pass and the server restarts. One of its four weeks starts unplanned. Other tests read back the figures, lists and bars, and try changes that come at once, screens that are out of date, lost replies, crashes, midnight, strangers, and whether a colleague can infer a price, a contact or a note. test/crowded_week.py puts 2,000 of the largest quotes in one week of the built server. Each race is tried in only about ten orders.
+src/model.tests compares the server with a plain model over random steps. An owner and two estimators quote, edit, answer, log calls, take offered weeks, hand over, rename people, set and fill crew days and change the settings, while days pass and the server restarts. One of its four weeks starts unplanned. Other tests read back the figures, lists and bars, and try changes that come at once, screens that are out of date, lost replies, crashes, midnight, strangers, and whether a colleague can infer a price, a contact or a note. test/crowded_week.py puts 2,000 of the largest quotes in one week of the built server. Each race is tried in only about ten orders.
 
 ## Stet's parts
 The page uses the starter's look, data_table, dialog, toasts, tabs, menus, tooltips, combobox and icons. The outlook's weeks are a chart, which Stet has no part for. data_table's grid was left out, since a form in each row shows a refusal beside its week, and catches another owner's edit. So were shortcuts, since estimators mostly work from a phone.
@@ -50,6 +53,6 @@ Stet's pages are experimental, and `stet doc KNOWN.pages` lists their known bugs
 For a hosting service, run `stet release --verify --target x86_64-linux-gnu` and then `stet deploy docker`, which adds a Dockerfile and out/backup. Ship everything in out/, and give it these settings. `stet doc DEPLOY BACKUPS` has the rest.
 - HOST=0.0.0.0 serves other machines, and PORT is 8080 by default. HOSTS lists the names that people call it by, separated by commas, such as notes.example.com or a router's nas.lan or nas.fritz.box. The server refuses any other, apart from an address or a local name such as localhost.
 - STET_BEHIND_PROXY=https says that a proxy in front of it handles TLS. With no proxy, as on a local network, set it to `none`. Passwords and cookies then travel unencrypted.
-- DATA is the folder that it saves in, which has to be on a disk that lasts. After the first start, set DATA_THERE=1, so that it won't start empty if that disk is missing. Back it up with `out/backup --from FOLDER --to NEW_FOLDER`, and never with cp.
+- DATA is the folder that it saves in, which has to be on a disk that lasts. After the first start, set DATA_THERE=1, so that it won't start empty if that disk is missing. Back it up with `out/backup --from FOLDER --to NEW_FOLDER`, and never with cp. Do that before an upgrade too, since an earlier release may refuse what a later one has saved.
 - ADMIN_EMAIL and ADMIN_PASSWORD add an owner. Owners can demote or disable each other. Use an address that's yours, since its mail can reset the password. If no owner can sign in, a new address adds another.
 - SMTP is the mail relay's HOST:PORT, and SMTP_LOGIN is user:password@HOST if it needs a login. MAIL_FROM is the sender's address, and SITE_URL is where a mail's links lead.
