@@ -12,10 +12,76 @@ pub type Job = Text
 
 pub type JobDays = Int where 1 <= it <= 999, "Enter a whole number of days, from 1 to 999."
 
-// The whole team may see these.
-pub data Terms { customer: CustomerName, job: Job, week: Week, days: JobDays, expires: Date }
+// A job's days in a week after its first. 0 is a pause.
+pub type LaterDays = Int where 0 <= it <= 999, "Enter a whole number of days, from 0 to 999."
+
+// How many weeks a job can run for, counting its pauses.
+pub const most_weeks = 6
+
+pub type LaterWeeks = List<LaterDays>
+  where it.size < most_weeks and it.last() != 0,
+    "A job can run for up to six weeks, and its last week needs at least one day."
+
+// The whole team may see these. `days` are needed in `week`, which is the job's first.
+pub data Terms {
+  customer: CustomerName,
+  job: Job,
+  week: Week,
+  days: JobDays,
+  expires: Date,
+  later_days: LaterWeeks = [],
+}
 
 pub Terms is Json
+
+// How many weeks the job runs for, counting its pauses.
+pub fn Terms.span(self) -> Int { 1 + @later_days.size }
+
+pub fn Terms.last_week(self) -> Week { weeks.after(@week, @later_days.size) }
+
+pub fn Terms.total(self) -> Int { @days + @later_days.sum(days => Int(days)) }
+
+// The days that it needs this many weeks after its first.
+pub fn Terms.days_at(self, offset: Int) -> Int {
+  if offset == 0 { return @days }
+  if 0 < offset < @span() { @later_days[offset - 1] } else { 0 }
+}
+
+pub fn Terms.days_in(self, week: Week) -> Int {
+  // The claims on bookings, loads and calls all go by this.
+  spec gap = time.days_between(@week, week)
+  claim if gap == 0 { result == @days }
+  claim every i, days in @later_days {
+    if gap == 7 * (i + 1) { result == days }
+  }
+
+  claim if gap < 0 or gap > 7 * @later_days.size { result == 0 }
+
+  @days_at(time.days_between(@week, week) / 7)
+}
+
+// The days that a job needs in one of its weeks.
+pub data Share { key week: Week, days: JobDays }
+
+// The job's weeks in order, without its pauses.
+pub fn Terms.shares(self) -> List<Share> {
+  claim every share in result { share.days == @days_in(share.week) }
+  claim every week: Week {
+    if @days_in(week) > 0 { result.any(share => share.week == week) }
+  }
+
+  claim every i in 0..result.size {
+    every j in 0..i { result[j].week < result[i].week }
+  }
+
+  var found = List<Share>()
+  for offset in 0..@span() {
+    days = @days_at(offset)
+    if days > 0 { found.push(Share { week: weeks.after(@week, offset), days }) }
+  }
+
+  found
+}
 
 // The last day on which the customer can say yes.
 pub fn Terms.deadline(self) -> Date {

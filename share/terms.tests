@@ -5,6 +5,20 @@ pub fn offer(customer: Str, days: Int, week: Int = 15, expires: Int = 12) -> Ter
   Terms { customer, job: "Painting", week: march(week), days, expires: march(expires) }
 }
 
+// A job with these days in each week, from `week` on.
+pub fn spread(customer: Str, days: [Int], week: Int = 15, expires: Int = 31) -> Terms {
+  var later_days = List<LaterDays>()
+  for later in days[1..] { later_days.push(later) }
+  Terms { ..offer(customer, days[0], week, expires), later_days }
+}
+
+test "a job has a share in each of its weeks, and none in a pause" {
+  villa = spread("Villa", [4, 0, 3])
+  expect [8, 15, 22, 29, 36].map(day => villa.days_in(march(day))) == [0, 4, 0, 3, 0]
+  expect villa.shares() == [Share { week: march(15), days: 4 }, Share { week: march(29), days: 3 }]
+  expect villa.total() == 7 and villa.last_week() == march(29) and villa.deadline() == march(21)
+}
+
 test "a quote is good through its expiry date" {
   expect offer("Abbot", 3, expires: 12).standing(:unanswered, march(12)) is :live
   expect offer("Abbot", 3, expires: 12).standing(:unanswered, march(13)) is :expired

@@ -26,6 +26,9 @@ pub fn last_day(week: Week) -> Date {
   week.plus_days(6) else Date { year: 9999, month: 12, day: 31 }
 }
 
+// How the server's refusals name a week.
+pub fn name(week: Week) -> Text { "{time.month_names[week.month - 1]} {week.day}" }
+
 // The weeks that can be planned, starting with this one.
 pub fn upcoming(today: Date) -> List<Week> {
   claim result.size == 52

@@ -68,6 +68,5 @@ spec fn is_theirs_as_seen(db: State, user: User, today: Date, version: Version) 
 spec fn can_be_booked(db: State, id: Str, today: Date) -> Bool {
   db.quotes.row(id) is some(saved)
     and saved.standing(today) is :live
-    and db.capacities.row(saved.terms.week) is some(week)
-    and week.booked + saved.terms.days <= week.crew_days
+    and booking.has_room(db, saved.terms)
 }

@@ -4,7 +4,7 @@ import test_tabs { css }
 import server/scenarios { becomes_true, kill, start, wait }
 import ../share/company { Settings }
 import ../share/details { Details }
-import ../share/terms { offer }
+import ../share/terms { offer, spread }
 import ../share/weeks { march }
 import ./crew
 import ./main { play }
@@ -12,6 +12,7 @@ import ./office
 import ./quotes
 import ./team {
   Team, answering, book_this_week, booked_in, changing, new_team, record, seen_now, set_crew_days,
+  book, booked_by_week, moving, six_week_team,
 }
 
 with scenarios
@@ -141,6 +142,56 @@ test "a quote can be accepted until midnight where the company is" {
   })
 }
 
+// ## Jobs of several weeks
+
+test "a job is booked, moved, changed and freed in all of its weeks or in none" {
+  play(() => {
+    team = six_week_team()
+    (ann, id) = (team.ann, book(team.ann, spread("School", [8, 6])))
+    expect booked_by_week(team, [15, 22, 29]) == [8, 6, 0]
+    ann.send(moving(ann, id, 22))
+    expect booked_by_week(team, [15, 22, 29]) == [0, 8, 6]
+    expect ann.send(changing(ann, id, spread("School", [2, 11], week: 22))) fails e
+      and e.message.contains("11 crew days in the week of March 29, and that week has 10 free")
+    expect booked_by_week(team, [15, 22, 29]) == [0, 8, 6]
+    ann.send(answering(ann, id, each(:canceled, :unanswered)))
+    expect booked_by_week(team, [15, 22, 29]) == [0, 0, 0]
+  })
+}
+
+test "of two yeses at once that only meet in a later week, exactly one is taken" {
+  play(() => {
+    team = six_week_team()
+    Team { ann, bo, .. } = team
+    rivals = [
+      (copy ann, answering(ann, record(ann, spread("School", [8, 6])), :accepted)),
+      (copy bo, answering(bo, record(bo, spread("Hall", [5], week: 22)), :accepted)),
+    ]
+    replies = simulate(only: [], () => tasks.map(rivals, ((user, call)) => user.post_call(call)))
+    expect replies.map(reply => reply.status()).sorted() == [200, 400]
+    if replies[0].status() == 200 {
+      expect booked_by_week(team, [15, 22]) == [8, 6]
+    } else {
+      expect replies[0].contains("6 crew days in the week of March 22, and that week has 5 free")
+      expect booked_by_week(team, [15, 22]) == [0, 5]
+    }
+  })
+}
+
+test "a pause needs no crew days, but each other week has to be planned" {
+  play(() => {
+    team = six_week_team()
+    set_crew_days(team.owner, 22, 0)
+    _ = book(team.ann, spread("Villa", [4, 0, 3]))
+    expect book(team.ann, spread("Tower", [5, 5], week: 36)) fails e
+      and e.message.starts_with("The week of April 12 has no crew days yet.")
+    expect booked_by_week(team, [15, 22, 29, 36]) == [4, 0, 3, 0]
+    set_crew_days(team.owner, 50, 5)
+    _ = book(team.ann, spread("Spire", [5, 0, 5], week: 36))
+    expect booked_by_week(team, [36, 43, 50]) == [5, 0, 5]
+  })
+}
+
 // ## Through the page
 
 test "an estimator logs a yes, and later cancels the job" with test_tabs {
@@ -215,7 +266,7 @@ test "of two people who both see the days as free, the second is told that they'
     bos.set_network(:late_request(2s))
     bos.click("They said yes")
     anns.click("They said yes")
-    refused = "This job needs 7 crew days, and that week has 4 free. Offer them another week."
+    refused = "This job needs 7 crew days in the week of March 15, and that week has 4 free. Offer them another week."
     expect becomes_true(10s, () => bos.is_visible(refused))
     expect bos.is_visible("Find another week") and not bos.is_visible("They said yes")
     expect booked_in(team, 15) == 6

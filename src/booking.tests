@@ -1,4 +1,4 @@
-import ../share/terms { offer }
+import ../share/terms { offer, spread }
 import ../share/weeks { march }
 
 fn two_weeks_of_ten_days() -> State {
@@ -21,7 +21,7 @@ test "a job can take a week's last day, but not one more" {
   save(edit db, "first", accepted(6))
   expect save(edit db, "second", accepted(5)) fails e
     and e.message
-      == "This job needs 5 crew days, and that week has 4 free. Offer them another week."
+      == "This job needs 5 crew days in the week of March 15, and that week has 4 free. Offer them another week."
   save(edit db, "second", accepted(4))
   expect booked(db) == [10, 0]
 }
@@ -40,5 +40,12 @@ test "a job's days follow it when it's resized, moved or canceled" {
 test "nothing is booked in a week that hasn't been planned" {
   var db = two_weeks_of_ten_days()
   expect save(edit db, "job", accepted(1, week: 29)) fails e
-    and e.message.starts_with("That week has no crew days yet.")
+    and e.message.starts_with("The week of March 29 has no crew days yet.")
+}
+
+test "a refusal names the earliest week that's full or unplanned" {
+  db = two_weeks_of_ten_days()
+  expect check_room(db, spread("Inn", [10, 11, 1])) fails e and e.message.contains("March 22")
+  expect check_room(db, spread("Inn", [11, 12])) fails e and e.message.contains("March 15")
+  expect check_room(db, spread("Inn", [1, 11], week: 8)) fails e and e.message.contains("March 8")
 }

@@ -1,7 +1,6 @@
 // Setting the crew days that each week has.
 import calls
 import calls { Edit }
-import time
 import time { Date }
 import server/backend { Staff, Tx }
 import ../share/load { CrewDays }
@@ -60,9 +59,8 @@ fn check_upcoming(week: Week, today: Date) {
 fn save(edit db: State, week: Week, crew_days: CrewDays) {
   booked = db.capacities.get(week)?.booked else 0
   if crew_days < booked {
-    name = "{time.month_names[week.month - 1]} {week.day}"
     fail calls.invalid(
-      "The week of {name} has {booked} booked already. Move or cancel a job first."
+      "The week of {weeks.name(week)} has {booked} booked already. Move or cancel a job first."
     )
   }
 

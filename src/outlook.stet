@@ -87,7 +87,7 @@ pub fn advice_agrees_with_booking(db: State, quote: Quote, others: [Quote], toda
   week = quote.terms.week
   load = add_up(week, db.capacities.get(week), others, today)
   var has_room = true
-  _ = booking.room_for(db, quote.terms) catch _ { has_room = false }
+  booking.check_room(db, quote.terms) catch _ { has_room = false }
   match load.advice(quote.standing(today), quote.terms.days, db.settings) {
     some(:chase) => has_room and today <= quote.terms.expires
     some(:warn) => not has_room

@@ -27,6 +27,7 @@ fn Entry.deal(self) -> Deal { Deal { terms: @terms, price: @details.price } }
 export mutation add(user: User, edit db: State, edit tx: Tx, entry: Entry) -> Text {
   today = db.today(tx.now)
   check_week(entry.terms, today)
+  check_new_weeks(none, entry.terms, today)
   check_expiry(entry.terms, today)
 
   id = tx.new_id()
@@ -60,15 +61,15 @@ export mutation change(
   entry
 }
 
-// Takes up a suggested week, unless that has filled since it was suggested.
+// Shifts the whole job to a suggested first week, unless it no longer fits there.
 export mutation move(user: User, edit db: State, edit tx: Tx, seen: Seen<Version>, week: Week) {
   saved = answers.quote_as_seen(db, user, db.today(tx.now), seen)
   was = entry_of(db, user, seen.value.id, saved)
   terms = Terms { ..saved.terms, week }
+  revise(edit db, edit tx, user, seen.value.id, saved, was, Entry { ..was, terms })
 
   // A booked job's room is checked as it's saved, once its own days have been freed.
-  if saved.status is not :accepted { _ = booking.room_for(db, terms) }
-  revise(edit db, edit tx, user, seen.value.id, saved, was, Entry { ..was, terms })
+  if saved.status is not :accepted { booking.check_room(db, terms) }
 }
 
 export mutation hand_over(_: Staff, edit db: State, edit tx: Tx, id: Text, estimator_id: Text) {
@@ -116,6 +117,7 @@ fn save_terms(edit db: State, id: Str, saved: Quote, terms: Terms, today: Date) 
     if saved.status is :unanswered { check_expiry(terms, today) }
   }
 
+  check_new_weeks(saved.terms, terms, today)
   reminder = if is_fresh_promise(saved, terms, today) { none } else { saved.reminder }
   booking.save(edit db, id, Quote { ..saved, terms, revision: saved.revision + 1, reminder })
 }
@@ -132,6 +134,20 @@ fn is_fresh_promise(saved: Quote, terms: Terms, today: Date) -> Bool {
 fn check_week(terms: Terms, today: Date) {
   if not weeks.is_upcoming(terms.week, today) {
     fail calls.invalid("Choose this week, or one in the year ahead.", field: "terms.week")
+  }
+}
+
+// A job may stay in a week that has ended, but can only enter one that's in the outlook.
+fn check_new_weeks(was: Terms?, now: Terms, today: Date) {
+  for share in now.shares() {
+    is_new = (was?.days_in(share.week) else 0) == 0
+    if is_new and not weeks.is_upcoming(share.week, today) {
+      reason = if share.week < today { "has ended" } else { "is beyond the year ahead" }
+      fail calls.invalid(
+        "The week of {weeks.name(share.week)} {reason}, so the job can't be given days in it.",
+        field: "terms.later_days",
+      )
+    }
   }
 }
 

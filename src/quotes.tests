@@ -3,7 +3,7 @@ import test_tabs { BrowserTab, css }
 import server/scenarios { wait }
 import ../share/company { Settings }
 import ../share/happenings { Happening }
-import ../share/terms { offer }
+import ../share/terms { offer, spread }
 import ../share/weeks { march }
 import ./main { play }
 import ./office
@@ -60,6 +60,44 @@ test "a mistake is explained, and what was typed stays" with test_tabs {
 test "a quote can't be for a week that's over, or more than a year away" {
   play(() => {
     expect record(new_team().ann, offer("Abbot", 3, week: each(-6, 365))) fails e
+      and e.message == "Choose this week, or one in the year ahead."
+  })
+}
+
+test "a job has up to six weeks, with days in its first and its last" {
+  play(() => {
+    ann = new_team().ann
+    patterns: List<(Int, Text, Int)> = [
+      (0, "4", 400),
+      (4, "0", 400),
+      (4, "1000", 400),
+      (4, "-1,2", 400),
+      (1, "1,1,1,1,1,1", 400),
+      (999, "0,0,0,0,999", 200),
+    ]
+    for (days, later, status) in patterns {
+      body = `{"entry":{"details":{},"terms":{"customer":"Inn","job":"Bar","week":"2027-03-15",`
+        + `"expires":"2027-03-31","days":FIRST,"later_days":[LATER]}}}`
+      sent = body.replace("FIRST", "{days}").replace("LATER", later)
+      expect ann.post("/_calls/quotes/add", sent).status() == status
+    }
+  })
+}
+
+test "a job can't be recorded, lengthened or moved past the year ahead" {
+  play(() => {
+    (ann, last) = (new_team().ann, 1 + 51 * 7)  // That's February 21, 2028.
+    too_far =
+      "The week of February 28 is beyond the year ahead, so the job can't be given days in it."
+    expect record(ann, spread("Inn", [2, 2], week: last)) fails e and e.message == too_far
+    id = record(ann, spread("Inn", [2, 2], week: last - 7))
+    expect ann.send(changing(ann, id, spread("Inn", [2, 2, 2], week: last - 7))) fails e
+      and e.message == too_far
+    expect ann.send(Server.quotes.move(seen_now(ann, id), march(last))) fails e
+      and e.message == too_far
+
+    end_of_calendar = Date { year: 9999, month: 12, day: 27 }
+    expect ann.send(Server.quotes.move(seen_now(ann, id), end_of_calendar)) fails e
       and e.message == "Choose this week, or one in the year ahead."
   })
 }

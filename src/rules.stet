@@ -125,18 +125,33 @@ pub State is saved_state.Stored {
   // Capacity's `where` keeps `booked` within the crew days. Together with this, that means that no
   // two accepted quotes ever share a day.
   fn invariants(before: State, after: State, edit checks: saved_state.Checks) {
-    booked_adds_up = after.quotes.totals_match(
-      before.quotes,
-      key: quote => quote.terms.week,
-      amount: quote => if quote.status is :accepted { quote.terms.days } else { 0 },
-      totals: after.capacities,
-      totals_before: before.capacities,
-      total: capacity => capacity.booked,
-    )
+    changed_weeks_add_up =
+      after.capacities.all_changes(before.capacities, (week, _, _) => adds_up(before, after, week))
+
+    // At a start every row is new, so a week that's been added up mustn't be again for each job.
+    other_weeks_add_up = after.quotes.all_changes(before.quotes, (_, was, now) => {
+      (booked_weeks(was) + booked_weeks(now)).all(week => {
+        after.capacities.get(week) != before.capacities.get(week) or adds_up(before, after, week)
+      })
+    })
+
+    booked_adds_up = changed_weeks_add_up and other_weeks_add_up
     kept_totals =
       checks.keeps_rule("a week's booked days are those of its accepted quotes", booked_adds_up)
     proved require kept_totals
   }
+}
+
+// Whether a week's booked days have changed by as much as its shares of the accepted quotes.
+fn adds_up(before: State, after: State, week: Week) -> Bool {
+  gained =
+    (after.capacities.get(week)?.booked else 0) - (before.capacities.get(week)?.booked else 0)
+  after.quotes.total_change(before.quotes, quote => quote.booked_in(week)) == i128(gained)
+}
+
+fn booked_weeks(saved: Quote?) -> List<Week> {
+  quote = saved else return []
+  if quote.status is :accepted { quote.terms.shares().map(share => share.week) } else { [] }
 }
 
 fn State.has_finished(self, id: Str, now: Moment) -> Bool {

@@ -35,6 +35,10 @@ pub data Quote {
 
 pub fn Quote.standing(self, today: Date) -> Standing { @terms.standing(@status, today) }
 
+pub fn Quote.booked_in(self, week: Week) -> Int {
+  if @status is :accepted { @terms.days_in(week) } else { 0 }
+}
+
 pub fn Quote.is_finished(self, today: Date) -> Bool {
   claim result == (@status is :accepted and time.days_between(@terms.week, today) >= 7)
 

@@ -1,7 +1,7 @@
 // These tests break each rule in rules.stet on purpose. The mutations never do, so nothing else
 // would notice if a rule were weakened or removed.
 import ../share/deals { Deal }
-import ../share/terms { offer }
+import ../share/terms { offer, spread }
 import ../share/weeks { march }
 import ./booking
 
@@ -130,6 +130,20 @@ test "a week's booked days are those of its accepted quotes" {
     .contains("booked days")
   one_booked = Capacity { crew_days: 10, booked: 1 }
   expect broken_by("olga", db => db.capacities.put(march(15), one_booked)).contains("booked days")
+}
+
+test "a job is booked in all of its weeks or in none" {
+  longer = Quote { ..anns_quote(:accepted), terms: spread("Abbot", [6, 2]), revision: 3 }
+  booked: Int? = each(none, 0, 1, 2)
+  rule = broken_by("olga", status: :accepted, db => {
+    if booked is some(days) {
+      db.capacities.put(march(22), Capacity { crew_days: 9, booked: days })
+    }
+
+    replace_quote(edit db, longer)
+  })
+
+  expect if booked == 2 { rule == "" } else { rule.contains("booked days") }
 }
 
 test "a quote's details are changed only by those who work on it, and stay with it" {

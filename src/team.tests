@@ -42,6 +42,20 @@ pub fn busy_team() -> Team {
   team
 }
 
+// The six weeks from March 1 to April 5 have ten crew days each, and no other is planned.
+pub fn six_week_team() -> Team {
+  team = new_team()
+  _ = team.owner.send(Server.crew.fill(march(1), march(36), 10, false))
+  team
+}
+
+// Records a quote and its yes, and returns its id.
+pub fn book(estimator: TestClient, terms: Terms) -> Text {
+  id = record(estimator, terms)
+  estimator.send(answering(estimator, id, :accepted))
+  id
+}
+
 // Books Ann's job for Abbot, of 2 days at 900, in the week of March 1. Returns its id.
 pub fn book_this_week(team: Team) -> Text {
   set_crew_days(team.owner, 1, 10)
@@ -75,6 +89,16 @@ pub fn seen_now(user: TestClient, id: Str) -> Seen<Version> {
 
 pub fn booked_in(team: Team, week: Int) -> Int? {
   team.owner.send(Server.outlook.loads()).first_where(it => it.week == march(week))?.booked
+}
+
+// The days that are booked in each of these weeks, which may have ended.
+pub fn booked_by_week(team: Team, mondays: [Int]) -> List<Int> {
+  mondays.map(day => team.owner.send(Server.outlook.plan(march(day))).load.booked)
+}
+
+// The call that would move a quote to this first week.
+pub fn moving(user: TestClient, id: Str, week: Int) -> ExportCall<()> {
+  Server.quotes.move(seen_now(user, id), march(week))
 }
 
 // The call that would give a quote these terms.
