@@ -25,15 +25,15 @@ pub fn all_quotes(db: State, _user: User) -> List<(Text, Quote)> {
   db.quotes.all().reversed().to_list()
 }
 
-// The quotes for one week and their ids, oldest first.
+// The quotes that have days in a week, and their ids, oldest first.
 pub fn quotes_in(db: State, _user: User, week: Week) -> List<(Text, Quote)> {
-  spec wanted = db.quotes.entries().filter(((_, saved)) => saved.terms.week == week)
+  spec wanted = db.quotes.entries().filter(((_, saved)) => saved.terms.days_in(week) > 0)
   claim result == wanted
 
   found = db.quotes.all_with_key(it => it.week, week).to_list()
-  prove every (id, saved) in found { db.quotes.row(id) == saved and saved.terms.week == week }
+  prove every (id, saved) in found { db.quotes.row(id) == saved and saved.terms.days_in(week) > 0 }
   prove every id: Text {
-    if db.quotes.row(id)?.terms.week == week { found.any(row => row.0 == id) }
+    if db.quotes.row(id) is some(saved) and saved.terms.days_in(week) > 0 { found.any(row => row.0 == id) }
   }
 
   prove db.quotes.entries().strictly_sorted((a, b) => a.0 < b.0)

@@ -90,6 +90,7 @@ fn calls_in_week(
 
   biggest_first = contenders(quotes, week_load)
   quotes
+    .filter(quote => quote.terms.week == week_load.week)
     .filter(quote => week_load.advice(quote.standing, quote.terms.days, db.settings) == purpose)
     .map(quote => {
       is_done = quote.reminder is some(reminder) and reminder.covers(purpose, today)

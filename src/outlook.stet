@@ -45,10 +45,10 @@ fn saved_load(db: State, user: User, today: Date, week: Week) -> Load {
 }
 
 fn add_up(week: Week, capacity: Capacity?, quotes: [Quote], today: Date) -> Load {
-  claim result.quoted == quotes.sum(quote => days_still_offered(quote, today))
+  claim result.quoted == quotes.sum(quote => days_still_offered(quote, week, today))
 
   quoted =
-    quotes.sum(quote => if quote.standing(today) is :live { Int(quote.terms.days) } else { 0 })
+    quotes.sum(quote => if quote.standing(today) is :live { quote.terms.days_in(week) } else { 0 })
   Load { week, crew_days: capacity?.crew_days, booked: capacity?.booked else 0, quoted }
 }
 
@@ -66,16 +66,16 @@ pub spec fn is_true_outlook(shown: [Load], db: State, today: Date) -> Bool {
 // This goes through every saved quote, where the code asks an index for the week's.
 pub spec fn is_true_load(load: Load, db: State, today: Date) -> Bool {
   capacity = db.capacities.row(load.week)
-  quotes = db.quotes.entries().filter(((_, quote)) => quote.terms.week == load.week)
+  quotes = db.quotes.entries().filter(((_, quote)) => quote.terms.days_in(load.week) > 0)
   load.crew_days == capacity?.crew_days
     and load.booked == (capacity?.booked else 0)
-    and load.quoted == quotes.sum(((_, quote)) => days_still_offered(quote, today))
+    and load.quoted == quotes.sum(((_, quote)) => days_still_offered(quote, load.week, today))
 }
 
-// A quote that has been answered or has expired adds nothing. Any other adds all of its days.
-spec fn days_still_offered(quote: Quote, today: Date) -> Int {
+// A quote that has been answered or has expired adds nothing. Any other adds its share of the week.
+spec fn days_still_offered(quote: Quote, week: Week, today: Date) -> Int {
   has_expired = quote.terms.expires < today or weeks.last_day(quote.terms.week) < today
-  if quote.status is not :unanswered or has_expired { 0 } else { quote.terms.days }
+  if quote.status is not :unanswered or has_expired { 0 } else { quote.terms.days_in(week) }
 }
 
 // Nobody is chased for a yes that there's then no room for, or warned off a job that could be

@@ -2,12 +2,15 @@ import calls { Edit }
 import test_tabs { css }
 import server/scenarios { wait }
 import ../share/company { Settings }
-import ../share/terms { offer }
+import ../share/details { Details }
+import ../share/terms { offer, spread }
 import ../share/weeks { march }
 import ./account { signed_in }
 import ./main { play }
 import ./office
-import ./team { busy_team, new_team, record, set_crew_days }
+import ./team {
+  answering, book, busy_team, changing, moving, new_team, record, set_crew_days, six_week_team,
+}
 
 with scenarios
 
@@ -159,5 +162,55 @@ test "the calendar's first and last weeks can be opened" with test_tabs {
   play(() => {
     tab = signed_in("owner").open_tab("/weeks/{each("0000-01-03", "9999-12-27")}")
     expect tab.is_visible("As things stand, the week needs 0 days.")
+  })
+}
+
+// ## Jobs of several weeks
+
+test "each week counts its own share of a job, which a colleague can see" with test_tabs {
+  play(() => {
+    team = six_week_team()
+    _ = record(team.ann, spread("School", [8, 6]), Details { price: 9000.00 })
+    tab = team.bo.open_tab("/")
+    expect tab.texts(css(".figures"))[2..5]
+      == ["0 of 10 booked, 8 quoted", "0 of 10 booked, 6 quoted", "0 of 10 booked"]
+    expect tab.texts(css(".calls-due li a")) == ["School"]
+    tab.visit("/weeks/2027-03-22")
+    expect tab.texts(css(".waiting a, .day-count")) == ["School", "6 of 14 days"]
+    expect tab.is_visible("If everyone says yes, the week needs 6 days, with 4 to spare.")
+    tab.click("School says yes")
+    expect tab.is_visible("If nobody says yes, the week needs 0 days, with 10 to spare.")
+    tab.click("School")
+    expect tab.texts(css(".facts .share")) == ["Mar 15 – Mar 21: 8 days", "Mar 22 – Mar 28: 6 days"]
+    expect tab.texts(css(".facts dd"))[1..] == ["14", "Mar 21, 2027", "ann"]
+    expect not tab.screen().contains("$")
+  })
+}
+
+test "a week in which a job pauses doesn't list it" with test_tabs {
+  play(() => {
+    ann = six_week_team().ann
+    _ = book(ann, spread("Villa", [4, 0, 3]))
+    tab = ann.open_tab("/weeks/2027-03-22")
+    expect tab.is_visible("Nothing is booked.") and not tab.is_visible("Villa")
+    tab.click("Next week")
+    expect tab.texts(css(".jobs a, .day-count")) == ["Villa", "3 of 7 days"]
+  })
+}
+
+test "a quote expires from all of its weeks when the first ends, and has to move to be renewed" {
+  play(() => {
+    ann = six_week_team().ann
+    id = record(ann, spread("Shop", [3, 3], week: 1))
+    wait(6 * 24h)
+    expect ann.send(Server.outlook.loads())[..3].map(load => load.quoted) == [3, 3, 0]
+    wait(24h)
+    expect ann.send(Server.outlook.loads()).all(load => load.quoted == 0)
+    expect ann.send(answering(ann, id, :accepted)) fails e and e.message.contains("has expired")
+    expect ann.send(changing(ann, id, spread("Shop", [3, 3], week: 1, expires: 40))) fails e
+      and e.message == "Choose this week, or one in the year ahead."
+    ann.send(moving(ann, id, 8))
+    expect ann.send(Server.outlook.loads())[..3].map(load => (load.week, load.quoted))
+      == [(march(8), 3), (march(15), 3), (march(22), 0)]
   })
 }

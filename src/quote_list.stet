@@ -68,9 +68,13 @@ pub fn in_week(db: State, user: User, today: Date, week: Week) -> List<ListedQuo
 
 // Each of the week's saved quotes is there once, in order of expiry, and no other is.
 pub spec fn is_whole_week(quotes: [ListedQuote], db: State, today: Date, week: Week) -> Bool {
-  (every shown in quotes { shown.terms.week == week and is_as_saved(shown, db, today) })
+  (every shown in quotes {
+    shown.terms.days_in(week) > 0 and is_as_saved(shown, db, today)
+  })
     and (every id: Text {
-      if db.quotes.row(id)?.terms.week == week { quotes.any(shown => shown.id == id) }
+      if db.quotes.row(id) is some(saved) and saved.terms.days_in(week) > 0 {
+        quotes.any(shown => shown.id == id)
+      }
     })
     and (every i in 0..quotes.size {
       every j in 0..i {
@@ -132,7 +136,7 @@ fn sort(edit found: List<ListedQuote>, query: Query) {
     "customer" => text_order.sort_by(edit found, quote => quote.terms.customer)
     "estimator" => text_order.sort_by(edit found, quote => quote.estimator)
     "week" => found.sort_by(quote => quote.terms.week)
-    "days" => found.sort_by(quote => quote.terms.days)
+    "days" => found.sort_by(quote => quote.terms.total())
     "expires" => found.sort_by(quote => quote.terms.deadline())
     "price" => found.sort_by(quote => quote.details?.price?.units else -1)
     "standing" => found.sort_by(quote => Int(quote.standing))

@@ -1,6 +1,6 @@
 import test_tabs { css, role }
 import server/scenarios { wait }
-import ../share/terms { offer }
+import ../share/terms { offer, spread }
 import ./main { play }
 import ./team { Team, new_team, record }
 
@@ -40,5 +40,23 @@ test "an estimator sees only their own prices, and the owner sees them all" with
     (anns, owners) = (team.ann.open_tab("/quotes"), team.owner.open_tab("/quotes"))
     expect anns.is_visible("$900.00") and not anns.is_visible("$250.00")
     expect owners.is_visible("$900.00") and owners.is_visible("$250.00")
+  })
+}
+
+test "a job of several weeks has one row, and sorts by its first week and its total"
+    with test_tabs {
+  play(() => {
+    ann = new_team().ann
+    for terms in [spread("School", [8, 0, 6]), spread("Hall", [9], week: 22)] {
+      _ = record(ann, terms)
+    }
+
+    (tab, customers) = (ann.open_tab("/quotes?sort=week"), css("tbody .row-link"))
+    expect tab.texts(customers) == ["School", "Hall"]
+    expect tab.texts(css("tbody td:nth-child(3)"))
+      == ["Mar 15, 2027 to Mar 29, 2027", "Mar 22, 2027"]
+    expect tab.texts(css("tbody td:nth-child(4)")) == ["14", "9"]
+    tab.visit("/quotes?sort=days")
+    expect tab.texts(customers) == ["Hall", "School"]
   })
 }

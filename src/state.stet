@@ -48,7 +48,11 @@ pub fn Quote.is_finished(self, today: Date) -> Bool {
 pub data QuoteIndexes { week: store.Index<Week> }
 
 pub QuoteIndexes is store.Indexes<Text, Quote> {
-  fn add_keys(edit self, _id: Text, quote: Quote) { @week.add(quote.terms.week) }
+  fn add_keys(edit self, _id: Text, quote: Quote) {
+    claim every week: Week { @week.has(week) == ((old @week).has(week) or quote.terms.days_in(week) > 0) }
+
+    for share in quote.terms.shares() { @week.add(share.week) }
+  }
 }
 
 pub data Event { at: Moment, author_id: Text, what: Happening, note: Note }

@@ -31,8 +31,8 @@ fn summary(quote: ListedQuote) -> Text {
   deadline = locale.date(quote.terms.deadline())
   match quote.standing {
     :live => "No answer yet. They have until the end of {deadline}."
-    :expired => "No answer came by {deadline}, so this no longer counts toward its week."
-    :booked => "They said yes, which booked {words.days(quote.terms.days)}."
+    :expired => "No answer came by {deadline}, so this no longer counts toward its {if quote.terms.span() == 1 { "week" } else { "weeks" }}."
+    :booked => "They said yes, which booked {words.days(quote.terms.total())}."
     :declined => "They said no."
     :canceled => "This was canceled, and holds no crew days."
   }

@@ -74,10 +74,15 @@ view HandOverChoices(id: Str) {
 
 view Facts(quote: ListedQuote, currency: Str) {
   <dl class="card facts">
-    <Fact label="Week">
-      <a href="/weeks/{quote.terms.week}">{words.week_span(quote.terms.week)}</a>
+    <Fact label={if quote.terms.span() == 1 { "Week" } else { "Weeks" }}>
+      for share in quote.terms.shares() {
+        <div class="share">
+          <a href="/weeks/{share.week}">{words.week_span(share.week)}</a>
+          if quote.terms.span() > 1 { ": {words.days(share.days)}" }
+        </div>
+      }
     </Fact>
-    <Fact label="Crew days">"{quote.terms.days}"</Fact>
+    <Fact label="Crew days">"{quote.terms.total()}"</Fact>
     <Fact label="Good through">{locale.date(quote.terms.deadline())}</Fact>
     <Fact label="Estimator">{quote.estimator}</Fact>
     if words.price(quote, currency) is some(price) { <Fact label="Price">{price}</Fact> }

@@ -76,8 +76,13 @@ view QuoteCell(quote: ListedQuote, field: Str, currency: Str) {
       <small class="muted subline">{quote.terms.job}</small>
     }
     "standing" => <StandingBadge standing={quote.standing}/>
-    "week" => "{locale.date(quote.terms.week)}"
-    "days" => "{quote.terms.days}"
+    "week" => {
+      "{locale.date(quote.terms.week)}"
+      if quote.terms.span() > 1 {
+        <small class="muted subline">"to {locale.date(quote.terms.last_week())}"</small>
+      }
+    }
+    "days" => "{quote.terms.total()}"
     "price" => "{words.price(quote, currency) else "–"}"
     "expires" => "{locale.date(quote.terms.deadline())}"
     else => "{quote.estimator}"

@@ -19,7 +19,7 @@ view WeekScreen(week: Week) at "/weeks/{week}" in Shell {
   var left_out = Set<Text>()
   live waiting = @plan.quotes.filter(quote => quote.standing is :live)
   live ticked = @waiting.filter(quote => not @left_out.has(quote.id))
-  live imagined = Load { ..@plan.load, quoted: @ticked.sum(quote => Int(quote.terms.days)) }
+  live imagined = Load { ..@plan.load, quoted: @ticked.sum(quote => quote.terms.days_in(week)) }
 
   <title>"Week of {words.day(week)}"</title>
   <WeekHeader load={@plan.load} current={@current}/>
@@ -51,7 +51,7 @@ view WeekScreen(week: Week) at "/weeks/{week}" in Shell {
                 if checked { @left_out.swap_remove(quote.id) } else { @left_out.add(quote.id) }
               }
             />
-            <QuoteLine quote={quote}>
+            <QuoteLine quote={quote} week={week}>
               <AdviceBadge
                 advice={@plan.load.advice(quote.standing, quote.terms.days, @current.settings)}
               />
@@ -61,7 +61,7 @@ view WeekScreen(week: Week) at "/weeks/{week}" in Shell {
         }
       </ul>
     </div>
-    <SettledQuotes quotes={@plan.quotes}/>
+    <SettledQuotes quotes={@plan.quotes} week={week}/>
   </div>
 }
 
@@ -113,7 +113,7 @@ view WeekHeader(load: Load, current: Office) {
   </header>
 }
 
-view SettledQuotes(quotes: [ListedQuote]) {
+view SettledQuotes(quotes: [ListedQuote], week: Week) {
   live booked = quotes.filter(quote => quote.standing is :booked)
   live lost = quotes.filter(quote => quote.standing is :expired | :declined | :canceled)
 
@@ -124,7 +124,7 @@ view SettledQuotes(quotes: [ListedQuote]) {
         <p class="muted">"Nothing is booked."</p>
       } else {
         <ul class="list">
-          for quote in @booked { <li><QuoteLine quote={quote}/></li> }
+          for quote in @booked { <li><QuoteLine quote={quote} week={week}/></li> }
         </ul>
       }
     </div>
@@ -133,7 +133,7 @@ view SettledQuotes(quotes: [ListedQuote]) {
         <h2>"Not counted"</h2>
         <ul class="list">
           for quote in @lost {
-            <li><QuoteLine quote={quote}><StandingBadge standing={quote.standing}/></QuoteLine></li>
+            <li><QuoteLine quote={quote} week={week}><StandingBadge standing={quote.standing}/></QuoteLine></li>
           }
         </ul>
       </div>
@@ -141,11 +141,14 @@ view SettledQuotes(quotes: [ListedQuote]) {
   </div>
 }
 
-view QuoteLine(quote: ListedQuote, children: view()) {
+view QuoteLine(quote: ListedQuote, week: Week, children: view()) {
   <div>
     <a href="/quotes/{quote.id}">{quote.terms.customer}</a>
     <small>"{quote.terms.job} · {quote.estimator}"</small>
   </div>
   children()
-  <strong class="day-count">{words.days(quote.terms.days)}</strong>
+  <strong class="day-count">
+    if quote.terms.span() > 1 { "{quote.terms.days_in(week)} of " }
+    {words.days(quote.terms.total())}
+  </strong>
 }
