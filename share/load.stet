@@ -3,7 +3,7 @@ import fields
 import time { Date }
 import ./company { Settings }
 import ./reminders { Purpose }
-import ./terms { JobDays, Standing }
+import ./terms { JobDays, Standing, Terms }
 import ./weeks { Week }
 
 pub type CrewDays = Int where 0 <= it <= 999, "Enter a whole number of days, from 0 to 999."
@@ -63,19 +63,44 @@ pub proof fn alarms_agree(load: Load, settings: Settings) {
   claim (load.pressure(settings) is :overpromised | :dangerous) == (load.excess() > 0)
 }
 
-// Why to call a customer who has a quote for this week, or none if there's no need.
-pub fn Load.advice(self, standing: Standing, days: JobDays, settings: Settings) -> Purpose? {
+// A week that's not among `loads` counts as unplanned.
+pub fn of_week(loads: [Load], week: Week) -> Load {
+  loads.first_where(load => load.week == week)
+    else Load { week, crew_days: none, booked: 0, quoted: 0 }
+}
+
+// A job's share of one of its weeks, and how full that week is.
+pub data Need { days: JobDays, load: Load }
+
+pub fn Need.fits(self) -> Bool { @load.has_room(@days) }
+
+// An unplanned week doesn't fit, but isn't short either.
+pub fn Need.is_short(self) -> Bool { @load.crew_days is not none and not @fits() }
+
+pub fn needs(loads: [Load], job: Terms) -> List<Need> {
+  job.shares().map(share => Need { days: share.days, load: of_week(loads, share.week) })
+}
+
+// Why to call a customer whose job has these needs, or none if there's no reason.
+pub fn advice(wanted: [Need], standing: Standing, settings: Settings) -> Purpose? {
   claim (result is some(:chase))
     == (standing is :live
-      and @crew_days is some(crew)
-      and @booked + days <= crew
-      and @booked * 100 < crew * settings.thin_below)
-  claim (result is some(:warn))
-    == (standing is :live and @crew_days is some(crew) and @booked + days > crew)
+      and (every need in wanted {
+        need.load.crew_days is some(crew) and need.load.booked + need.days <= crew
+      })
+      and (any need in wanted {
+        need.load.crew_days is some(crew) and need.load.booked * 100 < crew * settings.thin_below
+      }))
 
-  if standing is not :live or @crew_days is none { return none }
-  if days > @free() { return :warn }
-  if @is_thin(settings) { :chase } else { none }
+  claim (result is some(:warn))
+    == (standing is :live and any need in wanted {
+      need.load.crew_days is some(crew) and need.load.booked + need.days > crew
+    })
+
+  if standing is not :live { return none }
+  if wanted.any(need => need.is_short()) { return :warn }
+  if not wanted.all(need => need.fits()) { return none }
+  if wanted.any(need => need.load.is_thin(settings)) { :chase } else { none }
 }
 
 // A chase names this many of the customers that it would squeeze out, and counts the rest.

@@ -31,10 +31,10 @@ test "the owner's lowest and highest lines of danger" {
 test "a week off isn't the same as one that hasn't been planned" {
   (off, unplanned) = (load_of(0, 0, 3), load_of(none, 0, 3))
   expect off.pressure(usual) is :dangerous
-    and off.advice(:live, 3, usual) is some(:warn)
+    and advice([Need { days: 3, load: off }], :live, usual) is some(:warn)
     and off.excess() == 3
   expect unplanned.pressure(usual) is :unplanned
-    and unplanned.advice(:live, 3, usual) is none
+    and advice([Need { days: 3, load: unplanned }], :live, usual) is none
     and unplanned.excess() == 0
 }
 

@@ -6,8 +6,9 @@ import time { Date }
 import server/backend { Now, Tx, User }
 import ../share/details { Note }
 import ../share/load
-import ../share/load { Load, most_names }
+import ../share/load { Load, Need, most_names }
 import ../share/reminders { Purpose, Reminder }
+import ../share/terms { Terms }
 import ../share/weeks
 import ../share/weeks { Week }
 import ./answers
@@ -15,7 +16,7 @@ import ./history
 import ./outlook
 import ./quote_list
 import ./quote_list { ListedQuote, Version }
-import ./state { Quote, State }
+import ./state { Capacity, Quote, State }
 
 // A call's size mustn't grow with its week's quotes, or the list's would grow with their square.
 pub type FewNames = List<Text> where it.size <= most_names
@@ -25,7 +26,8 @@ pub data Rivals { count: Int = 0, names: FewNames = [] }
 
 pub data FollowUp {
   quote: ListedQuote,
-  load: Load,
+  // For a chase, each of the job's weeks. For a warning, those that lack room.
+  needs: List<Need>,
   is_done: Bool,
   // For a chase, whom a yes would leave no room for.
   squeezes_out: Rivals = Rivals {},
@@ -33,7 +35,7 @@ pub data FollowUp {
   other_week: Load? = none,
 }
 
-// Each list is in order of week and then of expiry, with the calls that are done at the end.
+// Each list is in order of first week and then of expiry, with the calls that are done at the end.
 pub data FollowUps { to_chase: List<FollowUp> = [], to_warn: List<FollowUp> = [] }
 
 export query list(user: User, db: State, now: Now) -> FollowUps {
@@ -67,6 +69,7 @@ export query list(user: User, db: State, now: Now) -> FollowUps {
   found
 }
 
+// A quote is listed under its first week.
 fn calls_in_week(
   purpose: Purpose,
   db: State,
@@ -75,10 +78,10 @@ fn calls_in_week(
   week_load: Load,
   quotes: [ListedQuote],
 ) -> List<FollowUp> {
-  proved require outlook.is_true_load(week_load, db, today)
+  proved require outlook.is_true_outlook(loads, db, today)
   proved require quote_list.is_whole_week(quotes, db, today, week_load.week)
   claim every call in result {
-    call.load.week == week_load.week and is_right_call(call, purpose, db, today)
+    call.quote.terms.week == week_load.week and is_right_call(call, purpose, db, today)
   }
 
   claim misses_nobody(result, purpose, db, today, week_load.week)
@@ -91,10 +94,13 @@ fn calls_in_week(
   biggest_first = contenders(quotes, week_load)
   quotes
     .filter(quote => quote.terms.week == week_load.week)
-    .filter(quote => week_load.advice(quote.standing, quote.terms.days, db.settings) == purpose)
+    .filter(
+      quote => load.advice(load.needs(loads, quote.terms), quote.standing, db.settings) == purpose
+    )
     .map(quote => {
       is_done = quote.reminder is some(reminder) and reminder.covers(purpose, today)
-      var call = FollowUp { quote, load: week_load, is_done }
+      needs = load.needs(loads, quote.terms).filter(need => purpose is :chase or need.is_short())
+      var call = FollowUp { quote, needs, is_done }
       match purpose {
         :chase => call.squeezes_out = rivals(quote, biggest_first, week_load)
         :warn => call.other_week = load.other_week(loads, week_load.week, quote.terms.days, today)

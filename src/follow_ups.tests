@@ -3,13 +3,16 @@ import test_tabs { BrowserTab, css }
 import server/scenarios { TestClient, becomes_true, wait }
 import ../share/company { Settings }
 import ../share/details { Details, Phone }
-import ../share/terms { Terms, offer }
+import ../share/terms { offer, spread }
 import ../share/weeks { march }
 import ./main { play }
 import ./office
 import ./people { id_of }
 import ./quotes
-import ./team { Team, answering, busy_team, new_team, record, seen_now, set_crew_days, changing }
+import ./team {
+  Team, answering, busy_team, new_team, record, seen_now, set_crew_days, changing, book,
+  six_week_team,
+}
 
 with scenarios
 
@@ -98,6 +101,49 @@ test "if a new time zone turns the date back, the furthest week's calls wait for
     expect owner.send(Server.follow_ups.list()).to_warn.is_empty()
     wait(1h)
     expect owner.send(Server.follow_ups.list()).to_warn.size == 1
+  })
+}
+
+// ## Jobs of several weeks
+
+test "a job is chased once if any of its weeks is thin, and all of them fit" with test_tabs {
+  play(() => {
+    Team { owner, ann, .. } = six_week_team()
+    _ = book(ann, spread("Abbot", [7, 7], week: 8))
+    set_crew_days(owner, 22, 0)
+    _ = record(ann, spread("Villa", [3, 0, 4]))
+    _ = record(ann, spread("Lodge", [1, 1], week: 8))
+    tab = ann.open_tab("/calls")
+    expect chased(tab) == ["Villa"] and warned(tab) == []
+    expect tab.texts(css(".pattern, .need")) == [
+      "7 days: 3 (Mar 15) + 0 (Mar 22) + 4 (Mar 29)",
+      "Needs 3 days, and the week of Mar 15 has 3 free.",
+      "Needs 4 days, and the week of Mar 29 has 10 free.",
+    ]
+  })
+}
+
+test "a warning names each planned week that lacks room, and no other" with test_tabs {
+  play(() => {
+    ann = six_week_team().ann
+    tower = record(ann, spread("Tower", [5, 5], week: 36))
+    expect ann.send(Server.follow_ups.list()) == FollowUps {}
+    _ = ann.send(changing(ann, tower, spread("Tower", [11, 5], week: 36)))
+    _ = record(ann, spread("Inn", [2, 12, 10, 13]))
+    tab = ann.open_tab("/calls")
+    expect warned(tab) == ["Inn", "Tower"] and chased(tab) == []
+    expect tab.texts(css(".need")) == [
+      "Needs 12 days, and the week of Mar 22 has 10 free.",
+      "Needs 13 days, and the week of Apr 5 has 10 free.",
+      "Needs 11 days, and the week of Apr 5 has 10 free.",
+    ]
+    tab.visit("/")
+    expect tab.texts(css(".calls-due small"))[0]
+      == "Mar 22 · needs 12, 10 free; Apr 5 · needs 13, 10 free · ann"
+
+    // Its share of this week would fit.
+    tab.visit("/weeks/2027-03-15")
+    expect tab.texts(css(".waiting a, .waiting .badge")) == ["Inn", "Doesn't fit"]
   })
 }
 

@@ -19,19 +19,59 @@ spec fn is_live(quote: Quote, today: Date) -> Bool {
     and today <= weeks.last_day(quote.terms.week)
 }
 
+// Calls only go by the weeks of the outlook.
+spec fn planned(week: Week, db: State, today: Date) -> Capacity? {
+  if weeks.is_in_year_ahead(week, today) { db.capacities.row(week) } else { none }
+}
+
+spec fn lacks_room(job: Terms, week: Week, db: State, today: Date) -> Bool {
+  job.days_in(week) > 0
+    and planned(week, db, today) is some(row)
+    and row.booked + job.days_in(week) > row.crew_days
+}
+
+spec fn is_worth_chasing(job: Terms, db: State, today: Date) -> Bool {
+  (every week: Week {
+    if job.days_in(week) > 0 {
+      planned(week, db, today) is some(row) and row.booked + job.days_in(week) <= row.crew_days
+    }
+  })
+    and (any week: Week {
+      job.days_in(week) > 0
+        and planned(week, db, today) is some(row)
+        and row.booked * 100 < row.crew_days * db.settings.thin_below
+    })
+}
+
 spec fn needs_call(quote: Quote, purpose: Purpose, db: State, today: Date) -> Bool {
-  week = db.capacities.row(quote.terms.week) else return false
-  fits = week.booked + quote.terms.days <= week.crew_days
-  is_thin = week.booked * 100 < week.crew_days * db.settings.thin_below
-  is_live(quote, today) and if purpose is :chase { fits and is_thin } else { not fits }
+  is_live(quote, today) and match purpose {
+    :chase => is_worth_chasing(quote.terms, db, today)
+    :warn => any week: Week { lacks_room(quote.terms, week, db, today) }
+  }
+}
+
+// A chase names each of the job's weeks, and a warning those that lack room, with their figures.
+spec fn names_right_weeks(
+  named: [Need],
+  job: Terms,
+  purpose: Purpose,
+  db: State,
+  today: Date,
+) -> Bool {
+  (every need in named {
+    need.days == job.days_in(need.load.week) and outlook.is_true_load(need.load, db, today)
+  })
+    and every week: Week {
+      named.any(need => need.load.week == week)
+        == if purpose is :chase { job.days_in(week) > 0 } else { lacks_room(job, week, db, today) }
+    }
 }
 
 spec fn is_right_call(call: FollowUp, purpose: Purpose, db: State, today: Date) -> Bool {
   db.quotes.row(call.quote.id) is some(saved)
     and needs_call(saved, purpose, db, today)
     and quote_list.is_as_saved(call.quote, db, today)
-    and call.load.week == saved.terms.week
-    and outlook.is_true_load(call.load, db, today)
+    and names_right_weeks(call.needs, saved.terms, purpose, db, today)
     and call.is_done == has_been_told(saved, purpose, today)
 }
 
@@ -67,7 +107,9 @@ spec fn covers_weeks(
   loads: [Load],
 ) -> Bool {
   (every call in listed { is_right_call(call, purpose, db, today) })
-    and (every call in listed { loads.last() is some(last) and call.load.week <= last.week })
+    and (every call in listed {
+      loads.last() is some(last) and call.quote.terms.week <= last.week
+    })
     and (every week_load in loads { misses_nobody(listed, purpose, db, today, week_load.week) })
     and is_soonest_first(listed)
 }

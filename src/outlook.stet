@@ -1,7 +1,7 @@
 // Each week's booked work, and its load if every live quote were accepted.
 import time { Date }
 import server/backend { Now, User }
-import ../share/load { Load }
+import ../share/load { Load, advice, needs }
 import ../share/weeks
 import ../share/weeks { Week }
 import ./access
@@ -80,15 +80,14 @@ spec fn days_still_offered(quote: Quote, week: Week, today: Date) -> Int {
 
 // Nobody is chased for a yes that there's then no room for, or warned off a job that could be
 // booked. Nothing calls this, which is only here to be proved.
-pub fn advice_agrees_with_booking(db: State, quote: Quote, others: [Quote], today: Date) -> Bool
+pub fn advice_agrees_with_booking(db: State, user: User, quote: Quote, today: Date) -> Bool
     fails nothing {
   claim result
 
-  week = quote.terms.week
-  load = add_up(week, db.capacities.get(week), others, today)
+  wanted = needs(upcoming_loads(db, user, today), quote.terms)
   var has_room = true
   booking.check_room(db, quote.terms) catch _ { has_room = false }
-  match load.advice(quote.standing(today), quote.terms.days, db.settings) {
+  match advice(wanted, quote.standing(today), db.settings) {
     some(:chase) => has_room and today <= quote.terms.expires
     some(:warn) => not has_room
     none => true

@@ -53,11 +53,14 @@ view CallCard(call: FollowUp, current: Office, purpose: Purpose, children: view(
       </div>
     </div>
     <div>
-      <p class="need">
-        "Needs {words.days(@terms.days)}, and "
-        <a href="/weeks/{@terms.week}">"the week of {words.day(@terms.week)}"</a>
-        " has {call.load.free()} free."
-      </p>
+      if @terms.span() > 1 { <p class="muted pattern">{words.work(@terms)}</p> }
+      for need in call.needs key need.load.week {
+        <p class="need">
+          "Needs {words.days(need.days)}, and "
+          <a href="/weeks/{need.load.week}">"the week of {words.day(need.load.week)}"</a>
+          " has {need.load.free()} free."
+        </p>
+      }
       children()
     </div>
     if call.quote.reminder is some(reminder) {

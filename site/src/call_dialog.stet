@@ -25,7 +25,7 @@ pub view CallDialog(call: CallMade, on.close) {
     >
       <hgroup>
         <h2>"{call.purpose.done} {@quote.terms.customer}"</h2>
-        <p>"{words.days(@quote.terms.days)} in the week of {words.day(@quote.terms.week)}"</p>
+        <p>{words.work(@quote.terms)}</p>
       </hgroup>
       <label>"What did they say?" <textarea name="note" autofocus></textarea></label>
       <footer>

@@ -1,4 +1,5 @@
 // The first few calls that are still to be made, for the outlook's side.
+import ../../share/load { Need }
 import ../../src/follow_ups { FollowUp, FollowUps }
 import ./words
 
@@ -35,12 +36,11 @@ view CallList(title: Str, tone: Literal, calls: [FollowUp], empty: Str) {
     } else {
       <ul class="list">
         for call in @due[..min(most_shown, @due.size)] key call.quote.id {
-          terms = call.quote.terms
           <li>
             <div>
-              <a href="/quotes/{call.quote.id}">{terms.customer}</a>
+              <a href="/quotes/{call.quote.id}">{call.quote.terms.customer}</a>
               <small>
-                "{words.day(terms.week)} · needs {terms.days}, {call.load.free()} free · {call.quote.estimator}"
+                "{call.needs.map(in_brief).join("; ")} · {call.quote.estimator}"
               </small>
             </div>
           </li>
@@ -48,4 +48,8 @@ view CallList(title: Str, tone: Literal, calls: [FollowUp], empty: Str) {
       </ul>
     }
   </div>
+}
+
+fn in_brief(need: Need) -> Text {
+  "{words.day(need.load.week)} · needs {need.days}, {need.load.free()} free"
 }

@@ -34,7 +34,7 @@ view CallsScreen(edit whose: Whose? = none) at "/calls" in Shell {
   </tabs.Tabs>
   <tabs.Panel id="whose" class="columns">
     <div class="stack to-warn">
-      <hgroup><h2>"Warn"</h2><p>"Their job no longer fits the week that they want."</p></hgroup>
+      <hgroup><h2>"Warn"</h2><p>"Their job no longer fits a week that they want."</p></hgroup>
       for call in @to_warn key call.quote.id {
         <WarningCard
           call={call}
@@ -45,7 +45,7 @@ view CallsScreen(edit whose: Whose? = none) at "/calls" in Shell {
       if @to_warn.is_empty() { <p class="card empty">"There's nobody to warn."</p> }
     </div>
     <div class="stack to-chase">
-      <hgroup><h2>"Chase"</h2><p>"Their week is thin, and their whole job fits."</p></hgroup>
+      <hgroup><h2>"Chase"</h2><p>"One of their weeks is thin, and their whole job fits."</p></hgroup>
       for call in @to_chase key call.quote.id {
         <ChaseCard
           call={call}

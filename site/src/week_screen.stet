@@ -1,7 +1,7 @@
 // One week, with a tick for each live quote to try out who might say yes.
 import icons { Icon }
 import locale
-import ../../share/load { Load }
+import ../../share/load { Load, advice, needs }
 import ../../share/weeks
 import ../../share/weeks { Week }
 import ../../src/office { Office }
@@ -16,6 +16,7 @@ import ./words
 view WeekScreen(week: Week) at "/weeks/{week}" in Shell {
   live current = await Server.office.current()
   live plan = await Server.outlook.plan(week)
+  live loads = await Server.outlook.loads()
   var left_out = Set<Text>()
   live waiting = @plan.quotes.filter(quote => quote.standing is :live)
   live ticked = @waiting.filter(quote => not @left_out.has(quote.id))
@@ -53,7 +54,7 @@ view WeekScreen(week: Week) at "/weeks/{week}" in Shell {
             />
             <QuoteLine quote={quote} week={week}>
               <AdviceBadge
-                advice={@plan.load.advice(quote.standing, quote.terms.days, @current.settings)}
+                advice={advice(needs(@loads, quote.terms), quote.standing, @current.settings)}
               />
               <small class="muted wide-only">{words.expiry(quote.terms, @current.today)}</small>
             </QuoteLine>

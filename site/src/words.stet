@@ -15,6 +15,17 @@ pub fn day(date: Date) -> Text { locale.date(date, :month_and_day) }
 
 pub fn week_span(week: Week) -> Text { "{day(week)} – {day(weeks.last_day(week))}" }
 
+// As in "4 (Mar 15) + 0 (Mar 22) + 3 (Mar 29)".
+pub fn pattern(terms: Terms) -> Text {
+  List.filled_by(terms.span(), i => "{terms.days_at(i)} ({day(weeks.after(terms.week, i))})").join(" + ")
+}
+
+// A job's days, and when they are.
+pub fn work(terms: Terms) -> Text {
+  if terms.span() == 1 { return "{days(terms.days)} in the week of {day(terms.week)}" }
+  "{days(terms.total())}: {pattern(terms)}"
+}
+
 // This is none if there's no price, or it isn't the reader's to see.
 pub fn price(quote: ListedQuote, currency: Str) -> Text? {
   locale.money(try quote.details?.price, currency)
