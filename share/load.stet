@@ -115,46 +115,93 @@ pub fn Load.squeezes_out(self, days: Int, other_days: Int) -> Bool {
   @free() - days < other_days <= @free()
 }
 
-// The nearest week to offer in place of `wanted`. One that stays safe even if everyone says yes
-// comes first, and of two that are equally near, the later.
-pub fn other_week(loads: [Load], wanted: Week, days: JobDays, today: Date) -> Load? {
-  claim is_best_offer(result, loads, wanted, days, today)
+// The nearest first week to offer a live quote instead. One where all of its weeks stay safe even
+// if everyone says yes comes first, and of two that are equally near, the later. `loads` are for
+// weeks in a row, and count the quote where it is now.
+pub fn other_week(loads: [Load], job: Terms, today: Date) -> Load? {
+  claim is_best_offer(result, loads, job, today)
 
-  roomy = loads.filter(load => load.week > today and load.week != wanted and load.has_room(days))
-  copy roomy.min_by(load => {
-    distance = time.days_between(wanted, load.week)
-    (load.quoted + days > load.free(), distance.abs(), -distance)
+  starts = List
+    .filled_by(loads.size, at => at)
+    .filter(
+      at => loads[at].week > today and loads[at].week != job.week and fits_from(loads, at, job)
+    )
+  best = try starts.min_by(at => {
+    distance = time.days_between(job.week, loads[at].week)
+    (not is_safe_from(loads, at, job), distance.abs(), -distance)
   })
+
+  loads[best]
+}
+
+fn fits_from(loads: [Load], start: Int, job: Terms) -> Bool {
+  claim result == would_fit(loads, start, job)
+
+  for offset in 0..job.span() {
+    load = loads.get(start + offset) else return false
+    days = job.days_at(offset)
+    if days > 0 and not load.has_room(days) { return false }
+  }
+
+  true
+}
+
+fn is_safe_from(loads: [Load], start: Int, job: Terms) -> Bool {
+  claim result == stays_safe(loads, start, job)
+
+  for offset in 0..job.span() {
+    load = loads.get(start + offset) else return false
+    (days, others) = (job.days_at(offset), load.quoted - job.days_in(load.week))
+    if days > 0 and (load.crew_days is none or others + days > load.free()) { return false }
+  }
+
+  true
 }
 
 // If any week could be offered then one is, and no other is better.
-pub spec fn is_best_offer(
-  offer: Load?,
-  loads: [Load],
-  wanted: Week,
-  days: Int,
-  today: Date,
-) -> Bool {
-  offered = offer else return every load in loads { not can_offer(load, wanted, days, today) }
-  loads.has(offered) and can_offer(offered, wanted, days, today) and every load in loads {
-    if can_offer(load, wanted, days, today) { not is_better_offer(load, offered, wanted, days) }
+pub spec fn is_best_offer(offer: Load?, loads: [Load], job: Terms, today: Date) -> Bool {
+  offered = offer else return every at in 0..loads.size { not can_offer(loads, at, job, today) }
+  any chosen in 0..loads.size {
+    loads[chosen] == offered
+      and can_offer(loads, chosen, job, today)
+      and every at in 0..loads.size {
+        if can_offer(loads, at, job, today) { not is_better_offer(loads, at, chosen, job) }
+      }
   }
 }
 
-spec fn can_offer(load: Load, wanted: Week, days: Int, today: Date) -> Bool {
-  load.week != wanted
-    and today < load.week
-    and load.crew_days is some(crew)
-    and load.booked + days <= crew
+spec fn can_offer(loads: [Load], start: Int, job: Terms, today: Date) -> Bool {
+  loads.get(start) is some(first)
+    and first.week != job.week
+    and today < first.week
+    and would_fit(loads, start, job)
 }
 
-spec fn stays_safe(load: Load, days: Int) -> Bool {
-  load.crew_days is some(crew) and load.booked + load.quoted + days <= crew
+spec fn would_fit(loads: [Load], start: Int, job: Terms) -> Bool {
+  every offset in 0..job.span() {
+    loads.get(start + offset) is some(load)
+      and if job.days_at(offset) > 0 {
+        load.crew_days is some(crew) and load.booked + job.days_at(offset) <= crew
+      }
+  }
 }
 
-spec fn is_better_offer(load: Load, other: Load, wanted: Week, days: Int) -> Bool {
-  if stays_safe(load, days) != stays_safe(other, days) { return stays_safe(load, days) }
-  gap = time.days_between(wanted, load.week)
-  other_gap = time.days_between(wanted, other.week)
+spec fn stays_safe(loads: [Load], start: Int, job: Terms) -> Bool {
+  every offset in 0..job.span() {
+    loads.get(start + offset) is some(load)
+      and if job.days_at(offset) > 0 {
+        load.crew_days is some(crew)
+          and load.booked + load.quoted - job.days_in(load.week) + job.days_at(offset) <= crew
+      }
+  }
+}
+
+spec fn is_better_offer(loads: [Load], start: Int, other: Int, job: Terms) -> Bool {
+  require 0 <= start < loads.size and 0 <= other < loads.size
+
+  is_safe = stays_safe(loads, start, job)
+  if is_safe != stays_safe(loads, other, job) { return is_safe }
+  gap = time.days_between(job.week, loads[start].week)
+  other_gap = time.days_between(job.week, loads[other].week)
   if gap.abs() == other_gap.abs() { gap > other_gap } else { gap.abs() < other_gap.abs() }
 }

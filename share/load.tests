@@ -1,3 +1,4 @@
+import ./terms { spread }
 import ./weeks { march }
 
 const usual = Settings {}
@@ -44,14 +45,16 @@ test "a job squeezes out only those that fit now and wouldn't then" {
 }
 
 // Each pair is a week's booked and quoted days out of 10, from March 1 on.
-fn offered_for_five_days(figures: [(Int, Int)]) -> Week? {
+fn offered_for(days: [Int], figures: [(Int, Int)]) -> Week? {
   loads = List.filled_by(figures.size, i => Load {
     ..load_of(10, figures[i].0, figures[i].1),
     week: march(1 + 7 * i),
   })
 
-  other_week(loads, march(15), 5, march(1))?.week
+  other_week(loads, spread("Abbot", days), march(1))?.week
 }
+
+fn offered_for_five_days(figures: [(Int, Int)]) -> Week? { offered_for([5], figures) }
 
 test "the week offered instead is the nearest that's safe, or else the nearest with room" {
   full = (6, 0)
@@ -70,6 +73,16 @@ test "a week that has begun isn't offered" {
 test "the week that's wanted isn't offered, and nor is one that hasn't been planned" {
   wanted = load_of(10, 0)
   unplanned = Load { ..load_of(none, 0), week: march(22) }
-  expect other_week([wanted, unplanned], march(15), 5, march(1)) is none
-  expect other_week([], march(15), 5, march(1)) is none
+  expect other_week([wanted, unplanned], spread("Abbot", [5]), march(1)) is none
+  expect other_week([], spread("Abbot", [5]), march(1)) is none
+}
+
+test "an offer goes by each of the job's weeks, but not by a pause" {
+  full = (10, 9)
+  empty = (0, 0)
+  expect offered_for([5, 0, 5], [full, empty, full, empty]) == march(8)
+  expect offered_for([5, 0, 5], [full, empty, full, (0, 6), (0, 5), full, empty]) == march(29)
+
+  // It would run past the last week.
+  expect offered_for([5, 5], [full, full, full, full, empty]) is none
 }

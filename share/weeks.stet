@@ -36,6 +36,7 @@ pub fn upcoming(today: Date) -> List<Week> {
     every j in 0..i { result[j] < result[i] }
   }
 
+  claim every i in 1..result.size { time.days_between(result[i - 1], result[i]) == 7 }
   claim every week: Week { result.has(week) == is_in_year_ahead(week, today) }
 
   found = List.filled_by(horizon, count => after(containing(today), count))

@@ -103,7 +103,7 @@ fn calls_in_week(
       var call = FollowUp { quote, needs, is_done }
       match purpose {
         :chase => call.squeezes_out = rivals(quote, biggest_first, week_load)
-        :warn => call.other_week = load.other_week(loads, week_load.week, quote.terms.days, today)
+        :warn => call.other_week = load.other_week(loads, quote.terms, today)
       }
 
       call

@@ -147,6 +147,33 @@ test "a warning names each planned week that lacks room, and no other" with test
   })
 }
 
+test "a warning and the quote's page offer a first week where the whole pattern is safe"
+    with test_tabs {
+  play(() => {
+    Team { ann, bo, .. } = six_week_team()
+    school = record(ann, spread("School", [8, 6]))
+    _ = book(bo, spread("Hall", [5], week: 22))
+    (tab, own_page) = (ann.open_tab("/calls"), ann.open_tab("/quotes/{school}"))
+    expect warned(tab) == ["School"] and chased(tab) == []
+    expect tab.texts(css(".need")) == ["Needs 6 days, and the week of Mar 22 has 5 free."]
+    expect own_page.texts(css(".fit .alert")) == [
+      "Mar 15: It fits, even if everyone says yes.",
+      "Mar 22: It doesn't fit. It needs 6 days, and 5 days are free.",
+    ]
+    expect not own_page.is_visible("They said yes")
+    earlier = "Offer to start in the week of Mar 8, where the whole job fits."
+    expect tab.is_visible(earlier) and own_page.is_visible(earlier)
+
+    _ = record(bo, spread("Porch", [3], week: 8))
+    later = earlier.replace("Mar 8", "Mar 29")
+    expect becomes_true(10s, () => tab.is_visible(later) and own_page.is_visible(later))
+    tab.click("Move to Mar 29")
+    tab.click("Move quote")
+    moved = ann.send(Server.quote_list.one(school))
+    expect moved.terms == spread("School", [8, 6], week: 29) and moved.standing is :live
+  })
+}
+
 // ## Making the calls
 
 test "a chase that's logged goes to the end of the list, and is due again in three days"

@@ -151,7 +151,7 @@ spec fn may_precede(call: FollowUp, later: FollowUp) -> Bool {
 
 spec fn offers_best_weeks(warnings: [FollowUp], loads: [Load], today: Date) -> Bool {
   every call in warnings {
-    load.is_best_offer(call.other_week, loads, call.quote.terms.week, call.quote.terms.days, today)
+    load.is_best_offer(call.other_week, loads, call.quote.terms, today)
   }
 }
 

@@ -61,6 +61,7 @@ pub spec fn is_true_outlook(shown: [Load], db: State, today: Date) -> Bool {
     and (every i in 0..shown.size {
       every j in 0..i { shown[j].week < shown[i].week }
     })
+    and (every i in 1..shown.size { time.days_between(shown[i - 1].week, shown[i].week) == 7 })
 }
 
 // This goes through every saved quote, where the code asks an index for the week's.

@@ -2,6 +2,7 @@
 import calls
 import icons { Icon }
 import locale
+import time { Date }
 import widgets/dialog
 import ../../share/load { Load }
 import ../../share/terms { Status }
@@ -10,19 +11,24 @@ import ../../src/quote_list { ListedQuote }
 import ./fit_preview { FitPreview }
 import ./words
 
-pub view AnswerPanel(quote: ListedQuote, load: Load?) {
+pub view AnswerPanel(quote: ListedQuote, loads: [Load], today: Date) {
+  live needs = load.needs(loads, quote.terms)
+
   <div class="card stack answer">
     <h2>"Their answer"</h2>
     <p class="standing">{summary(quote)}</p>
-    if quote.standing is :live and load is some(week) {
-      <FitPreview others={fit_preview.without(week, quote)} days={quote.terms.days}/>
+    if quote.standing is :live {
+      <FitPreview shares={quote.terms.shares()} others={loads.map(week => fit_preview.without(week, quote))} today={today}/>
+      if @needs.any(need => need.is_short()) {
+        <strong class="advice">{words.offer(quote.terms, load.other_week(loads, quote.terms, today))}</strong>
+      }
     }
     if quote.details is none {
       <p class="muted">"Only {quote.estimator} or an owner can change this quote."</p>
     } else if quote.is_locked {
       <p class="muted">{words.takes_an_owner}</p>
     } else {
-      <AnswerButtons quote={quote} fits={quote.terms.days <= (load?.free() else 0)}/>
+      <AnswerButtons quote={quote} fits={@needs.all(need => need.fits())}/>
     }
   </div>
 }

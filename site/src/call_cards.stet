@@ -11,13 +11,7 @@ import ./words
 
 pub view WarningCard(call: FollowUp, current: Office, on.log) {
   <CallCard call={call} current={current} purpose={:warn} on.log={on.log()}>
-    if call.other_week is some(other) {
-      <p class="advice">
-        "Offer the week of {words.day(other.week)}, which has {other.free()} free."
-      </p>
-    } else {
-      <p class="advice">"No other planned week has room either."</p>
-    }
+    <p class="advice">{words.offer(call.quote.terms, call.other_week)}</p>
   </CallCard>
 }
 

@@ -2,6 +2,7 @@
 import editing { Draft }
 import ../../share/details { Details }
 import ../../share/load { Load }
+import ../../share/terms { Share }
 import ../../share/weeks { Week }
 import ../../src/office { Office }
 import ../../src/quotes { Entry }
@@ -16,8 +17,6 @@ pub view QuoteFields(
   loads: [Load],
   saved_week: Week? = none,
 ) {
-  live chosen = loads.first_where(load => load.week == @entry.terms.week.value())
-
   <div class="columns">
     <div class="card stack">
       <hgroup><h2>"The job"</h2><p>"The whole team sees this."</p></hgroup>
@@ -38,8 +37,8 @@ pub view QuoteFields(
         />
         <Field label="Good through" type="date" value={edit @entry.terms.expires} required/>
       </div>
-      if @chosen is some(others) and @entry.terms.days.value() is some(days) {
-        <FitPreview others={others} days={days}/>
+      if @entry.terms.week.value() is some(week) and @entry.terms.days.value() is some(days) {
+        <FitPreview shares={[Share { week, days }]} others={loads} today={current.today}/>
       }
     </div>
     <DetailFields details={edit @entry.details}>

@@ -41,7 +41,7 @@ view QuoteScreen(id: Text) at "/quotes/{id}" in Shell {
     <div class="stack wide">
       <AnswerPanel
         quote={@quote}
-        load={@loads.first_where(load => load.week == @quote.terms.week)}
+        loads={@loads} today={@current.today}
       />
       if not @lines.is_empty() {
         <div class="card stack">

@@ -26,6 +26,15 @@ pub fn work(terms: Terms) -> Text {
   "{days(terms.total())}: {pattern(terms)}"
 }
 
+pub fn offer(terms: Terms, other_week: Load?) -> Text {
+  match (terms.span(), other_week) {
+    (1, some(other)) => "Offer the week of {day(other.week)}, which has {other.free()} free."
+    (1, none) => "No other planned week has room either."
+    (_, some(other)) => "Offer to start in the week of {day(other.week)}, where the whole job fits."
+    (_, none) => "No other run of planned weeks has room either."
+  }
+}
+
 // This is none if there's no price, or it isn't the reader's to see.
 pub fn price(quote: ListedQuote, currency: Str) -> Text? {
   locale.money(try quote.details?.price, currency)
