@@ -6,7 +6,7 @@ import time { Date }
 import server/backend { Now, Tx, User }
 import ../share/details { Note }
 import ../share/load
-import ../share/load { Load, Need, most_names }
+import ../share/load { Load, Need }
 import ../share/reminders { Purpose, Reminder }
 import ../share/terms { Terms }
 import ../share/weeks
@@ -16,13 +16,8 @@ import ./history
 import ./outlook
 import ./quote_list
 import ./quote_list { ListedQuote, Version }
+import ./squeezes { Contest, Rivals }
 import ./state { Capacity, Quote, State }
-
-// A call's size mustn't grow with its week's quotes, or the list's would grow with their square.
-pub type FewNames = List<Text> where it.size <= most_names
-
-// How many jobs would stop fitting if a customer said yes, and whose are the biggest.
-pub data Rivals { count: Int = 0, names: FewNames = [] }
 
 pub data FollowUp {
   quote: ListedQuote,
@@ -51,6 +46,7 @@ export query list(user: User, db: State, now: Now) -> FollowUps {
 
   today = db.today(now)
   loads = outlook.upcoming_loads(db, user, today)
+  contest = Contest(db, user, today, loads)
   var found = FollowUps {}
   for done, week_load in loads {
     // Each claim above holds of the weeks so far.
@@ -60,8 +56,8 @@ export query list(user: User, db: State, now: Now) -> FollowUps {
     invariant hides_details(found, db, user)
 
     quotes = quote_list.in_week(db, user, today, week_load.week)
-    found.to_chase.append(calls_in_week(:chase, db, today, loads, week_load, quotes))
-    found.to_warn.append(calls_in_week(:warn, db, today, loads, week_load, quotes))
+    found.to_chase.append(calls_in_week(:chase, db, today, loads, contest, week_load, quotes))
+    found.to_warn.append(calls_in_week(:warn, db, today, loads, contest, week_load, quotes))
   }
 
   put_done_last(edit found.to_chase)
@@ -75,6 +71,7 @@ fn calls_in_week(
   db: State,
   today: Date,
   loads: [Load],
+  contest: Contest,
   week_load: Load,
   quotes: [ListedQuote],
 ) -> List<FollowUp> {
@@ -91,7 +88,6 @@ fn calls_in_week(
     any quote in quotes { identical(call.quote, quote) }
   }
 
-  biggest_first = contenders(quotes, week_load)
   quotes
     .filter(quote => quote.terms.week == week_load.week)
     .filter(
@@ -102,7 +98,7 @@ fn calls_in_week(
       needs = load.needs(loads, quote.terms).filter(need => purpose is :chase or need.is_short())
       var call = FollowUp { quote, needs, is_done }
       match purpose {
-        :chase => call.squeezes_out = rivals(quote, biggest_first, week_load)
+        :chase => call.squeezes_out = contest.rivals_of(quote.id, quote.terms)
         :warn => call.other_week = load.other_week(loads, quote.terms, today)
       }
 
@@ -135,24 +131,4 @@ export mutation log_call(
 
   db.quotes.put(seen.value.id, Quote { ..saved, reminder: Reminder { purpose, day: today } })
   history.add(edit db, edit tx, seen.value.id, :called(purpose), note)
-}
-
-// The live quotes that fit, biggest first. A yes squeezes out a run of them from the front.
-fn contenders(same_week: [ListedQuote], week_load: Load) -> List<ListedQuote> {
-  same_week
-    .filter(quote => quote.standing is :live and quote.terms.days <= week_load.free())
-    .sorted_by(quote => -Int(quote.terms.days))
-}
-
-fn rivals(quote: ListedQuote, biggest_first: [ListedQuote], week_load: Load) -> Rivals {
-  days = quote.terms.days
-  end = biggest_first.partition_point(other => week_load.squeezes_out(days, other.terms.days))
-  var names = List<Text>()
-  for other in biggest_first[..end] {
-    if names.size >= most_names { break }
-    if other.id != quote.id { names.push(other.terms.customer) }
-  }
-
-  includes_itself = week_load.squeezes_out(days, days)
-  Rivals { names, count: if includes_itself { end - 1 } else { end } }
 }

@@ -174,6 +174,33 @@ test "a warning and the quote's page offer a first week where the whole pattern 
   })
 }
 
+test "a yes squeezes out each job once, in whichever weeks they meet" with test_tabs {
+  play(() => {
+    ann = six_week_team().ann
+    _ = book(ann, spread("Abbot", [7]))
+    for terms in [
+      spread("Mill", [3, 4]),
+      spread("Barn", [1, 7]),
+      spread("Dock", [7, 3], week: 22),
+      spread("Inn", [7, 11], week: 22),
+      spread("Cafe", [6], week: 22),
+    ] {
+      _ = record(ann, terms)
+    }
+
+    tab = ann.open_tab("/calls")
+    expect chased(tab) == ["Mill", "Barn", "Dock", "Cafe"] and warned(tab) == ["Inn"]
+    expect tab.texts(css(".to-chase .advice"))
+      == ["Dock or Barn", "Dock, Mill, or Cafe", "Barn, Mill, or Cafe", "Dock or Barn"].map(
+        names => "A yes would leave no room for {names}."
+      )
+    expect tab.texts(css(".to-warn .need, .to-warn .advice")) == [
+      "Needs 11 days, and the week of Mar 29 has 10 free.",
+      "No other run of planned weeks has room either.",
+    ]
+  })
+}
+
 // ## Making the calls
 
 test "a chase that's logged goes to the end of the list, and is due again in three days"

@@ -11,7 +11,7 @@ import ../share/terms { Status, Terms, offer }
 import ../share/weeks { march }
 import ./account { signed_in }
 import ./crew
-import ./follow_ups { FollowUp, Rivals }
+import ./follow_ups { FollowUp }
 import ./history
 import ./main { play }
 import ./office
@@ -19,6 +19,7 @@ import ./outlook
 import ./people { id_of, invited }
 import ./quote_list
 import ./quotes
+import ./squeezes { Rivals }
 import ./team { answering, changing, editing, record, seen_now, set_crew_days }
 
 // ## The steps

@@ -3,8 +3,9 @@ import icons { Icon }
 import locale
 import ../../share/details { Details }
 import ../../share/reminders { Purpose }
-import ../../src/follow_ups { FollowUp, Rivals }
+import ../../src/follow_ups { FollowUp }
 import ../../src/office { Office }
+import ../../src/squeezes { Rivals }
 import ./call_buttons { CallButtons }
 import ./phone_link { PhoneLink }
 import ./words
