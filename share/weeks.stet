@@ -26,6 +26,8 @@ pub fn last_day(week: Week) -> Date {
   week.plus_days(6) else Date { year: 9999, month: 12, day: 31 }
 }
 
+pub fn has_ended(week: Week, today: Date) -> Bool { time.days_between(week, today) >= 7 }
+
 // How the server's refusals name a week.
 pub fn name(week: Week) -> Text { "{time.month_names[week.month - 1]} {week.day}" }
 

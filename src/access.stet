@@ -6,6 +6,7 @@ import server/backend { User }
 import server/private_rows
 import server/private_rows { Private }
 import ../share/details { Details }
+import ../share/terms { Status, Terms }
 import ../share/weeks { Week }
 import ./roles { Role }
 import ./state { Event, Quote, State }
@@ -33,7 +34,9 @@ pub fn quotes_in(db: State, _user: User, week: Week) -> List<(Text, Quote)> {
   found = db.quotes.all_with_key(it => it.week, week).to_list()
   prove every (id, saved) in found { db.quotes.row(id) == saved and saved.terms.days_in(week) > 0 }
   prove every id: Text {
-    if db.quotes.row(id) is some(saved) and saved.terms.days_in(week) > 0 { found.any(row => row.0 == id) }
+    if db.quotes.row(id) is some(saved) and saved.terms.days_in(week) > 0 {
+      found.any(row => row.0 == id)
+    }
   }
 
   prove db.quotes.entries().strictly_sorted((a, b) => a.0 < b.0)
@@ -57,11 +60,26 @@ pub fn is_locked(user: User, saved: Quote, today: Date) -> Bool {
   user.role < Role.owner.rank() and saved.is_finished(today)
 }
 
-pub fn check_unlocked(user: User, saved: Quote, today: Date) {
+// How many weeks at the start of a job are only for owners to change.
+pub fn locked_weeks(user: User, saved: Quote, today: Date) -> Int {
+  if user.role < Role.owner.rank() { saved.weeks_over(today) } else { 0 }
+}
+
+// Fails if it takes an owner to give a quote these terms and this status, or a new price.
+pub fn check_unlocked(user: User, saved: Quote, terms: Terms, status: Status, today: Date) {
   if is_locked(user, saved, today) {
     fail calls.forbidden(
       "This job is finished, so only an owner can change its terms, price or answer."
     )
+  }
+
+  stays_put = status is :accepted and terms.week == saved.terms.week
+  for offset in 0..locked_weeks(user, saved, today) {
+    if not stays_put or terms.days_at(offset) != saved.terms.days_at(offset) {
+      fail calls.forbidden(
+        "This job is under way, so only an owner can move, cancel or reopen it, or change an ended week's days."
+      )
+    }
   }
 }
 

@@ -38,8 +38,9 @@ export mutation log(user: User, edit db: State, edit tx: Tx, seen: Seen<Version>
   id = seen.value.id
   today = db.today(tx.now)
 
-  // This comes first, so that a screen from before the job finished is told the real reason.
-  access.check_unlocked(user, access.quote_to_change(db, user, id), today)
+  // This comes first, so that a screen from before a week ended is told the real reason.
+  latest = access.quote_to_change(db, user, id)
+  access.check_unlocked(user, latest, latest.terms, status, today)
   saved = quote_as_seen(db, user, today, seen)
   if refusal(saved.standing(today), status) is some(reason) { fail calls.invalid(reason) }
 
@@ -62,7 +63,7 @@ spec fn is_theirs_as_seen(db: State, user: User, today: Date, version: Version) 
     and (saved.estimator_id == user.id or user.role >= Role.owner.rank())
     and saved.revision == version.revision
     and access.details_of(db, user, version.id)?.price == version.price
-    and saved.is_finished(today) == version.is_finished
+    and saved.weeks_over(today) == version.weeks_over
 }
 
 spec fn can_be_booked(db: State, id: Str, today: Date) -> Bool {

@@ -15,15 +15,15 @@ import ./account
 import ./state { Quote, State }
 
 // A quote as it was when someone decided what to do with it. The price is private, so changing it
-// leaves the revision alone. So does a job's finishing, which an owner has to be warned of.
-pub data Version { id: Text, revision: Int, price: Price?, is_finished: Bool }
+// leaves the revision alone. So does a booked week's ending, which an owner has to be warned of.
+pub data Version { id: Text, revision: Int, price: Price?, weeks_over: Int }
 
 pub fn version_of(db: State, user: User, today: Date, id: Str, quote: Quote) -> Version {
   Version {
     id,
     revision: quote.revision,
     price: access.details_of(db, user, id)?.price,
-    is_finished: quote.is_finished(today),
+    weeks_over: quote.weeks_over(today),
   }
 }
 
@@ -36,6 +36,7 @@ pub data ListedQuote {
   estimator: Text,
   is_mine: Bool,
   is_locked: Bool,
+  locked_weeks: Int,
   reminder: Reminder?,
   details: Details?,
 }
@@ -51,6 +52,7 @@ fn listed(db: State, user: User, today: Date, id: Str, quote: Quote) -> ListedQu
     estimator: account.name_of(db, quote.estimator_id),
     is_mine: quote.estimator_id == user.id,
     is_locked: access.is_locked(user, quote, today),
+    locked_weeks: access.locked_weeks(user, quote, today),
     reminder: quote.reminder,
     details: access.details_of(db, user, id),
   }
@@ -88,7 +90,7 @@ pub spec fn is_as_saved(shown: ListedQuote, db: State, today: Date) -> Bool {
   db.quotes.row(shown.id) is some(saved)
     and shown.version.id == shown.id
     and shown.version.revision == saved.revision
-    and shown.version.is_finished == saved.is_finished(today)
+    and shown.version.weeks_over == saved.weeks_over(today)
     and shown.terms == saved.terms
     and shown.standing == saved.standing(today)
     and shown.reminder == saved.reminder

@@ -97,7 +97,10 @@ fn revise(edit db: State, edit tx: Tx, user: User, id: Str, saved: Quote, was: E
   }
 
   today = db.today(tx.now)
-  if now.deal() != was.deal() { access.check_unlocked(user, saved, today) }
+  if now.deal() != was.deal() {
+    access.check_unlocked(user, saved, now.terms, saved.status, today)
+  }
+
   if now.terms != was.terms { save_terms(edit db, id, saved, now.terms, today) }
   if now.details != was.details { db.details.put(id, Private(id, now.details)) }
 
@@ -109,10 +112,11 @@ fn revise(edit db: State, edit tx: Tx, user: User, id: Str, saved: Quote, was: E
 }
 
 // Dates that are left alone aren't checked, so that a name can be corrected on an old quote. Nor
-// is a finished job's expiry date, since its week is always over.
+// is the expiry date of a job that has begun, or a first week in which it's already booked.
 fn save_terms(edit db: State, id: Str, saved: Quote, terms: Terms, today: Date) {
-  checks_expiry = terms.expires != saved.terms.expires and not saved.is_finished(today)
-  if terms.week != saved.terms.week or checks_expiry {
+  checks_expiry = terms.expires != saved.terms.expires and saved.weeks_over(today) == 0
+  has_new_start = terms.week != saved.terms.week and saved.booked_in(terms.week) == 0
+  if has_new_start or checks_expiry {
     check_week(terms, today)
     if saved.status is :unanswered { check_expiry(terms, today) }
   }

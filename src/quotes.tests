@@ -10,7 +10,7 @@ import ./office
 import ./people { id_of }
 import ./team {
   quotes_seen_by, answering, book_this_week, booked_in, busy_team, changing, editing, new_team,
-  record, seen_now,
+  record, seen_now, book, booked_by_week, moving, six_week_team,
 }
 
 with scenarios
@@ -93,8 +93,7 @@ test "a job can't be recorded, lengthened or moved past the year ahead" {
     id = record(ann, spread("Inn", [2, 2], week: last - 7))
     expect ann.send(changing(ann, id, spread("Inn", [2, 2, 2], week: last - 7))) fails e
       and e.message == too_far
-    expect ann.send(Server.quotes.move(seen_now(ann, id), march(last))) fails e
-      and e.message == too_far
+    expect ann.send(moving(ann, id, last)) fails e and e.message == too_far
 
     end_of_calendar = Date { year: 9999, month: 12, day: 27 }
     expect ann.send(Server.quotes.move(seen_now(ann, id), end_of_calendar)) fails e
@@ -241,12 +240,11 @@ test "once a job's week has ended, its estimator can only add notes and correct 
     wait(24h)
 
     (was, lines) = (quotes_seen_by(ann), ann.send(Server.history.of_quote(id)))
-    moving = Server.quotes.move(seen_now(ann, id), march(15))
     for call in [
       sundays_cancel,
       answering(ann, id, :canceled),
       answering(ann, id, :unanswered),
-      moving,
+      moving(ann, id, 15),
     ] {
       expect ann.send(call) fails e and e.kind is :forbidden
     }
@@ -348,6 +346,94 @@ test "an estimator's correction doesn't undo an owner's new price for a finished
     tab.type("Phone", "555 0100")
     tab.click("Save quote")
     expect quotes_seen_by(team.ann)[0].details == Details { phone: "555 0100", price: 950.00 }
+  })
+}
+
+// ## Jobs that are under way
+
+fn church(days: [Int]) -> Terms { spread("Church", days, week: 1) }
+
+test "an estimator can change a job that's under way, apart from its ended weeks" {
+  play(() => {
+    team = six_week_team()
+    (ann, id) = (team.ann, book(team.ann, church([4, 5, 3])))
+    wait(7 * 24h)
+    _ = ann.send(changing(ann, id, Terms {
+      ..church([4, 6, 3, 2]),
+      job: "Nave",
+      expires: march(2),
+    }))
+
+    expect ann.send(changing(ann, id, church([3, 6, 3, 2]))) fails e and e.kind is :forbidden
+    for call in [
+      moving(ann, id, 8),
+      answering(ann, id, :canceled),
+      answering(ann, id, :unanswered),
+    ] {
+      expect ann.send(call) fails e and e.kind is :forbidden and e.message.contains("under way")
+    }
+
+    expect booked_by_week(team, [1, 8, 15, 22]) == [4, 6, 3, 2]
+    _ = team.owner.send(changing(team.owner, id, church([3, 6, 3, 2])))
+    expect booked_by_week(team, [1, 8, 15, 22]) == [3, 6, 3, 2]
+
+    wait(20 * 24h)  // That's March 28.
+    expect ann.send(changing(ann, id, church([3, 6]))) fails e and e.kind is :forbidden
+    _ = ann.send(editing(ann, id, entry => { entry.details.price = 900.00 }))
+    wait(24h)
+    expect ann.send(editing(ann, id, entry => { entry.details.price = 90.00 })) fails e
+      and e.message.contains("finished")
+  })
+}
+
+test "an estimator who drops all of a job's later weeks finishes it" {
+  play(() => {
+    team = six_week_team()
+    (ann, id) = (team.ann, book(team.ann, church([4, 5, 3])))
+    wait(7 * 24h)
+    _ = ann.send(changing(ann, id, church([4])))
+    expect booked_by_week(team, [1, 8, 15]) == [4, 0, 0]
+    expect ann.send(changing(ann, id, church([4, 5]))) fails e and e.message.contains("finished")
+  })
+}
+
+test "an owner can give a job days in an ended week only if it has some there" {
+  play(() => {
+    team = six_week_team()
+    (owner, id) = (team.owner, book(team.ann, church([4, 0, 3])))
+    unanswered = record(team.ann, church([4, 0, 3]))
+    wait(21 * 24h)
+    expect owner.send(changing(owner, id, church([4, 1, 3]))) fails e
+      and e.message == "The week of March 8 has ended, so the job can't be given days in it."
+    for call in [moving(owner, id, 8), moving(owner, unanswered, 15)] {
+      expect owner.send(call) fails e and e.message == "Choose this week, or one in the year ahead."
+    }
+
+    owner.send(moving(owner, id, 15))
+    expect booked_by_week(team, [1, 8, 15, 22, 29]) == [0, 0, 4, 0, 3]
+  })
+}
+
+test "a job that's under way has no answer buttons for its estimator, and warns an owner"
+    with test_tabs {
+  play(() => {
+    team = six_week_team()
+    id = book(team.ann, church([4, 0, 5, 3]))
+    wait(20 * 24h)
+    sundays_cancel = answering(team.owner, id, :canceled)
+    wait(24h)
+    expect team.owner.send(sundays_cancel) fails e and e.code == "changed_elsewhere"
+    anns = team.ann.open_tab("/quotes/{id}")
+    expect anns.screen()
+      .contains("This job is under way. It takes an owner to move, cancel or reopen")
+    expect anns.texts(css("main button")) == ["Add note"]
+    owners = team.owner.open_tab("/quotes/{id}")
+    owners.click(each("Cancel job", "Reopen"))
+    expect owners.is_visible(
+      "This job is under way, and it can't be booked in the week of Mar 1 or Mar 15 again."
+    )
+    owners.click("Free the days")
+    expect booked_by_week(team, [1, 15, 22]) == [0, 0, 0]
   })
 }
 

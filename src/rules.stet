@@ -56,6 +56,29 @@ pub State is saved_state.Stored {
     )
     proved require kept_finished
 
+    same_ended_weeks = quotes.all_changes(
+      before.quotes,
+      (_, was, now) => keeps_ended_weeks(was, now, before.today(tx.now)),
+    )
+      and capacities.all_changes(before.capacities, (week, was, now) => {
+        was?.booked == now?.booked or not weeks.has_ended(week, before.today(tx.now))
+      })
+
+    kept_ended_weeks = tx.keeps_rule(
+      "only an owner can change the days booked in an ended week",
+      is_owner or same_ended_weeks,
+    )
+    proved require kept_ended_weeks
+
+    none_backdated = quotes.all_changes(before.quotes, (_, was, now) => {
+      quote = now else return true
+      not enters_ended_week(was?.terms, quote.terms, before.today(tx.now))
+    })
+
+    kept_past =
+      tx.keeps_rule("no job is put into an ended week where it has no days", none_backdated)
+    proved require kept_past
+
     accepted_in_time = quotes.all_changes(before.quotes, (_, was, now) => {
       now?.status != :accepted
         or (was is some(quote) and quote.standing(before.today(tx.now)) is :live | :booked)
@@ -152,6 +175,27 @@ fn adds_up(before: State, after: State, week: Week) -> Bool {
 fn booked_weeks(saved: Quote?) -> List<Week> {
   quote = saved else return []
   if quote.status is :accepted { quote.terms.shares().map(share => share.week) } else { [] }
+}
+
+fn booked_in(quote: Quote?, week: Week) -> Int { quote?.booked_in(week) else 0 }
+
+fn keeps_ended_weeks(was: Quote?, now: Quote?, today: Date) -> Bool {
+  claim result == every week: Week {
+    if today > weeks.last_day(week) { booked_in(was, week) == booked_in(now, week) }
+  }
+
+  (booked_weeks(was) + booked_weeks(now)).all(
+    week => not weeks.has_ended(week, today) or booked_in(was, week) == booked_in(now, week)
+  )
+}
+
+fn enters_ended_week(was: Terms?, now: Terms, today: Date) -> Bool {
+  claim result == any week: Week {
+    today > weeks.last_day(week) and now.days_in(week) > 0 and (was?.days_in(week) else 0) == 0
+  }
+
+  now.shares()
+    .any(share => weeks.has_ended(share.week, today) and (was?.days_in(share.week) else 0) == 0)
 }
 
 fn State.has_finished(self, id: Str, now: Moment) -> Bool {

@@ -18,7 +18,7 @@ pub data Rivals { count: Int = 0, names: FewNames = [] }
 // The live quotes that fit, each known by its rank, biggest total first. Joining sets of ranks
 // counts a rival once, and saves comparing every pair of quotes.
 pub type Contest {
-  customers: List<Text> = [],  // by rank
+  customers: List<Text> = [],      // by rank
   ranks: Map<Text, Size> = Map(),  // by quote id
   squeezed_by: Map<Share, BitSet> = Map(),
 }

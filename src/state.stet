@@ -39,17 +39,28 @@ pub fn Quote.booked_in(self, week: Week) -> Int {
   if @status is :accepted { @terms.days_in(week) } else { 0 }
 }
 
-pub fn Quote.is_finished(self, today: Date) -> Bool {
-  claim result == (@status is :accepted and time.days_between(@terms.week, today) >= 7)
+// How many weeks of a booked job's run have ended, counting its pauses. From the first until the
+// last, it's under way.
+pub fn Quote.weeks_over(self, today: Date) -> Int {
+  if @status is not :accepted { return 0 }
+  (time.days_between(@terms.week, today) / 7).clamp(0, @terms.span())
+}
 
-  @status is :accepted and today > weeks.last_day(@terms.week)
+pub fn Quote.is_finished(self, today: Date) -> Bool {
+  claim result
+    == (@status is :accepted
+      and time.days_between(@terms.week, today) >= 7 + 7 * @terms.later_days.size)
+
+  @weeks_over(today) == @terms.span()
 }
 
 pub data QuoteIndexes { week: store.Index<Week> }
 
 pub QuoteIndexes is store.Indexes<Text, Quote> {
   fn add_keys(edit self, _id: Text, quote: Quote) {
-    claim every week: Week { @week.has(week) == ((old @week).has(week) or quote.terms.days_in(week) > 0) }
+    claim every week: Week {
+      @week.has(week) == ((old @week).has(week) or quote.terms.days_in(week) > 0)
+    }
 
     for share in quote.terms.shares() { @week.add(share.week) }
   }

@@ -34,6 +34,10 @@ fn broken_by(
   before.quotes.put("1", anns_quote(status))
   before.details.put("1", Private("1", Details { price: 4000.00 }))
   before.history.put(("1", "first"), event("1", "Left a message"))
+  broken_from(before, user_id, day, make_edit)
+}
+
+fn broken_from(before: State, user_id: Str, day: Int, make_edit: fn(edit State)) -> Text {
   role: Role = if user_id == "olga" { :owner } else { :estimator }
   var after = copy before, tx = saved_state.fake_tx(user_id, march(day).start_of_day(), role.rank())
   make_edit(edit after)
@@ -119,6 +123,41 @@ test "only an owner can change a finished job's terms, price or answer" {
   }
 
   expect broken_by(who, day: day, status: :accepted, replace_details) == ""
+}
+
+// Ann's job is booked for 6+0+2 from March 15, and gets these terms and this status.
+fn broken_by_rebooking(user_id: Str, day: Int, terms: Terms, status: Status = :accepted) -> Text {
+  var before = State {}
+  for week in [8, 15, 22, 29, 36] {
+    before.capacities.put(march(week), Capacity { crew_days: 10, booked: 0 })
+  }
+
+  booked = Quote { ..anns_quote(:accepted), terms: spread("Abbot", [6, 0, 2]) }
+  booking.save(edit before, "1", booked) catch _ { panic("it fits") }
+  broken_from(before, user_id, day, db => save(edit db, Quote {
+    ..booked,
+    terms,
+    status,
+    revision: 3,
+  }))
+}
+
+test "only an owner can change the days booked in an ended week" {
+  (terms, status) = each(
+    (spread("Abbot", [5, 0, 2]), Status.accepted),
+    (spread("Abbot", [6, 0, 2], week: 22), Status.accepted),
+    (spread("Abbot", [6, 0, 2]), Status.canceled),
+  )
+  expect broken_by_rebooking("ann", 21, terms, status) == ""
+  expect broken_by_rebooking("ann", 22, terms, status).contains("days booked in an ended week")
+  expect broken_by_rebooking("olga", 22, terms, status) == ""
+  expect broken_by_rebooking("ann", 22, spread("Abbot", [6, 1])) == ""
+}
+
+test "no job is put into an ended week where it has no days" {
+  expect broken_by_rebooking("olga", 28, spread("Abbot", [6, 1, 2])) == ""
+  backdated = each(spread("Abbot", [6, 1, 2]), spread("Abbot", [1, 6, 0, 2], week: 8))
+  expect broken_by_rebooking("olga", 29, backdated).contains("where it has no days")
 }
 
 test "no quote is ever deleted" {

@@ -8,6 +8,7 @@ import ../../share/load { Load }
 import ../../share/terms { Status }
 import ../../src/answers
 import ../../src/quote_list { ListedQuote }
+import ./ended_weeks
 import ./fit_preview { FitPreview }
 import ./words
 
@@ -18,15 +19,23 @@ pub view AnswerPanel(quote: ListedQuote, loads: [Load], today: Date) {
     <h2>"Their answer"</h2>
     <p class="standing">{summary(quote)}</p>
     if quote.standing is :live {
-      <FitPreview shares={quote.terms.shares()} others={loads.map(week => fit_preview.without(week, quote))} today={today}/>
+      <FitPreview
+        shares={quote.terms.shares()}
+        others={loads.map(week => fit_preview.without(week, quote))}
+        today={today}
+      />
       if @needs.any(need => need.is_short()) {
-        <strong class="advice">{words.offer(quote.terms, load.other_week(loads, quote.terms, today))}</strong>
+        <strong class="advice">
+          {words.offer(quote.terms, load.other_week(loads, quote.terms, today))}
+        </strong>
       }
     }
     if quote.details is none {
       <p class="muted">"Only {quote.estimator} or an owner can change this quote."</p>
     } else if quote.is_locked {
       <p class="muted">{words.takes_an_owner}</p>
+    } else if quote.locked_weeks > 0 {
+      <p class="muted">{words.under_way}</p>
     } else {
       <AnswerButtons quote={quote} fits={@needs.all(need => need.fits())}/>
     }
@@ -50,12 +59,8 @@ view AnswerButtons(quote: ListedQuote, fits: Bool) {
   fn answer(status: Status) { await Server.answers.log(@decision.seen, status) }
 
   fn give_up_booking(status: Status) {
-    detail: Text = if quote.version.is_finished {
-      "This job is finished, and it can't be booked in the week of {words.day(quote.terms.week)} again."
-    } else {
-      "Once they're free, another job can take them."
-    }
-
+    detail =
+      ended_weeks.warning(quote, kept: none) else "Once they're free, another job can take them."
     question = "Free the days booked for {quote.terms.customer}?"
     if await dialog.confirm(
       question,

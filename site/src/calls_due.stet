@@ -39,9 +39,7 @@ view CallList(title: Str, tone: Literal, calls: [FollowUp], empty: Str) {
           <li>
             <div>
               <a href="/quotes/{call.quote.id}">{call.quote.terms.customer}</a>
-              <small>
-                "{call.needs.map(in_brief).join("; ")} · {call.quote.estimator}"
-              </small>
+              <small>"{call.needs.map(in_brief).join("; ")} · {call.quote.estimator}"</small>
             </div>
           </li>
         }

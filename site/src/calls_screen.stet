@@ -45,7 +45,9 @@ view CallsScreen(edit whose: Whose? = none) at "/calls" in Shell {
       if @to_warn.is_empty() { <p class="card empty">"There's nobody to warn."</p> }
     </div>
     <div class="stack to-chase">
-      <hgroup><h2>"Chase"</h2><p>"One of their weeks is thin, and their whole job fits."</p></hgroup>
+      <hgroup>
+        <h2>"Chase"</h2><p>"One of their weeks is thin, and their whole job fits."</p>
+      </hgroup>
       for call in @to_chase key call.quote.id {
         <ChaseCard
           call={call}

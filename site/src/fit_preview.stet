@@ -35,7 +35,9 @@ view WeekFit(name: Str, others: Load, days: Int) {
       "{name}This week has no crew days yet, so the job can't be booked until it does."
     </p>
   } else if days > others.free() {
-    <p class="alert danger">"{name}It doesn't fit. It needs {words.days(days)}, and {@free} free."</p>
+    <p class="alert danger">
+      "{name}It doesn't fit. It needs {words.days(days)}, and {@free} free."
+    </p>
   } else if @load.excess() > 0 {
     <p class="alert warning">
       "{name}It fits for now, but if everyone says yes the week is {words.days(@load.excess())} over."

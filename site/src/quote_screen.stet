@@ -39,10 +39,7 @@ view QuoteScreen(id: Text) at "/quotes/{id}" in Shell {
   </header>
   <div class="columns">
     <div class="stack wide">
-      <AnswerPanel
-        quote={@quote}
-        loads={@loads} today={@current.today}
-      />
+      <AnswerPanel quote={@quote} loads={@loads} today={@current.today}/>
       if not @lines.is_empty() {
         <div class="card stack">
           <h2>"History"</h2><NoteForm quote_id={id}/>

@@ -134,7 +134,11 @@ view SettledQuotes(quotes: [ListedQuote], week: Week) {
         <h2>"Not counted"</h2>
         <ul class="list">
           for quote in @lost {
-            <li><QuoteLine quote={quote} week={week}><StandingBadge standing={quote.standing}/></QuoteLine></li>
+            <li>
+              <QuoteLine quote={quote} week={week}>
+                <StandingBadge standing={quote.standing}/>
+              </QuoteLine>
+            </li>
           }
         </ul>
       </div>

@@ -9,6 +9,8 @@ import ../../src/quote_list { ListedQuote }
 
 pub const takes_an_owner = "This job is finished. You can add notes, and correct its phone, email and notes. Anything else takes an owner."
 
+pub const under_way = "This job is under way. It takes an owner to move, cancel or reopen it, or to change an ended week's days. You can change the rest."
+
 pub fn days(count: Int) -> Text { count.with_noun("day", "days") }
 
 pub fn day(date: Date) -> Text { locale.date(date, :month_and_day) }
@@ -17,7 +19,9 @@ pub fn week_span(week: Week) -> Text { "{day(week)} – {day(weeks.last_day(week
 
 // As in "4 (Mar 15) + 0 (Mar 22) + 3 (Mar 29)".
 pub fn pattern(terms: Terms) -> Text {
-  List.filled_by(terms.span(), i => "{terms.days_at(i)} ({day(weeks.after(terms.week, i))})").join(" + ")
+  List
+    .filled_by(terms.span(), i => "{terms.days_at(i)} ({day(weeks.after(terms.week, i))})")
+    .join(" + ")
 }
 
 // A job's days, and when they are.
