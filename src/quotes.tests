@@ -465,3 +465,89 @@ test "a saved quote isn't counted against itself" with test_tabs {
     expect tab.is_visible("It doesn't fit. It needs 11 days, and 10 days are free.")
   })
 }
+
+// ## The form's weeks
+
+test "the form takes a job week by week, and shows its total and how each week fits"
+    with test_tabs {
+  play(() => {
+    ann = busy_team().ann
+    tab = ann.open_tab("/quotes/new")
+    fill_in(tab)
+    for (week, days) in [("Mar 29", "0"), ("Apr 5", "5"), ("Apr 12", "3"), ("Apr 19", "0")] {
+      tab.click("Add a week")
+      tab.type("Days, {week}", days)
+    }
+
+    expect tab.value("Days, Mar 22") == "4" and tab.is_visible("12 days in all")
+    expect tab.texts(css(".fit .alert")) == [
+      "Mar 22: It doesn't fit. It needs 4 days, and 2 days are free.",
+      "Apr 5: It fits, even if everyone says yes.",
+      "Apr 12: This week has no crew days yet, so the job can't be booked until it does.",
+    ]
+    tab.click("Add a week")
+    expect tab.is_disabled("Add a week")
+    tab.click("Drop the last week")
+    tab.click("Record quote")
+    expect tab.is_visible(
+      "A job can run for up to six weeks, and its last week needs at least one day."
+    )
+    tab.click("Drop the last week")
+    tab.click("Record quote")
+    expect tab.texts(css(".facts .share"))
+      == ["Mar 22 – Mar 28: 4 days", "Apr 5 – Apr 11: 5 days", "Apr 12 – Apr 18: 3 days"]
+  })
+}
+
+test "the form says when a job runs past the year ahead" with test_tabs {
+  play(() => {
+    tab = new_team().ann.open_tab("/quotes/new?week=9999-12-27")
+    tab.click("Add a week")
+    tab.type("Days, week 1", "2")
+    tab.type("Days, week 2", "2")
+    tab.type("Customer", "Inn")
+    tab.type("Job", "Bar")
+    tab.type("Week wanted", "2028-02-21")
+    expect tab.is_visible("Feb 28: This week is beyond the year ahead.")
+    tab.click("Record quote")
+    expect tab.is_visible(
+      "The week of February 28 is beyond the year ahead, so the job can't be given days in it."
+    )
+  })
+}
+
+test "a week that ends while its estimator's form is open is put back and locked" with test_tabs {
+  play(() => {
+    team = six_week_team()
+    id = book(team.ann, church([4, 5, 3]))
+    wait(march(15).start_of_day() - Clock.now() - 1m)
+    tab = team.ann.open_tab("/quotes/{id}/edit")
+    expect tab.screen().contains("This job is under way.")
+    expect tab.is_disabled("Week wanted") and tab.is_disabled("Days, Mar 1")
+    tab.type("Days, Mar 8", "6")
+    tab.type("Days, Mar 15", "1")
+    wait(2m)
+    expect tab.is_disabled("Days, Mar 8") and tab.value("Days, Mar 8") == "5"
+    tab.click("Add a week")
+    tab.type("Days, Mar 22", "2")
+    tab.click("Save quote")
+    expect booked_by_week(team, [1, 8, 15, 22]) == [4, 5, 1, 2]
+  })
+}
+
+test "an estimator can drop later weeks and an ended pause, but not an ended week" with test_tabs {
+  play(() => {
+    team = six_week_team()
+    id = book(team.ann, church([4, 5, 0, 3]))
+    wait(21 * 24h)
+    tab = team.ann.open_tab("/quotes/{id}/edit")
+    for _ in 0..2 { tab.click("Drop the last week") }
+    expect tab.is_disabled("Drop the last week")
+    tab.click("Add a week")
+    expect tab.value("Days, Mar 15") == "0"
+    tab.click("Drop the last week")
+    tab.click("Save quote")
+    expect booked_by_week(team, [1, 8, 15, 22]) == [4, 5, 0, 0]
+    expect tab.screen().contains("This job is finished.")
+  })
+}

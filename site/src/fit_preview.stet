@@ -9,9 +9,6 @@ import ./words
 // `others` are the outlook's loads without this job.
 pub view FitPreview(shares: [Share], others: [Load], today: Date) {
   <div class="stack fit" role="status">
-    if shares.size > 1 {
-      <strong class="total">"{words.days(shares.sum(share => Int(share.days)))} in all"</strong>
-    }
     for share in shares {
       name: Text = if shares.size > 1 { "{words.day(share.week)}: " } else { "" }
       if others.first_where(load => load.week == share.week) is some(load) {

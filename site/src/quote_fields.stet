@@ -2,20 +2,18 @@
 import editing { Draft }
 import ../../share/details { Details }
 import ../../share/load { Load }
-import ../../share/terms { Share }
-import ../../share/weeks { Week }
 import ../../src/office { Office }
+import ../../src/quote_list { ListedQuote }
 import ../../src/quotes { Entry }
-import ./fit_preview { FitPreview }
 import ./layout { Field }
-import ./words
+import ./schedule_fields { ScheduleFields }
 
 // `loads` leaves out the quote that's being edited.
 pub view QuoteFields(
   edit entry: Draft<Entry>,
   current: Office,
   loads: [Load],
-  saved_week: Week? = none,
+  saved: read ListedQuote? = none,
 ) {
   <div class="columns">
     <div class="card stack">
@@ -27,19 +25,7 @@ pub view QuoteFields(
         value={edit @entry.terms.job}
         required
       />
-      <WeekField week={edit @entry.terms.week} loads={loads} saved={saved_week}/>
-      <div class="field-row">
-        <Field
-          label="Crew days needed"
-          inputmode="numeric"
-          value={edit @entry.terms.days}
-          required
-        />
-        <Field label="Good through" type="date" value={edit @entry.terms.expires} required/>
-      </div>
-      if @entry.terms.week.value() is some(week) and @entry.terms.days.value() is some(days) {
-        <FitPreview shares={[Share { week, days }]} others={loads} today={current.today}/>
-      }
+      <ScheduleFields terms={edit @entry.terms} loads={loads} today={current.today} saved={saved}/>
     </div>
     <DetailFields details={edit @entry.details}>
       <Field
@@ -77,26 +63,4 @@ view DetailFields(edit details: Draft<Details>, children: view()) {
     <Field label="Email" type="email" value={edit @details.email} autocomplete="off"/>
     <label>"Notes" <textarea value={edit @details.notes}></textarea></label>
   </div>
-}
-
-// An old quote's week is still offered, so that the rest of it can be corrected.
-view WeekField(edit week: Draft<Week>, loads: [Load], saved: Week?) {
-  <div class="field">
-    <label>
-      "Week wanted"
-      <select value={edit @week} required>
-        <option value="">"Choose a week"</option>
-        if saved is some(past) and loads.all(load => load.week != past) {
-          <option value={past}>"{words.week_span(past)} (over)"</option>
-        }
-        for load in loads {
-          <option value={load.week}>"{words.week_span(load.week)} · {room(load)}"</option>
-        }
-      </select>
-    </label>
-  </div>
-}
-
-fn room(load: Load) -> Text {
-  if load.crew_days is none { "not planned" } else { "{load.free()} free" }
 }

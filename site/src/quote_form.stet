@@ -5,7 +5,7 @@ import ../../share/load { Load }
 import ../../share/weeks { Week }
 import ../../src/office { Office }
 import ../../src/outlook
-import ../../src/quote_list
+import ../../src/quote_list { ListedQuote }
 import ../../src/quotes { Entry }
 import ./fit_preview
 import ./layout { Shell }
@@ -52,6 +52,7 @@ view EditQuoteScreen(id: Text) at "/quotes/{id}/edit" in Shell {
   if @quote.details is some(details) {
     match @quote.standing {
       :booked if @quote.is_locked => <p class="alert primary">{words.takes_an_owner}</p>
+      :booked if @quote.locked_weeks > 0 => <p class="alert primary">{words.under_way}</p>
       :booked => <p class="alert primary">
         "This job is booked, so it can only be moved or resized to where it fits."
       </p>
@@ -61,9 +62,8 @@ view EditQuoteScreen(id: Text) at "/quotes/{id}/edit" in Shell {
       else => {}
     }
     <QuoteEditor
-      id={id}
+      quote={@quote}
       saved={Entry { terms: @quote.terms, details }}
-      is_locked={@quote.is_locked}
       current={@current}
       loads={@loads.map(load => fit_preview.without(load, @quote))}
     />
@@ -72,31 +72,26 @@ view EditQuoteScreen(id: Text) at "/quotes/{id}/edit" in Shell {
   }
 }
 
-view QuoteEditor(id: Str, saved: Entry, is_locked: Bool, current: Office, loads: [Load]) {
+view QuoteEditor(quote: ListedQuote, saved: Entry, current: Office, loads: [Load]) {
   var draft = Draft.of(saved)
 
   <form
     class="quote-form"
     edits={edit @draft}
-    key={id}
+    key={quote.id}
     on.submit={
-      await Server.quotes.change(id, form)
-      router.push("/quotes/{id}")
+      await Server.quotes.change(quote.id, form)
+      router.push("/quotes/{quote.id}")
     }
   >
-    if is_locked {
+    if quote.is_locked {
       <FinishedJobFields entry={edit @draft} saved={saved}/>
     } else {
-      <QuoteFields
-        entry={edit @draft}
-        current={current}
-        loads={loads}
-        saved_week={saved.terms.week}
-      />
+      <QuoteFields entry={edit @draft} current={current} loads={loads} saved={quote}/>
     }
     <footer>
       <button class="primary">"Save quote"</button>
-      <button type="button" on.click={router.push("/quotes/{id}")}>"Cancel"</button>
+      <button type="button" on.click={router.push("/quotes/{quote.id}")}>"Cancel"</button>
     </footer>
   </form>
 }
