@@ -18,6 +18,8 @@ pub type LaterDays = Int where 0 <= it <= 999, "Enter a whole number of days, fr
 // How many weeks a job can run for, counting its pauses.
 pub const most_weeks = 6
 
+pub type WeekCount = Int where 0 <= it <= most_weeks
+
 pub type LaterWeeks = List<LaterDays>
   where it.size < most_weeks and it.last() != 0,
     "A job can run for up to six weeks, and its last week needs at least one day."
@@ -81,6 +83,13 @@ pub fn Terms.shares(self) -> List<Share> {
   }
 
   found
+}
+
+// Of the job's weeks among the first `count` of its run, those in which `kept` has no days.
+pub fn Terms.weeks_given_up(self, count: Int, kept: read Terms?) -> List<Week> {
+  @shares()
+    .map(share => share.week)
+    .filter(week => week < weeks.after(@week, count) and (kept?.days_in(week) else 0) == 0)
 }
 
 // The last day on which the customer can say yes.

@@ -6,7 +6,7 @@ import server/backend { Staff, Tx, User }
 import server/private_rows { Private }
 import ../share/deals { Deal }
 import ../share/details { Details }
-import ../share/terms { Terms }
+import ../share/terms { Terms, WeekCount }
 import ../share/weeks
 import ../share/weeks { Week }
 import ./access
@@ -37,6 +37,7 @@ export mutation add(user: User, edit db: State, edit tx: Tx, entry: Entry) -> Te
   id
 }
 
+// `weeks_over` is from the version by which the page decided what to warn of.
 // allow(mass-assignment): an Entry has no estimator and no status.
 export mutation change(
   user: User,
@@ -44,6 +45,7 @@ export mutation change(
   edit tx: Tx,
   id: Text,
   edited: Edit<Entry>,
+  weeks_over: WeekCount? = none,
 ) -> Entry {
   // The store's rules on prices are proved from these.
   spec old_price = state.price_in((old db).details.row(id))
@@ -58,7 +60,18 @@ export mutation change(
   was = entry_of(db, user, id, saved)
   entry = edited.over(was)
   revise(edit db, edit tx, user, id, saved, was, entry)
+  if weeks_over is some(shown) { check_warned(saved, entry.terms, shown, db.today(tx.now)) }
   entry
+}
+
+// Stops an edit that takes a job out of a week which has ended since the page was drawn.
+fn check_warned(saved: Quote, terms: Terms, shown_as_over: WeekCount, today: Date) {
+  warned_of = saved.terms.weeks_given_up(shown_as_over, terms)
+  if saved.terms.weeks_given_up(saved.weeks_over(today), terms).size > warned_of.size {
+    fail calls.invalid(
+      "One of this job's weeks has just ended. Check the change, and save it again."
+    )
+  }
 }
 
 // Shifts the whole job to a suggested first week, unless it no longer fits there.

@@ -551,3 +551,80 @@ test "an estimator can drop later weeks and an ended pause, but not an ended wee
     expect tab.screen().contains("This job is finished.")
   })
 }
+
+// ## Warning an owner
+
+test "an owner lengthens a finished job unwarned, and is warned before moving it" with test_tabs {
+  play(() => {
+    team = six_week_team()
+    id = book_this_week(team)
+    wait(7 * 24h)
+    expect team.ann.send(
+      changing(team.ann, id, spread("Abbot", [2, 1], week: 1, expires: 12))
+    ) fails e and e.kind is :forbidden
+    tab = team.owner.open_tab("/quotes/{id}/edit")
+    tab.click("Add a week")
+    tab.type("Days, Mar 8", "1")
+    tab.click("Save quote")
+    expect booked_by_week(team, [1, 8]) == [2, 1]
+    expect team.ann.open_tab("/quotes/{id}").screen().contains("This job is under way.")
+
+    tab.click("Edit")
+    tab.type("Week wanted", "2027-03-15")
+    tab.click("Save quote")
+    tab.click("Keep the booking")
+    expect booked_by_week(team, [1, 8]) == [2, 1]
+    tab.click("Save quote")
+    expect tab.is_visible(
+      "This job is under way, and it can't be booked in the week of Mar 1 again."
+    )
+    tab.click("Change the job")
+    expect booked_by_week(team, [1, 8, 15, 22]) == [0, 0, 2, 1]
+    expect team.owner.send(moving(team.owner, id, 1)) fails e and e.kind is :invalid
+  })
+}
+
+test "an owner is warned of just the ended weeks that a finished job would leave" with test_tabs {
+  play(() => {
+    team = six_week_team()
+    id = book(team.ann, church([4, 5, 3]))
+    wait(21 * 24h)
+    (field, typed, left) = each(
+      ("Week wanted", "2027-03-22", "Mar 1, Mar 8, or Mar 15"),
+      ("Week wanted", "2027-03-08", "Mar 1"),
+      ("Days, Mar 8", "0", "Mar 8"),
+      ("Days, Mar 8", "1", ""),
+    )
+    tab = team.owner.open_tab("/quotes/{id}/edit")
+    tab.type(field, typed)
+    tab.click("Save quote")
+    if left != "" {
+      expect tab.is_visible(
+        "This job is finished, and it can't be booked in the week of {left} again."
+      )
+      tab.click("Change the job")
+    }
+
+    expect tab.address() == "/quotes/{id}"
+  })
+}
+
+test "an owner's move that arrives just after a week ends is stopped, and then warned of"
+    with test_tabs {
+  play(() => {
+    team = new_team()
+    id = book_this_week(team)
+    wait(march(8).start_of_day() - Clock.now() - 1m)
+    tab = team.owner.open_tab("/quotes/{id}/edit")
+    tab.type("Week wanted", "2027-03-15")
+    wait(march(8).start_of_day() - Clock.now() - 2s)
+    tab.set_network(:late_request(4s))
+    tab.click("Save quote")
+    wait(1m)
+    expect tab.screen().contains("has just ended") and booked_by_week(team, [1, 15]) == [2, 0]
+    tab.set_network(:ok)
+    tab.click("Save quote")
+    tab.click("Change the job")
+    expect booked_by_week(team, [1, 15]) == [0, 2]
+  })
+}

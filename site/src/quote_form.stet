@@ -1,12 +1,16 @@
 // The screens that record a quote and edit one.
+import calls { Edit }
 import editing { Draft }
+import form_state
 import router
+import widgets/dialog
 import ../../share/load { Load }
 import ../../share/weeks { Week }
 import ../../src/office { Office }
 import ../../src/outlook
 import ../../src/quote_list { ListedQuote }
 import ../../src/quotes { Entry }
+import ./ended_weeks
 import ./fit_preview
 import ./layout { Shell }
 import ./quote_fields { FinishedJobFields, QuoteFields }
@@ -75,15 +79,24 @@ view EditQuoteScreen(id: Text) at "/quotes/{id}/edit" in Shell {
 view QuoteEditor(quote: ListedQuote, saved: Entry, current: Office, loads: [Load]) {
   var draft = Draft.of(saved)
 
-  <form
-    class="quote-form"
-    edits={edit @draft}
-    key={quote.id}
-    on.submit={
-      await Server.quotes.change(quote.id, form)
-      router.push("/quotes/{quote.id}")
+  fn save(edited: Edit<Entry>) {
+    weeks_over = quote.version.weeks_over
+    if ended_weeks.warning(quote, kept: form_state.typed(edited).terms) is some(detail) {
+      goes_ahead = await dialog.confirm(
+        "Take {quote.terms.customer} out of a week that has ended?",
+        detail: detail,
+        accept: "Change the job",
+        decline: "Keep the booking",
+        is_destructive: true,
+      )
+      if not goes_ahead { return }
     }
-  >
+
+    await Server.quotes.change(quote.id, edited, weeks_over)
+    router.push("/quotes/{quote.id}")
+  }
+
+  <form class="quote-form" edits={edit @draft} key={quote.id} on.submit={await save(form)}>
     if quote.is_locked {
       <FinishedJobFields entry={edit @draft} saved={saved}/>
     } else {
