@@ -4,13 +4,14 @@ import test_tabs { css }
 import server/scenarios { TestClient }
 import ../share/company { Settings }
 import ../share/details { Details }
-import ../share/terms { offer }
+import ../share/terms { offer, spread }
 import ../share/weeks { march }
+import ./follow_ups
 import ./main { play }
 import ./office
 import ./people { id_of }
 import ./quotes
-import ./team { Team, answering, editing, new_team, record, seen_now }
+import ./team { Team, answering, changing, editing, new_team, record, seen_now, six_week_team }
 import ./quote_list
 
 with scenarios
@@ -67,6 +68,28 @@ test "a new job, a new expiry date and a move are shown too" with test_tabs {
       "Week: Mar 15, 2027 to Mar 22, 2027",
       "Job: Painting to Railings",
       "Good through: Mar 31, 2027 to Mar 31, 2028",
+    ]
+  })
+}
+
+test "new days in any week make a chase due again, and both patterns are shown" with test_tabs {
+  play(() => {
+    ann = six_week_team().ann
+    id = record(ann, spread("Shop", [4, 2], week: 1))
+    ann.send(Server.follow_ups.log_call(seen_now(ann, id), :chase, ""))
+    expect ann.send(Server.follow_ups.list()).to_chase[0].is_done
+    (terms, shown) = each(
+      (spread("Shop", [3, 3], week: 1), "3 (Mar 1) + 3 (Mar 8)"),
+      (spread("Shop", [4, 0, 2], week: 1), "4 (Mar 1) + 0 (Mar 8) + 2 (Mar 15)"),
+      (spread("Shop", [4], week: 1), "4 (Mar 1)"),
+    )
+    _ = ann.send(changing(ann, id, terms))
+    expect not ann.send(Server.follow_ups.list()).to_chase[0].is_done
+    expect ann.open_tab("/quotes/{id}").texts(css(".history p")) == [
+      "Edited",
+      "Crew days: 4 (Mar 1) + 2 (Mar 8) to {shown}",
+      "Chased",
+      "Quoted 6 days: 4 (Mar 1) + 2 (Mar 8), good through Mar 7",
     ]
   })
 }

@@ -146,6 +146,7 @@ fn is_fresh_promise(saved: Quote, terms: Terms, today: Date) -> Bool {
     or terms.customer != saved.terms.customer
     or terms.week != saved.terms.week
     or terms.days != saved.terms.days
+    or terms.later_days != saved.terms.later_days
 }
 
 fn check_week(terms: Terms, today: Date) {

@@ -134,6 +134,17 @@ pub State is saved_state.Stored {
       tx.keeps_rule("a new customer or a revived quote hasn't been called", calls_still_count)
     proved require kept_calls
 
+    same_days_if_called = quotes.all_changes(before.quotes, (_, was, now) => {
+      (some(earlier), some(later)) = (was, now) else return true
+      later.reminder is none
+        or (later.terms.week == earlier.terms.week
+          and later.terms.days == earlier.terms.days
+          and later.terms.later_days == earlier.terms.later_days)
+    })
+
+    kept_days = tx.keeps_rule("a quote with new days hasn't been called", same_days_if_called)
+    proved require kept_days
+
     // That's how an answer from a screen that's out of date is noticed.
     revisions_rise = quotes.all_changes(before.quotes, (_, was, now) => {
       (some(earlier), some(later)) = (was, now) else return true

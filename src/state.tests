@@ -242,6 +242,14 @@ test "a new customer or a revived quote hasn't been called" {
     == ""
 }
 
+test "a quote with new days in any week hasn't been called" {
+  terms = each(offer("Abbot", 7), offer("Abbot", 6, week: 22), spread("Abbot", [6, 1]))
+  changed = Quote { ..anns_quote(), terms, revision: 2 }
+  warned = Quote { ..changed, reminder: Reminder { purpose: :warn, day: march(1) } }
+  expect broken_by("ann", db => replace_quote(edit db, changed)) == ""
+  expect broken_by("ann", db => replace_quote(edit db, warned)).contains("new days")
+}
+
 test "new terms or a new status make a new revision" {
   was = anns_quote()
   unnoticed = each(

@@ -45,16 +45,23 @@ pub view HistoryList(lines: [HistoryLine], currency: Str) {
 
 view Changes(was: Deal, now: Deal, currency: Str) {
   (before, after) = (was.terms, now.terms)
+  is_one_week = before.span() == 1 and after.span() == 1
 
   if before.customer != after.customer {
     <Change label="Customer" was={before.customer} now={after.customer}/>
   }
   if before.job != after.job { <Change label="Job" was={before.job} now={after.job}/> }
   if before.week != after.week {
-    <Change label="Week" was={locale.date(before.week)} now={locale.date(after.week)}/>
+    <Change
+      label={if is_one_week { "Week" } else { "First week" }}
+      was={locale.date(before.week)}
+      now={locale.date(after.week)}
+    />
   }
-  if before.days != after.days {
+  if is_one_week and before.days != after.days {
     <Change label="Crew days" was="{before.days}" now="{after.days}"/>
+  } else if not is_one_week and before.shares() != after.shares() {
+    <Change label="Crew days" was={words.pattern(before)} now={words.pattern(after)}/>
   }
   if before.expires != after.expires {
     <Change
@@ -99,5 +106,5 @@ fn describe(what: Happening) -> Text {
 }
 
 fn offer(terms: Terms) -> Text {
-  "{words.days(terms.days)} in the week of {words.day(terms.week)}, good through {words.day(terms.deadline())}"
+  "{words.work(terms)}, good through {words.day(terms.deadline())}"
 }
