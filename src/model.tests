@@ -5,9 +5,9 @@ import ../share/company { Settings }
 import ../share/deals { Deal }
 import ../share/details { Details, Money, Price }
 import ../share/happenings { Happening }
-import ../share/load { Load, Pressure }
+import ../share/load { Load, Need, Pressure }
 import ../share/reminders { Purpose }
-import ../share/terms { Status, Terms, offer }
+import ../share/terms { Status, Terms, spread }
 import ../share/weeks { march }
 import ./account { signed_in }
 import ./crew
@@ -40,7 +40,19 @@ table Policy | thin_below: Int | danger_above: Int | time_zone: Str     | days_b
   relaxed    | 50              | 150               | "Pacific/Honolulu" | 1
 }
 
-data Offer { week: WeekIndex, days: Days, good_for: Lifetime }
+// The days after a job's first week.
+type Sequel = nothing_more | one_more(Days) | two_more(Days, Days) | pause_then(Days)
+
+data Offer { week: WeekIndex, days: Days, good_for: Lifetime, sequel: Sequel = :nothing_more }
+
+fn Offer.pattern(self) -> List<Int> {
+  match @sequel {
+    :nothing_more => [@days]
+    :one_more(second) => [@days, second]
+    :two_more(second, third) => [@days, second, third]
+    :pause_then(third) => [@days, 0, third]
+  }
+}
 
 // An edit of the customer, the price and the phone number, which leaves alone those that are none.
 data Amendment { customer: Pick? = none, price: Pick? = none, phone: Pick? = none }
@@ -71,7 +83,7 @@ data Job {
   customer: Text,
   estimator: Person,
   week: Int,
-  days: Int,
+  days: List<Int>,  // in each week from `week` on
   expires: Int,
   price: Price? = none,
   phone: Text = "",
@@ -85,22 +97,31 @@ data Model {
   today: Int = 1,
   policy: Policy = :usual,
   names: List<Text> = ["Owner", "ann", "bo"],
-  crew: [Int?; 4] = [none; 4],
+  crew: [Int?; 6] = [none; 6],
   jobs: List<Job> = [],
 }
 
-data Call { customer: Text, is_done: Bool, squeezes_out: Rivals, other_week: Load? }
+data Call {
+  customer: Text,
+  needs: List<Need>,
+  is_done: Bool,
+  squeezes_out: Rivals,
+  other_week: Load?,
+}
 
-const all_weeks: List<Int> = [0, 1, 2, 3]
+// A job can run on into the last two, which are never planned.
+const all_weeks: List<Int> = [0, 1, 2, 3, 4, 5]
 
 fn monday(week: Int) -> Int { 7 * week + 1 }
 fn sunday(week: Int) -> Int { 7 * week + 7 }
 
+fn Job.share(self, week: Int) -> Int { @days.get(week - @week) else 0 }
+fn Job.weeks(self) -> List<Int> { all_weeks.filter(week => @share(week) > 0) }
 fn Job.deadline(self) -> Int { min(@expires, sunday(@week)) }
 fn Job.is_open_to(self, person: Person) -> Bool { person is :owner or person == @estimator }
 
 fn Job.terms(self) -> Terms {
-  offer(@customer, @days, week: monday(@week), expires: @expires)
+  spread(@customer, @days, week: monday(@week), expires: @expires)
 }
 
 fn Job.deal(self) -> Deal { Deal { terms: @terms(), price: @price } }
@@ -118,25 +139,37 @@ fn Model.is_live(self, job: Job) -> Bool {
   job.status is :unanswered and job.expires >= @today and not @is_over(job.week)
 }
 
-fn Model.is_finished(self, job: Job) -> Bool { job.status is :accepted and @is_over(job.week) }
+fn Model.has_begun(self, job: Job) -> Bool { job.status is :accepted and @is_over(job.week) }
+
+fn Model.is_finished(self, job: Job) -> Bool {
+  job.status is :accepted and job.weeks().all(week => @is_over(week))
+}
 
 fn Model.may_change(self, person: Person, was: Job, now: Job) -> Bool {
-  takes_owner = @is_finished(was) and (now.deal() != was.deal() or now.status != was.status)
+  changes_past = all_weeks.any(week => @is_over(week) and now.share(week) != was.share(week))
+  takes_owner = (@is_finished(was) and now.deal() != was.deal())
+    or (@has_begun(was) and (now.week != was.week or now.status != was.status or changes_past))
   if takes_owner { person is :owner } else { was.is_open_to(person) }
 }
 
 fn Model.live_in(self, week: Int) -> List<Job> {
-  @jobs.filter(job => job.week == week and @is_live(job))
+  @jobs.filter(job => job.share(week) > 0 and @is_live(job))
 }
 
 fn Model.booked(self, week: Int) -> Int {
-  @jobs.filter(job => job.week == week and job.status is :accepted).sum(job => job.days)
+  @jobs.filter(job => job.status is :accepted).sum(job => job.share(week))
 }
 
-fn Model.quoted(self, week: Int) -> Int { @live_in(week).sum(job => job.days) }
+fn Model.quoted(self, week: Int) -> Int { @live_in(week).sum(job => job.share(week)) }
 
 fn Model.has_room(self, week: Int, days: Int) -> Bool {
   @booked(week) + days <= (@crew[week] else 0)
+}
+
+fn Model.fits(self, job: Job) -> Bool { job.weeks().all(week => @has_room(week, job.share(week))) }
+
+fn Model.short_weeks(self, job: Job) -> List<Int> {
+  job.weeks().filter(week => @crew[week] is not none and not @has_room(week, job.share(week)))
 }
 
 fn Model.is_overbooked(self) -> Bool { all_weeks.any(week => not @has_room(week, 0)) }
@@ -157,24 +190,30 @@ fn Model.pressure(self, week: Int) -> Pressure {
 }
 
 fn Model.reason_to_call(self, job: Job) -> Purpose? {
-  crew = try @crew[job.week]
   if not @is_live(job) { return none }
-  if not @has_room(job.week, job.days) { return :warn }
-  if 100 * @booked(job.week) < @policy.thin_below * crew { :chase } else { none }
+  if not @short_weeks(job).is_empty() { return :warn }
+  is_thin = job.weeks().any(week => 100 * @booked(week) < @policy.thin_below * (@crew[week] else 0))
+  if @fits(job) and is_thin { :chase } else { none }
 }
 
 fn Model.week_to_offer(self, job: Job) -> Int? {
   roomy = [1, -1, 2, -2, 3, -3]
-    .map(gap => job.week + gap)
-    .filter(week => all_weeks.has(week) and monday(week) > @today and @has_room(week, job.days))
-  roomy.first_where(week => @has_room(week, @quoted(week) + job.days)) else try roomy.first()
+    .map(gap => Job { ..job, week: job.week + gap })
+    .filter(moved => 0 <= moved.week <= 3 and monday(moved.week) > @today and @fits(moved))
+  others = Model { ..self, jobs: @jobs.filter(other => other.id != job.id) }
+  safe = roomy.filter(moved => {
+    moved.weeks().all(week => @has_room(week, others.quoted(week) + moved.share(week)))
+  })
+
+  (safe.first() else try roomy.first()).week
 }
 
 fn Model.squeezed_out_by(self, job: Job) -> Rivals {
-  names = @live_in(job.week)
-    .filter(other => other.id != job.id and @has_room(job.week, other.days))
-    .filter(other => not @has_room(job.week, job.days + other.days))
-    .sorted_by(other => (-other.days, other.deadline()))
+  after_yes = Model { ..self, jobs: @jobs + [Job { ..job, status: :accepted }] }
+  names = @jobs
+    .filter(other => other.id != job.id and @is_live(other))
+    .filter(other => @fits(other) and not after_yes.fits(other))
+    .sorted_by(other => (-other.days.sum(), other.week, other.deadline()))
     .map(other => copy other.customer)
   Rivals { count: names.size, names: names[..min(5, names.size)] }
 }
@@ -192,6 +231,10 @@ fn Model.to_call(self, purpose: Purpose) -> List<Job> {
 fn Model.call_list(self, purpose: Purpose) -> List<Call> {
   @to_call(purpose).map(job => Call {
     customer: job.customer,
+    needs: (if purpose is :chase { job.weeks() } else { @short_weeks(job) }).map(week => Need {
+      days: job.share(week),
+      load: @load(week),
+    }),
     is_done: @is_done(job, purpose),
     squeezes_out: if purpose is :chase { @squeezed_out_by(job) } else { Rivals {} },
     other_week: if purpose is :warn { @week_to_offer(job).map(week => @load(week)) } else { none },
@@ -218,7 +261,7 @@ fn Model.quote(edit self, actor: Actor, wanted: Offer) -> Outcome {
     customer: "Customer {@jobs.size}",
     estimator: actor.person,
     week: wanted.week,
-    days: wanted.days,
+    days: wanted.pattern(),
     expires: @today + wanted.good_for,
   }
 
@@ -232,19 +275,27 @@ fn Model.quote(edit self, actor: Actor, wanted: Offer) -> Outcome {
 }
 
 // Returns whether it's theirs to do, and the job's dates allow it.
-fn Model.set_terms(edit self, actor: Actor, at: Int, week: Int, days: Int, expires: Int) -> Bool {
+fn Model.set_terms(
+  edit self,
+  actor: Actor,
+  at: Int,
+  week: Int,
+  days: List<Int>,
+  expires: Int,
+) -> Bool {
   was = copy @jobs[at]
   @jobs[at] = Job { ..was, week, days, expires }
   @jobs[at].note_edit(was, actor.person)
-  if (week, days) != (was.week, was.days) { @jobs[at].last_call = none }
+  if week != was.week or days != was.days { @jobs[at].last_call = none }
   if not @is_live(was) and @is_live(@jobs[at]) { @jobs[at].last_call = none }
   if not @may_change(actor.person, was, @jobs[at]) { return false }
-  if week == was.week and (expires == was.expires or @is_finished(was)) { return true }
+  if @jobs[at].weeks().any(it => @is_over(it) and was.share(it) == 0) { return false }
+  if was.status is :accepted or (week == was.week and expires == was.expires) { return true }
   not @is_over(week) and (expires >= @today or was.status is not :unanswered)
 }
 
 fn Model.revise(edit self, actor: Actor, at: Int, wanted: Offer) -> Outcome {
-  is_allowed = @set_terms(actor, at, wanted.week, wanted.days, @today + wanted.good_for)
+  is_allowed = @set_terms(actor, at, wanted.week, wanted.pattern(), @today + wanted.good_for)
   job = @jobs[at]
   Outcome { is_allowed, was_taken: actor.attempt(changing(actor.client, job.id, job.terms())) }
 }
@@ -272,7 +323,7 @@ fn Model.amend(edit self, actor: Actor, at: Int, wanted: Amendment) -> Outcome {
 fn Model.move(edit self, actor: Actor, at: Int, week: Int) -> Outcome {
   was = copy @jobs[at]
   others = Model { ..self, jobs: @jobs.filter(job => job.id != was.id) }
-  had_room = others.has_room(week, was.days)
+  had_room = others.fits(Job { ..was, week })
   may_move = @set_terms(actor, at, week, was.days, was.expires)
   Outcome {
     is_allowed: may_move and had_room,
@@ -407,8 +458,8 @@ fn Model.take_step(edit self, actors: [Actor], person: Person, step: Step) -> Ou
 // ## Comparing them
 
 fn as_call(found: FollowUp) -> Call {
-  FollowUp { quote, is_done, squeezes_out, other_week, .. } = found
-  Call { customer: quote.terms.customer, is_done, squeezes_out, other_week }
+  FollowUp { quote, needs, is_done, squeezes_out, other_week, .. } = found
+  Call { customer: quote.terms.customer, needs, is_done, squeezes_out, other_week }
 }
 
 fn Model.compare_outlook(self, client: TestClient) {
@@ -423,6 +474,16 @@ fn Model.compare_outlook(self, client: TestClient) {
   found = client.send(Server.follow_ups.list())
   expect found.to_chase.map(as_call) == @call_list(:chase)
   expect found.to_warn.map(as_call) == @call_list(:warn)
+}
+
+// This includes the weeks that have ended.
+fn Model.compare_weeks(self, client: TestClient) {
+  for week in all_weeks {
+    plan = client.send(Server.outlook.plan(march(monday(week))))
+    expect plan.load == @load(week)
+    expect plan.quotes.map(quote => copy quote.id).sorted()
+      == @jobs.filter(job => job.share(week) > 0).map(job => copy job.id).sorted()
+  }
 }
 
 fn Model.compare_quotes(self, actor: Actor) {
@@ -481,6 +542,7 @@ fn play_in_both(steps: [(Person, Step)]) -> List<Bool> {
     _ = model.check_step(actors, :owner, :let_pass(1))
   }
 
+  model.compare_weeks(owner)
   for actor in actors { model.compare_quotes(actor) }
   taken
 }
@@ -491,6 +553,40 @@ test "the server agrees with a plain model" (steps: List<(Person, Step)>, is_own
   set_time_limit(5m)
   chosen = steps.map(((person, step)) => (if is_owner_alone { Person.owner } else { person }, step))
   play(() => { _ = play_in_both(chosen) })
+}
+
+// Picks 0 to 2 are Ann's. Pick 2 is booked from week 0, and is under way once the days have passed.
+const long_jobs: List<(Person, Step)> = [
+  (:owner, :fill(0, 3, 8, true)),
+  (:ann, :quote(Offer { week: 0, days: 2, good_for: 9, sequel: :two_more(1, 4) })),
+  (:ann, :say_yes(0)),
+  (:ann, :quote(Offer { week: 1, days: 2, good_for: 16, sequel: :one_more(5) })),
+  (:ann, :quote(Offer { week: 1, days: 3, good_for: 16, sequel: :pause_then(4) })),
+  (:ann, :let_pass(5)),
+  (:ann, :let_pass(2)),
+]
+
+test "the server agrees with the model once a long job is under way" (steps: List<(Bool, Step)>)
+    with scenarios {
+  set_time_limit(5m)
+  chosen = steps.map(((is_owner, step)) => (if is_owner { Person.owner } else { Person.ann }, step))
+  play(() => {
+    expect play_in_both(long_jobs + chosen)[..long_jobs.size].all(taken => taken)
+  })
+}
+
+test "each change to an ended week is refused to its estimator, and taken by the owner"
+    with scenarios {
+  step = each(
+    Step.revise(2, Offer { week: 0, days: 1, good_for: 0, sequel: :two_more(1, 4) }),
+    Step.move(2, 1),
+    Step.answer(2, :canceled),
+    Step.answer(2, :unanswered),
+  )
+  play(() => {
+    taken = play_in_both(long_jobs + [(Person.ann, step), (:owner, step)])
+    expect taken[long_jobs.size..] == [false, true]
+  })
 }
 
 // Random steps could all be refused, and still agree with the model.
