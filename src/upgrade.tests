@@ -1,0 +1,52 @@
+// Opens data that an earlier release saved.
+import test_tabs { css }
+import server/scenarios
+import ../share/terms { spread }
+import ./account { signed_in }
+import ./main { play_on }
+import ./team { changing, quotes_seen_by }
+
+// The last release whose jobs had one week wrote these in a scene, with the scenes' accounts. Hall
+// was booked, and then its days and price were edited. Library has been warned.
+const state_0: [u8] = embed "../fixtures/one_week_release/state.0"
+const state_1: [u8] = embed "../fixtures/one_week_release/state.1"
+const state_end: [u8] = embed "../fixtures/one_week_release/state.end"
+const state_repeats: [u8] = embed "../fixtures/one_week_release/state.repeats"
+
+// Up to the edit, each text is as that release showed it.
+test "one-week data opens as it was, and its booked job can be given a second week"
+    with scenarios, test_tabs {
+  files: [(Str, [u8])] = [
+    ("data/state.0", state_0),
+    ("data/state.1", state_1),
+    ("data/state.end", state_end),
+    ("data/state.repeats", state_repeats),
+  ]
+  play_on(files, () => {
+    ann = signed_in("ann")
+    (tab, hall) = (ann.open_tab("/"), copy quotes_seen_by(ann)[1].id)
+    expect tab.texts(css(".figures"))[1..4]
+      == ["0 of 10 booked", "7 of 10 booked, 5 quoted", "0 of 10 booked"]
+    tab.visit("/calls")
+    expect tab.texts(css(".call.done h3, .call p")) == [
+      "Library",
+      "Needs 5 days, and the week of Mar 15 has 3 free.",
+      "Offer the week of Mar 22, which has 10 free.",
+      "Warned today",
+    ]
+    tab.visit("/quotes/{hall}")
+    expect tab.texts(css(".history p")) == [
+      "Edited",
+      "Crew days: 8 to 7",
+      "Price: $4,000.00 to $3,500.00",
+      "They said yes",
+      "Quoted 8 days in the week of Mar 15, good through Mar 21",
+    ]
+
+    // Each scene numbers its calls from the start, and the data remembers those that wrote it.
+    _ = ann.with_header("idempotency-key", "after-the-upgrade")
+      .send(changing(ann, hall, spread("Hall", [7, 2])))
+    tab.visit("/")
+    expect tab.texts(css(".figures"))[2..4] == ["7 of 10 booked, 5 quoted", "2 of 10 booked"]
+  })
+}
