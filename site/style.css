@@ -31,3 +31,4 @@ main > .sign-in { margin-top: 8vh }
 .facts dt { color: var(--muted-foreground); font-weight: 400 }
 .facts dd { margin: 0 }
 .day-count { min-width: 3.25rem; text-align: end }
+.week-fit { --gap: 0.375rem }

@@ -1,8 +1,9 @@
 // Scenes run the real main on a simulated network, disk and clock.
 import test_tabs { css }
 import server/scenarios { TestClient }
+import ../share/terms { spread }
 import ./account { signed_in }
-import ./team { busy_team, quotes_seen_by }
+import ./team { busy_team, quotes_seen_by, record }
 
 // Starts the server and runs a scene. Put any settings that the server needs here, as in "LIMIT=5".
 pub fn play(scene: fn()) { play_on([], scene) }
@@ -42,6 +43,7 @@ test "every screen fits a phone" with scenarios, test_tabs {
   set_time_limit(2m)
   play(() => {
     owner = busy_team().owner
+    _ = record(owner, spread("School", [999; 6]))
     tab = owner.open_tab("/")
     tab.resize(360, 740)
     for address in screens(owner) {

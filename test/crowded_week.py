@@ -1,6 +1,6 @@
 #!/usr/bin/env python3
-# Crowds one week with the largest quotes, any of which would squeeze out all the others, and checks
-# that the built server still answers each query that reads them.
+# Crowds the same six weeks with the largest quotes, any of which would squeeze out all the others,
+# and checks that the built server still answers each query that reads them.
 import datetime, http.client, json, os, subprocess, tempfile, time
 
 QUOTES = 2000
@@ -34,17 +34,20 @@ def crowd_a_week():
     call("account/sign_in", email="owner@example.com", password="a-long-password")
     today = datetime.date.fromisoformat(call("office/current")["today"])
     week = str(today + datetime.timedelta(days=14 - today.weekday()))
-    call("crew/fill", first=week, last=week, crew_days=10, replaces=False)
+    last = str(today + datetime.timedelta(days=49 - today.weekday()))
+    call("crew/fill", first=week, last=last, crew_days=10, replaces=False)
     terms = dict(customer="🎨" * 80, job="🎨" * 120, week=week, days=6, expires=week)
+    terms["later_days"] = [6] * 5
     details = dict(phone="🎨" * 40, email=None, price=None, notes="🎨" * 2000)
     for _ in range(QUOTES):
         call("quotes/add", entry=dict(terms=terms, details=details))
 
-    assert sum(load["quoted"] for load in call("outlook/loads")) == 6 * QUOTES
-    assert len(call("outlook/plan", week=week)["quotes"]) == QUOTES
+    assert sum(load["quoted"] for load in call("outlook/loads")) == 36 * QUOTES
+    assert len(call("outlook/plan", week=last)["quotes"]) == QUOTES
     query = dict(search="", filter="", sort="customer", page=1, page_size=25)
     assert call("quote_list/page", query=query)["total"] == QUOTES
-    assert len(call("follow_ups/list")["to_chase"]) == QUOTES
+    chases = call("follow_ups/list")["to_chase"]
+    assert [chase["squeezes_out"]["count"] for chase in chases] == [QUOTES - 1] * QUOTES
 
 
 with tempfile.TemporaryDirectory() as data:

@@ -12,7 +12,7 @@ pub view FitPreview(shares: [Share], others: [Load], today: Date) {
     for share in shares {
       name: Text = if shares.size > 1 { "{words.day(share.week)}: " } else { "" }
       if others.first_where(load => load.week == share.week) is some(load) {
-        <WeekFit name={name} others={load} days={share.days}/>
+        <div class="stack week-fit"><WeekFit name={name} others={load} days={share.days}/></div>
       } else if share.week < today {
         <p class="alert">"{name}This week has ended."</p>
       } else {
