@@ -65,8 +65,14 @@ pub proof fn alarms_agree(load: Load, settings: Settings) {
 
 // A week that's not among `loads` counts as unplanned.
 pub fn of_week(loads: [Load], week: Week) -> Load {
+  claim result.week == week and is_taken_from(result, loads)
+
   loads.first_where(load => load.week == week)
     else Load { week, crew_days: none, booked: 0, quoted: 0 }
+}
+
+spec fn is_taken_from(load: Load, loads: [Load]) -> Bool {
+  loads.has(load) or (load.crew_days is none and loads.all(other => other.week != load.week))
 }
 
 // A job's share of one of its weeks, and how full that week is.
@@ -78,6 +84,14 @@ pub fn Need.fits(self) -> Bool { @load.has_room(@days) }
 pub fn Need.is_short(self) -> Bool { @load.crew_days is not none and not @fits() }
 
 pub fn needs(loads: [Load], job: Terms) -> List<Need> {
+  claim every need in result {
+    need.days == job.days_in(need.load.week) and is_taken_from(need.load, loads)
+  }
+
+  claim every week: Week {
+    if job.days_in(week) > 0 { result.any(need => need.load.week == week) }
+  }
+
   job.shares().map(share => Need { days: share.days, load: of_week(loads, share.week) })
 }
 

@@ -67,6 +67,12 @@ pub fn locked_weeks(user: User, saved: Quote, today: Date) -> Int {
 
 // Fails if it takes an owner to give a quote these terms and this status, or a new price.
 pub fn check_unlocked(user: User, saved: Quote, terms: Terms, status: Status, today: Date) {
+  claim if succeeds and locked_weeks(user, saved, today) > 0 {
+    status is :accepted and every week: Week {
+      if weeks.has_ended(week, today) { terms.days_in(week) == saved.terms.days_in(week) }
+    }
+  }
+
   if is_locked(user, saved, today) {
     fail calls.forbidden(
       "This job is finished, so only an owner can change its terms, price or answer."
@@ -75,6 +81,8 @@ pub fn check_unlocked(user: User, saved: Quote, terms: Terms, status: Status, to
 
   stays_put = status is :accepted and terms.week == saved.terms.week
   for offset in 0..locked_weeks(user, saved, today) {
+    invariant offset == 0 or stays_put
+
     if not stays_put or terms.days_at(offset) != saved.terms.days_at(offset) {
       fail calls.forbidden(
         "This job is under way, so only an owner can move, cancel or reopen it, or change an ended week's days."

@@ -1,5 +1,6 @@
 // Saves changes to quotes, and keeps each week's booked days in step with them.
 import calls
+import server/store
 import ../share/terms { Terms }
 import ../share/weeks
 import ../share/weeks { Week }
@@ -8,11 +9,22 @@ import ./state { Capacity, Quote, State }
 // Fails if the quote is accepted and doesn't fit. A job's own days are freed first, so that it can
 // be resized within a full week.
 pub fn save(edit db: State, id: Str, quote: Quote) {
-  if db.quotes.get(id) is some(saved) and saved.status is :accepted {
-    free_days(edit db, saved.terms)
+  claim if succeeds {
+    every week: Week {
+      freed = (old db.quotes).row(id)?.booked_in(week) else 0
+      has_gained(old db.capacities, db.capacities, week, quote.booked_in(week) - freed)
+    }
   }
 
-  if quote.status is :accepted { book_days(edit db, quote.terms) }
+  if db.quotes.get(id) is some(saved) and saved.status is :accepted {
+    change_booked(edit db.capacities, saved.terms, :free)
+  }
+
+  if quote.status is :accepted {
+    check_room(db, quote.terms)
+    change_booked(edit db.capacities, quote.terms, :book)
+  }
+
   db.quotes.put(id, quote)
 }
 
@@ -44,16 +56,44 @@ pub spec fn has_room(db: State, job: Terms) -> Bool {
   }
 }
 
-fn book_days(edit db: State, job: Terms) {
-  check_room(db, job)
-  for share in job.shares() { add_booked(edit db, share.week, share.days) }
+type Direction = book | free
+
+fn Direction.signed(self, days: Int) -> Int {
+  if self is :book { days } else { -days }
 }
 
-fn free_days(edit db: State, job: Terms) {
-  for share in job.shares() { add_booked(edit db, share.week, -share.days) }
+fn change_booked(edit capacities: store.Table<Week, Capacity>, job: Terms, direction: Direction) {
+  claim every week: Week {
+    has_gained(old capacities, capacities, week, direction.signed(job.days_in(week)))
+  }
+
+  shares = job.shares()
+  for done, share in shares {
+    invariant every week: Week {
+      is_done = done == shares.size or week < shares[done].week
+      has_gained(
+        old capacities,
+        capacities,
+        week,
+        if is_done { direction.signed(job.days_in(week)) } else { 0 },
+      )
+    }
+
+    capacity = capacities.get(share.week) else panic("a booked job's weeks have crew days")
+    capacities.put(share.week, Capacity {
+      ..capacity,
+      booked: capacity.booked + direction.signed(share.days),
+    })
+  }
 }
 
-fn add_booked(edit db: State, week: Week, days: Int) {
-  capacity = db.capacities.get(week) else panic("a booked job's weeks have crew days")
-  db.capacities.put(week, Capacity { ..capacity, booked: capacity.booked + days })
+// The week has the same crew days as it had, and this many more of them are booked.
+spec fn has_gained(
+  was: store.Table<Week, Capacity>,
+  now: store.Table<Week, Capacity>,
+  week: Week,
+  days: Int,
+) -> Bool {
+  now.row(week)?.crew_days == was.row(week)?.crew_days
+    and (now.row(week)?.booked else 0) == (was.row(week)?.booked else 0) + days
 }

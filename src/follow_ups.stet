@@ -88,22 +88,82 @@ fn calls_in_week(
     any quote in quotes { identical(call.quote, quote) }
   }
 
-  quotes
-    .filter(quote => quote.terms.week == week_load.week)
-    .filter(
-      quote => load.advice(load.needs(loads, quote.terms), quote.standing, db.settings) == purpose
-    )
-    .map(quote => {
-      is_done = quote.reminder is some(reminder) and reminder.covers(purpose, today)
-      needs = load.needs(loads, quote.terms).filter(need => purpose is :chase or need.is_short())
-      var call = FollowUp { quote, needs, is_done }
-      match purpose {
-        :chase => call.squeezes_out = contest.rivals_of(quote.id, quote.terms)
-        :warn => call.other_week = load.other_week(loads, quote.terms, today)
-      }
+  var found = List<FollowUp>()
+  for done, quote in quotes {
+    invariant every call in found {
+      call.quote.terms.week == week_load.week and is_right_call(call, purpose, db, today)
+    }
 
-      call
-    })
+    invariant every call in found {
+      any i in 0..done { identical(call.quote, quotes[i]) }
+    }
+
+    invariant every earlier in quotes[..done] {
+      if earlier.terms.week == week_load.week
+          and earlier.standing is :live
+          and has_reason(earlier.terms, purpose, db, today) {
+        found.any(call => call.quote.id == earlier.id)
+      }
+    }
+
+    invariant is_soonest_first(found)
+    invariant if purpose is :warn { offers_best_weeks(found, loads, today) }
+
+    if quote.terms.week == week_load.week and is_advised(purpose, db, today, loads, quote) {
+      found.push(call_about(purpose, db, today, loads, contest, quote))
+    }
+  }
+
+  found
+}
+
+fn is_advised(purpose: Purpose, db: State, today: Date, loads: [Load], quote: ListedQuote) -> Bool {
+  proved require outlook.is_true_outlook(loads, db, today)
+  claim result == (quote.standing is :live and has_reason(quote.terms, purpose, db, today))
+
+  needs = outlook.needs_of(quote.terms, loads, db, today)
+  prove every need in needs {
+    need.is_short() == lacks_room(quote.terms, need.load.week, db, today)
+  }
+
+  prove needs.any(need => need.is_short()) == has_reason(quote.terms, :warn, db, today)
+  prove needs.all(need => need.fits()) == fits_everywhere(quote.terms, db, today)
+  prove (any need in needs {
+    need.load.crew_days is some(crew) and need.load.booked * 100 < crew * db.settings.thin_below
+  }) == has_thin_week(quote.terms, db, today)
+
+  load.advice(needs, quote.standing, db.settings) == purpose
+}
+
+fn call_about(
+  purpose: Purpose,
+  db: State,
+  today: Date,
+  loads: [Load],
+  contest: Contest,
+  quote: ListedQuote,
+) -> FollowUp {
+  proved require outlook.is_true_outlook(loads, db, today)
+  claim identical(result.quote, quote)
+  claim result.is_done == (quote.reminder is some(told) and told.covers(purpose, today))
+  claim if has_reason(quote.terms, purpose, db, today) {
+    names_right_weeks(result.needs, quote.terms, purpose, db, today)
+  }
+
+  claim if purpose is :warn {
+    load.is_best_offer(result.other_week, loads, quote.terms, today)
+  }
+
+  is_done = quote.reminder is some(reminder) and reminder.covers(purpose, today)
+  needs = outlook.needs_of(quote.terms, loads, db, today)
+    .filter(need => purpose is :chase or need.is_short())
+  var call = FollowUp { quote, needs, is_done }
+  match purpose {
+    :chase => call.squeezes_out = contest.rivals_of(quote.id, quote.terms)
+    :warn => call.other_week = load.other_week(loads, quote.terms, today)
+  }
+
+  call
 }
 
 fn put_done_last(edit listed: List<FollowUp>) {

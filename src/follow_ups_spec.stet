@@ -30,24 +30,31 @@ spec fn lacks_room(job: Terms, week: Week, db: State, today: Date) -> Bool {
     and row.booked + job.days_in(week) > row.crew_days
 }
 
-spec fn is_worth_chasing(job: Terms, db: State, today: Date) -> Bool {
-  (every week: Week {
+spec fn fits_everywhere(job: Terms, db: State, today: Date) -> Bool {
+  every week: Week {
     if job.days_in(week) > 0 {
       planned(week, db, today) is some(row) and row.booked + job.days_in(week) <= row.crew_days
     }
-  })
-    and (any week: Week {
-      job.days_in(week) > 0
-        and planned(week, db, today) is some(row)
-        and row.booked * 100 < row.crew_days * db.settings.thin_below
-    })
+  }
+}
+
+spec fn has_thin_week(job: Terms, db: State, today: Date) -> Bool {
+  any week: Week {
+    job.days_in(week) > 0
+      and planned(week, db, today) is some(row)
+      and row.booked * 100 < row.crew_days * db.settings.thin_below
+  }
+}
+
+spec fn has_reason(job: Terms, purpose: Purpose, db: State, today: Date) -> Bool {
+  match purpose {
+    :chase => fits_everywhere(job, db, today) and has_thin_week(job, db, today)
+    :warn => any week: Week { lacks_room(job, week, db, today) }
+  }
 }
 
 spec fn needs_call(quote: Quote, purpose: Purpose, db: State, today: Date) -> Bool {
-  is_live(quote, today) and match purpose {
-    :chase => is_worth_chasing(quote.terms, db, today)
-    :warn => any week: Week { lacks_room(quote.terms, week, db, today) }
-  }
+  is_live(quote, today) and has_reason(quote.terms, purpose, db, today)
 }
 
 // A chase names each of the job's weeks, and a warning those that lack room, with their figures.

@@ -1,7 +1,8 @@
 // Each week's booked work, and its load if every live quote were accepted.
 import time { Date }
 import server/backend { Now, User }
-import ../share/load { Load, advice, needs }
+import ../share/load { Load, Need, advice, needs }
+import ../share/terms { Terms }
 import ../share/weeks
 import ../share/weeks { Week }
 import ./access
@@ -79,13 +80,34 @@ spec fn days_still_offered(quote: Quote, week: Week, today: Date) -> Int {
   if quote.status is not :unanswered or has_expired { 0 } else { quote.terms.days_in(week) }
 }
 
+// A job's needs, given the outlook's loads.
+pub fn needs_of(job: Terms, loads: [Load], db: State, today: Date) -> List<Need> {
+  proved require is_true_outlook(loads, db, today)
+  claim every need in result { need.days == job.days_in(need.load.week) }
+  claim every need in result {
+    if weeks.is_in_year_ahead(need.load.week, today) {
+      is_true_load(need.load, db, today)
+    } else {
+      need.load.crew_days is none
+    }
+  }
+
+  claim every week: Week {
+    if job.days_in(week) > 0 { result.any(need => need.load.week == week) }
+  }
+
+  needs(loads, job)
+}
+
 // Nobody is chased for a yes that there's then no room for, or warned off a job that could be
 // booked. Nothing calls this, which is only here to be proved.
 pub fn advice_agrees_with_booking(db: State, user: User, quote: Quote, today: Date) -> Bool
     fails nothing {
   claim result
 
-  wanted = needs(upcoming_loads(db, user, today), quote.terms)
+  wanted = needs_of(quote.terms, upcoming_loads(db, user, today), db, today)
+  prove if wanted.all(need => need.fits()) { booking.has_room(db, quote.terms) }
+  prove if wanted.any(need => need.is_short()) { not booking.has_room(db, quote.terms) }
   var has_room = true
   booking.check_room(db, quote.terms) catch _ { has_room = false }
   match advice(wanted, quote.standing(today), db.settings) {

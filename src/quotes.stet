@@ -157,6 +157,14 @@ fn check_week(terms: Terms, today: Date) {
 
 // A job may stay in a week that has ended, but can only enter one that's in the outlook.
 fn check_new_weeks(was: Terms?, now: Terms, today: Date) {
+  claim if succeeds {
+    every week: Week {
+      if now.days_in(week) > 0 and (was?.days_in(week) else 0) == 0 {
+        not weeks.has_ended(week, today)
+      }
+    }
+  }
+
   for share in now.shares() {
     is_new = (was?.days_in(share.week) else 0) == 0
     if is_new and not weeks.is_upcoming(share.week, today) {

@@ -42,6 +42,11 @@ pub fn Quote.booked_in(self, week: Week) -> Int {
 // How many weeks of a booked job's run have ended, counting its pauses. From the first until the
 // last, it's under way.
 pub fn Quote.weeks_over(self, today: Date) -> Int {
+  claim every offset in 0..@terms.span() {
+    (offset < result)
+      == (@status is :accepted and time.days_between(@terms.week, today) >= 7 * offset + 7)
+  }
+
   if @status is not :accepted { return 0 }
   (time.days_between(@terms.week, today) / 7).clamp(0, @terms.span())
 }
@@ -62,7 +67,14 @@ pub QuoteIndexes is store.Indexes<Text, Quote> {
       @week.has(week) == ((old @week).has(week) or quote.terms.days_in(week) > 0)
     }
 
-    for share in quote.terms.shares() { @week.add(share.week) }
+    shares = quote.terms.shares()
+    for done, share in shares {
+      invariant every week: Week {
+        @week.has(week) == ((old @week).has(week) or shares[..done].any(it => it.week == week))
+      }
+
+      @week.add(share.week)
+    }
   }
 }
 
