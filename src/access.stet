@@ -67,9 +67,11 @@ pub fn locked_weeks(user: User, saved: Quote, today: Date) -> Int {
 
 // Fails if it takes an owner to give a quote these terms and this status, or a new price.
 pub fn check_unlocked(user: User, saved: Quote, terms: Terms, status: Status, today: Date) {
-  claim if succeeds and locked_weeks(user, saved, today) > 0 {
-    status is :accepted and every week: Week {
-      if weeks.has_ended(week, today) { terms.days_in(week) == saved.terms.days_in(week) }
+  claim if succeeds and user.role < Role.owner.rank() and saved.status is :accepted {
+    every week: Week {
+      if time.days_between(week, today) >= 7 and saved.terms.days_in(week) > 0 {
+        status is :accepted and terms.days_in(week) == saved.terms.days_in(week)
+      }
     }
   }
 

@@ -4,16 +4,13 @@ import server/store
 import ../share/terms { Terms }
 import ../share/weeks
 import ../share/weeks { Week }
-import ./state { Capacity, Quote, State }
+import ./state { Capacity, Quote, State, has_gained }
 
 // Fails if the quote is accepted and doesn't fit. A job's own days are freed first, so that it can
 // be resized within a full week.
 pub fn save(edit db: State, id: Str, quote: Quote) {
   claim if succeeds {
-    every week: Week {
-      freed = (old db.quotes).row(id)?.booked_in(week) else 0
-      has_gained(old db.capacities, db.capacities, week, quote.booked_in(week) - freed)
-    }
+    state.is_in_step(old db, db, id) and db.quotes.row(id) is some(row) and identical(row, quote)
   }
 
   if db.quotes.get(id) is some(saved) and saved.status is :accepted {
@@ -85,15 +82,4 @@ fn change_booked(edit capacities: store.Table<Week, Capacity>, job: Terms, direc
       booked: capacity.booked + direction.signed(share.days),
     })
   }
-}
-
-// The week has the same crew days as it had, and this many more of them are booked.
-spec fn has_gained(
-  was: store.Table<Week, Capacity>,
-  now: store.Table<Week, Capacity>,
-  week: Week,
-  days: Int,
-) -> Bool {
-  now.row(week)?.crew_days == was.row(week)?.crew_days
-    and (now.row(week)?.booked else 0) == (was.row(week)?.booked else 0) + days
 }

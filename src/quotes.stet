@@ -15,6 +15,7 @@ import ./answers
 import ./booking
 import ./history
 import ./quote_list { Version }
+import ./roles { Role }
 import ./state { Quote, State }
 
 // All that's typed into the form for a quote.
@@ -47,7 +48,11 @@ export mutation change(
   edited: Edit<Entry>,
   weeks_over: WeekCount? = none,
 ) -> Entry {
-  // The store's rules on prices are proved from these.
+  // The store's rules are proved from these.
+  claim if succeeds {
+    state.is_sound_edit(old db, db, id, user.role, (old db).today(old tx.now))
+  }
+
   spec old_price = state.price_in((old db).details.row(id))
   claim if succeeds { state.price_in(db.details.row(id)) == result.details.price }
   claim if succeeds and result.details.price != old_price {
@@ -105,17 +110,38 @@ fn entry_of(db: State, user: User, id: Str, saved: Quote) -> Entry {
 
 // Saves whatever differs between two entries, and says so in the history.
 fn revise(edit db: State, edit tx: Tx, user: User, id: Str, saved: Quote, was: Entry, now: Entry) {
+  proved require db.quotes.row(id) is some(row) and identical(row, saved)
+  proved require identical(was.terms, saved.terms)
+  claim if succeeds {
+    state.is_sound_edit(old db, db, id, user.role, (old db).today(old tx.now))
+  }
+
+  claim if succeeds and was.details.price == state.price_in((old db).details.row(id)) {
+    state.price_in(db.details.row(id)) == now.details.price
+  }
+
   claim if succeeds and now.details.price != was.details.price {
     state.gains_price_line(old db, db, id, old tx.user_id, was.details.price, now.details.price)
   }
 
   today = db.today(tx.now)
-  if now.deal() != was.deal() {
-    access.check_unlocked(user, saved, now.terms, saved.status, today)
+  if now.details.price != was.details.price {
+    access.check_unlocked(user, saved, saved.terms, saved.status, today)
   }
 
-  if now.terms != was.terms { save_terms(edit db, id, saved, now.terms, today) }
+  if now.terms != was.terms { save_terms(edit db, user, id, saved, now.terms, today) }
   if now.details != was.details { db.details.put(id, Private(id, now.details)) }
+  record_edit(edit db, edit tx, id, was, now)
+}
+
+fn record_edit(edit db: State, edit tx: Tx, id: Str, was: Entry, now: Entry) {
+  claim if now.terms != was.terms or now.details != was.details {
+    db.history.count_under(id) > (old db).history.count_under(id)
+  }
+
+  claim if now.details.price != was.details.price {
+    state.gains_price_line(old db, db, id, old tx.user_id, was.details.price, now.details.price)
+  }
 
   apart_from_price = Details { ..now.details, price: was.details.price }
   if apart_from_price != was.details { history.add(edit db, edit tx, id, :details_edited) }
@@ -126,7 +152,18 @@ fn revise(edit db: State, edit tx: Tx, user: User, id: Str, saved: Quote, was: E
 
 // Dates that are left alone aren't checked, so that a name can be corrected on an old quote. Nor
 // is the expiry date of a job that has begun, or a first week in which it's already booked.
-fn save_terms(edit db: State, id: Str, saved: Quote, terms: Terms, today: Date) {
+fn save_terms(edit db: State, user: User, id: Str, saved: Quote, terms: Terms, today: Date) {
+  claim if succeeds {
+    state.is_in_step(old db, db, id) and not access.is_locked(user, saved, today)
+  }
+
+  claim if succeeds and user.role < Role.owner.rank() {
+    state.has_same_past(saved, db.quotes.row(id), today)
+  }
+
+  claim if succeeds { not state.is_backdated(saved.terms, terms, today) }
+
+  access.check_unlocked(user, saved, terms, saved.status, today)
   checks_expiry = terms.expires != saved.terms.expires and saved.weeks_over(today) == 0
   has_new_start = terms.week != saved.terms.week and saved.booked_in(terms.week) == 0
   if has_new_start or checks_expiry {
@@ -157,13 +194,7 @@ fn check_week(terms: Terms, today: Date) {
 
 // A job may stay in a week that has ended, but can only enter one that's in the outlook.
 fn check_new_weeks(was: Terms?, now: Terms, today: Date) {
-  claim if succeeds {
-    every week: Week {
-      if now.days_in(week) > 0 and (was?.days_in(week) else 0) == 0 {
-        not weeks.has_ended(week, today)
-      }
-    }
-  }
+  claim if succeeds { not state.is_backdated(was, now, today) }
 
   for share in now.shares() {
     is_new = (was?.days_in(share.week) else 0) == 0

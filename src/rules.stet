@@ -159,28 +159,84 @@ pub State is saved_state.Stored {
   // Capacity's `where` keeps `booked` within the crew days. Together with this, that means that no
   // two accepted quotes ever share a day.
   fn invariants(before: State, after: State, edit checks: saved_state.Checks) {
-    changed_weeks_add_up =
-      after.capacities.all_changes(before.capacities, (week, _, _) => adds_up(before, after, week))
-
-    // At a start every row is new, so a week that's been added up mustn't be again for each job.
-    other_weeks_add_up = after.quotes.all_changes(before.quotes, (_, was, now) => {
-      (booked_weeks(was) + booked_weeks(now)).all(week => {
-        after.capacities.get(week) != before.capacities.get(week) or adds_up(before, after, week)
-      })
-    })
-
-    booked_adds_up = changed_weeks_add_up and other_weeks_add_up
+    booked_adds_up = all_add_up(before, after)
     kept_totals =
       checks.keeps_rule("a week's booked days are those of its accepted quotes", booked_adds_up)
     proved require kept_totals
   }
 }
 
-// Whether a week's booked days have changed by as much as its shares of the accepted quotes.
+// Each week's booked days have changed by as much as its shares of the accepted quotes.
+spec fn is_balanced(before: State, after: State) -> Bool {
+  every week: Week {
+    after.quotes.sum_change(before.quotes, quote => quote.booked_in(week))
+      == (after.capacities.row(week)?.booked else 0) - (before.capacities.row(week)?.booked else 0)
+  }
+}
+
+// Tests that for the weeks which a change has touched.
+fn all_add_up(before: State, after: State) -> Bool {
+  claim if is_balanced(before, after) { result }
+
+  changed_weeks_add_up =
+    after.capacities.all_changes(before.capacities, (week, _, _) => adds_up(before, after, week))
+
+  // At a start every row is new, so a week that's been added up mustn't be again for each job.
+  other_weeks_add_up = after.quotes.all_changes(before.quotes, (_, was, now) => {
+    (booked_weeks(was) + booked_weeks(now)).all(week => {
+      after.capacities.get(week) != before.capacities.get(week) or adds_up(before, after, week)
+    })
+  })
+
+  changed_weeks_add_up and other_weeks_add_up
+}
+
 fn adds_up(before: State, after: State, week: Week) -> Bool {
+  claim if is_balanced(before, after) { result }
+
   gained =
     (after.capacities.get(week)?.booked else 0) - (before.capacities.get(week)?.booked else 0)
   after.quotes.total_change(before.quotes, quote => quote.booked_in(week)) == i128(gained)
+}
+
+// Only this quote has changed, and each week's booked days have followed it.
+pub spec fn is_in_step(before: State, after: State, id: Str) -> Bool {
+  after.quotes.differs_only_at(before.quotes, id)
+    and is_balanced(before, after)
+    and every week: Week {
+      gained = booked_in(after.quotes.row(id), week) - booked_in(before.quotes.row(id), week)
+      has_gained(before.capacities, after.capacities, week, gained)
+    }
+}
+
+// What the rules need to know of an edit to one quote.
+pub spec fn is_sound_edit(before: State, after: State, id: Str, role: Int, today: Date) -> Bool {
+  is_in_step(before, after, id)
+    and (role >= Role.owner.rank()
+      or has_same_past(before.quotes.row(id), after.quotes.row(id), today))
+    and (role >= Role.owner.rank()
+      or not (before.quotes.row(id) is some(quote) and quote.is_finished(today))
+      or identical(after.quotes, before.quotes))
+    and after.details.differs_only_at(before.details, id)
+    and (after.history.count_under(id) > before.history.count_under(id)
+      or (identical(after.quotes, before.quotes) and identical(after.details, before.details)))
+}
+
+pub spec fn has_same_past(was: Quote?, now: Quote?, today: Date) -> Bool {
+  every week: Week {
+    if time.days_between(week, today) >= 7 { booked_in(was, week) == booked_in(now, week) }
+  }
+}
+
+// The week has the same crew days as it had, and this many more of them are booked.
+pub spec fn has_gained(
+  was: store.Table<Week, Capacity>,
+  now: store.Table<Week, Capacity>,
+  week: Week,
+  days: Int,
+) -> Bool {
+  now.row(week)?.crew_days == was.row(week)?.crew_days
+    and (now.row(week)?.booked else 0) == (was.row(week)?.booked else 0) + days
 }
 
 fn booked_weeks(saved: Quote?) -> List<Week> {
@@ -191,19 +247,23 @@ fn booked_weeks(saved: Quote?) -> List<Week> {
 fn booked_in(quote: Quote?, week: Week) -> Int { quote?.booked_in(week) else 0 }
 
 fn keeps_ended_weeks(was: Quote?, now: Quote?, today: Date) -> Bool {
-  claim result == every week: Week {
-    if today > weeks.last_day(week) { booked_in(was, week) == booked_in(now, week) }
-  }
+  claim result == has_same_past(was, now, today)
 
   (booked_weeks(was) + booked_weeks(now)).all(
     week => not weeks.has_ended(week, today) or booked_in(was, week) == booked_in(now, week)
   )
 }
 
-fn enters_ended_week(was: Terms?, now: Terms, today: Date) -> Bool {
-  claim result == any week: Week {
-    today > weeks.last_day(week) and now.days_in(week) > 0 and (was?.days_in(week) else 0) == 0
+pub spec fn is_backdated(was: Terms?, now: Terms, today: Date) -> Bool {
+  any week: Week {
+    time.days_between(week, today) >= 7
+      and now.days_in(week) > 0
+      and (was?.days_in(week) else 0) == 0
   }
+}
+
+fn enters_ended_week(was: Terms?, now: Terms, today: Date) -> Bool {
+  claim result == is_backdated(was, now, today)
 
   now.shares()
     .any(share => weeks.has_ended(share.week, today) and (was?.days_in(share.week) else 0) == 0)
