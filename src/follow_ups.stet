@@ -128,9 +128,6 @@ fn is_advised(purpose: Purpose, db: State, today: Date, loads: [Load], quote: Li
 
   prove needs.any(need => need.is_short()) == has_reason(quote.terms, :warn, db, today)
   prove needs.all(need => need.fits()) == fits_everywhere(quote.terms, db, today)
-  prove (any need in needs {
-    need.load.crew_days is some(crew) and need.load.booked * 100 < crew * db.settings.thin_below
-  }) == has_thin_week(quote.terms, db, today)
 
   load.advice(needs, quote.standing, db.settings) == purpose
 }

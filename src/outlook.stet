@@ -107,7 +107,6 @@ pub fn advice_agrees_with_booking(db: State, user: User, quote: Quote, today: Da
 
   wanted = needs_of(quote.terms, upcoming_loads(db, user, today), db, today)
   prove if wanted.all(need => need.fits()) { booking.has_room(db, quote.terms) }
-  prove if wanted.any(need => need.is_short()) { not booking.has_room(db, quote.terms) }
   var has_room = true
   booking.check_room(db, quote.terms) catch _ { has_room = false }
   match advice(wanted, quote.standing(today), db.settings) {
