@@ -104,6 +104,22 @@ test "if a new time zone turns the date back, the furthest week's calls wait for
   })
 }
 
+test "a job that ends in that week isn't chased until Monday, but is warned of its other weeks" {
+  play(() => {
+    (owner, last_week) = (new_team().owner, 1 + 51 * 7)
+    for week in [last_week - 7, last_week] { set_crew_days(owner, week, 5) }
+    _ = record(owner, spread("Abbot", [5, 5], week: last_week - 7))
+    _ = record(owner, spread("Baker", [6, 6], week: last_week - 7))
+    honolulu = Settings { time_zone: "Pacific/Honolulu" }
+    _ = owner.send(Server.office.change_settings(Edit.of(Settings {}, honolulu)))
+    sundays = owner.send(Server.follow_ups.list())
+    expect sundays.to_chase.is_empty() and sundays.to_warn.map(call => call.needs.size) == [1]
+    wait(1h)
+    mondays = owner.send(Server.follow_ups.list())
+    expect mondays.to_chase.size == 1 and mondays.to_warn.map(call => call.needs.size) == [2]
+  })
+}
+
 // ## Jobs of several weeks
 
 test "a job is chased once if any of its weeks is thin, and all of them fit" with test_tabs {
