@@ -150,7 +150,7 @@ fn work_on_a_quote(estimator: TestClient, notes: Str) {
   }
 
   id = record(estimator, was.terms, was.details)
-  _ = estimator.send(Server.quotes.change(id, Edit.of(was, edited)))
+  _ = estimator.send(Server.quotes.change(id, Edit.of(was, edited), weeks_over: 0))
   estimator.send(Server.follow_ups.log_call(seen_now(estimator, id), :chase, notes))
   estimator.send(Server.quotes.move(seen_now(estimator, id), march(22)))
   estimator.send(answering(estimator, id, :accepted))
