@@ -1,13 +1,13 @@
 # Notes
 
 ## Open questions
-None.
+- Should estimators see what a whole week is worth? They can't without learning each other's prices: take their own from the total, or watch it as a quote comes in, and what's left is a colleague's. Prices have to stay private, so for now an estimator's figures count only their own jobs, and say so wherever that leaves one out. Owners see everything.
 
 ## Rules that must always hold
 ### Who may see and do what
 - A visitor sees only the sign-in form. Nobody gets an account unless an owner invites them.
 - An estimator sees every week's load, and each quote's customer, job, weeks, days in each, expiry, estimator and answer, and when the customer was last chased or warned.
-- Only a quote's estimator and the owners see its phone number, email address, price, notes and history.
+- Only a quote's estimator and the owners see its phone number, email address, price, notes and history. No figure or count that anyone else sees depends on its price, or on whether it has one.
 - Only a quote's estimator or an owner can change it, log its answer or log a call about it.
 - Only an owner can set crew days, change the settings, hand a quote to someone else or manage people.
 - Nobody but an owner can change anyone's name.
@@ -25,10 +25,19 @@ None.
 - No quote is ever deleted, and its history is never rewritten. Each change to a quote adds to its history.
 - Each change of price goes into the quote's history, with both prices and who made it.
 
+### The money
+- A job's parts add up to exactly its price, whatever the price.
+- A quote that's expired, declined or canceled adds nothing to any week's worth, and no job counts as both booked and quoted.
+
 ## Other rules
 - A crew day is one painter for one day. Days are whole, and a week runs from Monday to Sunday.
 - A job runs for up to six weeks in a row, with a share of 1 to 999 days in each. A middle week may have 0, for a pause, and then isn't one of the job's weeks. It has one price, expiry, answer and history.
 - A week counts only its own share of a job, and its page shows that beside the total. Quotes lists a job once, and sorts by its first week and by its total.
+- A job's price is spread over its weeks by their days. Each week's part is rounded down to the cent, and the last week takes what's left. A pause gets nothing. This goes by the job's present price and days, in ended and unplanned weeks too.
+- A week's row on the outlook and its page show what its booked work and its live quotes are worth. The outlook's "Booked" and "If everyone says yes" give their worth for the 13 weeks on show. A figure is left out if no job with a price is behind it, and a price of 0 is a price.
+- A week's page says how many of its booked jobs and live quotes have no price. If any has a price, it gives the week's worth with the booked work and the ticked quotes, which is 0 once the ticks leave nothing.
+- An estimator's figures, and their count of jobs with no price, cover only their own jobs. They're marked as theirs if a colleague has a booked job or a live quote in those weeks.
+- Money makes no difference to what fits, who's called or the order of calls.
 - A job fits when each of its weeks is planned and has room for its share. A refusal names the earliest week that doesn't.
 - This week's free days count until Sunday ends, unless the owner lowers them.
 - A week's crew days can't be cut below what's booked, until a job is moved or canceled.
@@ -45,6 +54,7 @@ None.
 - The page warns an owner before any change that takes a booked job out of an ended week, since it can't go back. Leaving it fewer days there needs no warning. If the week ended after the page was drawn, their press is stopped once.
 - An edit's line of history has the old and new value of each of these that it changed: customer, job, first week, days by week, expiry date and price. It has none for the phone, email or notes, and lines that were saved without old values stay as they are.
 - Calls list a quote once, by its first week and then by expiry. Several quotes may be chased for the same days, and each says whom its yes would squeeze out: each live quote that fits now and then wouldn't, counted once. It names up to five, biggest total first and then in the order of calls, and counts the rest.
+- Under the outlook's "To chase", a job of several weeks has just its total days, its first week and its estimator. Calls has each week.
 - A warning names each planned week that lacks room, with the days needed and free. It and the quote's page offer the nearest first week that hasn't begun and where the same pattern fits, preferring one where none of its weeks would be overpromised once it has left its old ones. Of two that are equally near, they offer the later.
 - A logged call stays listed, at the end. A chase is due again after three days. Either kind is due again if the quote's customer or first week changes, or its days in any week, if it's reopened, or if it had expired and an edit makes it live. Any change to the customer's name counts, even of its spelling. Extending a quote that's still live doesn't make a call due, and nor does its week freeing up and filling again.
 - A call that's being written up can still be logged if its week fills or empties meanwhile.
