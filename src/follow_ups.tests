@@ -139,6 +139,18 @@ test "a job is chased once if any of its weeks is thin, and all of them fit" wit
   })
 }
 
+test "the outlook sums up a long job to chase, and Calls names each of its weeks" with test_tabs {
+  play(() => {
+    ann = six_week_team().ann
+    _ = record(ann, spread("Mill", [2, 2, 6, 2, 1], week: 8), Details { price: 130_000.00 })
+    tab = ann.open_tab("/")
+    expect tab.texts(css(".calls-due small")) == ["13 days from Mar 8 · ann"]
+    tab.visit("/calls")
+    expect tab.texts(css(".need a"))
+      == ["Mar 8", "Mar 15", "Mar 22", "Mar 29", "Apr 5"].map(day => "the week of {day}")
+  })
+}
+
 test "a warning names each planned week that lacks room, and no other" with test_tabs {
   play(() => {
     ann = six_week_team().ann

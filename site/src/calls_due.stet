@@ -1,5 +1,6 @@
 // The first few calls that are still to be made, for the outlook's side.
 import ../../share/load { Need }
+import ../../share/reminders { Purpose }
 import ../../src/follow_ups { FollowUp, FollowUps }
 import ./words
 
@@ -10,19 +11,21 @@ pub view CallsDue(found: FollowUps) {
     <CallList
       title="To warn"
       tone="danger"
+      purpose={:warn}
       calls={found.to_warn}
       empty="Nobody is waiting to be warned."
     />
     <CallList
       title="To chase"
       tone="primary"
+      purpose={:chase}
       calls={found.to_chase}
       empty="Nobody needs chasing today."
     />
   </aside>
 }
 
-view CallList(title: Str, tone: Literal, calls: [FollowUp], empty: Str) {
+view CallList(title: Str, tone: Literal, purpose: Purpose, calls: [FollowUp], empty: Str) {
   live due = calls.filter(call => not call.is_done)
 
   <div class="card stack calls-due">
@@ -39,13 +42,22 @@ view CallList(title: Str, tone: Literal, calls: [FollowUp], empty: Str) {
           <li>
             <div>
               <a href="/quotes/{call.quote.id}">{call.quote.terms.customer}</a>
-              <small>"{call.needs.map(in_brief).join("; ")} · {call.quote.estimator}"</small>
+              <small>"{summary(call, purpose)} · {call.quote.estimator}"</small>
             </div>
           </li>
         }
       </ul>
     }
   </div>
+}
+
+fn summary(call: FollowUp, purpose: Purpose) -> Text {
+  terms = call.quote.terms
+  if purpose is :chase and terms.span() > 1 {
+    return "{words.days(terms.total())} from {words.day(terms.week)}"
+  }
+
+  call.needs.map(in_brief).join("; ")
 }
 
 fn in_brief(need: Need) -> Text {
