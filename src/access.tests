@@ -17,7 +17,10 @@ import ./outlook
 import ./people { invited }
 import ./quote_list
 import ./quotes { Entry }
-import ./team { quotes_seen_by, answering, changing, new_team, record, seen_now, set_crew_days }
+import ./team {
+  quotes_seen_by, answering, book, changing, new_team, record, seen_now, set_crew_days,
+}
+import ./worth
 
 // This finds each export by itself, and fails if an estimator can see or change what's another's,
 // or use what's only for owners. What the team is meant to share is listed.
@@ -26,7 +29,7 @@ test "each route keeps users apart" with scenarios {
   access_test.run(play, set_up_users, [
     :shared("/_calls/reset/*"),
     :shared("/_calls/quote_list/*"),
-    :shared_reply("/_calls/outlook/* /_calls/follow_ups/list"),
+    :shared_reply("/_calls/outlook/* /_calls/follow_ups/list /_calls/worth/upcoming"),
   ])
 }
 
@@ -71,6 +74,24 @@ test "a colleague can't tell a quote's price, phone number, email address or not
   })
 }
 
+test "a colleague can't tell whether a booked job has a price" with scenarios {
+  set_time_limit(5m)
+  two_worlds.run(play, worlds => {
+    team = new_team()
+    work_on_a_quote(team.bo, "Undecided")
+    was = Entry { terms: offer("Abbot", 3, week: 22), details: Details {} }
+    id = book(team.ann, was.terms)
+    pricing = Edit.of(was, Entry { ..was, details: Details { price: 400.00 } })
+    _ = worlds.secretly(
+      owner: team.ann,
+      outsiders: [copy team.bo, anonymous()],
+      () => team.ann.post_call(Server.quotes.change(id, pricing)),
+    )
+    _ = team.bo.send(Server.worth.upcoming())
+    _ = team.bo.send(Server.outlook.plan(march(22)))
+  })
+}
+
 test "a colleague can't tell what's been noted in a quote's history" with scenarios {
   set_time_limit(5m)
   two_worlds.run(play, worlds => {
@@ -110,6 +131,7 @@ test "a stranger can't read even what the whole team shares" with scenarios {
     replies = [
       stranger.post_call(Server.outlook.loads()),
       stranger.post_call(Server.outlook.plan(march(15))),
+      stranger.post_call(Server.worth.upcoming()),
       stranger.post_call(Server.follow_ups.list()),
       stranger.post_call(Server.quote_list.one(id)),
       stranger.post_call(Server.quote_list.page(Query {})),

@@ -21,6 +21,7 @@ import ./quote_list
 import ./quotes
 import ./squeezes { Rivals }
 import ./team { answering, changing, editing, record, seen_now, set_crew_days }
+import ./worth { Tally, Worth }
 
 // ## The steps
 
@@ -120,6 +121,13 @@ fn Job.weeks(self) -> List<Int> { all_weeks.filter(week => @share(week) > 0) }
 fn Job.deadline(self) -> Int { min(@expires, sunday(@week)) }
 fn Job.is_open_to(self, person: Person) -> Bool { person is :owner or person == @estimator }
 
+// The cents of its price that fall in a week.
+fn Job.part(self, week: Int) -> Int {
+  cents = @price?.units else 0
+  if week != @weeks().last() { return cents * @share(week) / @days.sum() }
+  cents - @weeks().filter(other => other < week).sum(other => @part(other))
+}
+
 fn Job.terms(self) -> Terms {
   spread(@customer, @days, week: monday(@week), expires: @expires)
 }
@@ -180,6 +188,25 @@ fn Model.load(self, week: Int) -> Load {
     crew_days: @crew[week],
     booked: @booked(week),
     quoted: @quoted(week),
+  }
+}
+
+fn tally(jobs: [Job], week: Int, reader: Person) -> Tally {
+  theirs = jobs.filter(job => job.is_open_to(reader))
+  Tally {
+    cents: theirs.sum(job => job.part(week)),
+    priced: theirs.count(job => job.price is not none),
+    unpriced: theirs.count(job => job.price is none),
+    hidden: jobs.size - theirs.size,
+  }
+}
+
+fn Model.worth(self, week: Int, reader: Person) -> Worth {
+  booked = @jobs.filter(job => job.status is :accepted and job.share(week) > 0)
+  Worth {
+    week: march(monday(week)),
+    booked: tally(booked, week, reader),
+    quoted: tally(@live_in(week), week, reader),
   }
 }
 
@@ -256,6 +283,9 @@ fn Actor.attempt<T: Owned>(self, call: calls.ExportCall<T>) -> Bool {
   status == 200
 }
 
+// New quotes take these in turn.
+const first_prices: List<Price?> = [1_000.01, none, 777.77, 0.00, 90.50]
+
 fn Model.quote(edit self, actor: Actor, wanted: Offer) -> Outcome {
   var job = Job {
     customer: "Customer {@jobs.size}",
@@ -263,9 +293,10 @@ fn Model.quote(edit self, actor: Actor, wanted: Offer) -> Outcome {
     week: wanted.week,
     days: wanted.pattern(),
     expires: @today + wanted.good_for,
+    price: first_prices[@jobs.size % first_prices.size],
   }
 
-  job.id = record(actor.client, job.terms()) catch refusal {
+  job.id = record(actor.client, job.terms(), Details { price: job.price }) catch refusal {
     expect refusal.kind is :invalid
     ""
   }
@@ -476,11 +507,18 @@ fn Model.compare_outlook(self, client: TestClient) {
   expect found.to_warn.map(as_call) == @call_list(:warn)
 }
 
+fn Model.compare_worth(self, actor: Actor) {
+  worths = actor.client.send(Server.worth.upcoming())
+  for week in all_weeks.filter(it => not @is_over(it)) {
+    expect worths.first_where(it => it.week == march(monday(week))) == @worth(week, actor.person)
+  }
+}
+
 // This includes the weeks that have ended.
-fn Model.compare_weeks(self, client: TestClient) {
+fn Model.compare_weeks(self, actor: Actor) {
   for week in all_weeks {
-    plan = client.send(Server.outlook.plan(march(monday(week))))
-    expect plan.load == @load(week)
+    plan = actor.client.send(Server.outlook.plan(march(monday(week))))
+    expect plan.load == @load(week) and plan.worth == @worth(week, actor.person)
     expect plan.quotes.map(quote => copy quote.id).sorted()
       == @jobs.filter(job => job.share(week) > 0).map(job => copy job.id).sorted()
   }
@@ -509,6 +547,7 @@ fn Model.check_step(edit self, actors: [Actor], person: Person, step: Step) -> B
   expect outcome.was_taken == (outcome.is_allowed and not next.is_overbooked())
   if outcome.was_taken { self = next }
   @compare_outlook(actors[Int(person)].client)
+  @compare_worth(actors[Int(person)])
   outcome.was_taken
 }
 
@@ -542,8 +581,11 @@ fn play_in_both(steps: [(Person, Step)]) -> List<Bool> {
     _ = model.check_step(actors, :owner, :let_pass(1))
   }
 
-  model.compare_weeks(owner)
-  for actor in actors { model.compare_quotes(actor) }
+  for actor in actors {
+    model.compare_weeks(actor)
+    model.compare_quotes(actor)
+  }
+
   taken
 }
 

@@ -9,6 +9,8 @@ import ./access
 import ./booking
 import ./quote_list { ListedQuote }
 import ./state { Capacity, Quote, State }
+import ./worth
+import ./worth { Worth }
 
 // This week and the rest of the year ahead.
 export query loads(user: User, db: State, now: Now) -> List<Load> {
@@ -17,7 +19,7 @@ export query loads(user: User, db: State, now: Now) -> List<Load> {
   upcoming_loads(db, user, db.today(now))
 }
 
-pub data WeekPlan { load: Load, quotes: List<ListedQuote> }
+pub data WeekPlan { load: Load, worth: Worth, quotes: List<ListedQuote> }
 
 export query plan(user: User, db: State, now: Now, week: Week) -> WeekPlan {
   claim succeeds and result.load.week == week and is_true_load(result.load, db, db.today(now))
@@ -28,6 +30,7 @@ export query plan(user: User, db: State, now: Now, week: Week) -> WeekPlan {
   today = db.today(now)
   WeekPlan {
     load: saved_load(db, user, today, week),
+    worth: worth.of_week(db, user, today, week),
     quotes: quote_list.in_week(db, user, today, week),
   }
 }

@@ -10,12 +10,13 @@ import ./outlook
 import ./quote_list
 import ./roles { Role }
 import ./state { Event, State }
+import ./worth
 
 // Other details for a quote, and a line of its history to add or replace.
 pub data Secret { quote_id: Text, details: Details, line_id: Text, line: Event }
 
 // Add a case for each new query that reads quotes.
-pub type Question = one_quote(id: Text) | quote_page(Query) | loads | week_plan(Week)
+pub type Question = one_quote(id: Text) | quote_page(Query) | loads | week_plan(Week) | worths
 
 // Asks, changes the secret, and asks again.
 pub fn keeps_secret(
@@ -40,6 +41,7 @@ pub fn keeps_secret(
     :quote_page(query) => is_same(original, db, state => quote_list.page(user, state, now, query))
     :loads => is_same(original, db, state => outlook.loads(user, state, now))
     :week_plan(week) => is_same(original, db, state => outlook.plan(user, state, now, week))
+    :worths => is_same(original, db, state => worth.upcoming(user, state, now))
   }
 }
 

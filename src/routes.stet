@@ -14,6 +14,7 @@ import ./quote_list
 import ./quotes
 import ./reset
 import ./state { database }
+import ./worth
 
 // To keep one user from filling the server, add `calls_per_tenant` (`stet doc OVERLOAD`).
 pub fn config() -> http.Config {
@@ -35,6 +36,7 @@ pub fn add(edit router: backend.Router) {
   quote_list.add_routes(edit router)
   quotes.add_routes(edit router)
   reset.add_routes(edit router)
+  worth.add_routes(edit router)
   backend.add_sign_out(edit router, database)
   router.background(() => account_mail.send_links(database))
 }
