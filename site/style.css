@@ -30,5 +30,6 @@ main > .sign-in { margin-top: 8vh }
 .facts > div { display: grid; grid-template-columns: 6rem minmax(0, 1fr); align-items: baseline; gap: 0.5rem; overflow-wrap: anywhere }
 .facts dt { color: var(--muted-foreground); font-weight: 400 }
 .facts dd { margin: 0 }
+.worth { color: var(--foreground); font-weight: 500; overflow-wrap: anywhere }
 .day-count { min-width: 3.25rem; text-align: end }
 .week-fit { --gap: 0.375rem }

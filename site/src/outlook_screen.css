@@ -3,7 +3,7 @@
 
 .week-row {
   display: grid;
-  grid-template: "name drawing verdict" auto "figures drawing verdict" auto / 10.5rem 1fr 9.5rem;
+  grid-template: "name drawing verdict" auto "figures drawing verdict" auto "worth worth worth" auto / 10.5rem 1fr 9.5rem;
   align-items: center;
   gap: 0 0.75rem;
   padding-block: 0.375rem;
@@ -14,10 +14,11 @@
 
 .week-row:hover { background: var(--muted) }
 .figures { grid-area: figures }
+.week-row .worth { grid-area: worth }
 .drawing { grid-area: drawing }
 .verdict { grid-area: verdict; display: flex; flex-wrap: wrap; justify-content: end; gap: 0.25rem }
 
 @media (width < 44rem) {
-  .week-row { grid-template: "name verdict" "figures verdict" "drawing drawing" / 1fr auto; padding-block: 0.5rem }
+  .week-row { grid-template: "name verdict" "figures verdict" "worth worth" "drawing drawing" / 1fr auto; padding-block: 0.5rem }
   .drawing { margin-top: 0.25rem }
 }

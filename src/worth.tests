@@ -1,0 +1,172 @@
+import calls { Edit }
+import test_tabs { BrowserTab, css }
+import server/scenarios { TestClient, becomes_true, wait }
+import ../share/company { Settings }
+import ../share/details { Details, Money, Price }
+import ../share/terms { Terms, spread }
+import ../share/weeks { march }
+import ./main { play }
+import ./office
+import ./people { id_of }
+import ./quotes
+import ./team { Team, answering, editing, moving, record, six_week_team }
+
+with scenarios
+
+fn quote_at(estimator: TestClient, terms: Terms, price: Price?) -> Text {
+  record(estimator, terms, Details { price })
+}
+
+fn book_at(estimator: TestClient, terms: Terms, price: Price?) -> Text {
+  id = quote_at(estimator, terms, price)
+  estimator.send(answering(estimator, id, :accepted))
+  id
+}
+
+fn set_price(user: TestClient, id: Str, price: Price) {
+  _ = user.send(editing(user, id, entry => { entry.details.price = price }))
+}
+
+// The money in the outlook's row for each of these weeks, or "" where there's none.
+fn rows(tab: BrowserTab, mondays: [Int]) -> List<Text> {
+  mondays.map(day => tab.texts(css(".week-row[href='/weeks/{march(day)}'] .worth")).join(""))
+}
+
+// The money under "Booked" and "If everyone says yes".
+fn totals(tab: BrowserTab) -> List<Text> {
+  [1, 3].map(place => tab.texts(css(".stats > :nth-child({place}) .worth")).join(""))
+}
+
+// ## The outlook
+
+test "a week's worth follows its answers" with test_tabs {
+  play(() => {
+    Team { owner, ann, bo } = six_week_team()
+    abbot = book_at(ann, spread("Abbot", [4]), 2_000.00)
+    baker = quote_at(ann, spread("Baker", [3]), 1_500.50)
+    costa = quote_at(bo, spread("Costa", [2]), 900.00)
+    expect_week(owner, 15, "$2,000.00 booked, $2,400.50 quoted")
+    ann.send(answering(ann, baker, :accepted))
+    expect_week(owner, 15, "$3,500.50 booked, $900.00 quoted")
+    bo.send(answering(bo, costa, :declined))
+    expect_week(owner, 15, "$3,500.50 booked")
+    ann.send(answering(ann, abbot, :canceled))
+    expect_week(owner, 15, "$1,500.50 booked")
+  })
+}
+
+fn expect_week(reader: TestClient, monday: Int, figures: Str) {
+  tab = reader.open_tab("/")
+  expect rows(tab, [monday]) == [figures]
+  tab.close()
+}
+
+test "an open outlook follows a job's price, its answer and its weeks" with test_tabs {
+  play(() => {
+    Team { owner, ann, .. } = six_week_team()
+    school = quote_at(ann, spread("School", [8, 6]), 9_000.00)
+    tab = owner.open_tab("/")
+    expect rows(tab, [15, 22]) == ["$5,142.85 quoted", "$3,857.15 quoted"]
+    expect rows(ann.open_tab("/"), [15, 22]) == ["$5,142.85 quoted", "$3,857.15 quoted"]
+    set_price(ann, school, 7_000.00)
+    expect becomes_true(10s, () => rows(tab, [15, 22]) == ["$4,000.00 quoted", "$3,000.00 quoted"])
+    ann.send(answering(ann, school, :accepted))
+    ann.send(moving(ann, school, 22))
+    moved: List<Text> = ["", "$4,000.00 booked", "$3,000.00 booked"]
+    expect becomes_true(10s, () => rows(tab, [15, 22, 29]) == moved)
+  })
+}
+
+test "a pause has no figure, and a part that rounds down to nothing has one" with test_tabs {
+  play(() => {
+    Team { owner, ann, .. } = six_week_team()
+    villa = quote_at(ann, spread("Villa", [1, 0, 1, 1], week: 8), 100.00)
+    expect rows(owner.open_tab("/"), [8, 15, 22, 29])
+      == ["$33.33 quoted", "", "$33.33 quoted", "$33.34 quoted"]
+    set_price(ann, villa, 0.02)
+    expect rows(owner.open_tab("/"), [8, 15, 22, 29])
+      == ["$0.00 quoted", "", "$0.00 quoted", "$0.02 quoted"]
+  })
+}
+
+test "the outlook's totals are for the 13 weeks on show, planned or not" with test_tabs {
+  play(() => {
+    Team { owner, ann, .. } = six_week_team()
+    _ = book_at(ann, spread("Abbot", [4]), 2_000.00)
+    _ = quote_at(ann, spread("Tower", [2, 2], week: 85), 1_000.00)
+    tab = owner.open_tab("/")
+    expect totals(tab) == ["Worth $2,000.00", "Worth $2,500.00"]
+    tab.click("Later weeks")
+    expect totals(tab) == ["", "Worth $500.00"] and rows(tab, [92]) == ["$500.00 quoted"]
+    tab.click("Later weeks")
+    expect totals(tab) == ["", ""]
+  })
+}
+
+test "a quote's worth leaves an open outlook at midnight" with test_tabs {
+  play(() => {
+    Team { owner, ann, .. } = six_week_team()
+    _ = quote_at(ann, spread("Baker", [3], expires: 1), 900.00)
+    wait(march(2).start_of_day() - Clock.now() - 30s)
+    tab = owner.open_tab("/")
+    expect rows(tab, [15]) == ["$900.00 quoted"]
+    wait(1m)
+    expect rows(tab, [15]) == [""] and totals(tab) == ["", ""]
+  })
+}
+
+test "worth is written as a price is, in the company's currency" with test_tabs {
+  play(() => {
+    Team { owner, ann, .. } = six_week_team()
+    (currency, written) = each(("EUR", "€1,500.05"), ("JPY", "¥1,500"))
+    _ = owner.send(Server.office.change_settings(Edit.of(Settings {}, Settings { currency })))
+    id = quote_at(ann, spread("Baker", [3]), 1_500.05)
+    expect owner.open_tab("/quotes/{id}").is_visible(written)
+    expect_week(owner, 15, "{written} quoted")
+  })
+}
+
+test "the largest prices add up to the cent" with test_tabs {
+  play(() => {
+    Team { owner, ann, .. } = six_week_team()
+    largest = Money.units(Int.max_value())
+    _ = book_at(ann, spread("Abbot", [4]), largest)
+    for name in ["Baker", "Costa"] { _ = quote_at(ann, spread(name, [999]), largest) }
+    expect_week(owner, 15, "$92,233,720,368,547,758.07 booked, $184,467,440,737,095,516.14 quoted")
+    expect totals(owner.open_tab("/"))[1] == "Worth $276,701,161,105,643,274.21"
+  })
+}
+
+test "an estimator's outlook counts only their own jobs, and says so" with test_tabs {
+  play(() => {
+    Team { owner, ann, bo } = six_week_team()
+    _ = book_at(ann, spread("Abbot", [4, 4]), 2_000.00)
+    costa = quote_at(bo, spread("Costa", [2, 0, 1]), 900.00)
+    tab = ann.open_tab("/")
+    expect rows(tab, [15, 22, 29]) == ["Yours: $1,000.00 booked", "$1,000.00 booked", ""]
+    expect totals(tab) == ["Worth $2,000.00", "Yours: $2,000.00"]
+    expect tab.screen().contains("counts only your own jobs")
+    expect not owner.open_tab("/").screen().contains("your own jobs")
+    expect totals(bo.open_tab("/")) == ["", "Yours: $900.00"]
+
+    // A job's worth goes with it when it's handed over.
+    owner.send(Server.quotes.hand_over(costa, id_of(owner, "ann")))
+    expect becomes_true(10s, () => totals(tab) == ["Worth $2,000.00", "Worth $2,900.00"])
+    expect not tab.screen().contains("your own jobs")
+    expect not bo.open_tab("/").screen().contains("$")
+  })
+}
+
+test "a row's money fits a phone" with test_tabs {
+  play(() => {
+    Team { owner, ann, .. } = six_week_team()
+    _ = quote_at(ann, spread("Mill", [2, 2, 6, 2, 1], week: 8), 130_000.00)
+    _ = book_at(ann, spread("Abbot", [4], week: 22), 125_000.50)
+    tab = owner.open_tab("/")
+    tab.resize(390, 800)
+    expect rows(tab, [22]) == ["$125,000.50 booked, $60,000.00 quoted"]
+    for part in ["html", ".week-row:nth-child(4)", ".week-row:nth-child(4) .worth", ".stats"] {
+      expect not tab.overflows_horizontally(css(part))
+    }
+  })
+}
