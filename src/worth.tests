@@ -9,7 +9,7 @@ import ./main { play }
 import ./office
 import ./people { id_of }
 import ./quotes
-import ./team { Team, answering, editing, moving, record, six_week_team }
+import ./team { Team, answering, editing, moving, changing, record, six_week_team }
 
 with scenarios
 
@@ -37,6 +37,19 @@ fn totals(tab: BrowserTab) -> List<Text> {
   [1, 3].map(place => tab.texts(css(".stats > :nth-child({place}) .worth")).join(""))
 }
 
+// The money in the header of a week's own page.
+fn page_figures(tab: BrowserTab, monday: Int) -> Text {
+  tab.visit("/weeks/{march(monday)}")
+  tab.texts(css("hgroup .worth")).join("")
+}
+
+// A week's row and its page both have these figures.
+fn expect_week(reader: TestClient, monday: Int, figures: Str) {
+  tab = reader.open_tab("/")
+  expect rows(tab, [monday]) == [figures] and page_figures(tab, monday) == figures
+  tab.close()
+}
+
 // ## The outlook
 
 test "a week's worth follows its answers" with test_tabs {
@@ -53,12 +66,6 @@ test "a week's worth follows its answers" with test_tabs {
     ann.send(answering(ann, abbot, :canceled))
     expect_week(owner, 15, "$1,500.50 booked")
   })
-}
-
-fn expect_week(reader: TestClient, monday: Int, figures: Str) {
-  tab = reader.open_tab("/")
-  expect rows(tab, [monday]) == [figures]
-  tab.close()
 }
 
 test "an open outlook follows a job's price, its answer and its weeks" with test_tabs {
@@ -134,6 +141,8 @@ test "the largest prices add up to the cent" with test_tabs {
     for name in ["Baker", "Costa"] { _ = quote_at(ann, spread(name, [999]), largest) }
     expect_week(owner, 15, "$92,233,720,368,547,758.07 booked, $184,467,440,737,095,516.14 quoted")
     expect totals(owner.open_tab("/"))[1] == "Worth $276,701,161,105,643,274.21"
+    expect owner.open_tab("/weeks/2027-03-15")
+      .is_visible("The week is then worth $276,701,161,105,643,274.21.")
   })
 }
 
@@ -157,7 +166,7 @@ test "an estimator's outlook counts only their own jobs, and says so" with test_
   })
 }
 
-test "a row's money fits a phone" with test_tabs {
+test "a week's money fits a phone" with test_tabs {
   play(() => {
     Team { owner, ann, .. } = six_week_team()
     _ = quote_at(ann, spread("Mill", [2, 2, 6, 2, 1], week: 8), 130_000.00)
@@ -168,5 +177,102 @@ test "a row's money fits a phone" with test_tabs {
     for part in ["html", ".week-row:nth-child(4)", ".week-row:nth-child(4) .worth", ".stats"] {
       expect not tab.overflows_horizontally(css(part))
     }
+
+    expect page_figures(tab, 22) == "$125,000.50 booked, $60,000.00 quoted"
+    expect not tab.overflows_horizontally(css("html"))
+  })
+}
+
+// ## A week's page
+
+test "a week's page counts the jobs with no price, and 0 is a price" with test_tabs {
+  play(() => {
+    Team { owner, ann, .. } = six_week_team()
+    hall = quote_at(ann, spread("Hall", [2], week: 22), none)
+    _ = quote_at(ann, spread("Inn", [2], week: 22), 0.00)
+    expect_week(owner, 22, "$0.00 quoted")
+    _ = quote_at(ann, spread("Mill", [2], week: 22), 1_200.00)
+    expect_week(owner, 22, "$1,200.00 quoted")
+    tab = owner.open_tab("/weeks/2027-03-22")
+    expect tab.texts(css(".unpriced")) == ["1 job has no price."]
+    set_price(ann, hall, 800.00)
+    expect becomes_true(10s, () => tab.is_visible("$2,000.00 quoted"))
+    expect not tab.screen().contains("no price")
+  })
+}
+
+test "jobs with no price make no figure, and only those that count are remarked on" with test_tabs {
+  play(() => {
+    Team { owner, ann, .. } = six_week_team()
+    _ = book_at(ann, spread("Abbot", [2]), none)
+    _ = quote_at(ann, spread("Baker", [2]), none)
+    _ = quote_at(ann, spread("Villa", [1, 0, 1], week: 8), none)
+    ann.send(answering(ann, quote_at(ann, spread("Costa", [2]), none), :declined))
+    expect not owner.open_tab("/").screen().contains("$")
+    tab = owner.open_tab("/weeks/2027-03-15")
+    expect tab.texts(css(".unpriced, .worth")) == ["2 jobs have no price."]
+  })
+}
+
+// In March 22, Ann's Abbot is booked, and her School and Bo's Hall are live.
+fn contested_week() -> Team {
+  team = six_week_team()
+  _ = quote_at(team.ann, spread("School", [8, 6]), 9_000.00)
+  _ = quote_at(team.bo, spread("Hall", [5], week: 22), 2_500.00)
+  _ = book_at(team.ann, spread("Abbot", [2], week: 22), 1_000.00)
+  team
+}
+
+test "a week's worth follows the ticks, which change no other figure" with test_tabs {
+  play(() => {
+    tab = contested_week().owner.open_tab("/weeks/2027-03-22")
+    figures = "$1,000.00 booked, $6,357.15 quoted"
+    expect tab.texts(css(".worth")) == [figures, "The week is then worth $7,357.15."]
+    tab.click("School says yes")
+    expect tab.texts(css(".worth")) == [figures, "The week is then worth $3,500.00."]
+    tab.click("Hall says yes")
+    expect tab.texts(css(".worth")) == [figures, "The week is then worth $1,000.00."]
+    tab.click(css("nav a", text: "Outlook"))
+    expect rows(tab, [22]) == [figures]
+    tab.visit("/weeks/2027-03-15")
+    tab.click("School says yes")
+    expect tab.texts(css(".worth")) == ["$5,142.85 quoted", "The week is then worth $0.00."]
+  })
+}
+
+test "ticking a colleague's customer tells an estimator nothing of the price" with test_tabs {
+  play(() => {
+    Team { ann, bo, .. } = contested_week()
+    _ = quote_at(bo, spread("Inn", [1], week: 22), none)
+    tab = ann.open_tab("/weeks/2027-03-22")
+    hers: List<Text> = [
+      "Yours: $1,000.00 booked, $3,857.15 quoted",
+      "Your jobs in it are then worth $4,857.15.",
+    ]
+    expect tab.texts(css(".worth, .unpriced")) == hers
+    expect tab.screen().contains("counts only your own jobs")
+    tab.click("Hall says yes")
+    expect tab.texts(css(".worth, .unpriced")) == hers
+    expect bo.open_tab("/weeks/2027-03-22").texts(css(".worth, .unpriced")) == [
+      "Yours: $2,500.00 quoted",
+      "1 job of yours has no price.",
+      "Your jobs in it are then worth $2,500.00.",
+    ]
+  })
+}
+
+test "an expired quote adds nothing, and an ended week goes by a job's present days"
+    with test_tabs {
+  play(() => {
+    Team { owner, ann, .. } = six_week_team()
+    church = book_at(ann, spread("Church", [4, 5, 3], week: 1), 1_200.00)
+    _ = quote_at(ann, spread("Shop", [4, 2], week: 1), 600.00)
+    expect_week(owner, 8, "$500.00 booked, $200.00 quoted")
+    wait(7 * 24h)
+    expect_week(owner, 8, "$500.00 booked")
+    _ = ann.send(changing(ann, church, spread("Church", [4, 6, 3, 2], week: 1)))
+    tab = owner.open_tab("/")
+    expect [1, 8, 15, 22].map(monday => page_figures(tab, monday))
+      == ["$320.00 booked", "$480.00 booked", "$240.00 booked", "$160.00 booked"]
   })
 }

@@ -2,16 +2,19 @@
 import icons { Icon }
 import locale
 import ../../share/load { Load, advice, needs }
+import ../../share/parts
 import ../../share/weeks
 import ../../share/weeks { Week }
 import ../../src/office { Office }
 import ../../src/outlook
 import ../../src/quote_list { ListedQuote }
+import ../../src/worth { Worth }
 import ./badges { AdviceBadge, StandingBadge, WeekBadges }
 import ./layout { Shell }
 import ./load_bar
 import ./load_bar { Legend, LoadBar }
 import ./words
+import ./worth_figures
 
 view WeekScreen(week: Week) at "/weeks/{week}" in Shell {
   live current = await Server.office.current()
@@ -23,9 +26,10 @@ view WeekScreen(week: Week) at "/weeks/{week}" in Shell {
   live imagined = Load { ..@plan.load, quoted: @ticked.sum(quote => quote.terms.days_in(week)) }
 
   <title>"Week of {words.day(week)}"</title>
-  <WeekHeader load={@plan.load} current={@current}/>
+  <WeekHeader load={@plan.load} worth={@plan.worth} current={@current}/>
   <div class="card stack">
     <h2 class="outcome">"{premise(@ticked.size, @waiting.size)} {outcome(@imagined)}"</h2>
+    <ImaginedWorth worth={@plan.worth} ticked={@ticked} currency={@current.settings.currency}/>
     <LoadBar load={@imagined} scale={load_bar.length(@plan.load)}/>
     <Legend/>
   </div>
@@ -83,7 +87,23 @@ fn outcome(load: Load) -> Text {
   "{need}, with {crew_days - load.possible()} to spare."
 }
 
-view WeekHeader(load: Load, current: Office) {
+// This stays when the ticks leave nothing, so that the boxes below it don't move.
+view ImaginedWorth(worth: Worth, ticked: [ListedQuote], currency: Str) {
+  live ticked_parts = ticked.filter_map(quote => {
+    i128(parts.in_week(quote.terms, try quote.details?.price, worth.week))
+  })
+
+  live total = worth_figures.amount(worth.booked.cents + @ticked_parts.sum(), currency)
+
+  if worth.booked.priced + worth.quoted.priced > 0 {
+    <p class="worth">
+      if worth_figures.leaves_out_colleagues(worth) { "Your jobs in it are" } else { "The week is" }
+      " then worth {@total}."
+    </p>
+  }
+}
+
+view WeekHeader(load: Load, worth: Worth, current: Office) {
   live is_upcoming = weeks.is_upcoming(load.week, current.today)
 
   <header>
@@ -93,6 +113,11 @@ view WeekHeader(load: Load, current: Office) {
         if @is_upcoming { <WeekBadges load={load} settings={current.settings}/> }
       </div>
       <p>{words.figures(load)}</p>
+      if worth_figures.week_figures(worth, current.settings.currency) is some(figures) {
+        <p class="worth">{figures}</p>
+      }
+      if worth_figures.unpriced_remark(worth) is some(remark) { <p class="unpriced">{remark}</p> }
+      if worth_figures.leaves_out_colleagues(worth) { <p>{worth_figures.only_yours}</p> }
     </hgroup>
     <div class="row">
       if load.week.plus_days(-7) is some(earlier) {

@@ -22,6 +22,16 @@ pub fn week_figures(worth: Worth, currency: Str) -> Text? {
   if leaves_out_colleagues(worth) { "Yours: {found.join(", ")}" } else { found.join(", ") }
 }
 
+pub fn unpriced_remark(worth: Worth) -> Text? {
+  count = worth.booked.unpriced + worth.quoted.unpriced
+  if count == 0 { return none }
+  if leaves_out_colleagues(worth) {
+    "{count.with_noun("job of yours has", "jobs of yours have")} no price."
+  } else {
+    "{count.with_noun("job has", "jobs have")} no price."
+  }
+}
+
 // What these add up to. It's none if none of their jobs has a price.
 pub fn total(tallies: [Tally], currency: Str) -> Text? {
   if tallies.all(tally => tally.priced == 0) { return none }
