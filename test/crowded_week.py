@@ -5,6 +5,7 @@ import datetime, http.client, json, os, subprocess, tempfile, time
 
 QUOTES = 2000
 MOST_BYTES_PER_QUOTE = 12_000
+LARGEST_CENTS = 2**63 - 1
 PORT = int(os.environ["PORT"])
 connection = http.client.HTTPConnection("127.0.0.1", PORT, timeout=60)
 headers = {"content-type": "application/json", "origin": f"http://127.0.0.1:{PORT}"}
@@ -38,11 +39,13 @@ def crowd_a_week():
     call("crew/fill", first=week, last=last, crew_days=10, replaces=False)
     terms = dict(customer="🎨" * 80, job="🎨" * 120, week=week, days=6, expires=week)
     terms["later_days"] = [6] * 5
-    details = dict(phone="🎨" * 40, email=None, price=None, notes="🎨" * 2000)
+    details = dict(phone="🎨" * 40, email=None, price=f"{LARGEST_CENTS // 100}.{LARGEST_CENTS % 100:02}", notes="🎨" * 2000)
     for _ in range(QUOTES):
         call("quotes/add", entry=dict(terms=terms, details=details))
 
     assert sum(load["quoted"] for load in call("outlook/loads")) == 36 * QUOTES
+    worths = call("worth/upcoming")
+    assert sum(int(worth["quoted"]["cents"]) for worth in worths) == LARGEST_CENTS * QUOTES
     assert len(call("outlook/plan", week=last)["quotes"]) == QUOTES
     query = dict(search="", filter="", sort="customer", page=1, page_size=25)
     assert call("quote_list/page", query=query)["total"] == QUOTES
