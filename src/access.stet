@@ -95,8 +95,7 @@ pub fn check_unlocked(user: User, saved: Quote, terms: Terms, status: Status, to
 
 pub fn details_of(db: State, user: User, id: Str) -> Details? {
   // Otherwise an answer's claims would hold if no price were ever found.
-  claim (result is not none)
-    == (db.details.row(id) is some(row) and is_open_to(user, db, row.owner))
+  claim (result is not none) == sees_details(user, db, id)
 
   stored = try db.details.get(id)
   copy try look_inside(db, user, stored)
@@ -122,6 +121,10 @@ pub fn look_inside<T>(db: State, user: User, stored: Private<T>) -> read T? {
 
   if not may_work_on(user, try db.quotes.get(stored.owner)) { return none }
   stored.read(private_rows.read_as(stored.owner))
+}
+
+pub spec fn sees_details(user: User, db: State, id: Str) -> Bool {
+  db.details.row(id) is some(row) and is_open_to(user, db, row.owner)
 }
 
 spec fn is_open_to(user: User, db: State, id: Str) -> Bool {

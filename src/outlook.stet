@@ -24,6 +24,10 @@ pub data WeekPlan { load: Load, worth: Worth, quotes: List<ListedQuote> }
 export query plan(user: User, db: State, now: Now, week: Week) -> WeekPlan {
   claim succeeds and result.load.week == week and is_true_load(result.load, db, db.today(now))
 
+  claim succeeds
+    and result.worth.week == week
+    and worth.is_true_worth(result.worth, db, user, db.today(now))
+
   // The week's screen adds these up itself.
   claim succeeds and quote_list.is_whole_week(result.quotes, db, db.today(now), week)
 

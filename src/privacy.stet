@@ -40,9 +40,55 @@ pub fn keeps_secret(
     :one_quote(asked) => is_same(original, db, state => quote_list.one(user, state, now, asked))
     :quote_page(query) => is_same(original, db, state => quote_list.page(user, state, now, query))
     :loads => is_same(original, db, state => outlook.loads(user, state, now))
-    :week_plan(week) => is_same(original, db, state => outlook.plan(user, state, now, week))
-    :worths => is_same(original, db, state => worth.upcoming(user, state, now))
+    :week_plan(week) => has_same_plan(original, db, user, now, week)
+    :worths => has_same_worths(original, db, user, now)
   }
+}
+
+// The two queries that add up prices take a few steps.
+fn has_same_plan(
+  original: State,
+  changed: State,
+  user: User,
+  now: Now,
+  week: Week,
+) -> ProofOnly<Bool> {
+  proved require looks_alike(original, changed, user)
+  claim result
+
+  today = original.today(now)
+  prove changed.today(now) == today
+  proof worth.keeps_secrets(original, changed, user, today, week)
+  prove identical(
+    quote_list.in_week(original, user, today, week),
+    quote_list.in_week(changed, user, today, week),
+  )
+  is_same(original, changed, state => outlook.plan(user, state, now, week))
+}
+
+fn has_same_worths(original: State, changed: State, user: User, now: Now) -> ProofOnly<Bool> {
+  proved require looks_alike(original, changed, user)
+  claim result
+
+  today = original.today(now)
+  prove changed.today(now) == today
+  prove every week: Week {
+    if worth.of_week(original, user, today, week) returns before {
+      if worth.of_week(changed, user, today, week) returns after { before == after }
+    }
+  } by {
+    worth.keeps_secrets(original, changed, user, today, week)
+  }
+
+  is_same(original, changed, state => worth.upcoming(user, state, now))
+}
+
+spec fn looks_alike(original: State, changed: State, user: User) -> Bool {
+  identical(original.quotes, changed.quotes)
+    and identical(original.names, changed.names)
+    and identical(original.settings, changed.settings)
+    and identical(original.capacities, changed.capacities)
+    and worth.shows_same_details(original, changed, user)
 }
 
 fn is_same<T, E>(original: State, changed: State, ask: fn(State) -> T fails E) -> ProofOnly<Bool> {
