@@ -1,6 +1,7 @@
 // Scenes run the real main on a simulated network, disk and clock.
 import test_tabs { css }
 import server/scenarios { TestClient }
+import ../share/details { Details, Money }
 import ../share/terms { spread }
 import ./account { signed_in }
 import ./team { busy_team, quotes_seen_by, record }
@@ -43,6 +44,7 @@ test "every screen fits a phone" with scenarios, test_tabs {
   set_time_limit(2m)
   play(() => {
     owner = busy_team().owner
+    _ = record(owner, spread("Palace", [1]), Details { price: Money.units(Int.max_value()) })
     _ = record(owner, spread("School", [999; 6]))
     tab = owner.open_tab("/")
     tab.resize(360, 740)

@@ -27,6 +27,7 @@ test "one-week data opens as it was, and its booked job can be given a second we
     (tab, hall) = (ann.open_tab("/"), copy quotes_seen_by(ann)[1].id)
     expect tab.texts(css(".figures"))[1..4]
       == ["0 of 10 booked", "7 of 10 booked, 5 quoted", "0 of 10 booked"]
+    expect tab.texts(css(".week-row .worth")) == ["$3,500.00 booked"]
     tab.visit("/calls")
     expect tab.texts(css(".call.done h3, .call p")) == [
       "Library",
