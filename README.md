@@ -1,6 +1,6 @@
 # If Everyone Says Yes
 
-A quote tracker for one painting company. The owner enters each week's crew days, and estimators record quotes and log the answers. A job may run for up to six weeks, with its own days in each. The outlook shows what's booked, and what each week would need if every live quote were accepted. Calls lists the customers to chase in thin weeks, and those to warn because their job no longer fits, with another first week to offer them. A phone number is a link, unless it's unclear what to dial, or that would be more than 12 digits, or more than 15 after a plus sign. NOTES.md has the rules and the open questions.
+A quote tracker for one painting company. The owner enters each week's crew days, and estimators record quotes and log the answers. A job may run for up to six weeks, with its own days in each. The outlook shows what's booked, and what each week would need if every live quote were accepted. Beside the days it shows what that work is worth, which for an estimator counts only their own jobs, since prices are private. Calls lists the customers to chase in thin weeks, and those to warn because their job no longer fits, with another first week to offer them. A phone number is a link, unless it's unclear what to dial, or that would be more than 12 digits, or more than 15 after a plus sign. NOTES.md has the rules and the open questions.
 
     ADMIN_EMAIL=you@example.com ADMIN_PASSWORD=a-long-password stet run --watch
 
@@ -31,20 +31,25 @@ src/ is the server, site/ is the page, and share/ is what both use. Start readin
 - Nobody is listed twice. Calls come by first week and then by expiry, with those that are done last. A logged warning stays done, and a chase for three days.
 - A warning offers a first week whenever the same pattern fits within those 52 from one that hasn't begun, and never the one that's already wanted. If it can, it offers one where all of the job's weeks stay safe once it has left its old ones, then the nearest, and then the later.
 
+**Of the money** (share/parts.stet and src/worth.stet):
+- A job's parts add up to exactly its price, whatever the price. None is negative, a pause gets nothing, and each week but the last gets its days' share, rounded down to the cent.
+- In what the server sends for the outlook and for a week, the booked worth is that week's parts of the accepted quotes, and the quoted worth is its parts of the live ones. So a quote that's expired, declined or canceled adds nothing, and none counts as both. Those sums, and the counts of jobs with a price and without one, cover just the jobs whose details the reader may open. That every quote has its details saved, so that an owner's figures miss none, is only tested.
+- The page adds up the 13 weeks and the ticked quotes, and chooses which figures to leave out. Those are only tested.
+
 **Of a week's verdict,** whatever the owner's settings (share/load.stet):
 - A planned week is safe exactly when everyone can say yes. It's dangerous exactly when that would take more than the owner's percentage of its crew days, and otherwise it's overpromised. An unplanned week is none of those.
 - More work or less crew never makes a week look better. That the page passes in the right week and settings, and shows the verdict, is only tested.
 
 **Of what's private** (src/access.stet and src/privacy.stet):
 - A quote's details and history can be opened only for its estimator or an owner. The store's rules also read them, to check a change, and send nothing.
-- For anyone else, changing them makes no difference to the replies for a quote, the list of quotes, the outlook or a week, even in their order or a refusal. The history that they're sent is empty, and their lists of calls leave out its details. That nothing else gives those away, such as a mutation's refusal, is only tested. Nothing checks how long a reply takes.
+- For anyone else, changing them makes no difference to the replies for a quote, the list of quotes, the outlook, a week or what the weeks are worth, even in their order or a refusal. The history that they're sent is empty, and their lists of calls leave out its details. That nothing else gives those away, such as a mutation's refusal, is only tested. Nothing checks how long a reply takes.
 
 The proofs are about calls that don't panic. They take Stet's store on trust, and its word for who is calling. They also take the company's date as given, and working that out is only tested.
 
 ## What's only tested
 Besides what's named above: all of the page, including its phone links and its warnings to an owner, the accounts, the default settings, whom a chase would squeeze out, that a history is sent whole to those who may see it, which week a refusal names, that a job ends within the 52 weeks, and that each mutation other than an answer takes a valid request and saves what it asked for.
 
-src/model.tests compares the server with a plain model over random steps. An owner and two estimators quote jobs of up to three weeks, edit, answer, log calls, take offered weeks, hand over, rename people, set and fill crew days and change the settings, while days pass and the server restarts. Of its six weeks, one starts unplanned and two stay so. Other tests read back the figures, lists and bars, and try changes that come at once, screens that are out of date, lost replies, crashes, midnight, strangers, and whether a colleague can infer a price, a contact or a note. src/upgrade.tests opens data in fixtures/, which the last release with one-week jobs saved. test/crowded_week.py puts 2,000 of the largest quotes in the same six weeks of the built server. Each race is tried in only about ten orders.
+src/model.tests compares the server with a plain model over random steps, including each person's view of what the weeks are worth. An owner and two estimators quote jobs of up to three weeks, edit, answer, log calls, take offered weeks, hand over, rename people, set and fill crew days and change the settings, while days pass and the server restarts. Of its six weeks, one starts unplanned and two stay so. Other tests read back the figures, lists and bars, and try changes that come at once, screens that are out of date, lost replies, crashes, midnight, strangers, and whether a colleague can infer a price, a contact or a note. src/upgrade.tests opens data in fixtures/, which the last release with one-week jobs saved. test/crowded_week.py puts 2,000 of the largest quotes, at the largest price, in the same six weeks of the built server. Each race is tried in only about ten orders.
 
 ## Stet's parts
 The page uses the starter's look, data_table, dialog, toasts, tabs, menus, tooltips, combobox and icons. The outlook's weeks are a chart, which Stet has no part for. data_table's grid was left out, since a form in each row shows a refusal beside its week, and catches another owner's edit. So were shortcuts, since estimators mostly work from a phone.
