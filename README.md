@@ -9,45 +9,59 @@ Open http://127.0.0.1:8081 and sign in with those, as the owner. Then choose you
 src/ is the server, site/ is the page, and share/ is what both use. Start reading at src/state.stet, src/rules.stet and share/load.stet. To check a change, run `stet prove --thorough` and `stet test --thorough --scripts`.
 
 ## What's proved
-**Of the saved data,** for every mutation, including any that's added later (src/rules.stet):
-- A week's booked days are exactly its shares of the accepted quotes, so a job is booked in all of its weeks or in none. That they never exceed its crew days is a condition on the saved row, which is checked on every write. Together, those mean that two acceptances can't book the same days.
+The proofs cover the server, and the sums that it shares with the page. **Everything that the page does itself is only tested,** such as adding up the 13 weeks or the ticked quotes, and writing an amount. The proofs take on trust Stet's store, who is calling and the company's date, and say nothing of a call that panics.
+
+A quote is *live* while it's unanswered and hasn't expired. Its *terms* are its customer, job, weeks, days and expiry date. Its *details* are its phone, email, price and notes.
+
+**Every change to the saved data** keeps these rules, including any kind of change that's added later (src/rules.stet):
+- A week's booked days are exactly the days that accepted quotes have in it, so a job is booked in all of its weeks or in none. That they never exceed its crew days is checked on every write. Together, those mean that two acceptances can't book the same days.
 - Only a live quote can be accepted.
-- Only a quote's estimator or an owner can change it, and only an owner can hand it over, or change crew days, settings or anyone's name.
-- Only an owner can change the terms, price or answer of a booked job whose last week has ended. That an owner can, and that its estimator can still correct the rest, is only tested.
-- Only an owner can change the days that a job has booked in an ended week, so nobody else can move, cancel or reopen one that's under way. That its estimator can change the rest is only tested.
+- Only a quote's estimator or an owner can change it. Only an owner can hand it over, or change crew days, settings or anyone's name.
+- Only an owner can change the terms, price or answer of a booked job whose last week has ended.
+- Only an owner can change the days that are booked in an ended week, so nobody else can move, cancel or reopen a job once its first week is over.
 - Nobody can put a job into an ended week where it has no days.
 - No quote is deleted, and no line of history is changed or removed. Each change to a quote adds a line.
-- Each change of price adds a line with the old price, the new one and the account that made it. What other lines say, the old and new terms, and how a line is shown are only tested.
-- A quote that gets a new customer or new days in any week, or is changed so that it's live again, has no call logged for it. That other edits leave a call done is only tested.
+- Each change of price adds a line with the old price, the new one and who made it. What other lines say is only tested.
+- A logged call is cleared when its quote gets a new customer or new days in any week, or is made live again. That other edits keep it is only tested.
 
-**Of logging an answer** (src/answers.stet):
-- It's refused if the quote's terms or status have changed since the version that's sent with it, its price is different, or it's booked and a week of its run has ended since. That the page sends the version and price that it showed is only tested. If they're current, a yes from its estimator or an owner is taken exactly when the quote is live, and each of its weeks is planned and has room for its share. When the other answers are taken is only tested.
+Those rules say what can't happen. That an allowed change is taken, and saved as it was asked for, is proved only for a yes.
+
+**Logging an answer** (src/answers.stet):
+- An answer is sent with the version of the quote that it's for. It's refused if the terms or the answer have changed since, if the price is different, or if the job is booked and another of its weeks has ended.
+- Otherwise, a yes from its estimator or an owner is taken exactly when the quote is live, and each of its weeks is planned and has room.
 - An answer that's taken is saved, and changes no other quote.
 
-**Of what the server sends,** compared with the saved rows (src/quote_list.stet, src/outlook.stet and src/follow_ups_spec.stet):
-- A quote that's sent alone, in a week or in a call has its saved terms, standing and revision, and a week has, once each, just the quotes with days in it. Whose it is, what its details say, and the searchable list are only tested.
-- The outlook has this week and the next 51, in order, with their saved crew days and booked days. A week's quoted days are its shares of all the live quotes, so one that's expired or answered adds nothing to any week.
-- The list to chase has exactly the live quotes that fit in every one of their weeks, and have a thin one. The list to warn has exactly the live quotes that don't fit one of their planned weeks, and each comes with just those weeks, their loads and the days needed. So there's room to book any one quote that's chased, and none that's warned. That nobody is missed is proved for those 52 weeks. NOTES.md has the one way for a live quote to reach beyond them, and calls then take that week for unplanned.
-- Nobody is listed twice. Calls come by first week and then by expiry, with those that are done last. A logged warning stays done, and a chase for three days.
-- A warning offers a first week whenever the same pattern fits within those 52 from one that hasn't begun, and never the one that's already wanted. If it can, it offers one where all of the job's weeks stay safe once it has left its old ones, then the nearest, and then the later.
+**The outlook and each week** (src/outlook.stet and src/quote_list.stet):
+- The outlook has this week and the next 51, in order, with their saved crew days and booked days.
+- A week's quoted days are the days that live quotes have in it, so a quote that's expired or answered adds nothing.
+- A week lists every quote that has days in it, once, and no other.
+- A quote on its own page, in a week or in a call comes with its saved terms, and the right status for the day. Its estimator's name, what its details say, and the searchable list of quotes are only tested.
 
-**Of the money** (share/parts.stet and src/worth.stet):
-- A job's parts add up to exactly its price, whatever the price. None is negative, a pause gets nothing, and each week but the last gets its days' share, rounded down to the cent.
-- In what the server sends for the outlook and for a week, the booked worth is that week's parts of the accepted quotes, and the quoted worth is its parts of the live ones. So a quote that's expired, declined or canceled adds nothing, and none counts as both. Those sums, and the counts of jobs with a price and without one, cover just the jobs whose details the reader may open. That every quote has its details saved, so that an owner's figures miss none, is only tested.
-- The page adds up the 13 weeks and the ticked quotes, and chooses which figures to leave out. Those are only tested.
+**A week's verdict,** whatever the owner's settings (share/load.stet):
+- A planned week is safe exactly when its crew days cover its booked and quoted days. That's about this week alone: a job in a safe week may still not fit its other weeks.
+- It's dangerous exactly when those days come to more than the owner's percentage of its crew days. Between the two, it's overpromised. An unplanned week has no verdict.
+- More work or less crew never gives a week a better verdict.
 
-**Of a week's verdict,** whatever the owner's settings (share/load.stet):
-- A planned week is safe exactly when everyone can say yes. It's dangerous exactly when that would take more than the owner's percentage of its crew days, and otherwise it's overpromised. An unplanned week is none of those.
-- More work or less crew never makes a week look better. That the page passes in the right week and settings, and shows the verdict, is only tested.
+**Calls** (src/follow_ups_spec.stet). These go by the outlook's 52 weeks, and take any later week for unplanned.
+- The list to chase has exactly the live quotes that fit in all of their weeks, at least one of which is thin. So any one of them can be booked.
+- The list to warn has exactly the live quotes that don't fit one of their planned weeks. Each names just those weeks, with the days needed and free.
+- No quote is listed twice. Calls come by first week and then by expiry, with those that are done last.
+- A logged warning counts as done, and a logged chase does for three days. Only a quote's latest call counts, so a customer who was warned and then chased can be due a second warning.
+- A warning offers another first week whenever the whole job fits from one that hasn't begun. It prefers one where all of the job's weeks would be safe after the move, then the nearest, and then the later.
 
-**Of what's private** (src/access.stet and src/privacy.stet):
-- A quote's details and history can be opened only for its estimator or an owner. The store's rules also read them, to check a change, and send nothing.
-- For anyone else, changing them makes no difference to the replies for a quote, the list of quotes, the outlook, a week or what the weeks are worth, even in their order or a refusal. The history that they're sent is empty, and their lists of calls leave out its details. That nothing else gives those away, such as a mutation's refusal, is only tested. Nothing checks how long a reply takes.
+**Money** (share/parts.stet and src/worth.stet):
+- A job's price is split into a part for each week, and the parts add up to exactly the price. Each week but the last gets its days' share, rounded down to the cent. No part is negative, and a pause gets nothing.
+- That's exact in cents. In some currencies, such as JPY and HUF, the page rounds each figure to a whole unit, so the weeks may not appear to add up (see REVIEWS.md).
+- A week's booked worth is the sum of its parts of the accepted quotes, and its quoted worth is the same for the live ones. So a quote that's expired, declined or canceled adds nothing, and none counts as both.
+- Those sums, and the count of jobs with no price, cover an estimator's own jobs, or all jobs for an owner. That relies on every quote being saved with its details, which is only tested.
 
-The proofs are about calls that don't panic. They take Stet's store on trust, and its word for who is calling. They also take the company's date as given, and working that out is only tested.
+**Privacy** (src/access.stet and src/privacy.stet):
+- A quote's details and history can be opened only for its estimator or an owner. Anyone else is sent an empty history, and calls with no details.
+- Changing them makes no difference to what anyone else is sent for a quote, the list of quotes, a week, or the outlook's days and money.
+- That nothing else gives them away, such as the order of calls or the reason that a change is refused, is only tested. Nothing checks how long a reply takes.
 
 ## What's only tested
-Besides what's named above: all of the page, including its phone links and its warnings to an owner, the accounts, the default settings, whom a chase would squeeze out, that a history is sent whole to those who may see it, which week a refusal names, that a job ends within the 52 weeks, and that each mutation other than an answer takes a valid request and saves what it asked for.
+Besides what's named above: the accounts, the default settings, working out the company's date, whom a chase would squeeze out, that a history is sent whole to those who may see it, which week a refusal names, and that a job ends within the 52 weeks. The page's part includes its phone links, its warnings to an owner, and sending an answer with the version that it showed.
 
 src/model.tests compares the server with a plain model over random steps, including each person's view of what the weeks are worth. An owner and two estimators quote jobs of up to three weeks, edit, answer, log calls, take offered weeks, hand over, rename people, set and fill crew days and change the settings, while days pass and the server restarts. Of its six weeks, one starts unplanned and two stay so. Other tests read back the figures, lists and bars, and try changes that come at once, screens that are out of date, lost replies, crashes, midnight, strangers, and whether a colleague can infer a price, a contact or a note. src/upgrade.tests opens data in fixtures/, which the last release with one-week jobs saved. test/crowded_week.py puts 2,000 of the largest quotes, at the largest price, in the same six weeks of the built server. Each race is tried in only about ten orders.
 
