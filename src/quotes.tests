@@ -10,7 +10,7 @@ import ./office
 import ./people { id_of }
 import ./team {
   quotes_seen_by, answering, book_this_week, booked_in, busy_team, changing, editing, new_team,
-  record, seen_now, book, booked_by_week, moving, six_week_team,
+  record, seen_now, book, booked_by_week, moving, six_week_team, Team,
 }
 
 with scenarios
@@ -626,5 +626,88 @@ test "an owner's move that arrives just after a week ends is stopped, and then w
     tab.click("Save quote")
     tab.click("Change the job")
     expect booked_by_week(team, [1, 15]) == [0, 2]
+  })
+}
+
+// ## An owner's change while a form is open
+
+// Church is booked for 4+5+3 from March 1, and Ann opens its form on March 15.
+fn open_church() -> (Team, Text, BrowserTab) {
+  team = six_week_team()
+  id = book(team.ann, church([4, 5, 3]))
+  wait(14 * 24h)
+  tab = team.ann.open_tab("/quotes/{id}/edit")
+  (team, id, tab)
+}
+
+// Returns once an open form has heard of it.
+fn owner_makes(team: Team, id: Str, terms: Terms) {
+  _ = team.owner.send(changing(team.owner, id, terms))
+  wait(5s)
+}
+
+fn typed_days(tab: BrowserTab) -> List<Text> {
+  tab.texts(css("label:has(input[inputmode='numeric'])")).map(label => tab.value(label))
+}
+
+const changed_meanwhile = "This changed while you were editing"
+
+test "an untouched form follows all of an owner's days, and saves a phone at the first press"
+    with test_tabs {
+  play(() => {
+    (team, id, tab) = open_church()
+    owner_makes(team, id, church([4, 6, 8, 5]))
+    expect typed_days(tab) == ["4", "6", "8", "5"] and tab.is_visible("23 days in all")
+    earlier = team.ann.send(Server.history.of_quote(id))
+    tab.type("Phone", "555 0100")
+    tab.click("Save quote")
+    expect tab.address() == "/quotes/{id}" and tab.is_visible("555 0100")
+    expect booked_by_week(team, [1, 8, 15, 22]) == [4, 6, 8, 5]
+    lines = team.ann.send(Server.history.of_quote(id))
+    expect lines[0].author == "ann" and lines[0].what is :details_edited and lines[1..] == earlier
+  })
+}
+
+test "a phone that's typed before an owner changes the days saves at the first press"
+    with test_tabs {
+  play(() => {
+    (team, id, tab) = open_church()
+    tab.type("Phone", "555 0100")
+    owner_makes(team, id, church([4, 6, 1]))
+    tab.click("Save quote")
+    expect tab.address() == "/quotes/{id}" and tab.is_visible("555 0100")
+    expect booked_by_week(team, [1, 8, 15]) == [4, 6, 1]
+  })
+}
+
+test "a phone is saved if an owner's days get to the server just ahead of it" with test_tabs {
+  play(() => {
+    (team, id, tab) = open_church()
+    tab.type("Phone", "555 0100")
+    tab.set_network(:late_request(4s))
+    tab.click("Save quote")
+    owner_makes(team, id, church([4, 6, 8, 5]))
+    wait(1m)
+    expect tab.address() == "/quotes/{id}" and tab.is_visible("555 0100")
+    expect booked_by_week(team, [1, 8, 15, 22]) == [4, 6, 8, 5]
+  })
+}
+
+test "an estimator is asked if she and an owner have both changed the days" with test_tabs {
+  play(() => {
+    (team, id, tab) = open_church()
+    tab.type("Days, Mar 15", "4")
+    owner_makes(team, id, church([4, 6, 8, 5]))
+    tab.click("Save quote")
+    expect tab.screen().contains(changed_meanwhile)
+    expect booked_by_week(team, [1, 8, 15, 22]) == [4, 6, 8, 5]
+
+    // An ended week stays as the owner left it, whichever she chooses.
+    (choice, total, booked) =
+      each(("Use theirs", 23, [4, 6, 8, 5]), ("Keep mine", 14, [4, 6, 4, 0]))
+    tab.click(choice)
+    expect tab.is_visible("{total} days in all")
+    tab.click("Save quote")
+    expect tab.address() == "/quotes/{id}" and booked_by_week(team, [1, 8, 15, 22]) == booked
   })
 }
