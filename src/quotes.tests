@@ -711,3 +711,59 @@ test "an estimator is asked if she and an owner have both changed the days" with
     expect tab.address() == "/quotes/{id}" and booked_by_week(team, [1, 8, 15, 22]) == booked
   })
 }
+
+type FewDays = Int where 0 <= it <= 9
+type FewWeeks = Int where 0 <= it <= 3
+
+// What can happen while Ann's form is open, without her touching its days.
+type Meanwhile =
+  | resize(first: FewDays, middle: List<FewDays>, last: FewDays)
+  | shift(FewWeeks)
+  | let_pass
+  | type_notes
+
+fn let_happen(event: Meanwhile, team: Team, id: Str, tab: BrowserTab) {
+  was = team.owner.send(Server.quote_list.one(id)).terms
+  var terms = copy was
+  match event {
+    :resize(first, middle, last) => {
+      var days: List<Int> = [first + 1]
+      for between in middle[..min(3, middle.size)] { days.push(between) }
+      if last > 0 or days.last() == 0 { days.push(last + 1) }
+      terms = Terms { ..church(days), week: was.week }
+    }
+    :shift(count) => terms.week = march(1 + 7 * count)
+    :let_pass => wait(1m)
+    :type_notes => tab.type("Notes", "{tab.value("Notes")}More. ")
+  }
+
+  // The owner is refused days in an unplanned week, or in an ended one where the job has none.
+  expect team.owner.post_call(changing(team.owner, id, terms)).status() is 200 | 400
+  wait(5s)
+}
+
+test "a form whose days weren't touched shows the job's, and saves at once without changing them" (
+  weeks_over: FewWeeks,
+  events: List<Meanwhile>,
+) with test_tabs {
+  set_time_limit(5m)
+  play(() => {
+    team = six_week_team()
+    id = book(team.ann, church([4, 5, 3]))
+    wait(march(8 + 7 * weeks_over).start_of_day() - Clock.now() - 1m)  // Another is about to end.
+    tab = team.ann.open_tab("/quotes/{id}/edit")
+    for event in events[..min(4, events.size)] {
+      let_happen(event, team, id, tab)
+      saved = team.ann.send(Server.quote_list.one(id))
+      if saved.is_locked { continue }
+      expect tab.value("Week wanted") == "{saved.terms.week}"
+      expect typed_days(tab) == List.filled_by(saved.terms.span(), i => "{saved.terms.days_at(i)}")
+    }
+
+    (terms, notes) = (quotes_seen_by(team.ann)[0].terms, tab.value("Notes"))
+    tab.type("Phone", "555 0100")
+    tab.click("Save quote")
+    saved = team.ann.send(Server.quote_list.one(id))
+    expect saved.terms == terms and saved.details == Details { phone: "555 0100", notes }
+  })
+}
