@@ -62,6 +62,13 @@ pub fn Terms.days_in(self, week: Week) -> Int {
   @days_at(time.days_between(@week, week) / 7)
 }
 
+// These terms, with the other's first week and its days in each week.
+pub fn Terms.with_days_of(self, other: Terms) -> Terms {
+  Terms { ..self, week: other.week, days: other.days, later_days: other.later_days }
+}
+
+pub fn Terms.has_days_of(self, other: Terms) -> Bool { @with_days_of(other) == self }
+
 // The days that a job needs in one of its weeks.
 pub data Share { key week: Week, days: JobDays }
 

@@ -67,6 +67,7 @@ pub fn locked_weeks(user: User, saved: Quote, today: Date) -> Int {
 
 // Fails if it takes an owner to give a quote these terms and this status, or a new price.
 pub fn check_unlocked(user: User, saved: Quote, terms: Terms, status: Status, today: Date) {
+  claim if succeeds { not is_locked(user, saved, today) }
   claim if succeeds and user.role < Role.owner.rank() and saved.status is :accepted {
     every week: Week {
       if time.days_between(week, today) >= 7 and saved.terms.days_in(week) > 0 {

@@ -23,6 +23,10 @@ pub data Entry { terms: Terms, details: Details }
 
 fn Entry.deal(self) -> Deal { Deal { terms: @terms, price: @details.price } }
 
+fn Entry.with_days_of(self, other: Terms) -> Entry {
+  Entry { ..self, terms: @terms.with_days_of(other) }
+}
+
 // Returns the new quote's id. It needn't fit, since a quote books nothing.
 // allow(mass-assignment): an Entry has no estimator and no status.
 export mutation add(user: User, edit db: State, edit tx: Tx, entry: Entry) -> Text {
@@ -38,7 +42,8 @@ export mutation add(user: User, edit db: State, edit tx: Tx, entry: Entry) -> Te
   id
 }
 
-// `weeks_over` is from the version by which the page decided what to warn of.
+// `weeks_over` is from the version by which the page decided what to warn of. `untouched` has the
+// days that the form showed, if they weren't edited, and the job then keeps those that it has now.
 // allow(mass-assignment): an Entry has no estimator and no status.
 export mutation change(
   user: User,
@@ -47,7 +52,16 @@ export mutation change(
   id: Text,
   edited: Edit<Entry>,
   weeks_over: WeekCount? = none,
+  untouched: Terms? = none,
 ) -> Entry {
+  claim if succeeds and untouched is not none {
+    (old db).quotes.row(id) is some(earlier)
+      and db.quotes.row(id) is some(later)
+      and later.terms.week == earlier.terms.week
+      and later.terms.days == earlier.terms.days
+      and later.terms.later_days == earlier.terms.later_days
+  }
+
   // The store's rules are proved from these.
   claim if succeeds {
     state.is_sound_edit(old db, db, id, user.role, (old db).today(old tx.now))
@@ -63,7 +77,11 @@ export mutation change(
 
   saved = access.quote_to_change(db, user, id)
   was = entry_of(db, user, id, saved)
-  entry = edited.over(was)
+  entry = match untouched {
+    some(shown) => edited.over(was.with_days_of(shown)).with_days_of(was.terms)
+    none => edited.over(was)
+  }
+
   revise(edit db, edit tx, user, id, saved, was, entry)
   if weeks_over is some(shown) { check_warned(saved, entry.terms, shown, db.today(tx.now)) }
   entry

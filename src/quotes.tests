@@ -674,9 +674,11 @@ test "a phone that's typed before an owner changes the days saves at the first p
     (team, id, tab) = open_church()
     tab.type("Phone", "555 0100")
     owner_makes(team, id, church([4, 6, 1]))
+    is_undone = each(false, true)
+    if is_undone { owner_makes(team, id, church([4, 5, 3])) }
     tab.click("Save quote")
     expect tab.address() == "/quotes/{id}" and tab.is_visible("555 0100")
-    expect booked_by_week(team, [1, 8, 15]) == [4, 6, 1]
+    expect booked_by_week(team, [1, 8, 15]) == if is_undone { [4, 5, 3] } else { [4, 6, 1] }
   })
 }
 
@@ -709,6 +711,58 @@ test "an estimator is asked if she and an owner have both changed the days" with
     expect tab.is_visible("{total} days in all")
     tab.click("Save quote")
     expect tab.address() == "/quotes/{id}" and booked_by_week(team, [1, 8, 15, 22]) == booked
+  })
+}
+
+test "an estimator who changed the days is told if an owner's have finished the job"
+    with test_tabs {
+  play(() => {
+    (team, id, tab) = open_church()
+    tab.type("Phone", "555 0100")
+    tab.type("Days, Mar 15", "4")
+    owner_makes(team, id, church([4, 6]))
+    tab.click("Save quote")
+    expect tab.screen().contains("That wasn't saved, because this has changed")
+    tab.click("Save quote")
+    expect tab.address() == "/quotes/{id}" and tab.is_visible("555 0100")
+    expect booked_by_week(team, [1, 8, 15]) == [4, 6, 0]
+  })
+}
+
+test "a form is still stopped if it has its own first week or days, or if more than days changed"
+    with test_tabs {
+  play(() => {
+    team = six_week_team()
+    id = book(team.ann, church([4, 5, 3]))
+    tab = team.ann.open_tab("/quotes/{id}/edit")
+    (field, typed, job, phone) = each(
+      ("Days, Mar 1", "2", "Painting", ""),
+      ("Week wanted", "2027-03-08", "Painting", ""),
+      ("Phone", "555 0100", "Nave", ""),
+      ("Phone", "555 0100", "Painting", "555 0199"),
+    )
+    tab.type(field, typed)
+    owners = Entry { terms: Terms { ..church([4, 6, 1]), job }, details: Details { phone } }
+    _ = team.owner.send(editing(team.owner, id, entry => { entry = owners }))
+    wait(each(0s, 5s))
+    tab.click("Save quote")
+    expect tab.screen().contains(changed_meanwhile)
+    saved = team.ann.send(Server.quote_list.one(id))
+    expect saved.terms == owners.terms and saved.details == owners.details
+  })
+}
+
+test "what an owner changed before the typing began doesn't stop a form that follows their days"
+    with test_tabs {
+  play(() => {
+    (team, id, tab) = open_church()
+    owner_makes(team, id, Terms { ..church([4, 6]), job: "Nave" })
+    tab.type("Phone", "555 0100")
+    lengthened = Terms { ..church([4, 6, 1]), job: "Nave" }
+    owner_makes(team, id, lengthened)
+    tab.click("Save quote")
+    saved = team.ann.send(Server.quote_list.one(id))
+    expect saved.terms == lengthened and saved.details == Details { phone: "555 0100" }
   })
 }
 

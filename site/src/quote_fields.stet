@@ -6,7 +6,7 @@ import ../../src/office { Office }
 import ../../src/quote_list { ListedQuote }
 import ../../src/quotes { Entry }
 import ./layout { Field }
-import ./schedule_fields { ScheduleFields }
+import ./schedule_fields { ScheduleFields, let_draft_follow }
 
 // `loads` leaves out the quote that's being edited.
 pub view QuoteFields(
@@ -42,6 +42,9 @@ pub view FinishedJobFields(edit entry: Draft<Entry>, saved: Entry) {
   // A job can finish while its form is open, and what was typed in the other fields would then get
   // every save refused.
   task put_back_the_rest {
+    restart on saved
+
+    await let_draft_follow()
     @entry.terms.set(saved.terms)
     @entry.details.price.set(saved.details.price)
   }

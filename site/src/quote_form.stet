@@ -5,6 +5,7 @@ import form_state
 import router
 import widgets/dialog
 import ../../share/load { Load }
+import ../../share/terms { Terms }
 import ../../share/weeks { Week }
 import ../../src/office { Office }
 import ../../src/outlook
@@ -79,9 +80,32 @@ view EditQuoteScreen(id: Text) at "/quotes/{id}/edit" in Shell {
 view QuoteEditor(quote: ListedQuote, saved: Entry, current: Office, loads: [Load]) {
   var draft = Draft.of(saved)
 
+  // What was saved when the form last held no edits, or none once its days have been edited.
+  var began_from: Entry? = saved
+
+  task note_beginning {
+    restart on @draft
+
+    if @draft.value() == saved { @began_from = saved }
+    if @draft.terms.value() is some(typed) and not typed.has_days_of(saved.terms) {
+      @began_from = none
+    }
+  }
+
+  // Someone else has changed the days and nothing more, and the form has followed them.
+  live has_only_followed_days = @began_from is some(was)
+    and not saved.terms.has_days_of(was.terms)
+    and saved.terms.with_days_of(was.terms) == was.terms
+    and saved.details == was.details
+
+  // Stet stops a press that reads the form as an Edit, whatever someone else has changed. So this
+  // reads it as a plain value, and makes the Edit itself.
+  fn save_unasked(entry: Entry) { await save(Edit.of(saved, entry)) }
+
   fn save(edited: Edit<Entry>) {
-    weeks_over = quote.version.weeks_over
-    if ended_weeks.warning(quote, kept: form_state.typed(edited).terms) is some(detail) {
+    (weeks_over, typed) = (quote.version.weeks_over, form_state.typed(edited).terms)
+    untouched: Terms? = if typed.has_days_of(saved.terms) { typed } else { none }
+    if ended_weeks.warning(quote, kept: typed) is some(detail) {
       goes_ahead = await dialog.confirm(
         "Take {quote.terms.customer} out of a week that has ended?",
         detail: detail,
@@ -92,11 +116,19 @@ view QuoteEditor(quote: ListedQuote, saved: Entry, current: Office, loads: [Load
       if not goes_ahead { return }
     }
 
-    await Server.quotes.change(quote.id, edited, weeks_over)
+    await Server.quotes.change(quote.id, edited, weeks_over, untouched)
     router.push("/quotes/{quote.id}")
   }
 
-  <form class="quote-form" edits={edit @draft} key={quote.id} on.submit={await save(form)}>
+  <form
+    class="quote-form"
+    edits={edit @draft}
+    key={quote.id}
+    on.submit={
+      // allow(unchecked-edit): the server still gets an Edit, of the entry that the form followed.
+      if @has_only_followed_days { await save_unasked(form) } else { await save(form) }
+    }
+  >
     if quote.is_locked {
       <FinishedJobFields entry={edit @draft} saved={saved}/>
     } else {

@@ -118,6 +118,7 @@ view KeepEndedWeeks(edit terms: Draft<Terms>, saved: Terms, count: Int) {
   task put_back {
     restart on saved, count
 
+    await let_draft_follow()
     @terms.week.set(saved.week)
     @terms.days.set(saved.days)
     for i, days in saved.later_days[..count - 1] {
@@ -126,6 +127,10 @@ view KeepEndedWeeks(edit terms: Draft<Terms>, saved: Terms, count: Int) {
     }
   }
 }
+
+// A draft takes in someone else's change just after the draw that shows it. A task that sets part
+// of it has to wait for that, or what it sets counts as typed, and stands in place of their change.
+pub fn let_draft_follow() { await sleep(0s) }
 
 // An old quote's first week is still offered, so that the rest of it can be corrected. A booked job
 // can also start in any other week that it has.
