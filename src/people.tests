@@ -1,5 +1,5 @@
-import test_tabs { css }
-import server/scenarios { TestClient, anonymous, becomes_true, checkpoint }
+import test_tabs { BrowserTab, css }
+import server/scenarios { TestClient, anonymous, becomes_true, checkpoint, kill, start, wait }
 import ../share/terms { offer }
 import ./account { mailed_code, signed_in }
 import ./main { play }
@@ -61,6 +61,85 @@ test "an owner can disable another, even the first, but not themselves" with sce
     ann.send(Server.people.set_disabled(id_of(ann, "owner"), true))
     expect first.send(Server.people.list()) fails e and e.kind is :signed_out
     expect ann.send(Server.people.set_disabled(ann_id, true)) fails e and e.kind is :forbidden
+  })
+}
+
+// ## An owner's invitations
+
+// Returns the code in the link that they're mailed.
+fn invite_by(sender: TestClient, name: Str, role: Role = :estimator) -> Text {
+  since = checkpoint()
+  sender.send(Server.people.invite(name, "{name}@example.com", role))
+  mailed_code(name, since)
+}
+
+pub fn link_works(code: Str) -> Bool {
+  status = anonymous().post_call(Server.reset.set_password(code, "a-password")).status()
+  expect status is 200 | 400
+  status == 200
+}
+
+fn listed(office: BrowserTab) -> List<Text> {
+  office.texts(css(".list small")).map(email => email.replace("@example.com", "")).sorted()
+}
+
+fn manage(office: BrowserTab, name: Str, choice: Str) {
+  office.click("Manage {name}")
+  office.click(choice)
+}
+
+test "disabling or demoting an owner withdraws the invitations that they sent, for good"
+    with scenarios, test_tabs {
+  play(() => {
+    (owner, (bea, _)) = (signed_in("owner"), invited("bea", :owner))
+    (spare, cy) = (invite_by(bea, "spare", :owner), invite_by(bea, "cy"))
+    expect link_works(invite_by(bea, "di"))
+    ed = invite_by(owner, "ed")
+    kill()
+    start([])
+
+    (removal, reversal) = each(("Disable", "Enable"), ("Make an estimator", "Make an owner"))
+    office = owner.open_tab("/people")
+    manage(office, "bea", removal)
+    expect listed(office) == ["bea", "di", "ed", "owner"]
+    expect office.is_visible("2 invitations were withdrawn.")
+    if each(false, true) { manage(office, "bea", reversal) }
+
+    since = checkpoint()
+    for name in ["spare", "cy"] {
+      anonymous().send(Server.reset.send_link("{name}@example.com"))
+    }
+
+    wait(1m)
+    expect since.outgoing_calls("MAIL").is_empty()
+    expect not link_works(spare) and not link_works(cy)
+    expect listed(office) == ["bea", "di", "ed", "owner"]
+    expect signed_in("di").send(Server.account.me()).name == "di" and link_works(ed)
+  })
+}
+
+test "an invitation that another owner has sent again outlasts its first sender"
+    with scenarios, test_tabs {
+  play(() => {
+    (owner, (bea, _)) = (signed_in("owner"), invited("bea", :owner))
+    (older, newer) = (invite_by(bea, "cy"), invite_by(owner, "cy"))
+    office = owner.open_tab("/people")
+    manage(office, "bea", "Disable")
+    expect listed(office) == ["bea", "cy", "owner"] and not office.screen().contains("withdrawn")
+    expect not link_works(older) and link_works(newer)
+  })
+}
+
+test "an invitation goes with whoever sent it last, and its address can be invited again"
+    with scenarios, test_tabs {
+  play(() => {
+    (owner, (bea, _)) = (signed_in("owner"), invited("bea", :owner))
+    (first, second) = (invite_by(owner, "cy"), invite_by(bea, "cy"))
+    office = owner.open_tab("/people")
+    manage(office, "bea", "Disable")
+    expect listed(office) == ["bea", "owner"] and office.is_visible("1 invitation was withdrawn.")
+    last = invite_by(owner, "cy")
+    expect not link_works(first) and not link_works(second) and link_works(last)
   })
 }
 

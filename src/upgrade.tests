@@ -4,6 +4,7 @@ import server/scenarios
 import ../share/terms { spread }
 import ./account { signed_in }
 import ./main { play_on }
+import ./people { link_works }
 import ./team { changing, quotes_seen_by }
 
 // The last release whose jobs had one week wrote these in a scene, with the scenes' accounts. Hall
@@ -49,5 +50,29 @@ test "one-week data opens as it was, and its booked job can be given a second we
       .send(changing(ann, hall, spread("Hall", [7, 2])))
     tab.visit("/")
     expect tab.texts(css(".figures"))[2..4] == ["7 of 10 booked, 5 quoted", "2 of 10 booked"]
+  })
+}
+
+// The last release that didn't save who sent an invitation wrote these in a scene. Bea is a second
+// owner, and has invited Cy and Di.
+const invited_0: [u8] = embed "../fixtures/no_senders_release/state.0"
+const invited_1: [u8] = embed "../fixtures/no_senders_release/state.1"
+const invited_end: [u8] = embed "../fixtures/no_senders_release/state.end"
+const invited_repeats: [u8] = embed "../fixtures/no_senders_release/state.repeats"
+const cys_code = "e21d14f298811f907c5f6dcef0fd164n"
+
+test "an invitation whose sender isn't known outlasts them" with scenarios, test_tabs {
+  files: [(Str, [u8])] = [
+    ("data/state.0", invited_0),
+    ("data/state.1", invited_1),
+    ("data/state.end", invited_end),
+    ("data/state.repeats", invited_repeats),
+  ]
+  play_on(files, () => {
+    office = signed_in("owner").open_tab("/people")
+    office.click("Manage bea")
+    office.click("Disable")
+    expect office.texts(css(".list .warning, .list .danger")) == ["Disabled", "Invited", "Invited"]
+    expect link_works(cys_code)
   })
 }
