@@ -143,6 +143,102 @@ test "an invitation goes with whoever sent it last, and its address can be invit
   })
 }
 
+// Only these are ever invited, so that steps often meet. Bea and Cy start as owners.
+type Someone = owner | bea | cy | di | ed
+type Pick = Int where 0 <= it <= 4
+
+type Step = invite(Role) | accept | set_role(Role) | set_disabled(Bool) | withdraw | restart
+
+// `sender` is none once they've accepted.
+data Account { id: Text, role: Role, is_disabled: Bool = false, sender: Someone? = none }
+
+data Company {
+  accounts: Map<Someone, Account>,
+  // Every link that has been mailed, and whom it lets in, if it still does.
+  links: List<(Text, Someone?)> = [],
+}
+
+fn Company.owners(self) -> List<Someone> {
+  Someone.all.filter(it => {
+    @accounts.get(it) is some(account)
+      and account.role is :owner
+      and not account.is_disabled
+      and account.sender is none
+  })
+}
+
+fn Company.end_links(edit self, whom: Someone) {
+  for edit link in @links {
+    if link.1 == whom { link.1 = none }
+  }
+}
+
+fn Company.take_step(edit self, actor: Someone, whom: Someone, step: Step) {
+  (client, was) = (signed_in(actor.name), copy @accounts.get(whom))
+  is_invited = was?.sender is not none
+  match step {
+    :invite(role) => if was is none or (is_invited and was?.is_disabled == false) {
+      @end_links(whom)
+      @links.push((invite_by(client, whom.name, role), whom))
+      @accounts[whom] = Account { id: id_of(client, whom.name), role, sender: actor }
+    }
+    :accept => if @links.first_where(link => link.1 == whom) is some((code, _)) {
+      expect link_works(code)
+      @end_links(whom)
+      @accounts[whom] = Account { ..(was else panic("they were invited")), sender: none }
+    }
+    :set_role(role) => if was is some(account) {
+      expect client.post_call(Server.people.set_role(account.id, role)).status() == 200
+      @accounts[whom] = Account { ..account, role }
+    }
+    :set_disabled(is_disabled) => if was is some(account) {
+      expect client.post_call(Server.people.set_disabled(account.id, is_disabled)).status() == 200
+      @accounts[whom] = Account { ..account, is_disabled }
+      if is_disabled { @end_links(whom) }
+    }
+    :withdraw => if was is some(account) and is_invited {
+      client.send(Server.people.withdraw(account.id))
+      _ = @accounts.swap_remove(whom)
+    }
+    :restart => {
+      kill()
+      start([])
+    }
+  }
+
+  // Whatever the step was, an invitation lasts only while its sender is an owner who can sign in.
+  owners = @owners()
+  @accounts.retain((_, account) => account.sender.map(sender => owners.has(sender)) else true)
+  for gone in Someone.all.filter(it => not @accounts.has(it)) { @end_links(gone) }
+}
+
+test "a link gives an account only if its sender has been an owner ever since" (
+  steps: List<(Pick, Pick, Step)>,
+) with scenarios {
+  set_time_limit(5m)
+  play(() => {
+    var company = Company { accounts: Map() }
+    company.accounts[:owner] = Account { id: id_of(signed_in("owner"), "owner"), role: :owner }
+    for second in [Someone.bea, Someone.cy] {
+      company.accounts[second] = Account { id: invited(second.name, :owner).1, role: :owner }
+    }
+
+    company.take_step(:bea, :di, :invite(:owner))
+    company.take_step(:cy, :ed, :invite(:estimator))
+    for (actor_pick, pick, step) in steps[..min(12, steps.size)] {
+      owners = company.owners()
+      actor = owners[actor_pick % owners.size]
+      others = Someone.all.filter(it => it != actor)
+      company.take_step(actor, others[pick % others.size], step)
+      shown = signed_in(actor.name).send(Server.people.list())
+      expect shown.map(it => (copy it.id, it.is_invited)).sorted()
+        == company.accounts.values().map(it => (copy it.id, it.sender is not none)).sorted()
+    }
+
+    for (code, whom) in company.links { expect link_works(code) == (whom is not none) }
+  })
+}
+
 // ## Names
 
 test "an estimator can't change their name, and an owner's change shows everywhere"
