@@ -6,6 +6,7 @@
 ## Rules that must always hold
 ### Who may see and do what
 - A visitor sees only the sign-in form. Nobody gets an account unless an owner invites them.
+- No invitation gives an account once its sender has been disabled or demoted, apart from those that were sent before senders were saved.
 - An estimator sees every week's load, and each quote's customer, job, weeks, days in each, expiry, estimator and answer, and when the customer was last chased or warned.
 - Only a quote's estimator and the owners see its phone number, email address, price, notes and history. No figure or count that anyone else sees depends on its price, or on whether it has one.
 - Only a quote's estimator or an owner can change it, log its answer or log a call about it.
@@ -63,5 +64,6 @@
 - Filling a run of weeks leaves those that are planned alone, unless the owner ticks Replace. If one week is refused, none is changed.
 - An answer is refused if the quote's terms, price or status have changed since they were shown, or if it's booked and a week of its run has ended since.
 - A phone number is a link only if it's clear what to dial, and within README.md's limit on digits. It may have a label before a colon, or a remark after a comma. Any other is shown as it was typed.
+- An invitation belongs to whoever sent it last. Disabling or demoting an owner withdraws all of theirs that haven't been accepted, whatever their role, and People says how many, if any. Enabling or promoting them brings none back, but any owner can invite that address again. Accepted accounts stay, and so do invitations whose sender isn't known.
 - Owners set everyone's name, on People, and two people may share one. A history shows each author's present name, but a "Handed to" line keeps the name from that day.
 - There's no quota on an account's quotes or notes.

@@ -1,3 +1,4 @@
+import tasks
 import test_tabs { BrowserTab, css }
 import server/scenarios { TestClient, anonymous, becomes_true, checkpoint, kill, start, wait }
 import ../share/terms { offer }
@@ -46,11 +47,9 @@ test "an owner invites another, demotes them, and disables them" with scenarios,
 test "an estimator can't invite, promote or disable anyone" with scenarios {
   play(() => {
     ((ann, ann_id), (_, bo_id)) = (invited("ann"), invited("bo"))
-    call = each(
-      Server.people.invite("cy", "cy@example.com", :estimator),
-      Server.people.set_role(ann_id, :owner),
-      Server.people.set_disabled(bo_id, true),
-    )
+    expect ann.send(Server.people.invite("cy", "cy@example.com", :estimator)) fails e
+      and e.kind is :forbidden
+    call = each(Server.people.set_role(ann_id, :owner), Server.people.set_disabled(bo_id, true))
     expect ann.send(call) fails e and e.kind is :forbidden
   })
 }
@@ -58,7 +57,7 @@ test "an estimator can't invite, promote or disable anyone" with scenarios {
 test "an owner can disable another, even the first, but not themselves" with scenarios {
   play(() => {
     ((ann, ann_id), first) = (invited("ann", :owner), signed_in("owner"))
-    ann.send(Server.people.set_disabled(id_of(ann, "owner"), true))
+    _ = ann.send(Server.people.set_disabled(id_of(ann, "owner"), true))
     expect first.send(Server.people.list()) fails e and e.kind is :signed_out
     expect ann.send(Server.people.set_disabled(ann_id, true)) fails e and e.kind is :forbidden
   })
@@ -143,6 +142,31 @@ test "an invitation goes with whoever sent it last, and its address can be invit
   })
 }
 
+test "a removal that meets an invitation or an acceptance leaves no link that works"
+    with scenarios {
+  play(() => {
+    (owner, (bea, bea_id)) = (signed_in("owner"), invited("bea", :owner))
+    (code, since) = (invite_by(bea, "cy", :owner), checkpoint())
+    removal =
+      each(Server.people.set_disabled(bea_id, true), Server.people.set_role(bea_id, :estimator))
+    rivals = [
+      bea.new_call(Server.people.invite("spare", "spare@example.com", :owner)),
+      anonymous().new_call(Server.reset.set_password(code, "a-password")),
+      owner.new_call(removal),
+    ]
+    statuses = simulate(only: [], () => tasks.map(rivals, call => call.send().status()))
+    expect statuses[0] is 200 | 401 | 403 and statuses[1] is 200 | 400 and statuses[2] == 200
+
+    wait(1m)
+    everyone = owner.send(Server.people.list()).map(person => copy person.name).sorted()
+    expect everyone == if statuses[1] == 200 { ["Owner", "bea", "cy"] } else { ["Owner", "bea"] }
+    expect not link_works(code)
+    if not since.outgoing_calls("MAIL spare").is_empty() {
+      expect not link_works(mailed_code("spare", since))
+    }
+  })
+}
+
 // Only these are ever invited, so that steps often meet. Bea and Cy start as owners.
 type Someone = owner | bea | cy | di | ed
 type Pick = Int where 0 <= it <= 4
@@ -176,6 +200,7 @@ fn Company.end_links(edit self, whom: Someone) {
 fn Company.take_step(edit self, actor: Someone, whom: Someone, step: Step) {
   (client, was) = (signed_in(actor.name), copy @accounts.get(whom))
   is_invited = was?.sender is not none
+  var withdrawn = 0
   match step {
     :invite(role) => if was is none or (is_invited and was?.is_disabled == false) {
       @end_links(whom)
@@ -188,11 +213,11 @@ fn Company.take_step(edit self, actor: Someone, whom: Someone, step: Step) {
       @accounts[whom] = Account { ..(was else panic("they were invited")), sender: none }
     }
     :set_role(role) => if was is some(account) {
-      expect client.post_call(Server.people.set_role(account.id, role)).status() == 200
+      withdrawn = client.send(Server.people.set_role(account.id, role))
       @accounts[whom] = Account { ..account, role }
     }
     :set_disabled(is_disabled) => if was is some(account) {
-      expect client.post_call(Server.people.set_disabled(account.id, is_disabled)).status() == 200
+      withdrawn = client.send(Server.people.set_disabled(account.id, is_disabled))
       @accounts[whom] = Account { ..account, is_disabled }
       if is_disabled { @end_links(whom) }
     }
@@ -207,8 +232,9 @@ fn Company.take_step(edit self, actor: Someone, whom: Someone, step: Step) {
   }
 
   // Whatever the step was, an invitation lasts only while its sender is an owner who can sign in.
-  owners = @owners()
+  (owners, count) = (@owners(), @accounts.size)
   @accounts.retain((_, account) => account.sender.map(sender => owners.has(sender)) else true)
+  expect withdrawn == count - @accounts.size
   for gone in Someone.all.filter(it => not @accounts.has(it)) { @end_links(gone) }
 }
 

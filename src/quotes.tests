@@ -222,7 +222,7 @@ test "only an owner hands a quote over, and only to someone who can sign in" {
     bo_id = id_of(team.owner, "bo")
     to_bo = Server.quotes.hand_over(record(team.ann, offer("Abbot", 2)), bo_id)
     expect team.ann.send(to_bo) fails e and e.kind is :forbidden
-    team.owner.send(Server.people.set_disabled(bo_id, true))
+    _ = team.owner.send(Server.people.set_disabled(bo_id, true))
     expect team.owner.send(to_bo) fails e and e.message == "Choose someone who can sign in."
   })
 }

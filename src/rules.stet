@@ -1,5 +1,5 @@
-// The rules that every change to the saved data has to pass. Each is proved for every mutation,
-// including any that's added later, and is also checked as the change is saved.
+// The rules that every change to the saved data has to pass. Each is checked as the change is
+// saved, and each `keeps_rule` is also proved for every mutation, including any that's added later.
 part of state
 
 pub State is saved_state.Stored {
@@ -9,12 +9,20 @@ pub State is saved_state.Stored {
 
   fn rules(before: State, after: State, edit tx: saved_state.Tx) {
     // A new table won't compile until it's listed here.
-    State { names, settings, capacities, quotes, details, history } = after
+    State { names, settings, capacities, quotes, details, history, senders } = after
     is_owner = tx.role >= Role.owner.rank()
 
     same_names = names.all_changes(before.names, (_, _, _) => false)
     kept_names = tx.keeps_rule("only an owner can change a name", is_owner or same_names)
     proved require kept_names
+
+    sent_by_owners = senders.all().values().all(id => {
+      tx.members.get(id) is some(sender)
+        and sender.role >= Role.owner.rank()
+        and not sender.disabled
+    })
+
+    tx.guard_rule("an invitation's sender is an owner who can sign in", sent_by_owners)
 
     same_crew_days = capacities.all_changes(before.capacities, (_, was, now) => {
       was?.crew_days == now?.crew_days

@@ -89,6 +89,9 @@ pub type State {
   pub details: store.Table<Text, Private<Details>> = store.Table(),  // by quote id
   // By the quote's id, and then in the order that they happened.
   pub history: store.Table<(Text, Text), Private<Event>> = store.Table(),
+  // Who last sent each invitation that hasn't been accepted, by the id of whom it's for. Those from
+  // before senders were saved aren't here.
+  pub senders: store.Table<Text, Text> = store.Table(),
 }
 
 pub State is store.Tables

@@ -85,6 +85,22 @@ test "only an owner can change a name" {
   expect broken_by("ann", db => db.names.remove("ann")).contains("change a name")
 }
 
+test "an invitation's sender is an owner who can sign in" {
+  expect broken_by("olga", db => db.senders.put("ann", "nobody")).contains("invitation's sender")
+
+  (role, is_disabled) = (each(Role.all), each(false, true))
+  var db = State {}, tx = saved_state.fake_tx("olga", Moment.epoch(), Role.owner.rank())
+  bea = members.add_account(edit tx, "bea", members.no_password(), database)
+  members.set_role(edit tx, bea.id, role.rank(), members.allowed_by_app(), database)
+  if is_disabled {
+    members.disable(edit tx, bea.id, members.allowed_by_app(), database)
+  }
+
+  db.senders.put("ann", bea.id)
+  saved_state.run_rules(db, db, edit tx)
+  expect (tx.broken_rule is none) == (role is :owner and not is_disabled)
+}
+
 test "only an owner can set crew days or change the settings" {
   more_days = Capacity { crew_days: 12, booked: 0 }
   expect broken_by("olga", db => db.capacities.put(march(15), more_days)) == ""

@@ -90,11 +90,11 @@ view PersonMenu(person: Person) {
   <menus.Menu aria-label="Manage {person.name}" class="ghost icon">
     view label() { <Icon name={icons.ellipsis}/> }
     for role in Role.all.filter(it => it != person.role) key role {
-      <menus.MenuItem on.click={await Server.people.set_role(person.id, role)}>
+      <menus.MenuItem on.click={tell_of_withdrawn(await Server.people.set_role(person.id, role))}>
         "Make an {role.name}"
       </menus.MenuItem>
     }
-    <menus.MenuItem on.click={await Server.people.set_disabled(person.id, not person.is_disabled)}>
+    <menus.MenuItem on.click={tell_of_withdrawn(await Server.people.set_disabled(person.id, not person.is_disabled))}>
       if person.is_disabled { "Enable" } else { "Disable" }
     </menus.MenuItem>
     if person.is_invited {
@@ -103,4 +103,8 @@ view PersonMenu(person: Person) {
       </menus.MenuItem>
     }
   </menus.Menu>
+}
+
+fn tell_of_withdrawn(count: Int) {
+  if count > 0 { toasts.show("{count.with_noun("invitation was", "invitations were")} withdrawn.") }
 }
