@@ -13,6 +13,7 @@ import ./team {
   Team, answering, busy_team, new_team, record, seen_now, set_crew_days, changing, book,
   six_week_team,
 }
+import ./crew
 
 with scenarios
 
@@ -199,6 +200,42 @@ test "a warning and the quote's page offer a first week where the whole pattern 
     tab.click("Move quote")
     moved = ann.send(Server.quote_list.one(school))
     expect moved.terms == spread("School", [8, 6], week: 29) and moved.standing is :live
+  })
+}
+
+const fits_this_week = "The whole job would fit if it started this week."
+
+// What a live quote's own page advises, which its card on Calls has to say too.
+fn advice_for(tab: BrowserTab, id: Str) -> List<Text> {
+  tab.visit("/calls")
+  on_calls = tab.texts(css(".warn:has(a[href='/quotes/{id}']) .advice"))
+  tab.visit("/quotes/{id}")
+  expect tab.texts(css(".advice")) == on_calls
+  on_calls
+}
+
+fn move_buttons(tab: BrowserTab) -> List<Text> {
+  tab.visit("/calls")
+  tab.texts(css("main button")).filter(label => label.starts_with("Move"))
+}
+
+test "a warning with no week to offer says if the whole job fits from this one" with test_tabs {
+  play(() => {
+    Team { owner, ann, .. } = six_week_team()
+    _ = owner.send(Server.crew.fill(march(8), march(36), 4, true))
+    hall = record(ann, spread("Hall", [6], week: 8))
+    mill = record(ann, spread("Mill", [6, 2], week: 8))
+    inn = record(ann, spread("Inn", [6, 6], week: 8))
+    tab = ann.open_tab("/")
+    expect advice_for(tab, hall) == [fits_this_week] and advice_for(tab, mill) == [fits_this_week]
+    expect advice_for(tab, inn) == ["No other run of planned weeks has room either."]
+    expect move_buttons(tab) == []
+
+    set_crew_days(owner, 1, 5)
+    expect advice_for(tab, hall) == ["No other planned week has room either."]
+    for week in [1, 22] { set_crew_days(owner, week, 10) }
+    expect advice_for(tab, hall) == ["Offer the week of Mar 22, which has 10 free."]
+    expect move_buttons(tab) == ["Move to Mar 22", "Move to Mar 22"]  // The second is Mill's.
   })
 }
 
