@@ -5,13 +5,14 @@ import ../share/company { Settings }
 import ../share/details { Details, Phone }
 import ../share/terms { offer, spread }
 import ../share/weeks { march }
+import ./account { signed_in }
 import ./main { play }
 import ./office
 import ./people { id_of }
 import ./quotes
 import ./team {
   Team, answering, busy_team, new_team, record, seen_now, set_crew_days, changing, book,
-  six_week_team,
+  six_week_team, moving,
 }
 import ./crew
 
@@ -236,6 +237,32 @@ test "a warning with no week to offer says if the whole job fits from this one" 
     for week in [1, 22] { set_crew_days(owner, week, 10) }
     expect advice_for(tab, hall) == ["Offer the week of Mar 22, which has 10 free."]
     expect move_buttons(tab) == ["Move to Mar 22", "Move to Mar 22"]  // The second is Mill's.
+  })
+}
+
+type FewDays = Int where 0 <= it <= 3
+type Weekday = Int where 0 <= it <= 6
+
+// The server says where there's room, by taking or refusing a move to each week.
+test "a warning denies that there's room only if the job can't be moved to any week" (
+  crew: [FewDays; 4],
+  later_days: [FewDays; 2],
+  weekday: Weekday,
+) with test_tabs {
+  set_time_limit(5m)
+  play(() => {
+    (owner, mondays) = (signed_in("owner"), [1, 8, 15, 22, 29])
+    for i, monday in [1, 8, 22, 29] { set_crew_days(owner, monday, crew[i]) }
+    set_crew_days(owner, 15, 1)
+    var days: List<Int> = [2, later_days[0], later_days[1]]
+    while days.last() == 0 { _ = days.pop() }
+    id = record(owner, spread("Hall", days, week: 15))
+    wait(weekday * 24h)
+
+    [advice] = advice_for(owner.open_tab("/"), id) else panic("March 15 is always short")
+    starts = mondays.filter(monday => owner.post_call(moving(owner, id, monday)).status() == 200)
+    expect advice.starts_with("No other") == starts.is_empty()
+    expect (advice == fits_this_week) == (starts == [1])
   })
 }
 
