@@ -24,6 +24,7 @@
 - An expired quote adds nothing to the possible load of any of its weeks.
 - A quote is suggested for chasing only if it's live, one of its weeks is thin, and its whole job fits in every one of its weeks.
 - A customer is listed for a warning exactly when their quote is live, and one of its planned weeks has fewer days free than its share.
+- The page never says that no other week has room when the whole job fits from this week or a later one.
 - No quote is ever deleted, and its history is never rewritten. Each change to a quote adds to its history.
 - Each change of price goes into the quote's history, with both prices and who made it.
 
@@ -59,6 +60,7 @@
 - Calls list a quote once, by its first week and then by expiry. Several quotes may be chased for the same days, and each says whom its yes would squeeze out: each live quote that fits now and then wouldn't, counted once. It names up to five, biggest total first and then in the order of calls, and counts the rest.
 - Under the outlook's "To chase", a job of several weeks has just its total days, its first week and its estimator. Calls has each week.
 - A warning names each planned week that lacks room, with the days needed and free. It and the quote's page offer the nearest first week that hasn't begun and where the same pattern fits, preferring one where none of its weeks would be overpromised once it has left its old ones. Of two that are equally near, they offer the later.
+- With no week to offer, both say "The whole job would fit if it started this week." if that's so. This week still gets no Move button.
 - A logged call stays listed, at the end. A chase is due again after three days. Either kind is due again if the quote's customer or first week changes, or its days in any week, if it's reopened, or if it had expired and an edit makes it live. Any change to the customer's name counts, even of its spelling. Extending a quote that's still live doesn't make a call due, and nor does its week freeing up and filling again.
 - A call that's being written up can still be logged if its week fills or empties meanwhile.
 - Filling a run of weeks leaves those that are planned alone, unless the owner ticks Replace. If one week is refused, none is changed.

@@ -48,6 +48,7 @@ Those rules say what can't happen. That an allowed change is taken, and saved as
 - No quote is listed twice. Calls come by first week and then by expiry, with those that are done last.
 - A logged warning counts as done, and a logged chase does for three days. Only a quote's latest call counts, so a customer who was warned and then chased can be due a second warning.
 - A warning offers another first week whenever the whole job fits from one that hasn't begun. It prefers one where all of the job's weeks would be safe after the move, then the nearest, and then the later.
+- A warning also knows exactly when the whole job fits from this week. So if it fits from this week or any later one, the warning has that or a week to offer. The words that the page then uses are only tested.
 
 **Money** (share/parts.stet and src/worth.stet):
 - A job's price is split into a part for each week, and the parts add up to exactly the price. Each week but the last gets its days' share, rounded down to the cent. No part is negative, and a pause gets nothing.

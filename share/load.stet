@@ -4,6 +4,7 @@ import time { Date }
 import ./company { Settings }
 import ./reminders { Purpose }
 import ./terms { JobDays, Standing, Terms }
+import ./weeks
 import ./weeks { Week }
 
 pub type CrewDays = Int where 0 <= it <= 999, "Enter a whole number of days, from 0 to 999."
@@ -148,6 +149,28 @@ pub fn other_week(loads: [Load], job: Terms, today: Date) -> Load? {
   loads[best]
 }
 
+// This week is never offered, since it has begun, but its free days can still be booked.
+pub fn fits_this_week(loads: [Load], job: Terms, today: Date) -> Bool {
+  claim result == can_start_now(loads, job, today)
+
+  for at, load in loads {
+    if load.week <= today and not weeks.has_ended(load.week, today) and fits_from(loads, at, job) {
+      return true
+    }
+  }
+
+  false
+}
+
+// A customer is turned away only if their job fits from no other week that's still to end.
+pub proof fn room_is_never_denied(loads: [Load], job: Terms, today: Date, start: Int) {
+  require loads.get(start) is some(first)
+    and first.week != job.week
+    and today <= weeks.last_day(first.week)
+  require would_fit(loads, start, job)
+  claim other_week(loads, job, today) is not none or fits_this_week(loads, job, today)
+}
+
 fn fits_from(loads: [Load], start: Int, job: Terms) -> Bool {
   claim result == would_fit(loads, start, job)
 
@@ -189,6 +212,12 @@ spec fn can_offer(loads: [Load], start: Int, job: Terms, today: Date) -> Bool {
     and first.week != job.week
     and today < first.week
     and would_fit(loads, start, job)
+}
+
+pub spec fn can_start_now(loads: [Load], job: Terms, today: Date) -> Bool {
+  any at in 0..loads.size {
+    0 <= time.days_between(loads[at].week, today) <= 6 and would_fit(loads, at, job)
+  }
 }
 
 spec fn would_fit(loads: [Load], start: Int, job: Terms) -> Bool {

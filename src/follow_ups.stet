@@ -26,8 +26,9 @@ pub data FollowUp {
   is_done: Bool,
   // For a chase, whom a yes would leave no room for.
   squeezes_out: Rivals = Rivals {},
-  // For a warning, a week to offer instead.
+  // For a warning, a week to offer instead, and whether the whole job fits from this week.
   other_week: Load? = none,
+  fits_this_week: Bool = false,
 }
 
 // Each list is in order of first week and then of expiry, with the calls that are done at the end.
@@ -149,6 +150,7 @@ fn call_about(
 
   claim if purpose is :warn {
     load.is_best_offer(result.other_week, loads, quote.terms, today)
+      and result.fits_this_week == load.can_start_now(loads, quote.terms, today)
   }
 
   is_done = quote.reminder is some(reminder) and reminder.covers(purpose, today)
@@ -157,7 +159,10 @@ fn call_about(
   var call = FollowUp { quote, needs, is_done }
   match purpose {
     :chase => call.squeezes_out = contest.rivals_of(quote.id, quote.terms)
-    :warn => call.other_week = load.other_week(loads, quote.terms, today)
+    :warn => {
+      call.other_week = load.other_week(loads, quote.terms, today)
+      call.fits_this_week = load.fits_this_week(loads, quote.terms, today)
+    }
   }
 
   call

@@ -159,6 +159,7 @@ spec fn may_precede(call: FollowUp, later: FollowUp) -> Bool {
 spec fn offers_best_weeks(warnings: [FollowUp], loads: [Load], today: Date) -> Bool {
   every call in warnings {
     load.is_best_offer(call.other_week, loads, call.quote.terms, today)
+      and call.fits_this_week == load.can_start_now(loads, call.quote.terms, today)
   }
 }
 

@@ -108,6 +108,7 @@ data Call {
   is_done: Bool,
   squeezes_out: Rivals,
   other_week: Load?,
+  fits_this_week: Bool,
 }
 
 // A job can run on into the last two, which are never planned.
@@ -235,6 +236,10 @@ fn Model.week_to_offer(self, job: Job) -> Int? {
   (safe.first() else try roomy.first()).week
 }
 
+fn Model.fits_this_week(self, job: Job) -> Bool {
+  all_weeks.any(week => monday(week) <= @today <= sunday(week) and @fits(Job { ..job, week }))
+}
+
 fn Model.squeezed_out_by(self, job: Job) -> Rivals {
   after_yes = Model { ..self, jobs: @jobs + [Job { ..job, status: :accepted }] }
   names = @jobs
@@ -265,6 +270,7 @@ fn Model.call_list(self, purpose: Purpose) -> List<Call> {
     is_done: @is_done(job, purpose),
     squeezes_out: if purpose is :chase { @squeezed_out_by(job) } else { Rivals {} },
     other_week: if purpose is :warn { @week_to_offer(job).map(week => @load(week)) } else { none },
+    fits_this_week: purpose is :warn and @fits_this_week(job),
   })
 }
 
@@ -489,8 +495,8 @@ fn Model.take_step(edit self, actors: [Actor], person: Person, step: Step) -> Ou
 // ## Comparing them
 
 fn as_call(found: FollowUp) -> Call {
-  FollowUp { quote, needs, is_done, squeezes_out, other_week, .. } = found
-  Call { customer: quote.terms.customer, needs, is_done, squeezes_out, other_week }
+  FollowUp { quote, needs, is_done, squeezes_out, other_week, fits_this_week } = found
+  Call { customer: quote.terms.customer, needs, is_done, squeezes_out, other_week, fits_this_week }
 }
 
 fn Model.compare_outlook(self, client: TestClient) {

@@ -26,7 +26,11 @@ pub view AnswerPanel(quote: ListedQuote, loads: [Load], today: Date) {
       />
       if @needs.any(need => need.is_short()) {
         <strong class="advice">
-          {words.offer(quote.terms, load.other_week(loads, quote.terms, today))}
+          {words.offer(
+            quote.terms,
+            load.other_week(loads, quote.terms, today),
+            load.fits_this_week(loads, quote.terms, today),
+          )}
         </strong>
       }
     }

@@ -12,7 +12,7 @@ import ./words
 
 pub view WarningCard(call: FollowUp, current: Office, on.log) {
   <CallCard call={call} current={current} purpose={:warn} on.log={on.log()}>
-    <p class="advice">{words.offer(call.quote.terms, call.other_week)}</p>
+    <p class="advice">{words.offer(call.quote.terms, call.other_week, call.fits_this_week)}</p>
   </CallCard>
 }
 

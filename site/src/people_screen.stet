@@ -94,7 +94,11 @@ view PersonMenu(person: Person) {
         "Make an {role.name}"
       </menus.MenuItem>
     }
-    <menus.MenuItem on.click={tell_of_withdrawn(await Server.people.set_disabled(person.id, not person.is_disabled))}>
+    <menus.MenuItem
+      on.click={tell_of_withdrawn(
+        await Server.people.set_disabled(person.id, not person.is_disabled)
+      )}
+    >
       if person.is_disabled { "Enable" } else { "Disable" }
     </menus.MenuItem>
     if person.is_invited {
@@ -106,5 +110,7 @@ view PersonMenu(person: Person) {
 }
 
 fn tell_of_withdrawn(count: Int) {
-  if count > 0 { toasts.show("{count.with_noun("invitation was", "invitations were")} withdrawn.") }
+  if count > 0 {
+    toasts.show("{count.with_noun("invitation was", "invitations were")} withdrawn.")
+  }
 }

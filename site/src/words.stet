@@ -30,7 +30,11 @@ pub fn work(terms: Terms) -> Text {
   "{days(terms.total())}: {pattern(terms)}"
 }
 
-pub fn offer(terms: Terms, other_week: Load?) -> Text {
+pub fn offer(terms: Terms, other_week: Load?, fits_this_week: Bool) -> Text {
+  if other_week is none and fits_this_week {
+    return "The whole job would fit if it started this week."
+  }
+
   match (terms.span(), other_week) {
     (1, some(other)) => "Offer the week of {day(other.week)}, which has {other.free()} free."
     (1, none) => "No other planned week has room either."
