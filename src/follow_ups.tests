@@ -515,7 +515,14 @@ test "a phone link dials the customer's number, and one that's unclear is only s
       ("After 5: 555 0100", "tel:5550100"),
       ("+44 (0)20 7946 0958", "tel:+442079460958"),
       ("Cell: +1 (555) 010-2217, after 5", "tel:+15550102217"),
+      ("555 0100, 0900-1700", "tel:5550100"),
+      ("555 0100, gate code: 12345678", "tel:5550100"),
+      ("Cell: 555 0100, after 5", "tel:5550100"),
+      ("Line 2: 555 0100, 9-5", "tel:5550100"),
+      ("212 555 0100, fax: 1 212 555 0199", "tel:2125550100"),
       ("1 312 555 0100", "tel:13125550100"),
+      ("ask Ann, 9-5", none),
+      ("Ann, 555 0100", none),
       ("555 0100 555 0199", none),
       ("+1 312 555 0100 555 0199", none),
       ("555 0100 / 555 0199", none),
