@@ -11,3 +11,36 @@ test "a link dials up to 12 digits, or 15 after a plus sign, however they're wri
     expect dialing(typed).map(href => "{href}") == dialed
   }
 }
+
+type DigitCount = Int where 1 <= it <= 13
+type Piece = digits(DigitCount) | word | space | dash | plus | colon | comma
+
+fn written(pieces: [Piece], digit: Str) -> Text {
+  pieces
+    .map(piece => match piece {
+      :digits(count) => digit.repeat(count)
+      :word => "fax"
+      :space => " "
+      :dash => "-"
+      :plus => "+"
+      :colon => ": "
+      :comma => ","
+    })
+    .join("")
+}
+
+fn link_for(phone: Str) -> Text? { dialing(phone).map(href => "{href}") }
+
+test "no remark changes whether a phone is a link, or what it dials" (
+  start: List<Piece>,
+  remark: List<Piece>,
+) {
+  first = each(written(start, "5"), "555 0100", "Line 2: 555 0100", "ask Ann")
+  expect link_for("{first},{written(remark, "9")}") == link_for(first)
+}
+
+test "a link never dials a label" (label: List<Piece>) {
+  typed = written(label.filter(piece => piece is not :comma), "9")
+  link = link_for("{typed}: 555 0100")
+  expect link == "tel:5550100" or (link is none and digit_count(typed) >= 7)
+}
