@@ -65,7 +65,7 @@
 - A call that's being written up can still be logged if its week fills or empties meanwhile.
 - Filling a run of weeks leaves those that are planned alone, unless the owner ticks Replace. If one week is refused, none is changed.
 - An answer is refused if the quote's terms, price or status have changed since they were shown, or if it's booked and a week of its run has ended since.
-- A phone number is a link only if it's clear what to dial, and within README.md's limit on digits. It may have a label before a colon, or a remark after a comma. Any other is shown as it was typed.
+- A phone number is shown as it was typed, whether or not it's a link.
 - An invitation belongs to whoever sent it last. Disabling or demoting an owner withdraws all of theirs that haven't been accepted, whatever their role, and People says how many, if any. Enabling or promoting them brings none back, but any owner can invite that address again. Accepted accounts stay, and so do invitations whose sender isn't known.
 - Owners set everyone's name, on People, and two people may share one. A history shows each author's present name, but a "Handed to" line keeps the name from that day.
 - There's no quota on an account's quotes or notes.

@@ -15,12 +15,17 @@ pub view PhoneLink(phone: Str, children: view()) {
 
 // People type a label before the number or a remark after it, as in "Cell: 555 0100, after 5".
 fn dialing(phone: Str) -> Href? {
-  separated = phone.replace(": ", ",")
-  parts = separated.split(',').list()
-  href = try Href.tel(try parts.max_by(digit_count))
+  href = try Href.tel(without_label(phone.cut(',').0))
   dialed = "{href}"
   most = if dialed.has('+') { most_digits_after_plus } else { most_digits }
   if digit_count(dialed) <= most { href } else { none }
+}
+
+// An extension or a time doesn't make a label of the number before it, as in "555 0100 ext: 12".
+fn without_label(text: Str) -> Str {
+  (label, some(rest)) = text.cut_last(':') else return text
+  is_time = label.bytes.last()?.is_digit() == true and rest.bytes.first()?.is_digit() == true
+  if is_time or digit_count(label) >= digit_count(rest) { text } else { rest }
 }
 
 fn digit_count(text: Str) -> Int { text.bytes.count(byte => byte.is_digit()) }

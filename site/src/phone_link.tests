@@ -44,3 +44,9 @@ test "a link never dials a label" (label: List<Piece>) {
   link = link_for("{typed}: 555 0100")
   expect link == "tel:5550100" or (link is none and digit_count(typed) >= 7)
 }
+
+test "a label ends at a colon, unless that's in a time" {
+  expect link_for(each("Cell:555 0100", "Ann: cell: 555 0100", "After 5:30: 555 0100"))
+    == "tel:5550100"
+  expect link_for(each("after 5:30 555 0100", "555 0100: 9-5", "Cell:", ":", "")) is none
+}
