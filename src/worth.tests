@@ -125,11 +125,39 @@ test "a quote's worth leaves an open outlook at midnight" with test_tabs {
 test "worth is written as a price is, in the company's currency" with test_tabs {
   play(() => {
     Team { owner, ann, .. } = six_week_team()
-    (currency, written) = each(("EUR", "€1,500.05"), ("JPY", "¥1,500"))
-    _ = owner.send(Server.office.change_settings(Edit.of(Settings {}, Settings { currency })))
-    id = quote_at(ann, spread("Baker", [3]), 1_500.05)
-    expect owner.open_tab("/quotes/{id}").is_visible(written)
+    cases: List<(Text, Price, Text)> = [
+      ("EUR", 1_500.05, "€1,500.05"),
+      ("JPY", 1_500.05, "¥1,500"),
+      ("JPY", 1_500.50, "¥1,501"),
+      ("KWD", 1_500.50, "KWD 1,500.500"),
+    ]
+    (currency, price, written) = each(cases)
+    set_currency(owner, currency)
+    id = quote_at(ann, spread("Baker", [3]), price)
+    expect owner.open_tab("/quotes/{id}").texts(css(".facts dd")).last() == written
     expect_week(owner, 15, "{written} quoted")
+  })
+}
+
+fn set_currency(owner: TestClient, currency: Str) {
+  _ = owner.send(Server.office.change_settings(Edit.of(Settings {}, Settings { currency })))
+}
+
+test "worth keeps its cents wherever a price does" with test_tabs {
+  play(() => {
+    Team { owner, ann, .. } = six_week_team()
+    (currency, sign) = each(("HUF", "HUF "), ("COP", "COP "), ("USD", "$"))
+    set_currency(owner, currency)
+    baker = quote_at(ann, spread("Baker", [3], week: 1), 1_500.50)
+    _ = quote_at(ann, spread("Villa", [1, 0, 1, 1], week: 8), 100.00)
+    expect owner.open_tab("/quotes/{baker}").texts(css(".facts dd")).last() == "{sign}1,500.50"
+    for (monday, digits) in [(1, "1,500.50"), (8, "33.33"), (22, "33.33"), (29, "33.34")] {
+      expect_week(owner, monday, "{sign}{digits} quoted")
+    }
+
+    expect totals(owner.open_tab("/")) == ["", "Worth {sign}1,600.50"]
+    expect owner.open_tab("/weeks/2027-03-29").texts(css(".card .worth"))
+      == ["The week is then worth {sign}33.34."]
   })
 }
 
