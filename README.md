@@ -54,7 +54,7 @@ Those rules say what can't happen. That an allowed change is taken, and saved as
 
 **Money** (share/parts.stet and src/worth.stet):
 - A job's price is split into a part for each week, and the parts add up to exactly the price. Each week but the last gets its days' share, rounded down to the cent. No part is negative, and a pause gets nothing.
-- That's exact in cents. In some currencies, such as JPY and HUF, the page rounds each figure to a whole unit, so the weeks may not appear to add up (see REVIEWS.md).
+- That's exact in cents. The page writes each figure just as it writes a price. So where prices are rounded to a whole unit, as in JPY, worth is too, and the weeks may not appear to add up.
 - A week's booked worth is the sum of its parts of the accepted quotes, and its quoted worth is the same for the live ones. So a quote that's expired, declined or canceled adds nothing, and none counts as both.
 - Those sums, and the count of jobs with no price, cover an estimator's own jobs, or all jobs for an owner. That relies on every quote being saved with its details, which is only tested.
 

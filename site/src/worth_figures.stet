@@ -1,11 +1,13 @@
 // How the outlook and a week's screen write what work is worth.
+import messages
 import messages { Intl }
 import ../../src/worth { Tally, Worth }
 
 // Writes cents as locale.money writes a price. That takes a Decimal, which a total can outgrow.
 pub fn amount(cents: i128, currency: Str) -> Text {
   digits = "{cents / 100}.{Int(cents % 100).zero_pad(2)}"
-  Intl.format_number(digits, :currency(currency), none, none)
+  places = messages.decimal_places(currency)  // A browser's own count can differ, as for HUF.
+  Intl.format_number(digits, :currency(currency), places, places)
 }
 
 pub fn leaves_out_colleagues(worth: Worth) -> Bool { worth.booked.hidden + worth.quoted.hidden > 0 }
