@@ -1,8 +1,5 @@
 # Notes
 
-## Open questions
-- Should estimators see what a whole week is worth? They can't without learning each other's prices: take their own from the total, or watch it as a quote comes in, and what's left is a colleague's. Prices have to stay private, so for now an estimator's figures count only their own jobs, and say so wherever that leaves one out. Owners see everything.
-
 ## Rules that must always hold
 ### Who may see and do what
 - A visitor sees only the sign-in form. Nobody gets an account unless an owner invites them.

@@ -1,6 +1,6 @@
 # If Everyone Says Yes
 
-A quote tracker for one painting company. The owner enters each week's crew days, and estimators record quotes and log the answers. A job may run for up to six weeks, with its own days in each. The outlook shows what's booked, and what each week would need if every live quote were accepted. Beside the days it shows what that work is worth, which for an estimator counts only their own jobs, since prices are private. Calls lists the customers to chase in thin weeks, and those to warn because their job no longer fits, with another first week to offer them. NOTES.md has the rules and the open questions.
+A quote tracker for one painting company. The owner enters each week's crew days, and estimators record quotes and log the answers. A job may run for up to six weeks, with its own days in each. The outlook shows what's booked, and what each week would need if every live quote were accepted. Beside the days it shows what that work is worth, which for an estimator counts only their own jobs, since prices are private. Calls lists the customers to chase in thin weeks, and those to warn because their job no longer fits, with another first week to offer them. NOTES.md has the rules.
 
 A phone link dials only what comes before the first comma, less any label before a colon there, so **the number to dial has to come first,** as in "Cell: 555 0100, after 5". If that isn't a number of up to 12 digits, or 15 after a plus sign, the whole is plain text. A label has fewer digits than its number, and a time's colon doesn't end one, so "555 0100 ext: 12" and "555 0100 5:30" are plain text too.
 
