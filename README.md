@@ -28,6 +28,11 @@ A quote is *live* while it's unanswered and hasn't expired. Its *terms* are its 
 
 Those rules say what can't happen. That an allowed change is taken, and saved as it was asked for, is proved only for a yes.
 
+One more rule is checked on every write, and isn't proved: the saved sender of each open invitation is an owner who can sign in. That the sender is saved, and that withdrawing an invitation ends its link, are only tested.
+
+**Editing a quote** (src/quotes.stet):
+- An edit that says its days weren't touched leaves the job's first week and days as they are. That the form says so, and follows someone else's days, is only tested.
+
 **Logging an answer** (src/answers.stet):
 - An answer is sent with the version of the quote that it's for. It's refused if the terms or the answer have changed since, if the price is different, or if the job is booked and another of its weeks has ended.
 - Otherwise, a yes from its estimator or an owner is taken exactly when the quote is live, and each of its weeks is planned and has room.
@@ -50,7 +55,7 @@ Those rules say what can't happen. That an allowed change is taken, and saved as
 - No quote is listed twice. Calls come by first week and then by expiry, with those that are done last.
 - A logged warning counts as done, and a logged chase does for three days. Only a quote's latest call counts, so a customer who was warned and then chased can be due a second warning.
 - A warning offers another first week whenever the whole job fits from one that hasn't begun. It prefers one where all of the job's weeks would be safe after the move, then the nearest, and then the later.
-- A warning also knows exactly when the whole job fits from this week. So if it fits from this week or any later one, the warning has that or a week to offer. The words that the page then uses are only tested.
+- A warning also knows exactly when the whole job fits from this week. So if the job would fit from some other week of the outlook, the warning has either that or a week to offer. The words that the page then uses are only tested.
 
 **Money** (share/parts.stet and src/worth.stet):
 - A job's price is split into a part for each week, and the parts add up to exactly the price. Each week but the last gets its days' share, rounded down to the cent. No part is negative, and a pause gets nothing.
@@ -66,7 +71,7 @@ Those rules say what can't happen. That an allowed change is taken, and saved as
 ## What's only tested
 Besides what's named above: the accounts, the default settings, working out the company's date, whom a chase would squeeze out, that a history is sent whole to those who may see it, which week a refusal names, and that a job ends within the 52 weeks. The page's part includes its phone links, its warnings to an owner, and sending an answer with the version that it showed.
 
-src/model.tests compares the server with a plain model over random steps, including each person's view of what the weeks are worth. An owner and two estimators quote jobs of up to three weeks, edit, answer, log calls, take offered weeks, hand over, rename people, set and fill crew days and change the settings, while days pass and the server restarts. Of its six weeks, one starts unplanned and two stay so. Other tests read back the figures, lists and bars, and try changes that come at once, screens that are out of date, lost replies, crashes, midnight, strangers, and whether a colleague can infer a price, a contact or a note. src/upgrade.tests opens data in fixtures/, which the last release with one-week jobs saved. test/crowded_week.py puts 2,000 of the largest quotes, at the largest price, in the same six weeks of the built server. Each race is tried in only about ten orders.
+src/model.tests compares the server with a plain model over random steps, including each person's view of what the weeks are worth. An owner and two estimators quote jobs of up to three weeks, edit, answer, log calls, take offered weeks, hand over, rename people, set and fill crew days and change the settings, while days pass and the server restarts. Of its six weeks, one starts unplanned and two stay so. Other tests read back the figures, lists and bars, and try changes that come at once, screens that are out of date, lost replies, crashes, midnight, strangers, and whether a colleague can infer a price, a contact or a note. Random steps also try what owners can do to accounts and invitations, and to a job whose form is open. src/upgrade.tests opens data in fixtures/, which was saved by the last release with one-week jobs, and by the last that didn't save who sent an invitation. test/crowded_week.py puts 2,000 of the largest quotes, at the largest price, in the same six weeks of the built server. Each race is tried in only about ten orders.
 
 ## Stet's parts
 The page uses the starter's look, data_table, dialog, toasts, tabs, menus, tooltips, combobox and icons. The outlook's weeks are a chart, which Stet has no part for. data_table's grid was left out, since a form in each row shows a refusal beside its week, and catches another owner's edit. So were shortcuts, since estimators mostly work from a phone.
