@@ -173,6 +173,8 @@ fn work_on_a_quote(estimator: TestClient, notes: Str) {
 
   id = record(estimator, was.terms, was.details)
   _ = estimator.send(Server.quotes.change(id, Edit.of(was, edited), weeks_over: 0))
+  same_days = Edit.of(edited, Entry { ..edited, details })
+  _ = estimator.send(Server.quotes.change(id, same_days, untouched: edited.terms))
   estimator.send(Server.follow_ups.log_call(seen_now(estimator, id), :chase, notes))
   estimator.send(Server.quotes.move(seen_now(estimator, id), march(22)))
   estimator.send(answering(estimator, id, :accepted))
