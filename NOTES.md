@@ -52,7 +52,7 @@
 - An owner can move a booked job to start in an ended week where it has days. A quote that isn't booked can't be moved to start in any ended week.
 - A finished job's estimator can still add notes, and correct its phone, email and notes. An edit with any other part is refused whole.
 - The page warns an owner before any change that takes a booked job out of an ended week, since it can't go back. Leaving it fewer days there needs no warning. If the week ended after the page was drawn, their press is stopped once.
-- An open edit form follows someone else's whole change to the first week or the days, unless its own were edited. If they changed nothing else, it saves at the first press. Otherwise that press is stopped, and asks about any part that both changed. An estimator's ended weeks follow either way.
+- An open edit form follows someone else's whole change to the first week or the days, unless its own were edited. An estimator's ended weeks follow either way. A save is stopped once if both changed the days, or if someone else changed anything more after the typing began, and it asks about any part that both changed.
 - An edit's line of history has the old and new value of each of these that it changed: customer, job, first week, days by week, expiry date and price. It has none for the phone, email or notes, and lines that were saved without old values stay as they are.
 - Calls list a quote once, by its first week and then by expiry. Several quotes may be chased for the same days, and each says whom its yes would squeeze out: each live quote that fits now and then wouldn't, counted once. It names up to five, biggest total first and then in the order of calls, and counts the rest.
 - Under the outlook's "To chase", a job of several weeks has just its total days, its first week and its estimator. Calls has each week.
