@@ -17,9 +17,7 @@ import ./outlook
 import ./people { invited }
 import ./quote_list
 import ./quotes { Entry }
-import ./team {
-  quotes_seen_by, answering, book, changing, new_team, record, seen_now, set_crew_days,
-}
+import ./team { answering, book, moving, new_team, quotes_seen_by, record, seen_now, set_crew_days }
 import ./worth
 
 // This finds each export by itself, and fails if an estimator can see or change what's another's,
@@ -176,7 +174,7 @@ fn work_on_a_quote(estimator: TestClient, notes: Str) {
   same_days = Edit.of(edited, Entry { ..edited, details })
   _ = estimator.send(Server.quotes.change(id, same_days, untouched: edited.terms))
   estimator.send(Server.follow_ups.log_call(seen_now(estimator, id), :chase, notes))
-  estimator.send(Server.quotes.move(seen_now(estimator, id), march(22)))
+  estimator.send(moving(estimator, id, 22))
   estimator.send(answering(estimator, id, :accepted))
 }
 

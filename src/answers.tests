@@ -9,10 +9,9 @@ import ../share/weeks { march }
 import ./crew
 import ./main { play }
 import ./office
-import ./quotes
 import ./team {
-  Team, answering, book_this_week, booked_in, changing, new_team, record, seen_now, set_crew_days,
-  book, booked_by_week, moving, six_week_team,
+  Team, answering, book, book_this_week, booked_by_week, booked_in, changing, moving, new_team,
+  record, set_crew_days, six_week_team,
 }
 
 with scenarios
@@ -71,7 +70,7 @@ test "an answer isn't logged twice, or from a screen that's out of date" {
 test "the owner can't take away crew days that are booked" {
   play(() => {
     team = new_team()
-    team.ann.send(answering(team.ann, record(team.ann, offer("Abbot", 6)), :accepted))
+    _ = book(team.ann, offer("Abbot", 6))
     expect set_crew_days(team.owner, 15, 5) fails e and e.message.contains("has 6 booked already")
     set_crew_days(team.owner, 15, 6)
   })
@@ -95,13 +94,9 @@ test "of a yes and a cut in crew days that come at once, only one is saved" {
 test "of a yes and a booked job that's moved to the same days at once, only one is saved" {
   play(() => {
     team = new_team()
-    baker = record(team.bo, offer("Baker", 7, week: 22))
-    team.bo.send(answering(team.bo, baker, :accepted))
+    baker = book(team.bo, offer("Baker", 7, week: 22))
     yes = answering(team.ann, record(team.ann, offer("Abbot", 6)), :accepted)
-    rivals = [
-      (copy team.ann, yes),
-      (copy team.bo, Server.quotes.move(seen_now(team.bo, baker), march(15))),
-    ]
+    rivals = [(copy team.ann, yes), (copy team.bo, moving(team.bo, baker, 15))]
     statuses =
       simulate(only: [], () => tasks.map(rivals, ((user, call)) => user.post_call(call).status()))
     expect statuses.sorted() == [200, 400]

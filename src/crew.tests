@@ -5,7 +5,7 @@ import ../share/weeks { march }
 import ./account { signed_in }
 import ./main { play }
 import ./outlook
-import ./team { Team, answering, busy_team, new_team, record }
+import ./team { Team, book, busy_team, new_team }
 
 test "a week's crew days are entered and kept" with scenarios, test_tabs {
   play(() => {
@@ -103,7 +103,7 @@ test "every week keeps what's typed while the others are typed, saved, filled or
     for i, field in fields { tab.type(field, "{20 + i}") }
     tab.click("Save Mar 8")
     _ = owner.send(Server.crew.fill(march(29), march(36), 5, false))
-    ann.send(answering(ann, record(ann, offer("Abbot", 6)), :accepted))
+    _ = book(ann, offer("Abbot", 6))
     wait(5s)
     for i, field in fields { expect tab.value(field) == "{20 + i}" }
   })

@@ -11,8 +11,8 @@ import ./office
 import ./people { id_of }
 import ./quotes
 import ./team {
-  Team, answering, busy_team, new_team, record, seen_now, set_crew_days, changing, book,
-  six_week_team, moving,
+  Team, answering, book, busy_team, changing, moving, new_team, record, seen_now, set_crew_days,
+  six_week_team,
 }
 import ./crew
 
@@ -342,7 +342,7 @@ test "a call is logged as it was begun, whichever list its quote moves to" with 
   play(() => {
     Team { owner, ann, bo } = new_team()
     abbot = record(ann, offer("Abbot", 2))
-    bo.send(answering(bo, record(bo, offer("Baker", 7)), :accepted))
+    _ = book(bo, offer("Baker", 7))
     (crew_days, purpose) = each((8, Purpose.warn), (20, Purpose.chase))
     set_crew_days(owner, 15, crew_days)
     tab = begin_call(ann)
@@ -472,8 +472,7 @@ test "a job isn't moved to a week that has filled since it was suggested" {
     team = busy_team()
     costa = copy team.bo.send(Server.follow_ups.list()).to_warn[0].quote.id
     set_crew_days(team.owner, 36, 4)
-    expect team.bo.send(Server.quotes.move(seen_now(team.bo, costa), march(36))) fails e
-      and e.message.contains("has 4 free")
+    expect team.bo.send(moving(team.bo, costa, 36)) fails e and e.message.contains("has 4 free")
   })
 }
 

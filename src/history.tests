@@ -11,7 +11,7 @@ import ./main { play }
 import ./office
 import ./people { id_of }
 import ./quotes
-import ./team { Team, answering, changing, editing, new_team, record, seen_now, six_week_team }
+import ./team { Team, book, changing, editing, moving, new_team, record, seen_now, six_week_team }
 import ./quote_list
 
 with scenarios
@@ -23,8 +23,7 @@ fn changes_seen_by(user: TestClient, id: Str) -> List<Text> {
 test "an edit's old and new values are shown to its estimator and the owners" with test_tabs {
   play(() => {
     Team { owner, ann, bo } = new_team()
-    id = record(ann, offer("Hall", 8), Details { price: 4000.00 })
-    ann.send(answering(ann, id, :accepted))
+    id = book(ann, offer("Hall", 8), Details { price: 4000.00 })
     _ = ann.send(editing(ann, id, entry => {
       entry.terms = offer("Town Hall", 7)
       entry.details.price = 400.00
@@ -63,7 +62,7 @@ test "a new job, a new expiry date and a move are shown too" with test_tabs {
       entry.terms.expires = march(31 + 366)
     }))
 
-    ann.send(Server.quotes.move(seen_now(ann, id), march(22)))
+    ann.send(moving(ann, id, 22))
     expect changes_seen_by(ann, id) == [
       "Week: Mar 15, 2027 to Mar 22, 2027",
       "Job: Painting to Railings",

@@ -20,7 +20,7 @@ import ./people { id_of, invited }
 import ./quote_list
 import ./quotes
 import ./squeezes { Rivals }
-import ./team { answering, changing, editing, record, seen_now, set_crew_days }
+import ./team { answering, changing, editing, moving, record, seen_now }
 import ./worth { Tally, Worth }
 
 // ## The steps
@@ -364,9 +364,7 @@ fn Model.move(edit self, actor: Actor, at: Int, week: Int) -> Outcome {
   may_move = @set_terms(actor, at, week, was.days, was.expires)
   Outcome {
     is_allowed: may_move and had_room,
-    was_taken: actor.attempt(
-      Server.quotes.move(seen_now(actor.client, was.id), march(monday(week)))
-    ),
+    was_taken: actor.attempt(moving(actor.client, was.id, monday(week))),
   }
 }
 

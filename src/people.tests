@@ -11,10 +11,23 @@ import ./team { record }
 
 // Returns someone whom the owner has invited, and their account's id.
 pub fn invited(name: Str, role: Role = :estimator) -> (TestClient, Text) {
-  (owner, since) = (signed_in("owner"), checkpoint())
-  owner.send(Server.people.invite(name, "{name}@example.com", role))
-  anonymous().send(Server.reset.set_password(mailed_code(name, since), "a-password"))
+  owner = signed_in("owner")
+  expect link_works(invite_by(owner, name, role))
   (signed_in(name), id_of(owner, name))
+}
+
+// Returns the code in the link that they're mailed.
+fn invite_by(sender: TestClient, name: Str, role: Role = :estimator) -> Text {
+  since = checkpoint()
+  sender.send(Server.people.invite(name, "{name}@example.com", role))
+  mailed_code(name, since)
+}
+
+// Accepts an invitation, and returns whether its link was taken.
+pub fn link_works(code: Str) -> Bool {
+  status = anonymous().post_call(Server.reset.set_password(code, "a-password")).status()
+  expect status is 200 | 400
+  status == 200
 }
 
 pub fn id_of(staff: TestClient, name: Str) -> Text {
@@ -64,19 +77,6 @@ test "an owner can disable another, even the first, but not themselves" with sce
 }
 
 // ## An owner's invitations
-
-// Returns the code in the link that they're mailed.
-fn invite_by(sender: TestClient, name: Str, role: Role = :estimator) -> Text {
-  since = checkpoint()
-  sender.send(Server.people.invite(name, "{name}@example.com", role))
-  mailed_code(name, since)
-}
-
-pub fn link_works(code: Str) -> Bool {
-  status = anonymous().post_call(Server.reset.set_password(code, "a-password")).status()
-  expect status is 200 | 400
-  status == 200
-}
 
 fn listed(office: BrowserTab) -> List<Text> {
   office.texts(css(".list small")).map(email => email.replace("@example.com", "")).sorted()

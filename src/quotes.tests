@@ -9,8 +9,8 @@ import ./main { play }
 import ./office
 import ./people { id_of }
 import ./team {
-  quotes_seen_by, answering, book_this_week, booked_in, busy_team, changing, editing, new_team,
-  record, seen_now, book, booked_by_week, moving, six_week_team, Team,
+  Team, answering, book, book_this_week, booked_by_week, booked_in, busy_team, changing, editing,
+  moving, new_team, quotes_seen_by, record, seen_now, six_week_team,
 }
 
 with scenarios
@@ -125,8 +125,8 @@ test "a booked job that doesn't fit elsewhere keeps the days that it had" {
   play(() => {
     team = new_team()
     ann = team.ann
-    (abbot, baker) = (record(ann, offer("Abbot", 6)), record(ann, offer("Baker", 5, week: 22)))
-    for id in [copy abbot, baker] { ann.send(answering(ann, id, :accepted)) }
+    abbot = book(ann, offer("Abbot", 6))
+    _ = book(ann, offer("Baker", 5, week: 22))
     too_big = each(offer("Abbot", 6, week: 22), offer("Abbot", 11))
     expect ann.send(changing(ann, abbot, too_big)) fails e
       and e.message.starts_with("This job needs")
@@ -139,10 +139,9 @@ test "a booked job that doesn't fit elsewhere keeps the days that it had" {
 test "moving a booked job to its own week succeeds, and changes nothing" {
   play(() => {
     team = new_team()
-    (ann, id) = (team.ann, record(team.ann, offer("Hall", 8)))
-    ann.send(answering(ann, id, :accepted))
+    (ann, id) = (team.ann, book(team.ann, offer("Hall", 8)))
     (quotes, lines) = (quotes_seen_by(ann), ann.send(Server.history.of_quote(id)))
-    ann.send(Server.quotes.move(seen_now(ann, id), march(15)))
+    ann.send(moving(ann, id, 15))
     expect booked_in(team, 15) == 8
     expect quotes_seen_by(ann) == quotes and ann.send(Server.history.of_quote(id)) == lines
   })

@@ -31,11 +31,11 @@ pub fn busy_team() -> Team {
   team = new_team()
   Team { owner, ann, bo } = team
   set_crew_days(owner, 36, 5)
-  ann.send(answering(ann, record(ann, offer("Abbot", 6)), :accepted))
+  _ = book(ann, offer("Abbot", 6))
   _ = record(ann, offer("Baker", 4, expires: 1), Details { phone: "555 0100" })
   _ = record(bo, offer("Costa", 5))
   bo.send(answering(bo, record(bo, offer("Nolan", 1)), :declined))
-  bo.send(answering(bo, record(bo, offer("Diaz", 8, week: 22)), :accepted))
+  _ = book(bo, offer("Diaz", 8, week: 22))
   _ = record(ann, offer("Evans", 2, week: 22))
   _ = record(ann, offer("Fox", 1, week: 22))
   _ = record(bo, offer("Gray", 3, week: 29))
@@ -50,8 +50,8 @@ pub fn six_week_team() -> Team {
 }
 
 // Records a quote and its yes, and returns its id.
-pub fn book(estimator: TestClient, terms: Terms) -> Text {
-  id = record(estimator, terms)
+pub fn book(estimator: TestClient, terms: Terms, details: Details = Details {}) -> Text {
+  id = record(estimator, terms, details)
   estimator.send(answering(estimator, id, :accepted))
   id
 }
@@ -59,9 +59,7 @@ pub fn book(estimator: TestClient, terms: Terms) -> Text {
 // Books Ann's job for Abbot, of 2 days at 900, in the week of March 1. Returns its id.
 pub fn book_this_week(team: Team) -> Text {
   set_crew_days(team.owner, 1, 10)
-  id = record(team.ann, offer("Abbot", 2, week: 1), Details { price: 900.00 })
-  team.ann.send(answering(team.ann, id, :accepted))
-  id
+  book(team.ann, offer("Abbot", 2, week: 1), Details { price: 900.00 })
 }
 
 pub fn set_crew_days(owner: TestClient, week: Int, crew_days: Int) {
@@ -87,13 +85,13 @@ pub fn seen_now(user: TestClient, id: Str) -> Seen<Version> {
   Seen.of(user.send(Server.quote_list.one(id)).version)
 }
 
-pub fn booked_in(team: Team, week: Int) -> Int? {
-  team.owner.send(Server.outlook.loads()).first_where(it => it.week == march(week))?.booked
+// The days that are booked in a week, which may have ended.
+pub fn booked_in(team: Team, week: Int) -> Int {
+  team.owner.send(Server.outlook.plan(march(week))).load.booked
 }
 
-// The days that are booked in each of these weeks, which may have ended.
 pub fn booked_by_week(team: Team, mondays: [Int]) -> List<Int> {
-  mondays.map(day => team.owner.send(Server.outlook.plan(march(day))).load.booked)
+  mondays.map(week => booked_in(team, week))
 }
 
 // The call that would move a quote to this first week.

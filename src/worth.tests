@@ -9,19 +9,9 @@ import ./main { play }
 import ./office
 import ./people { id_of }
 import ./quotes
-import ./team { Team, answering, editing, moving, changing, record, six_week_team }
+import ./team { Team, answering, book, changing, editing, moving, record, six_week_team }
 
 with scenarios
-
-fn quote_at(estimator: TestClient, terms: Terms, price: Price?) -> Text {
-  record(estimator, terms, Details { price })
-}
-
-fn book_at(estimator: TestClient, terms: Terms, price: Price?) -> Text {
-  id = quote_at(estimator, terms, price)
-  estimator.send(answering(estimator, id, :accepted))
-  id
-}
 
 fn set_price(user: TestClient, id: Str, price: Price) {
   _ = user.send(editing(user, id, entry => { entry.details.price = price }))
@@ -55,9 +45,9 @@ fn expect_week(reader: TestClient, monday: Int, figures: Str) {
 test "a week's worth follows its answers" with test_tabs {
   play(() => {
     Team { owner, ann, bo } = six_week_team()
-    abbot = book_at(ann, spread("Abbot", [4]), 2_000.00)
-    baker = quote_at(ann, spread("Baker", [3]), 1_500.50)
-    costa = quote_at(bo, spread("Costa", [2]), 900.00)
+    abbot = book(ann, spread("Abbot", [4]), Details { price: 2_000.00 })
+    baker = record(ann, spread("Baker", [3]), Details { price: 1_500.50 })
+    costa = record(bo, spread("Costa", [2]), Details { price: 900.00 })
     expect_week(owner, 15, "$2,000.00 booked, $2,400.50 quoted")
     ann.send(answering(ann, baker, :accepted))
     expect_week(owner, 15, "$3,500.50 booked, $900.00 quoted")
@@ -71,7 +61,7 @@ test "a week's worth follows its answers" with test_tabs {
 test "an open outlook follows a job's price, its answer and its weeks" with test_tabs {
   play(() => {
     Team { owner, ann, .. } = six_week_team()
-    school = quote_at(ann, spread("School", [8, 6]), 9_000.00)
+    school = record(ann, spread("School", [8, 6]), Details { price: 9_000.00 })
     tab = owner.open_tab("/")
     expect rows(tab, [15, 22]) == ["$5,142.85 quoted", "$3,857.15 quoted"]
     expect rows(ann.open_tab("/"), [15, 22]) == ["$5,142.85 quoted", "$3,857.15 quoted"]
@@ -87,7 +77,7 @@ test "an open outlook follows a job's price, its answer and its weeks" with test
 test "a pause has no figure, and a part that rounds down to nothing has one" with test_tabs {
   play(() => {
     Team { owner, ann, .. } = six_week_team()
-    villa = quote_at(ann, spread("Villa", [1, 0, 1, 1], week: 8), 100.00)
+    villa = record(ann, spread("Villa", [1, 0, 1, 1], week: 8), Details { price: 100.00 })
     expect rows(owner.open_tab("/"), [8, 15, 22, 29])
       == ["$33.33 quoted", "", "$33.33 quoted", "$33.34 quoted"]
     set_price(ann, villa, 0.02)
@@ -99,8 +89,8 @@ test "a pause has no figure, and a part that rounds down to nothing has one" wit
 test "the outlook's totals are for the 13 weeks on show, planned or not" with test_tabs {
   play(() => {
     Team { owner, ann, .. } = six_week_team()
-    _ = book_at(ann, spread("Abbot", [4]), 2_000.00)
-    _ = quote_at(ann, spread("Tower", [2, 2], week: 85), 1_000.00)
+    _ = book(ann, spread("Abbot", [4]), Details { price: 2_000.00 })
+    _ = record(ann, spread("Tower", [2, 2], week: 85), Details { price: 1_000.00 })
     tab = owner.open_tab("/")
     expect totals(tab) == ["Worth $2,000.00", "Worth $2,500.00"]
     tab.click("Later weeks")
@@ -113,7 +103,7 @@ test "the outlook's totals are for the 13 weeks on show, planned or not" with te
 test "a quote's worth leaves an open outlook at midnight" with test_tabs {
   play(() => {
     Team { owner, ann, .. } = six_week_team()
-    _ = quote_at(ann, spread("Baker", [3], expires: 1), 900.00)
+    _ = record(ann, spread("Baker", [3], expires: 1), Details { price: 900.00 })
     wait(march(2).start_of_day() - Clock.now() - 30s)
     tab = owner.open_tab("/")
     expect rows(tab, [15]) == ["$900.00 quoted"]
@@ -133,7 +123,7 @@ test "worth is written as a price is, in the company's currency" with test_tabs 
     ]
     (currency, price, written) = each(cases)
     set_currency(owner, currency)
-    id = quote_at(ann, spread("Baker", [3]), price)
+    id = record(ann, spread("Baker", [3]), Details { price })
     expect owner.open_tab("/quotes/{id}").texts(css(".facts dd")).last() == written
     expect_week(owner, 15, "{written} quoted")
   })
@@ -148,8 +138,8 @@ test "worth keeps its cents wherever a price does" with test_tabs {
     Team { owner, ann, .. } = six_week_team()
     (currency, sign) = each(("HUF", "HUF "), ("COP", "COP "), ("USD", "$"))
     set_currency(owner, currency)
-    baker = quote_at(ann, spread("Baker", [3], week: 1), 1_500.50)
-    _ = quote_at(ann, spread("Villa", [1, 0, 1, 1], week: 8), 100.00)
+    baker = record(ann, spread("Baker", [3], week: 1), Details { price: 1_500.50 })
+    _ = record(ann, spread("Villa", [1, 0, 1, 1], week: 8), Details { price: 100.00 })
     expect owner.open_tab("/quotes/{baker}").texts(css(".facts dd")).last() == "{sign}1,500.50"
     for (monday, digits) in [(1, "1,500.50"), (8, "33.33"), (22, "33.33"), (29, "33.34")] {
       expect_week(owner, monday, "{sign}{digits} quoted")
@@ -165,8 +155,11 @@ test "the largest prices add up to the cent" with test_tabs {
   play(() => {
     Team { owner, ann, .. } = six_week_team()
     largest = Money.units(Int.max_value())
-    _ = book_at(ann, spread("Abbot", [4]), largest)
-    for name in ["Baker", "Costa"] { _ = quote_at(ann, spread(name, [999]), largest) }
+    _ = book(ann, spread("Abbot", [4]), Details { price: largest })
+    for name in ["Baker", "Costa"] {
+      _ = record(ann, spread(name, [999]), Details { price: largest })
+    }
+
     expect_week(owner, 15, "$92,233,720,368,547,758.07 booked, $184,467,440,737,095,516.14 quoted")
     expect totals(owner.open_tab("/"))[1] == "Worth $276,701,161,105,643,274.21"
     expect owner.open_tab("/weeks/2027-03-15")
@@ -177,8 +170,8 @@ test "the largest prices add up to the cent" with test_tabs {
 test "an estimator's outlook counts only their own jobs, and says so" with test_tabs {
   play(() => {
     Team { owner, ann, bo } = six_week_team()
-    _ = book_at(ann, spread("Abbot", [4, 4]), 2_000.00)
-    costa = quote_at(bo, spread("Costa", [2, 0, 1]), 900.00)
+    _ = book(ann, spread("Abbot", [4, 4]), Details { price: 2_000.00 })
+    costa = record(bo, spread("Costa", [2, 0, 1]), Details { price: 900.00 })
     tab = ann.open_tab("/")
     expect rows(tab, [15, 22, 29]) == ["Yours: $1,000.00 booked", "$1,000.00 booked", ""]
     expect totals(tab) == ["Worth $2,000.00", "Yours: $2,000.00"]
@@ -197,8 +190,8 @@ test "an estimator's outlook counts only their own jobs, and says so" with test_
 test "a week's money fits a phone" with test_tabs {
   play(() => {
     Team { owner, ann, .. } = six_week_team()
-    _ = quote_at(ann, spread("Mill", [2, 2, 6, 2, 1], week: 8), 130_000.00)
-    _ = book_at(ann, spread("Abbot", [4], week: 22), 125_000.50)
+    _ = record(ann, spread("Mill", [2, 2, 6, 2, 1], week: 8), Details { price: 130_000.00 })
+    _ = book(ann, spread("Abbot", [4], week: 22), Details { price: 125_000.50 })
     tab = owner.open_tab("/")
     tab.resize(390, 800)
     expect rows(tab, [22]) == ["$125,000.50 booked, $60,000.00 quoted"]
@@ -216,10 +209,10 @@ test "a week's money fits a phone" with test_tabs {
 test "a week's page counts the jobs with no price, and 0 is a price" with test_tabs {
   play(() => {
     Team { owner, ann, .. } = six_week_team()
-    hall = quote_at(ann, spread("Hall", [2], week: 22), none)
-    _ = quote_at(ann, spread("Inn", [2], week: 22), 0.00)
+    hall = record(ann, spread("Hall", [2], week: 22))
+    _ = record(ann, spread("Inn", [2], week: 22), Details { price: 0.00 })
     expect_week(owner, 22, "$0.00 quoted")
-    _ = quote_at(ann, spread("Mill", [2], week: 22), 1_200.00)
+    _ = record(ann, spread("Mill", [2], week: 22), Details { price: 1_200.00 })
     expect_week(owner, 22, "$1,200.00 quoted")
     tab = owner.open_tab("/weeks/2027-03-22")
     expect tab.texts(css(".unpriced")) == ["1 job has no price."]
@@ -232,10 +225,10 @@ test "a week's page counts the jobs with no price, and 0 is a price" with test_t
 test "jobs with no price make no figure, and only those that count are remarked on" with test_tabs {
   play(() => {
     Team { owner, ann, .. } = six_week_team()
-    _ = book_at(ann, spread("Abbot", [2]), none)
-    _ = quote_at(ann, spread("Baker", [2]), none)
-    _ = quote_at(ann, spread("Villa", [1, 0, 1], week: 8), none)
-    ann.send(answering(ann, quote_at(ann, spread("Costa", [2]), none), :declined))
+    _ = book(ann, spread("Abbot", [2]))
+    _ = record(ann, spread("Baker", [2]))
+    _ = record(ann, spread("Villa", [1, 0, 1], week: 8))
+    ann.send(answering(ann, record(ann, spread("Costa", [2])), :declined))
     expect not owner.open_tab("/").screen().contains("$")
     tab = owner.open_tab("/weeks/2027-03-15")
     expect tab.texts(css(".unpriced, .worth")) == ["2 jobs have no price."]
@@ -245,9 +238,9 @@ test "jobs with no price make no figure, and only those that count are remarked 
 // In March 22, Ann's Abbot is booked, and her School and Bo's Hall are live.
 fn contested_week() -> Team {
   team = six_week_team()
-  _ = quote_at(team.ann, spread("School", [8, 6]), 9_000.00)
-  _ = quote_at(team.bo, spread("Hall", [5], week: 22), 2_500.00)
-  _ = book_at(team.ann, spread("Abbot", [2], week: 22), 1_000.00)
+  _ = record(team.ann, spread("School", [8, 6]), Details { price: 9_000.00 })
+  _ = record(team.bo, spread("Hall", [5], week: 22), Details { price: 2_500.00 })
+  _ = book(team.ann, spread("Abbot", [2], week: 22), Details { price: 1_000.00 })
   team
 }
 
@@ -271,7 +264,7 @@ test "a week's worth follows the ticks, which change no other figure" with test_
 test "ticking a colleague's customer tells an estimator nothing of the price" with test_tabs {
   play(() => {
     Team { ann, bo, .. } = contested_week()
-    _ = quote_at(bo, spread("Inn", [1], week: 22), none)
+    _ = record(bo, spread("Inn", [1], week: 22))
     tab = ann.open_tab("/weeks/2027-03-22")
     hers: List<Text> = [
       "Yours: $1,000.00 booked, $3,857.15 quoted",
@@ -293,8 +286,8 @@ test "an expired quote adds nothing, and an ended week goes by a job's present d
     with test_tabs {
   play(() => {
     Team { owner, ann, .. } = six_week_team()
-    church = book_at(ann, spread("Church", [4, 5, 3], week: 1), 1_200.00)
-    _ = quote_at(ann, spread("Shop", [4, 2], week: 1), 600.00)
+    church = book(ann, spread("Church", [4, 5, 3], week: 1), Details { price: 1_200.00 })
+    _ = record(ann, spread("Shop", [4, 2], week: 1), Details { price: 600.00 })
     expect_week(owner, 8, "$500.00 booked, $200.00 quoted")
     wait(7 * 24h)
     expect_week(owner, 8, "$500.00 booked")
