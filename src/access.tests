@@ -12,12 +12,13 @@ import ../share/weeks { march }
 import ./account { signed_in }
 import ./follow_ups
 import ./main { play }
-import ./office
 import ./outlook
 import ./people { invited }
 import ./quote_list
 import ./quotes { Entry }
-import ./team { answering, book, moving, new_team, quotes_seen_by, record, seen_now, set_crew_days }
+import ./team {
+  answering, book, moving, new_team, quotes_seen_by, record, seen_now, set_crew_days, set_settings,
+}
 import ./worth
 
 // This finds each export by itself, and fails if an estimator can see or change what's another's,
@@ -144,7 +145,7 @@ fn set_up_users(name: Str) -> Customer {
   expect signed_out.post("/_calls/sign_out", "").status() == 204
   (owner, (leaver, leaver_id)) = (signed_in("owner"), invited("left-{name}", :owner))
   set_crew_days(owner, 22, 100)
-  raise_line_of_danger(owner)
+  set_settings(owner, Settings { danger_above: 150 })
   work_on_a_quote(estimator, "Only for {name}")
   Customer {
     people: [estimator],
@@ -176,12 +177,6 @@ fn work_on_a_quote(estimator: TestClient, notes: Str) {
   estimator.send(Server.follow_ups.log_call(seen_now(estimator, id), :chase, notes))
   estimator.send(moving(estimator, id, 22))
   estimator.send(answering(estimator, id, :accepted))
-}
-
-fn raise_line_of_danger(owner: TestClient) {
-  was = owner.send(Server.office.current()).settings
-  bolder = Settings { ..was, danger_above: 150 }
-  _ = owner.send(Server.office.change_settings(Edit.of(was, bolder)))
 }
 
 fn address(name: Str) -> Email {

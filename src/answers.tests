@@ -1,4 +1,3 @@
-import calls { Edit }
 import tasks
 import test_tabs { css }
 import server/scenarios { becomes_true, kill, start, wait }
@@ -8,10 +7,9 @@ import ../share/terms { offer, spread }
 import ../share/weeks { march }
 import ./crew
 import ./main { play }
-import ./office
 import ./team {
   Team, answering, book, book_this_week, booked_by_week, booked_in, changing, moving, new_team,
-  record, set_crew_days, six_week_team,
+  record, set_crew_days, set_settings, six_week_team, wait_until_start_of,
 }
 
 with scenarios
@@ -125,8 +123,7 @@ test "of two people who log the same quote's answer at once, only one is saved" 
 test "a quote can be accepted until midnight where the company is" {
   play(() => {
     Team { owner, ann, .. } = new_team()
-    chicago = Settings { time_zone: "America/Chicago" }
-    _ = owner.send(Server.office.change_settings(Edit.of(Settings {}, chicago)))
+    set_settings(owner, Settings { time_zone: "America/Chicago" })
     yeses = ["Abbot", "Baker"].map(
       name => answering(ann, record(ann, offer(name, 2, expires: 1)), :accepted)
     )
@@ -236,7 +233,7 @@ test "an owner who was asked just before a job finished is stopped, and then war
   play(() => {
     team = new_team()
     id = book_this_week(team)
-    wait(march(8).start_of_day() - Clock.now() - 30s)
+    wait_until_start_of(8, less: 30s)
     (tab, sundays_cancel) =
       (team.owner.open_tab("/quotes/{id}"), answering(team.owner, id, :canceled))
     tab.click("Cancel job")

@@ -1,4 +1,3 @@
-import calls { Edit }
 import test_tabs { BrowserTab, css }
 import server/scenarios { TestClient, becomes_true, wait }
 import ../share/company { Settings }
@@ -7,12 +6,11 @@ import ../share/terms { offer, spread }
 import ../share/weeks { march }
 import ./account { signed_in }
 import ./main { play }
-import ./office
 import ./people { id_of }
 import ./quotes
 import ./team {
   Team, answering, book, busy_team, changing, moving, new_team, record, seen_now, set_crew_days,
-  six_week_team,
+  set_settings, six_week_team, wait_until_start_of,
 }
 import ./crew
 
@@ -98,8 +96,7 @@ test "if a new time zone turns the date back, the furthest week's calls wait for
     (owner, last_week) = (new_team().owner, 1 + 51 * 7)
     set_crew_days(owner, last_week, 0)
     _ = record(owner, offer("Abbot", 1, week: last_week))
-    honolulu = Settings { time_zone: "Pacific/Honolulu" }
-    _ = owner.send(Server.office.change_settings(Edit.of(Settings {}, honolulu)))
+    set_settings(owner, Settings { time_zone: "Pacific/Honolulu" })
     expect owner.send(Server.follow_ups.list()).to_warn.is_empty()
     wait(1h)
     expect owner.send(Server.follow_ups.list()).to_warn.size == 1
@@ -112,8 +109,7 @@ test "a job that ends in that week isn't chased until Monday, but is warned of i
     for week in [last_week - 7, last_week] { set_crew_days(owner, week, 5) }
     _ = record(owner, spread("Abbot", [5, 5], week: last_week - 7))
     _ = record(owner, spread("Baker", [6, 6], week: last_week - 7))
-    honolulu = Settings { time_zone: "Pacific/Honolulu" }
-    _ = owner.send(Server.office.change_settings(Edit.of(Settings {}, honolulu)))
+    set_settings(owner, Settings { time_zone: "Pacific/Honolulu" })
     sundays = owner.send(Server.follow_ups.list())
     expect sundays.to_chase.is_empty() and sundays.to_warn.map(call => call.needs.size) == [1]
     wait(1h)
@@ -361,7 +357,7 @@ test "a call whose quote changes meanwhile is stopped, and keeps its note" with 
   play(() => {
     Team { owner, ann, .. } = new_team()
     abbot = record(ann, offer("Abbot", 2, expires: 1))
-    wait(march(2).start_of_day() - Clock.now() - 30s)
+    wait_until_start_of(2, less: 30s)
     tab = begin_call(ann)
     interruption = each(Interruption.all)
     match interruption {

@@ -1,4 +1,3 @@
-import calls { Edit }
 import tasks
 import test_tabs { css }
 import server/scenarios { TestClient }
@@ -8,10 +7,11 @@ import ../share/terms { offer, spread }
 import ../share/weeks { march }
 import ./follow_ups
 import ./main { play }
-import ./office
 import ./people { id_of }
 import ./quotes
-import ./team { Team, book, changing, editing, moving, new_team, record, seen_now, six_week_team }
+import ./team {
+  Team, book, changing, editing, moving, new_team, record, seen_now, set_settings, six_week_team,
+}
 import ./quote_list
 
 with scenarios
@@ -96,9 +96,7 @@ test "new days in any week make a chase due again, and both patterns are shown" 
 test "a price in the history isn't rounded, and zero isn't no price" with test_tabs {
   play(() => {
     Team { owner, ann, .. } = new_team()
-    _ = owner.send(
-      Server.office.change_settings(Edit.of(Settings {}, Settings { currency: "JPY" }))
-    )
+    set_settings(owner, Settings { currency: "JPY" })
     id = record(ann, offer("Hall", 8))
     _ = ann.send(editing(ann, id, entry => { entry.details.price = 0.00 }))
     _ = ann.send(editing(ann, id, entry => { entry.details.price = 0.25 }))

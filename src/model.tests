@@ -20,7 +20,7 @@ import ./people { id_of, invited }
 import ./quote_list
 import ./quotes
 import ./squeezes { Rivals }
-import ./team { answering, changing, editing, moving, record, seen_now }
+import ./team { answering, changing, changing_settings, editing, moving, record, seen_now }
 import ./worth { Tally, Worth }
 
 // ## The steps
@@ -454,7 +454,7 @@ fn Policy.settings(self) -> Settings {
 }
 
 fn Model.adopt(edit self, actor: Actor, policy: Policy) -> Outcome {
-  call = Server.office.change_settings(Edit.of(@policy.settings(), policy.settings()))
+  call = changing_settings(actor.client, policy.settings())
   @today += @policy.days_behind - policy.days_behind
   @policy = policy
   Outcome { is_allowed: actor.person is :owner, was_taken: actor.attempt(call) }
@@ -499,7 +499,7 @@ fn as_call(found: FollowUp) -> Call {
 
 fn Model.compare_outlook(self, client: TestClient) {
   current = client.send(Server.office.current())
-  expect current.today == march(@today)
+  expect current.today == march(@today) and current.settings == @policy.settings()
   loads = client.send(Server.outlook.loads())
   for week in all_weeks.filter(it => not @is_over(it)) {
     shown = loads.first_where(it => it.week == march(monday(week)))

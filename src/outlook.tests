@@ -1,4 +1,3 @@
-import calls { Edit }
 import test_tabs { css }
 import server/scenarios { wait }
 import ../share/company { Settings }
@@ -7,9 +6,9 @@ import ../share/terms { offer, spread }
 import ../share/weeks { march }
 import ./account { signed_in }
 import ./main { play }
-import ./office
 import ./team {
-  answering, book, busy_team, changing, moving, new_team, record, set_crew_days, six_week_team,
+  answering, book, busy_team, changing, moving, new_team, record, set_crew_days, set_settings,
+  six_week_team, wait_until_start_of,
 }
 
 with scenarios
@@ -60,8 +59,7 @@ test "the owner's settings decide the verdicts on each screen" with test_tabs {
     team = busy_team()
 
     // March 22 is 80% booked, and needs 110% if everyone says yes.
-    wary = Settings { thin_below: 81, danger_above: 109 }
-    _ = team.owner.send(Server.office.change_settings(Edit.of(Settings {}, wary)))
+    set_settings(team.owner, Settings { thin_below: 81, danger_above: 109 })
     tab = team.ann.open_tab("/")
     expect tab.texts(css(".week-row:nth-child(4) .badge")) == ["Thin", "Dangerous"]
     expect tab.is_visible("3 weeks are thin") and tab.is_visible("2 dangerously")
@@ -79,8 +77,7 @@ test "the owner's settings decide the verdicts on each screen" with test_tabs {
 test "an estimator with no mouse can read what the owner calls thin and dangerous" with test_tabs {
   play(() => {
     team = busy_team()
-    wary = Settings { thin_below: 81, danger_above: 109 }
-    _ = team.owner.send(Server.office.change_settings(Edit.of(Settings {}, wary)))
+    set_settings(team.owner, Settings { thin_below: 81, danger_above: 109 })
     shown = team.ann.open_tab("/").texts(css("main")).join("")
     expect shown.contains("Under 81%") and shown.contains("over 109%")
   })
@@ -117,7 +114,7 @@ test "every week's bar is drawn to the same scale" with test_tabs {
 test "a quote drops out of the outlook at midnight, with no reload" with test_tabs {
   play(() => {
     ann = busy_team().ann
-    wait(march(2).start_of_day() - Clock.now() - 30s)
+    wait_until_start_of(2, less: 30s)
     tab = ann.open_tab("/")
     expect tab.is_visible("6 of 10 booked, 9 quoted")
     wait(1m)

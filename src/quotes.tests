@@ -6,11 +6,11 @@ import ../share/happenings { Happening }
 import ../share/terms { offer, spread }
 import ../share/weeks { march }
 import ./main { play }
-import ./office
 import ./people { id_of }
 import ./team {
   Team, answering, book, book_this_week, booked_by_week, booked_in, busy_team, changing, editing,
-  moving, new_team, quotes_seen_by, record, seen_now, six_week_team,
+  moving, new_team, quotes_seen_by, record, seen_now, set_settings, six_week_team,
+  wait_until_start_of,
 }
 
 with scenarios
@@ -270,9 +270,9 @@ test "a job is finished at midnight where the company is" {
   play(() => {
     team = new_team()
     (ann, id) = (team.ann, book_this_week(team))
-    chicago = Settings { time_zone: "America/Chicago" }
-    _ = team.owner.send(Server.office.change_settings(Edit.of(Settings {}, chicago)))
-    wait(march(8).start_of_day() - Clock.now() + 5h + 50m)  // That's ten to midnight in Chicago.
+    set_settings(team.owner, Settings { time_zone: "America/Chicago" })
+    wait_until_start_of(8)
+    wait(5h + 50m)  // That's ten to midnight in Chicago.
     _ = ann.send(changing(ann, id, offer("Abbot", 3, week: 1)))
     wait(10m)
     expect ann.send(changing(ann, id, offer("Abbot", 4, week: 1))) fails e and e.kind is :forbidden
@@ -315,12 +315,12 @@ test "a form from Sunday is refused its new price on Monday, and can then save t
   play(() => {
     team = new_team()
     id = book_this_week(team)
-    wait(march(8).start_of_day() - Clock.now() - 1m)
+    wait_until_start_of(8, less: 1m)
     tab = team.ann.open_tab("/quotes/{id}/edit")
     tab.type("Crew days needed", "3")
     tab.type("Price (USD)", "90")
     tab.type("Phone", "555 0100")
-    wait(march(8).start_of_day() - Clock.now() - 2s)
+    wait_until_start_of(8, less: 2s)
     tab.set_network(:late_request(4s))
     tab.click("Save quote")
     wait(1m)
@@ -519,7 +519,7 @@ test "a week that ends while its estimator's form is open is put back and locked
   play(() => {
     team = six_week_team()
     id = book(team.ann, church([4, 5, 3]))
-    wait(march(15).start_of_day() - Clock.now() - 1m)
+    wait_until_start_of(15, less: 1m)
     tab = team.ann.open_tab("/quotes/{id}/edit")
     expect tab.screen().contains("This job is under way.")
     expect tab.is_disabled("Week wanted") and tab.is_disabled("Days, Mar 1")
@@ -613,10 +613,10 @@ test "an owner's move that arrives just after a week ends is stopped, and then w
   play(() => {
     team = new_team()
     id = book_this_week(team)
-    wait(march(8).start_of_day() - Clock.now() - 1m)
+    wait_until_start_of(8, less: 1m)
     tab = team.owner.open_tab("/quotes/{id}/edit")
     tab.type("Week wanted", "2027-03-15")
-    wait(march(8).start_of_day() - Clock.now() - 2s)
+    wait_until_start_of(8, less: 2s)
     tab.set_network(:late_request(4s))
     tab.click("Save quote")
     wait(1m)
@@ -803,7 +803,7 @@ test "a form whose days weren't touched shows the job's, and saves at once witho
   play(() => {
     team = six_week_team()
     id = book(team.ann, church([4, 5, 3]))
-    wait(march(8 + 7 * weeks_over).start_of_day() - Clock.now() - 1m)  // Another is about to end.
+    wait_until_start_of(8 + 7 * weeks_over, less: 1m)  // Another is about to end.
     tab = team.ann.open_tab("/quotes/{id}/edit")
     for event in events[..min(4, events.size)] {
       let_happen(event, team, id, tab)

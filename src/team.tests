@@ -1,13 +1,15 @@
 // The company that the scenes play in. Weeks and dates are given as days of March 2027.
 import calls { Edit, ExportCall, Seen }
 import extra/data_table { Query }
-import server/scenarios { TestClient }
+import server/scenarios { TestClient, wait }
+import ../share/company { Settings }
 import ../share/details { Details }
 import ../share/terms { Status, Terms, offer }
 import ../share/weeks { march }
 import ./account { signed_in }
 import ./answers
 import ./crew
+import ./office
 import ./outlook
 import ./people { invited }
 import ./quote_list { ListedQuote, Version }
@@ -65,6 +67,21 @@ pub fn book_this_week(team: Team) -> Text {
 pub fn set_crew_days(owner: TestClient, week: Int, crew_days: Int) {
   was = owner.send(Server.outlook.loads()).first_where(it => it.week == march(week))?.crew_days
   _ = owner.send(Server.crew.set(march(week), Edit.of(was, crew_days)))
+}
+
+pub fn set_settings(owner: TestClient, settings: Settings) {
+  _ = owner.send(changing_settings(owner, settings))
+}
+
+// The call that would save these settings, from a form that's up to date now.
+pub fn changing_settings(user: TestClient, settings: Settings) -> ExportCall<Settings> {
+  was = user.send(Server.office.current()).settings
+  Server.office.change_settings(Edit.of(was, settings))
+}
+
+// Waits for the midnight at which a day begins in UTC, or stops short of it.
+pub fn wait_until_start_of(day: Int, less: Duration = 0s) {
+  wait(march(day).start_of_day() - Clock.now() - less)
 }
 
 // Records a quote, and returns its id.

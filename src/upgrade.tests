@@ -9,21 +9,12 @@ import ./team { changing, quotes_seen_by }
 
 // The last release whose jobs had one week wrote these in a scene, with the scenes' accounts. Hall
 // was booked, and then its days and price were edited. Library has been warned.
-const state_0: [u8] = embed "../fixtures/one_week_release/state.0"
-const state_1: [u8] = embed "../fixtures/one_week_release/state.1"
-const state_end: [u8] = embed "../fixtures/one_week_release/state.end"
-const state_repeats: [u8] = embed "../fixtures/one_week_release/state.repeats"
+const one_week_release = embed "../fixtures/one_week_release/"
 
 // Up to the edit, each text is as that release showed it.
 test "one-week data opens as it was, and its booked job can be given a second week"
     with scenarios, test_tabs {
-  files: [(Str, [u8])] = [
-    ("data/state.0", state_0),
-    ("data/state.1", state_1),
-    ("data/state.end", state_end),
-    ("data/state.repeats", state_repeats),
-  ]
-  play_on(files, () => {
+  play_on(one_week_release, () => {
     ann = signed_in("ann")
     (tab, hall) = (ann.open_tab("/"), copy quotes_seen_by(ann)[1].id)
     expect tab.texts(css(".figures"))[1..4]
@@ -55,20 +46,11 @@ test "one-week data opens as it was, and its booked job can be given a second we
 
 // The last release that didn't save who sent an invitation wrote these in a scene. Bea is a second
 // owner, and has invited Cy and Di.
-const invited_0: [u8] = embed "../fixtures/no_senders_release/state.0"
-const invited_1: [u8] = embed "../fixtures/no_senders_release/state.1"
-const invited_end: [u8] = embed "../fixtures/no_senders_release/state.end"
-const invited_repeats: [u8] = embed "../fixtures/no_senders_release/state.repeats"
+const no_senders_release = embed "../fixtures/no_senders_release/"
 const cys_code = "e21d14f298811f907c5f6dcef0fd164n"
 
 test "an invitation whose sender isn't known outlasts them" with scenarios, test_tabs {
-  files: [(Str, [u8])] = [
-    ("data/state.0", invited_0),
-    ("data/state.1", invited_1),
-    ("data/state.end", invited_end),
-    ("data/state.repeats", invited_repeats),
-  ]
-  play_on(files, () => {
+  play_on(no_senders_release, () => {
     office = signed_in("owner").open_tab("/people")
     office.click("Manage bea")
     office.click("Disable")

@@ -1,4 +1,3 @@
-import calls { Edit }
 import test_tabs { BrowserTab, css }
 import server/scenarios { TestClient, becomes_true, wait }
 import ../share/company { Settings }
@@ -6,10 +5,12 @@ import ../share/details { Details, Money, Price }
 import ../share/terms { Terms, spread }
 import ../share/weeks { march }
 import ./main { play }
-import ./office
 import ./people { id_of }
 import ./quotes
-import ./team { Team, answering, book, changing, editing, moving, record, six_week_team }
+import ./team {
+  Team, answering, book, changing, editing, moving, record, set_settings, six_week_team,
+  wait_until_start_of,
+}
 
 with scenarios
 
@@ -104,7 +105,7 @@ test "a quote's worth leaves an open outlook at midnight" with test_tabs {
   play(() => {
     Team { owner, ann, .. } = six_week_team()
     _ = record(ann, spread("Baker", [3], expires: 1), Details { price: 900.00 })
-    wait(march(2).start_of_day() - Clock.now() - 30s)
+    wait_until_start_of(2, less: 30s)
     tab = owner.open_tab("/")
     expect rows(tab, [15]) == ["$900.00 quoted"]
     wait(1m)
@@ -122,22 +123,18 @@ test "worth is written as a price is, in the company's currency" with test_tabs 
       ("KWD", 1_500.50, "KWD 1,500.500"),
     ]
     (currency, price, written) = each(cases)
-    set_currency(owner, currency)
+    set_settings(owner, Settings { currency })
     id = record(ann, spread("Baker", [3]), Details { price })
     expect owner.open_tab("/quotes/{id}").texts(css(".facts dd")).last() == written
     expect_week(owner, 15, "{written} quoted")
   })
 }
 
-fn set_currency(owner: TestClient, currency: Str) {
-  _ = owner.send(Server.office.change_settings(Edit.of(Settings {}, Settings { currency })))
-}
-
 test "worth keeps its cents wherever a price does" with test_tabs {
   play(() => {
     Team { owner, ann, .. } = six_week_team()
     (currency, sign) = each(("HUF", "HUF "), ("COP", "COP "), ("USD", "$"))
-    set_currency(owner, currency)
+    set_settings(owner, Settings { currency })
     baker = record(ann, spread("Baker", [3], week: 1), Details { price: 1_500.50 })
     _ = record(ann, spread("Villa", [1, 0, 1, 1], week: 8), Details { price: 100.00 })
     expect owner.open_tab("/quotes/{baker}").texts(css(".facts dd")).last() == "{sign}1,500.50"
