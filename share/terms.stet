@@ -1,4 +1,4 @@
-// What a customer has been offered, and where that offer stands.
+// What a customer has been quoted, and where that quote stands.
 import json { Json }
 import time { Date }
 import ./weeks

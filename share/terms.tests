@@ -1,15 +1,19 @@
 import ./weeks { march }
 
-// `week` and `expires` are days of March, and may run on into April.
-pub fn offer(customer: Str, days: Int, week: Int = 15, expires: Int = 12) -> Terms {
-  Terms { customer, job: "Painting", week: march(week), days, expires: march(expires) }
-}
-
-// A job with these days in each week, from `week` on.
+// The terms of a job with these days in each week, from `week` on. `week` and `expires` are days of
+// March, and may run on into April. Unless it's given an earlier date, the quote is live until
+// March 31 or until its first week ends.
 pub fn spread(customer: Str, days: [Int], week: Int = 15, expires: Int = 31) -> Terms {
   var later_days = List<LaterDays>()
   for later in days[1..] { later_days.push(later) }
-  Terms { ..offer(customer, days[0], week, expires), later_days }
+  Terms {
+    customer,
+    job: "Painting",
+    week: march(week),
+    days: days[0],
+    expires: march(expires),
+    later_days,
+  }
 }
 
 test "a job has a share in each of its weeks, and none in a pause" {
@@ -20,16 +24,16 @@ test "a job has a share in each of its weeks, and none in a pause" {
 }
 
 test "a quote is good through its expiry date" {
-  expect offer("Abbot", 3, expires: 12).standing(:unanswered, march(12)) is :live
-  expect offer("Abbot", 3, expires: 12).standing(:unanswered, march(13)) is :expired
+  expect spread("Abbot", [3], expires: 12).standing(:unanswered, march(12)) is :live
+  expect spread("Abbot", [3], expires: 12).standing(:unanswered, march(13)) is :expired
 }
 
 test "a quote expires when its week ends, whatever its expiry date" {
-  expect offer("Abbot", 3, week: 15, expires: 31).standing(:unanswered, march(21)) is :live
-  expect offer("Abbot", 3, week: 15, expires: 31).standing(:unanswered, march(22)) is :expired
+  expect spread("Abbot", [3], week: 15, expires: 31).standing(:unanswered, march(21)) is :live
+  expect spread("Abbot", [3], week: 15, expires: 31).standing(:unanswered, march(22)) is :expired
 }
 
 test "an answer doesn't expire" {
-  expect offer("Abbot", 3).standing(:accepted, march(31)) is :booked
-  expect offer("Abbot", 3).standing(:declined, march(31)) is :declined
+  expect spread("Abbot", [3], expires: 12).standing(:accepted, march(31)) is :booked
+  expect spread("Abbot", [3], expires: 12).standing(:declined, march(31)) is :declined
 }

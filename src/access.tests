@@ -7,7 +7,7 @@ import server/scenarios { TestClient, anonymous }
 import server/two_worlds
 import ../share/company { Settings }
 import ../share/details { Details }
-import ../share/terms { offer }
+import ../share/terms { spread }
 import ../share/weeks { march }
 import ./account { signed_in }
 import ./follow_ups
@@ -54,7 +54,7 @@ test "a colleague can't tell a quote's price, phone number, email address or not
   two_worlds.run(play, worlds => {
     team = new_team()
     work_on_a_quote(team.bo, "Undecided")
-    terms = offer("Abbot", 3)
+    terms = spread("Abbot", [3])
     cheap = Details { phone: "555 0100", email: address("abbot"), price: 100.00, notes: "Keen" }
     dear = Details { phone: "555 0199", email: address("abbey"), price: 900.00, notes: "Wary" }
     _ = worlds.secretly_either(
@@ -78,7 +78,7 @@ test "a colleague can't tell whether a booked job has a price" with scenarios {
   two_worlds.run(play, worlds => {
     team = new_team()
     work_on_a_quote(team.bo, "Undecided")
-    was = Entry { terms: offer("Abbot", 3, week: 22), details: Details {} }
+    was = Entry { terms: spread("Abbot", [3], week: 22), details: Details {} }
     id = book(team.ann, was.terms)
     pricing = Edit.of(was, Entry { ..was, details: Details { price: 400.00 } })
     _ = worlds.secretly(
@@ -96,7 +96,7 @@ test "a colleague can't tell what's been noted in a quote's history" with scenar
   two_worlds.run(play, worlds => {
     team = new_team()
     work_on_a_quote(team.bo, "Undecided")
-    seen = seen_now(team.ann, record(team.ann, offer("Abbot", 3)))
+    seen = seen_now(team.ann, record(team.ann, spread("Abbot", [3])))
     _ = worlds.secretly_either(
       owner: team.ann,
       outsiders: [copy team.bo, anonymous()],
@@ -112,7 +112,7 @@ test "a colleague can't tell that a price has been edited" with scenarios {
   two_worlds.run(play, worlds => {
     team = new_team()
     work_on_a_quote(team.bo, "Undecided")
-    was = Entry { terms: offer("Abbot", 3), details: Details { price: 900.00 } }
+    was = Entry { terms: spread("Abbot", [3]), details: Details { price: 900.00 } }
     id = record(team.ann, was.terms, was.details)
     discount = Edit.of(was, Entry { ..was, details: Details { price: 400.00 } })
     _ = worlds.secretly(
@@ -125,7 +125,7 @@ test "a colleague can't tell that a price has been edited" with scenarios {
 
 test "a stranger can't read even what the whole team shares" with scenarios {
   play(() => {
-    id = record(new_team().ann, offer("Abbot", 3))
+    id = record(new_team().ann, spread("Abbot", [3]))
     stranger = anonymous()
     replies = [
       stranger.post_call(Server.outlook.loads()),
@@ -164,9 +164,9 @@ fn set_up_users(name: Str) -> Customer {
 // Makes the calls whose arguments have to agree, which the tests above couldn't make up.
 fn work_on_a_quote(estimator: TestClient, notes: Str) {
   details = Details { phone: "555 0142", email: address("baker"), price: 500.00, notes }
-  was = Entry { terms: offer("Baker", 3), details }
+  was = Entry { terms: spread("Baker", [3]), details }
   edited = Entry {
-    terms: offer("Baker", 4),
+    terms: spread("Baker", [4]),
     details: Details { ..details, email: address("bakers") },
   }
 

@@ -3,7 +3,7 @@ import test_tabs { css }
 import server/scenarios { becomes_true, kill, start, wait }
 import ../share/company { Settings }
 import ../share/details { Details }
-import ../share/terms { offer, spread }
+import ../share/terms { spread }
 import ../share/weeks { march }
 import ./crew
 import ./main { play }
@@ -18,7 +18,7 @@ test "six customers say yes at once, and only the three that fit are booked" {
   play(() => {
     team = new_team()
     estimators = [copy team.ann, copy team.bo]
-    ids = List.filled_by(6, i => record(estimators[i % 2], offer("Customer {i}", 3)))
+    ids = List.filled_by(6, i => record(estimators[i % 2], spread("Customer {i}", [3])))
     yeses = ids.map(id => answering(team.owner, id, :accepted))
     replies =
       simulate(only: [], () => tasks.map_index(6, i => estimators[i % 2].post_call(yeses[i])))
@@ -31,7 +31,7 @@ test "six customers say yes at once, and only the three that fit are booked" {
 test "a yes books its days once, even if the server crashes or its disk fails" {
   play(() => {
     team = new_team()
-    yes = answering(team.ann, record(team.ann, offer("Abbot", 4)), :accepted)
+    yes = answering(team.ann, record(team.ann, spread("Abbot", [4])), :accepted)
     same_call = team.ann.with_header("idempotency-key", "the-yes")
     _ = simulate(() => same_call.post_call(yes))
     same_call.send(yes)
@@ -44,7 +44,7 @@ test "a yes books its days once, even if the server crashes or its disk fails" {
 test "an expired quote can be declined, but not accepted" {
   play(() => {
     ann = new_team().ann
-    id = record(ann, offer("Abbot", 4, expires: 1))
+    id = record(ann, spread("Abbot", [4], expires: 1))
     wait(15h)
     expect ann.send(answering(ann, id, :accepted)) fails e
       and e.message.starts_with("This quote has expired.")
@@ -55,7 +55,7 @@ test "an expired quote can be declined, but not accepted" {
 test "an answer isn't logged twice, or from a screen that's out of date" {
   play(() => {
     team = new_team()
-    (ann, id) = (team.ann, record(team.ann, offer("Abbot", 4)))
+    (ann, id) = (team.ann, record(team.ann, spread("Abbot", [4])))
     stale_no = answering(ann, id, :declined)
     team.owner.send(answering(ann, id, :accepted))
     expect ann.send(answering(ann, id, each(:accepted, :declined))) fails e
@@ -68,7 +68,7 @@ test "an answer isn't logged twice, or from a screen that's out of date" {
 test "the owner can't take away crew days that are booked" {
   play(() => {
     team = new_team()
-    _ = book(team.ann, offer("Abbot", 6))
+    _ = book(team.ann, spread("Abbot", [6]))
     expect set_crew_days(team.owner, 15, 5) fails e and e.message.contains("has 6 booked already")
     set_crew_days(team.owner, 15, 6)
   })
@@ -77,7 +77,7 @@ test "the owner can't take away crew days that are booked" {
 test "of a yes and a cut in crew days that come at once, only one is saved" {
   play(() => {
     team = new_team()
-    yes = answering(team.ann, record(team.ann, offer("Abbot", 6)), :accepted)
+    yes = answering(team.ann, record(team.ann, spread("Abbot", [6])), :accepted)
     cut = Server.crew.fill(march(15), march(15), 5, true)
     replies = simulate(only: [], () => tasks.map_index(2, i => if i == 0 {
       team.ann.post_call(yes)
@@ -92,8 +92,8 @@ test "of a yes and a cut in crew days that come at once, only one is saved" {
 test "of a yes and a booked job that's moved to the same days at once, only one is saved" {
   play(() => {
     team = new_team()
-    baker = book(team.bo, offer("Baker", 7, week: 22))
-    yes = answering(team.ann, record(team.ann, offer("Abbot", 6)), :accepted)
+    baker = book(team.bo, spread("Baker", [7], week: 22))
+    yes = answering(team.ann, record(team.ann, spread("Abbot", [6])), :accepted)
     rivals = [(copy team.ann, yes), (copy team.bo, moving(team.bo, baker, 15))]
     statuses =
       simulate(only: [], () => tasks.map(rivals, ((user, call)) => user.post_call(call).status()))
@@ -106,7 +106,7 @@ test "of a yes and a booked job that's moved to the same days at once, only one 
 test "of two people who log the same quote's answer at once, only one is saved" {
   play(() => {
     team = new_team()
-    id = record(team.ann, offer("Abbot", 4))
+    id = record(team.ann, spread("Abbot", [4]))
     heard: Status = each(:accepted, :canceled)
     rivals = [
       (copy team.ann, answering(team.ann, id, :accepted)),
@@ -125,7 +125,7 @@ test "a quote can be accepted until midnight where the company is" {
     Team { owner, ann, .. } = new_team()
     set_settings(owner, Settings { time_zone: "America/Chicago" })
     yeses = ["Abbot", "Baker"].map(
-      name => answering(ann, record(ann, offer(name, 2, expires: 1)), :accepted)
+      name => answering(ann, record(ann, spread(name, [2], expires: 1)), :accepted)
     )
     wait(20h + 50m)  // That's 05:50 UTC, and ten to midnight in Chicago.
     ann.send(yeses[0])
@@ -189,7 +189,11 @@ test "a pause needs no crew days, but each other week has to be planned" {
 test "an estimator logs a yes, and later cancels the job" with test_tabs {
   play(() => {
     team = new_team()
-    id = record(team.ann, offer("Abbot", 4), Details { phone: "555 0100", price: 900.00 })
+    id = record(team.ann, spread("Abbot", [4], expires: 12), Details {
+      phone: "555 0100",
+      price: 900.00,
+    })
+
     tab = team.ann.open_tab("/quotes/{id}")
     expect tab.texts(css(".facts dd"))
       == ["Mar 15 – Mar 21", "4", "Mar 12, 2027", "ann", "$900.00", "555 0100"]
@@ -211,7 +215,7 @@ const no_way_back = "This job is finished, and it can't be booked in the week of
 test "an owner is warned before canceling or reopening a finished job" with test_tabs {
   play(() => {
     team = new_team()
-    (id, unanswered) = (book_this_week(team), record(team.ann, offer("Baker", 2, week: 1)))
+    (id, unanswered) = (book_this_week(team), record(team.ann, spread("Baker", [2], week: 1)))
     wait(7 * 24h)
     tab = team.owner.open_tab("/quotes/{id}/edit")
     tab.type("Price (USD)", "950")
@@ -224,7 +228,7 @@ test "an owner is warned before canceling or reopening a finished job" with test
     expect team.owner.send(Server.quote_list.one(id)).standing == standing
 
     // A quote for the same week that was never answered isn't a finished job.
-    _ = team.ann.send(changing(team.ann, unanswered, offer("Baker", 2, week: 15)))
+    _ = team.ann.send(changing(team.ann, unanswered, spread("Baker", [2], week: 15)))
   })
 }
 
@@ -253,8 +257,8 @@ test "of two people who both see the days as free, the second is told that they'
     with test_tabs {
   play(() => {
     team = new_team()
-    anns = team.ann.open_tab("/quotes/{record(team.ann, offer("Abbot", 6))}")
-    bos = team.bo.open_tab("/quotes/{record(team.bo, offer("Baker", 7))}")
+    anns = team.ann.open_tab("/quotes/{record(team.ann, spread("Abbot", [6]))}")
+    bos = team.bo.open_tab("/quotes/{record(team.bo, spread("Baker", [7]))}")
     bos.set_network(:late_request(2s))
     bos.click("They said yes")
     anns.click("They said yes")
@@ -268,7 +272,11 @@ test "of two people who both see the days as free, the second is told that they'
 test "a colleague sees a quote without its details, and can't answer it" with test_tabs {
   play(() => {
     team = new_team()
-    id = record(team.ann, offer("Abbot", 4), Details { phone: "555 0100", price: 900.00 })
+    id = record(team.ann, spread("Abbot", [4], expires: 12), Details {
+      phone: "555 0100",
+      price: 900.00,
+    })
+
     tab = team.bo.open_tab("/quotes/{id}")
     expect tab.texts(css(".facts dd")) == ["Mar 15 – Mar 21", "4", "Mar 12, 2027", "ann"]
     expect not tab.is_visible("They said yes") and not tab.is_visible("History")

@@ -1,4 +1,4 @@
-import ../share/terms { offer, spread }
+import ../share/terms { spread }
 import ../share/weeks { march }
 
 fn two_weeks_of_ten_days() -> State {
@@ -11,7 +11,7 @@ fn two_weeks_of_ten_days() -> State {
 }
 
 fn accepted(days: Int, week: Int = 15) -> Quote {
-  Quote { estimator_id: "ann", terms: offer("Abbot", days, week: week), status: :accepted }
+  Quote { estimator_id: "ann", terms: spread("Abbot", [days], week: week), status: :accepted }
 }
 
 fn booked(db: State) -> List<Int> { db.capacities.all().values().map(week => week.booked) }

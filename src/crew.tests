@@ -1,6 +1,6 @@
 import test_tabs { css }
 import server/scenarios { wait }
-import ../share/terms { offer }
+import ../share/terms { spread }
 import ../share/weeks { march }
 import ./account { signed_in }
 import ./main { play }
@@ -103,7 +103,7 @@ test "every week keeps what's typed while the others are typed, saved, filled or
     for i, field in fields { tab.type(field, "{20 + i}") }
     tab.click("Save Mar 8")
     _ = owner.send(Server.crew.fill(march(29), march(36), 5, false))
-    _ = book(ann, offer("Abbot", 6))
+    _ = book(ann, spread("Abbot", [6]))
     wait(5s)
     for i, field in fields { expect tab.value(field) == "{20 + i}" }
   })

@@ -2,7 +2,7 @@ import test_tabs { BrowserTab, css }
 import server/scenarios { TestClient, becomes_true, wait }
 import ../share/company { Settings }
 import ../share/details { Details, Phone }
-import ../share/terms { offer, spread }
+import ../share/terms { spread }
 import ../share/weeks { march }
 import ./account { signed_in }
 import ./main { play }
@@ -47,9 +47,9 @@ test "an estimator starts with their own calls, and can't see a colleague's numb
 test "a colleague's yes turns a chase into a warning, and more crew turns it back" with test_tabs {
   play(() => {
     team = new_team()
-    _ = record(team.ann, offer("Abbot", 5))
-    baker = record(team.bo, offer("Baker", 6, expires: 5))
-    team.bo.send(answering(team.bo, record(team.bo, offer("Nolan", 9)), :declined))
+    _ = record(team.ann, spread("Abbot", [5]))
+    baker = record(team.bo, spread("Baker", [6], expires: 5))
+    team.bo.send(answering(team.bo, record(team.bo, spread("Nolan", [9])), :declined))
     tab = team.owner.open_tab("/calls")
     expect chased(tab) == ["Baker", "Abbot"]
     expect tab.texts(css(".advice"))
@@ -66,8 +66,8 @@ test "a chase names the five biggest jobs that it would squeeze out, and counts 
     with test_tabs {
   play(() => {
     ann = new_team().ann
-    for days in [1, 3, 5, 6, 7, 8, 9, 10, 11] { _ = record(ann, offer("J{days}", days)) }
-    ann.send(answering(ann, record(ann, offer("Nolan", 10)), :declined))
+    for days in [1, 3, 5, 6, 7, 8, 9, 10, 11] { _ = record(ann, spread("J{days}", [days])) }
+    ann.send(answering(ann, record(ann, spread("Nolan", [10])), :declined))
     expect ann.open_tab("/calls").texts(css(".to-chase .advice"))
       == [
         "J10",
@@ -95,7 +95,7 @@ test "if a new time zone turns the date back, the furthest week's calls wait for
   play(() => {
     (owner, last_week) = (new_team().owner, 1 + 51 * 7)
     set_crew_days(owner, last_week, 0)
-    _ = record(owner, offer("Abbot", 1, week: last_week))
+    _ = record(owner, spread("Abbot", [1], week: last_week))
     set_settings(owner, Settings { time_zone: "Pacific/Honolulu" })
     expect owner.send(Server.follow_ups.list()).to_warn.is_empty()
     wait(1h)
@@ -295,7 +295,7 @@ test "a chase that's logged goes to the end of the list, and is due again in thr
     with test_tabs {
   play(() => {
     ann = new_team().ann
-    (abbot, _) = (record(ann, offer("Abbot", 2)), record(ann, offer("Baker", 2)))
+    (abbot, _) = (record(ann, spread("Abbot", [2])), record(ann, spread("Baker", [2])))
     tab = ann.open_tab("/calls")
     tab.click("Log call to Abbot")
     tab.type("What did they say?", "Deciding on Friday")
@@ -324,7 +324,7 @@ fn begin_call(estimator: TestClient) -> BrowserTab {
 test "a call is still logged if a colleague's yes fills its week meanwhile" with test_tabs {
   play(() => {
     team = new_team()
-    (abbot, baker) = (record(team.ann, offer("Abbot", 2)), record(team.bo, offer("Baker", 7)))
+    (abbot, baker) = (record(team.ann, spread("Abbot", [2])), record(team.bo, spread("Baker", [7])))
     tab = begin_call(team.ann)
     team.bo.send(answering(team.bo, baker, :accepted))
     wait(5s)
@@ -337,8 +337,8 @@ test "a call is still logged if a colleague's yes fills its week meanwhile" with
 test "a call is logged as it was begun, whichever list its quote moves to" with test_tabs {
   play(() => {
     Team { owner, ann, bo } = new_team()
-    abbot = record(ann, offer("Abbot", 2))
-    _ = book(bo, offer("Baker", 7))
+    abbot = record(ann, spread("Abbot", [2]))
+    _ = book(bo, spread("Baker", [7]))
     (crew_days, purpose) = each((8, Purpose.warn), (20, Purpose.chase))
     set_crew_days(owner, 15, crew_days)
     tab = begin_call(ann)
@@ -356,12 +356,12 @@ type Interruption = edited | declined | handed_over | expired
 test "a call whose quote changes meanwhile is stopped, and keeps its note" with test_tabs {
   play(() => {
     Team { owner, ann, .. } = new_team()
-    abbot = record(ann, offer("Abbot", 2, expires: 1))
+    abbot = record(ann, spread("Abbot", [2], expires: 1))
     wait_until_start_of(2, less: 30s)
     tab = begin_call(ann)
     interruption = each(Interruption.all)
     match interruption {
-      :edited => _ = owner.send(changing(owner, abbot, offer("Abbot", 11)))
+      :edited => _ = owner.send(changing(owner, abbot, spread("Abbot", [11])))
       :declined => owner.send(answering(owner, abbot, :declined))
       :handed_over => owner.send(Server.quotes.hand_over(abbot, id_of(owner, "bo")))
       :expired => wait(30s)
@@ -383,7 +383,7 @@ test "a call whose quote changes meanwhile is stopped, and keeps its note" with 
 test "a tap beside a call's dialog doesn't throw its note away" with test_tabs {
   play(() => {
     ann = new_team().ann
-    _ = record(ann, offer("Abbot", 2))
+    _ = record(ann, spread("Abbot", [2]))
     tab = begin_call(ann)
     tab.point_at(css("dialog"), -20.0, -20.0)
     tab.pointer_down()
@@ -404,10 +404,10 @@ test "the outlook lists a warning until it's given, and again if the job changes
     expect not bo.send(Server.follow_ups.list()).to_warn[0].is_done
     bo.send(Server.follow_ups.log_call(seen_now(bo, costa), :warn, ""))
     expect becomes_true(10s, () => tab.texts(due) == ["Baker"])
-    _ = record(bo, offer("Hill", 9, week: 22))
+    _ = record(bo, spread("Hill", [9], week: 22, expires: 12))
     expect becomes_true(10s, () => tab.texts(due) == ["Hill", "Baker"])
     expect tab.texts(css(".calls-due .badge")) == ["1", "1"]
-    _ = bo.send(changing(bo, costa, offer("Costa", 5, week: 22)))
+    _ = bo.send(changing(bo, costa, spread("Costa", [5], week: 22, expires: 12)))
     expect becomes_true(10s, () => tab.texts(due) == ["Costa", "Hill", "Baker"])
   })
 }
@@ -420,13 +420,13 @@ fn is_warned_after(ann: TestClient, id: Str, terms: Terms) -> Bool {
 test "a warning is due again for a renewal or a new customer, but not for other edits" {
   play(() => {
     ann = new_team().ann
-    id = record(ann, offer("Library", 12, expires: 2))
+    id = record(ann, spread("Library", [12], expires: 2))
     ann.send(Server.follow_ups.log_call(seen_now(ann, id), :warn, ""))
-    expect is_warned_after(ann, id, offer("Library", 12, expires: 3))
+    expect is_warned_after(ann, id, spread("Library", [12], expires: 3))
     wait(3 * 24h)
-    expect not is_warned_after(ann, id, offer("Library", 12, expires: 12))
+    expect not is_warned_after(ann, id, spread("Library", [12], expires: 12))
     ann.send(Server.follow_ups.log_call(seen_now(ann, id), :warn, ""))
-    shelves = Terms { ..offer("Library", 12, expires: 12), job: "Shelves" }
+    shelves = Terms { ..spread("Library", [12], expires: 12), job: "Shelves" }
     expect is_warned_after(ann, id, shelves)
     expect not is_warned_after(ann, id, Terms { ..shelves, customer: "Bakery" })
   })
@@ -435,10 +435,10 @@ test "a warning is due again for a renewal or a new customer, but not for other 
 test "a chase is due again as soon as its expired quote is renewed" {
   play(() => {
     ann = new_team().ann
-    id = record(ann, offer("Baker", 4, expires: 1))
+    id = record(ann, spread("Baker", [4], expires: 1))
     ann.send(Server.follow_ups.log_call(seen_now(ann, id), :chase, ""))
     wait(24h)
-    _ = ann.send(changing(ann, id, offer("Baker", 4, expires: 12)))
+    _ = ann.send(changing(ann, id, spread("Baker", [4], expires: 12)))
     expect not ann.send(Server.follow_ups.list()).to_chase[0].is_done
   })
 }
@@ -446,7 +446,7 @@ test "a chase is due again as soon as its expired quote is renewed" {
 test "a warning stays done if its week frees up and fills again" {
   play(() => {
     Team { owner, ann, .. } = new_team()
-    id = record(ann, offer("Library", 12))
+    id = record(ann, spread("Library", [12]))
     ann.send(Server.follow_ups.log_call(seen_now(ann, id), :warn, ""))
     for crew_days in [12, 10] { set_crew_days(owner, 15, crew_days) }
     expect ann.send(Server.follow_ups.list()).to_warn[0].is_done
@@ -475,9 +475,9 @@ test "a job isn't moved to a week that has filled since it was suggested" {
 test "a call or a move is refused if the quote has been edited since it was shown" {
   play(() => {
     team = new_team()
-    id = record(team.ann, offer("Abbot", 2))
+    id = record(team.ann, spread("Abbot", [2]))
     seen = seen_now(team.ann, id)
-    _ = team.owner.send(changing(team.owner, id, offer("Abbot", 9)))
+    _ = team.owner.send(changing(team.owner, id, spread("Abbot", [9])))
     call = each(Server.follow_ups.log_call(seen, :chase, ""), Server.quotes.move(seen, march(22)))
     expect team.ann.send(call) fails e and e.code == "changed_elsewhere"
   })
@@ -486,7 +486,7 @@ test "a call or a move is refused if the quote has been edited since it was show
 test "nobody logs a call or a note on a colleague's quote, or moves it" {
   play(() => {
     team = new_team()
-    id = record(team.ann, offer("Abbot", 2))
+    id = record(team.ann, spread("Abbot", [2]))
     seen = seen_now(team.bo, id)
     call = each(
       Server.follow_ups.log_call(seen, :chase, ""),
@@ -528,7 +528,7 @@ test "a phone link dials the customer's number, and one that's unclear is only s
       ("Ask Bob", none),
     ]
     for (phone, dialed) in typed {
-      id = record(ann, offer("Abbot", 2), Details { phone })
+      id = record(ann, spread("Abbot", [2]), Details { phone })
       for address in ["/calls", "/quotes/{id}"] {
         tab.visit(address)
         link = css("a[href^='tel:']")

@@ -3,7 +3,7 @@ import test_tabs { css }
 import server/scenarios { TestClient }
 import ../share/company { Settings }
 import ../share/details { Details }
-import ../share/terms { offer, spread }
+import ../share/terms { spread }
 import ../share/weeks { march }
 import ./follow_ups
 import ./main { play }
@@ -23,9 +23,9 @@ fn changes_seen_by(user: TestClient, id: Str) -> List<Text> {
 test "an edit's old and new values are shown to its estimator and the owners" with test_tabs {
   play(() => {
     Team { owner, ann, bo } = new_team()
-    id = book(ann, offer("Hall", 8), Details { price: 4000.00 })
+    id = book(ann, spread("Hall", [8]), Details { price: 4000.00 })
     _ = ann.send(editing(ann, id, entry => {
-      entry.terms = offer("Town Hall", 7)
+      entry.terms = spread("Town Hall", [7])
       entry.details.price = 400.00
     }))
 
@@ -56,7 +56,7 @@ test "an edit's old and new values are shown to its estimator and the owners" wi
 test "a new job, a new expiry date and a move are shown too" with test_tabs {
   play(() => {
     ann = new_team().ann
-    id = record(ann, offer("Hall", 8, expires: 31), Details { price: 4000.00 })
+    id = record(ann, spread("Hall", [8], expires: 31), Details { price: 4000.00 })
     _ = ann.send(editing(ann, id, entry => {
       entry.terms.job = "Railings"
       entry.terms.expires = march(31 + 366)
@@ -97,7 +97,7 @@ test "a price in the history isn't rounded, and zero isn't no price" with test_t
   play(() => {
     Team { owner, ann, .. } = new_team()
     set_settings(owner, Settings { currency: "JPY" })
-    id = record(ann, offer("Hall", 8))
+    id = record(ann, spread("Hall", [8]))
     _ = ann.send(editing(ann, id, entry => { entry.details.price = 0.00 }))
     _ = ann.send(editing(ann, id, entry => { entry.details.price = 0.25 }))
     expect changes_seen_by(ann, id) == ["Price: ¥0 to ¥0.25", "Price: no price to ¥0"]
@@ -107,7 +107,7 @@ test "a price in the history isn't rounded, and zero isn't no price" with test_t
 test "of two new prices that come at once, one is saved, under its own author's name" {
   play(() => {
     Team { owner, ann, .. } = new_team()
-    id = record(ann, offer("Hall", 8), Details { price: 4000.00 })
+    id = record(ann, spread("Hall", [8]), Details { price: 4000.00 })
     rivals = [
       (copy ann, editing(ann, id, entry => { entry.details.price = 400.00 })),
       (copy owner, editing(owner, id, entry => { entry.details.price = 4500.00 })),

@@ -44,9 +44,10 @@ table Policy | thin_below: Int | danger_above: Int | time_zone: Str     | days_b
 // The days after a job's first week.
 type Sequel = nothing_more | one_more(Days) | two_more(Days, Days) | pause_then(Days)
 
-data Offer { week: WeekIndex, days: Days, good_for: Lifetime, sequel: Sequel = :nothing_more }
+// What a customer asks for.
+data Request { week: WeekIndex, days: Days, good_for: Lifetime, sequel: Sequel = :nothing_more }
 
-fn Offer.pattern(self) -> List<Int> {
+fn Request.pattern(self) -> List<Int> {
   match @sequel {
     :nothing_more => [@days]
     :one_more(second) => [@days, second]
@@ -60,8 +61,8 @@ data Amendment { customer: Pick? = none, price: Pick? = none, phone: Pick? = non
 
 // A step's Pick counts back from the newest quote. For `take_offer`, it picks one of the warnings.
 type Step =
-  | quote(Offer)
-  | revise(Pick, Offer)
+  | quote(Request)
+  | revise(Pick, Request)
   | amend(Pick, Amendment)
   | say_yes(Pick)
   | answer(Pick, Status)
@@ -292,7 +293,7 @@ fn Actor.attempt<T: Owned>(self, call: calls.ExportCall<T>) -> Bool {
 // New quotes take these in turn.
 const first_prices: List<Price?> = [1_000.01, none, 777.77, 0.00, 90.50]
 
-fn Model.quote(edit self, actor: Actor, wanted: Offer) -> Outcome {
+fn Model.quote(edit self, actor: Actor, wanted: Request) -> Outcome {
   var job = Job {
     customer: "Customer {@jobs.size}",
     estimator: actor.person,
@@ -331,7 +332,7 @@ fn Model.set_terms(
   not @is_over(week) and (expires >= @today or was.status is not :unanswered)
 }
 
-fn Model.revise(edit self, actor: Actor, at: Int, wanted: Offer) -> Outcome {
+fn Model.revise(edit self, actor: Actor, at: Int, wanted: Request) -> Outcome {
   is_allowed = @set_terms(actor, at, wanted.week, wanted.pattern(), @today + wanted.good_for)
   job = @jobs[at]
   Outcome { is_allowed, was_taken: actor.attempt(changing(actor.client, job.id, job.terms())) }
@@ -558,12 +559,12 @@ fn Model.check_step(edit self, actors: [Actor], person: Person, step: Step) -> B
 // Week 3 is left unplanned. This gives both lists some calls, and the warning a week to offer.
 const opening: List<(Person, Step)> = [
   (:owner, :fill(0, 2, 6, false)),
-  (:ann, :quote(Offer { week: 0, days: 2, good_for: 0 })),
-  (:bo, :quote(Offer { week: 0, days: 5, good_for: 9 })),
-  (:ann, :quote(Offer { week: 3, days: 2, good_for: 16 })),
-  (:ann, :quote(Offer { week: 1, days: 3, good_for: 1 })),
-  (:bo, :quote(Offer { week: 1, days: 3, good_for: 9 })),
-  (:ann, :quote(Offer { week: 1, days: 4, good_for: 16 })),
+  (:ann, :quote(Request { week: 0, days: 2, good_for: 0 })),
+  (:bo, :quote(Request { week: 0, days: 5, good_for: 9 })),
+  (:ann, :quote(Request { week: 3, days: 2, good_for: 16 })),
+  (:ann, :quote(Request { week: 1, days: 3, good_for: 1 })),
+  (:bo, :quote(Request { week: 1, days: 3, good_for: 9 })),
+  (:ann, :quote(Request { week: 1, days: 4, good_for: 16 })),
   (:ann, :say_yes(2)),
 ]
 
@@ -604,10 +605,10 @@ test "the server agrees with a plain model" (steps: List<(Person, Step)>, is_own
 // Picks 0 to 2 are Ann's. Pick 2 is booked from week 0, and is under way once the days have passed.
 const long_jobs: List<(Person, Step)> = [
   (:owner, :fill(0, 3, 8, true)),
-  (:ann, :quote(Offer { week: 0, days: 2, good_for: 9, sequel: :two_more(1, 4) })),
+  (:ann, :quote(Request { week: 0, days: 2, good_for: 9, sequel: :two_more(1, 4) })),
   (:ann, :say_yes(0)),
-  (:ann, :quote(Offer { week: 1, days: 2, good_for: 16, sequel: :one_more(5) })),
-  (:ann, :quote(Offer { week: 1, days: 3, good_for: 16, sequel: :pause_then(4) })),
+  (:ann, :quote(Request { week: 1, days: 2, good_for: 16, sequel: :one_more(5) })),
+  (:ann, :quote(Request { week: 1, days: 3, good_for: 16, sequel: :pause_then(4) })),
   (:ann, :let_pass(5)),
   (:ann, :let_pass(2)),
 ]
@@ -624,7 +625,7 @@ test "the server agrees with the model once a long job is under way" (steps: Lis
 test "each change to an ended week is refused to its estimator, and taken by the owner"
     with scenarios {
   step = each(
-    Step.revise(2, Offer { week: 0, days: 1, good_for: 0, sequel: :two_more(1, 4) }),
+    Step.revise(2, Request { week: 0, days: 1, good_for: 0, sequel: :two_more(1, 4) }),
     Step.move(2, 1),
     Step.answer(2, :canceled),
     Step.answer(2, :unanswered),
@@ -645,7 +646,7 @@ test "each kind of step is refused to one person, and taken by another" with sce
     :take_offer(0),
     :log_call(0, :chase),
     :move(0, 3),
-    :revise(0, Offer { week: 3, days: 5, good_for: 2 }),
+    :revise(0, Request { week: 3, days: 5, good_for: 2 }),
     :amend(0, Amendment { customer: 1, price: 4, phone: 2 }),
     :say_yes(0),
     :answer(0, :canceled),
@@ -661,11 +662,11 @@ test "each kind of step is refused to one person, and taken by another" with sce
 
 // Random steps seldom ask for the week that a job is already in.
 test "a job only needs the room that other jobs leave, however it's sent to a week" with scenarios {
-  wanted = Offer { week: 2, days: each(2, 3, 4), good_for: 9 }
+  wanted = Request { week: 2, days: each(2, 3, 4), good_for: 9 }
   var steps: List<Step> = [:quote(wanted)]
   if each(true, false) { steps.push(:say_yes(0)) }
   for week in 0..4 {
-    again = Step.revise(0, Offer { ..wanted, week, good_for: 10 + week })
+    again = Step.revise(0, Request { ..wanted, week, good_for: 10 + week })
     steps.append([:move(0, week), :move(0, week), again])
   }
 
@@ -676,7 +677,7 @@ test "a job only needs the room that other jobs leave, however it's sent to a we
 test "each change to a finished job is refused to its estimator, and taken by the owner"
     with scenarios {
   step = each(
-    Step.revise(2, Offer { week: 1, days: 4, good_for: 0 }),
+    Step.revise(2, Request { week: 1, days: 4, good_for: 0 }),
     Step.amend(2, Amendment { customer: 1 }),
     Step.amend(2, Amendment { price: 1, phone: 1 }),
     Step.move(2, 2),

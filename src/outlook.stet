@@ -53,7 +53,7 @@ fn saved_load(db: State, user: User, today: Date, week: Week) -> Load {
 }
 
 fn add_up(week: Week, capacity: Capacity?, quotes: [Quote], today: Date) -> Load {
-  claim result.quoted == quotes.sum(quote => days_still_offered(quote, week, today))
+  claim result.quoted == quotes.sum(quote => days_still_quoted(quote, week, today))
 
   quoted =
     quotes.sum(quote => if quote.standing(today) is :live { quote.terms.days_in(week) } else { 0 })
@@ -78,11 +78,11 @@ pub spec fn is_true_load(load: Load, db: State, today: Date) -> Bool {
   quotes = db.quotes.entries().filter(((_, quote)) => quote.terms.days_in(load.week) > 0)
   load.crew_days == capacity?.crew_days
     and load.booked == (capacity?.booked else 0)
-    and load.quoted == quotes.sum(((_, quote)) => days_still_offered(quote, load.week, today))
+    and load.quoted == quotes.sum(((_, quote)) => days_still_quoted(quote, load.week, today))
 }
 
 // A quote that has been answered or has expired adds nothing. Any other adds its share of the week.
-spec fn days_still_offered(quote: Quote, week: Week, today: Date) -> Int {
+spec fn days_still_quoted(quote: Quote, week: Week, today: Date) -> Int {
   has_expired = quote.terms.expires < today or weeks.last_day(quote.terms.week) < today
   if quote.status is not :unanswered or has_expired { 0 } else { quote.terms.days_in(week) }
 }

@@ -2,7 +2,7 @@ import test_tabs { css }
 import server/scenarios { wait }
 import ../share/company { Settings }
 import ../share/details { Details }
-import ../share/terms { offer, spread }
+import ../share/terms { spread }
 import ../share/weeks { march }
 import ./account { signed_in }
 import ./main { play }
@@ -88,7 +88,7 @@ test "a week off is dangerous once it's quoted, even at the end of the year ahea
     team = new_team()
     last_week = 1 + 51 * 7
     for week in [last_week - 7, last_week] { set_crew_days(team.owner, week, 0) }
-    _ = record(team.ann, offer("Abbot", 1, week: last_week))
+    _ = record(team.ann, spread("Abbot", [1], week: last_week))
     tab = team.ann.open_tab("/?quarter=4")
     expect tab.texts(css(".week-row .badge"))[11..] == ["Week off", "Dangerous"]
     expect tab.is_visible("1 dangerously") and tab.texts(css(".calls-due li a")) == ["Abbot"]

@@ -1,7 +1,7 @@
 import tasks
 import test_tabs { BrowserTab, css }
 import server/scenarios { TestClient, anonymous, becomes_true, checkpoint, kill, start, wait }
-import ../share/terms { offer }
+import ../share/terms { spread }
 import ./account { mailed_code, signed_in }
 import ./main { play }
 import ./people
@@ -271,7 +271,7 @@ test "an estimator can't change their name, and an owner's change shows everywhe
     with scenarios, test_tabs {
   play(() => {
     (ann, ann_id) = invited("ann")
-    quote_id = record(ann, offer("Abbot", 2))
+    quote_id = record(ann, spread("Abbot", [2]))
     expect ann.send(Server.people.rename(ann_id, Edit.of("ann", "Owner"))) fails e
       and e.kind is :forbidden
     tab = ann.open_tab("/account")

@@ -1,6 +1,6 @@
 import test_tabs { css, role }
 import server/scenarios { wait }
-import ../share/terms { offer, spread }
+import ../share/terms { spread }
 import ./main { play }
 import ./team { Team, new_team, record }
 
@@ -8,9 +8,9 @@ with scenarios
 
 fn three_quotes() -> Team {
   team = new_team()
-  _ = record(team.ann, offer("Abbot", 9, expires: 1), Details { price: 900.00 })
-  _ = record(team.bo, offer("Costa", 10), Details { price: 250.00 })
-  _ = record(team.ann, offer("Baker", 2))
+  _ = record(team.ann, spread("Abbot", [9], expires: 1), Details { price: 900.00 })
+  _ = record(team.bo, spread("Costa", [10]), Details { price: 250.00 })
+  _ = record(team.ann, spread("Baker", [2]))
   team
 }
 

@@ -3,7 +3,7 @@ import test_tabs { BrowserTab, css }
 import server/scenarios { wait }
 import ../share/company { Settings }
 import ../share/happenings { Happening }
-import ../share/terms { offer, spread }
+import ../share/terms { spread }
 import ../share/weeks { march }
 import ./main { play }
 import ./people { id_of }
@@ -59,7 +59,7 @@ test "a mistake is explained, and what was typed stays" with test_tabs {
 
 test "a quote can't be for a week that's over, or more than a year away" {
   play(() => {
-    expect record(new_team().ann, offer("Abbot", 3, week: each(-6, 365))) fails e
+    expect record(new_team().ann, spread("Abbot", [3], week: each(-6, 365))) fails e
       and e.message == "Choose this week, or one in the year ahead."
   })
 }
@@ -106,7 +106,7 @@ test "a job can't be recorded, lengthened or moved past the year ahead" {
 test "a late yes is logged by renewing the quote" with test_tabs {
   play(() => {
     team = new_team()
-    id = record(team.ann, offer("Abbot", 4, week: 1, expires: 3))
+    id = record(team.ann, spread("Abbot", [4], week: 1, expires: 3))
     wait(6 * 24h + 16h)
     tab = team.ann.open_tab("/quotes/{id}")
     expect tab.is_visible("Expired") and not tab.is_visible("They said yes")
@@ -125,13 +125,13 @@ test "a booked job that doesn't fit elsewhere keeps the days that it had" {
   play(() => {
     team = new_team()
     ann = team.ann
-    abbot = book(ann, offer("Abbot", 6))
-    _ = book(ann, offer("Baker", 5, week: 22))
-    too_big = each(offer("Abbot", 6, week: 22), offer("Abbot", 11))
+    abbot = book(ann, spread("Abbot", [6]))
+    _ = book(ann, spread("Baker", [5], week: 22))
+    too_big = each(spread("Abbot", [6], week: 22), spread("Abbot", [11]))
     expect ann.send(changing(ann, abbot, too_big)) fails e
       and e.message.starts_with("This job needs")
     expect booked_in(team, 15) == 6 and booked_in(team, 22) == 5
-    _ = ann.send(changing(ann, abbot, offer("Abbot", 5, week: 22)))
+    _ = ann.send(changing(ann, abbot, spread("Abbot", [5], week: 22)))
     expect booked_in(team, 15) == 0 and booked_in(team, 22) == 10
   })
 }
@@ -139,7 +139,7 @@ test "a booked job that doesn't fit elsewhere keeps the days that it had" {
 test "moving a booked job to its own week succeeds, and changes nothing" {
   play(() => {
     team = new_team()
-    (ann, id) = (team.ann, book(team.ann, offer("Hall", 8)))
+    (ann, id) = (team.ann, book(team.ann, spread("Hall", [8])))
     (quotes, lines) = (quotes_seen_by(ann), ann.send(Server.history.of_quote(id)))
     ann.send(moving(ann, id, 15))
     expect booked_in(team, 15) == 8
@@ -150,9 +150,9 @@ test "moving a booked job to its own week succeeds, and changes nothing" {
 test "a yes or an edit is refused if the quote has been edited since it was shown" {
   play(() => {
     team = new_team()
-    (ann, id) = (team.ann, record(team.ann, offer("Abbot", 2)))
-    (yes, rename) = (answering(ann, id, :accepted), changing(ann, id, offer("Abbott", 2)))
-    _ = team.owner.send(changing(team.owner, id, offer("Abbot", 9)))
+    (ann, id) = (team.ann, record(team.ann, spread("Abbot", [2])))
+    (yes, rename) = (answering(ann, id, :accepted), changing(ann, id, spread("Abbott", [2])))
+    _ = team.owner.send(changing(team.owner, id, spread("Abbot", [9])))
     expect ann.send(yes) fails e and e.code == "changed_elsewhere"
     expect ann.send(rename) fails e and e.code == "changed_elsewhere"
   })
@@ -161,7 +161,7 @@ test "a yes or an edit is refused if the quote has been edited since it was show
 test "a yes is refused if the price has changed since it was shown" {
   play(() => {
     team = new_team()
-    was = Entry { terms: offer("Abbot", 2), details: Details { price: 900.00 } }
+    was = Entry { terms: spread("Abbot", [2]), details: Details { price: 900.00 } }
     id = record(team.ann, was.terms, was.details)
     yes = answering(team.ann, id, :accepted)
     dearer = Entry { ..was, details: Details { price: 1200.00 } }
@@ -174,7 +174,7 @@ test "edited details are saved, and the history says who edited them" {
   play(() => {
     team = new_team()
     was = Entry {
-      terms: offer("Abbot", 2),
+      terms: spread("Abbot", [2]),
       details: Details { email: Email.read("abbot@example.org") },
     }
 
@@ -200,8 +200,8 @@ test "edited details are saved, and the history says who edited them" {
 test "a quote that's handed over takes its details and the right to edit it along" with test_tabs {
   play(() => {
     team = new_team()
-    id = record(team.ann, offer("Abbot", 2), Details { phone: "555 0100" })
-    rename = changing(team.ann, id, offer("Abbott", 2))
+    id = record(team.ann, spread("Abbot", [2]), Details { phone: "555 0100" })
+    rename = changing(team.ann, id, spread("Abbott", [2]))
     expect team.bo.send(rename) fails e and e.kind is :forbidden
 
     tab = team.owner.open_tab("/quotes/{id}")
@@ -219,7 +219,7 @@ test "only an owner hands a quote over, and only to someone who can sign in" {
   play(() => {
     team = new_team()
     bo_id = id_of(team.owner, "bo")
-    to_bo = Server.quotes.hand_over(record(team.ann, offer("Abbot", 2)), bo_id)
+    to_bo = Server.quotes.hand_over(record(team.ann, spread("Abbot", [2])), bo_id)
     expect team.ann.send(to_bo) fails e and e.kind is :forbidden
     _ = team.owner.send(Server.people.set_disabled(bo_id, true))
     expect team.owner.send(to_bo) fails e and e.message == "Choose someone who can sign in."
@@ -233,7 +233,7 @@ test "once a job's week has ended, its estimator can only add notes and correct 
     team = new_team()
     (ann, id) = (team.ann, book_this_week(team))
     wait(6 * 24h)
-    _ = ann.send(changing(ann, id, offer("Abbot", 3, week: 1)))
+    _ = ann.send(changing(ann, id, spread("Abbot", [3], week: 1)))
     sundays_cut = editing(ann, id, entry => { entry.details.price = 90.00 })
     sundays_cancel = answering(ann, id, :canceled)
     wait(24h)
@@ -273,9 +273,10 @@ test "a job is finished at midnight where the company is" {
     set_settings(team.owner, Settings { time_zone: "America/Chicago" })
     wait_until_start_of(8)
     wait(5h + 50m)  // That's ten to midnight in Chicago.
-    _ = ann.send(changing(ann, id, offer("Abbot", 3, week: 1)))
+    _ = ann.send(changing(ann, id, spread("Abbot", [3], week: 1)))
     wait(10m)
-    expect ann.send(changing(ann, id, offer("Abbot", 4, week: 1))) fails e and e.kind is :forbidden
+    expect ann.send(changing(ann, id, spread("Abbot", [4], week: 1))) fails e
+      and e.kind is :forbidden
   })
 }
 
@@ -284,7 +285,7 @@ test "an owner can change each of a finished job's six values" {
     team = new_team()
     (owner, id) = (team.owner, book_this_week(team))
     wait(7 * 24h)
-    terms = Terms { ..offer("Abbott", 3, week: each(1, 15), expires: 2), job: "Porch" }
+    terms = Terms { ..spread("Abbott", [3], week: each(1, 15), expires: 2), job: "Porch" }
     wanted = Entry { terms, details: Details { price: 950.00 } }
     _ = owner.send(editing(owner, id, entry => { entry = wanted }))
     shown = owner.send(Server.quote_list.one(id))
@@ -453,7 +454,7 @@ test "the form says whether a job fits as it's typed" with test_tabs {
 test "a saved quote isn't counted against itself" with test_tabs {
   play(() => {
     ann = new_team().ann
-    id = record(ann, offer("Abbot", 10))
+    id = record(ann, spread("Abbot", [10]))
     tab = ann.open_tab("/quotes/{id}")
     expect tab.is_visible("It fits, even if everyone says yes.")
     tab.click("They said yes")
@@ -558,9 +559,8 @@ test "an owner lengthens a finished job unwarned, and is warned before moving it
     team = six_week_team()
     id = book_this_week(team)
     wait(7 * 24h)
-    expect team.ann.send(
-      changing(team.ann, id, spread("Abbot", [2, 1], week: 1, expires: 12))
-    ) fails e and e.kind is :forbidden
+    expect team.ann.send(changing(team.ann, id, spread("Abbot", [2, 1], week: 1))) fails e
+      and e.kind is :forbidden
     tab = team.owner.open_tab("/quotes/{id}/edit")
     tab.click("Add a week")
     tab.type("Days, Mar 8", "1")

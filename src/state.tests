@@ -1,13 +1,18 @@
 // These tests break each rule in rules.stet on purpose. The mutations never do, so nothing else
 // would notice if a rule were weakened or removed.
 import ../share/deals { Deal }
-import ../share/terms { offer, spread }
+import ../share/terms { spread }
 import ../share/weeks { march }
 import ./booking
 
 fn anns_quote(status: Status = :unanswered) -> Quote {
   revision = if status is :unanswered { 1 } else { 2 }
-  Quote { estimator_id: "ann", terms: offer("Abbot", 6, week: 15, expires: 12), status, revision }
+  Quote {
+    estimator_id: "ann",
+    terms: spread("Abbot", [6], week: 15, expires: 12),
+    status,
+    revision,
+  }
 }
 
 fn event(quote_id: Str, note: Note) -> Private<Event> {
@@ -130,8 +135,10 @@ test "only a live quote can be accepted" {
 test "only an owner can change a finished job's terms, price or answer" {
   (who, day, is_allowed) = each(("ann", 21, true), ("ann", 22, false), ("olga", 22, true))
   booked = Quote { ..anns_quote(:accepted), revision: 3 }
-  changed =
-    each(Quote { ..booked, terms: offer("Abbott", 6) }, Quote { ..booked, status: :canceled })
+  changed = each(
+    Quote { ..booked, terms: spread("Abbott", [6], expires: 12) },
+    Quote { ..booked, status: :canceled },
+  )
   for_quote = broken_by(who, day: day, status: :accepted, db => save(edit db, changed))
   for_price = broken_by(who, day: day, status: :accepted, db => cut_price(edit db, who))
   for rule in [for_quote, for_price] {
@@ -249,17 +256,22 @@ test "a new customer or a revived quote hasn't been called" {
     reminder: Reminder { purpose: :warn, day: march(1) },
   }
 
-  extended = Quote { ..warned, terms: offer("Abbot", 6, expires: 14) }
+  extended = Quote { ..warned, terms: spread("Abbot", [6], expires: 14) }
   expect broken_by("ann", day: 12, db => replace_quote(edit db, extended)) == ""
 
-  (day, fresh) = each((13, extended), (12, Quote { ..warned, terms: offer("Baker", 6) }))
+  (day, fresh) =
+    each((13, extended), (12, Quote { ..warned, terms: spread("Baker", [6], expires: 12) }))
   expect broken_by("ann", day: day, db => replace_quote(edit db, fresh)).contains("been called")
   expect broken_by("ann", day: day, db => replace_quote(edit db, Quote { ..fresh, reminder: none }))
     == ""
 }
 
 test "a quote with new days in any week hasn't been called" {
-  terms = each(offer("Abbot", 7), offer("Abbot", 6, week: 22), spread("Abbot", [6, 1]))
+  terms = each(
+    spread("Abbot", [7], expires: 12),
+    spread("Abbot", [6], week: 22, expires: 12),
+    spread("Abbot", [6, 1]),
+  )
   changed = Quote { ..anns_quote(), terms, revision: 2 }
   warned = Quote { ..changed, reminder: Reminder { purpose: :warn, day: march(1) } }
   expect broken_by("ann", db => replace_quote(edit db, changed)) == ""
@@ -270,7 +282,7 @@ test "new terms or a new status make a new revision" {
   was = anns_quote()
   unnoticed = each(
     Quote { ..was, status: :declined },
-    Quote { ..was, terms: offer("Abbot", 7) },
+    Quote { ..was, terms: spread("Abbot", [7], expires: 12) },
     Quote { ..was, revision: 0 },
   )
   expect broken_by("olga", db => replace_quote(edit db, unnoticed)).contains("a new revision")

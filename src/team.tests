@@ -4,7 +4,7 @@ import extra/data_table { Query }
 import server/scenarios { TestClient, wait }
 import ../share/company { Settings }
 import ../share/details { Details }
-import ../share/terms { Status, Terms, offer }
+import ../share/terms { Status, Terms, spread }
 import ../share/weeks { march }
 import ./account { signed_in }
 import ./answers
@@ -29,18 +29,19 @@ pub fn new_team() -> Team {
 // - March 22 has 8 of its 10 booked, so it isn't thin. Evans's 2 and Fox's 1 each fit.
 // - March 29 hasn't been planned, and Gray wants 3 days in it.
 // - April 5 has 5 days, all free.
+// - The live quotes other than Baker's expire on March 12.
 pub fn busy_team() -> Team {
   team = new_team()
   Team { owner, ann, bo } = team
   set_crew_days(owner, 36, 5)
-  _ = book(ann, offer("Abbot", 6))
-  _ = record(ann, offer("Baker", 4, expires: 1), Details { phone: "555 0100" })
-  _ = record(bo, offer("Costa", 5))
-  bo.send(answering(bo, record(bo, offer("Nolan", 1)), :declined))
-  _ = book(bo, offer("Diaz", 8, week: 22))
-  _ = record(ann, offer("Evans", 2, week: 22))
-  _ = record(ann, offer("Fox", 1, week: 22))
-  _ = record(bo, offer("Gray", 3, week: 29))
+  _ = book(ann, spread("Abbot", [6]))
+  _ = record(ann, spread("Baker", [4], expires: 1), Details { phone: "555 0100" })
+  _ = record(bo, spread("Costa", [5], expires: 12))
+  bo.send(answering(bo, record(bo, spread("Nolan", [1])), :declined))
+  _ = book(bo, spread("Diaz", [8], week: 22))
+  _ = record(ann, spread("Evans", [2], week: 22, expires: 12))
+  _ = record(ann, spread("Fox", [1], week: 22, expires: 12))
+  _ = record(bo, spread("Gray", [3], week: 29, expires: 12))
   team
 }
 
@@ -61,7 +62,7 @@ pub fn book(estimator: TestClient, terms: Terms, details: Details = Details {}) 
 // Books Ann's job for Abbot, of 2 days at 900, in the week of March 1. Returns its id.
 pub fn book_this_week(team: Team) -> Text {
   set_crew_days(team.owner, 1, 10)
-  book(team.ann, offer("Abbot", 2, week: 1), Details { price: 900.00 })
+  book(team.ann, spread("Abbot", [2], week: 1), Details { price: 900.00 })
 }
 
 pub fn set_crew_days(owner: TestClient, week: Int, crew_days: Int) {

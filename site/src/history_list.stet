@@ -91,8 +91,8 @@ fn exact_price(price: Price?, currency: Str) -> Text {
 
 fn describe(what: Happening) -> Text {
   match what {
-    :recorded(terms) => "Quoted {offer(terms)}"
-    :revised(terms) => "Edited. It's now {offer(terms)}"
+    :recorded(terms) => "Quoted {in_words(terms)}"
+    :revised(terms) => "Edited. It's now {in_words(terms)}"
     :edited(_, _) => "Edited"
     :called(purpose) => purpose.done
     :noted => "Note"
@@ -105,6 +105,6 @@ fn describe(what: Happening) -> Text {
   }
 }
 
-fn offer(terms: Terms) -> Text {
+fn in_words(terms: Terms) -> Text {
   "{words.work(terms)}, good through {words.day(terms.deadline())}"
 }
