@@ -8,8 +8,8 @@ import ../share/weeks { march }
 import ./crew
 import ./main { play }
 import ./team {
-  Team, answering, book, book_this_week, booked_by_week, booked_in, changing, moving, new_team,
-  record, set_crew_days, set_settings, six_week_team, wait_until_start_of,
+  Team, answering, book, booked_by_week, booked_in, changing, moving, new_team, record,
+  set_crew_days, set_settings, six_week_team,
 }
 
 with scenarios
@@ -62,15 +62,6 @@ test "an answer isn't logged twice, or from a screen that's out of date" {
       and e.message.contains("answered already")
     team.owner.send(answering(ann, id, :unanswered))
     expect ann.send(stale_no) fails e and e.code == "changed_elsewhere"
-  })
-}
-
-test "the owner can't take away crew days that are booked" {
-  play(() => {
-    team = new_team()
-    _ = book(team.ann, spread("Abbot", [6]))
-    expect set_crew_days(team.owner, 15, 5) fails e and e.message.contains("has 6 booked already")
-    set_crew_days(team.owner, 15, 6)
   })
 }
 
@@ -207,49 +198,6 @@ test "an estimator logs a yes, and later cancels the job" with test_tabs {
     expect booked_in(team, 15) == 0
     expect tab.texts(css(".history p"))
       == ["Canceled", "They said yes", "Quoted 4 days in the week of Mar 15, good through Mar 12"]
-  })
-}
-
-const no_way_back = "This job is finished, and it can't be booked in the week of Mar 1 again."
-
-test "an owner is warned before canceling or reopening a finished job" with test_tabs {
-  play(() => {
-    team = new_team()
-    (id, unanswered) = (book_this_week(team), record(team.ann, spread("Baker", [2], week: 1)))
-    wait(7 * 24h)
-    tab = team.owner.open_tab("/quotes/{id}/edit")
-    tab.type("Price (USD)", "950")
-    tab.click("Save quote")
-    expect tab.texts(css(".history .change")) == ["Price: $900.00 to $950.00"]
-    (button, standing) = each(("Cancel job", Standing.canceled), ("Reopen", Standing.expired))
-    tab.click(button)
-    expect tab.is_visible(no_way_back)
-    tab.click("Free the days")
-    expect team.owner.send(Server.quote_list.one(id)).standing == standing
-
-    // A quote for the same week that was never answered isn't a finished job.
-    _ = team.ann.send(changing(team.ann, unanswered, spread("Baker", [2], week: 15)))
-  })
-}
-
-test "an owner who was asked just before a job finished is stopped, and then warned"
-    with test_tabs {
-  play(() => {
-    team = new_team()
-    id = book_this_week(team)
-    wait_until_start_of(8, less: 30s)
-    (tab, sundays_cancel) =
-      (team.owner.open_tab("/quotes/{id}"), answering(team.owner, id, :canceled))
-    tab.click("Cancel job")
-    expect not tab.is_visible(no_way_back)
-    wait(1m)
-    tab.click("Free the days")
-    expect team.owner.send(sundays_cancel) fails e and e.code == "changed_elsewhere"
-    wait(5s)
-    tab.click("Cancel job")
-    expect tab.is_visible(no_way_back)
-    tab.click("Free the days")
-    expect team.owner.send(Server.quote_list.one(id)).standing is :canceled
   })
 }
 

@@ -5,7 +5,7 @@ import ../share/weeks { march }
 import ./account { signed_in }
 import ./main { play }
 import ./outlook
-import ./team { Team, book, busy_team, new_team }
+import ./team { Team, book, busy_team, new_team, set_crew_days }
 
 test "a week's crew days are entered and kept" with scenarios, test_tabs {
   play(() => {
@@ -39,6 +39,15 @@ test "crew days aren't set from a screen that's out of date" with scenarios {
   play(() => {
     expect new_team().owner.send(Server.crew.set(march(15), Edit.of(none, 5))) fails e
       and e.code == "changed_elsewhere"
+  })
+}
+
+test "the owner can't take away crew days that are booked" with scenarios {
+  play(() => {
+    team = new_team()
+    _ = book(team.ann, spread("Abbot", [6]))
+    expect set_crew_days(team.owner, 15, 5) fails e and e.message.contains("has 6 booked already")
+    set_crew_days(team.owner, 15, 6)
   })
 }
 

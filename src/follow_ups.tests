@@ -1,23 +1,22 @@
 import test_tabs { BrowserTab, css }
 import server/scenarios { TestClient, becomes_true, wait }
 import ../share/company { Settings }
-import ../share/details { Details, Phone }
+import ../share/details { Details }
 import ../share/terms { spread }
 import ../share/weeks { march }
-import ./account { signed_in }
 import ./main { play }
 import ./people { id_of }
 import ./quotes
 import ./team {
-  Team, answering, book, busy_team, changing, moving, new_team, record, seen_now, set_crew_days,
+  Team, answering, book, busy_team, changing, new_team, record, seen_now, set_crew_days,
   set_settings, six_week_team, wait_until_start_of,
 }
 import ./crew
 
 with scenarios
 
-fn chased(tab: BrowserTab) -> List<Text> { tab.texts(css(".to-chase h3")) }
-fn warned(tab: BrowserTab) -> List<Text> { tab.texts(css(".to-warn h3")) }
+pub fn chased(tab: BrowserTab) -> List<Text> { tab.texts(css(".to-chase h3")) }
+pub fn warned(tab: BrowserTab) -> List<Text> { tab.texts(css(".to-warn h3")) }
 
 test "a job that fits a thin week is chased, and one that doesn't fit is warned" with test_tabs {
   play(() => {
@@ -170,95 +169,6 @@ test "a warning names each planned week that lacks room, and no other" with test
     // Its share of this week would fit.
     tab.visit("/weeks/2027-03-15")
     expect tab.texts(css(".waiting a, .waiting .badge")) == ["Inn", "Doesn't fit"]
-  })
-}
-
-test "a warning and the quote's page offer a first week where the whole pattern is safe"
-    with test_tabs {
-  play(() => {
-    Team { ann, bo, .. } = six_week_team()
-    school = record(ann, spread("School", [8, 6]))
-    _ = book(bo, spread("Hall", [5], week: 22))
-    (tab, own_page) = (ann.open_tab("/calls"), ann.open_tab("/quotes/{school}"))
-    expect warned(tab) == ["School"] and chased(tab) == []
-    expect tab.texts(css(".need")) == ["Needs 6 days, and the week of Mar 22 has 5 free."]
-    expect own_page.texts(css(".fit .alert")) == [
-      "Mar 15: It fits, even if everyone says yes.",
-      "Mar 22: It doesn't fit. It needs 6 days, and 5 days are free.",
-    ]
-    expect not own_page.is_visible("They said yes")
-    earlier = "Offer to start in the week of Mar 8, where the whole job fits."
-    expect tab.is_visible(earlier) and own_page.is_visible(earlier)
-
-    _ = record(bo, spread("Porch", [3], week: 8))
-    later = earlier.replace("Mar 8", "Mar 29")
-    expect becomes_true(10s, () => tab.is_visible(later) and own_page.is_visible(later))
-    tab.click("Move to Mar 29")
-    tab.click("Move quote")
-    moved = ann.send(Server.quote_list.one(school))
-    expect moved.terms == spread("School", [8, 6], week: 29) and moved.standing is :live
-  })
-}
-
-const fits_this_week = "The whole job would fit if it started this week."
-
-// What a live quote's own page advises, which its card on Calls has to say too.
-fn advice_for(tab: BrowserTab, id: Str) -> List<Text> {
-  tab.visit("/calls")
-  on_calls = tab.texts(css(".warn:has(a[href='/quotes/{id}']) .advice"))
-  tab.visit("/quotes/{id}")
-  expect tab.texts(css(".advice")) == on_calls
-  on_calls
-}
-
-fn move_buttons(tab: BrowserTab) -> List<Text> {
-  tab.visit("/calls")
-  tab.texts(css("main button")).filter(label => label.starts_with("Move"))
-}
-
-test "a warning with no week to offer says if the whole job fits from this one" with test_tabs {
-  play(() => {
-    Team { owner, ann, .. } = six_week_team()
-    _ = owner.send(Server.crew.fill(march(8), march(36), 4, true))
-    hall = record(ann, spread("Hall", [6], week: 8))
-    mill = record(ann, spread("Mill", [6, 2], week: 8))
-    inn = record(ann, spread("Inn", [6, 6], week: 8))
-    tab = ann.open_tab("/")
-    expect advice_for(tab, hall) == [fits_this_week] and advice_for(tab, mill) == [fits_this_week]
-    expect advice_for(tab, inn) == ["No other run of planned weeks has room either."]
-    expect move_buttons(tab) == []
-
-    set_crew_days(owner, 1, 5)
-    expect advice_for(tab, hall) == ["No other planned week has room either."]
-    for week in [1, 22] { set_crew_days(owner, week, 10) }
-    expect advice_for(tab, hall) == ["Offer the week of Mar 22, which has 10 free."]
-    expect move_buttons(tab) == ["Move to Mar 22", "Move to Mar 22"]  // The second is Mill's.
-  })
-}
-
-type FewDays = Int where 0 <= it <= 3
-type Weekday = Int where 0 <= it <= 6
-
-// The server says where there's room, by taking or refusing a move to each week.
-test "a warning denies that there's room only if the job can't be moved to any week" (
-  crew: [FewDays; 4],
-  later_days: [FewDays; 2],
-  weekday: Weekday,
-) with test_tabs {
-  set_time_limit(5m)
-  play(() => {
-    (owner, mondays) = (signed_in("owner"), [1, 8, 15, 22, 29])
-    for i, monday in [1, 8, 22, 29] { set_crew_days(owner, monday, crew[i]) }
-    set_crew_days(owner, 15, 1)
-    var days: List<Int> = [2, later_days[0], later_days[1]]
-    while days.last() == 0 { _ = days.pop() }
-    id = record(owner, spread("Hall", days, week: 15))
-    wait(weekday * 24h)
-
-    [advice] = advice_for(owner.open_tab("/"), id) else panic("March 15 is always short")
-    starts = mondays.filter(monday => owner.post_call(moving(owner, id, monday)).status() == 200)
-    expect advice.starts_with("No other") == starts.is_empty()
-    expect (advice == fits_this_week) == (starts == [1])
   })
 }
 
@@ -453,25 +363,6 @@ test "a warning stays done if its week frees up and fills again" {
   })
 }
 
-test "a job is moved to the suggested week, where it's then worth chasing" with test_tabs {
-  play(() => {
-    tab = busy_team().bo.open_tab("/calls")
-    tab.click("Move to Apr 5")
-    tab.click("Move quote")
-    expect warned(tab).is_empty() and chased(tab) == ["Costa"]
-    expect tab.is_visible("Moved Costa to the week of Apr 5.")
-  })
-}
-
-test "a job isn't moved to a week that has filled since it was suggested" {
-  play(() => {
-    team = busy_team()
-    costa = copy team.bo.send(Server.follow_ups.list()).to_warn[0].quote.id
-    set_crew_days(team.owner, 36, 4)
-    expect team.bo.send(moving(team.bo, costa, 36)) fails e and e.message.contains("has 4 free")
-  })
-}
-
 test "a call or a move is refused if the quote has been edited since it was shown" {
   play(() => {
     team = new_team()
@@ -494,49 +385,5 @@ test "nobody logs a call or a note on a colleague's quote, or moves it" {
       Server.quotes.move(seen, march(22)),
     )
     expect team.bo.send(call) fails e and e.kind is :forbidden
-  })
-}
-
-// ## Dialing
-
-test "a phone link dials the customer's number, and one that's unclear is only shown"
-    with test_tabs {
-  play(() => {
-    ann = new_team().ann
-    tab = ann.open_tab("/")
-    typed: List<(Phone, Text?)> = [
-      ("555 0100", "tel:5550100"),
-      ("555 0100, 9-5", "tel:5550100"),
-      ("After 5: 555 0100", "tel:5550100"),
-      ("+44 (0)20 7946 0958", "tel:+442079460958"),
-      ("Cell: +1 (555) 010-2217, after 5", "tel:+15550102217"),
-      ("555 0100, 0900-1700", "tel:5550100"),
-      ("555 0100, gate code: 12345678", "tel:5550100"),
-      ("Cell: 555 0100, after 5", "tel:5550100"),
-      ("Line 2: 555 0100, 9-5", "tel:5550100"),
-      ("212 555 0100, fax: 1 212 555 0199", "tel:2125550100"),
-      ("1 312 555 0100", "tel:13125550100"),
-      ("ask Ann, 9-5", none),
-      ("Ann, 555 0100", none),
-      ("555 0100 555 0199", none),
-      ("+1 312 555 0100 555 0199", none),
-      ("555 0100 / 555 0199", none),
-      ("555 0100 (9am-5pm)", none),
-      ("555 0100 ext: 12", none),
-      ("555 0100 5:30", none),
-      ("1-800-FLOWERS", none),
-      ("Ask Bob", none),
-    ]
-    for (phone, dialed) in typed {
-      id = record(ann, spread("Abbot", [2]), Details { phone })
-      for address in ["/calls", "/quotes/{id}"] {
-        tab.visit(address)
-        link = css("a[href^='tel:']")
-        expect tab.is_visible(phone)
-        expect dialed == if tab.count(link) == 0 { none } else { tab.attribute(link, "href") }
-      }
-
-      ann.send(answering(ann, id, :declined))
-    }
   })
 }

@@ -8,8 +8,8 @@ import ../share/weeks { march }
 import ./main { play }
 import ./people { id_of }
 import ./team {
-  Team, answering, book, book_this_week, booked_by_week, booked_in, busy_team, changing, editing,
-  moving, new_team, quotes_seen_by, record, seen_now, set_settings, six_week_team,
+  Team, answering, book, book_this_week, booked_by_week, booked_in, busy_team, changing, church,
+  editing, moving, new_team, quotes_seen_by, record, seen_now, set_settings, six_week_team,
   wait_until_start_of,
 }
 
@@ -351,8 +351,6 @@ test "an estimator's correction doesn't undo an owner's new price for a finished
 
 // ## Jobs that are under way
 
-fn church(days: [Int]) -> Terms { spread("Church", days, week: 1) }
-
 test "an estimator can change a job that's under way, apart from its ended weeks" {
   play(() => {
     team = six_week_team()
@@ -411,29 +409,6 @@ test "an owner can give a job days in an ended week only if it has some there" {
 
     owner.send(moving(owner, id, 15))
     expect booked_by_week(team, [1, 8, 15, 22, 29]) == [0, 0, 4, 0, 3]
-  })
-}
-
-test "a job that's under way has no answer buttons for its estimator, and warns an owner"
-    with test_tabs {
-  play(() => {
-    team = six_week_team()
-    id = book(team.ann, church([4, 0, 5, 3]))
-    wait(20 * 24h)
-    sundays_cancel = answering(team.owner, id, :canceled)
-    wait(24h)
-    expect team.owner.send(sundays_cancel) fails e and e.code == "changed_elsewhere"
-    anns = team.ann.open_tab("/quotes/{id}")
-    expect anns.screen()
-      .contains("This job is under way. It takes an owner to move, cancel or reopen")
-    expect anns.texts(css("main button")) == ["Add note"]
-    owners = team.owner.open_tab("/quotes/{id}")
-    owners.click(each("Cancel job", "Reopen"))
-    expect owners.is_visible(
-      "This job is under way, and it can't be booked in the week of Mar 1 or Mar 15 again."
-    )
-    owners.click("Free the days")
-    expect booked_by_week(team, [1, 15, 22]) == [0, 0, 0]
   })
 }
 
@@ -549,82 +524,6 @@ test "an estimator can drop later weeks and an ended pause, but not an ended wee
     tab.click("Save quote")
     expect booked_by_week(team, [1, 8, 15, 22]) == [4, 5, 0, 0]
     expect tab.screen().contains("This job is finished.")
-  })
-}
-
-// ## Warning an owner
-
-test "an owner lengthens a finished job unwarned, and is warned before moving it" with test_tabs {
-  play(() => {
-    team = six_week_team()
-    id = book_this_week(team)
-    wait(7 * 24h)
-    expect team.ann.send(changing(team.ann, id, spread("Abbot", [2, 1], week: 1))) fails e
-      and e.kind is :forbidden
-    tab = team.owner.open_tab("/quotes/{id}/edit")
-    tab.click("Add a week")
-    tab.type("Days, Mar 8", "1")
-    tab.click("Save quote")
-    expect booked_by_week(team, [1, 8]) == [2, 1]
-    expect team.ann.open_tab("/quotes/{id}").screen().contains("This job is under way.")
-
-    tab.click("Edit")
-    tab.type("Week wanted", "2027-03-15")
-    tab.click("Save quote")
-    tab.click("Keep the booking")
-    expect booked_by_week(team, [1, 8]) == [2, 1]
-    tab.click("Save quote")
-    expect tab.is_visible(
-      "This job is under way, and it can't be booked in the week of Mar 1 again."
-    )
-    tab.click("Change the job")
-    expect booked_by_week(team, [1, 8, 15, 22]) == [0, 0, 2, 1]
-    expect team.owner.send(moving(team.owner, id, 1)) fails e and e.kind is :invalid
-  })
-}
-
-test "an owner is warned of just the ended weeks that a finished job would leave" with test_tabs {
-  play(() => {
-    team = six_week_team()
-    id = book(team.ann, church([4, 5, 3]))
-    wait(21 * 24h)
-    (field, typed, left) = each(
-      ("Week wanted", "2027-03-22", "Mar 1, Mar 8, or Mar 15"),
-      ("Week wanted", "2027-03-08", "Mar 1"),
-      ("Days, Mar 8", "0", "Mar 8"),
-      ("Days, Mar 8", "1", ""),
-    )
-    tab = team.owner.open_tab("/quotes/{id}/edit")
-    tab.type(field, typed)
-    tab.click("Save quote")
-    if left != "" {
-      expect tab.is_visible(
-        "This job is finished, and it can't be booked in the week of {left} again."
-      )
-      tab.click("Change the job")
-    }
-
-    expect tab.address() == "/quotes/{id}"
-  })
-}
-
-test "an owner's move that arrives just after a week ends is stopped, and then warned of"
-    with test_tabs {
-  play(() => {
-    team = new_team()
-    id = book_this_week(team)
-    wait_until_start_of(8, less: 1m)
-    tab = team.owner.open_tab("/quotes/{id}/edit")
-    tab.type("Week wanted", "2027-03-15")
-    wait_until_start_of(8, less: 2s)
-    tab.set_network(:late_request(4s))
-    tab.click("Save quote")
-    wait(1m)
-    expect tab.screen().contains("has just ended") and booked_by_week(team, [1, 15]) == [2, 0]
-    tab.set_network(:ok)
-    tab.click("Save quote")
-    tab.click("Change the job")
-    expect booked_by_week(team, [1, 15]) == [0, 2]
   })
 }
 

@@ -59,6 +59,9 @@ pub fn book(estimator: TestClient, terms: Terms, details: Details = Details {}) 
   id
 }
 
+// A job that starts in the scenes' first week, so that it's soon under way once it's booked.
+pub fn church(days: [Int]) -> Terms { spread("Church", days, week: 1) }
+
 // Books Ann's job for Abbot, of 2 days at 900, in the week of March 1. Returns its id.
 pub fn book_this_week(team: Team) -> Text {
   set_crew_days(team.owner, 1, 10)

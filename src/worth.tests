@@ -7,10 +7,7 @@ import ../share/weeks { march }
 import ./main { play }
 import ./people { id_of }
 import ./quotes
-import ./team {
-  Team, answering, book, changing, editing, moving, record, set_settings, six_week_team,
-  wait_until_start_of,
-}
+import ./team { Team, answering, book, changing, editing, moving, record, set_settings, six_week_team, wait_until_start_of }
 
 with scenarios
 
