@@ -16,7 +16,9 @@ import ./outlook
 import ./people { invited }
 import ./quote_list
 import ./quotes { Entry }
-import ./team { answering, book, moving, new_team, quotes_seen_by, record, seen_now, set_crew_days, set_settings }
+import ./team {
+  answering, book, moving, new_team, quotes_seen_by, record, seen_now, set_crew_days, set_settings,
+}
 import ./worth
 
 // This finds each export by itself, and fails if an estimator can see or change what's another's,

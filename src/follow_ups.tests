@@ -11,7 +11,6 @@ import ./team {
   Team, answering, book, busy_team, changing, new_team, record, seen_now, set_crew_days,
   set_settings, six_week_team, wait_until_start_of,
 }
-import ./crew
 
 with scenarios
 

@@ -9,7 +9,9 @@ import ./follow_ups
 import ./main { play }
 import ./people { id_of }
 import ./quotes
-import ./team { Team, book, changing, editing, moving, new_team, record, seen_now, set_settings, six_week_team }
+import ./team {
+  Team, book, changing, editing, moving, new_team, record, seen_now, set_settings, six_week_team,
+}
 import ./quote_list
 
 with scenarios

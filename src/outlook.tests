@@ -6,7 +6,10 @@ import ../share/terms { spread }
 import ../share/weeks { march }
 import ./account { signed_in }
 import ./main { play }
-import ./team { answering, book, busy_team, changing, moving, new_team, record, set_crew_days, set_settings, six_week_team, wait_until_start_of }
+import ./team {
+  answering, book, busy_team, changing, moving, new_team, record, set_crew_days, set_settings,
+  six_week_team, wait_until_start_of,
+}
 
 with scenarios
 

@@ -2,12 +2,15 @@ import test_tabs { BrowserTab, css }
 import server/scenarios { TestClient, becomes_true, wait }
 import ../share/company { Settings }
 import ../share/details { Details, Money, Price }
-import ../share/terms { Terms, spread }
+import ../share/terms { spread }
 import ../share/weeks { march }
 import ./main { play }
 import ./people { id_of }
 import ./quotes
-import ./team { Team, answering, book, changing, editing, moving, record, set_settings, six_week_team, wait_until_start_of }
+import ./team {
+  Team, answering, book, changing, editing, moving, record, set_settings, six_week_team,
+  wait_until_start_of,
+}
 
 with scenarios
 
