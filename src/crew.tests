@@ -5,7 +5,7 @@ import ../share/weeks { march }
 import ./account { signed_in }
 import ./main { play }
 import ./outlook
-import ./team { Team, book, busy_team, new_team, set_crew_days }
+import ./team { Team, book, busy_team, new_team, set_crew_days, six_week_team }
 
 test "a week's crew days are entered and kept" with scenarios, test_tabs {
   play(() => {
@@ -76,6 +76,26 @@ test "a fill that would take booked days away names the week, and changes none" 
     expect owner.send(Server.crew.fill(march(8), march(29), 7, true)) fails e
       and e.message == "The week of March 22 has 8 booked already. Move or cancel a job first."
     expect owner.send(Server.outlook.loads()) == before
+  })
+}
+
+test "a backward fill, a fill of planned weeks and an emptied week are explained, and change nothing"
+    with scenarios, test_tabs {
+  play(() => {
+    owner = six_week_team().owner
+    tab = owner.open_tab("/crew")
+    tab.type("From", "2027-03-22")
+    tab.type("Through", "2027-03-08")
+    tab.type("Crew days a week", "8")
+    tab.click("Fill weeks")
+    expect tab.is_visible("The last week can't be before the first.")
+    tab.type("Through", "2027-04-05")
+    tab.click("Fill weeks")
+    expect tab.is_visible("Those weeks have crew days already.")
+    tab.type("Crew days for Mar 8", "")
+    tab.click("Save Mar 8")
+    expect tab.is_visible("Enter the crew days, or 0 if nobody is working.")
+    expect owner.send(Server.outlook.loads())[..6].all(load => load.crew_days == 10)
   })
 }
 

@@ -80,6 +80,23 @@ test "a chase names the five biggest jobs that it would squeeze out, and counts 
   })
 }
 
+test "the outlook counts every chase and lists the first five, and Calls has them all"
+    with test_tabs {
+  play(() => {
+    ann = six_week_team().ann
+    for i in 1..=7 { _ = record(ann, spread("C{i}", [1], expires: 9 - i)) }
+    tab = ann.open_tab("/")
+    (to_warn, to_chase) = (".calls-due:first-child", ".calls-due:last-child")
+    expect tab.texts(css("{to_chase} h2, {to_chase} .badge")) == ["To chase", "7"]
+    expect tab.texts(css("{to_chase} li a")) == ["C7", "C6", "C5", "C4", "C3"]
+    expect tab.texts(css("{to_warn} h2, {to_warn} p"))
+      == ["To warn", "Nobody is waiting to be warned."]
+    tab.click("See all")
+    expect chased(tab) == ["C7", "C6", "C5", "C4", "C3", "C2", "C1"]
+    expect tab.texts(css(".terms"))[..2] == ["Expires tomorrow", "Expires Mar 3"]
+  })
+}
+
 test "nobody is chased or warned about an expired quote" {
   play(() => {
     owner = busy_team().owner

@@ -71,6 +71,28 @@ test "a new job, a new expiry date and a move are shown too" with test_tabs {
   })
 }
 
+test "a long job's move is shown week by week, and a blank note or an idle hand-over adds no line"
+    with test_tabs {
+  play(() => {
+    Team { owner, ann, .. } = six_week_team()
+    id = record(ann, spread("School", [8, 0, 6], week: 8))
+    tab = ann.open_tab("/quotes/{id}/edit")
+    tab.type("Week wanted", "2027-03-15")
+    tab.click("Save quote")
+    expect tab.texts(css(".history .change")) == [
+      "First week: Mar 8, 2027 to Mar 15, 2027",
+      "Crew days: 8 (Mar 8) + 0 (Mar 15) + 6 (Mar 22) to 8 (Mar 15) + 0 (Mar 22) + 6 (Mar 29)",
+    ]
+
+    lines = ann.send(Server.history.of_quote(id))
+    tab.type("New note", "  ")
+    tab.click("Add note")
+    expect tab.is_visible("Write a note first.")
+    owner.send(Server.quotes.hand_over(id, id_of(owner, "ann")))
+    expect ann.send(Server.history.of_quote(id)) == lines
+  })
+}
+
 test "new days in any week make a chase due again, and both patterns are shown" with test_tabs {
   play(() => {
     ann = six_week_team().ann

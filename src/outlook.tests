@@ -6,6 +6,7 @@ import ../share/terms { spread }
 import ../share/weeks { march }
 import ./account { signed_in }
 import ./main { play }
+import ./people { invited }
 import ./team {
   answering, book, busy_team, changing, moving, new_team, record, set_crew_days, set_settings,
   six_week_team, wait_until_start_of,
@@ -134,6 +135,16 @@ test "a new owner is told how to begin" with test_tabs {
   })
 }
 
+test "an estimator is told that nothing can be booked until there are crew days" with test_tabs {
+  play(() => {
+    tab = invited("ann").0.open_tab("/")
+    expect tab.is_visible(
+      "You can record quotes, but none can be booked until the owner enters the crew days."
+    )
+    expect tab.is_visible("Nobody needs chasing today.")
+  })
+}
+
 test "a week's screen sorts its quotes, and tries out who might say yes" with test_tabs {
   play(() => {
     tab = busy_team().ann.open_tab("/")
@@ -152,6 +163,24 @@ test "a week's screen sorts its quotes, and tries out who might say yes" with te
     expect tab.is_visible("If everyone says yes, the week needs 11 days. That's 1 too many.")
     tab.click("New quote")
     expect tab.value("Week wanted") == "2027-03-22"
+  })
+}
+
+test "a full week has only that badge, and a thin week can be overpromised too" with test_tabs {
+  play(() => {
+    ann = six_week_team().ann
+    _ = book(ann, spread("Abbot", [10], week: 8))
+    for (customer, days) in [("Baker", 3), ("Costa", 4), ("Diaz", 5)] {
+      _ = record(ann, spread(customer, [days]))
+    }
+
+    tab = ann.open_tab("/")
+    expect tab.texts(css(".week-row:nth-child(2) .badge")) == ["Full"]
+    expect tab.texts(css(".week-row:nth-child(3) .badge")) == ["Thin", "Overpromised"]
+    tab.click(css(".week-row:nth-child(3)"))
+    expect tab.is_visible("If everyone says yes, the week needs 12 days. That's 2 too many.")
+    tab.click("Baker says yes")
+    expect tab.is_visible("If these 2 say yes, the week needs 9 days, with 1 to spare.")
   })
 }
 

@@ -7,7 +7,7 @@ import ./main { play }
 import ./people
 import ./reset
 import ./roles { Role }
-import ./team { record }
+import ./team { Team, record, six_week_team }
 
 // Returns someone whom the owner has invited, and their account's id.
 pub fn invited(name: Str, role: Role = :estimator) -> (TestClient, Text) {
@@ -85,6 +85,20 @@ fn listed(office: BrowserTab) -> List<Text> {
 fn manage(office: BrowserTab, name: Str, choice: Str) {
   office.click("Manage {name}")
   office.click(choice)
+}
+
+test "someone who hasn't accepted can't be handed a quote, and their invitation can be withdrawn"
+    with scenarios, test_tabs {
+  play(() => {
+    Team { owner, ann, .. } = six_week_team()
+    code = invite_by(owner, "cy")
+    office = owner.open_tab("/quotes/{record(ann, spread("Abbot", [2]))}")
+    office.click("Hand to")
+    expect office.texts(css("[role='menuitem']")).sorted() == ["Owner", "ann", "bo"]
+    office.visit("/people")
+    manage(office, "cy", "Withdraw invitation")
+    expect listed(office) == ["ann", "bo", "owner"] and not link_works(code)
+  })
 }
 
 test "disabling or demoting an owner withdraws the invitations that they sent, for good"

@@ -151,6 +151,20 @@ test "the form says when a job runs past the year ahead" with test_tabs {
 
 // ## What an estimator is locked out of
 
+test "a colleague's edit address has no fields, and a quote that doesn't exist says so"
+    with test_tabs {
+  play(() => {
+    team = six_week_team()
+    tab = team.bo.open_tab("/quotes/{record(team.ann, spread("Abbot", [2]))}/edit")
+    expect tab.is_visible("Only ann or an owner can change this quote.")
+    expect tab.count(css("input, select, textarea")) == 0
+    tab.visit(each("/quotes/nothing/edit", "/quotes/nothing"))
+    expect tab.is_visible("There's no such quote.")
+    tab.click("Go to the outlook")
+    expect tab.address() == "/"
+  })
+}
+
 test "an estimator's pages for a finished job offer only notes and contacts" with test_tabs {
   play(() => {
     team = new_team()

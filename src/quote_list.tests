@@ -2,7 +2,7 @@ import test_tabs { css, role }
 import server/scenarios { wait }
 import ../share/terms { spread }
 import ./main { play }
-import ./team { Team, new_team, record }
+import ./team { Team, new_team, record, six_week_team }
 
 with scenarios
 
@@ -40,6 +40,20 @@ test "an estimator sees only their own prices, and the owner sees them all" with
     (anns, owners) = (team.ann.open_tab("/quotes"), team.owner.open_tab("/quotes"))
     expect anns.is_visible("$900.00") and not anns.is_visible("$250.00")
     expect owners.is_visible("$900.00") and owners.is_visible("$250.00")
+  })
+}
+
+test "a price that's missing or private sorts before any other, even 0" with test_tabs {
+  play(() => {
+    Team { owner, ann, bo } = six_week_team()
+    _ = record(ann, spread("Abbot", [1]), Details { price: 900.00 })
+    _ = record(bo, spread("Baker", [1]), Details { price: 5_000.00 })
+    _ = record(ann, spread("Costa", [1]), Details { price: 0.00 })
+    _ = record(ann, spread("Diaz", [1]))
+    (owners, anns) = (owner.open_tab("/quotes?sort=price"), ann.open_tab("/quotes?sort=price"))
+    expect owners.texts(css("tbody .row-link")) == ["Diaz", "Costa", "Abbot", "Baker"]
+    expect anns.texts(css("tbody .row-link")) == ["Diaz", "Baker", "Costa", "Abbot"]
+    expect anns.texts(css("tbody td:nth-child(5)")) == ["–", "–", "$0.00", "$900.00"]
   })
 }
 
