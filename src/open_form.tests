@@ -125,6 +125,65 @@ test "a phone is saved if an owner's days get to the server just ahead of it" wi
   })
 }
 
+fn type_phone_and_put_days_back(tab: BrowserTab) {
+  tab.type("Phone", "555 0100")
+  for days in ["4", "3"] { tab.type("Days, Mar 15", days) }
+}
+
+test "days that were edited and put back don't stop a save that an owner's just beat"
+    with test_tabs {
+  play(() => {
+    (team, id, tab) = open_church()
+    type_phone_and_put_days_back(tab)
+    tab.set_network(:late_request(4s))
+    tab.click("Save quote")
+    owner_makes(team, id, church([4, 5, 8]))
+    wait(1m)
+    expect tab.address() == "/quotes/{id}" and tab.is_visible("555 0100")
+    expect booked_by_week(team, [1, 8, 15]) == [4, 5, 8]
+  })
+}
+
+test "a form whose days were edited and put back is stopped once if it then hears of an owner's"
+    with test_tabs {
+  play(() => {
+    (team, id, tab) = open_church()
+    type_phone_and_put_days_back(tab)
+    owner_makes(team, id, church([4, 5, 8]))
+    tab.click("Save quote")
+    expect tab.address() == "/quotes/{id}/edit"
+    tab.click("Save quote")
+    expect tab.address() == "/quotes/{id}" and tab.is_visible("555 0100")
+    expect booked_by_week(team, [1, 8, 15]) == [4, 5, 8]
+  })
+}
+
+test "a mistake in a form that has followed an owner's days costs no further press" with test_tabs {
+  play(() => {
+    (team, id, tab) = open_church()
+    tab.type("Customer", " ")
+    owner_makes(team, id, church([4, 5, 8]))
+    tab.click("Save quote")
+    expect tab.is_visible("Enter a name of up to 80 characters.")
+    tab.type("Customer", "Chapel")
+    tab.click("Save quote")
+    expect quotes_seen_by(team.ann)[0].terms == Terms { ..church([4, 5, 8]), customer: "Chapel" }
+  })
+}
+
+test "an owner's new price doesn't bring back an ended pause that was dropped" with test_tabs {
+  play(() => {
+    team = six_week_team()
+    id = book(team.ann, church([4, 0, 3]))
+    wait(14 * 24h)
+    tab = team.ann.open_tab("/quotes/{id}/edit")
+    for _ in 0..2 { tab.click("Drop the last week") }
+    _ = team.owner.send(editing(team.owner, id, entry => { entry.details.price = 950.00 }))
+    wait(5s)
+    expect typed_days(tab) == ["4"]
+  })
+}
+
 test "an estimator is asked if she and an owner have both changed the days" with test_tabs {
   play(() => {
     (team, id, tab) = open_church()

@@ -6,7 +6,7 @@ import ./main { play }
 import ./quote_list
 import ./team {
   answering, book, book_this_week, booked_by_week, changing, church, moving, new_team, record,
-  six_week_team, wait_until_start_of,
+  set_crew_days, six_week_team, wait_until_start_of,
 }
 
 with scenarios
@@ -132,6 +132,23 @@ test "an owner is warned of just the ended weeks that a finished job would leave
     }
 
     expect tab.address() == "/quotes/{id}"
+  })
+}
+
+test "an edit that would be refused anyway says why, though a week has just ended" with test_tabs {
+  play(() => {
+    team = six_week_team()
+    id = book(team.ann, church([4, 5]))
+    set_crew_days(team.owner, 22, 1)
+    (user, reason) = each((copy team.owner, "has 1 free"), (copy team.ann, "so only an owner"))
+    wait_until_start_of(8, less: 1m)
+    tab = user.open_tab("/quotes/{id}/edit")
+    tab.type("Week wanted", "2027-03-15")
+    wait_until_start_of(8, less: 2s)
+    tab.set_network(:late_request(4s))
+    tab.click("Save quote")
+    wait(1m)
+    expect tab.screen().contains(reason) and booked_by_week(team, [1, 8, 15]) == [4, 5, 0]
   })
 }
 
