@@ -1,4 +1,5 @@
 // Work is planned by the week, from Monday to Sunday.
+import calls
 import time { Date }
 
 // A week is known by its Monday.
@@ -53,6 +54,13 @@ pub fn is_upcoming(week: Week, today: Date) -> Bool {
   claim if today.year > 0 { result == is_in_year_ahead(week, today) }  // Year 0 starts midweek.
 
   0 <= time.days_between(today.monday(), week) < 7 * horizon
+}
+
+// `field` is the part of a form that a refusal is shown at.
+pub fn check_upcoming(week: Week, today: Date, field: Str? = none) {
+  if not is_upcoming(week, today) {
+    fail calls.invalid("Choose this week, or one in the year ahead.", field: field)
+  }
 }
 
 // This week, or one of the 51 after it.

@@ -12,7 +12,7 @@ import ./roles { Role }
 import ./state { Event, Quote, State }
 
 pub fn may_work_on(user: User, saved: Quote) -> Bool {
-  user.role >= Role.owner.rank() or saved.estimator_id == user.id
+  roles.is_owner(user.role) or saved.estimator_id == user.id
 }
 
 // ## What the whole team may see
@@ -57,12 +57,12 @@ pub fn quote_to_change(db: State, user: User, id: Str) -> Quote {
 
 // A finished job's terms, price and answer are only for owners to change.
 pub fn is_locked(user: User, saved: Quote, today: Date) -> Bool {
-  user.role < Role.owner.rank() and saved.is_finished(today)
+  not roles.is_owner(user.role) and saved.is_finished(today)
 }
 
 // How many weeks at the start of a job are only for owners to change.
 pub fn locked_weeks(user: User, saved: Quote, today: Date) -> Int {
-  if user.role < Role.owner.rank() { saved.weeks_over(today) } else { 0 }
+  if roles.is_owner(user.role) { 0 } else { saved.weeks_over(today) }
 }
 
 // Fails if it takes an owner to give a quote these terms and this status, or a new price.

@@ -1,9 +1,7 @@
 // Signing in, and a user's own account.
 import server/backend { Password, Session, User }
 import ./roles
-import ./state { database, State }
-
-pub type UserName = state.UserName
+import ./state { database, State, UserName }
 
 pub fn name_of(db: State, user_id: Str) -> UserName {
   db.names.get(user_id) else "Someone who has left"
@@ -12,7 +10,7 @@ pub fn name_of(db: State, user_id: Str) -> UserName {
 pub data Me { id: Text, name: UserName, is_owner: Bool }
 
 export query me(user: User, db: State) -> Me {
-  Me { id: user.id, name: name_of(db, user.id), is_owner: roles.with_rank(user.role) is :owner }
+  Me { id: user.id, name: name_of(db, user.id), is_owner: roles.is_owner(user.role) }
 }
 
 export mutation sign_in(edit session: Session, email: Text, password: Password) by anyone {

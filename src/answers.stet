@@ -7,16 +7,9 @@ import ../share/terms { Standing, Status }
 import ./access
 import ./booking
 import ./history
-import ./quote_list { Version }
 import ./roles { Role }
 import ./state { Quote, State }
-
-// Returns the quote, if it's the user's to change and is still as they saw it.
-pub fn quote_as_seen(db: State, user: User, today: Date, seen: Seen<Version>) -> Quote {
-  saved = access.quote_to_change(db, user, seen.value.id)
-  seen.check_unchanged(quote_list.version_of(db, user, today, seen.value.id, saved))
-  saved
-}
+import ./versions { Version }
 
 // A yes books the job's days in the same transaction that finds them free. `:unanswered` takes back
 // an answer that was logged by mistake.
@@ -41,7 +34,7 @@ export mutation log(user: User, edit db: State, edit tx: Tx, seen: Seen<Version>
   // This comes first, so that a screen from before a week ended is told the real reason.
   latest = access.quote_to_change(db, user, id)
   access.check_unlocked(user, latest, latest.terms, status, today)
-  saved = quote_as_seen(db, user, today, seen)
+  saved = versions.quote_as_seen(db, user, today, seen)
   if refusal(saved.standing(today), status) is some(reason) { fail calls.invalid(reason) }
 
   booking.save(edit db, id, Quote { ..saved, status, revision: saved.revision + 1, reminder: none })

@@ -1,7 +1,6 @@
 // Setting the crew days that each week has.
 import calls
 import calls { Edit }
-import time { Date }
 import server/backend { Staff, Tx }
 import ../share/load { CrewDays }
 import ../share/weeks
@@ -17,7 +16,7 @@ export mutation set(
 ) -> CrewDays? {
   crew_days = change.over(db.capacities.get(week)?.crew_days)
     else fail calls.invalid("Enter the crew days, or 0 if nobody is working.")
-  check_upcoming(week, db.today(tx.now))
+  weeks.check_upcoming(week, db.today(tx.now))
   save(edit db, week, crew_days)
   crew_days
 }
@@ -33,8 +32,8 @@ export mutation fill(
   replaces: Bool,
 ) -> Int {
   today = db.today(tx.now)
-  check_upcoming(first, today)
-  check_upcoming(last, today)
+  weeks.check_upcoming(first, today)
+  weeks.check_upcoming(last, today)
   if last < first {
     fail calls.invalid("The last week can't be before the first.", field: "last")
   }
@@ -48,12 +47,6 @@ export mutation fill(
   }
 
   chosen.size
-}
-
-fn check_upcoming(week: Week, today: Date) {
-  if not weeks.is_upcoming(week, today) {
-    fail calls.invalid("Choose this week, or one in the year ahead.")
-  }
 }
 
 fn save(edit db: State, week: Week, crew_days: CrewDays) {

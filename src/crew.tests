@@ -1,4 +1,5 @@
 import test_tabs { css }
+import time
 import server/scenarios { wait }
 import ../share/terms { spread }
 import ../share/weeks { march }

@@ -11,13 +11,13 @@ import ../share/reminders { Purpose, Reminder }
 import ../share/terms { Terms }
 import ../share/weeks
 import ../share/weeks { Week }
-import ./answers
 import ./history
 import ./outlook
 import ./quote_list
-import ./quote_list { ListedQuote, Version }
+import ./quote_list { ListedQuote }
 import ./squeezes { Contest, Rivals }
 import ./state { Capacity, Quote, State }
+import ./versions { Version }
 
 pub data FollowUp {
   quote: ListedQuote,
@@ -186,7 +186,7 @@ export mutation log_call(
   note: Note,
 ) {
   today = db.today(tx.now)
-  saved = answers.quote_as_seen(db, user, today, seen)
+  saved = versions.quote_as_seen(db, user, today, seen)
   if saved.standing(today) is not :live {
     fail calls.invalid("This quote is no longer live. You can add a note on its own page.")
   }

@@ -9,11 +9,10 @@ import server/backend { After, Staff, Tx }
 import server/members
 import server/password_reset
 import ./account
-import ./account { UserName }
 import ./account_mail
 import ./roles
 import ./roles { Role }
-import ./state { database, State }
+import ./state { database, State, UserName }
 
 // If no owner can sign in, a new ADMIN_EMAIL adds another, who can then disable the old ones.
 pub fn add_first_owner() {
@@ -23,7 +22,7 @@ pub fn add_first_owner() {
     database,
     Role.owner.rank(),
     (draft, owner) => {
-      if draft.tx.role < Role.owner.rank() { panic("this change is made as the new owner") }
+      if not roles.is_owner(draft.tx.role) { panic("this change is made as the new owner") }
       draft.state.names.insert(owner.id, "Owner")
     },
   )

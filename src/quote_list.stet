@@ -6,26 +6,14 @@ import extra/data_table
 import extra/data_table { Query }
 import extra/text_order
 import server/backend { Now, User }
-import ../share/details { Details, Price }
+import ../share/details { Details }
 import ../share/reminders { Reminder }
 import ../share/terms { Standing, Terms }
 import ../share/weeks { Week }
 import ./access
 import ./account
 import ./state { Quote, State }
-
-// A quote as it was when someone decided what to do with it. The price is private, so changing it
-// leaves the revision alone. So does a booked week's ending, which an owner has to be warned of.
-pub data Version { id: Text, revision: Int, price: Price?, weeks_over: Int }
-
-pub fn version_of(db: State, user: User, today: Date, id: Str, quote: Quote) -> Version {
-  Version {
-    id,
-    revision: quote.revision,
-    price: access.details_of(db, user, id)?.price,
-    weeks_over: quote.weeks_over(today),
-  }
-}
+import ./versions { Version }
 
 // A quote as one user sees it. `details` is none if it isn't theirs to work on.
 pub data ListedQuote {
@@ -46,7 +34,7 @@ pub ListedQuote is fields.Fields
 fn listed(db: State, user: User, today: Date, id: Str, quote: Quote) -> ListedQuote {
   ListedQuote {
     id,
-    version: version_of(db, user, today, id, quote),
+    version: versions.version_of(db, user, today, id, quote),
     terms: quote.terms,
     standing: quote.standing(today),
     estimator: account.name_of(db, quote.estimator_id),

@@ -11,12 +11,11 @@ import ../share/weeks
 import ../share/weeks { Week }
 import ./access
 import ./account
-import ./answers
 import ./booking
 import ./history
-import ./quote_list { Version }
 import ./roles { Role }
 import ./state { Quote, State }
+import ./versions { Version }
 
 // All that's typed into the form for a quote.
 pub data Entry { terms: Terms, details: Details }
@@ -31,7 +30,7 @@ fn Entry.with_days_of(self, other: Terms) -> Entry {
 // allow(mass-assignment): an Entry has no estimator and no status.
 export mutation add(user: User, edit db: State, edit tx: Tx, entry: Entry) -> Text {
   today = db.today(tx.now)
-  check_week(entry.terms, today)
+  weeks.check_upcoming(entry.terms.week, today, field: "terms.week")
   check_new_weeks(none, entry.terms, today)
   check_expiry(entry.terms, today)
 
@@ -99,7 +98,7 @@ fn check_warned(saved: Quote, terms: Terms, shown_as_over: WeekCount, today: Dat
 
 // Shifts the whole job to a suggested first week, unless it no longer fits there.
 export mutation move(user: User, edit db: State, edit tx: Tx, seen: Seen<Version>, week: Week) {
-  saved = answers.quote_as_seen(db, user, db.today(tx.now), seen)
+  saved = versions.quote_as_seen(db, user, db.today(tx.now), seen)
   was = entry_of(db, user, seen.value.id, saved)
   terms = Terms { ..saved.terms, week }
   revise(edit db, edit tx, user, seen.value.id, saved, was, Entry { ..was, terms })
@@ -108,8 +107,8 @@ export mutation move(user: User, edit db: State, edit tx: Tx, seen: Seen<Version
   if saved.status is not :accepted { booking.check_room(db, terms) }
 }
 
-export mutation hand_over(_: Staff, edit db: State, edit tx: Tx, id: Text, estimator_id: Text) {
-  saved = db.quotes.get(id) else fail calls.not_found("There's no such quote.")
+export mutation hand_over(staff: Staff, edit db: State, edit tx: Tx, id: Text, estimator_id: Text) {
+  saved = access.quote(db, User.of_staff(staff), id)
   can_sign_in =
     tx.members.get(estimator_id) is some(member) and not member.disabled and not member.invited
   if not can_sign_in { fail calls.invalid("Choose someone who can sign in.") }
@@ -185,7 +184,7 @@ fn save_terms(edit db: State, user: User, id: Str, saved: Quote, terms: Terms, t
   checks_expiry = terms.expires != saved.terms.expires and saved.weeks_over(today) == 0
   has_new_start = terms.week != saved.terms.week and saved.booked_in(terms.week) == 0
   if has_new_start or checks_expiry {
-    check_week(terms, today)
+    weeks.check_upcoming(terms.week, today, field: "terms.week")
     if saved.status is :unanswered { check_expiry(terms, today) }
   }
 
@@ -202,12 +201,6 @@ fn is_fresh_promise(saved: Quote, terms: Terms, today: Date) -> Bool {
     or terms.week != saved.terms.week
     or terms.days != saved.terms.days
     or terms.later_days != saved.terms.later_days
-}
-
-fn check_week(terms: Terms, today: Date) {
-  if not weeks.is_upcoming(terms.week, today) {
-    fail calls.invalid("Choose this week, or one in the year ahead.", field: "terms.week")
-  }
 }
 
 // A job may stay in a week that has ended, but can only enter one that's in the outlook.

@@ -15,6 +15,10 @@ pub table Role.rank(self) -> Int {
 // Every other claim knows an owner by their rank, and would hold if estimators had it too.
 claim every role: Role { (role.rank() >= Role.owner.rank()) == (role is :owner) }
 
+// The code asks this. The claims and the store's rules check that code, so they compare the ranks
+// for themselves.
+pub fn is_owner(rank: Int) -> Bool { rank >= Role.owner.rank() }
+
 pub fn with_rank(rank: Int) -> Role {
-  if rank >= Role.owner.rank() { :owner } else { :estimator }
+  if is_owner(rank) { :owner } else { :estimator }
 }

@@ -12,8 +12,9 @@ import ./crew
 import ./office
 import ./outlook
 import ./people { invited }
-import ./quote_list { ListedQuote, Version }
+import ./quote_list { ListedQuote }
 import ./quotes { Entry }
+import ./versions { Version }
 
 // Ann and Bo are estimators.
 pub data Team { owner: TestClient, ann: TestClient, bo: TestClient }
