@@ -6,6 +6,7 @@ import server/backend { User }
 import server/private_rows
 import server/private_rows { Private }
 import ../share/details { Details }
+import ../share/stages { Lock }
 import ../share/terms { Status, Terms }
 import ../share/weeks { Week }
 import ./roles { Role }
@@ -55,19 +56,35 @@ pub fn quote_to_change(db: State, user: User, id: Str) -> Quote {
   saved
 }
 
+// This tells the page what to offer. The checks above and below it do the refusing.
+pub fn lock(user: User, saved: Quote, today: Date) -> Lock {
+  if roles.is_owner(user.role) { return :open }
+  if not may_work_on(user, saved) { return :not_theirs }
+  match saved.stage(today) {
+    :not_begun => :open
+    :under_way(weeks_over) => :under_way(weeks_over)
+    :finished(_) => :finished
+  }
+}
+
 // A finished job's terms, price and answer are only for owners to change.
-pub fn is_locked(user: User, saved: Quote, today: Date) -> Bool {
-  not roles.is_owner(user.role) and saved.is_finished(today)
+pub fn check_unfinished_or_owner(user: User, saved: Quote, today: Date) {
+  claim succeeds == is_unfinished_or_owner(user, saved, today)
+
+  if not roles.is_owner(user.role) and saved.is_finished(today) {
+    fail calls.forbidden(
+      "This job is finished, so only an owner can change its terms, price or answer."
+    )
+  }
 }
 
-// How many weeks at the start of a job are only for owners to change.
-pub fn locked_weeks(user: User, saved: Quote, today: Date) -> Int {
-  if roles.is_owner(user.role) { 0 } else { saved.weeks_over(today) }
+pub spec fn is_unfinished_or_owner(user: User, saved: Quote, today: Date) -> Bool {
+  user.role >= Role.owner.rank() or not saved.is_finished(today)
 }
 
-// Fails if it takes an owner to give a quote these terms and this status, or a new price.
+// Fails if it takes an owner to give a quote these terms and this status.
 pub fn check_unlocked(user: User, saved: Quote, terms: Terms, status: Status, today: Date) {
-  claim if succeeds { not is_locked(user, saved, today) }
+  claim if succeeds { is_unfinished_or_owner(user, saved, today) }
   claim if succeeds and user.role < Role.owner.rank() and saved.status is :accepted {
     every week: Week {
       if time.days_between(week, today) >= 7 and saved.terms.days_in(week) > 0 {
@@ -76,14 +93,11 @@ pub fn check_unlocked(user: User, saved: Quote, terms: Terms, status: Status, to
     }
   }
 
-  if is_locked(user, saved, today) {
-    fail calls.forbidden(
-      "This job is finished, so only an owner can change its terms, price or answer."
-    )
-  }
+  check_unfinished_or_owner(user, saved, today)
+  if roles.is_owner(user.role) { return }
 
   stays_put = status is :accepted and terms.week == saved.terms.week
-  for offset in 0..locked_weeks(user, saved, today) {
+  for offset in 0..saved.weeks_over(today) {
     invariant offset == 0 or stays_put
 
     if not stays_put or terms.days_at(offset) != saved.terms.days_at(offset) {

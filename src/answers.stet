@@ -56,7 +56,7 @@ spec fn is_theirs_as_seen(db: State, user: User, today: Date, version: Version) 
     and (saved.estimator_id == user.id or user.role >= Role.owner.rank())
     and saved.revision == version.revision
     and access.details_of(db, user, version.id)?.price == version.price
-    and saved.weeks_over(today) == version.weeks_over
+    and saved.stage(today) == version.stage
 }
 
 spec fn can_be_booked(db: State, id: Str, today: Date) -> Bool {

@@ -313,7 +313,7 @@ test "a form whose days weren't touched shows the job's, and saves at once witho
     for event in events[..min(4, events.size)] {
       let_happen(event, team, id, tab)
       saved = team.ann.send(Server.quote_list.one(id))
-      if saved.is_locked { continue }
+      if saved.lock is :finished { continue }
       expect tab.value("Week wanted") == "{saved.terms.week}"
       expect typed_days(tab) == List.filled_by(saved.terms.span(), i => "{saved.terms.days_at(i)}")
     }

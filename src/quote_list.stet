@@ -8,6 +8,7 @@ import extra/text_order
 import server/backend { Now, User }
 import ../share/details { Details }
 import ../share/reminders { Reminder }
+import ../share/stages { Lock }
 import ../share/terms { Standing, Terms }
 import ../share/weeks { Week }
 import ./access
@@ -23,8 +24,7 @@ pub data ListedQuote {
   standing: Standing,
   estimator: Text,
   is_mine: Bool,
-  is_locked: Bool,
-  locked_weeks: Int,
+  lock: Lock,
   reminder: Reminder?,
   details: Details?,
 }
@@ -39,8 +39,7 @@ fn listed(db: State, user: User, today: Date, id: Str, quote: Quote) -> ListedQu
     standing: quote.standing(today),
     estimator: account.name_of(db, quote.estimator_id),
     is_mine: quote.estimator_id == user.id,
-    is_locked: access.is_locked(user, quote, today),
-    locked_weeks: access.locked_weeks(user, quote, today),
+    lock: access.lock(user, quote, today),
     reminder: quote.reminder,
     details: access.details_of(db, user, id),
   }
@@ -78,7 +77,7 @@ pub spec fn is_as_saved(shown: ListedQuote, db: State, today: Date) -> Bool {
   db.quotes.row(shown.id) is some(saved)
     and shown.version.id == shown.id
     and shown.version.revision == saved.revision
-    and shown.version.weeks_over == saved.weeks_over(today)
+    and shown.version.stage == saved.stage(today)
     and shown.terms == saved.terms
     and shown.standing == saved.standing(today)
     and shown.reminder == saved.reminder

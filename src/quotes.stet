@@ -71,7 +71,7 @@ export mutation change(
   claim if succeeds and result.details.price != old_price {
     state.gains_price_line(old db, db, id, old tx.user_id, old_price, result.details.price)
       and (old db).quotes.row(id) is some(quote)
-      and not access.is_locked(user, quote, (old db).today(old tx.now))
+      and access.is_unfinished_or_owner(user, quote, (old db).today(old tx.now))
   }
 
   saved = access.quote_to_change(db, user, id)
@@ -142,9 +142,7 @@ fn revise(edit db: State, edit tx: Tx, user: User, id: Str, saved: Quote, was: E
   }
 
   today = db.today(tx.now)
-  if now.details.price != was.details.price {
-    access.check_unlocked(user, saved, saved.terms, saved.status, today)
-  }
+  if now.details.price != was.details.price { access.check_unfinished_or_owner(user, saved, today) }
 
   if now.terms != was.terms { save_terms(edit db, user, id, saved, now.terms, today) }
   if now.details != was.details { db.details.put(id, Private(id, now.details)) }
@@ -171,7 +169,7 @@ fn record_edit(edit db: State, edit tx: Tx, id: Str, was: Entry, now: Entry) {
 // is the expiry date of a job that has begun, or a first week in which it's already booked.
 fn save_terms(edit db: State, user: User, id: Str, saved: Quote, terms: Terms, today: Date) {
   claim if succeeds {
-    state.is_in_step(old db, db, id) and not access.is_locked(user, saved, today)
+    state.is_in_step(old db, db, id) and access.is_unfinished_or_owner(user, saved, today)
   }
 
   claim if succeeds and user.role < Role.owner.rank() {

@@ -3,6 +3,7 @@ import email { Email }
 import server/scenarios { wait }
 import ../share/company { Settings }
 import ../share/details { Details }
+import ../share/stages { Lock, Stage }
 import ../share/terms { Terms, spread }
 import ../share/weeks { march }
 import ./history
@@ -10,11 +11,33 @@ import ./main { play }
 import ./quote_list
 import ./quotes { Entry }
 import ./team {
-  answering, book, book_this_week, booked_by_week, changing, church, editing, moving, new_team,
-  quotes_seen_by, record, set_settings, six_week_team, wait_until_start_of,
+  Team, answering, book, book_this_week, booked_by_week, changing, church, editing, moving,
+  new_team, quotes_seen_by, record, set_settings, six_week_team, wait_until_start_of,
 }
 
 with scenarios
+
+test "a job's stage is the same for everyone, and its lock depends on who is asking" {
+  play(() => {
+    Team { owner, ann, bo } = six_week_team()
+    (id, unanswered) = (book(ann, church([4, 0, 3])), record(ann, church([4, 0, 3])))
+    weeks: List<(Stage, Lock)> = [
+      (:not_begun, :open),
+      (:under_way(1), :under_way(1)),
+      (:under_way(2), :under_way(2)),
+      (:finished(3), :finished),
+      (:finished(3), :finished),
+    ]
+    for (stage, anns_lock) in weeks {
+      shown = [copy owner, copy ann, copy bo].map(user => user.send(Server.quote_list.one(id)))
+      expect shown.all(quote => quote.version.stage == stage)
+      expect shown.map(quote => quote.lock) == [:open, anns_lock, :not_theirs]
+      not_booked = ann.send(Server.quote_list.one(unanswered))
+      expect not_booked.version.stage is :not_begun and not_booked.lock is :open
+      wait(7 * 24h)
+    }
+  })
+}
 
 // ## Finished jobs
 

@@ -12,6 +12,7 @@ import ../share/details { Details, Note, Price }
 import ../share/happenings { Happening }
 import ../share/load { CrewDays }
 import ../share/reminders { Reminder }
+import ../share/stages { Stage }
 import ../share/terms { Standing, Status, Terms }
 import ../share/weeks { Week }
 import ./roles { Role }
@@ -39,8 +40,7 @@ pub fn Quote.booked_in(self, week: Week) -> Int {
   if @status is :accepted { @terms.days_in(week) } else { 0 }
 }
 
-// How many weeks of a booked job's run have ended, counting its pauses. From the first until the
-// last, it's under way.
+// How many weeks of a booked job's run have ended, counting its pauses.
 pub fn Quote.weeks_over(self, today: Date) -> Int {
   claim every offset in 0..@terms.span() {
     (offset < result)
@@ -57,6 +57,16 @@ pub fn Quote.is_finished(self, today: Date) -> Bool {
       and time.days_between(@terms.week, today) >= 7 + 7 * @terms.later_days.size)
 
   @weeks_over(today) == @terms.span()
+}
+
+pub fn Quote.stage(self, today: Date) -> Stage {
+  claim result.weeks_over() == @weeks_over(today)
+  claim (result is :not_begun) == (@weeks_over(today) == 0)
+  claim (result is :finished(_)) == @is_finished(today)
+
+  count = @weeks_over(today)
+  if count == 0 { return :not_begun }
+  if @is_finished(today) { :finished(count) } else { :under_way(count) }
 }
 
 pub data QuoteIndexes { week: store.Index<Week> }

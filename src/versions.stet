@@ -3,19 +3,20 @@ import calls { Seen }
 import time { Date }
 import server/backend { User }
 import ../share/details { Price }
+import ../share/stages { Stage }
 import ./access
 import ./state { Quote, State }
 
 // A quote as it was when someone decided what to do with it. The price is private, so changing it
 // leaves the revision alone. So does a booked week's ending, which an owner has to be warned of.
-pub data Version { id: Text, revision: Int, price: Price?, weeks_over: Int }
+pub data Version { id: Text, revision: Int, price: Price?, stage: Stage }
 
 pub fn version_of(db: State, user: User, today: Date, id: Str, quote: Quote) -> Version {
   Version {
     id,
     revision: quote.revision,
     price: access.details_of(db, user, id)?.price,
-    weeks_over: quote.weeks_over(today),
+    stage: quote.stage(today),
   }
 }
 

@@ -34,12 +34,8 @@ pub view AnswerPanel(quote: ListedQuote, loads: [Load], today: Date) {
         </strong>
       }
     }
-    if quote.details is none {
-      <p class="muted">"Only {quote.estimator} or an owner can change this quote."</p>
-    } else if quote.is_locked {
-      <p class="muted">{words.takes_an_owner}</p>
-    } else if quote.locked_weeks > 0 {
-      <p class="muted">{words.under_way}</p>
+    if words.lock_notice(quote) is some(notice) {
+      <p class="muted">{notice}</p>
     } else {
       <AnswerButtons quote={quote} fits={@needs.all(need => need.fits())}/>
     }

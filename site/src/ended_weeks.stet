@@ -6,11 +6,11 @@ import ./words
 
 // `kept` is what stays booked. This is none if that leaves the job in each of its ended weeks.
 pub fn warning(quote: ListedQuote, kept: read Terms?) -> Text? {
-  (terms, weeks_over) = (quote.terms, quote.version.weeks_over)
-  left = terms.weeks_given_up(weeks_over, kept)
+  stage = quote.version.stage
+  left = quote.terms.weeks_given_up(stage.weeks_over(), kept)
   if left.is_empty() { return none }
 
-  stage = if weeks_over == terms.span() { "finished" } else { "under way" }
+  progress = if stage is :finished(_) { "finished" } else { "under way" }
   names = locale.list(left.map(week => words.day(week)), :disjunction)
-  "This job is {stage}, and it can't be booked in the week of {names} again."
+  "This job is {progress}, and it can't be booked in the week of {names} again."
 }

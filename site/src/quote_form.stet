@@ -54,26 +54,30 @@ view EditQuoteScreen(id: Text) at "/quotes/{id}/edit" in Shell {
 
   <title>"Edit quote"</title>
   <h1>"Edit quote"</h1>
+  <Notice quote={@quote}/>
   if @quote.details is some(details) {
-    match @quote.standing {
-      :booked if @quote.is_locked => <p class="alert primary">{words.takes_an_owner}</p>
-      :booked if @quote.locked_weeks > 0 => <p class="alert primary">{words.under_way}</p>
-      :booked => <p class="alert primary">
-        "This job is booked, so it can only be moved or resized to where it fits."
-      </p>
-      :expired => <p class="alert warning">
-        "This quote has expired. To renew it, give it a date and a week that haven't passed."
-      </p>
-      else => {}
-    }
     <QuoteEditor
       quote={@quote}
       saved={Entry { terms: @quote.terms, details }}
       current={@current}
       loads={@loads.map(load => fit_preview.without(load, @quote))}
     />
-  } else {
-    <p>"Only {@quote.estimator} or an owner can change this quote."</p>
+  }
+}
+
+view Notice(quote: ListedQuote) {
+  if words.lock_notice(quote) is some(notice) {
+    <p class={if quote.lock is not :not_theirs { "alert primary" }}>
+      {notice}
+    </p>
+  } else if quote.standing is :booked {
+    <p class="alert primary">
+      "This job is booked, so it can only be moved or resized to where it fits."
+    </p>
+  } else if quote.standing is :expired {
+    <p class="alert warning">
+      "This quote has expired. To renew it, give it a date and a week that haven't passed."
+    </p>
   }
 }
 
@@ -103,7 +107,7 @@ view QuoteEditor(quote: ListedQuote, saved: Entry, current: Office, loads: [Load
   fn save_unasked(entry: Entry) { await save(Edit.of(saved, entry)) }
 
   fn save(edited: Edit<Entry>) {
-    (weeks_over, typed) = (quote.version.weeks_over, form_state.typed(edited).terms)
+    (weeks_over, typed) = (quote.version.stage.weeks_over(), form_state.typed(edited).terms)
     untouched: Terms? = if typed.has_days_of(saved.terms) { typed } else { none }
     if ended_weeks.warning(quote, kept: typed) is some(detail) {
       goes_ahead = await dialog.confirm(
@@ -129,7 +133,7 @@ view QuoteEditor(quote: ListedQuote, saved: Entry, current: Office, loads: [Load
       if @has_only_followed_days { await save_unasked(form) } else { await save(form) }
     }
   >
-    if quote.is_locked {
+    if quote.lock is :finished {
       <FinishedJobFields entry={edit @draft} saved={saved}/>
     } else {
       <QuoteFields entry={edit @draft} current={current} loads={loads} saved={quote}/>

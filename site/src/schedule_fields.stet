@@ -18,7 +18,7 @@ pub view ScheduleFields(
   today: Date,
   saved: read ListedQuote?,
 ) {
-  live locked = saved?.locked_weeks else 0
+  live locked = if saved?.lock is some(:under_way(weeks_over)) { weeks_over } else { 0 }
   live past_choices = saved_starts(saved).filter(week => loads.all(load => load.week != week))
 
   // The address can suggest any week at all, so this is none unless it's one of the choices.

@@ -7,10 +7,6 @@ import ../../share/weeks
 import ../../share/weeks { Week }
 import ../../src/quote_list { ListedQuote }
 
-pub const takes_an_owner = "This job is finished. You can add notes, and correct its phone, email and notes. Anything else takes an owner."
-
-pub const under_way = "This job is under way. It takes an owner to move, cancel or reopen it, or to change an ended week's days. You can change the rest."
-
 pub fn days(count: Int) -> Text { count.with_noun("day", "days") }
 
 pub fn day(date: Date) -> Text { locale.date(date, :month_and_day) }
@@ -40,6 +36,16 @@ pub fn offer(terms: Terms, other_week: Load?, fits_this_week: Bool) -> Text {
     (1, none) => "No other planned week has room either."
     (_, some(other)) => "Offer to start in the week of {day(other.week)}, where the whole job fits."
     (_, none) => "No other run of planned weeks has room either."
+  }
+}
+
+// Why the reader can't change a quote, or a part of it. This is none if they can change it all.
+pub fn lock_notice(quote: ListedQuote) -> Text? {
+  match quote.lock {
+    :open => none
+    :under_way(_) => "This job is under way. It takes an owner to move, cancel or reopen it, or to change an ended week's days. You can change the rest."
+    :finished => "This job is finished. You can add notes, and correct its phone, email and notes. Anything else takes an owner."
+    :not_theirs => "Only {quote.estimator} or an owner can change this quote."
   }
 }
 
