@@ -5,9 +5,11 @@ import calls { Seen }
 import time { Date }
 import server/backend { Now, Tx, User }
 import ../share/details { Note }
-import ../share/load
-import ../share/load { Load, Need }
+import ../share/load { Load }
+import ../share/needs { Need, advice }
+import ../share/offers
 import ../share/reminders { Purpose, Reminder }
+import ../share/rivals { Rivals }
 import ../share/terms { Terms }
 import ../share/weeks
 import ../share/weeks { Week }
@@ -15,7 +17,7 @@ import ./history
 import ./outlook
 import ./quote_list
 import ./quote_list { ListedQuote }
-import ./squeezes { Contest, Rivals }
+import ./squeezes { Contest }
 import ./state { Capacity, Quote, State }
 import ./versions { Version }
 
@@ -130,7 +132,7 @@ fn is_advised(purpose: Purpose, db: State, today: Date, loads: [Load], quote: Li
   prove needs.any(need => need.is_short()) == has_reason(quote.terms, :warn, db, today)
   prove needs.all(need => need.fits()) == fits_everywhere(quote.terms, db, today)
 
-  load.advice(needs, quote.standing, db.settings) == purpose
+  advice(needs, quote.standing, db.settings) == purpose
 }
 
 fn call_about(
@@ -149,8 +151,8 @@ fn call_about(
   }
 
   claim if purpose is :warn {
-    load.is_best_offer(result.other_week, loads, quote.terms, today)
-      and result.fits_this_week == load.can_start_now(loads, quote.terms, today)
+    offers.is_best_offer(result.other_week, loads, quote.terms, today)
+      and result.fits_this_week == offers.can_start_now(loads, quote.terms, today)
   }
 
   is_done = quote.reminder is some(reminder) and reminder.covers(purpose, today)
@@ -160,8 +162,8 @@ fn call_about(
   match purpose {
     :chase => call.squeezes_out = contest.rivals_of(quote.id, quote.terms)
     :warn => {
-      call.other_week = load.other_week(loads, quote.terms, today)
-      call.fits_this_week = load.fits_this_week(loads, quote.terms, today)
+      call.other_week = offers.other_week(loads, quote.terms, today)
+      call.fits_this_week = offers.fits_this_week(loads, quote.terms, today)
     }
   }
 

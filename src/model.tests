@@ -5,8 +5,10 @@ import ../share/company { Settings }
 import ../share/deals { Deal }
 import ../share/details { Details, Money, Price }
 import ../share/happenings { Happening }
-import ../share/load { Load, Need, Pressure }
+import ../share/load { Load, Pressure }
+import ../share/needs { Need }
 import ../share/reminders { Purpose }
+import ../share/rivals { Rivals }
 import ../share/terms { Status, Terms, spread }
 import ../share/weeks { march }
 import ./account { signed_in }
@@ -19,7 +21,6 @@ import ./outlook
 import ./people { id_of, invited }
 import ./quote_list
 import ./quotes
-import ./squeezes { Rivals }
 import ./team { answering, changing, changing_settings, editing, moving, record, seen_now }
 import ./worth { Tally, Worth }
 

@@ -1,7 +1,8 @@
 // Each week's booked work, and its load if every live quote were accepted.
 import time { Date }
 import server/backend { Now, User }
-import ../share/load { Load, Need, advice, needs }
+import ../share/load { Load }
+import ../share/needs { Need, advice }
 import ../share/terms { Terms }
 import ../share/weeks
 import ../share/weeks { Week }
@@ -103,7 +104,7 @@ pub fn needs_of(job: Terms, loads: [Load], db: State, today: Date) -> List<Need>
     if job.days_in(week) > 0 { result.any(need => need.load.week == week) }
   }
 
-  needs(loads, job)
+  needs.of_job(loads, job)
 }
 
 // Nobody is chased for a yes that there's then no room for, or warned off a job that could be

@@ -2,18 +2,13 @@
 import bitset { BitSet }
 import time { Date }
 import server/backend { User }
-import ../share/load
-import ../share/load { Load, most_names }
+import ../share/load { Load }
+import ../share/needs
+import ../share/rivals { Rivals, most_names }
 import ../share/terms { Share, Terms }
 import ../share/weeks { Week }
 import ./access
 import ./state { Quote, State }
-
-// A call's size mustn't grow with its weeks' quotes, or the list's would grow with their square.
-pub type FewNames = List<Text> where it.size <= most_names
-
-// How many jobs would stop fitting if a customer said yes, and whose are the biggest.
-pub data Rivals { count: Int = 0, names: FewNames = [] }
 
 // The live quotes that fit, each known by its rank, biggest total first. Joining sets of ranks
 // counts a rival once, and saves comparing every pair of quotes.
@@ -50,7 +45,7 @@ fn contenders(db: State, user: User, today: Date, loads: [Load]) -> List<(Text, 
   for week_load in loads {
     for (id, quote) in take access.quotes_in(db, user, week_load.week) {
       if quote.terms.week != week_load.week or quote.standing(today) is not :live { continue }
-      if load.needs(loads, quote.terms).all(need => need.fits()) { found.push((id, quote)) }
+      if needs.of_job(loads, quote.terms).all(need => need.fits()) { found.push((id, quote)) }
     }
   }
 

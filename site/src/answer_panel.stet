@@ -5,6 +5,8 @@ import locale
 import time { Date }
 import widgets/dialog
 import ../../share/load { Load }
+import ../../share/needs
+import ../../share/offers
 import ../../share/terms { Status }
 import ../../src/answers
 import ../../src/quote_list { ListedQuote }
@@ -13,7 +15,7 @@ import ./fit_preview { FitPreview }
 import ./words
 
 pub view AnswerPanel(quote: ListedQuote, loads: [Load], today: Date) {
-  live needs = load.needs(loads, quote.terms)
+  live wanted = needs.of_job(loads, quote.terms)
 
   <div class="card stack answer">
     <h2>"Their answer"</h2>
@@ -24,12 +26,12 @@ pub view AnswerPanel(quote: ListedQuote, loads: [Load], today: Date) {
         others={loads.map(week => fit_preview.without(week, quote))}
         today={today}
       />
-      if @needs.any(need => need.is_short()) {
+      if @wanted.any(need => need.is_short()) {
         <strong class="advice">
           {words.offer(
             quote.terms,
-            load.other_week(loads, quote.terms, today),
-            load.fits_this_week(loads, quote.terms, today),
+            offers.other_week(loads, quote.terms, today),
+            offers.fits_this_week(loads, quote.terms, today),
           )}
         </strong>
       }
@@ -37,7 +39,7 @@ pub view AnswerPanel(quote: ListedQuote, loads: [Load], today: Date) {
     if words.lock_notice(quote) is some(notice) {
       <p class="muted">{notice}</p>
     } else {
-      <AnswerButtons quote={quote} fits={@needs.all(need => need.fits())}/>
+      <AnswerButtons quote={quote} fits={@wanted.all(need => need.fits())}/>
     }
   </div>
 }

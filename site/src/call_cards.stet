@@ -3,9 +3,9 @@ import icons { Icon }
 import locale
 import ../../share/details { Details }
 import ../../share/reminders { Purpose }
+import ../../share/rivals { Rivals }
 import ../../src/follow_ups { FollowUp }
 import ../../src/office { Office }
-import ../../src/squeezes { Rivals }
 import ./call_buttons { CallButtons }
 import ./phone_link { PhoneLink }
 import ./words

@@ -1,5 +1,5 @@
 // The first few calls that are still to be made, for the outlook's side.
-import ../../share/load { Need }
+import ../../share/needs { Need }
 import ../../share/reminders { Purpose }
 import ../../src/follow_ups { FollowUp, FollowUps }
 import ./words

@@ -1,7 +1,8 @@
 // One week, with a tick for each live quote to try out who might say yes.
 import icons { Icon }
 import locale
-import ../../share/load { Load, advice, needs }
+import ../../share/load { Load }
+import ../../share/needs { advice }
 import ../../share/parts
 import ../../share/weeks
 import ../../share/weeks { Week }
@@ -58,7 +59,11 @@ view WeekScreen(week: Week) at "/weeks/{week}" in Shell {
             />
             <QuoteLine quote={quote} week={week}>
               <AdviceBadge
-                advice={advice(needs(@loads, quote.terms), quote.standing, @current.settings)}
+                advice={advice(
+                  needs.of_job(@loads, quote.terms),
+                  quote.standing,
+                  @current.settings,
+                )}
               />
               <small class="muted wide-only">{words.expiry(quote.terms, @current.today)}</small>
             </QuoteLine>
