@@ -6,27 +6,38 @@ import ./load { Load }
 import ./terms { Terms }
 import ./weeks
 
-// The nearest first week to offer a live quote instead. One where all of its weeks stay safe even
-// if everyone says yes comes first, and of two that are equally near, the later. `loads` are for
-// weeks in a row, and count the quote where it is now.
-pub fn other_week(loads: [Load], job: Terms, today: Date) -> Load? {
-  claim is_best_offer(result, loads, job, today)
+// `:this_week` says that the whole job would fit if it started now, and that no later week has
+// room.
+pub type Offer = other_week(Load) | this_week | nothing
+
+// `loads` are for weeks in a row, and count the live quote where it is now.
+pub fn best(loads: [Load], job: Terms, today: Date) -> Offer {
+  claim is_right_offer(result, loads, job, today)
+
+  if other_week(loads, job, today) is some(first) { return :other_week(first) }
+  if fits_this_week(loads, job, today) { :this_week } else { :nothing }
+}
+
+// The nearest first week that hasn't begun, and from which the job fits. One where all of its weeks
+// stay safe even if everyone says yes comes first, and of two that are equally near, the later.
+fn other_week(loads: [Load], job: Terms, today: Date) -> Load? {
+  claim is_best_week(result, loads, job, today)
 
   starts = List
     .filled_by(loads.size, at => at)
     .filter(
       at => loads[at].week > today and loads[at].week != job.week and fits_from(loads, at, job)
     )
-  best = try starts.min_by(at => {
+  chosen = try starts.min_by(at => {
     distance = time.days_between(job.week, loads[at].week)
     (not is_safe_from(loads, at, job), distance.abs(), -distance)
   })
 
-  loads[best]
+  loads[chosen]
 }
 
-// This week is never offered, since it has begun, but its free days can still be booked.
-pub fn fits_this_week(loads: [Load], job: Terms, today: Date) -> Bool {
+// This week has begun, but its free days can still be booked.
+fn fits_this_week(loads: [Load], job: Terms, today: Date) -> Bool {
   claim result == can_start_now(loads, job, today)
 
   for at, load in loads {
@@ -44,7 +55,7 @@ pub proof fn room_is_never_denied(loads: [Load], job: Terms, today: Date, start:
     and first.week != job.week
     and today <= weeks.last_day(first.week)
   require would_fit(loads, start, job)
-  claim other_week(loads, job, today) is not none or fits_this_week(loads, job, today)
+  claim best(loads, job, today) is not :nothing
 }
 
 fn fits_from(loads: [Load], start: Int, job: Terms) -> Bool {

@@ -28,6 +28,15 @@ test "a week that has begun isn't offered" {
   expect offered_for_five_days([(0, 0), (6, 0), (6, 0)]) is none
 }
 
+test "an offer is a later week if there is one, or else this week, or else nothing" {
+  (now, wanted) = (Load { ..load_of(10, 0), week: march(8) }, load_of(10, 6))
+  later = Load { ..now, week: march(22) }
+  job = spread("Abbot", [5])
+  expect best([now, wanted, later], job, march(8)) == :other_week(later)
+  expect best([now, wanted], job, march(each(8, 14))) is :this_week
+  expect best([now, wanted], job, march(15)) is :nothing
+}
+
 test "the week that's wanted isn't offered, and nor is one that hasn't been planned" {
   wanted = load_of(10, 0)
   unplanned = Load { ..load_of(none, 0), week: march(22) }

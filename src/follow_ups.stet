@@ -7,7 +7,7 @@ import server/backend { Now, Tx, User }
 import ../share/details { Note }
 import ../share/load { Load }
 import ../share/needs { Need, advice }
-import ../share/offers
+import ../share/offers { Offer }
 import ../share/reminders { Purpose, Reminder }
 import ../share/rivals { Rivals }
 import ../share/terms { Terms }
@@ -28,9 +28,8 @@ pub data FollowUp {
   is_done: Bool,
   // For a chase, whom a yes would leave no room for.
   squeezes_out: Rivals = Rivals {},
-  // For a warning, a week to offer instead, and whether the whole job fits from this week.
-  other_week: Load? = none,
-  fits_this_week: Bool = false,
+  // For a warning, what to offer instead.
+  offer: Offer = :nothing,
 }
 
 // Each list is in order of first week and then of expiry, with the calls that are done at the end.
@@ -151,8 +150,7 @@ fn call_about(
   }
 
   claim if purpose is :warn {
-    offers.is_best_offer(result.other_week, loads, quote.terms, today)
-      and result.fits_this_week == offers.can_start_now(loads, quote.terms, today)
+    offers.is_right_offer(result.offer, loads, quote.terms, today)
   }
 
   is_done = quote.reminder is some(reminder) and reminder.covers(purpose, today)
@@ -161,10 +159,7 @@ fn call_about(
   var call = FollowUp { quote, needs, is_done }
   match purpose {
     :chase => call.squeezes_out = contest.rivals_of(quote.id, quote.terms)
-    :warn => {
-      call.other_week = offers.other_week(loads, quote.terms, today)
-      call.fits_this_week = offers.fits_this_week(loads, quote.terms, today)
-    }
+    :warn => call.offer = offers.best(loads, quote.terms, today)
   }
 
   call

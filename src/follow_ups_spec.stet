@@ -158,8 +158,7 @@ spec fn may_precede(call: FollowUp, later: FollowUp) -> Bool {
 
 spec fn offers_best_weeks(warnings: [FollowUp], loads: [Load], today: Date) -> Bool {
   every call in warnings {
-    offers.is_best_offer(call.other_week, loads, call.quote.terms, today)
-      and call.fits_this_week == offers.can_start_now(loads, call.quote.terms, today)
+    offers.is_right_offer(call.offer, loads, call.quote.terms, today)
   }
 }
 

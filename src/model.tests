@@ -7,6 +7,7 @@ import ../share/details { Details, Money, Price }
 import ../share/happenings { Happening }
 import ../share/load { Load, Pressure }
 import ../share/needs { Need }
+import ../share/offers { Offer }
 import ../share/reminders { Purpose }
 import ../share/rivals { Rivals }
 import ../share/terms { Status, Terms, spread }
@@ -104,14 +105,7 @@ data Model {
   jobs: List<Job> = [],
 }
 
-data Call {
-  customer: Text,
-  needs: List<Need>,
-  is_done: Bool,
-  squeezes_out: Rivals,
-  other_week: Load?,
-  fits_this_week: Bool,
-}
+data Call { customer: Text, needs: List<Need>, is_done: Bool, squeezes_out: Rivals, offer: Offer }
 
 // A job can run on into the last two, which are never planned.
 const all_weeks: List<Int> = [0, 1, 2, 3, 4, 5]
@@ -242,6 +236,14 @@ fn Model.fits_this_week(self, job: Job) -> Bool {
   all_weeks.any(week => monday(week) <= @today <= sunday(week) and @fits(Job { ..job, week }))
 }
 
+fn Model.offer_for(self, job: Job) -> Offer {
+  match (@week_to_offer(job), @fits_this_week(job)) {
+    (some(week), _) => :other_week(@load(week))
+    (none, true) => :this_week
+    (none, false) => :nothing
+  }
+}
+
 fn Model.squeezed_out_by(self, job: Job) -> Rivals {
   after_yes = Model { ..self, jobs: @jobs + [Job { ..job, status: :accepted }] }
   names = @jobs
@@ -271,8 +273,7 @@ fn Model.call_list(self, purpose: Purpose) -> List<Call> {
     }),
     is_done: @is_done(job, purpose),
     squeezes_out: if purpose is :chase { @squeezed_out_by(job) } else { Rivals {} },
-    other_week: if purpose is :warn { @week_to_offer(job).map(week => @load(week)) } else { none },
-    fits_this_week: purpose is :warn and @fits_this_week(job),
+    offer: if purpose is :warn { @offer_for(job) } else { :nothing },
   })
 }
 
@@ -495,8 +496,8 @@ fn Model.take_step(edit self, actors: [Actor], person: Person, step: Step) -> Ou
 // ## Comparing them
 
 fn as_call(found: FollowUp) -> Call {
-  FollowUp { quote, needs, is_done, squeezes_out, other_week, fits_this_week } = found
-  Call { customer: quote.terms.customer, needs, is_done, squeezes_out, other_week, fits_this_week }
+  FollowUp { quote, needs, is_done, squeezes_out, offer } = found
+  Call { customer: quote.terms.customer, needs, is_done, squeezes_out, offer }
 }
 
 fn Model.compare_outlook(self, client: TestClient) {

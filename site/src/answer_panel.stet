@@ -28,11 +28,7 @@ pub view AnswerPanel(quote: ListedQuote, loads: [Load], today: Date) {
       />
       if @wanted.any(need => need.is_short()) {
         <strong class="advice">
-          {words.offer(
-            quote.terms,
-            offers.other_week(loads, quote.terms, today),
-            offers.fits_this_week(loads, quote.terms, today),
-          )}
+          {words.offer(quote.terms, offers.best(loads, quote.terms, today))}
         </strong>
       }
     }

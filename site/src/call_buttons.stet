@@ -2,12 +2,13 @@
 import calls
 import widgets/dialog
 import widgets/toasts
+import ../../share/offers { Offer }
 import ../../share/weeks { Week }
 import ../../src/quote_list { ListedQuote }
 import ../../src/quotes
 import ./words
 
-pub view CallButtons(quote: ListedQuote, other_week: Week?, on.log) {
+pub view CallButtons(quote: ListedQuote, offer: Offer, on.log) {
   live decision = calls.deciding_on(quote.version)
   live customer = quote.terms.customer
 
@@ -27,8 +28,10 @@ pub view CallButtons(quote: ListedQuote, other_week: Week?, on.log) {
     <button class="small" aria-label="Log call to {@customer}" on.click={on.log()}>
       "Log call"
     </button>
-    if other_week is some(week) {
-      <button class="small" on.click={await move_to(week)}>"Move to {words.day(week)}"</button>
+    if offer is :other_week(other) {
+      <button class="small" on.click={await move_to(other.week)}>
+        "Move to {words.day(other.week)}"
+      </button>
     }
     <a class="button small ghost" href="/quotes/{quote.id}">"Log answer"</a>
   </div>

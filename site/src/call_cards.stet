@@ -12,7 +12,7 @@ import ./words
 
 pub view WarningCard(call: FollowUp, current: Office, on.log) {
   <CallCard call={call} current={current} purpose={:warn} on.log={on.log()}>
-    <p class="advice">{words.offer(call.quote.terms, call.other_week, call.fits_this_week)}</p>
+    <p class="advice">{words.offer(call.quote.terms, call.offer)}</p>
   </CallCard>
 }
 
@@ -65,7 +65,7 @@ view CallCard(call: FollowUp, current: Office, purpose: Purpose, children: view(
     }
     if call.quote.details is some(details) {
       <ContactLinks details={details}/>
-      <CallButtons quote={call.quote} other_week={call.other_week?.week} on.log={on.log()}/>
+      <CallButtons quote={call.quote} offer={call.offer} on.log={on.log()}/>
     }
   </div>
 }

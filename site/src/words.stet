@@ -2,6 +2,7 @@
 import locale
 import time { Date }
 import ../../share/load { Load }
+import ../../share/offers { Offer }
 import ../../share/terms { Terms }
 import ../../share/weeks
 import ../../share/weeks { Week }
@@ -26,16 +27,14 @@ pub fn work(terms: Terms) -> Text {
   "{days(terms.total())}: {pattern(terms)}"
 }
 
-pub fn offer(terms: Terms, other_week: Load?, fits_this_week: Bool) -> Text {
-  if other_week is none and fits_this_week {
-    return "The whole job would fit if it started this week."
-  }
-
-  match (terms.span(), other_week) {
-    (1, some(other)) => "Offer the week of {day(other.week)}, which has {other.free()} free."
-    (1, none) => "No other planned week has room either."
-    (_, some(other)) => "Offer to start in the week of {day(other.week)}, where the whole job fits."
-    (_, none) => "No other run of planned weeks has room either."
+pub fn offer(terms: Terms, offered: Offer) -> Text {
+  match (terms.span(), offered) {
+    (1, :other_week(other)) => "Offer the week of {day(other.week)}, which has {other.free()} free."
+    (_, :other_week(other)) =>
+      "Offer to start in the week of {day(other.week)}, where the whole job fits."
+    (_, :this_week) => "The whole job would fit if it started this week."
+    (1, :nothing) => "No other planned week has room either."
+    (_, :nothing) => "No other run of planned weeks has room either."
   }
 }
 
