@@ -1,8 +1,9 @@
 // How far a booked job has got, and what that leaves each person free to change.
+import ./terms { WeekCount }
 
 // A booked job is under way from the end of its first week, and finished from the end of its last.
 // `weeks_over` counts its pauses. A quote that isn't booked hasn't begun, whatever the date.
-pub type Stage = not_begun | under_way(weeks_over: Int) | finished(weeks_over: Int)
+pub type Stage = not_begun | under_way(weeks_over: WeekCount) | finished(weeks_over: WeekCount)
 
 pub fn Stage.weeks_over(self) -> Int {
   match self {
@@ -14,6 +15,7 @@ pub fn Stage.weeks_over(self) -> Int {
 // What keeps one user from changing a quote, or a part of it. It's always open to an owner.
 pub type Lock =
   | open
-  | under_way(weeks_over: Int)  // Its first week, its answer and those weeks' days are locked.
-  | finished                    // Its terms, price and answer are locked.
+  // Its first week, its answer and those weeks' days are locked.
+  | under_way(weeks_over: WeekCount)
+  | finished  // Its terms, price and answer are locked.
   | not_theirs

@@ -15,11 +15,13 @@ import ./main { play }
 import ./outlook
 import ./people { invited }
 import ./quote_list
-import ./quotes { Entry }
+import ./quotes { AsShown, Entry }
 import ./team {
   answering, book, moving, new_team, quotes_seen_by, record, seen_now, set_crew_days, set_settings,
 }
 import ./worth
+
+const plain_form = AsShown { stage: :not_begun, untouched_days: none }
 
 // This finds each export by itself, and fails if an estimator can see or change what's another's,
 // or use what's only for owners. What the team is meant to share is listed.
@@ -68,7 +70,7 @@ test "a colleague can't tell a quote's price, phone number, email address or not
     // An edit says what it started from, which mustn't work as a way to test a guess.
     guess = Entry { terms, details: cheap }
     _ = team.bo.post_call(
-      Server.quotes.change(quotes_seen_by(team.bo)[0].id, Edit.of(guess, guess))
+      Server.quotes.change(quotes_seen_by(team.bo)[0].id, Edit.of(guess, guess), plain_form)
     )
   })
 }
@@ -84,7 +86,7 @@ test "a colleague can't tell whether a booked job has a price" with scenarios {
     _ = worlds.secretly(
       owner: team.ann,
       outsiders: [copy team.bo, anonymous()],
-      () => team.ann.post_call(Server.quotes.change(id, pricing)),
+      () => team.ann.post_call(Server.quotes.change(id, pricing, plain_form)),
     )
     _ = team.bo.send(Server.worth.upcoming())
     _ = team.bo.send(Server.outlook.plan(march(22)))
@@ -118,7 +120,7 @@ test "a colleague can't tell that a price has been edited" with scenarios {
     _ = worlds.secretly(
       owner: team.ann,
       outsiders: [copy team.bo, anonymous()],
-      () => team.ann.post_call(Server.quotes.change(id, discount)),
+      () => team.ann.post_call(Server.quotes.change(id, discount, plain_form)),
     )
   })
 }
@@ -171,9 +173,10 @@ fn work_on_a_quote(estimator: TestClient, notes: Str) {
   }
 
   id = record(estimator, was.terms, was.details)
-  _ = estimator.send(Server.quotes.change(id, Edit.of(was, edited), weeks_over: 0))
+  _ = estimator.send(Server.quotes.change(id, Edit.of(was, edited), plain_form))
   same_days = Edit.of(edited, Entry { ..edited, details })
-  _ = estimator.send(Server.quotes.change(id, same_days, untouched: edited.terms))
+  untouched = AsShown { ..plain_form, untouched_days: edited.terms }
+  _ = estimator.send(Server.quotes.change(id, same_days, untouched))
   estimator.send(Server.follow_ups.log_call(seen_now(estimator, id), :chase, notes))
   estimator.send(moving(estimator, id, 22))
   estimator.send(answering(estimator, id, :accepted))

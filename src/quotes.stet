@@ -6,7 +6,8 @@ import server/backend { Staff, Tx, User }
 import server/private_rows { Private }
 import ../share/deals { Deal }
 import ../share/details { Details }
-import ../share/terms { Terms, WeekCount }
+import ../share/stages { Stage }
+import ../share/terms { Terms }
 import ../share/weeks
 import ../share/weeks { Week }
 import ./access
@@ -26,6 +27,8 @@ fn Entry.with_days_of(self, other: Terms) -> Entry {
   Entry { ..self, terms: @terms.with_days_of(other) }
 }
 
+// ## Recording
+
 // Returns the new quote's id. It needn't fit, since a quote books nothing.
 // allow(mass-assignment): an Entry has no estimator and no status.
 export mutation add(user: User, edit db: State, edit tx: Tx, entry: Entry) -> Text {
@@ -41,8 +44,17 @@ export mutation add(user: User, edit db: State, edit tx: Tx, entry: Entry) -> Te
   id
 }
 
-// `weeks_over` is from the version by which the page decided what to warn of. `untouched` has the
-// days that the form showed, if they weren't edited, and the job then keeps those that it has now.
+// ## Editing
+
+// What an edit form was showing when its save was pressed.
+pub data AsShown {
+  // The page went by this to decide whether to warn an owner.
+  stage: Stage,
+  // The form's first week and days, or none if they've been edited.
+  untouched_days: Terms?,
+}
+
+// Saves the edit form, in site/src/quote_form.stet.
 // allow(mass-assignment): an Entry has no estimator and no status.
 export mutation change(
   user: User,
@@ -50,10 +62,9 @@ export mutation change(
   edit tx: Tx,
   id: Text,
   edited: Edit<Entry>,
-  weeks_over: WeekCount? = none,
-  untouched: Terms? = none,
+  shown: AsShown,
 ) -> Entry {
-  claim if succeeds and untouched is not none {
+  claim if succeeds and shown.untouched_days is not none {
     (old db).quotes.row(id) is some(earlier)
       and db.quotes.row(id) is some(later)
       and later.terms.week == earlier.terms.week
@@ -76,19 +87,27 @@ export mutation change(
 
   saved = access.quote_to_change(db, user, id)
   was = entry_of(db, user, id, saved)
-  entry = match untouched {
-    some(shown) => edited.over(was.with_days_of(shown)).with_days_of(was.terms)
-    none => edited.over(was)
-  }
-
+  entry = entry_to_save(edited, was, shown.untouched_days)
   revise(edit db, edit tx, user, id, saved, was, entry)
-  if weeks_over is some(shown) { check_warned(saved, entry.terms, shown, db.today(tx.now)) }
+
+  // This comes last, so that nobody is told to save again an edit that would be refused anyway.
+  // Failing here undoes what `revise` has written.
+  check_warned(saved, entry.terms, shown.stage, db.today(tx.now))
   entry
 }
 
+// Fails if someone else has changed the quote since the form showed it. But if the form's days
+// weren't touched, new days don't count as a change, and the job keeps them.
+fn entry_to_save(edited: Edit<Entry>, stored: Entry, untouched_days: Terms?) -> Entry {
+  shown_days = untouched_days else return edited.over(stored)
+  as_the_form_had_it = stored.with_days_of(shown_days)
+  typed = edited.over(as_the_form_had_it)
+  typed.with_days_of(stored.terms)
+}
+
 // Stops an edit that takes a job out of a week which has ended since the page was drawn.
-fn check_warned(saved: Quote, terms: Terms, shown_as_over: WeekCount, today: Date) {
-  warned_of = saved.terms.weeks_given_up(shown_as_over, terms)
+fn check_warned(saved: Quote, terms: Terms, shown: Stage, today: Date) {
+  warned_of = saved.terms.weeks_given_up(shown.weeks_over(), terms)
   if saved.terms.weeks_given_up(saved.weeks_over(today), terms).size > warned_of.size {
     fail calls.invalid(
       "One of this job's weeks has just ended. Check the change, and save it again."
@@ -107,16 +126,7 @@ export mutation move(user: User, edit db: State, edit tx: Tx, seen: Seen<Version
   if saved.status is not :accepted { booking.check_room(db, terms) }
 }
 
-export mutation hand_over(staff: Staff, edit db: State, edit tx: Tx, id: Text, estimator_id: Text) {
-  saved = access.quote(db, User.of_staff(staff), id)
-  can_sign_in =
-    tx.members.get(estimator_id) is some(member) and not member.disabled and not member.invited
-  if not can_sign_in { fail calls.invalid("Choose someone who can sign in.") }
-  if estimator_id == saved.estimator_id { return }
-
-  db.quotes.put(id, Quote { ..saved, estimator_id })
-  history.add(edit db, edit tx, id, :handed_to(account.name_of(db, estimator_id)))
-}
+// ## Saving an edit or a move
 
 fn entry_of(db: State, user: User, id: Str, saved: Quote) -> Entry {
   claim result.details.price == state.price_in(db.details.row(id))
@@ -194,11 +204,7 @@ fn save_terms(edit db: State, user: User, id: Str, saved: Quote, terms: Terms, t
 // Whether these terms make a call due again, since what the customer was told no longer counts.
 fn is_fresh_promise(saved: Quote, terms: Terms, today: Date) -> Bool {
   is_renewed = saved.standing(today) is :expired and terms.standing(saved.status, today) is :live
-  is_renewed
-    or terms.customer != saved.terms.customer
-    or terms.week != saved.terms.week
-    or terms.days != saved.terms.days
-    or terms.later_days != saved.terms.later_days
+  is_renewed or terms.customer != saved.terms.customer or not terms.has_days_of(saved.terms)
 }
 
 // A job may stay in a week that has ended, but can only enter one that's in the outlook.
@@ -221,4 +227,17 @@ fn check_expiry(terms: Terms, today: Date) {
   if terms.expires < today {
     fail calls.invalid("That date has already passed.", field: "terms.expires")
   }
+}
+
+// ## Handing over
+
+export mutation hand_over(staff: Staff, edit db: State, edit tx: Tx, id: Text, estimator_id: Text) {
+  saved = access.quote(db, User.of_staff(staff), id)
+  can_sign_in =
+    tx.members.get(estimator_id) is some(member) and not member.disabled and not member.invited
+  if not can_sign_in { fail calls.invalid("Choose someone who can sign in.") }
+  if estimator_id == saved.estimator_id { return }
+
+  db.quotes.put(id, Quote { ..saved, estimator_id })
+  history.add(edit db, edit tx, id, :handed_to(account.name_of(db, estimator_id)))
 }

@@ -8,7 +8,7 @@ import ../share/terms { spread }
 import ./main { play }
 import ./people { id_of }
 import ./team {
-  answering, book, booked_in, changing, moving, new_team, quotes_seen_by, record, seen_now,
+  answering, book, booked_in, changing, editing, moving, new_team, quotes_seen_by, record, seen_now,
 }
 
 with scenarios
@@ -101,11 +101,9 @@ test "a yes or an edit is refused if the quote has been edited since it was show
 test "a yes is refused if the price has changed since it was shown" {
   play(() => {
     team = new_team()
-    was = Entry { terms: spread("Abbot", [2]), details: Details { price: 900.00 } }
-    id = record(team.ann, was.terms, was.details)
+    id = record(team.ann, spread("Abbot", [2]), Details { price: 900.00 })
     yes = answering(team.ann, id, :accepted)
-    dearer = Entry { ..was, details: Details { price: 1200.00 } }
-    _ = team.owner.send(Server.quotes.change(id, Edit.of(was, dearer)))
+    _ = team.owner.send(editing(team.owner, id, entry => { entry.details.price = 1200.00 }))
     expect team.ann.send(yes) fails e and e.code == "changed_elsewhere"
   })
 }
@@ -123,7 +121,7 @@ test "edited details are saved, and the history says who edited them" {
       Details { email: Email.read("abbott@example.org") },
       Details { phone: "555 0100", price: 900.00, notes: "Prefers the phone" },
     )
-    _ = team.owner.send(Server.quotes.change(id, Edit.of(was, Entry { ..was, details })))
+    _ = team.owner.send(editing(team.owner, id, entry => { entry.details = details }))
     expect quotes_seen_by(team.ann)[0].details == details
     var lines: List<(Text, Happening)> = [("Owner", :details_edited), ("ann", :recorded(was.terms))]
     if details.price is not none {

@@ -13,7 +13,7 @@ import ./office
 import ./outlook
 import ./people { invited }
 import ./quote_list { ListedQuote }
-import ./quotes { Entry }
+import ./quotes { AsShown, Entry }
 import ./versions { Version }
 
 // Ann and Bo are estimators.
@@ -132,5 +132,6 @@ pub fn editing(user: TestClient, id: Str, make_edit: fn(edit Entry)) -> ExportCa
   was = Entry { terms: saved.terms, details: saved.details else Details {} }
   var entry = copy was
   make_edit(edit entry)
-  Server.quotes.change(id, Edit.of(was, entry))
+  shown = AsShown { stage: saved.version.stage, untouched_days: none }
+  Server.quotes.change(id, Edit.of(was, entry), shown)
 }

@@ -5,12 +5,11 @@ import form_state
 import router
 import widgets/dialog
 import ../../share/load { Load }
-import ../../share/terms { Terms }
 import ../../share/weeks { Week }
 import ../../src/office { Office }
 import ../../src/outlook
 import ../../src/quote_list { ListedQuote }
-import ../../src/quotes { Entry }
+import ../../src/quotes { AsShown, Entry }
 import ./ended_weeks
 import ./fit_preview
 import ./layout { Shell }
@@ -107,8 +106,12 @@ view QuoteEditor(quote: ListedQuote, saved: Entry, current: Office, loads: [Load
   fn save_unasked(entry: Entry) { await save(Edit.of(saved, entry)) }
 
   fn save(edited: Edit<Entry>) {
-    (weeks_over, typed) = (quote.version.stage.weeks_over(), form_state.typed(edited).terms)
-    untouched: Terms? = if typed.has_days_of(saved.terms) { typed } else { none }
+    typed = form_state.typed(edited).terms
+    shown = AsShown {
+      stage: quote.version.stage,
+      untouched_days: if typed.has_days_of(saved.terms) { typed } else { none },
+    }
+
     if ended_weeks.warning(quote, kept: typed) is some(detail) {
       goes_ahead = await dialog.confirm(
         "Take {quote.terms.customer} out of a week that has ended?",
@@ -120,7 +123,7 @@ view QuoteEditor(quote: ListedQuote, saved: Entry, current: Office, loads: [Load
       if not goes_ahead { return }
     }
 
-    await Server.quotes.change(quote.id, edited, weeks_over, untouched)
+    await Server.quotes.change(quote.id, edited, shown)
     router.push("/quotes/{quote.id}")
   }
 
