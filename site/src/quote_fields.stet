@@ -6,7 +6,7 @@ import ../../src/office { Office }
 import ../../src/quote_list { ListedQuote }
 import ../../src/quotes { Entry }
 import ./layout { Field }
-import ./schedule_fields { ScheduleFields, let_draft_follow }
+import ./schedule_fields { ScheduleFields }
 
 // `loads` leaves out the quote that's being edited.
 pub view QuoteFields(
@@ -37,23 +37,9 @@ pub view QuoteFields(
   </div>
 }
 
-// What an estimator may still correct once their job is finished.
-pub view FinishedJobFields(edit entry: Draft<Entry>, saved: Entry) {
-  // A job can finish while its form is open, and what was typed in the other fields would then get
-  // every save refused.
-  task put_back_the_rest {
-    restart on saved
-
-    await let_draft_follow()
-    @entry.terms.set(saved.terms)
-    @entry.details.price.set(saved.details.price)
-  }
-
-  <DetailFields details={edit @entry.details}></DetailFields>
-}
-
-// The children go beside the phone number.
-view DetailFields(edit details: Draft<Details>, children: view()) {
+// What an estimator can still correct once their job is finished. The children go beside the phone
+// number.
+pub view DetailFields(edit details: Draft<Details>, children: view()) {
   <div class="card stack">
     <hgroup>
       <h2>"Private details"</h2>

@@ -12,8 +12,10 @@ import ../../src/quote_list { ListedQuote }
 import ../../src/quotes { AsShown, Entry }
 import ./ended_weeks
 import ./fit_preview
+import ./form_days
 import ./layout { Shell }
-import ./quote_fields { FinishedJobFields, QuoteFields }
+import ./locked_values { PutBackLocked }
+import ./quote_fields { DetailFields, QuoteFields }
 import ./words
 
 // How long a new quote is good for, unless the estimator says otherwise.
@@ -82,34 +84,14 @@ view Notice(quote: ListedQuote) {
 
 view QuoteEditor(quote: ListedQuote, saved: Entry, current: Office, loads: [Load]) {
   var draft = Draft.of(saved)
+  live watch = form_days.watching(@draft, saved)
 
-  // What was saved when the form last held no edits, or none once its days have been edited.
-  var began_from: Entry? = saved
-
-  task note_beginning {
-    restart on @draft
-
-    if @draft.value() == saved { @began_from = saved }
-    if @draft.terms.value() is some(typed) and not typed.has_days_of(saved.terms) {
-      @began_from = none
-    }
-  }
-
-  // Someone else has changed the days and nothing more, and the form has followed them.
-  live has_only_followed_days = @began_from is some(was)
-    and not saved.terms.has_days_of(was.terms)
-    and saved.terms.with_days_of(was.terms) == was.terms
-    and saved.details == was.details
-
-  // Stet stops a press that reads the form as an Edit, whatever someone else has changed. So this
-  // reads it as a plain value, and makes the Edit itself.
-  fn save_unasked(entry: Entry) { await save(Edit.of(saved, entry)) }
-
+  // `change`, in src/quotes.stet, takes it from here.
   fn save(edited: Edit<Entry>) {
     typed = form_state.typed(edited).terms
     shown = AsShown {
       stage: quote.version.stage,
-      untouched_days: if typed.has_days_of(saved.terms) { typed } else { none },
+      untouched_days: if @watch.days is :edited { none } else { typed },
     }
 
     if ended_weeks.warning(quote, kept: typed) is some(detail) {
@@ -127,17 +109,22 @@ view QuoteEditor(quote: ListedQuote, saved: Entry, current: Office, loads: [Load
     router.push("/quotes/{quote.id}")
   }
 
+  // Stet stops a press that reads the form as an Edit, whatever someone else has changed. Days that
+  // the form has followed are no reason to, so this reads a plain value and makes the Edit itself.
+  fn save_unasked(entry: Entry) { await save(Edit.of(saved, entry)) }
+
   <form
     class="quote-form"
     edits={edit @draft}
     key={quote.id}
     on.submit={
       // allow(unchecked-edit): the server still gets an Edit, of the entry that the form followed.
-      if @has_only_followed_days { await save_unasked(form) } else { await save(form) }
+      if @watch.days is :followed { await save_unasked(form) } else { await save(form) }
     }
   >
+    <PutBackLocked entry={edit @draft} saved={saved} lock={quote.lock}/>
     if quote.lock is :finished {
-      <FinishedJobFields entry={edit @draft} saved={saved}/>
+      <DetailFields details={edit @draft.details}></DetailFields>
     } else {
       <QuoteFields entry={edit @draft} current={current} loads={loads} saved={quote}/>
     }

@@ -25,9 +25,6 @@ pub view ScheduleFields(
   live start =
     (@past_choices + loads.map(load => load.week)).first_where(week => week == @terms.week.value())
 
-  if saved is some(quote) and @locked > 0 {
-    <KeepEndedWeeks terms={edit @terms} saved={quote.terms} count={@locked}/>
-  }
   <WeekField week={edit @terms.week} past={@past_choices} loads={loads} disabled={@locked > 0}/>
   <div class="field-row">
     <Field
@@ -111,26 +108,6 @@ view WeekButtons(edit terms: Draft<Terms>, saved: read Terms?, locked: Int) {
     </div>
   </div>
 }
-
-// A week can end while the form is open, and what was typed for it would then get every save
-// refused.
-view KeepEndedWeeks(edit terms: Draft<Terms>, saved: Terms, count: Int) {
-  task put_back {
-    restart on saved, count
-
-    await let_draft_follow()
-    @terms.week.set(saved.week)
-    @terms.days.set(saved.days)
-    for i, days in saved.later_days[..count - 1] {
-      if i == @terms.later_days.size { _ = @terms.later_days.add() }
-      @terms.later_days[i].set(days)
-    }
-  }
-}
-
-// A draft takes in someone else's change just after the draw that shows it. A task that sets part
-// of it has to wait for that, or what it sets counts as typed, and stands in place of their change.
-pub fn let_draft_follow() { await sleep(0s) }
 
 // An old quote's first week is still offered, so that the rest of it can be corrected. A booked job
 // can also start in any other week that it has.
