@@ -1,5 +1,7 @@
 // What the server saves. rules.stet has the rules that every change has to pass.
+part rule_checks
 part rules
+part rules_spec
 
 import time { Date }
 import tzdata
