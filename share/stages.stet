@@ -5,7 +5,7 @@ import ./terms { WeekCount }
 // `weeks_over` counts its pauses. A quote that isn't booked hasn't begun, whatever the date.
 pub type Stage = not_begun | under_way(weeks_over: WeekCount) | finished(weeks_over: WeekCount)
 
-pub fn Stage.weeks_over(self) -> Int {
+pub fn Stage.weeks_over(self) -> WeekCount {
   match self {
     :not_begun => 0
     :under_way(count) | :finished(count) => count

@@ -7,7 +7,6 @@ import server/scenarios { TestClient, anonymous }
 import server/two_worlds
 import ../share/company { Settings }
 import ../share/details { Details }
-import ../share/stages { Stage }
 import ../share/terms { spread }
 import ../share/weeks { march }
 import ./account { signed_in }
@@ -22,7 +21,7 @@ import ./team {
 }
 import ./worth
 
-const plain_form = AsShown { stage: :not_begun, untouched_days: none }
+const plain_form = AsShown { weeks_over: 0, untouched_days: none }
 
 // This finds each export by itself, and fails if an estimator can see or change what's another's,
 // or use what's only for owners. What the team is meant to share is listed.
@@ -178,12 +177,6 @@ fn work_on_a_quote(estimator: TestClient, notes: Str) {
   same_days = Edit.of(edited, Entry { ..edited, details })
   untouched = AsShown { ..plain_form, untouched_days: edited.terms }
   _ = estimator.send(Server.quotes.change(id, same_days, untouched))
-  latest = Entry { ..edited, details }
-  for stage in [Stage.under_way(1), Stage.finished(1)] {
-    shown = AsShown { ..plain_form, stage }
-    _ = estimator.send(Server.quotes.change(id, Edit.of(latest, latest), shown))
-  }
-
   estimator.send(Server.follow_ups.log_call(seen_now(estimator, id), :chase, notes))
   estimator.send(moving(estimator, id, 22))
   estimator.send(answering(estimator, id, :accepted))

@@ -6,8 +6,7 @@ import server/backend { Staff, Tx, User }
 import server/private_rows { Private }
 import ../share/deals { Deal }
 import ../share/details { Details }
-import ../share/stages { Stage }
-import ../share/terms { Terms }
+import ../share/terms { Terms, WeekCount }
 import ../share/weeks
 import ../share/weeks { Week }
 import ./access
@@ -48,8 +47,8 @@ export mutation add(user: User, edit db: State, edit tx: Tx, entry: Entry) -> Te
 
 // What an edit form was showing when its save was pressed.
 pub data AsShown {
-  // The page went by this to decide whether to warn an owner.
-  stage: Stage,
+  // How many of the job's weeks had ended, by which the page decided what to warn an owner of.
+  weeks_over: WeekCount,
   // The form's first week and days, or none if they've been edited.
   untouched_days: Terms?,
 }
@@ -92,7 +91,7 @@ export mutation change(
 
   // This comes last, so that nobody is told to save again an edit that would be refused anyway.
   // Failing here undoes what `revise` has written.
-  check_warned(saved, entry.terms, shown.stage, db.today(tx.now))
+  check_warned(saved, entry.terms, shown.weeks_over, db.today(tx.now))
   entry
 }
 
@@ -106,8 +105,8 @@ fn entry_to_save(edited: Edit<Entry>, stored: Entry, untouched_days: Terms?) -> 
 }
 
 // Stops an edit that takes a job out of a week which has ended since the page was drawn.
-fn check_warned(saved: Quote, terms: Terms, shown: Stage, today: Date) {
-  warned_of = saved.terms.weeks_given_up(shown.weeks_over(), terms)
+fn check_warned(saved: Quote, terms: Terms, shown_as_over: WeekCount, today: Date) {
+  warned_of = saved.terms.weeks_given_up(shown_as_over, terms)
   if saved.terms.weeks_given_up(saved.weeks_over(today), terms).size > warned_of.size {
     fail calls.invalid(
       "One of this job's weeks has just ended. Check the change, and save it again."

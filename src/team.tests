@@ -132,6 +132,6 @@ pub fn editing(user: TestClient, id: Str, make_edit: fn(edit Entry)) -> ExportCa
   was = Entry { terms: saved.terms, details: saved.details else Details {} }
   var entry = copy was
   make_edit(edit entry)
-  shown = AsShown { stage: saved.version.stage, untouched_days: none }
+  shown = AsShown { weeks_over: saved.version.stage.weeks_over(), untouched_days: none }
   Server.quotes.change(id, Edit.of(was, entry), shown)
 }

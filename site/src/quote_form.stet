@@ -90,7 +90,7 @@ view QuoteEditor(quote: ListedQuote, saved: Entry, current: Office, loads: [Load
   fn save(edited: Edit<Entry>) {
     typed = form_state.typed(edited).terms
     shown = AsShown {
-      stage: quote.version.stage,
+      weeks_over: quote.version.stage.weeks_over(),
       untouched_days: if @watch.days is :edited { none } else { typed },
     }
 
