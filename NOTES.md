@@ -22,7 +22,7 @@
 ## Other rules
 ### Weeks
 - A crew day is one painter for one day, and days are whole. A week runs from Monday to Sunday, and its free days count until Sunday ends.
-- Crew days and quotes can be entered for this week and the 51 after it, and a job has to end within them. The outlook and the calls cover those weeks.
+- Crew days and quotes can be entered for this week and the 51 after it, and a job has to end within them.
 - A week whose crew days haven't been entered isn't the same as one with 0. Nothing can be booked in it, but it isn't called thin or overpromised, and nobody is chased or warned about it.
 - A week's crew days can't be cut below what's booked. Filling a run of weeks leaves those that are planned alone, unless the owner ticks Replace, and if one week is refused, none is changed.
 - A week is thin while under 70% of its crew days are booked. It's overpromised if everyone saying yes would need more days than it has, and dangerously so above 125%. The owner can change both figures. A week can be thin and overpromised at once.
@@ -33,7 +33,6 @@
 - A week counts only its own share of a job, and its page shows that beside the total. Quotes lists a job once, and sorts by its first week and by its total.
 - A job fits when each of its weeks is planned and has room for its share. A refusal names the earliest week that doesn't.
 - A quote is good through its expiry date, in the company's time zone, or until its first week ends. A late no can be logged as it is. A late yes first needs a new expiry date, and a new first week if that has ended.
-- An answer is refused if the quote's terms, price or status have changed since they were shown, or if it's booked and a week of its run has ended since.
 - An open edit form follows someone else's whole change to the first week or the days, unless its own were edited. An estimator's ended weeks follow either way. A save is stopped once if both changed the days, or if someone else changed anything more after the typing began, and it asks about any part that both changed.
 - An edit's line of history has the old and new value of each of these that it changed: customer, job, first week, days by week, expiry date and price. It has none for the phone, email or notes.
 - There's no quota on an account's quotes or notes.

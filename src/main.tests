@@ -1,9 +1,9 @@
 // Scenes run the real main on a simulated network, disk and clock.
-import test_tabs { css }
+import test_tabs { css, open_tab }
 import server/scenarios { TestClient }
 import ../share/details { Details, Money }
 import ../share/terms { spread }
-import ./account { signed_in }
+import ./account { sign_in_by_form, signed_in }
 import ./team { busy_team, quotes_seen_by, record }
 
 // Starts the server and runs a scene. Put any settings that the server needs here, as in "LIMIT=5".
@@ -22,6 +22,37 @@ pub fn play_on(saved: [(Str, [u8])], scene: fn()) {
   paths = saved.map(((name, _)) => "data/{name}")
   files = List.filled_by(saved.size, i => (paths[i][..], saved[i].1))
   scenarios.run(main, settings: settings, files: files, scene)
+}
+
+test "the example in README.md runs as it's shown" with scenarios, test_tabs {
+  play(() => {
+    tab = open_tab("/")
+    sign_in_by_form(tab, "owner", "a-password")
+    tab.click(css("nav a", text: "Crew days"))
+    tab.type("Crew days a week", "10")
+    tab.click("Fill weeks")
+    for (customer, job, days) in [("Abbot", "Porch", "6"), ("Baker", "Hall", "7")] {
+      tab.click(css("nav a", text: "Quotes"))
+      tab.click("New quote")
+      tab.type("Customer", customer)
+      tab.type("Job", job)
+      tab.type("Week wanted", "2027-03-08")
+      tab.type("Crew days needed", days)
+      tab.click("Record quote")
+    }
+
+    tab.click(css("nav a", text: "Outlook"))
+    expect tab.texts(css(".figures"))[1] == "0 of 10 booked, 13 quoted"
+    expect tab.texts(css(".week-row:nth-child(2) .badge")) == ["Thin", "Dangerous"]
+    tab.click("Abbot")
+    tab.click("They said yes")
+    tab.click(css("nav a", text: "Calls"))
+    expect tab.texts(css(".to-warn h3, .to-warn .need, .to-warn .advice")) == [
+      "Baker",
+      "Needs 7 days, and the week of Mar 8 has 4 free.",
+      "Offer the week of Mar 15, which has 10 free.",
+    ]
+  })
 }
 
 // The address of each screen that an owner can open.
